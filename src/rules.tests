@@ -1,0 +1,34 @@
+// These tests break each rule on purpose. The mutations never do, so nothing else would notice if a
+// rule were weakened or removed.
+import server/saved_state
+import ./roles { Role }
+import ./state { Class }
+
+fn class_of(teacher_id: Str) -> Class { Class { name: "Biology", teacher_id, code: "BCDFGH" } }
+
+// Tess teaches one class.
+fn school() -> State {
+  var db = State {}
+  db.classes.insert("bio", class_of("tess"))
+  db
+}
+
+fn may(user_id: Str, before: State, role: Role = :student, change: fn(edit State)) -> Bool {
+  var after = copy before, tx = saved_state.fake_tx(user_id, Moment.epoch(), role.rank())
+  change(edit after)
+  saved_state.run_rules(before, after, edit tx)
+  tx.broken_rule is none
+}
+
+test "only a teacher can set someone else's name" {
+  expect may("ann", school(), db => db.names.put("ann", "Ann"))
+  expect not may("bo", school(), db => db.names.put("ann", "Ann"))
+  expect may("tess", school(), :teacher, db => db.names.put("ann", "Ann"))
+}
+
+test "only its teacher changes a class" {
+  renamed = Class { ..class_of("tess"), name: "Botany" }
+  expect may("tess", school(), db => db.classes.put("bio", renamed))
+  expect not may("ann", school(), db => db.classes.put("bio", renamed))
+  expect not may(each("ann", "tess"), school(), db => db.classes.put("bio", class_of("ann")))
+}
