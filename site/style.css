@@ -11,6 +11,12 @@
 .page { width: 100%; max-width: 62rem; overflow-wrap: anywhere }
 .short-form { max-width: 28rem }
 
+/* A card's title is a link that covers the whole card. */
+.card:has(.card-link) { position: relative }
+.card:has(.card-link):hover { border-color: var(--primary) }
+.card-link { color: inherit; text-decoration: none }
+.card-link::after { content: ""; position: absolute; inset: 0 }
+
 .sign-in { width: 100%; max-width: 24rem; margin-inline: auto }
 .signed-out { visibility: hidden }
 .sign-in-again { width: 26rem; border: 0; background: none; box-shadow: none }

@@ -1,18 +1,43 @@
-// A teacher's classes.
+// The classes that someone teaches or is in.
 import server/backend { After, Tx, User }
 import ./access
 import ./account
 import ./class_codes
 import ./state { Class, ClassName, State }
 
-pub data ClassCard { key id: Text, name: Text, teacher: Text }
+pub type Place = teacher | student | waiting
+
+// Someone who is waiting gets no counts, and only the teacher gets `waiting_count`.
+pub data ClassCard {
+  key id: Text,
+  name: Text,
+  teacher: Text,
+  place: Place = :waiting,
+  student_count: Int = 0,
+  waiting_count: Int = 0,
+}
 
 export query mine(user: User, db: State) -> List<ClassCard> {
-  access.classes_taught(db, user).map(((id, class)) => ClassCard {
-    id,
-    name: class.name,
-    teacher: account.name_of(db, class.teacher_id),
-  })
+  all = access.classes_taught(db, user) + access.classes_joined(db, user)
+  all.map(((id, class)) => card_for(db, user, id, class))
+}
+
+export query one(user: User, db: State, class_id: Text) -> ClassCard {
+  card_for(db, user, class_id, access.class(db, user, class_id))
+}
+
+fn card_for(db: State, user: User, id: Str, class: Class) -> ClassCard {
+  var card = ClassCard { id, name: class.name, teacher: account.name_of(db, class.teacher_id) }
+  if not access.is_in_class(db, user, id) { return card }
+
+  card.place = :student
+  card.student_count = db.student_ids(id).size
+  if access.teaches(db, user, id) {
+    card.place = :teacher
+    card.waiting_count = db.enrollments.count_under(id) - card.student_count
+  }
+
+  card
 }
 
 // Returns the new class's id.

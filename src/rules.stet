@@ -7,3 +7,10 @@ pub fn teachers_own_classes(before: State, after: State, user_id: Str) -> Bool {
     now?.teacher_id == user_id and (was is none or was?.teacher_id == user_id)
   })
 }
+
+pub fn teachers_keep_rosters(before: State, after: State, user_id: Str) -> Bool {
+  after.enrollments.all_changes(before.enrollments, ((class_id, student_id), _, now) => {
+    is_asking = student_id == user_id and now?.is_admitted == false
+    is_asking or before.is_teacher_of(class_id, user_id)
+  })
+}

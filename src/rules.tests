@@ -2,14 +2,19 @@
 // rule were weakened or removed.
 import server/saved_state
 import ./roles { Role }
-import ./state { Class }
+import ./state { Class, Enrollment }
 
 fn class_of(teacher_id: Str) -> Class { Class { name: "Biology", teacher_id, code: "BCDFGH" } }
 
-// Tess teaches one class.
+const asking = Enrollment { email: "", is_admitted: false }
+const admitted = Enrollment { email: "", is_admitted: true }
+
+// Tess teaches Ann and Bo, and Cy has asked to join them.
 fn school() -> State {
   var db = State {}
   db.classes.insert("bio", class_of("tess"))
+  for id in ["ann", "bo"] { db.enrollments.insert(("bio", id), admitted) }
+  db.enrollments.insert(("bio", "cy"), asking)
   db
 }
 
@@ -31,4 +36,13 @@ test "only its teacher changes a class" {
   expect may("tess", school(), db => db.classes.put("bio", renamed))
   expect not may("ann", school(), db => db.classes.put("bio", renamed))
   expect not may(each("ann", "tess"), school(), db => db.classes.put("bio", class_of("ann")))
+}
+
+test "only its teacher lets someone into a class, or removes them" {
+  expect may("di", school(), db => db.enrollments.put(("bio", "di"), asking))
+  expect not may("ann", school(), db => db.enrollments.put(("bio", "di"), asking))
+
+  user = each("tess", "ann", "cy")
+  expect may(user, school(), db => db.enrollments.put(("bio", "cy"), admitted)) == (user == "tess")
+  expect may(user, school(), db => db.enrollments.remove(("bio", "bo"))) == (user == "tess")
 }

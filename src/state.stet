@@ -25,12 +25,38 @@ pub ClassIndexes is store.Indexes<Text, Class> {
   }
 }
 
+// A student's place in a class. The teacher goes by `email` to decide whether to admit them.
+pub data Enrollment { email: Text, is_admitted: Bool }
+
+pub data EnrollmentIndexes { student: store.Index<Text> }
+
+pub EnrollmentIndexes is store.Indexes<(Text, Text), Enrollment> {
+  fn add_keys(edit self, key: (Text, Text), _enrollment: Enrollment) { @student.add(key.1) }
+}
+
 pub type State {
   pub names: store.Table<Text, UserName> = store.Table(),  // by user id
   pub classes: store.Table<Text, Class, store.InMemory, ClassIndexes> = store.Table(),
+
+  // By class id and student id.
+  pub enrollments: store.Table<(Text, Text), Enrollment, store.InMemory, EnrollmentIndexes> =
+    store.Table(),
 }
 
 pub State is store.Tables
+
+pub fn State.is_teacher_of(self, class_id: Str, user_id: Str) -> Bool {
+  @classes.get(class_id) is some(class) and class.teacher_id == user_id
+}
+
+pub fn State.is_student_of(self, class_id: Str, user_id: Str) -> Bool {
+  @enrollments.get((class_id, user_id)) is some(enrollment) and enrollment.is_admitted
+}
+
+pub fn State.student_ids(self, class_id: Str) -> List<Text> {
+  everyone = @enrollments.all().under(class_id).keys().map(((_, id)) => id)
+  everyone.filter(id => @is_student_of(class_id, id))
+}
 
 pub const database = saved_state.Database<State>.new()
 
@@ -53,7 +79,7 @@ pub State is saved_state.Stored {
   // shows that no mutation ever breaks its rule.
   fn rules(before: State, after: State, edit tx: saved_state.Tx) {
     // A new table won't compile until it's listed here, as a reminder to give it a rule.
-    State { names, classes: _ } = after
+    State { names, classes: _, enrollments: _ } = after
 
     only_own_name = names.all_changes(before.names, (user_id, _, _) => user_id == tx.user_id)
     tx.guard_rule(
@@ -66,5 +92,11 @@ pub State is saved_state.Stored {
       rules.teachers_own_classes(before, after, tx.user_id),
     )
     proved require kept_classes
+
+    kept_rosters = tx.keeps_rule(
+      "only its teacher lets someone into a class, or removes them",
+      rules.teachers_keep_rosters(before, after, tx.user_id),
+    )
+    proved require kept_rosters
   }
 }

@@ -1,6 +1,8 @@
 // The first screen, with the classes that someone teaches or is in.
+import router
 import ../../src/account
 import ../../src/classes { ClassCard }
+import ../../src/roster
 import ./layout { Field, Shell }
 
 view HomeScreen() at "/" in Shell {
@@ -22,12 +24,31 @@ view HomeScreen() at "/" in Shell {
       for card in @cards { <ClassTile card={card}/> }
     </div>
   }
-  if @is_teacher { <NewClassForm/> }
+  if @is_teacher { <NewClassForm/> } else { <JoinClassForm/> }
 }
 
 view ClassTile(card: ClassCard) {
   <article class="card stack class-card">
-    <hgroup><h2>{card.name}</h2><p>{card.teacher}</p></hgroup>
+    <hgroup>
+      <h2>
+        if card.place is :waiting {
+          {card.name}
+        } else {
+          <a class="card-link" href="/classes/{card.id}">{card.name}</a>
+        }
+      </h2>
+      <p>{card.teacher}</p>
+    </hgroup>
+    <p class="row">
+      if card.place is :waiting {
+        <span class="status warning">"Waiting for the teacher to let you in"</span>
+      } else {
+        <span class="muted">{card.student_count.with_noun("student", "students")}</span>
+      }
+      if card.waiting_count > 0 {
+        <span class="badge warning">"{card.waiting_count} waiting to join"</span>
+      }
+    </p>
   </article>
 }
 
@@ -35,8 +56,8 @@ view NewClassForm() {
   <form
     class="card short-form"
     on.submit={
-      _ = await Server.classes.create(form)
-      form.reset()
+      id = await Server.classes.create(form)
+      router.push("/classes/{id}")
     }
   >
     <h2>"Start a class"</h2>
@@ -48,5 +69,19 @@ view NewClassForm() {
       autocomplete="off"
     />
     <button class="primary">"Create class"</button>
+  </form>
+}
+
+view JoinClassForm() {
+  <form
+    class="card short-form"
+    on.submit={
+      await Server.roster.ask_to_join(form)
+      form.reset()
+    }
+  >
+    <h2>"Join a class"</h2>
+    <Field label="Class code" name="code" required autocomplete="off" autocapitalize="characters"/>
+    <button class="primary">"Ask to join"</button>
   </form>
 }

@@ -1,5 +1,6 @@
 // What the screens share.
 import avatar { Avatar }
+import calls { CallError }
 import icons { Icon }
 import router
 import widgets/dialog
@@ -60,3 +61,12 @@ pub view Shell(children: view()) in Layout {
 // An input and its label. If what's typed is refused, Stet puts the reason after the label, inside
 // the div.
 pub view Field(label: Str, ...input) {<div><label>{label} <input .../></label></div>}
+
+// Stands in for a part of a screen whose query is on its way, or was refused.
+pub view Loading(failure: CallError?) {
+  if failure is some(error) {
+    <p class="alert danger">{error.message}</p>
+  } else {
+    <div class="skeleton" style.height="8rem" aria-busy="true"></div>
+  }
+}

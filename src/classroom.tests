@@ -1,0 +1,31 @@
+// The class that most scenes start from.
+import server/scenarios { TestClient }
+import ./account { joined }
+import ./classes
+import ./people { invited }
+import ./roster
+
+pub data Classroom { id: Text, teacher: TestClient }
+
+pub fn Classroom.new(teacher_name: Str = "tess", name: Str = "Biology") -> Classroom {
+  (teacher, _) = invited(teacher_name, :teacher)
+  Classroom { id: teacher.send(Server.classes.create(name)), teacher }
+}
+
+pub fn Classroom.code(self) -> Text { @teacher.send(Server.roster.list(@id)).code }
+
+pub fn Classroom.id_of(self, name: Str) -> Text {
+  listed = @teacher.send(Server.roster.list(@id))
+  everyone = listed.students + listed.waiting
+  everyone.first_where(student => student.name == name)?.id else panic("they aren't listed")
+}
+
+// Makes an account for a student, and lets them in.
+pub fn Classroom.enroll(self, name: Str) -> TestClient {
+  student = joined(name)
+  student.send(Server.roster.ask_to_join(@code()))
+  @teacher.send(Server.roster.let_in(@id, @id_of(name)))
+  student
+}
+
+pub fn Classroom.remove(self, name: Str) { @teacher.send(Server.roster.remove(@id, @id_of(name))) }

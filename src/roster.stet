@@ -1,0 +1,68 @@
+// Who is in a class. A student asks with its code, and the teacher lets them in.
+import calls
+import extra/text_order
+import server/backend { After, Tx, User }
+import ./access
+import ./account
+import ./class_codes
+import ./state { Enrollment, State }
+
+pub data Student { key id: Text, name: Text, email: Text }
+pub data Roster { code: Text, students: List<Student> = [], waiting: List<Student> = [] }
+
+export query list(user: User, db: State, class_id: Text) -> Roster {
+  var roster = Roster { code: access.class_as_teacher(db, user, class_id).code }
+  for row in db.enrollments.all().under(class_id) {
+    ((_, id), enrollment) = (row.key(), row.value())
+    student = Student { id, name: account.name_of(db, id), email: enrollment.email }
+    if enrollment.is_admitted {
+      roster.students.push(student)
+    } else {
+      roster.waiting.push(student)
+    }
+  }
+
+  text_order.sort_by(edit roster.students, student => student.name)
+  roster
+}
+
+export mutation ask_to_join(user: User, edit db: State, edit tx: Tx, code: Text) {
+  (class_id, class) = db.classes.find(it => it.code, class_codes.from_typed(code))
+    else fail calls.invalid("No class has that code. Check it with your teacher.", field: "code")
+
+  if class.teacher_id == user.id { fail calls.invalid("That's your own class.", field: "code") }
+  if db.is_student_of(class_id, user.id) {
+    fail calls.invalid("You're already in that class.", field: "code")
+  }
+
+  email = tx.members.get(user.id)?.name else panic("a caller has an account")
+  db.enrollments.put((class_id, user.id), Enrollment { email, is_admitted: false })
+}
+
+export mutation let_in(user: User, edit db: State, class_id: Text, student_id: Text) {
+  _ = access.class_as_teacher(db, user, class_id)
+  request = db.enrollments.get((class_id, student_id))
+    else fail calls.not_found("They're no longer asking to join.")
+
+  db.enrollments.put((class_id, student_id), Enrollment { ..request, is_admitted: true })
+}
+
+// Takes a student out of the class, or turns down their request.
+export mutation remove(user: User, edit db: State, class_id: Text, student_id: Text) {
+  _ = access.class_as_teacher(db, user, class_id)
+  db.enrollments.remove((class_id, student_id))
+}
+
+export mutation replace_code(_user: User, class_id: Text) -> After<NewCode, ()> {
+  After(NewCode { class_id, code: class_codes.random() })
+}
+
+data NewCode { class_id: Text, code: Text }
+
+NewCode is backend.Change {
+  fn save(self, user: User, edit db: State, edit _tx: Tx) {
+    var class = access.class_as_teacher(db, user, @class_id)
+    class.code = @code
+    db.classes.put(@class_id, class)
+  }
+}
