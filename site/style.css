@@ -10,6 +10,10 @@
 
 .page { width: 100%; max-width: 62rem; overflow-wrap: anywhere }
 .short-form { max-width: 28rem }
+.back { display: inline-flex; align-items: center; gap: .15rem; text-decoration: none }
+
+/* Text that someone typed keeps its line breaks. */
+.typed { white-space: pre-wrap }
 
 /* A card's title is a link that covers the whole card. */
 .card:has(.card-link) { position: relative }

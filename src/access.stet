@@ -3,7 +3,7 @@
 import calls
 import server/backend { User }
 import ./roles { Role }
-import ./state { Class, State }
+import ./state { Class, Round, State }
 
 // ## Classes
 
@@ -39,6 +39,29 @@ pub fn class(db: State, user: User, id: Str) -> Class {
 
 pub fn class_as_teacher(db: State, user: User, id: Str) -> Class {
   found = class(db, user, id)
-  if not teaches(db, user, id) { fail calls.forbidden("Only the teacher can do that.") }
+  check_teaches(db, user, id)
+  found
+}
+
+fn check_teaches(db: State, user: User, class_id: Str) {
+  if not teaches(db, user, class_id) { fail calls.forbidden("Only the teacher can do that.") }
+}
+
+// ## Rounds
+
+// Gives the oldest first.
+pub fn rounds_of(db: State, user: User, class_id: Str) -> List<(Text, Round)> {
+  _ = class(db, user, class_id)
+  db.rounds.all_with_key(it => it.class, class_id).to_list()
+}
+
+pub fn round(db: State, user: User, id: Str) -> Round {
+  if db.rounds.get(id) is some(found) and is_in_class(db, user, found.class_id) { return found }
+  fail calls.not_found("That round isn't in any of your classes.")
+}
+
+pub fn round_as_teacher(db: State, user: User, id: Str) -> Round {
+  found = round(db, user, id)
+  check_teaches(db, user, found.class_id)
   found
 }

@@ -4,6 +4,7 @@ import ./account { joined }
 import ./classes
 import ./people { invited }
 import ./roster
+import ./rounds { Plan }
 
 pub data Classroom { id: Text, teacher: TestClient }
 
@@ -29,3 +30,10 @@ pub fn Classroom.enroll(self, name: Str) -> TestClient {
 }
 
 pub fn Classroom.remove(self, name: Str) { @teacher.send(Server.roster.remove(@id, @id_of(name))) }
+
+pub fn plan_for(topic: Str, quota: Int = 2) -> Plan { Plan { topic, instructions: "", quota } }
+
+// Returns the round's id.
+pub fn Classroom.start_round(self, topic: Str) -> Text {
+  @teacher.send(Server.rounds.create(@id, plan_for(topic)))
+}

@@ -11,7 +11,8 @@ with scenarios
 test "a student asks to join, and the class opens once the teacher lets them in" with test_tabs {
   play(() => {
     room = Classroom()
-    (desk, tab) = (room.teacher.open_tab("/classes/{room.id}"), joined("ann").open_tab("/"))
+    (desk, tab) =
+      (room.teacher.open_tab("/classes/{room.id}?tab=students"), joined("ann").open_tab("/"))
     tab.type("Class code", "nope")
     tab.click("Ask to join")
     expect tab.is_visible("No class has that code. Check it with your teacher.")

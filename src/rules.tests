@@ -2,19 +2,24 @@
 // rule were weakened or removed.
 import server/saved_state
 import ./roles { Role }
-import ./state { Class, Enrollment }
+import ./state { Class, Enrollment, Plan, Round }
 
 fn class_of(teacher_id: Str) -> Class { Class { name: "Biology", teacher_id, code: "BCDFGH" } }
 
 const asking = Enrollment { email: "", is_admitted: false }
 const admitted = Enrollment { email: "", is_admitted: true }
 
+fn round_at(stage: Stage) -> Round {
+  Round { class_id: "bio", plan: Plan { topic: "Cells", instructions: "" }, stage }
+}
+
 // Tess teaches Ann and Bo, and Cy has asked to join them.
-fn school() -> State {
+fn school(stage: Stage = :writing) -> State {
   var db = State {}
   db.classes.insert("bio", class_of("tess"))
   for id in ["ann", "bo"] { db.enrollments.insert(("bio", id), admitted) }
   db.enrollments.insert(("bio", "cy"), asking)
+  db.rounds.insert("cells", round_at(stage))
   db
 }
 
@@ -45,4 +50,15 @@ test "only its teacher lets someone into a class, or removes them" {
   user = each("tess", "ann", "cy")
   expect may(user, school(), db => db.enrollments.put(("bio", "cy"), admitted)) == (user == "tess")
   expect may(user, school(), db => db.enrollments.remove(("bio", "bo"))) == (user == "tess")
+}
+
+test "only its teacher changes a round, and it never goes back" {
+  (user, from, to) = (each("tess", "ann"), each(Stage.all), each(Stage.all))
+  is_a_step = Int(to) == Int(from) + 1
+  expect may(user, school(from), db => db.rounds.put("cells", round_at(to)))
+    == (from == to or (user == "tess" and is_a_step))
+  expect may(user, school(from), db => db.rounds.remove("cells"))
+    == (user == "tess" and from is :writing)
+  expect may(user, school(), db => db.rounds.put("new", round_at(to)))
+    == (user == "tess" and to is :writing)
 }

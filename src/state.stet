@@ -34,6 +34,25 @@ pub EnrollmentIndexes is store.Indexes<(Text, Text), Enrollment> {
   fn add_keys(edit self, key: (Text, Text), _enrollment: Enrollment) { @student.add(key.1) }
 }
 
+pub type Topic = Text
+  where not it.is_blank() and it.char_count() <= 80, "Enter a topic of up to 80 characters."
+
+pub type Paragraph = Text where it.char_count() <= 1_000, "Keep this to 1,000 characters."
+pub type Quota = Int where 1 <= it <= 5, "Ask for 1 to 5 questions."
+
+// `quota` is how many questions each student may hand in.
+pub data Plan { topic: Topic, instructions: Paragraph, quota: Quota = 2 }
+
+pub type Stage = writing | answering | closed
+
+pub data Round { class_id: Text, plan: Plan, stage: Stage }
+
+pub data RoundIndexes { class: store.Index<Text> }
+
+pub RoundIndexes is store.Indexes<Text, Round> {
+  fn add_keys(edit self, _id: Text, round: Round) { @class.add(round.class_id) }
+}
+
 pub type State {
   pub names: store.Table<Text, UserName> = store.Table(),  // by user id
   pub classes: store.Table<Text, Class, store.InMemory, ClassIndexes> = store.Table(),
@@ -41,6 +60,8 @@ pub type State {
   // By class id and student id.
   pub enrollments: store.Table<(Text, Text), Enrollment, store.InMemory, EnrollmentIndexes> =
     store.Table(),
+
+  pub rounds: store.Table<Text, Round, store.InMemory, RoundIndexes> = store.Table(),
 }
 
 pub State is store.Tables
@@ -79,7 +100,7 @@ pub State is saved_state.Stored {
   // shows that no mutation ever breaks its rule.
   fn rules(before: State, after: State, edit tx: saved_state.Tx) {
     // A new table won't compile until it's listed here, as a reminder to give it a rule.
-    State { names, classes: _, enrollments: _ } = after
+    State { names, classes: _, enrollments: _, rounds: _ } = after
 
     only_own_name = names.all_changes(before.names, (user_id, _, _) => user_id == tx.user_id)
     tx.guard_rule(
@@ -98,5 +119,11 @@ pub State is saved_state.Stored {
       rules.teachers_keep_rosters(before, after, tx.user_id),
     )
     proved require kept_rosters
+
+    kept_rounds = tx.keeps_rule(
+      "only its teacher changes a round, and it never goes back",
+      rules.rounds_move_forward(before, after, tx.user_id),
+    )
+    proved require kept_rounds
   }
 }

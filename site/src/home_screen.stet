@@ -57,7 +57,7 @@ view NewClassForm() {
     class="card short-form"
     on.submit={
       id = await Server.classes.create(form)
-      router.push("/classes/{id}")
+      router.push("/classes/{id}?tab=students")
     }
   >
     <h2>"Start a class"</h2>

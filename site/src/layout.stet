@@ -62,6 +62,18 @@ pub view Shell(children: view()) in Layout {
 // the div.
 pub view Field(label: Str, ...input) {<div><label>{label} <input .../></label></div>}
 
+pub view LongField(label: Str, ...textarea) {
+  <div><label>{label} <textarea ...></textarea></label></div>
+}
+
+// The children are the label of the button that sends the form.
+pub view FormButtons(on.cancel, children: view()) {
+  <footer>
+    <button type="button" on.click={on.cancel()}>"Cancel"</button>
+    <button class="primary">children()</button>
+  </footer>
+}
+
 // Stands in for a part of a screen whose query is on its way, or was refused.
 pub view Loading(failure: CallError?) {
   if failure is some(error) {

@@ -1,0 +1,26 @@
+// One round. What it shows depends on its stage, and on whether the teacher or a student is
+// looking.
+import icons { Icon }
+import ../../src/rounds
+import ./layout { Shell }
+import ./round_controls { RoundControls }
+import ./stages { StageSteps }
+
+view RoundScreen(id: Text) at "/rounds/{id}" in Shell {
+  live round = await Server.rounds.one(id)
+
+  <title>{@round.plan.topic}</title>
+  <header>
+    <div>
+      <a class="back" href="/classes/{@round.class_id}">
+        <Icon name={icons.chevron_left}/>{@round.class_name}
+      </a>
+      <h1>{@round.plan.topic}</h1>
+    </div>
+    if @round.is_teacher { <RoundControls round={@round}/> }
+  </header>
+  if not @round.plan.instructions.is_blank() {
+    <p class="typed muted">{@round.plan.instructions}</p>
+  }
+  <StageSteps current={@round.stage}/>
+}

@@ -1,0 +1,77 @@
+// A class's rounds, which its teacher plans and moves from stage to stage.
+import calls { Edit }
+import server/backend { Tx, User }
+import ./access
+import ./state { Round, State }
+
+pub type Plan = state.Plan
+pub type Stage = state.Stage
+
+pub data RoundCard {
+  key id: Text,
+  class_id: Text,
+  class_name: Text,
+  plan: Plan,
+  stage: Stage,
+  is_teacher: Bool,
+}
+
+// Gives the newest first.
+export query list(user: User, db: State, class_id: Text) -> List<RoundCard> {
+  access.rounds_of(db, user, class_id)
+    .reversed()
+    .map(((id, round)) => card_for(db, user, id, round))
+}
+
+export query one(user: User, db: State, round_id: Text) -> RoundCard {
+  card_for(db, user, round_id, access.round(db, user, round_id))
+}
+
+fn card_for(db: State, user: User, id: Str, round: Round) -> RoundCard {
+  RoundCard {
+    id,
+    class_id: round.class_id,
+    class_name: access.class(db, user, round.class_id).name,
+    plan: round.plan,
+    stage: round.stage,
+    is_teacher: access.teaches(db, user, round.class_id),
+  }
+}
+
+// Returns the new round's id.
+export mutation create(
+  user: User,
+  edit db: State,
+  edit tx: Tx,
+  class_id: Text,
+  plan: Plan,
+) -> Text {
+  _ = access.class_as_teacher(db, user, class_id)
+  id = tx.new_id()
+  db.rounds.insert(id, Round { class_id, plan, stage: :writing })
+  id
+}
+
+export mutation replan(user: User, edit db: State, round_id: Text, change: Edit<Plan>) -> Plan {
+  round = access.round_as_teacher(db, user, round_id)
+  check_stage(round, :writing)
+  plan = change.over(round.plan)
+  db.rounds.put(round_id, Round { ..round, plan })
+  plan
+}
+
+export mutation delete(user: User, edit db: State, round_id: Text) {
+  check_stage(access.round_as_teacher(db, user, round_id), :writing)
+  db.rounds.remove(round_id)
+}
+
+pub fn check_stage(round: Round, needed: Stage) {
+  if round.stage != needed { fail calls.invalid(wrong_stage_message(needed, round.stage)) }
+}
+
+table wrong_stage_message(needed: Stage, actual: Stage) -> Str {
+  _        | :closed    => "This round has closed."
+  _        | :writing   => "The quiz hasn't opened yet."
+  :writing | :answering => "It's too late for that, since the quiz has opened."
+  _        | :answering => "The results aren't out until the teacher closes the round."
+}
