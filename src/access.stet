@@ -2,8 +2,9 @@
 // test the user themselves.
 import calls
 import server/backend { User }
+import server/private_rows
 import ./roles { Role }
-import ./state { Class, Round, State }
+import ./state { Class, Key, Question, Round, State }
 
 // ## Classes
 
@@ -64,4 +65,67 @@ pub fn round_as_teacher(db: State, user: User, id: Str) -> Round {
   found = round(db, user, id)
   check_teaches(db, user, found.class_id)
   found
+}
+
+pub fn round_as_student(db: State, user: User, id: Str) -> Round {
+  found = round(db, user, id)
+  if not db.is_student_of(found.class_id, user.id) {
+    fail calls.forbidden("Only the class's students write and answer questions.")
+  }
+
+  found
+}
+
+// ## Questions
+
+pub fn questions_as_teacher(db: State, user: User, round_id: Str) -> List<(Text, Question)> {
+  _ = round_as_teacher(db, user, round_id)
+  db.questions.all_with_key(it => it.round, round_id).to_list()
+}
+
+pub fn own_questions(db: State, user: User, round_id: Str) -> List<(Text, Question)> {
+  _ = round(db, user, round_id)
+  db.questions.all_with_key(it => it.author, (round_id, user.id)).to_list()
+}
+
+fn question(db: State, user: User, id: Str) -> (Question, Round) {
+  if db.questions.get(id) is some(found)
+      and db.rounds.get(found.round_id) is some(its_round)
+      and is_in_class(db, user, its_round.class_id) {
+    return (found, its_round)
+  }
+
+  fail calls.not_found("That question was withdrawn, or isn't in any of your classes.")
+}
+
+pub fn question_as_author(db: State, user: User, id: Str) -> (Question, Round) {
+  (found, its_round) = question(db, user, id)
+  if found.author_id != user.id or not db.is_student_of(its_round.class_id, user.id) {
+    fail calls.forbidden("That isn't your question.")
+  }
+
+  (found, its_round)
+}
+
+// ## Secrets
+
+// This is the only way to see a key.
+pub fn key(db: State, user: User, question_id: Str) -> Key? {
+  claim if result is not none {
+    db.questions.row(question_id) is some(asked)
+      and db.rounds.row(asked.round_id) is some(held)
+      and (asked.author_id == user.id
+        or db.classes.row(held.class_id)?.teacher_id == user.id
+        or (held.stage is :closed
+          and db.enrollments.row((held.class_id, user.id))?.is_admitted == true))
+  }
+
+  (found, its_round) = question(db, user, question_id) catch _ { return none }
+  if found.author_id != user.id and not may_see_results(db, user, its_round) { return none }
+  stored = try db.keys.get(question_id)
+  stored.read(private_rows.read_as(stored.owner))
+}
+
+fn may_see_results(db: State, user: User, its_round: Round) -> Bool {
+  its_round.stage is :closed or teaches(db, user, its_round.class_id)
 }

@@ -5,6 +5,7 @@ import ./classes
 import ./people { invited }
 import ./roster
 import ./rounds { Plan }
+import ./writing { Wording }
 
 pub data Classroom { id: Text, teacher: TestClient }
 
@@ -36,4 +37,22 @@ pub fn plan_for(topic: Str, quota: Int = 2) -> Plan { Plan { topic, instructions
 // Returns the round's id.
 pub fn Classroom.start_round(self, topic: Str) -> Text {
   @teacher.send(Server.rounds.create(@id, plan_for(topic)))
+}
+
+// These are positions among the choices that `wording_of` gives a question.
+pub const wrong = 0
+pub const right = 1
+
+pub fn wording_of(prompt: Str) -> Wording {
+  Wording {
+    prompt,
+    choices: ["No", "Yes", "Maybe"],
+    right_choice: right,
+    explanation: "Because of {prompt}.",
+  }
+}
+
+// Returns the question's id.
+pub fn write(author: TestClient, round_id: Str, prompt: Str) -> Text {
+  author.send(Server.writing.hand_in(round_id, wording_of(prompt)))
 }

@@ -56,12 +56,21 @@ export mutation replan(user: User, edit db: State, round_id: Text, change: Edit<
   round = access.round_as_teacher(db, user, round_id)
   check_stage(round, :writing)
   plan = change.over(round.plan)
+  questions = access.questions_as_teacher(db, user, round_id)
+  if questions.any(((_, question)) => db.count_written(round_id, question.author_id) > plan.quota) {
+    fail calls.invalid("Someone has already handed in more than that.", field: "quota")
+  }
+
   db.rounds.put(round_id, Round { ..round, plan })
   plan
 }
 
 export mutation delete(user: User, edit db: State, round_id: Text) {
   check_stage(access.round_as_teacher(db, user, round_id), :writing)
+  if not access.questions_as_teacher(db, user, round_id).is_empty() {
+    fail calls.invalid("Students have handed in questions, so this round can't be deleted.")
+  }
+
   db.rounds.remove(round_id)
 }
 

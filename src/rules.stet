@@ -1,6 +1,6 @@
 // How saved rows may change. Each function compares the State before a change with the State after
 // it, and `State.rules` holds every change to all of them.
-import ./state { Stage, State }
+import ./state { Question, Stage, State }
 
 pub fn teachers_own_classes(before: State, after: State, user_id: Str) -> Bool {
   after.classes.all_changes(before.classes, (_, was, now) => {
@@ -31,4 +31,46 @@ table may_follow(earlier: Stage, later: Stage) -> Bool {
   :writing   | :writing or :answering => true
   :answering | :closed                => true
   _          | _                      => false
+}
+
+pub fn authors_write_drafts(before: State, after: State, user_id: Str) -> Bool {
+  only_own_questions = after.questions.all_changes(
+    before.questions,
+    (_, was, now) => match (was, now) {
+      (some(earlier), some(later)) => asks_the_same(earlier, later)
+        or (may_write(before, earlier, user_id) and may_write(before, later, user_id))
+      (some(question), none) | (none, some(question)) => may_write(before, question, user_id)
+      (none, none) => true
+    },
+  )
+
+  only_own_keys = after.keys.all_changes(before.keys, (id, _, _) => {
+    if before.questions.get(id) is some(existing) { return may_write(before, existing, user_id) }
+    after.questions.get(id) is some(added) and may_write(before, added, user_id)
+  })
+
+  only_own_questions and only_own_keys
+}
+
+fn asks_the_same(earlier: Question, later: Question) -> Bool {
+  later == Question { ..earlier, status: later.status, teacher_note: later.teacher_note }
+}
+
+fn may_write(db: State, question: Question, user_id: Str) -> Bool {
+  round = db.rounds.get(question.round_id) else return false
+  question.author_id == user_id
+    and question.is_draft()
+    and round.stage is :writing
+    and db.is_student_of(round.class_id, user_id)
+}
+
+pub fn stays_within_quota(before: State, after: State) -> Bool {
+  after.questions.all_new_values(
+    before.questions,
+    question => (question.round_id, question.author_id),
+    ((round_id, author_id)) => {
+      after.rounds.get(round_id) is some(round)
+        and after.count_written(round_id, author_id) <= round.plan.quota
+    },
+  )
 }

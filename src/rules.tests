@@ -1,8 +1,9 @@
 // These tests break each rule on purpose. The mutations never do, so nothing else would notice if a
 // rule were weakened or removed.
+import server/private_rows { Private }
 import server/saved_state
 import ./roles { Role }
-import ./state { Class, Enrollment, Plan, Round }
+import ./state { Class, Enrollment, Key, Plan, Round, Status }
 
 fn class_of(teacher_id: Str) -> Class { Class { name: "Biology", teacher_id, code: "BCDFGH" } }
 
@@ -13,13 +14,21 @@ fn round_at(stage: Stage) -> Round {
   Round { class_id: "bio", plan: Plan { topic: "Cells", instructions: "" }, stage }
 }
 
-// Tess teaches Ann and Bo, and Cy has asked to join them.
-fn school(stage: Stage = :writing) -> State {
+fn question_by(author_id: Str, status: Status = :waiting) -> Question {
+  Question { round_id: "cells", author_id, prompt: "Which?", choices: ["a", "b"], status }
+}
+
+fn key_of(choice: Int) -> Private<Key> { Private("ann", Key { choice, explanation: "" }) }
+
+// Tess teaches Ann and Bo, and Cy has asked to join them. Ann has written one question.
+fn school(stage: Stage = :writing, status: Status = :waiting) -> State {
   var db = State {}
   db.classes.insert("bio", class_of("tess"))
   for id in ["ann", "bo"] { db.enrollments.insert(("bio", id), admitted) }
   db.enrollments.insert(("bio", "cy"), asking)
   db.rounds.insert("cells", round_at(stage))
+  db.questions.insert("q", question_by("ann", status))
+  db.keys.insert("q", key_of(0))
   db
 }
 
@@ -61,4 +70,32 @@ test "only its teacher changes a round, and it never goes back" {
     == (user == "tess" and from is :writing)
   expect may(user, school(), db => db.rounds.put("new", round_at(to)))
     == (user == "tess" and to is :writing)
+}
+
+test "only its author changes a question or its key, and only while it's a draft" {
+  (user, stage, status) = (each("tess", "ann", "bo"), each(Stage.all), each(Status.all))
+  is_allowed = user == "ann" and stage is :writing and status is :waiting | :sent_back
+  reworded = Question { ..question_by("ann", status), prompt: "Why?" }
+  expect may(user, school(stage, status), db => db.questions.put("q", reworded)) == is_allowed
+  expect may(user, school(stage, status), db => db.questions.remove("q")) == is_allowed
+  expect may(user, school(stage, status), db => db.keys.put("q", key_of(1))) == is_allowed
+  expect not may(
+    user,
+    school(stage, status),
+    db => db.questions.put("q", question_by("bo", status)),
+  )
+}
+
+test "only a student of the class adds a question, in their own name, during the writing" {
+  (user, author, stage) = (each("tess", "bo", "cy"), each("tess", "bo", "cy"), each(Stage.all))
+  expect may(user, school(stage), db => db.questions.put("new", question_by(author)))
+    == (user == "bo" and author == "bo" and stage is :writing)
+  expect not may(user, school(stage), db => db.questions.put("new", question_by(author, :approved)))
+}
+
+test "nobody hands in more questions than the round asks for" {
+  var full = school()
+  expect may("ann", full, db => db.questions.put("second", question_by("ann")))
+  full.questions.put("second", question_by("ann"))
+  expect not may("ann", full, db => db.questions.put("third", question_by("ann")))
 }

@@ -1,6 +1,7 @@
 // What the server saves, and the rules that it follows. Rows are held in memory, and each change is
 // synced to a log on disk before the reply is sent.
 import server/members
+import server/private_rows { Private }
 import server/saved_state
 import server/store
 import ./roles { Role }
@@ -53,6 +54,39 @@ pub RoundIndexes is store.Indexes<Text, Round> {
   fn add_keys(edit self, _id: Text, round: Round) { @class.add(round.class_id) }
 }
 
+pub type Prompt = Text
+  where not it.is_blank() and it.char_count() <= 500, "Write a question of up to 500 characters."
+
+pub type ChoiceText = Text where it.char_count() <= 200, "Keep a choice to 200 characters."
+
+pub type Status = waiting | sent_back | approved | voided
+
+// `teacher_note` says why it was sent back or voided.
+pub data Question {
+  round_id: Text,
+  author_id: Text,
+  prompt: Prompt,
+  choices: List<ChoiceText>,
+  status: Status = :waiting,
+  teacher_note: Text = "",
+}
+
+// A draft is still in its author's hands, and isn't part of the quiz.
+pub fn Question.is_draft(self) -> Bool { @status is :waiting | :sent_back }
+
+// `author` has the round's id and the author's.
+pub data QuestionIndexes { round: store.Index<Text>, author: store.Index<(Text, Text)> }
+
+pub QuestionIndexes is store.Indexes<Text, Question> {
+  fn add_keys(edit self, _id: Text, question: Question) {
+    @round.add(question.round_id)
+    @author.add((question.round_id, question.author_id))
+  }
+}
+
+// `choice` is the right answer's position among its question's choices.
+pub data Key { choice: Int, explanation: Paragraph }
+
 pub type State {
   pub names: store.Table<Text, UserName> = store.Table(),  // by user id
   pub classes: store.Table<Text, Class, store.InMemory, ClassIndexes> = store.Table(),
@@ -62,6 +96,8 @@ pub type State {
     store.Table(),
 
   pub rounds: store.Table<Text, Round, store.InMemory, RoundIndexes> = store.Table(),
+  pub questions: store.Table<Text, Question, store.InMemory, QuestionIndexes> = store.Table(),
+  pub keys: store.Table<Text, Private<Key>> = store.Table(),  // by question id
 }
 
 pub State is store.Tables
@@ -77,6 +113,10 @@ pub fn State.is_student_of(self, class_id: Str, user_id: Str) -> Bool {
 pub fn State.student_ids(self, class_id: Str) -> List<Text> {
   everyone = @enrollments.all().under(class_id).keys().map(((_, id)) => id)
   everyone.filter(id => @is_student_of(class_id, id))
+}
+
+pub fn State.count_written(self, round_id: Str, author_id: Str) -> Int {
+  @questions.count_by(it => it.author, (round_id, author_id))
 }
 
 pub const database = saved_state.Database<State>.new()
@@ -100,7 +140,7 @@ pub State is saved_state.Stored {
   // shows that no mutation ever breaks its rule.
   fn rules(before: State, after: State, edit tx: saved_state.Tx) {
     // A new table won't compile until it's listed here, as a reminder to give it a rule.
-    State { names, classes: _, enrollments: _, rounds: _ } = after
+    State { names, classes: _, enrollments: _, rounds: _, questions: _, keys: _ } = after
 
     only_own_name = names.all_changes(before.names, (user_id, _, _) => user_id == tx.user_id)
     tx.guard_rule(
@@ -125,5 +165,17 @@ pub State is saved_state.Stored {
       rules.rounds_move_forward(before, after, tx.user_id),
     )
     proved require kept_rounds
+
+    kept_wording = tx.keeps_rule(
+      "only its author writes a question or its key, and only while it's a draft",
+      rules.authors_write_drafts(before, after, tx.user_id),
+    )
+    proved require kept_wording
+
+    kept_quota = tx.keeps_rule(
+      "nobody hands in more questions than the round asks for",
+      rules.stays_within_quota(before, after),
+    )
+    proved require kept_quota
   }
 }

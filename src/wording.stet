@@ -1,0 +1,42 @@
+// A question as its author types it.
+import calls
+import unicode
+import ../share/limits { max_choices }
+import ./state { ChoiceText, Key, Paragraph, Prompt, Question }
+
+// `right_choice` is a position in `choices`, some of which may be blank.
+pub data Wording {
+  prompt: Prompt,
+  choices: List<ChoiceText> = ["", "", "", ""],
+  right_choice: Int?,
+  explanation: Paragraph,
+}
+
+pub fn Wording.new(question: Question, key: Key) -> Wording {
+  Wording {
+    prompt: question.prompt,
+    choices: question.choices,
+    right_choice: key.choice,
+    explanation: key.explanation,
+  }
+}
+
+// Returns the choices that aren't blank, and the key to them, or tells the author what to mend.
+pub fn Wording.choices_and_key(self) -> (List<ChoiceText>, Key) {
+  var choices = List<ChoiceText>(), right: Int? = none
+  for position, text in @choices {
+    if unicode.trim(text).is_empty() { continue }
+    if @right_choice == position { right = choices.size }
+    choices.push(text)
+  }
+
+  if not 2 <= choices.size <= max_choices { fail calls.invalid("Give 2 to {max_choices} choices.") }
+
+  // Case counts, since a question may be about Co and CO.
+  if Set.of(choices.map(text => Text(unicode.trim(text)))).size < choices.size {
+    fail calls.invalid("Two of the choices are the same.")
+  }
+
+  choice = right else fail calls.invalid("Mark which choice is the right answer.")
+  (choices, Key { choice, explanation: @explanation })
+}

@@ -1,0 +1,84 @@
+// A student's own questions.
+import calls { Edit, Seen }
+import server/backend { Tx, User }
+import server/private_rows { Private }
+import ./access
+import ./rounds { check_stage }
+import ./state { Question, State }
+import ./wording
+
+pub type Status = state.Status
+pub type Wording = wording.Wording
+
+pub data OwnQuestion { key id: Text, wording: Wording, status: Status, teacher_note: Text }
+
+export query mine(user: User, db: State, round_id: Text) -> List<OwnQuestion> {
+  access.own_questions(db, user, round_id).map(((id, question)) => shown(db, user, id, question))
+}
+
+fn shown(db: State, user: User, id: Str, question: Question) -> OwnQuestion {
+  key = access.key(db, user, id) else panic("an author can see their key")
+  OwnQuestion {
+    id,
+    wording: Wording(question, key),
+    status: question.status,
+    teacher_note: question.teacher_note,
+  }
+}
+
+// Returns the new question's id.
+export mutation hand_in(
+  user: User,
+  edit db: State,
+  edit tx: Tx,
+  round_id: Text,
+  typed: Wording,
+) -> Text {
+  round = access.round_as_student(db, user, round_id)
+  check_stage(round, :writing)
+  if db.count_written(round_id, user.id) >= round.plan.quota {
+    fail calls.invalid("You've already handed in all the questions that this round asks for.")
+  }
+
+  (choices, key) = typed.choices_and_key()
+  id = tx.new_id()
+  db.questions.insert(id, Question { round_id, author_id: user.id, prompt: typed.prompt, choices })
+  db.keys.put(id, Private(user.id, key))
+  id
+}
+
+// This also hands in again a question that was sent back. The teacher's note stays, so that they
+// can see what they asked for.
+export mutation revise(
+  user: User,
+  edit db: State,
+  question_id: Text,
+  change: Edit<Wording>,
+) -> Wording {
+  question = open_to_changes(db, user, question_id)
+  typed = change.over(shown(db, user, question_id, question).wording)
+  (choices, key) = typed.choices_and_key()
+  revised = Question { ..question, prompt: typed.prompt, choices, status: :waiting }
+  db.questions.put(question_id, revised)
+  db.keys.put(question_id, Private(user.id, key))
+  Wording(revised, key)
+}
+
+export mutation withdraw(user: User, edit db: State, seen: Seen<OwnQuestion>) {
+  id = seen.value.id
+  seen.check_unchanged(shown(db, user, id, open_to_changes(db, user, id)))
+  db.questions.remove(id)
+  db.keys.remove(id)
+}
+
+fn open_to_changes(db: State, user: User, id: Str) -> Question {
+  (question, round) = access.question_as_author(db, user, id)
+  check_stage(round, :writing)
+  if not question.is_draft() {
+    fail calls.invalid(
+      "That question has been approved. To change it, ask your teacher to send it back."
+    )
+  }
+
+  question
+}

@@ -1,0 +1,50 @@
+import server/scenarios
+import ./classroom { Classroom, plan_for, wording_of, write }
+import ./main { play }
+
+with scenarios
+
+test "a student can hand in as many questions as the round asks for, and no more" {
+  play(() => {
+    room = Classroom()
+    (ann, bo, round) = (room.enroll("ann"), room.enroll("bo"), room.start_round("Cells"))
+    _ = (write(ann, round, "A1"), write(ann, round, "A2"), write(bo, round, "B1"))
+    expect write(ann, round, "A3") fails e and e.message.starts_with("You've already handed in all")
+    ann.send(Server.writing.withdraw(Seen.of(ann.send(Server.writing.mine(round))[0])))
+    _ = (write(ann, round, "A3"), write(ann, room.start_round("Genes"), "A4"))
+    expect ann.send(Server.writing.mine(round)).map(it => it.wording.prompt) == ["A2", "A3"]
+  })
+}
+
+test "only a student of the class writes, and only its author changes a question" {
+  play(() => {
+    room = Classroom()
+    (ann, bo, round) = (room.enroll("ann"), room.enroll("bo"), room.start_round("Cells"))
+    id = write(ann, round, "A1")
+    revising = Server.writing.revise(id, Edit.of(wording_of("A1"), wording_of("Spoiled")))
+    withdrawing = Server.writing.withdraw(Seen.of(ann.send(Server.writing.mine(round))[0]))
+    for other in [copy bo, copy room.teacher] {
+      expect other.send(revising) fails e and e.message == "That isn't your question."
+      expect other.send(withdrawing) fails e and e.message == "That isn't your question."
+    }
+
+    expect write(room.teacher, round, "T1") fails e and e.kind is :forbidden
+    room.remove("ann")
+    expect write(ann, round, "A2") fails e and e.kind is :not_found
+    expect ann.send(revising) fails e and e.kind is :not_found
+  })
+}
+
+test "a round can't be deleted or cut down from under its questions" {
+  play(() => {
+    room = Classroom()
+    (ann, round) = (room.enroll("ann"), room.start_round("Cells"))
+    _ = (write(ann, round, "A1"), write(ann, round, "A2"))
+    fewer = Edit.of(plan_for("Cells"), plan_for("Cells", quota: 1))
+    expect room.teacher.send(Server.rounds.replan(round, fewer)) fails e
+      and e.message == "Someone has already handed in more than that."
+    expect room.teacher.send(Server.rounds.delete(round)) fails e
+      and e.message == "Students have handed in questions, so this round can't be deleted."
+    _ = room.teacher.send(Server.rounds.replan(round, Edit.of(plan_for("Cells"), plan_for("Life"))))
+  })
+}
