@@ -1,3 +1,4 @@
+import test_tabs { css, in_row }
 import server/scenarios
 import ./classroom { Classroom, plan_for, wording_of, write }
 import ./main { play }
@@ -46,5 +47,47 @@ test "a round can't be deleted or cut down from under its questions" {
     expect room.teacher.send(Server.rounds.delete(round)) fails e
       and e.message == "Students have handed in questions, so this round can't be deleted."
     _ = room.teacher.send(Server.rounds.replan(round, Edit.of(plan_for("Cells"), plan_for("Life"))))
+  })
+}
+
+// ## Through the page
+
+test "a student writes a question, is told what's missing, and hands it in" with test_tabs {
+  play(() => {
+    room = Classroom()
+    tab = room.enroll("ann").open_tab("/rounds/{room.start_round("Cells")}")
+    expect tab.is_visible("You've handed in 0 of 2")
+    tab.type("Question", "What makes ATP?")
+    tab.type("Choice A", "Nucleus")
+    tab.type("Choice C", "Ribosome")
+    tab.click("Add a choice")
+    tab.type("Choice E", "Mitochondrion")
+    tab.click("Hand in")
+    expect tab.is_visible("Mark which choice is the right answer.")
+
+    tab.click("E is right")
+    tab.click("Hand in")
+    expect tab.is_visible("You've handed in 1 of 2") and tab.is_visible("Waiting for review")
+    expect tab.texts(css(".choice-text")) == ["Nucleus", "Ribosome", "Mitochondrion"]
+    expect tab.texts(css(".right .choice-text")) == ["Mitochondrion"]
+    expect tab.value("Question") == ""
+  })
+}
+
+test "a student changes a key, and withdraws a question to make room" with test_tabs {
+  play(() => {
+    room = Classroom()
+    (ann, round) = (room.enroll("ann"), room.start_round("Cells"))
+    _ = (write(ann, round, "A1"), write(ann, round, "A2"))
+    tab = ann.open_tab("/rounds/{round}")
+    expect not tab.is_visible("Write a question")
+    tab.click(in_row("A2", "Edit"))
+    tab.click("C is right")
+    tab.click("Hand in again")
+    expect tab.texts(css(".right .choice-text")) == ["Yes", "Maybe"]
+
+    tab.click(in_row("A1", "Withdraw"))
+    tab.click("Withdraw it")
+    expect tab.texts(css(".prompt")) == ["A2"] and tab.is_visible("Write a question")
   })
 }

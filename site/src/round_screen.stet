@@ -3,6 +3,7 @@
 import icons { Icon }
 import ../../src/rounds
 import ./layout { Shell }
+import ./own_questions { WritingDesk }
 import ./round_controls { RoundControls }
 import ./stages { StageSteps }
 
@@ -11,16 +12,17 @@ view RoundScreen(id: Text) at "/rounds/{id}" in Shell {
 
   <title>{@round.plan.topic}</title>
   <header>
-    <div>
+    <hgroup>
       <a class="back" href="/classes/{@round.class_id}">
         <Icon name={icons.chevron_left}/>{@round.class_name}
       </a>
       <h1>{@round.plan.topic}</h1>
-    </div>
+    </hgroup>
     if @round.is_teacher { <RoundControls round={@round}/> }
   </header>
   if not @round.plan.instructions.is_blank() {
     <p class="typed muted">{@round.plan.instructions}</p>
   }
   <StageSteps current={@round.stage}/>
+  if not @round.is_teacher { <WritingDesk round={@round}/> }
 }

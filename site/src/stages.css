@@ -1,4 +1,4 @@
-.steps { display: grid; grid-template-columns: repeat(3, 1fr); gap: .5rem; padding: 0; list-style: none }
+.steps { display: grid; grid-template-columns: repeat(3, 1fr); gap: .5rem; padding: 0 0 .75rem; list-style: none }
 .steps li {
   display: flex;
   gap: .4rem;

@@ -1,0 +1,32 @@
+// The pieces that a question is drawn from, on any screen.
+import icons { Icon }
+import ../../src/writing { Status }
+
+pub fn letter_for(position: Int) -> Text { "ABCDEF"[position..position + 1] }
+
+pub view StatusBadge(status: Status) {
+  match status {
+    :waiting => <span class="badge">"Waiting for review"</span>
+    :sent_back => <span class="badge warning">"Sent back"</span>
+    :approved => <span class="badge success">"Approved"</span>
+    :voided => <span class="badge danger">"Voided"</span>
+  }
+}
+
+pub view ChoicesWithKey(choices: [Text], right_choice: Int?) {
+  <ol class="choices">
+    for i, text in choices key i {
+      <li class="choice" class.right={right_choice == i}>
+        <span class="letter">{letter_for(i)}</span>
+        <span class="choice-text">{text}</span>
+        if right_choice == i {
+          <span class="key-mark"><Icon name={icons.check}/>"Right"</span>
+        }
+      </li>
+    }
+  </ol>
+}
+
+pub view Explanation(text: Str) {
+  if not text.is_blank() { <p class="typed muted"><strong>"Why: "</strong>{text}</p> }
+}
