@@ -107,6 +107,12 @@ pub fn question_as_author(db: State, user: User, id: Str) -> (Question, Round) {
   (found, its_round)
 }
 
+pub fn question_as_teacher(db: State, user: User, id: Str) -> (Question, Round) {
+  (found, its_round) = question(db, user, id)
+  check_teaches(db, user, its_round.class_id)
+  (found, its_round)
+}
+
 // ## Secrets
 
 // This is the only way to see a key.

@@ -1,11 +1,13 @@
 // The class that most scenes start from.
+import calls { Seen }
 import server/scenarios { TestClient }
 import ./account { joined }
 import ./classes
 import ./people { invited }
+import ./review
 import ./roster
 import ./rounds { Plan }
-import ./writing { Wording }
+import ./writing { Submission, Wording }
 
 pub data Classroom { id: Text, teacher: TestClient }
 
@@ -55,4 +57,17 @@ pub fn wording_of(prompt: Str) -> Wording {
 // Returns the question's id.
 pub fn write(author: TestClient, round_id: Str, prompt: Str) -> Text {
   author.send(Server.writing.hand_in(round_id, wording_of(prompt)))
+}
+
+// A question as the teacher sees it now.
+pub fn Classroom.seen(self, round_id: Str, id: Str) -> Seen<Submission> {
+  listed = @teacher.send(Server.review.list(round_id)).map(it => it.submission)
+  Seen.of(listed.first_where(it => it.id == id) else panic("it isn't listed"))
+}
+
+// Has `author` write a question and the teacher approve it, and returns its id.
+pub fn Classroom.approved(self, author: TestClient, round_id: Str, prompt: Str) -> Text {
+  id = write(author, round_id, prompt)
+  @teacher.send(Server.review.approve(@seen(round_id, id)))
+  id
 }

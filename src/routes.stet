@@ -6,6 +6,7 @@ import ./account_mail
 import ./classes
 import ./people
 import ./reset
+import ./review
 import ./roster
 import ./rounds
 import ./state { database }
@@ -24,6 +25,7 @@ pub fn add(edit router: backend.Router) {
   classes.add_routes(edit router)
   people.add_routes(edit router)
   reset.add_routes(edit router)
+  review.add_routes(edit router)
   roster.add_routes(edit router)
   rounds.add_routes(edit router)
   writing.add_routes(edit router)

@@ -74,3 +74,19 @@ pub fn stays_within_quota(before: State, after: State) -> Bool {
     },
   )
 }
+
+pub fn teachers_decide(before: State, after: State, user_id: Str) -> Bool {
+  after.questions.all_changes(before.questions, (_, was, now) => {
+    later = now else return true
+    earlier = was else return later.status is :waiting
+    if later.status == earlier.status { return true }
+
+    round = before.rounds.get(earlier.round_id) else return false
+    is_teacher = before.is_teacher_of(round.class_id, user_id)
+    match later.status {
+      :waiting => may_write(before, earlier, user_id)
+      :approved | :sent_back => is_teacher and round.stage is :writing
+      :voided => is_teacher and round.stage is not :writing and earlier.status is :approved
+    }
+  })
+}

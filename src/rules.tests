@@ -99,3 +99,17 @@ test "nobody hands in more questions than the round asks for" {
   full.questions.put("second", question_by("ann"))
   expect not may("ann", full, db => db.questions.put("third", question_by("ann")))
 }
+
+table is_a_fair_move(user: Str, stage: Stage, from: Status, to: Status) -> Bool {
+  "ann"  | :writing              | :sent_back | :waiting                => true
+  "tess" | :writing              | _          | :approved or :sent_back => true
+  "tess" | :answering or :closed | :approved  | :voided                 => true
+  _      | _                     | _          | _                       => false
+}
+
+test "only the teacher decides on a question, and once the quiz opens can only void one" {
+  (user, stage) = (each("tess", "ann", "bo"), each(Stage.all))
+  (from, to) = (each(Status.all), each(Status.all))
+  expect may(user, school(stage, from), db => db.questions.put("q", question_by("ann", to)))
+    == (from == to or is_a_fair_move(user, stage, from, to))
+}

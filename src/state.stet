@@ -177,5 +177,11 @@ pub State is saved_state.Stored {
       rules.stays_within_quota(before, after),
     )
     proved require kept_quota
+
+    kept_decisions = tx.keeps_rule(
+      "only the teacher decides on a question",
+      rules.teachers_decide(before, after, tx.user_id),
+    )
+    proved require kept_decisions
   }
 }

@@ -10,15 +10,17 @@ import ./wording
 pub type Status = state.Status
 pub type Wording = wording.Wording
 
-pub data OwnQuestion { key id: Text, wording: Wording, status: Status, teacher_note: Text }
+// A question as its author and the teacher see it.
+pub data Submission { key id: Text, wording: Wording, status: Status, teacher_note: Text }
 
-export query mine(user: User, db: State, round_id: Text) -> List<OwnQuestion> {
-  access.own_questions(db, user, round_id).map(((id, question)) => shown(db, user, id, question))
+export query mine(user: User, db: State, round_id: Text) -> List<Submission> {
+  access.own_questions(db, user, round_id)
+    .map(((id, question)) => submission(db, user, id, question))
 }
 
-fn shown(db: State, user: User, id: Str, question: Question) -> OwnQuestion {
-  key = access.key(db, user, id) else panic("an author can see their key")
-  OwnQuestion {
+pub fn submission(db: State, user: User, id: Str, question: Question) -> Submission {
+  key = access.key(db, user, id) else panic("its author and the teacher can see a key")
+  Submission {
     id,
     wording: Wording(question, key),
     status: question.status,
@@ -56,7 +58,7 @@ export mutation revise(
   change: Edit<Wording>,
 ) -> Wording {
   question = open_to_changes(db, user, question_id)
-  typed = change.over(shown(db, user, question_id, question).wording)
+  typed = change.over(submission(db, user, question_id, question).wording)
   (choices, key) = typed.choices_and_key()
   revised = Question { ..question, prompt: typed.prompt, choices, status: :waiting }
   db.questions.put(question_id, revised)
@@ -64,9 +66,9 @@ export mutation revise(
   Wording(revised, key)
 }
 
-export mutation withdraw(user: User, edit db: State, seen: Seen<OwnQuestion>) {
+export mutation withdraw(user: User, edit db: State, seen: Seen<Submission>) {
   id = seen.value.id
-  seen.check_unchanged(shown(db, user, id, open_to_changes(db, user, id)))
+  seen.check_unchanged(submission(db, user, id, open_to_changes(db, user, id)))
   db.questions.remove(id)
   db.keys.remove(id)
 }

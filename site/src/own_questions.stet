@@ -3,7 +3,7 @@ import calls
 import icons { Icon }
 import widgets/dialog
 import ../../src/rounds { RoundCard }
-import ../../src/writing { OwnQuestion }
+import ../../src/writing { Submission }
 import ./layout { Loading }
 import ./question_editor { NewQuestionForm, RevisionForm }
 import ./question_parts { ChoicesWithKey, Explanation, StatusBadge }
@@ -33,7 +33,7 @@ pub view WritingDesk(round: RoundCard) {
   </div>
 }
 
-view OwnQuestionCard(question: OwnQuestion) {
+view OwnQuestionCard(question: Submission) {
   live decision = calls.deciding_on(question)
   var is_editing = false
 

@@ -2,7 +2,7 @@
 import editing { Draft }
 import icons { Icon }
 import ../../share/limits { max_choices }
-import ../../src/writing { OwnQuestion, Wording }
+import ../../src/writing { Submission, Wording }
 import ./layout { FormButtons, LongField }
 import ./question_parts { letter_for }
 
@@ -24,7 +24,7 @@ pub view NewQuestionForm(round_id: Text) {
   </form>
 }
 
-pub view RevisionForm(question: OwnQuestion, on.close) {
+pub view RevisionForm(question: Submission, on.close) {
   var draft = Draft.of(question.wording)
 
   <form

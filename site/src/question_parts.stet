@@ -1,8 +1,13 @@
 // The pieces that a question is drawn from, on any screen.
+import avatar { Avatar }
 import icons { Icon }
 import ../../src/writing { Status }
 
 pub fn letter_for(position: Int) -> Text { "ABCDEF"[position..position + 1] }
+
+pub view Author(name: Str) {
+  <div class="row"><Avatar name={name}/><span class="author muted">{name}</span></div>
+}
 
 pub view StatusBadge(status: Status) {
   match status {

@@ -4,6 +4,7 @@ import icons { Icon }
 import ../../src/rounds
 import ./layout { Shell }
 import ./own_questions { WritingDesk }
+import ./review_desk { ReviewDesk }
 import ./round_controls { RoundControls }
 import ./stages { StageSteps }
 
@@ -24,5 +25,5 @@ view RoundScreen(id: Text) at "/rounds/{id}" in Shell {
     <p class="typed muted">{@round.plan.instructions}</p>
   }
   <StageSteps current={@round.stage}/>
-  if not @round.is_teacher { <WritingDesk round={@round}/> }
+  if @round.is_teacher { <ReviewDesk round={@round}/> } else { <WritingDesk round={@round}/> }
 }

@@ -1,0 +1,38 @@
+// The teacher's decisions about questions. Each takes the question as the teacher saw it, so one
+// that its author has changed since can't be approved unread.
+import calls { Seen }
+import server/backend { User }
+import ./access
+import ./account
+import ./rounds { check_stage }
+import ./state { Question, State }
+import ./writing { Submission }
+
+pub type Reason = Text
+  where not it.is_blank() and it.char_count() <= 500, "Give a reason of up to 500 characters."
+
+pub data Authored { submission: Submission, author: Text }
+
+export query list(user: User, db: State, round_id: Text) -> List<Authored> {
+  access.questions_as_teacher(db, user, round_id).map(((id, question)) => Authored {
+    submission: writing.submission(db, user, id, question),
+    author: account.name_of(db, question.author_id),
+  })
+}
+
+export mutation approve(user: User, edit db: State, seen: Seen<Submission>) {
+  question = under_review(db, user, seen)
+  db.questions.put(seen.value.id, Question { ..question, status: :approved, teacher_note: "" })
+}
+
+export mutation send_back(user: User, edit db: State, seen: Seen<Submission>, reason: Reason) {
+  question = under_review(db, user, seen)
+  db.questions.put(seen.value.id, Question { ..question, status: :sent_back, teacher_note: reason })
+}
+
+fn under_review(db: State, user: User, seen: Seen<Submission>) -> Question {
+  (question, round) = access.question_as_teacher(db, user, seen.value.id)
+  check_stage(round, :writing)
+  seen.check_unchanged(writing.submission(db, user, seen.value.id, question))
+  question
+}
