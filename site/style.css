@@ -31,6 +31,8 @@
   .with-aside > aside { position: sticky; top: 5rem }
 }
 
+.question-grid { display: grid; grid-template-columns: repeat(auto-fill, minmax(min(26rem, 100%), 1fr)); gap: 1rem }
+.question-grid > * { align-content: start }
 .prompt { font: 600 1.2rem / 1.35 var(--font-heading); white-space: pre-wrap; text-wrap: wrap }
 .choices { display: grid; gap: .4rem; padding: 0; list-style: none }
 .choice {

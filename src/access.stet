@@ -48,6 +48,12 @@ fn check_teaches(db: State, user: User, class_id: Str) {
   if not teaches(db, user, class_id) { fail calls.forbidden("Only the teacher can do that.") }
 }
 
+fn check_is_student(db: State, user: User, class_id: Str) {
+  if not db.is_student_of(class_id, user.id) {
+    fail calls.forbidden("Only the class's students write and answer questions.")
+  }
+}
+
 // ## Rounds
 
 // Gives the oldest first.
@@ -69,10 +75,7 @@ pub fn round_as_teacher(db: State, user: User, id: Str) -> Round {
 
 pub fn round_as_student(db: State, user: User, id: Str) -> Round {
   found = round(db, user, id)
-  if not db.is_student_of(found.class_id, user.id) {
-    fail calls.forbidden("Only the class's students write and answer questions.")
-  }
-
+  check_is_student(db, user, found.class_id)
   found
 }
 
@@ -86,6 +89,13 @@ pub fn questions_as_teacher(db: State, user: User, round_id: Str) -> List<(Text,
 pub fn own_questions(db: State, user: User, round_id: Str) -> List<(Text, Question)> {
   _ = round(db, user, round_id)
   db.questions.all_with_key(it => it.author, (round_id, user.id)).to_list()
+}
+
+// A student sees none of their classmates' questions until the quiz opens.
+pub fn questions_to_answer(db: State, user: User, round_id: Str) -> List<(Text, Question)> {
+  if round_as_student(db, user, round_id).stage is :writing { return [] }
+  all = db.questions.all_with_key(it => it.round, round_id).to_list()
+  all.filter(((_, found)) => found.status is :approved and found.author_id != user.id)
 }
 
 fn question(db: State, user: User, id: Str) -> (Question, Round) {
@@ -113,6 +123,13 @@ pub fn question_as_teacher(db: State, user: User, id: Str) -> (Question, Round) 
   (found, its_round)
 }
 
+pub fn question_as_respondent(db: State, user: User, id: Str) -> (Question, Round) {
+  (found, its_round) = question(db, user, id)
+  check_is_student(db, user, its_round.class_id)
+  if found.author_id == user.id { fail calls.forbidden("You can't answer your own question.") }
+  (found, its_round)
+}
+
 // ## Secrets
 
 // This is the only way to see a key.
@@ -130,6 +147,11 @@ pub fn key(db: State, user: User, question_id: Str) -> Key? {
   if found.author_id != user.id and not may_see_results(db, user, its_round) { return none }
   stored = try db.keys.get(question_id)
   stored.read(private_rows.read_as(stored.owner))
+}
+
+pub fn own_answer(db: State, user: User, question_id: Str) -> Int? {
+  stored = try db.answers.get((question_id, user.id))
+  stored.read(private_rows.read_as(user.id))
 }
 
 fn may_see_results(db: State, user: User, its_round: Round) -> Bool {

@@ -6,7 +6,7 @@ import ./classes
 import ./people { invited }
 import ./review
 import ./roster
-import ./rounds { Plan }
+import ./rounds { Lineup, Plan }
 import ./writing { Submission, Wording }
 
 pub data Classroom { id: Text, teacher: TestClient }
@@ -70,4 +70,12 @@ pub fn Classroom.approved(self, author: TestClient, round_id: Str, prompt: Str) 
   id = write(author, round_id, prompt)
   @teacher.send(Server.review.approve(@seen(round_id, id)))
   id
+}
+
+pub fn Classroom.lineup(self, round_id: Str) -> Seen<Lineup> {
+  Seen.of(@teacher.send(Server.rounds.one(round_id)).lineup else panic("the teacher gets one"))
+}
+
+pub fn Classroom.open_quiz(self, round_id: Str) {
+  @teacher.send(Server.rounds.open_quiz(@lineup(round_id)))
 }

@@ -17,8 +17,8 @@ import ./people
 import ./routes
 import ./state { database }
 
-// No code but this can look inside a saved key.
-claim never uses private_rows.read_as except [access.key]
+// No code but these functions can look inside a saved key or answer.
+claim never uses private_rows.read_as except [access.key, access.own_answer]
 
 fn main() {
   system.private_file_modes()  // so that this machine's other users can't read what it saves

@@ -1,5 +1,5 @@
 // A class's rounds, which its teacher plans and moves from stage to stage.
-import calls { Edit }
+import calls { Edit, Seen }
 import server/backend { Tx, User }
 import ./access
 import ./state { Round, State }
@@ -7,6 +7,10 @@ import ./state { Round, State }
 pub type Plan = state.Plan
 pub type Stage = state.Stage
 
+// How many of a round's questions have each status.
+pub data Lineup { round_id: Text, approved: Int, waiting: Int, sent_back: Int }
+
+// Only the teacher gets `lineup`.
 pub data RoundCard {
   key id: Text,
   class_id: Text,
@@ -14,6 +18,7 @@ pub data RoundCard {
   plan: Plan,
   stage: Stage,
   is_teacher: Bool,
+  lineup: Lineup?,
 }
 
 // Gives the newest first.
@@ -28,13 +33,25 @@ export query one(user: User, db: State, round_id: Text) -> RoundCard {
 }
 
 fn card_for(db: State, user: User, id: Str, round: Round) -> RoundCard {
+  is_teacher = access.teaches(db, user, round.class_id)
   RoundCard {
     id,
     class_id: round.class_id,
     class_name: access.class(db, user, round.class_id).name,
     plan: round.plan,
     stage: round.stage,
-    is_teacher: access.teaches(db, user, round.class_id),
+    is_teacher,
+    lineup: if is_teacher { lineup_of(db, user, id) } else { none },
+  }
+}
+
+fn lineup_of(db: State, user: User, round_id: Str) -> Lineup {
+  statuses = access.questions_as_teacher(db, user, round_id).map(((_, question)) => question.status)
+  Lineup {
+    round_id,
+    approved: statuses.count(it => it is :approved),
+    waiting: statuses.count(it => it is :waiting),
+    sent_back: statuses.count(it => it is :sent_back),
   }
 }
 
@@ -72,6 +89,20 @@ export mutation delete(user: User, edit db: State, round_id: Text) {
   }
 
   db.rounds.remove(round_id)
+}
+
+// This leaves out whatever isn't approved, so it's refused if a question has come in unseen.
+export mutation open_quiz(user: User, edit db: State, seen: Seen<Lineup>) {
+  id = seen.value.round_id
+  round = access.round_as_teacher(db, user, id)
+  check_stage(round, :writing)
+  lineup = lineup_of(db, user, id)
+  seen.check_unchanged(
+    lineup,
+    message: "The questions have just changed. Take another look, and then open the quiz.",
+  )
+  if lineup.approved == 0 { fail calls.invalid("Approve at least one question first.") }
+  db.rounds.put(id, Round { ..round, stage: :answering })
 }
 
 pub fn check_stage(round: Round, needed: Stage) {

@@ -5,6 +5,7 @@ import ./account
 import ./account_mail
 import ./classes
 import ./people
+import ./quiz
 import ./reset
 import ./review
 import ./roster
@@ -24,6 +25,7 @@ pub fn add(edit router: backend.Router) {
   account.add_routes(edit router)
   classes.add_routes(edit router)
   people.add_routes(edit router)
+  quiz.add_routes(edit router)
   reset.add_routes(edit router)
   review.add_routes(edit router)
   roster.add_routes(edit router)

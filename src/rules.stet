@@ -90,3 +90,20 @@ pub fn teachers_decide(before: State, after: State, user_id: Str) -> Bool {
     }
   })
 }
+
+pub fn authors_never_answer(before: State, after: State) -> Bool {
+  after.answers.all_changes(before.answers, ((question_id, student_id), _, _) => {
+    after.questions.get(question_id) is some(question) and question.author_id != student_id
+  })
+}
+
+pub fn students_answer_open_quizzes(before: State, after: State, user_id: Str) -> Bool {
+  after.answers.all_changes(before.answers, ((question_id, student_id), _, _) => {
+    question = before.questions.get(question_id) else return false
+    round = before.rounds.get(question.round_id) else return false
+    student_id == user_id
+      and before.is_student_of(round.class_id, user_id)
+      and question.status is :approved
+      and round.stage is :answering
+  })
+}

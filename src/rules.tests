@@ -113,3 +113,15 @@ test "only the teacher decides on a question, and once the quiz opens can only v
   expect may(user, school(stage, from), db => db.questions.put("q", question_by("ann", to)))
     == (from == to or is_a_fair_move(user, stage, from, to))
 }
+
+test "only a classmate of its author answers a question, if it's in an open quiz" {
+  (user, stage, status) = (each("tess", "ann", "bo", "cy"), each(Stage.all), each(Status.all))
+  expect may(user, school(stage, status), db => db.answers.put(("q", user), Private(user, 0)))
+    == (user == "bo" and stage is :answering and status is :approved)
+}
+
+test "nobody answers for someone else" {
+  var open = school(:answering, :approved)
+  open.enrollments.put(("bio", "cy"), admitted)
+  expect not may(each("tess", "cy"), open, db => db.answers.put(("q", "bo"), Private("bo", 0)))
+}

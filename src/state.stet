@@ -98,6 +98,9 @@ pub type State {
   pub rounds: store.Table<Text, Round, store.InMemory, RoundIndexes> = store.Table(),
   pub questions: store.Table<Text, Question, store.InMemory, QuestionIndexes> = store.Table(),
   pub keys: store.Table<Text, Private<Key>> = store.Table(),  // by question id
+
+  // The position of the choice that was picked, by question id and student id.
+  pub answers: store.Table<(Text, Text), Private<Int>> = store.Table(),
 }
 
 pub State is store.Tables
@@ -140,7 +143,8 @@ pub State is saved_state.Stored {
   // shows that no mutation ever breaks its rule.
   fn rules(before: State, after: State, edit tx: saved_state.Tx) {
     // A new table won't compile until it's listed here, as a reminder to give it a rule.
-    State { names, classes: _, enrollments: _, rounds: _, questions: _, keys: _ } = after
+    State { names, classes: _, enrollments: _, rounds: _, questions: _, keys: _, answers: _ } =
+      after
 
     only_own_name = names.all_changes(before.names, (user_id, _, _) => user_id == tx.user_id)
     tx.guard_rule(
@@ -183,5 +187,15 @@ pub State is saved_state.Stored {
       rules.teachers_decide(before, after, tx.user_id),
     )
     proved require kept_decisions
+
+    kept_authors_out =
+      tx.keeps_rule("nobody answers their own question", rules.authors_never_answer(before, after))
+    proved require kept_authors_out
+
+    kept_answers = tx.keeps_rule(
+      "a student answers only for themselves, and only in an open quiz",
+      rules.students_answer_open_quizzes(before, after, tx.user_id),
+    )
+    proved require kept_answers
   }
 }

@@ -15,7 +15,7 @@ pub view WritingDesk(round: RoundCard) {
     <div class="stack">
       if @mine is some(mine) {
         <h2>"You've handed in {mine.size} of {round.plan.quota}"</h2>
-        for question in mine { <OwnQuestionCard question={question}/> }
+        for question in mine { <OwnQuestionCard question={question} is_locked={false}/> }
         if mine.size < round.plan.quota { <NewQuestionForm round_id={round.id}/> }
       } else {
         <Loading failure={@mine.failure}/>
@@ -33,7 +33,24 @@ pub view WritingDesk(round: RoundCard) {
   </div>
 }
 
-view OwnQuestionCard(question: Submission) {
+// The same questions, once the quiz has opened.
+pub view LockedQuestions(round_id: Text) {
+  live mine = Server.writing.mine(round_id)
+
+  if @mine is some(mine) {
+    if mine.is_empty() {
+      <p class="empty">"You didn't hand in a question for this round."</p>
+    }
+    <div class="question-grid">
+      for question in mine { <OwnQuestionCard question={question} is_locked={true}/> }
+    </div>
+  } else {
+    <Loading failure={@mine.failure}/>
+  }
+}
+
+view OwnQuestionCard(question: Submission, is_locked: Bool) {
+  live is_draft = question.status is :waiting | :sent_back
   live decision = calls.deciding_on(question)
   var is_editing = false
 
@@ -48,7 +65,13 @@ view OwnQuestionCard(question: Submission) {
   }
 
   <article class="card stack">
-    <div><StatusBadge status={question.status}/></div>
+    <div>
+      if is_locked and @is_draft {
+        <span class="badge">"Left out of the quiz"</span>
+      } else {
+        <StatusBadge status={question.status}/>
+      }
+    </div>
     if question.status is :sent_back | :voided {
       <p class="alert warning typed">"Your teacher says: {question.teacher_note}"</p>
     }
@@ -61,7 +84,7 @@ view OwnQuestionCard(question: Submission) {
         right_choice={question.wording.right_choice}
       />
       <Explanation text={question.wording.explanation}/>
-      if question.status is :waiting | :sent_back {
+      if @is_draft and not is_locked {
         <div class="row">
           <button on.click={@is_editing = true}><Icon name={icons.pencil}/>"Edit"</button>
           <button class="ghost" on.click={await withdraw()}>"Withdraw"</button>

@@ -1,14 +1,17 @@
 // The teacher's buttons at the top of a round.
+import calls
+import icons { Icon }
 import router
 import widgets/dialog
-import ../../src/rounds { RoundCard }
+import ../../src/rounds { Lineup, RoundCard }
 import ./plan_dialogs { ReplanDialog }
 
 pub view RoundControls(round: RoundCard) {
   <div class="row">
-    if round.stage is :writing {
-      <DeleteButton round={round}/>
+    if round.stage is :writing and round.lineup is some(lineup) {
+      if lineup.approved + lineup.waiting + lineup.sent_back == 0 { <DeleteButton round={round}/> }
       <EditButton round={round}/>
+      <OpenQuizButton lineup={lineup}/>
     }
   </div>
 }
@@ -31,4 +34,25 @@ view EditButton(round: RoundCard) {
   if @is_open {
     <ReplanDialog round={round} on.close={@is_open = false}/>
   }
+}
+
+view OpenQuizButton(lineup: Lineup) {
+  // The counts change all through a lesson, so the server is sent those that the teacher was asked
+  // about.
+  fn open(asked: Lineup) {
+    left_out = asked.waiting + asked.sent_back
+    title = "Open the quiz with {asked.approved.with_noun("question", "questions")}?"
+    var detail = "Nobody can write or change a question after this."
+    if left_out > 0 {
+      detail += " {left_out.with_noun("question", "questions")} that you haven't approved will be left out."
+    }
+
+    if await dialog.confirm(title, detail: detail, accept: "Open it") {
+      await Server.rounds.open_quiz(calls.Seen.of(asked))
+    }
+  }
+
+  <button class="primary" disabled={lineup.approved == 0} on.click={await open(lineup)}>
+    <Icon name={icons.play}/>"Open the quiz"
+  </button>
 }

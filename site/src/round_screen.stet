@@ -4,6 +4,7 @@ import icons { Icon }
 import ../../src/rounds
 import ./layout { Shell }
 import ./own_questions { WritingDesk }
+import ./quiz_desk { QuizDesk }
 import ./review_desk { ReviewDesk }
 import ./round_controls { RoundControls }
 import ./stages { StageSteps }
@@ -25,5 +26,10 @@ view RoundScreen(id: Text) at "/rounds/{id}" in Shell {
     <p class="typed muted">{@round.plan.instructions}</p>
   }
   <StageSteps current={@round.stage}/>
-  if @round.is_teacher { <ReviewDesk round={@round}/> } else { <WritingDesk round={@round}/> }
+  match (@round.stage, @round.is_teacher) {
+    (:writing, true) => <ReviewDesk round={@round}/>
+    (:writing, false) => <WritingDesk round={@round}/>
+    (_, true) => <p class="empty">"The class is answering."</p>
+    (_, false) => <QuizDesk round={@round}/>
+  }
 }

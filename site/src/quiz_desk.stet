@@ -1,0 +1,99 @@
+// Where a student answers their classmates' questions.
+import widgets/tabs
+import ../../src/quiz { QuizQuestion }
+import ../../src/rounds { RoundCard }
+import ./layout { Loading }
+import ./own_questions { LockedQuestions }
+import ./question_parts { letter_for }
+
+table Tab | label: Str {
+  quiz    | "Quiz"
+  own     | "Your questions"
+}
+
+pub view QuizDesk(round: RoundCard) {
+  live sheet = Server.quiz.sheet(round.id)
+  var tab = Tab.quiz
+
+  <tabs.Tabs id="quiz" aria-label="Round" items={Tab.all} selected={@tab} on.select={@tab = value}>
+    view label(item) { {item.label} }
+  </tabs.Tabs>
+  <tabs.Panel id="quiz">
+    if @tab is :own {
+      <LockedQuestions round_id={round.id}/>
+    } else if @sheet is some(questions) {
+      <Sheet questions={questions}/>
+    } else {
+      <Loading failure={@sheet.failure}/>
+    }
+  </tabs.Panel>
+}
+
+view Sheet(questions: List<QuizQuestion>) {
+  if questions.is_empty() {
+    <p class="empty">
+      "This quiz has no questions by anyone else, so there's nothing for you to answer."
+    </p>
+  } else {
+    <div class="with-aside">
+      <div class="stack">
+        for i, question in questions { <QuestionToAnswer number={i + 1} question={question}/> }
+      </div>
+      <SheetProgress questions={questions}/>
+    </div>
+  }
+}
+
+view QuestionToAnswer(number: Int, question: QuizQuestion) {
+  // A pick shows at once, and goes back with a notice if it can't be saved.
+  live pending = Server.quiz.answer.pending_for(question.id)?.choice
+  live chosen = if @pending is none { question.chosen } else { @pending }
+
+  <article class="card stack" id="question-{number}">
+    <div class="row">
+      <span class="muted">"Question {number}"</span>
+      if @pending is not none {
+        <span class="status end">"Saving"</span>
+      } else if question.chosen is not none {
+        <span class="status primary end">"Saved"</span>
+      }
+    </div>
+    <h3 class="prompt">{question.prompt}</h3>
+    <div class="choices" role="radiogroup" aria-label="Question {number}">
+      for i, text in question.choices key i {
+        <label class="choice" class.chosen={@chosen == i}>
+          <input
+            type="radio"
+            name="answer-{number}"
+            aria-label={text}
+            checked={@chosen == i}
+            on.change={Server.quiz.answer(question.id, i)}
+          />
+          <span class="letter">{letter_for(i)}</span>
+          <span class="choice-text">{text}</span>
+        </label>
+      }
+    </div>
+  </article>
+}
+
+view SheetProgress(questions: List<QuizQuestion>) {
+  live answered = questions.count(question => question.chosen is not none)
+
+  <aside class="card stack">
+    <h3 role="status">"{@answered} of {questions.size} answered"</h3>
+    <nav class="jumps" aria-label="Questions">
+      for i, question in questions {
+        <a href="#question-{i + 1}" class.done={question.chosen is not none}>"{i + 1}"</a>
+      }
+    </nav>
+    <p class="muted">
+      if @answered == questions.size {
+        "That's all of them, and there's nothing to hand in. "
+      } else {
+        "One that you skip counts as wrong. "
+      }
+      "You can change your answers until your teacher closes the round."
+    </p>
+  </aside>
+}

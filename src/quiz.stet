@@ -1,0 +1,27 @@
+// Answering the questions that others wrote. Nothing here reads a key, so no reply or refusal can
+// give one away.
+import calls
+import server/backend { User }
+import server/private_rows { Private }
+import ./access
+import ./rounds { check_stage }
+import ./state { State }
+
+pub data QuizQuestion { key id: Text, prompt: Text, choices: List<Text>, chosen: Int? }
+
+export query sheet(user: User, db: State, round_id: Text) -> List<QuizQuestion> {
+  access.questions_to_answer(db, user, round_id).map(((id, question)) => QuizQuestion {
+    id,
+    prompt: question.prompt,
+    choices: question.choices,
+    chosen: access.own_answer(db, user, id),
+  })
+}
+
+export mutation answer(user: User, edit db: State, question_id: Text, choice: Int) {
+  (question, round) = access.question_as_respondent(db, user, question_id)
+  check_stage(round, :answering)
+  if question.status is not :approved { fail calls.invalid("That question isn't in the quiz.") }
+  if not 0 <= choice < question.choices.size { fail calls.invalid("Pick one of the choices.") }
+  db.answers.put((question_id, user.id), Private(user.id, choice))
+}

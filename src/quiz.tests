@@ -1,0 +1,123 @@
+import calls { Edit }
+import test_tabs { css, in_row }
+import server/scenarios { TestClient, becomes_true }
+import ./classroom { Classroom, plan_for, right, wording_of, write }
+import ./main { play }
+import ./writing
+import ./review
+
+with scenarios
+
+// Ann has an approved question and one that's waiting, and Bo has two that are approved.
+pub data Quiz {
+  room: Classroom,
+  round: Text,
+  ann: TestClient,
+  bo: TestClient,
+  a1: Text,
+  a2: Text,
+  b1: Text,
+  b2: Text,
+}
+
+pub fn written_quiz() -> Quiz {
+  room = Classroom()
+  (ann, bo, round) = (room.enroll("ann"), room.enroll("bo"), room.start_round("Cells"))
+  (a1, a2) = (room.approved(ann, round, "A1"), write(ann, round, "A2"))
+  (b1, b2) = (room.approved(bo, round, "B1"), room.approved(bo, round, "B2"))
+  Quiz { room, round, ann, bo, a1, a2, b1, b2 }
+}
+
+pub fn opened_quiz() -> Quiz {
+  quiz = written_quiz()
+  quiz.room.open_quiz(quiz.round)
+  quiz
+}
+
+test "the teacher opens the quiz, and a student answers what others wrote" with test_tabs {
+  play(() => {
+    Quiz { room, round, ann, bo, .. } = written_quiz()
+    (desk, tab) = (room.teacher.open_tab("/rounds/{round}"), ann.open_tab("/rounds/{round}"))
+    desk.click("Open the quiz")
+    expect desk.is_visible("Open the quiz with 3 questions?")
+    expect desk.has_text(css("dialog"), "1 question that you haven't approved will be left out.")
+    desk.click("Open it")
+
+    expect becomes_true(10s, () => tab.is_visible("0 of 2 answered"))
+    expect tab.texts(css(".prompt")) == ["B1", "B2"]
+    tab.click(in_row("B2", "No"))
+    tab.click(in_row("B2", "Maybe"))
+    tab.reload()
+    expect tab.is_visible("1 of 2 answered") and tab.is_checked(in_row("B2", "Maybe"))
+    expect tab.texts(css(".jumps .done")) == ["2"]
+
+    tab.click("Your questions")
+    expect tab.texts(css("article .badge")) == ["Approved", "Left out of the quiz"]
+    expect not tab.is_visible("Edit")
+    expect bo.open_tab("/rounds/{round}").texts(css(".prompt")) == ["A1"]
+  })
+}
+
+test "nobody answers their own question, and the teacher and outsiders answer none" {
+  play(() => {
+    Quiz { room, round, ann, a1, .. } = opened_quiz()
+    answering = Server.quiz.answer(a1, right)
+    expect ann.send(answering) fails e and e.message == "You can't answer your own question."
+    expect room.teacher.send(answering) fails e and e.kind is :forbidden
+    outsider = Classroom(teacher_name: "tom").enroll("zed")
+    expect outsider.send(answering) fails e and e.kind is :not_found
+    expect outsider.send(Server.quiz.sheet(round)) fails e and e.kind is :not_found
+  })
+}
+
+test "an answer has to be one of the choices of an approved question" {
+  play(() => {
+    Quiz { bo, a1, a2, .. } = opened_quiz()
+    expect bo.send(Server.quiz.answer(a2, right)) fails e
+      and e.message == "That question isn't in the quiz."
+    for choice in [-1, 3] {
+      expect bo.send(Server.quiz.answer(a1, choice)) fails e
+        and e.message == "Pick one of the choices."
+    }
+  })
+}
+
+test "nobody sees or answers a classmate's question until the teacher opens the quiz" {
+  play(() => {
+    Quiz { room, round, bo, a1, .. } = written_quiz()
+    expect bo.send(Server.quiz.sheet(round)).is_empty()
+    expect bo.send(Server.quiz.answer(a1, right)) fails e
+      and e.message == "The quiz hasn't opened yet."
+    expect bo.send(Server.rounds.open_quiz(room.lineup(round))) fails e and e.kind is :forbidden
+  })
+}
+
+test "a quiz doesn't open with no questions, or over one that the teacher hasn't heard of" {
+  play(() => {
+    Quiz { room, round, .. } = written_quiz()
+    expect room.open_quiz(room.start_round("Genes")) fails e
+      and e.message == "Approve at least one question first."
+    seen = room.lineup(round)
+    _ = write(room.enroll("cy"), round, "C1")
+    expect room.teacher.send(Server.rounds.open_quiz(seen)) fails e
+      and e.code == "changed_elsewhere"
+  })
+}
+
+test "once the quiz is open, it's too late to write or review" {
+  play(() => {
+    Quiz { room, round, ann, a1, a2, .. } = opened_quiz()
+    replies = [
+      room.enroll("cy").post_call(Server.writing.hand_in(round, wording_of("C1"))),
+      ann.post_call(Server.writing.revise(a2, Edit.of(wording_of("A2"), wording_of("A3")))),
+      ann.post_call(Server.writing.withdraw(room.seen(round, a2))),
+      room.teacher.post_call(Server.review.approve(room.seen(round, a2))),
+      room.teacher.post_call(Server.review.send_back(room.seen(round, a1), "No.")),
+      room.teacher.post_call(
+        Server.rounds.replan(round, Edit.of(plan_for("Cells"), plan_for("Life")))
+      ),
+    ]
+
+    expect replies.all(reply => reply.contains("since the quiz has opened."))
+  })
+}
