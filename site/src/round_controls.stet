@@ -37,8 +37,6 @@ view EditButton(round: RoundCard) {
 }
 
 view OpenQuizButton(lineup: Lineup) {
-  // The counts change all through a lesson, so the server is sent those that the teacher was asked
-  // about.
   fn open(asked: Lineup) {
     left_out = asked.waiting + asked.sent_back
     title = "Open the quiz with {asked.approved.with_noun("question", "questions")}?"
@@ -48,6 +46,7 @@ view OpenQuizButton(lineup: Lineup) {
     }
 
     if await dialog.confirm(title, detail: detail, accept: "Open it") {
+      // allow(unchecked-edit): The counts keep changing, and these are the ones in the dialog.
       await Server.rounds.open_quiz(calls.Seen.of(asked))
     }
   }

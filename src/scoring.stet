@@ -1,0 +1,88 @@
+// A student's two scores. They're never saved, but worked out from the answers whenever they're
+// shown, so voiding a question corrects all of them at once.
+import ../share/sweet_spot { Tally, top_points }
+import ./state { Status }
+
+pub data Score { points: Int, out_of: Int }
+
+// How one question went. `answers` has every answer that counts, without names, and `answer_by`
+// has those whose names the viewer may see.
+pub data Outcome {
+  author_id: Text,
+  status: Status,
+  right_choice: Int,
+  answers: List<Int>,
+  answer_by: Map<Text, Int>,
+}
+
+pub fn Outcome.tally(self) -> Tally {
+  Tally { right: @answers.count(choice => choice == @right_choice), respondents: @answers.size }
+}
+
+pub fn answering(outcomes: [Outcome], student_id: Str) -> Score {
+  claim result.out_of == outcomes.count(it => could_take(it, student_id))
+  claim result.points
+    == outcomes.count(it => could_take(it, student_id) and got_right(it, student_id))
+
+  // Nobody gets more than full marks, or is kept from them by a question that they couldn't take.
+  claim 0 <= result.points <= result.out_of
+  claim if (every it in outcomes {
+    got_right(it, student_id) or it.author_id == student_id or it.status is not :approved
+  }) {
+    result.points == result.out_of
+  }
+
+  var score = Score { points: 0, out_of: 0 }
+  for outcome in outcomes {
+    if outcome.status is not :approved or outcome.author_id == student_id { continue }
+    score.out_of += 1
+    if outcome.answer_by.get(student_id) == outcome.right_choice { score.points += 1 }
+  }
+
+  score
+}
+
+pub fn writing(outcomes: [Outcome], student_id: Str) -> Score {
+  claim result.out_of == outcomes.sum(it => if is_judged(it, student_id) { 3 } else { 0 })
+  claim result.points == outcomes.sum(it => if is_judged(it, student_id) { worth(it) } else { 0 })
+  claim 0 <= result.points <= result.out_of
+
+  var score = Score { points: 0, out_of: 0 }
+  for outcome in outcomes {
+    if outcome.status is not :approved or outcome.author_id != student_id { continue }
+    verdict = outcome.tally().verdict()
+    if verdict is :unanswered { continue }
+    score.out_of += top_points
+    score.points += verdict.points()
+  }
+
+  score
+}
+
+// ## The rules, as NOTES.md gives them
+// The claims use these in place of the code's own helpers, so that one slip can't change both.
+
+spec fn could_take(outcome: Outcome, student_id: Str) -> Bool {
+  outcome.status is :approved and outcome.author_id != student_id
+}
+
+spec fn got_right(outcome: Outcome, student_id: Str) -> Bool {
+  outcome.answer_by.get(student_id) == some(outcome.right_choice)
+}
+
+spec fn is_judged(outcome: Outcome, author_id: Str) -> Bool {
+  outcome.status is :approved and outcome.author_id == author_id and outcome.answers.size > 0
+}
+
+spec fn worth(outcome: Outcome) -> Int {
+  right = outcome.answers.count(choice => choice == outcome.right_choice)
+  if outcome.answers.size <= 3 * right <= 2 * outcome.answers.size { 3 } else { 1 }
+}
+
+// Everyone's scores are just what they'd be if the voided question had never been written.
+pub proof fn voided_question_drops_out(all: [Outcome], rest: [Outcome], at: Size, student_id: Str) {
+  require at < all.size and all[at].status is :voided
+  require identical(rest, all[..at] + all[at + 1..])
+  claim answering(all, student_id) == answering(rest, student_id)
+  claim writing(all, student_id) == writing(rest, student_id)
+}
