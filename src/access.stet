@@ -91,11 +91,17 @@ pub fn own_questions(db: State, user: User, round_id: Str) -> List<(Text, Questi
   db.questions.all_with_key(it => it.author, (round_id, user.id)).to_list()
 }
 
-// A student sees none of their classmates' questions until the quiz opens.
-pub fn questions_to_answer(db: State, user: User, round_id: Str) -> List<(Text, Question)> {
-  if round_as_student(db, user, round_id).stage is :writing { return [] }
+// The questions that the quiz opened with, in order, including any that were voided since. Until it
+// opens, students see none of each other's.
+pub fn quiz_questions(db: State, user: User, round_id: Str) -> List<(Text, Question)> {
+  if round(db, user, round_id).stage is :writing { return [] }
   all = db.questions.all_with_key(it => it.round, round_id).to_list()
-  all.filter(((_, found)) => found.status is :approved and found.author_id != user.id)
+  all.filter(((_, found)) => not found.is_draft())
+}
+
+// If students knew who wrote a question, they could answer it so as to help or hurt them.
+pub fn author_name(db: State, user: User, its_round: Round, written: Question) -> Text? {
+  if teaches(db, user, its_round.class_id) { db.names.get(written.author_id) } else { none }
 }
 
 fn question(db: State, user: User, id: Str) -> (Question, Round) {
@@ -135,12 +141,7 @@ pub fn question_as_respondent(db: State, user: User, id: Str) -> (Question, Roun
 // This is the only way to see a key.
 pub fn key(db: State, user: User, question_id: Str) -> Key? {
   claim if result is not none {
-    db.questions.row(question_id) is some(asked)
-      and db.rounds.row(asked.round_id) is some(held)
-      and (asked.author_id == user.id
-        or db.classes.row(held.class_id)?.teacher_id == user.id
-        or (held.stage is :closed
-          and db.enrollments.row((held.class_id, user.id))?.is_admitted == true))
+    db.questions.row(question_id)?.author_id == user.id or is_revealed_to(db, user.id, question_id)
   }
 
   (found, its_round) = question(db, user, question_id) catch _ { return none }
@@ -154,6 +155,43 @@ pub fn own_answer(db: State, user: User, question_id: Str) -> Int? {
   stored.read(private_rows.read_as(user.id))
 }
 
-fn may_see_results(db: State, user: User, its_round: Round) -> Bool {
+// `all` is sorted, so that its order doesn't say who gave which.
+pub data Answers { all: List<Int> = [], by_student: Map<Text, Int> = Map() }
+
+// The answers that count for a question. This is the only way to see someone else's, and a student
+// gets no name with them but their own.
+pub fn answers(db: State, user: User, question_id: Str) -> Answers? {
+  claim if result is not none { is_revealed_to(db, user.id, question_id) }
+
+  (_, its_round) = question(db, user, question_id) catch _ { return none }
+  if not may_see_results(db, user, its_round) { return none }
+  is_teacher = teaches(db, user, its_round.class_id)
+  var found = Answers {}
+  for id in db.students_to_score(its_round) {
+    stored = db.answers.get((question_id, id)) else continue
+    choice = stored.read(private_rows.read_as(id)) else panic("a student owns their answer")
+    found.all.push(choice)
+    if is_teacher or id == user.id { found.by_student[id] = choice }
+  }
+
+  found.all.sort()
+  found
+}
+
+pub fn students_with_visible_scores(db: State, user: User, its_round: Round) -> List<Text> {
+  is_teacher = teaches(db, user, its_round.class_id)
+  db.students_to_score(its_round).filter(id => is_teacher or id == user.id)
+}
+
+pub fn may_see_results(db: State, user: User, its_round: Round) -> Bool {
   its_round.stage is :closed or teaches(db, user, its_round.class_id)
+}
+
+// The claims read the rows for themselves, so that a slip in a helper above can't change them too.
+spec fn is_revealed_to(db: State, user_id: Str, question_id: Str) -> Bool {
+  found = db.questions.row(question_id) else return false
+  its_round = db.rounds.row(found.round_id) else return false
+  is_teacher = db.classes.row(its_round.class_id)?.teacher_id == user_id
+  is_student = db.enrollments.row((its_round.class_id, user_id))?.is_admitted == true
+  is_teacher or (is_student and its_round.stage is :closed)
 }

@@ -79,3 +79,5 @@ pub fn Classroom.lineup(self, round_id: Str) -> Seen<Lineup> {
 pub fn Classroom.open_quiz(self, round_id: Str) {
   @teacher.send(Server.rounds.open_quiz(@lineup(round_id)))
 }
+
+pub fn Classroom.close(self, round_id: Str) { @teacher.send(Server.rounds.close(round_id)) }

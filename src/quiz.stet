@@ -7,15 +7,23 @@ import ./access
 import ./rounds { check_stage }
 import ./state { State }
 
-pub data QuizQuestion { key id: Text, prompt: Text, choices: List<Text>, chosen: Int? }
+// A question has the same `number` for everyone, so that the class can talk about it.
+pub data QuizQuestion { key id: Text, number: Int, prompt: Text, choices: List<Text>, chosen: Int? }
 
 export query sheet(user: User, db: State, round_id: Text) -> List<QuizQuestion> {
-  access.questions_to_answer(db, user, round_id).map(((id, question)) => QuizQuestion {
-    id,
-    prompt: question.prompt,
-    choices: question.choices,
-    chosen: access.own_answer(db, user, id),
-  })
+  var to_answer = List<QuizQuestion>()
+  for i, (id, question) in access.quiz_questions(db, user, round_id) {
+    if question.status is :voided or question.author_id == user.id { continue }
+    to_answer.push(QuizQuestion {
+      id,
+      number: i + 1,
+      prompt: question.prompt,
+      choices: question.choices,
+      chosen: access.own_answer(db, user, id),
+    })
+  }
+
+  to_answer
 }
 
 export mutation answer(user: User, edit db: State, question_id: Text, choice: Int) {

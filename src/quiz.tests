@@ -49,7 +49,7 @@ test "the teacher opens the quiz, and a student answers what others wrote" with 
     tab.click(in_row("B2", "Maybe"))
     tab.reload()
     expect tab.is_visible("1 of 2 answered") and tab.is_checked(in_row("B2", "Maybe"))
-    expect tab.texts(css(".jumps .done")) == ["2"]
+    expect tab.texts(css(".jumps .done")) == ["3"]
 
     tab.click("Your questions")
     expect tab.texts(css("article .badge")) == ["Approved", "Left out of the quiz"]

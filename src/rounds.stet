@@ -105,6 +105,13 @@ export mutation open_quiz(user: User, edit db: State, seen: Seen<Lineup>) {
   db.rounds.put(id, Round { ..round, stage: :answering })
 }
 
+export mutation close(user: User, edit db: State, round_id: Text) {
+  round = access.round_as_teacher(db, user, round_id)
+  check_stage(round, :answering)
+  closing_roster = db.student_ids(round.class_id)
+  db.rounds.put(round_id, Round { ..round, stage: :closed, closing_roster })
+}
+
 pub fn check_stage(round: Round, needed: Stage) {
   if round.stage != needed { fail calls.invalid(wrong_stage_message(needed, round.stage)) }
 }

@@ -7,6 +7,7 @@ import ./classes
 import ./people
 import ./quiz
 import ./reset
+import ./results
 import ./review
 import ./roster
 import ./rounds
@@ -27,6 +28,7 @@ pub fn add(edit router: backend.Router) {
   people.add_routes(edit router)
   quiz.add_routes(edit router)
   reset.add_routes(edit router)
+  results.add_routes(edit router)
   review.add_routes(edit router)
   roster.add_routes(edit router)
   rounds.add_routes(edit router)

@@ -46,7 +46,8 @@ pub data Plan { topic: Topic, instructions: Paragraph, quota: Quota = 2 }
 
 pub type Stage = writing | answering | closed
 
-pub data Round { class_id: Text, plan: Plan, stage: Stage }
+// `closing_roster` has the students who were in the class when the round closed.
+pub data Round { class_id: Text, plan: Plan, stage: Stage, closing_roster: List<Text> = [] }
 
 pub data RoundIndexes { class: store.Index<Text> }
 
@@ -116,6 +117,11 @@ pub fn State.is_student_of(self, class_id: Str, user_id: Str) -> Bool {
 pub fn State.student_ids(self, class_id: Str) -> List<Text> {
   everyone = @enrollments.all().under(class_id).keys().map(((_, id)) => id)
   everyone.filter(id => @is_student_of(class_id, id))
+}
+
+// These students get scores, and only their answers count.
+pub fn State.students_to_score(self, round: Round) -> List<Text> {
+  if round.stage is :closed { round.closing_roster } else { @student_ids(round.class_id) }
 }
 
 pub fn State.count_written(self, round_id: Str, author_id: Str) -> Int {

@@ -37,21 +37,21 @@ view Sheet(questions: List<QuizQuestion>) {
   } else {
     <div class="with-aside">
       <div class="stack">
-        for i, question in questions { <QuestionToAnswer number={i + 1} question={question}/> }
+        for question in questions { <QuestionToAnswer question={question}/> }
       </div>
       <SheetProgress questions={questions}/>
     </div>
   }
 }
 
-view QuestionToAnswer(number: Int, question: QuizQuestion) {
+view QuestionToAnswer(question: QuizQuestion) {
   // A pick shows at once, and goes back with a notice if it can't be saved.
   live pending = Server.quiz.answer.pending_for(question.id)?.choice
   live chosen = if @pending is none { question.chosen } else { @pending }
 
-  <article class="card stack" id="question-{number}">
+  <article class="card stack" id="question-{question.number}">
     <div class="row">
-      <span class="muted">"Question {number}"</span>
+      <span class="muted">"Question {question.number}"</span>
       if @pending is not none {
         <span class="status end">"Saving"</span>
       } else if question.chosen is not none {
@@ -59,12 +59,12 @@ view QuestionToAnswer(number: Int, question: QuizQuestion) {
       }
     </div>
     <h3 class="prompt">{question.prompt}</h3>
-    <div class="choices" role="radiogroup" aria-label="Question {number}">
+    <div class="choices" role="radiogroup" aria-label="Question {question.number}">
       for i, text in question.choices key i {
         <label class="choice" class.chosen={@chosen == i}>
           <input
             type="radio"
-            name="answer-{number}"
+            name="answer-{question.number}"
             aria-label={text}
             checked={@chosen == i}
             on.change={Server.quiz.answer(question.id, i)}
@@ -83,8 +83,10 @@ view SheetProgress(questions: List<QuizQuestion>) {
   <aside class="card stack">
     <h3 role="status">"{@answered} of {questions.size} answered"</h3>
     <nav class="jumps" aria-label="Questions">
-      for i, question in questions {
-        <a href="#question-{i + 1}" class.done={question.chosen is not none}>"{i + 1}"</a>
+      for question in questions {
+        <a href="#question-{question.number}" class.done={question.chosen is not none}>
+          "{question.number}"
+        </a>
       }
     </nav>
     <p class="muted">
@@ -95,5 +97,8 @@ view SheetProgress(questions: List<QuizQuestion>) {
       }
       "You can change your answers until your teacher closes the round."
     </p>
+    <small class="muted">
+      "A missing number is a question of your own, or one that was voided."
+    </small>
   </aside>
 }

@@ -1,0 +1,114 @@
+import server/scenarios { TestClient }
+import ./classroom { Classroom, right, write, wrong }
+import ./main { play }
+import ./quiz
+
+with scenarios
+
+pub data Played {
+  room: Classroom,
+  round: Text,
+  ann: TestClient,
+  bo: TestClient,
+  di: TestClient,
+  a1: Text,
+  b1: Text,
+}
+
+// Leaves the quiz open, with these answers. Ann wrote A1 and A2, and so on. Di's question was never
+// approved.
+//
+//         A1     A2     B1     B2     C1
+//   ann                 right  wrong  -
+//   bo    right  right                -
+//   cy    wrong  right  right  -
+//   di    wrong  right  wrong  -      -
+pub fn answered_quiz() -> Played {
+  room = Classroom()
+  (di, cy, bo, ann) = (room.enroll("di"), room.enroll("cy"), room.enroll("bo"), room.enroll("ann"))
+  round = room.start_round("Cells")
+  _ = write(di, round, "D1")
+  (a1, a2) = (room.approved(ann, round, "A1"), room.approved(ann, round, "A2"))
+  (b1, b2) = (room.approved(bo, round, "B1"), room.approved(bo, round, "B2"))
+  _ = room.approved(cy, round, "C1")
+  room.open_quiz(round)
+
+  also_wrong = 2
+  give(ann, [(b1, right), (b2, wrong)])
+  give(bo, [(a1, right), (a2, right)])
+  give(cy, [(a1, wrong), (a2, right), (b1, right)])
+  give(di, [(a1, also_wrong), (a2, right), (b1, wrong)])
+  Played { room, round, ann, bo, di, a1, b1 }
+}
+
+pub fn closed_round() -> Played {
+  played = answered_quiz()
+  played.room.close(played.round)
+  played
+}
+
+fn give(student: TestClient, answers: [(Text, Int)]) {
+  for (question_id, choice) in answers { student.send(Server.quiz.answer(question_id, choice)) }
+}
+
+// Each line has a name, the score for answering, and the score for writing.
+pub fn scores_seen_by(viewer: TestClient, round_id: Str) -> List<Text> {
+  viewer.send(Server.results.of_round(round_id)).scores.map(it => {
+    "{it.name} {it.answering.points}/{it.answering.out_of} {it.writing.points}/{it.writing.out_of}"
+  })
+}
+
+pub const all_scores: List<Text> = ["ann 1/3 4/6", "bo 2/3 4/6", "cy 2/4 0/0", "di 1/5 0/0"]
+
+test "the teacher sees everyone's scores, and a student only their own" {
+  play(() => {
+    Played { room, round, bo, .. } = closed_round()
+    expect scores_seen_by(room.teacher, round) == all_scores
+    expect scores_seen_by(bo, round) == ["bo 2/3 4/6"]
+    expect bo.send(Server.results.of_round(round)).questions.all(it => it.author is none)
+  })
+}
+
+test "students get no results until the teacher closes the round, and can't answer after" {
+  play(() => {
+    Played { room, round, di, a1, .. } = answered_quiz()
+    expect scores_seen_by(di, round) fails e
+      and e.message == "The results aren't out until the teacher closes the round."
+    expect di.send(Server.rounds.close(round)) fails e and e.kind is :forbidden
+    expect room.close(room.start_round("Genes")) fails e
+      and e.message == "The quiz hasn't opened yet."
+
+    room.close(round)
+    expect give(di, [(a1, right)]) fails e and e.message == "This round has closed."
+    expect room.close(round) fails e and e.message == "This round has closed."
+    expect room.open_quiz(round) fails e and e.message == "This round has closed."
+  })
+}
+
+test "only a student's last answer counts" {
+  play(() => {
+    Played { room, round, bo, a1, .. } = answered_quiz()
+    give(bo, [(a1, wrong)])
+    room.close(round)
+    expect scores_seen_by(room.teacher, round)[..2] == ["ann 1/3 2/6", "bo 1/3 4/6"]
+  })
+}
+
+test "someone removed before closing has no score, and their answers don't count" {
+  play(() => {
+    Played { room, round, .. } = answered_quiz()
+    room.remove("bo")
+    room.close(round)
+    expect scores_seen_by(room.teacher, round) == ["ann 1/3 2/6", "cy 2/4 0/0", "di 1/5 0/0"]
+  })
+}
+
+test "joining or leaving the class after closing changes no score" {
+  play(() => {
+    Played { room, round, bo, .. } = closed_round()
+    room.remove("bo")
+    expect scores_seen_by(room.enroll("ed"), round).is_empty()
+    expect scores_seen_by(room.teacher, round) == all_scores
+    expect scores_seen_by(bo, round) fails e and e.kind is :not_found
+  })
+}
