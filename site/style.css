@@ -7,7 +7,7 @@
   --font-size: 15px;
   --font-heading: "Iowan Old Style", Charter, "Bitstream Charter", Georgia, serif;
   --right: light-dark(#15753c, #6ad394);
-  --right-tint: color-mix(in srgb, var(--right) 10%, var(--card));
+  --right-tint: color-mix(in srgb, var(--right) 14%, var(--card));
 }
 
 .page { width: 100%; max-width: 74rem; overflow-wrap: anywhere }
@@ -32,10 +32,14 @@
 }
 
 .question-grid { display: grid; grid-template-columns: repeat(auto-fill, minmax(min(26rem, 100%), 1fr)); gap: 1rem }
-.question-grid > * { align-content: start }
+.question-grid > .card { display: flex; flex-direction: column }
+.question-grid > .card > .last-line { margin-top: auto }
 .prompt { font: 600 1.2rem / 1.35 var(--font-heading); white-space: pre-wrap; text-wrap: wrap }
 .choices { display: grid; gap: .4rem; padding: 0; list-style: none }
 .choice {
+  position: relative;
+  isolation: isolate;
+  overflow: hidden;
   display: flex;
   gap: .7rem;
   align-items: center;
@@ -57,6 +61,9 @@
   font-size: .8rem;
   font-weight: 700;
 }
+.picks { min-width: 2ch; font-variant-numeric: tabular-nums; font-weight: 600; text-align: end }
+.share { position: absolute; z-index: -1; inset-block: 0; inset-inline-start: 0; background: color-mix(in srgb, var(--foreground) 8%, var(--card)) }
+.choice.right .share { background: var(--right-tint) }
 .choice.right { border-color: var(--right) }
 .choice.right .letter { background: var(--right); color: var(--card) }
 .key-mark { display: flex; gap: .2rem; align-items: center; color: var(--right); font-size: .85rem; font-weight: 600; white-space: nowrap }

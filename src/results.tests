@@ -1,3 +1,4 @@
+import test_tabs { css }
 import server/scenarios { TestClient }
 import ./classroom { Classroom, right, write, wrong }
 import ./main { play }
@@ -110,5 +111,59 @@ test "joining or leaving the class after closing changes no score" {
     expect scores_seen_by(room.enroll("ed"), round).is_empty()
     expect scores_seen_by(room.teacher, round) == all_scores
     expect scores_seen_by(bo, round) fails e and e.kind is :not_found
+  })
+}
+
+// ## Through the page
+
+test "a student sees their two scores, and what each question earned them" with test_tabs {
+  play(() => {
+    Played { round, ann, .. } = closed_round()
+    tab = ann.open_tab("/rounds/{round}")
+    expect tab.texts(css(".big-score")) == ["1 of 3", "4 of 6"]
+    expect tab.texts(css(".prompt")) == ["A1", "A2", "B1", "B2", "C1"]
+    expect tab.texts(css(".verdict"))
+      == ["Sweet spot", "Too easy", "Sweet spot", "Too hard", "Unanswered"]
+    expect tab.texts(css(".earned")) == [
+      "You earned 3 points",
+      "You earned 1 point",
+      "You got it right",
+      "You missed it",
+      "You didn't answer",
+    ]
+    expect tab.texts(css(".tally")) == [
+      "1 of 3 got it right",
+      "3 of 3 got it right",
+      "2 of 3 got it right",
+      "0 of 1 got it right",
+      "No answers",
+    ]
+    expect tab.texts(css(".choice:has(.yours) .choice-text")) == ["Yes", "No"]
+    expect tab.is_visible("Why: Because of B1.")
+  })
+}
+
+test "the drawings put each question in its zone, and size each choice by its picks"
+    with test_tabs {
+  play(() => {
+    Played { round, bo, .. } = closed_round()
+    tab = bo.open_tab("/rounds/{round}")
+    expect tab.texts(css(".hard .dot")) == ["4"]
+    expect tab.texts(css(".sweet .dot")) == ["1", "3"]
+    expect tab.texts(css(".easy .dot")) == ["2"]
+    expect tab.texts(css(".dot.own")) == ["4", "3"]
+    expect tab.texts(css("#question-3 .picks")) == ["1", "2", "0"]
+    expect (tab.attribute(css("#question-3 .right .share"), "style") else "").contains("66%")
+  })
+}
+
+test "a student is told why they have no writing score, or no scores at all" with test_tabs {
+  play(() => {
+    Played { room, round, di, .. } = closed_round()
+    tab = di.open_tab("/rounds/{round}")
+    expect tab.texts(css(".big-score")) == ["1 of 5", "0 of 0"]
+    expect tab.has_text(css("main"), "No question of yours counted.")
+    newcomer = room.enroll("ed").open_tab("/rounds/{round}")
+    expect newcomer.has_text(css("main"), "You weren't in the class when this round closed")
   })
 }

@@ -7,6 +7,7 @@ import ../../src/writing { Submission }
 import ./layout { Loading }
 import ./question_editor { NewQuestionForm, RevisionForm }
 import ./question_parts { ChoicesWithKey, Explanation, StatusBadge }
+import ./verdicts { PointsGuide }
 
 pub view WritingDesk(round: RoundCard) {
   live mine = Server.writing.mine(round.id)
@@ -26,6 +27,7 @@ pub view WritingDesk(round: RoundCard) {
       <p>
         "A question earns you the most when between a third and two thirds of those who answer it get it right."
       </p>
+      <PointsGuide/>
       <p class="muted">
         "Make each wrong choice a mistake that someone could really make. A trick question may be sent back or voided."
       </p>

@@ -18,14 +18,29 @@ pub view StatusBadge(status: Status) {
   }
 }
 
-pub view ChoicesWithKey(choices: [Text], right_choice: Int?) {
+// Once there are answers, `picks` counts those who picked each choice, and `chosen` is the
+// viewer's.
+pub view ChoicesWithKey(
+  choices: [Text],
+  right_choice: Int?,
+  picks: [Int] = [],
+  chosen: Int? = none,
+) {
+  live respondents = picks.sum()
+
   <ol class="choices">
     for i, text in choices key i {
       <li class="choice" class.right={right_choice == i}>
         <span class="letter">{letter_for(i)}</span>
         <span class="choice-text">{text}</span>
+        if chosen == i { <span class="badge primary yours">"You"</span> }
         if right_choice == i {
           <span class="key-mark"><Icon name={icons.check}/>"Right"</span>
+        }
+        if @respondents > 0 {
+          <span class="picks">"{picks[i]}"</span>
+          <span class="sr-only">"picked this"</span>
+          <span class="share" style.width="{100 * picks[i] / @respondents}%"></span>
         }
       </li>
     }

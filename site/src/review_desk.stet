@@ -65,7 +65,7 @@ view ReviewCard(authored: Authored) {
         <FormButtons on.cancel={@is_sending_back = false}>"Send it back"</FormButtons>
       </form>
     } else {
-      <div class="row">
+      <div class="row last-line">
         if @question.status is not :approved {
           <button on.click={await Server.review.approve(@decision.seen)}>
             <Icon name={icons.check}/>"Approve"

@@ -8,6 +8,7 @@ import ./quiz_desk { QuizDesk }
 import ./review_desk { ReviewDesk }
 import ./round_controls { RoundControls }
 import ./stages { StageSteps }
+import ./student_results { StudentResults }
 
 view RoundScreen(id: Text) at "/rounds/{id}" in Shell {
   live round = await Server.rounds.one(id)
@@ -30,6 +31,7 @@ view RoundScreen(id: Text) at "/rounds/{id}" in Shell {
     (:writing, true) => <ReviewDesk round={@round}/>
     (:writing, false) => <WritingDesk round={@round}/>
     (_, true) => <p class="empty">"The class is answering."</p>
-    (_, false) => <QuizDesk round={@round}/>
+    (:answering, false) => <QuizDesk round={@round}/>
+    (:closed, false) => <StudentResults round_id={id}/>
   }
 }

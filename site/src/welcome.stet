@@ -1,6 +1,7 @@
 // What a visitor sees: the idea of the game, and the form to sign in.
 import icons { Icon }
 import ./sign_in { SignInForm }
+import ./verdicts { PointsGuide }
 
 pub view Welcome() {
   <main class="welcome">
@@ -12,6 +13,7 @@ pub view Welcome() {
         <li><strong>"Answer "</strong>"the ones that they wrote."</li>
         <li><strong>"Score "</strong>"the most when yours are neither obvious nor impossible."</li>
       </ol>
+      <PointsGuide/>
     </div>
     <SignInForm/>
   </main>

@@ -1,0 +1,93 @@
+// What a student sees of a closed round: their two scores, and every question with its key.
+import icons { Icon }
+import ../../src/results { QuestionResult, Score, StudentScores }
+import ./layout { Loading }
+import ./result_card { ResultCard }
+import ./scores { ScoreBar }
+import ./verdicts { Spectrum }
+
+pub view StudentResults(round_id: Text) {
+  live found = Server.results.of_round(round_id)
+
+  if @found is some(found) {
+    if found.scores.first() is some(mine) {
+      <TwoScores mine={mine}/>
+    } else {
+      <p class="alert">
+        "You weren't in the class when this round closed, so you have no scores in it."
+      </p>
+    }
+    <div class="card stack">
+      <hgroup>
+        <h2>"Where the questions landed"</h2>
+        <p>"They go from the hardest to the easiest, with any of yours in purple."</p>
+      </hgroup>
+      <Spectrum questions={found.questions}/>
+    </div>
+    <Questions heading="Your questions" questions={found.questions.filter(it => it.is_own)}/>
+    <Questions
+      heading="Your classmates' questions"
+      questions={found.questions.filter(it => not it.is_own)}
+    />
+  } else {
+    <Loading failure={@found.failure}/>
+  }
+}
+
+view TwoScores(mine: StudentScores) {
+  <div class="question-grid">
+    <ScoreCard heading="Answering" score={mine.answering}>
+      if mine.answering.out_of == 0 {
+        "There were no questions for you to take."
+      } else {
+        "That's out of the questions that you could take, so not your own or any that were voided."
+      }
+    </ScoreCard>
+    <ScoreCard heading="Writing" score={mine.writing}>
+      if mine.writing.out_of == 0 {
+        "No question of yours counted. One has to be approved and answered, and not voided."
+      } else {
+        "That's out of what you'd get if all of yours that counted had hit the sweet spot."
+      }
+    </ScoreCard>
+  </div>
+}
+
+view ScoreCard(heading: Str, score: Score, children: view()) {
+  <div class="card stack">
+    <h2>{heading}</h2>
+    <p class="big-score"><strong>"{score.points}"</strong>" of {score.out_of}"</p>
+    <ScoreBar score={score}/>
+    <p class="muted">children()</p>
+  </div>
+}
+
+view Questions(heading: Str, questions: List<QuestionResult>) {
+  if not questions.is_empty() {
+    <h2>{heading}</h2>
+    <div class="question-grid">
+      for question in questions {
+        <ResultCard question={question}>
+          if question.submission.status is :approved { <Earned question={question}/> }
+        </ResultCard>
+      }
+    </div>
+  }
+}
+
+view Earned(question: QuestionResult) {
+  <span class="end earned">
+    if question.is_own and question.tally.respondents == 0 {
+      <span class="badge">"Not counted"</span>
+    } else if question.is_own {
+      points = question.tally.verdict().points()
+      <span class="badge primary">"You earned {points.with_noun("point", "points")}"</span>
+    } else if question.chosen is none {
+      <span class="badge">"You didn't answer"</span>
+    } else if question.chosen == question.submission.wording.right_choice {
+      <span class="badge success"><Icon name={icons.check}/>"You got it right"</span>
+    } else {
+      <span class="badge danger"><Icon name={icons.x}/>"You missed it"</span>
+    }
+  </span>
+}
