@@ -1,5 +1,5 @@
-import test_tabs { css }
-import server/scenarios { TestClient }
+import test_tabs { css, in_row }
+import server/scenarios { TestClient, becomes_true }
 import ./classroom { Classroom, right, write, wrong }
 import ./main { play }
 import ./quiz
@@ -165,5 +165,30 @@ test "a student is told why they have no writing score, or no scores at all" wit
     expect tab.has_text(css("main"), "No question of yours counted.")
     newcomer = room.enroll("ed").open_tab("/rounds/{round}")
     expect newcomer.has_text(css("main"), "You weren't in the class when this round closed")
+  })
+}
+
+test "the teacher watches the answers come in, closes the round and sees the scores"
+    with test_tabs {
+  play(() => {
+    Played { room, round, ann, .. } = answered_quiz()
+    (desk, tab) = (room.teacher.open_tab("/rounds/{round}"), ann.open_tab("/rounds/{round}"))
+    expect desk.texts(css(".stats dd")) == ["0 of 4", "10 of 15"]
+    expect desk.texts(css(".score")) == ["2 of 3", "2 of 3", "3 of 4", "3 of 5"]
+    tab.click(in_row("C1", "Yes"))
+    expect becomes_true(10s, () => desk.texts(css(".stats dd")) == ["1 of 4", "11 of 15"])
+
+    desk.click("Close the round")
+    desk.click("Close it")
+    expect becomes_true(10s, () => tab.texts(css(".big-score")) == ["2 of 3", "4 of 6"])
+    expect desk.texts(css(".stats dd")) == ["2 of 5", "7 of 11"]
+    expect desk.texts(css("td:nth-child(2) .score")) == ["2 of 3", "2 of 3", "2 of 4", "1 of 5"]
+    expect desk.texts(css("td:nth-child(3) .score")) == ["4 of 6", "4 of 6", "1 of 3", "0 of 0"]
+    expect desk.texts(in_row("di", css(".percent"))) == ["20%", "–"]
+
+    desk.click(css("th button", text: "Answering"))
+    expect desk.texts(css("td:nth-child(2) .percent")) == ["20%", "50%", "67%", "67%"]
+    desk.click("Questions and keys")
+    expect desk.texts(css(".byline"))[3..] == ["Question 4 · bo", "Question 5 · cy"]
   })
 }

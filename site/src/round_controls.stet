@@ -13,6 +13,7 @@ pub view RoundControls(round: RoundCard) {
       <EditButton round={round}/>
       <OpenQuizButton lineup={lineup}/>
     }
+    if round.stage is :answering { <CloseButton round_id={round.id}/> }
   </div>
 }
 
@@ -53,5 +54,18 @@ view OpenQuizButton(lineup: Lineup) {
 
   <button class="primary" disabled={lineup.approved == 0} on.click={await open(lineup)}>
     <Icon name={icons.play}/>"Open the quiz"
+  </button>
+}
+
+view CloseButton(round_id: Text) {
+  fn close() {
+    detail = "Answering ends, and students see the keys and their scores. It can't be opened again."
+    if await dialog.confirm("Close this round?", detail: detail, accept: "Close it") {
+      await Server.rounds.close(round_id)
+    }
+  }
+
+  <button class="primary" on.click={await close()}>
+    <Icon name={icons.flag}/>"Close the round"
   </button>
 }

@@ -9,6 +9,7 @@ import ./review_desk { ReviewDesk }
 import ./round_controls { RoundControls }
 import ./stages { StageSteps }
 import ./student_results { StudentResults }
+import ./teacher_results { TeacherResults }
 
 view RoundScreen(id: Text) at "/rounds/{id}" in Shell {
   live round = await Server.rounds.one(id)
@@ -30,7 +31,7 @@ view RoundScreen(id: Text) at "/rounds/{id}" in Shell {
   match (@round.stage, @round.is_teacher) {
     (:writing, true) => <ReviewDesk round={@round}/>
     (:writing, false) => <WritingDesk round={@round}/>
-    (_, true) => <p class="empty">"The class is answering."</p>
+    (_, true) => <TeacherResults round={@round}/>
     (:answering, false) => <QuizDesk round={@round}/>
     (:closed, false) => <StudentResults round_id={id}/>
   }

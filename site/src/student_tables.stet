@@ -1,0 +1,71 @@
+// The teacher's tables, which have a row for each student.
+import fields
+import extra/data_table
+import ../../src/results { Score, StudentScores }
+import ./scores { ScoreBar, percent }
+
+// Answering sorts by percentage, since each student's is out of a different number. Writing sorts
+// by points, since writing more is meant to earn more.
+data ScoreRow { name: Text, answering: Int?, writing: Int, scores: StudentScores }
+
+ScoreRow is fields.Fields
+
+pub view ScoreTable(scores: List<StudentScores>) {
+  live rows = scores.map(it => ScoreRow {
+    name: it.name,
+    answering: percent(it.answering),
+    writing: it.writing.points,
+    scores: it,
+  })
+
+  live columns = [
+    data_table.column("name", "Student"),
+    data_table.column("answering", "Answering"),
+    data_table.column("writing", "Writing"),
+  ]
+  live table = data_table.table(@rows, row => row.scores.id, @columns, is_paged: false)
+
+  <data_table.Table table={@table} label="Scores" empty="There are no scores yet." cards={false}>
+    view cell(row, field) {
+      match field {
+        "answering" => <ScoreCell score={row.scores.answering}/>
+        "writing" => <ScoreCell score={row.scores.writing}/>
+        else => "{row.name}"
+      }
+    }
+  </data_table.Table>
+}
+
+pub data ProgressRow { id: Text, name: Text, done: Int, out_of: Int }
+
+pub ProgressRow is fields.Fields
+
+pub view ProgressTable(heading: Str, rows: List<ProgressRow>) {
+  live columns = [data_table.column("name", "Student"), data_table.column("done", heading)]
+  live table = data_table.table(rows, row => row.id, @columns, is_paged: false)
+
+  <data_table.Table
+    table={@table}
+    label="Progress"
+    empty="This class has no students yet."
+    cards={false}
+  >
+    view cell(row, field) {
+      if field == "done" {
+        <ScoreCell score={Score { points: row.done, out_of: row.out_of }}/>
+      } else {
+        {row.name}
+      }
+    }
+  </data_table.Table>
+}
+
+view ScoreCell(score: Score) {
+  <span class="score-cell">
+    <span class="score">"{score.points} of {score.out_of}"</span>
+    <span class="wide-only"><ScoreBar score={score}/></span>
+    <span class="muted percent wide-only">
+      if percent(score) is some(share) { "{share}%" } else { "–" }
+    </span>
+  </span>
+}

@@ -1,0 +1,90 @@
+// What the teacher sees once the quiz has opened. The first tab shows no keys, and no scores until
+// the round closes, so it can be on the classroom's screen during the quiz.
+import widgets/tabs
+import ../../src/results { QuestionResult, Results }
+import ../../src/rounds { RoundCard }
+import ./layout { Loading }
+import ./result_card { ResultCard }
+import ./student_tables { ProgressRow, ProgressTable, ScoreTable }
+import ./verdicts { Spectrum }
+
+table Tab   | label: Str {
+  students  | "Students"
+  questions | "Questions and keys"
+}
+
+pub view TeacherResults(round: RoundCard) {
+  live found = Server.results.of_round(round.id)
+  var tab = Tab.students
+
+  <tabs.Tabs
+    id="results"
+    aria-label="Results"
+    items={Tab.all}
+    selected={@tab}
+    on.select={@tab = value}
+  >
+    view label(item) { {item.label} }
+  </tabs.Tabs>
+  <tabs.Panel id="results" class="stack">
+    if @found is some(found) {
+      if @tab is :questions {
+        <AllQuestions questions={found.questions}/>
+      } else if round.stage is :closed {
+        <FinalScores found={found}/>
+      } else {
+        <QuizProgress found={found}/>
+      }
+    } else {
+      <Loading failure={@found.failure}/>
+    }
+  </tabs.Panel>
+}
+
+view QuizProgress(found: Results) {
+  live rows = found.scores.map(it => ProgressRow {
+    id: it.id,
+    name: it.name,
+    done: it.answered,
+    out_of: it.answering.out_of,
+  })
+
+  <dl class="stats">
+    <Stat
+      label="Students finished"
+      part={@rows.count(it => it.done == it.out_of)}
+      whole={@rows.size}
+    />
+    <Stat label="Answers in" part={@rows.sum(it => it.done)} whole={@rows.sum(it => it.out_of)}/>
+  </dl>
+  <ProgressTable heading="Answered" rows={@rows}/>
+}
+
+view FinalScores(found: Results) {
+  live tallies = found.questions.filter(it => it.submission.status is :approved).map(it => it.tally)
+
+  <dl class="stats">
+    <Stat
+      label="Questions in the sweet spot"
+      part={@tallies.count(it => it.verdict() is :sweet_spot)}
+      whole={@tallies.size}
+    />
+    <Stat
+      label="Answers that were right"
+      part={@tallies.sum(it => it.right)}
+      whole={@tallies.sum(it => it.respondents)}
+    />
+  </dl>
+  <ScoreTable scores={found.scores}/>
+}
+
+view Stat(label: Str, part: Int, whole: Int) {
+  <div><dt>{label}</dt><dd>"{part} of {whole}"</dd></div>
+}
+
+view AllQuestions(questions: List<QuestionResult>) {
+  <Spectrum questions={questions}/>
+  <div class="question-grid">
+    for question in questions { <ResultCard question={question}/> }
+  </div>
+}
