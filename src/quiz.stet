@@ -29,7 +29,8 @@ export query sheet(user: User, db: State, round_id: Text) -> List<QuizQuestion> 
 export mutation answer(user: User, edit db: State, question_id: Text, choice: Int) {
   (question, round) = access.question_as_respondent(db, user, question_id)
   check_stage(round, :answering)
-  if question.status is not :approved { fail calls.invalid("That question isn't in the quiz.") }
+  if question.status is :voided { fail calls.invalid("Your teacher has voided that question.") }
+  if question.is_draft() { fail calls.invalid("That question isn't in the quiz.") }
   if not 0 <= choice < question.choices.size { fail calls.invalid("Pick one of the choices.") }
   db.answers.put((question_id, user.id), Private(user.id, choice))
 }

@@ -1,5 +1,4 @@
-// The teacher's decisions about questions. Each takes the question as the teacher saw it, so one
-// that its author has changed since can't be approved unread.
+// The teacher's decisions about questions.
 import calls { Seen }
 import server/backend { User }
 import ./access
@@ -30,6 +29,19 @@ export mutation send_back(user: User, edit db: State, seen: Seen<Submission>, re
   db.questions.put(seen.value.id, Question { ..question, status: :sent_back, teacher_note: reason })
 }
 
+// An id is enough here, since a question can't be reworded once the quiz has opened.
+export mutation void_question(user: User, edit db: State, question_id: Text, reason: Reason) {
+  (question, round) = access.question_as_teacher(db, user, question_id)
+  if round.stage is :writing {
+    fail calls.invalid("The quiz hasn't opened, so send it back instead.")
+  }
+
+  if question.status is :voided { fail calls.invalid("That question has already been voided.") }
+  if question.is_draft() { fail calls.invalid("That question isn't in the quiz.") }
+  db.questions.put(question_id, Question { ..question, status: :voided, teacher_note: reason })
+}
+
+// This refuses a question that has changed since the teacher saw it, so none is approved unread.
 fn under_review(db: State, user: User, seen: Seen<Submission>) -> Question {
   (question, round) = access.question_as_teacher(db, user, seen.value.id)
   check_stage(round, :writing)

@@ -1,8 +1,10 @@
 import calls { Edit }
 import test_tabs { css, in_row }
 import server/scenarios { becomes_true }
-import ./classroom { Classroom, wording_of, write, wrong }
+import ./classroom { Classroom, right, wording_of, write, wrong }
 import ./main { play }
+import ./quiz { Quiz, written_quiz }
+import ./results { Played, answered_quiz, closed_round, scores_seen_by }
 import ./writing { Wording }
 
 with scenarios
@@ -67,5 +69,62 @@ test "only the class's teacher reviews questions" {
     expect ann.send(Server.review.send_back(seen, "No.")) fails e and e.kind is :forbidden
     tom = Classroom(teacher_name: "tom").teacher
     expect tom.send(Server.review.approve(seen)) fails e and e.kind is :not_found
+  })
+}
+
+// ## Voiding
+
+// B1 was in the sweet spot. Ann and Cy had it right, and Di had it wrong.
+const scores_without_b1: List<Text> = ["ann 0/2 4/6", "bo 2/3 1/3", "cy 1/3 0/0", "di 1/4 0/0"]
+
+test "a question that's voided after closing drops out of everyone's scores" with test_tabs {
+  play(() => {
+    Played { room, round, ann, .. } = closed_round()
+    (desk, tab) = (room.teacher.open_tab("/rounds/{round}"), ann.open_tab("/rounds/{round}"))
+    desk.click("Questions and keys")
+    desk.click("Void question 3")
+    desk.type("What's wrong with it?", "A is right too.")
+    desk.click("Void it")
+    expect scores_seen_by(room.teacher, round) == scores_without_b1
+    expect desk.texts(css(".sweet .dot")) == ["1"] and not desk.is_visible("Void question 3")
+    desk.click("Students")
+    expect desk.texts(css(".stats dd")) == ["1 of 4", "4 of 7"]
+
+    expect becomes_true(10s, () => tab.is_visible("Voided: A is right too."))
+    expect tab.texts(css(".big-score")) == ["0 of 2", "4 of 6"]
+    expect not tab.is_visible("You got it right")
+  })
+}
+
+test "a question that's voided during the quiz leaves it, and only its author is told why"
+    with test_tabs {
+  play(() => {
+    Played { room, round, ann, bo, b1, .. } = answered_quiz()
+    room.teacher.send(Server.review.void_question(b1, "A is right too."))
+    (anns, bos) = (ann.open_tab("/rounds/{round}"), bo.open_tab("/rounds/{round}"))
+    expect anns.texts(css(".jumps a")) == ["4", "5"] and anns.is_visible("1 of 2 answered")
+    expect not anns.received_text().contains("A is right too.")
+    expect ann.send(Server.quiz.answer(b1, right)) fails e
+      and e.message == "Your teacher has voided that question."
+    bos.click("Your questions")
+    expect bos.is_visible("Your teacher says: A is right too.")
+    expect room.teacher.open_tab("/rounds/{round}").texts(css(".stats dd")) == ["0 of 4", "7 of 12"]
+
+    room.close(round)
+    expect scores_seen_by(room.teacher, round) == scores_without_b1
+  })
+}
+
+test "only the teacher voids a question, only one that's in the quiz, and only once" {
+  play(() => {
+    Quiz { room, round, ann, a1, a2, .. } = written_quiz()
+    voiding = Server.review.void_question(a1, "Faulty.")
+    expect room.teacher.send(voiding) fails e and e.message.ends_with("send it back instead.")
+    room.open_quiz(round)
+    expect ann.send(voiding) fails e and e.kind is :forbidden
+    expect room.teacher.send(Server.review.void_question(a2, "Faulty.")) fails e
+      and e.message == "That question isn't in the quiz."
+    room.teacher.send(voiding)
+    expect room.teacher.send(voiding) fails e and e.message.ends_with("already been voided.")
   })
 }

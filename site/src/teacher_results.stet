@@ -7,6 +7,7 @@ import ./layout { Loading }
 import ./result_card { ResultCard }
 import ./student_tables { ProgressRow, ProgressTable, ScoreTable }
 import ./verdicts { Spectrum }
+import ./void_button { VoidButton }
 
 table Tab   | label: Str {
   students  | "Students"
@@ -85,6 +86,10 @@ view Stat(label: Str, part: Int, whole: Int) {
 view AllQuestions(questions: List<QuestionResult>) {
   <Spectrum questions={questions}/>
   <div class="question-grid">
-    for question in questions { <ResultCard question={question}/> }
+    for question in questions {
+      <ResultCard question={question}>
+        if question.submission.status is :approved { <VoidButton question={question}/> }
+      </ResultCard>
+    }
   </div>
 }
