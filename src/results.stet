@@ -54,6 +54,42 @@ export query of_round(user: User, db: State, round_id: Text) -> Results {
   Results { questions, scores: scores_for(db, user, round, outcomes) }
 }
 
+pub data RoundScores { topic: Text, scores: List<StudentScores> }
+pub data Gradebook { rounds: List<RoundScores>, totals: List<StudentScores> }
+
+export query gradebook(user: User, db: State, class_id: Text) -> Gradebook {
+  _ = access.class_as_teacher(db, user, class_id)
+  var closed = List<RoundScores>()
+  for (round_id, round) in access.rounds_of(db, user, class_id) {
+    if round.stage is not :closed { continue }
+    questions = access.quiz_questions(db, user, round_id)
+    outcomes = questions.map(((id, question)) => outcome_of(db, user, id, question))
+    closed.push(RoundScores {
+      topic: round.plan.topic,
+      scores: scores_for(db, user, round, outcomes),
+    })
+  }
+
+  Gradebook { totals: add_up(closed.flat_map(it => it.scores)), rounds: closed }
+}
+
+fn add_up(rows: [StudentScores]) -> List<StudentScores> {
+  var by_student = Map<Text, StudentScores>()
+  for row in rows {
+    if edit by_student.get(row.id) is some(total) {
+      total.answered += row.answered
+      total.answering.add(row.answering)
+      total.writing.add(row.writing)
+    } else {
+      by_student[row.id] = row
+    }
+  }
+
+  var totals = by_student.values()
+  text_order.sort_by(edit totals, row => row.name)
+  totals
+}
+
 fn outcome_of(db: State, user: User, id: Str, question: Question) -> Outcome {
   key = access.key(db, user, id) else panic("whoever sees the results can see the keys")
   answers = access.answers(db, user, id) else panic("whoever sees the results can see the answers")

@@ -192,3 +192,26 @@ test "the teacher watches the answers come in, closes the round and sees the sco
     expect desk.texts(css(".byline"))[3..] == ["Question 4 · bo", "Question 5 · cy"]
   })
 }
+
+test "the gradebook adds up the closed rounds, and only the teacher gets it" with test_tabs {
+  play(() => {
+    Played { room, ann, di, .. } = closed_round()
+    for topic in ["Genes", "Still open"] {
+      round = room.start_round(topic)
+      question = room.approved(di, round, "D1")
+      room.open_quiz(round)
+      give(ann, [(question, right)])
+      if topic == "Genes" { room.close(round) }
+    }
+
+    desk = room.teacher.open_tab("/classes/{room.id}?tab=gradebook")
+    expect desk.is_visible("Totals over 2 closed rounds")
+    expect desk.texts(css("td:nth-child(2) .score")) == ["2 of 4", "2 of 4", "2 of 5", "1 of 5"]
+    expect desk.texts(css("td:nth-child(3) .score")) == ["4 of 6", "4 of 6", "0 of 0", "1 of 3"]
+    desk.click("Download for a spreadsheet")
+    file = desk.downloads()[0].text()
+    lines = file.lines()
+    expect lines.size == 9 and lines[1] == "Cells,ann,1,3,4,6" and lines[8] == "Genes,di,0,0,1,3"
+    expect ann.send(Server.results.gradebook(room.id)) fails e and e.kind is :forbidden
+  })
+}

@@ -5,6 +5,11 @@ import ./state { Status }
 
 pub data Score { points: Int, out_of: Int }
 
+pub fn Score.add(edit self, more: Score) {
+  @points += more.points
+  @out_of += more.out_of
+}
+
 // How one question went. `answers` has every answer that counts, without names, and `answer_by`
 // has those whose names the viewer may see.
 pub data Outcome {

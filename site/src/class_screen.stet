@@ -2,13 +2,15 @@
 import widgets/tabs
 import ../../src/classes
 import ../../src/rounds
+import ./gradebook { GradebookPanel }
 import ./layout { Shell }
 import ./roster_panel { RosterPanel }
 import ./round_list { NewRoundButton, RoundList }
 
-table Tab  | label: Str {
-  rounds   | "Rounds"
-  students | "Students"
+table Tab   | label: Str {
+  rounds    | "Rounds"
+  students  | "Students"
+  gradebook | "Gradebook"
 }
 
 view ClassScreen(id: Text, edit tab: Tab = :rounds) at "/classes/{id}" in Shell {
@@ -43,6 +45,7 @@ view ClassScreen(id: Text, edit tab: Tab = :rounds) at "/classes/{id}" in Shell 
       match @tab {
         :rounds => <RoundList cards={@cards} is_teacher={true}/>
         :students => <RosterPanel class_id={id}/>
+        :gradebook => <GradebookPanel class_id={id} class_name={@class.name}/>
       }
     </tabs.Panel>
   } else {

@@ -1,0 +1,52 @@
+// A class's scores over all of its closed rounds.
+import browser
+import csv
+import icons { Icon }
+import ../../src/results { RoundScores }
+import ./layout { Loading }
+import ./student_tables { ScoreTable }
+
+pub view GradebookPanel(class_id: Text, class_name: Text) {
+  live book = Server.results.gradebook(class_id)
+
+  if @book is some(book) {
+    if book.rounds.is_empty() {
+      <p class="empty">"Scores appear here when you close a round."</p>
+    } else {
+      <div class="row">
+        <h2>"Totals over {book.rounds.size.with_noun("closed round", "closed rounds")}"</h2>
+        <button
+          class="end"
+          on.click={Files.download(File([spreadsheet(book.rounds)], "{class_name}.csv"))}
+        >
+          <Icon name={icons.download}/>"Download for a spreadsheet"
+        </button>
+      </div>
+      <ScoreTable scores={book.totals}/>
+    }
+  } else {
+    <Loading failure={@book.failure}/>
+  }
+}
+
+// It has a row for each student in each round.
+fn spreadsheet(rounds: [RoundScores]) -> Text {
+  var sheet = csv.Writer.for_people(',', [:words, :words])
+  sheet.write_row([
+    "Round", "Student", "Answering", "Answering out of", "Writing", "Writing out of",
+  ])
+  for round in rounds {
+    for student in round.scores {
+      sheet.write_cell(round.topic)
+      sheet.write_cell(student.name)
+      for score in [student.answering, student.writing] {
+        sheet.write_cell("{score.points}")
+        sheet.write_cell("{score.out_of}")
+      }
+
+      sheet.end_row()
+    }
+  }
+
+  "\u{feff}{sheet.take_text()}"  // Excel needs this mark to read accented names.
+}
