@@ -8,19 +8,15 @@ import ./state { Class, Key, Question, Round, State }
 
 // ## Classes
 
-pub fn classes_taught(db: State, user: User) -> List<(Text, Class)> {
-  created = db.classes.all_with_key(it => it.teacher, user.id).to_list()
-  created.filter(((id, _)) => teaches(db, user, id))
+// The classes that the user teaches, is in, or has asked to join.
+pub fn classes_of(db: State, user: User) -> List<(Text, Class)> {
+  created = db.classes.all_with_key(it => it.teacher, user.id).keys()
+  joined = db.enrollments.all_with_key(it => it.student, user.id).keys().map(((id, _)) => id)
+  db.classes.get_all(created.filter(id => teaches(db, user, id)) + joined)
 }
 
 pub fn check_may_create_class(user: User) {
   if user.role < Role.teacher.rank() { fail calls.forbidden("Only a teacher can create a class.") }
-}
-
-// The classes that the user is in, or has asked to join.
-pub fn classes_joined(db: State, user: User) -> List<(Text, Class)> {
-  keys = db.enrollments.all_with_key(it => it.student, user.id).keys()
-  db.classes.get_all(keys.map(((class_id, _)) => class_id))
 }
 
 // Someone who is no longer a teacher has lost their classes.

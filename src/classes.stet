@@ -18,8 +18,7 @@ pub data ClassCard {
 }
 
 export query mine(user: User, db: State) -> List<ClassCard> {
-  all = access.classes_taught(db, user) + access.classes_joined(db, user)
-  all.map(((id, class)) => card_for(db, user, id, class))
+  access.classes_of(db, user).map(((id, class)) => card_for(db, user, id, class))
 }
 
 export query one(user: User, db: State, class_id: Text) -> ClassCard {

@@ -3,6 +3,7 @@ import calls { Edit, Seen }
 import server/backend { Tx, User }
 import ./access
 import ./state { Round, State }
+import ./to_do { ToDo }
 
 pub type Plan = state.Plan
 pub type Stage = state.Stage
@@ -19,6 +20,7 @@ pub data RoundCard {
   stage: Stage,
   is_teacher: Bool,
   lineup: Lineup?,
+  to_do: ToDo?,
 }
 
 // Gives the newest first.
@@ -28,12 +30,26 @@ export query list(user: User, db: State, class_id: Text) -> List<RoundCard> {
     .map(((id, round)) => card_for(db, user, id, round))
 }
 
+// The rounds that haven't closed, in all of the user's classes.
+export query under_way(user: User, db: State) -> List<RoundCard> {
+  var cards = List<RoundCard>()
+  for (class_id, _) in access.classes_of(db, user) {
+    if not access.is_in_class(db, user, class_id) { continue }
+    for (id, round) in access.rounds_of(db, user, class_id) {
+      if round.stage is not :closed { cards.push(card_for(db, user, id, round)) }
+    }
+  }
+
+  cards
+}
+
 export query one(user: User, db: State, round_id: Text) -> RoundCard {
   card_for(db, user, round_id, access.round(db, user, round_id))
 }
 
 fn card_for(db: State, user: User, id: Str, round: Round) -> RoundCard {
   is_teacher = access.teaches(db, user, round.class_id)
+  lineup: Lineup? = if is_teacher { lineup_of(db, user, id) } else { none }
   RoundCard {
     id,
     class_id: round.class_id,
@@ -41,7 +57,11 @@ fn card_for(db: State, user: User, id: Str, round: Round) -> RoundCard {
     plan: round.plan,
     stage: round.stage,
     is_teacher,
-    lineup: if is_teacher { lineup_of(db, user, id) } else { none },
+    lineup,
+    to_do: match lineup {
+      some(counts) => to_do.for_teacher(round, counts.waiting)
+      none => to_do.for_student(db, user, id, round)
+    },
   }
 }
 

@@ -39,7 +39,7 @@ test "a class lists only its own rounds, newest first" with test_tabs {
     (room, other) = (Classroom(), Classroom(teacher_name: "tom"))
     _ = (room.start_round("Cells"), other.start_round("Rome"), room.start_round("Genes"))
     tab = room.enroll("ann").open_tab("/classes/{room.id}")
-    expect tab.texts(css(".round-card h2")) == ["Genes", "Cells"]
+    expect tab.texts(css(".round-card h3")) == ["Genes", "Cells"]
   })
 }
 

@@ -12,6 +12,7 @@ import ./review
 import ./roster
 import ./rounds
 import ./state { database }
+import ./to_do
 import ./writing
 
 // To keep one user from filling the server, add `calls_per_tenant` (`stet doc OVERLOAD`).
@@ -32,6 +33,7 @@ pub fn add(edit router: backend.Router) {
   review.add_routes(edit router)
   roster.add_routes(edit router)
   rounds.add_routes(edit router)
+  to_do.add_routes(edit router)
   writing.add_routes(edit router)
   backend.add_sign_out(edit router, database)
   router.background(() => account_mail.send_codes(database))

@@ -3,10 +3,13 @@ import router
 import ../../src/account
 import ../../src/classes { ClassCard }
 import ../../src/roster
+import ../../src/rounds
 import ./layout { Field, Shell }
+import ./round_list { RoundTile }
 
 view HomeScreen() at "/" in Shell {
   live cards = await Server.classes.mine()
+  live under_way = await Server.rounds.under_way()
   live is_teacher = await Server.account.is_teacher()
 
   <title>"Your classes"</title>
@@ -22,6 +25,12 @@ view HomeScreen() at "/" in Shell {
   } else {
     <div class="class-cards">
       for card in @cards { <ClassTile card={card}/> }
+    </div>
+  }
+  if not @under_way.is_empty() {
+    <h2>"Rounds under way"</h2>
+    <div class="stack">
+      for card in @under_way { <RoundTile card={card} shows_class={true}/> }
     </div>
   }
   if @is_teacher { <NewClassForm/> } else { <JoinClassForm/> }

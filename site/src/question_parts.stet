@@ -5,6 +5,8 @@ import ../../src/writing { Status }
 
 pub fn letter_for(position: Int) -> Text { "ABCDEF"[position..position + 1] }
 
+pub fn count_questions(count: Int) -> Text { count.with_noun("question", "questions") }
+
 pub view Author(name: Str) {
   <div class="row"><Avatar name={name}/><span class="author muted">{name}</span></div>
 }

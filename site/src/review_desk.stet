@@ -4,14 +4,17 @@ import icons { Icon }
 import widgets/tabs
 import ../../src/review { Authored }
 import ../../src/rounds { RoundCard }
+import ../../src/to_do
 import ../../src/writing { Status }
 import ./layout { FormButtons, Loading, LongField }
 import ./question_parts { Author, ChoicesWithKey, Explanation }
+import ./student_tables { ProgressRow, ProgressTable }
 
-table Tab   | label: Str  | status: Status | if_empty: Str {
-  to_review | "To review" | :waiting       | "There's nothing to review. Questions appear here as they're handed in."
-  approved  | "Approved"  | :approved      | "The questions that you approve will make up the quiz."
-  sent_back | "Sent back" | :sent_back     | "No questions are waiting for their authors to mend them."
+table Tab   | label: Str  | status: Status? {
+  to_review | "To review" | :waiting
+  approved  | "Approved"  | :approved
+  sent_back | "Sent back" | :sent_back
+  students  | "Students"  | none
 }
 
 pub view ReviewDesk(round: RoundCard) {
@@ -28,18 +31,53 @@ pub view ReviewDesk(round: RoundCard) {
     >
       view label(item) {
         {item.label}
-        <span class="badge">"{listed.count(it => it.submission.status == item.status)}"</span>
+        if item.status is some(status) {
+          <span class="badge">"{listed.count(it => it.submission.status == status)}"</span>
+        }
       }
     </tabs.Tabs>
     <tabs.Panel id="review">
-      shown = listed.filter(it => it.submission.status == @tab.status)
-      if shown.is_empty() { <p class="empty">{@tab.if_empty}</p> }
-      <div class="question-grid">
-        for authored in shown key authored.submission.id { <ReviewCard authored={authored}/> }
-      </div>
+      if @tab.status is some(status) {
+        <Pile listed={listed} status={status}/>
+      } else {
+        <Writers round={round}/>
+      }
     </tabs.Panel>
   } else {
     <Loading failure={@listed.failure}/>
+  }
+}
+
+view Pile(listed: List<Authored>, status: Status) {
+  live shown = listed.filter(it => it.submission.status == status)
+
+  if @shown.is_empty() {
+    <p class="empty">
+      match status {
+        :waiting => "There's nothing to review. Questions appear here as they're handed in."
+        :approved => "The questions that you approve will make up the quiz."
+        else => "A question that you send back stays here until it's handed in again."
+      }
+    </p>
+  }
+  <div class="question-grid">
+    for authored in @shown key authored.submission.id { <ReviewCard authored={authored}/> }
+  </div>
+}
+
+view Writers(round: RoundCard) {
+  live writers = Server.to_do.writers(round.id)
+
+  if @writers is some(writers) {
+    rows = writers.map(it => ProgressRow {
+      id: it.id,
+      name: it.name,
+      done: it.handed_in,
+      out_of: round.plan.quota,
+    })
+    <ProgressTable heading="Handed in" rows={rows}/>
+  } else {
+    <Loading failure={@writers.failure}/>
   }
 }
 

@@ -5,6 +5,7 @@ import router
 import widgets/dialog
 import ../../src/rounds { Lineup, RoundCard }
 import ./plan_dialogs { ReplanDialog }
+import ./question_parts { count_questions }
 
 pub view RoundControls(round: RoundCard) {
   <div class="row">
@@ -40,10 +41,10 @@ view EditButton(round: RoundCard) {
 view OpenQuizButton(lineup: Lineup) {
   fn open(asked: Lineup) {
     left_out = asked.waiting + asked.sent_back
-    title = "Open the quiz with {asked.approved.with_noun("question", "questions")}?"
+    title = "Open the quiz with {count_questions(asked.approved)}?"
     var detail = "Nobody can write or change a question after this."
     if left_out > 0 {
-      detail += " {left_out.with_noun("question", "questions")} that you haven't approved will be left out."
+      detail += " {count_questions(left_out)} that you haven't approved will be left out."
     }
 
     if await dialog.confirm(title, detail: detail, accept: "Open it") {

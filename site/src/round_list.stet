@@ -1,7 +1,9 @@
 // A class's rounds, and the button that starts another.
 import icons { Icon }
 import ../../src/rounds { RoundCard }
+import ../../src/to_do { ToDo }
 import ./plan_dialogs { NewRoundDialog }
+import ./question_parts { count_questions }
 import ./stages { StageBadge }
 
 pub view RoundList(cards: List<RoundCard>, is_teacher: Bool) {
@@ -15,13 +17,34 @@ pub view RoundList(cards: List<RoundCard>, is_teacher: Bool) {
     </p>
   }
   <div class="stack">
-    for card in cards {
-      <article class="card row round-card">
-        <h2><a class="card-link" href="/rounds/{card.id}">{card.plan.topic}</a></h2>
-        <span class="end"><StageBadge stage={card.stage}/></span>
-      </article>
-    }
+    for card in cards { <RoundTile card={card}/> }
   </div>
+}
+
+pub view RoundTile(card: RoundCard, shows_class: Bool = false) {
+  <article class="card row round-card">
+    <div>
+      if shows_class { <p class="muted">{card.class_name}</p> }
+      <h3 class="prompt"><a class="card-link" href="/rounds/{card.id}">{card.plan.topic}</a></h3>
+    </div>
+    <div class="row end">
+      if card.to_do is some(to_do) {
+        <span class="badge warning to-do">{describe(to_do)}</span>
+      } else if card.stage is not :closed {
+        <span class="muted to-do">"You're all caught up"</span>
+      }
+      <StageBadge stage={card.stage}/>
+    </div>
+  </article>
+}
+
+fn describe(to_do: ToDo) -> Text {
+  match to_do {
+    :review(count) => "{count_questions(count)} to review"
+    :mend(count) => "{count_questions(count)} sent back to you"
+    :write(count) => "{count_questions(count)} to write"
+    :answer(count) => "{count_questions(count)} to answer"
+  }
 }
 
 pub view NewRoundButton(class_id: Text) {
