@@ -31,6 +31,12 @@
   .with-aside > aside { position: sticky; top: 5rem }
 }
 
+/* This keeps four tabs in view on a phone. */
+@media (max-width: 28rem) {
+  [role=tablist] { gap: .75rem }
+  [role=tab] { gap: .25rem; font-size: .875rem }
+}
+
 .question-grid { display: grid; grid-template-columns: repeat(auto-fill, minmax(min(26rem, 100%), 1fr)); gap: 1rem }
 .question-grid > .card { display: flex; flex-direction: column }
 .question-grid > .card > .last-line { margin-top: auto }

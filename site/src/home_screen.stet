@@ -14,26 +14,30 @@ view HomeScreen() at "/" in Shell {
 
   <title>"Your classes"</title>
   <h1>"Your classes"</h1>
-  if @cards.is_empty() {
-    <p class="empty">
-      if @is_teacher {
-        "Create your first class, and you'll get a code to give your students."
-      } else {
-        "You aren't in a class yet. Ask your teacher for its code."
-      }
-    </p>
-  } else {
-    <div class="class-cards">
-      for card in @cards { <ClassTile card={card}/> }
-    </div>
-  }
-  if not @under_way.is_empty() {
-    <h2>"Rounds under way"</h2>
+  <div class="with-aside">
     <div class="stack">
+      <ClassTiles cards={@cards} is_teacher={@is_teacher}/>
+      if not @under_way.is_empty() { <h2>"Rounds under way"</h2> }
       for card in @under_way { <RoundTile card={card} shows_class={true}/> }
     </div>
+    <aside>
+      if @is_teacher { <NewClassForm/> } else { <JoinClassForm/> }
+    </aside>
+  </div>
+}
+
+view ClassTiles(cards: List<ClassCard>, is_teacher: Bool) {
+  if not cards.is_empty() {
+    <div class="class-cards">
+      for card in cards { <ClassTile card={card}/> }
+    </div>
+  } else if is_teacher {
+    <p class="empty">"Create your first class, and you'll get a code to give your students."</p>
+  } else {
+    <p class="empty">
+      "You aren't in a class yet. Ask your teacher for its code. If you're a teacher yourself, ask this site's admin for that role."
+    </p>
   }
-  if @is_teacher { <NewClassForm/> } else { <JoinClassForm/> }
 }
 
 view ClassTile(card: ClassCard) {

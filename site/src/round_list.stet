@@ -23,10 +23,10 @@ pub view RoundList(cards: List<RoundCard>, is_teacher: Bool) {
 
 pub view RoundTile(card: RoundCard, shows_class: Bool = false) {
   <article class="card row round-card">
-    <div>
-      if shows_class { <p class="muted">{card.class_name}</p> }
+    <hgroup>
       <h3 class="prompt"><a class="card-link" href="/rounds/{card.id}">{card.plan.topic}</a></h3>
-    </div>
+      if shows_class { <p>{card.class_name}</p> }
+    </hgroup>
     <div class="row end">
       if card.to_do is some(to_do) {
         <span class="badge warning to-do">{describe(to_do)}</span>

@@ -21,12 +21,10 @@ view RoundScreen(id: Text) at "/rounds/{id}" in Shell {
         <Icon name={icons.chevron_left}/>{@round.class_name}
       </a>
       <h1>{@round.plan.topic}</h1>
+      if not @round.plan.instructions.is_blank() { <p class="typed">{@round.plan.instructions}</p> }
     </hgroup>
     if @round.is_teacher { <RoundControls round={@round}/> }
   </header>
-  if not @round.plan.instructions.is_blank() {
-    <p class="typed muted">{@round.plan.instructions}</p>
-  }
   <StageSteps current={@round.stage}/>
   match (@round.stage, @round.is_teacher) {
     (:writing, true) => <ReviewDesk round={@round}/>

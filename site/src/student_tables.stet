@@ -4,6 +4,8 @@ import extra/data_table
 import ../../src/results { Score, StudentScores }
 import ./scores { ScoreBar, percent }
 
+const whole_class = data_table.Query { page_size: 100 }
+
 // Answering sorts by percentage, since each student's is out of a different number. Writing sorts
 // by points, since writing more is meant to earn more.
 data ScoreRow { name: Text, answering: Int?, writing: Int, scores: StudentScores }
@@ -19,11 +21,13 @@ pub view ScoreTable(scores: List<StudentScores>) {
   })
 
   live columns = [
-    data_table.column("name", "Student"),
+    data_table.column("name", "Student", cell_class: "wrap"),
     data_table.column("answering", "Answering"),
     data_table.column("writing", "Writing"),
   ]
-  live table = data_table.table(@rows, row => row.scores.id, @columns, is_paged: false)
+  var query = whole_class
+  live table =
+    data_table.table(@rows, row => row.scores.id, @columns, @query, on.query: @query = value)
 
   <data_table.Table table={@table} label="Scores" empty="There are no scores yet." cards={false}>
     view cell(row, field) {
@@ -34,6 +38,7 @@ pub view ScoreTable(scores: List<StudentScores>) {
       }
     }
   </data_table.Table>
+  if @table.page_count > 1 { <data_table.Footer table={@table}/> }
 }
 
 pub data ProgressRow { id: Text, name: Text, done: Int, out_of: Int }
@@ -41,8 +46,12 @@ pub data ProgressRow { id: Text, name: Text, done: Int, out_of: Int }
 pub ProgressRow is fields.Fields
 
 pub view ProgressTable(heading: Str, rows: List<ProgressRow>) {
-  live columns = [data_table.column("name", "Student"), data_table.column("done", heading)]
-  live table = data_table.table(rows, row => row.id, @columns, is_paged: false)
+  live columns = [
+    data_table.column("name", "Student", cell_class: "wrap"),
+    data_table.column("done", heading),
+  ]
+  var query = whole_class
+  live table = data_table.table(rows, row => row.id, @columns, @query, on.query: @query = value)
 
   <data_table.Table
     table={@table}
@@ -58,12 +67,13 @@ pub view ProgressTable(heading: Str, rows: List<ProgressRow>) {
       }
     }
   </data_table.Table>
+  if @table.page_count > 1 { <data_table.Footer table={@table}/> }
 }
 
 view ScoreCell(score: Score) {
   <span class="score-cell">
     <span class="score">"{score.points} of {score.out_of}"</span>
-    <span class="wide-only"><ScoreBar score={score}/></span>
+    <span class="bar wide-only"><ScoreBar score={score}/></span>
     <span class="muted percent wide-only">
       if percent(score) is some(share) { "{share}%" } else { "–" }
     </span>

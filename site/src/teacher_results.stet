@@ -66,12 +66,12 @@ view FinalScores(found: Results) {
 
   <dl class="stats">
     <Stat
-      label="Questions in the sweet spot"
+      label="In the sweet spot"
       part={@tallies.count(it => it.verdict() is :sweet_spot)}
       whole={@tallies.size}
     />
     <Stat
-      label="Answers that were right"
+      label="Right answers"
       part={@tallies.sum(it => it.right)}
       whole={@tallies.sum(it => it.respondents)}
     />

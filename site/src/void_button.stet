@@ -16,7 +16,7 @@ pub view VoidButton(question: QuestionResult) {
       <form on.submit={await Server.review.void_question(question.submission.id, form)}>
         <h2>"Void question {question.number}?"</h2>
         <p class="prompt">{question.submission.wording.prompt}</p>
-        <p>
+        <p class="muted">
           "It will drop out of everyone's scores, and this can't be undone. Its author sees your reason at once, and the rest of the class when the round has closed."
         </p>
         <LongField label="What's wrong with it?" name="reason" required autofocus/>
