@@ -1,17 +1,30 @@
+import calls { Edit }
 import server/access_test { Customer }
-import server/scenarios { anonymous }
+import server/scenarios { TestClient, anonymous }
 import server/two_worlds
 import ./account { joined, signed_in }
+import ./classroom { Classroom, right, wording_of, write, wrong }
 import ./main { play }
 import ./people { invited }
+import ./quiz { Quiz, opened_quiz, written_quiz }
+import ./review
+import ./roster
+import ./rounds
+import ./writing { Wording }
+
+// ## Accounts
+
+const account_routes =
+  "/_calls/account/* /_calls/people/* /_calls/reset/* /_calls/session /_calls/sign_out"
 
 // This fails if a user can see or change what's another's, or use what's only for teachers. It
 // finds each export by itself.
-test "each route keeps users apart" with scenarios {
+test "each route for accounts keeps users apart" with scenarios {
   set_time_limit(5m)
   access_test.run(play, set_up_users, [
     :shared("/_calls/account/join"),
     :shared("/_calls/reset/*"),
+    :untested("/_calls/* except {account_routes}"),  // The test of classes, below, has these.
   ])
 }
 
@@ -50,4 +63,132 @@ fn set_up_users(name: Str) -> Customer {
     refused: [(signed_out, "/_calls/account/my_name"), (clerk, only_for_admins)],
     leavers: [(leaver, admin.new_call(Server.people.set_disabled(leaver_id, true)))],
   }
+}
+
+// ## Classes
+
+test "each other route keeps classes apart, and students out of what's the teacher's"
+    with scenarios {
+  set_time_limit(10m)
+  access_test.run(play, set_up_class, [
+    :untested(account_routes),  // The test of accounts, above, has these.
+
+    // Anyone who has a class's code may ask to join, even after being removed, and then sees its
+    // name and teacher. roster.tests checks that they see no more.
+    :shared_input("/_calls/roster/ask_to_join", "code"),
+    :outlives_removal("/_calls/classes/mine"),
+  ])
+}
+
+const not_for_students = """
+  /_calls/* except {account_routes} /_calls/classes/mine /_calls/classes/one /_calls/quiz/*
+  /_calls/results/of_round /_calls/roster/ask_to_join /_calls/rounds/list /_calls/rounds/one
+  /_calls/rounds/under_way /_calls/writing/*
+  """
+
+// Makes a class with a round in each stage, and one that's empty.
+fn set_up_class(name: Str) -> Customer {
+  room = Classroom(teacher_name: name, name: "Class of {name}")
+  (ann, bo, leaver) =
+    (room.enroll("ann-{name}"), room.enroll("bo-{name}"), room.enroll("left-{name}"))
+  for stage in rounds.Stage.all {
+    round_id = room.start_round("Round of {name}")
+    if stage is :writing { work_on_drafts(room, ann, round_id, "Draft of {name}") }
+    question_id = room.approved(ann, round_id, "Question of {name}")
+    if stage is :writing { continue }
+    room.open_quiz(round_id)
+    _ = bo.send(Server.quiz.sheet(round_id))
+    bo.send(Server.quiz.answer(question_id, right))
+    if stage is :closed { room.close(round_id) }
+  }
+
+  _ = room.start_round("Empty round of {name}")
+  removal = room.teacher.new_call(Server.roster.remove(room.id, room.id_of("left-{name}")))
+
+  // Opening a quiz works only once, and the test can only have others try that if it comes last.
+  last_round = room.start_round("Last round of {name}")
+  _ = room.approved(ann, last_round, "Question of {name}")
+  room.open_quiz(last_round)
+  Customer {
+    people: [room.teacher, ann, bo],
+    refused: [(bo, not_for_students)],
+    leavers: [(leaver, removal)],
+  }
+}
+
+// The test can't make up these calls by itself, and copies them from here.
+fn work_on_drafts(room: Classroom, author: TestClient, round_id: Str, prompt: Str) {
+  author.send(Server.writing.withdraw(room.seen(round_id, write(author, round_id, prompt))))
+  id = write(author, round_id, prompt)
+  room.teacher.send(Server.review.send_back(room.seen(round_id, id), "Too vague."))
+  _ = author.send(Server.writing.revise(id, Edit.of(wording_of(prompt), wording_of(prompt))))
+  _ = author.send(Server.writing.mine(round_id))
+}
+
+// ## Secrets
+
+test "before closing, a classmate can't tell what a key is, even by answering" with scenarios {
+  set_time_limit(5m)
+  is_open = each(false, true)
+  two_worlds.run(play, worlds => {
+    Quiz { room, round: round_id, ann, bo, a2, .. } = written_quiz()
+    first = wording_of("A2")
+    second = Wording { ..first, right_choice: wrong, explanation: "For another reason." }
+    _ = worlds.secretly_either(
+      owner: ann,
+      outsiders: [bo],
+      () => ann.post_call(Server.writing.revise(a2, Edit.of(first, first))),
+      () => ann.post_call(Server.writing.revise(a2, Edit.of(first, second))),
+    )
+
+    room.teacher.send(Server.review.approve(room.seen(round_id, a2)))
+    if is_open {
+      room.open_quiz(round_id)
+      bo.send(Server.quiz.answer(a2, right))
+    }
+  })
+}
+
+test "before closing, not even its author can tell how a question is being answered"
+    with scenarios {
+  set_time_limit(5m)
+  two_worlds.run(play, worlds => {
+    Quiz { room, ann, bo, a1, .. } = opened_quiz()
+    cy = room.enroll("cy")
+    _ = worlds.secretly(
+      owner: bo,
+      outsiders: [ann, cy],
+      () => bo.post_call(Server.quiz.answer(a1, right)),
+    )
+  })
+}
+
+test "before closing, a classmate can't tell why a question was voided" with scenarios {
+  set_time_limit(5m)
+  two_worlds.run(play, worlds => {
+    Quiz { room, bo, a1, .. } = opened_quiz()
+    _ = worlds.secretly_either(
+      owner: room.teacher,
+      outsiders: [bo],
+      () => room.teacher.post_call(Server.review.void_question(a1, "A is right too.")),
+      () => room.teacher.post_call(Server.review.void_question(a1, "C is right too.")),
+    )
+  })
+}
+
+test "after closing, a student can't tell which classmate got a question right" with scenarios {
+  set_time_limit(5m)
+  two_worlds.run(play, worlds => {
+    Quiz { room, round: round_id, ann, bo, a1, .. } = opened_quiz()
+    cy = room.enroll("cy")
+    for student in [copy bo, copy cy] { student.send(Server.quiz.answer(a1, wrong)) }
+    _ = worlds.secretly_either(
+      owner: room.teacher,
+      outsiders: [ann],
+      () => bo.post_call(Server.quiz.answer(a1, right)),
+      () => cy.post_call(Server.quiz.answer(a1, right)),
+    )
+
+    room.close(round_id)
+  })
 }

@@ -5,6 +5,7 @@ import ./classes
 import ./classroom { Classroom }
 import ./main { play }
 import ./people { invited }
+import ./rounds
 
 with scenarios
 
@@ -36,7 +37,12 @@ test "someone who is waiting or was removed sees nothing of the class" {
     (ann, bo) = (joined("ann"), room.enroll("bo"))
     ann.send(Server.roster.ask_to_join(room.code()))
     room.remove("bo")
+    _ = (room.enroll("cy"), room.start_round("Cells"))
+    expect ann.send(Server.classes.mine())
+      == [classes.ClassCard { id: room.id, name: "Biology", teacher: "tess" }]
+    expect bo.send(Server.classes.mine()).is_empty()
     for outsider in [ann, bo] {
+      expect outsider.send(Server.rounds.under_way()).is_empty()
       expect outsider.send(Server.classes.one(room.id)) fails e and e.kind is :not_found
     }
   })
