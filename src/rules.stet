@@ -59,7 +59,7 @@ fn asks_the_same(earlier: Question, later: Question) -> Bool {
 fn may_write(db: State, question: Question, user_id: Str) -> Bool {
   round = db.rounds.get(question.round_id) else return false
   question.author_id == user_id
-    and question.is_draft()
+    and question.status is :waiting | :sent_back
     and round.stage is :writing
     and db.is_student_of(round.class_id, user_id)
 }

@@ -106,11 +106,17 @@ pub type State {
 
 pub State is store.Tables
 
+// The rules and the mutations both call this and the next, so only these claims would notice a slip
+// in them.
 pub fn State.is_teacher_of(self, class_id: Str, user_id: Str) -> Bool {
+  claim result == (@classes.row(class_id)?.teacher_id == user_id)
+
   @classes.get(class_id) is some(class) and class.teacher_id == user_id
 }
 
 pub fn State.is_student_of(self, class_id: Str, user_id: Str) -> Bool {
+  claim result == (@enrollments.row((class_id, user_id))?.is_admitted == true)
+
   @enrollments.get((class_id, user_id)) is some(enrollment) and enrollment.is_admitted
 }
 
