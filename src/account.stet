@@ -1,6 +1,6 @@
 // Joining, signing in, and a user's own account.
-import calls
-import server/backend { Password, Session, User }
+import calls { Edit }
+import server/backend { Password, Session, Staff, User }
 import ../share/joining { anyone_may_join }
 import ./account_mail
 import ./roles { Role }
@@ -10,7 +10,16 @@ pub type UserName = state.UserName
 
 pub fn name_of(db: State, user_id: Str) -> Text { db.names.get(user_id) else "" }
 
-export query my_name(user: User, db: State) -> Text { name_of(db, user.id) }
+export query my_name(user: User, db: State) -> UserName {
+  db.names.get(user.id) else panic("every account has a name")
+}
+
+// Students can't do this, since their teachers let them in and grade them by name.
+export mutation rename(staff: Staff, edit db: State, change: Edit<UserName>) -> UserName {
+  name = change.over(my_name(User.of_staff(staff), db))
+  db.names.put(staff.id, name)
+  name
+}
 
 export query is_teacher(user: User) -> Bool { user.role >= Role.teacher.rank() }
 export query is_admin(user: User) -> Bool { user.role >= Role.admin.rank() }

@@ -1,4 +1,5 @@
 // The classes that someone teaches or is in.
+import calls { Edit }
 import server/backend { After, Tx, User }
 import ./access
 import ./account
@@ -10,7 +11,7 @@ pub type Place = teacher | student | waiting
 // Someone who is waiting gets no counts, and only the teacher gets `waiting_count`.
 pub data ClassCard {
   key id: Text,
-  name: Text,
+  name: ClassName,
   teacher: Text,
   place: Place = :waiting,
   student_count: Int = 0,
@@ -37,6 +38,18 @@ fn card_for(db: State, user: User, id: Str, class: Class) -> ClassCard {
   }
 
   card
+}
+
+export mutation rename(
+  user: User,
+  edit db: State,
+  class_id: Text,
+  change: Edit<ClassName>,
+) -> ClassName {
+  class = access.class_as_teacher(db, user, class_id)
+  name = change.over(class.name)
+  db.classes.put(class_id, Class { ..class, name })
+  name
 }
 
 // Returns the new class's id.

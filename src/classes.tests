@@ -1,6 +1,7 @@
 import test_tabs { css }
 import server/scenarios { anonymous }
 import ./account { joined, signed_in }
+import ./classroom { Classroom }
 import ./main { play }
 import ./people { invited }
 
@@ -35,5 +36,24 @@ test "a teacher who is made a student loses their classes" {
     signed_in("admin").send(Server.people.set_role(tess_id, :student))
     expect tess.send(Server.classes.mine()).is_empty()
     expect tess.send(Server.classes.one(class_id)) fails e and e.kind is :not_found
+  })
+}
+
+test "a teacher renames their class and themselves, and a student can do neither" with test_tabs {
+  play(() => {
+    room = Classroom()
+    (ann, desk) = (room.enroll("ann"), room.teacher.open_tab("/classes/{room.id}"))
+    desk.click("Rename")
+    desk.type("Class name", "Botany")
+    desk.click("Save")
+    desk.click("Account")
+    desk.type("The name that your students see", "Ms Okafor")
+    desk.click("Change name")
+    expect ann.open_tab("/").texts(css(".class-card hgroup > *")) == ["Botany", "Ms Okafor"]
+
+    expect not ann.open_tab("/account").is_visible("Change name")
+    expect ann.send(Server.account.rename(Edit.of("ann", "bo"))) fails e and e.kind is :forbidden
+    expect ann.send(Server.classes.rename(room.id, Edit.of("Botany", "Recess"))) fails e
+      and e.kind is :forbidden
   })
 }

@@ -1,12 +1,16 @@
 // A user's own account.
-import ../../src/account
+import editing { Draft }
+import ../../src/account { UserName }
 import ./layout { Field, Shell }
 
 view AccountScreen() at "/account" in Shell {
+  live name = await Server.account.my_name()
+  live is_teacher = await Server.account.is_teacher()
   var is_changed = false
 
   <title>"Your account"</title>
   <h1>"Your account"</h1>
+  if @is_teacher { <NameForm name={@name}/> }
   <form
     class="card short-form"
     on.submit={
@@ -34,5 +38,19 @@ view AccountScreen() at "/account" in Shell {
     <p role="status">
       if @is_changed { "Your password has been changed." }
     </p>
+  </form>
+}
+
+view NameForm(name: UserName) {
+  var draft = Draft.of(name)
+
+  <form
+    class="card short-form"
+    edits={edit @draft}
+    key={"name"}
+    on.submit={await Server.account.rename(form)}
+  >
+    <Field label="The name that your students see" value={edit @draft} required/>
+    <button>"Change name"</button>
   </form>
 }

@@ -1,9 +1,11 @@
 // One class. Students see its rounds, and its teacher has more in tabs.
+import editing { Draft }
+import widgets/dialog
 import widgets/tabs
-import ../../src/classes
+import ../../src/classes { ClassCard }
 import ../../src/rounds
 import ./gradebook { GradebookPanel }
-import ./layout { Shell }
+import ./layout { Field, FormButtons, Shell }
 import ./roster_panel { RosterPanel }
 import ./round_list { NewRoundButton, RoundList }
 
@@ -17,6 +19,7 @@ view ClassScreen(id: Text, edit tab: Tab = :rounds) at "/classes/{id}" in Shell 
   live class = await Server.classes.one(id)
   live cards = await Server.rounds.list(id)
   live is_teacher = @class.place is :teacher
+  var is_renaming = false
 
   <title>{@class.name}</title>
   <header>
@@ -24,8 +27,16 @@ view ClassScreen(id: Text, edit tab: Tab = :rounds) at "/classes/{id}" in Shell 
       <h1>{@class.name}</h1>
       <p>"{@class.teacher} · {@class.student_count.with_noun("student", "students")}"</p>
     </hgroup>
-    if @is_teacher { <NewRoundButton class_id={id}/> }
+    if @is_teacher {
+      <div class="row">
+        <button class="ghost" on.click={@is_renaming = true}>"Rename"</button>
+        <NewRoundButton class_id={id}/>
+      </div>
+    }
   </header>
+  if @is_renaming {
+    <RenameDialog card={@class} on.close={@is_renaming = false}/>
+  }
   if @is_teacher {
     <tabs.Tabs
       id="class"
@@ -51,4 +62,23 @@ view ClassScreen(id: Text, edit tab: Tab = :rounds) at "/classes/{id}" in Shell 
   } else {
     <RoundList cards={@cards} is_teacher={false}/>
   }
+}
+
+view RenameDialog(card: ClassCard, on.close) {
+  var draft = Draft.of(card.name)
+
+  <dialog.Dialog aria-label="Rename this class" on.close={on.close()}>
+    <form
+      edits={edit @draft}
+      key={card.id}
+      on.submit={
+        await Server.classes.rename(card.id, form)
+        on.close()
+      }
+    >
+      <h2>"Rename this class"</h2>
+      <Field label="Class name" value={edit @draft} required/>
+      <FormButtons on.cancel={on.close()}>"Save"</FormButtons>
+    </form>
+  </dialog.Dialog>
 }
