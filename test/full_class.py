@@ -1,0 +1,147 @@
+#!/usr/bin/env python3
+"""Plays a large round against the built server, and works out every score for itself."""
+import http.client
+import json
+import os
+import random
+import re
+import subprocess
+import time
+from concurrent.futures import ThreadPoolExecutor
+from dataclasses import dataclass, field
+from fractions import Fraction
+from pathlib import Path
+
+STUDENTS, QUOTA, CHOICES = 36, 5, list("abcdef")
+PASSWORD = "a-long-password"
+LOG = Path("server.log")
+
+
+class Person:
+    def __init__(self, name):
+        self.name, self.email = name, f"{name}@example.com"
+        self.headers = {"Content-Type": "application/json", "Origin": os.environ["URL"]}
+
+    def call(self, export, **arguments):
+        connection = http.client.HTTPConnection("127.0.0.1", int(os.environ["PORT"]), timeout=30)
+        connection.request("POST", f"/_calls/{export}", json.dumps(arguments), self.headers)
+        reply = connection.getresponse()
+        body = reply.read()
+        connection.close()
+        assert reply.status == 200, (export, reply.status, body)
+        if cookie := reply.getheader("Set-Cookie"):
+            self.headers["Cookie"] = cookie.split(";")[0]
+        return json.loads(body or "null")
+
+
+@dataclass
+class Question:
+    id: str
+    author: Person
+    key: int
+    answers: dict = field(default_factory=dict)
+
+
+def wait_for_log(pattern):
+    for _ in range(600):
+        if found := re.search(pattern, LOG.read_text()):
+            return found
+        time.sleep(0.05)
+    raise TimeoutError(f"{pattern} isn't in the log:\n{LOG.read_text()[-2000:]}")
+
+
+def fill_class(teacher, class_id):
+    students = [Person(f"student{number:02}") for number in range(STUDENTS)]
+    class_code = teacher.call("roster/list", class_id=class_id)["code"]
+    for student in students:
+        student.call("account/join", name=student.name, email=student.email, password=PASSWORD)
+    for student in students:
+        code = wait_for_log(rf'to "{student.email}".*\n.*mail: +([\w-]+)\n')[1]
+        student.call(
+            "account/join", name=student.name, email=student.email, password=PASSWORD, code=code
+        )
+        student.call("roster/ask_to_join", code=class_code)
+    for request in teacher.call("roster/list", class_id=class_id)["waiting"]:
+        teacher.call("roster/let_in", class_id=class_id, student_id=request["id"])
+    return students
+
+
+def write(author, round_id):
+    key = random.randrange(len(CHOICES))
+    typed = {"prompt": "?" * 500, "choices": CHOICES, "right_choice": key, "explanation": "." * 1000}
+    return Question(author.call("writing/hand_in", round_id=round_id, typed=typed), author, key)
+
+
+def choose_answers(question, students):
+    ease = random.random()
+    for student in students:
+        if student is not question.author and random.random() < 0.9:
+            knows_it = random.random() < ease
+            question.answers[student] = question.key if knows_it else random.randrange(len(CHOICES))
+
+
+def take_quiz(student, questions):
+    for question in questions:
+        if student in question.answers:
+            student.call("quiz/answer", question_id=question.id, choice=question.answers[student])
+
+
+def worth(question):
+    given = list(question.answers.values())
+    share = Fraction(given.count(question.key), len(given))
+    return 3 if Fraction(1, 3) <= share <= Fraction(2, 3) else 1
+
+
+def expected_scores(student, questions):
+    own = [question for question in questions if question.author is student]
+    others = [question for question in questions if question.author is not student]
+    right = sum(question.answers.get(student) == question.key for question in others)
+    return (
+        {"points": right, "out_of": len(others)},
+        {"points": sum(map(worth, own)), "out_of": 3 * len(own)},
+    )
+
+
+def play(teacher):
+    class_id = teacher.call("classes/create", name="Biology")
+    students = fill_class(teacher, class_id)
+    plan = {"topic": "Cells", "instructions": "", "quota": QUOTA}
+    round_id = teacher.call("rounds/create", class_id=class_id, plan=plan)
+    questions = [write(student, round_id) for student in students * QUOTA]
+    for listed in teacher.call("review/list", round_id=round_id):
+        teacher.call("review/approve", seen=listed["submission"])
+    teacher.call("rounds/open_quiz", seen=teacher.call("rounds/one", round_id=round_id)["lineup"])
+
+    for question in questions:
+        choose_answers(question, students)
+    with ThreadPoolExecutor(STUDENTS) as all_at_once:
+        list(all_at_once.map(lambda student: take_quiz(student, questions), students))
+
+    teacher.call("review/void_question", question_id=questions.pop(0).id, reason="Faulty.")
+    teacher.call("rounds/close", round_id=round_id)
+    teacher.call("review/void_question", question_id=questions.pop().id, reason="Faulty.")
+
+    began = time.monotonic()
+    totals = teacher.call("results/gradebook", class_id=class_id)["totals"]
+    print(f"Scoring the round took {1000 * (time.monotonic() - began):.0f} ms.")
+    for student, row in zip(students, totals, strict=True):
+        assert (row["answering"], row["writing"]) == expected_scores(student, questions), row
+        assert student.call("results/of_round", round_id=round_id)["scores"] == [row]
+
+
+def main():
+    random.seed(1)
+    teacher = Person("teacher")
+    settings = {**os.environ, "ADMIN_EMAIL": teacher.email, "ADMIN_PASSWORD": PASSWORD, "SMTP": "log"}
+    with LOG.open("w") as log:
+        server = subprocess.Popen([os.environ["PROGRAM"]], env=settings, stdout=log, stderr=log)
+    try:
+        wait_for_log("listening")
+        teacher.call("account/sign_in", email=teacher.email, password=PASSWORD)
+        play(teacher)
+    finally:
+        server.terminate()
+        server.wait()
+
+
+main()
