@@ -104,11 +104,6 @@ fn set_up_class(name: Str) -> Customer {
 
   _ = room.start_round("Empty round of {name}")
   removal = room.teacher.new_call(Server.roster.remove(room.id, room.id_of("left-{name}")))
-
-  // Opening a quiz works only once, and the test can only have others try that if it comes last.
-  last_round = room.start_round("Last round of {name}")
-  _ = room.approved(ann, last_round, "Question of {name}")
-  room.open_quiz(last_round)
   Customer {
     people: [room.teacher, ann, bo],
     refused: [(bo, not_for_students)],

@@ -37,13 +37,16 @@ pub fn opened_quiz() -> Quiz {
 test "the teacher opens the quiz, and a student answers what others wrote" with test_tabs {
   play(() => {
     Quiz { room, round, ann, bo, .. } = written_quiz()
+    sent_back = room.seen(round, write(room.enroll("cy"), round, "C1"))
+    room.teacher.send(Server.review.send_back(sent_back, "Too vague."))
     (desk, tab) = (room.teacher.open_tab("/rounds/{round}"), ann.open_tab("/rounds/{round}"))
     desk.click("Open the quiz")
     expect desk.is_visible("Open the quiz with 3 questions?")
-    expect desk.has_text(css("dialog"), "1 question that you haven't approved will be left out.")
+    expect desk.has_text(css("dialog"), "2 questions that you haven't approved will be left out.")
     desk.click("Open it")
 
     expect becomes_true(10s, () => tab.is_visible("0 of 2 answered"))
+    expect tab.texts(css("[aria-current=step]")) == ["Answering"]
     expect tab.texts(css(".prompt")) == ["B1", "B2"]
     tab.click(in_row("B2", "No"))
     tab.click(in_row("B2", "Maybe"))

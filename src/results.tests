@@ -151,6 +151,7 @@ test "the drawings put each question in its zone, and size each choice by its pi
     expect tab.texts(css(".hard .dot")) == ["4"]
     expect tab.texts(css(".sweet .dot")) == ["1", "3"]
     expect tab.texts(css(".easy .dot")) == ["2"]
+    expect tab.count(css(".score-bar [style*='67%']")) == 2  // Bo has 2 of 3, and 4 of 6.
     expect tab.texts(css(".dot.own")) == ["4", "3"]
     expect tab.texts(css("#question-3 .picks")) == ["1", "2", "0"]
     expect (tab.attribute(css("#question-3 .right .share"), "style") else "").contains("66%")
@@ -208,6 +209,9 @@ test "the gradebook adds up the closed rounds, and only the teacher gets it" wit
     expect desk.is_visible("Totals over 2 closed rounds")
     expect desk.texts(css("td:nth-child(2) .score")) == ["2 of 4", "2 of 4", "2 of 5", "1 of 5"]
     expect desk.texts(css("td:nth-child(3) .score")) == ["4 of 6", "4 of 6", "0 of 0", "1 of 3"]
+    desk.click(css("th button", text: "Writing"))
+    expect desk.texts(css("td:first-child")) == ["cy", "di", "ann", "bo"]
+
     desk.click("Download for a spreadsheet")
     file = desk.downloads()[0].text()
     lines = file.lines()

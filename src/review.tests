@@ -16,6 +16,7 @@ test "a question is sent back, mended, handed in again and approved" with test_t
     _ = (write(ann, round, "A1"), write(bo, round, "B1"), write(bo, round, "B2"))
     (desk, tab) = (room.teacher.open_tab("/rounds/{round}"), ann.open_tab("/rounds/{round}"))
     expect desk.texts(css(".author")) == ["ann", "bo", "bo"]
+    expect desk.texts(css(".right .choice-text")) == ["Yes", "Yes", "Yes"]
     desk.click(in_row("A1", "Send back"))
     desk.type("What should they change?", "Too vague.")
     desk.click("Send it back")

@@ -28,6 +28,11 @@ test "a student asks to join, and the class opens once the teacher lets them in"
     expect becomes_true(10s, () => tab.is_visible("1 student"))
     tab.click("Biology")
     expect tab.texts(css("h1")) == ["Biology"] and not tab.is_visible(css(".class-code"))
+
+    desk.click("Remove ann@example.com")
+    desk.click(css("dialog button", text: "Remove"))
+    expect desk.is_visible("0 students")
+    expect becomes_true(10s, () => tab.is_visible("That isn't one of your classes."))
   })
 }
 

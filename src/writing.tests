@@ -91,3 +91,20 @@ test "a student changes a key, and withdraws a question to make room" with test_
     expect tab.texts(css(".prompt")) == ["A2"] and tab.is_visible("Write a question")
   })
 }
+
+test "the form comes back blank after the last question is handed in and withdrawn" with test_tabs {
+  play(() => {
+    room = Classroom()
+    (ann, round) = (room.enroll("ann"), room.start_round("Cells"))
+    _ = write(ann, round, "A1")
+    tab = ann.open_tab("/rounds/{round}")
+    tab.type("Question", "A2")
+    tab.type("Choice A", "Yes")
+    tab.type("Choice B", "No")
+    tab.click("B is right")
+    tab.click("Hand in")
+    tab.click(in_row("A2", "Withdraw"))
+    tab.click("Withdraw it")
+    expect tab.value("Question") == "" and not tab.is_checked("B is right")
+  })
+}
