@@ -5,6 +5,7 @@
 - **What is a writing score out of?** Here it's 3 points for each of the author's questions that counted, and not for each that the teacher asked for. Writing more earns more points, and someone who wrote nothing has 0 of 0.
 - **What about a question that nobody answered?** It can't be judged, so it's left out of its author's score. It still counts against the students who skipped it.
 - **Is someone who skipped a question a respondent?** No. A skip loses them the mark, and makes no difference to the author.
+- **Are there deadlines?** No. The teacher opens the quiz and closes the round by hand.
 
 ## Rules that always hold
 
@@ -39,5 +40,6 @@
 - An answer is saved as it's picked, and can be changed until the round closes.
 - A question can be voided during the quiz or after closing. That can't be undone, since students may have lost their chance to answer it.
 - A round scores the students who are in the class when it closes. If someone was removed before then, their answers don't count, though their approved questions stay. Someone who joins later can read the results, and has no score.
-- A class's gradebook adds up the points of its closed rounds.
+- A class's gradebook adds up the points of its closed rounds, as they stand when it's opened. Every other screen follows people's changes by itself.
 - A teacher who is made a student loses their classes until they're made a teacher again.
+- Teachers can rename their classes and change their own names. Students can't change theirs.

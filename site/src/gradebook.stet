@@ -1,13 +1,23 @@
 // A class's scores over all of its closed rounds.
 import browser
+import calls { CallError }
 import csv
 import icons { Icon }
-import ../../src/results { RoundScores }
+import ../../src/results { Gradebook, RoundScores }
 import ./layout { Loading }
 import ./student_tables { ScoreTable }
 
 pub view GradebookPanel(class_id: Text, class_name: Text) {
-  live book = Server.results.gradebook(class_id)
+  var book: Gradebook? = none
+  var failure: CallError? = none
+
+  // This scores a whole year's rounds, so it's fetched once, and not again after everyone's saves.
+  task load {
+    @book = await Server.results.gradebook(class_id) catch error {
+      @failure = error
+      return
+    }
+  }
 
   if @book is some(book) {
     if book.rounds.is_empty() {
@@ -25,7 +35,7 @@ pub view GradebookPanel(class_id: Text, class_name: Text) {
       <ScoreTable scores={book.totals}/>
     }
   } else {
-    <Loading failure={@book.failure}/>
+    <Loading failure={@failure}/>
   }
 }
 
