@@ -2,7 +2,7 @@
 // test the user themselves.
 import calls
 import server/backend { User }
-import server/private_rows
+import server/private_rows { Private }
 import ./roles { Role }
 import ./state { Class, Key, Question, Round, State }
 
@@ -147,7 +147,12 @@ pub fn key(db: State, user: User, question_id: Str) -> Key? {
 }
 
 pub fn own_answer(db: State, user: User, question_id: Str) -> Int? {
-  stored = try db.answers.get((question_id, user.id))
+  read_own(user, try db.answers.get((question_id, user.id)))
+}
+
+pub fn read_own(user: User, stored: Private<Int>) -> Int? {
+  claim if result is not none { stored.owner == user.id }
+
   stored.read(private_rows.read_as(user.id))
 }
 

@@ -18,7 +18,7 @@ import ./routes
 import ./state { database }
 
 // No code but these functions can look inside a saved key or answer.
-claim never uses private_rows.read_as except [access.key, access.own_answer, access.answers]
+claim never uses private_rows.read_as except [access.key, access.read_own, access.answers]
 
 fn main() {
   system.private_file_modes()  // so that this machine's other users can't read what it saves
