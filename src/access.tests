@@ -9,7 +9,7 @@ import ./people { invited }
 import ./quiz { Quiz, opened_quiz, written_quiz }
 import ./review
 import ./roster
-import ./rounds
+import ./rounds { Stage }
 import ./writing { Wording }
 
 // ## Accounts
@@ -91,7 +91,7 @@ fn set_up_class(name: Str) -> Customer {
   room = Classroom(teacher_name: name, name: "Class of {name}")
   (ann, bo, leaver) =
     (room.enroll("ann-{name}"), room.enroll("bo-{name}"), room.enroll("left-{name}"))
-  for stage in rounds.Stage.all {
+  for stage in Stage.all {
     round_id = room.start_round("Round of {name}")
     if stage is :writing { work_on_drafts(room, ann, round_id, "Draft of {name}") }
     question_id = room.approved(ann, round_id, "Question of {name}")
@@ -155,6 +155,59 @@ test "before closing, not even its author can tell how a question is being answe
       outsiders: [ann, cy],
       () => bo.post_call(Server.quiz.answer(a1, right)),
     )
+  })
+}
+
+test "a student can never tell which classmate wrote a question" with scenarios {
+  set_time_limit(10m)
+  stage = each(Stage.all)
+  two_worlds.run(play, worlds => {
+    room = Classroom()
+    (ann, bo, cy) = (room.enroll("ann"), room.enroll("bo"), room.enroll("cy"))
+    round_id = room.start_round("Cells")
+    handing_in = Server.writing.hand_in(round_id, wording_of("Whose?"))
+    _ = worlds.secretly_either(
+      owner: room.teacher,
+      outsiders: [cy],
+      () => ann.post_call(handing_in),
+      () => bo.post_call(handing_in),
+    )
+
+    id = room.teacher.send(Server.review.list(round_id))[0].submission.id
+    room.teacher.send(Server.review.approve(room.seen(round_id, id)))
+    if stage is not :writing { room.open_quiz(round_id) }
+    _ = cy.post_call(Server.quiz.answer(id, right))
+    _ = cy.post_call(Server.review.void_question(id, "Whose is it?"))
+    if stage is :closed { room.close(round_id) }
+  })
+}
+
+// The results show each question's note, so one of these is mended and gets into the quiz.
+test "a classmate can never tell why a question was sent back" with scenarios {
+  set_time_limit(10m)
+  (stage, is_mended) =
+    each<(Stage, Bool)>((:writing, false), (:answering, false), (:closed, false), (:closed, true))
+  two_worlds.run(play, worlds => {
+    Quiz { room, round: round_id, ann, bo, a2, .. } = written_quiz()
+    seen = room.seen(round_id, a2)
+    _ = worlds.secretly_either(
+      owner: ann,
+      outsiders: [bo],
+      () => room.teacher.post_call(Server.review.send_back(seen, "A is right too.")),
+      () => room.teacher.post_call(
+        Server.review.send_back(seen, "Anyone could guess that it's B.")
+      ),
+    )
+
+    _ = ann.send(Server.writing.mine(round_id))
+    if is_mended {
+      _ = ann.send(Server.writing.revise(a2, Edit.of(wording_of("A2"), wording_of("A3"))))
+      room.teacher.send(Server.review.approve(room.seen(round_id, a2)))
+    }
+
+    if stage is not :writing { room.open_quiz(round_id) }
+    _ = bo.post_call(Server.quiz.answer(a2, right))
+    if stage is :closed { room.close(round_id) }
   })
 }
 
