@@ -91,6 +91,23 @@ pub fn teachers_decide(before: State, after: State, user_id: Str) -> Bool {
   })
 }
 
+pub fn teachers_write_notes(before: State, after: State, user_id: Str) -> Bool {
+  after.questions.all_changes(before.questions, (_, was, now) => {
+    later = now else return true
+    earlier = was else return later.teacher_note.is_empty()
+    if later.teacher_note == earlier.teacher_note { return true }
+
+    round = before.rounds.get(earlier.round_id) else return false
+    is_deciding = match later.status {
+      :waiting => false
+      :approved | :sent_back => round.stage is :writing
+      :voided => earlier.status is :approved
+    }
+
+    is_deciding and before.is_teacher_of(round.class_id, user_id)
+  })
+}
+
 pub fn authors_never_answer(before: State, after: State) -> Bool {
   after.answers.all_changes(before.answers, ((question_id, student_id), _, _) => {
     after.questions.get(question_id) is some(question) and question.author_id != student_id

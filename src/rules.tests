@@ -114,6 +114,25 @@ test "only the teacher decides on a question, and once the quiz opens can only v
     == (from == to or is_a_fair_move(user, stage, from, to))
 }
 
+fn noted(status: Status) -> Question {
+  Question { ..question_by("ann", status), teacher_note: "Too vague." }
+}
+
+test "only the teacher changes a question's note, and only as they decide on it" {
+  (user, stage) = (each("tess", "ann", "bo"), each(Stage.all))
+  (from, to) = (each(Status.all), each(Status.waiting, :sent_back, :voided))
+  expect may(user, school(stage, from), db => db.questions.put("q", noted(to)))
+    == (user == "tess" and is_a_fair_move(user, stage, from, to))
+}
+
+test "an author can't make up a note or wipe one" {
+  var sent_back = school()
+  sent_back.questions.put("q", noted(:sent_back))
+  expect may("ann", sent_back, db => db.questions.put("q", noted(:waiting)))
+  expect not may("ann", sent_back, db => db.questions.put("q", question_by("ann")))
+  expect not may("ann", school(), db => db.questions.put("new", noted(:waiting)))
+}
+
 test "only a classmate of its author answers a question, if it's in an open quiz" {
   (user, stage, status) = (each("tess", "ann", "bo", "cy"), each(Stage.all), each(Status.all))
   expect may(user, school(stage, status), db => db.answers.put(("q", user), Private(user, 0)))

@@ -200,6 +200,12 @@ pub State is saved_state.Stored {
     )
     proved require kept_decisions
 
+    kept_notes = tx.keeps_rule(
+      "only the teacher changes a question's note, and only as they decide on it",
+      rules.teachers_write_notes(before, after, tx.user_id),
+    )
+    proved require kept_notes
+
     kept_authors_out =
       tx.keeps_rule("nobody answers their own question", rules.authors_never_answer(before, after))
     proved require kept_authors_out
