@@ -33,6 +33,13 @@ table may_follow(earlier: Stage, later: Stage) -> Bool {
   _          | _                      => false
 }
 
+pub fn closes_with_whole_class(before: State, after: State) -> Bool {
+  after.rounds.all_changes(before.rounds, (_, _, now) => {
+    round = now else return true
+    round.stage is not :closed or round.closing_roster == before.student_ids(round.class_id)
+  })
+}
+
 pub fn authors_write_drafts(before: State, after: State, user_id: Str) -> Bool {
   only_own_questions = after.questions.all_changes(
     before.questions,

@@ -11,7 +11,8 @@ const asking = Enrollment { email: "", is_admitted: false }
 const admitted = Enrollment { email: "", is_admitted: true }
 
 fn round_at(stage: Stage) -> Round {
-  Round { class_id: "bio", plan: Plan { topic: "Cells", instructions: "" }, stage }
+  closing_roster: List<Text> = if stage is :closed { ["ann", "bo"] } else { [] }
+  Round { class_id: "bio", plan: Plan { topic: "Cells", instructions: "" }, stage, closing_roster }
 }
 
 fn question_by(author_id: Str, status: Status = :waiting) -> Question {
@@ -70,6 +71,25 @@ test "only its teacher changes a round, and it never goes back" {
     == (user == "tess" and from is :writing)
   expect may(user, school(), db => db.rounds.put("new", round_at(to)))
     == (user == "tess" and to is :writing)
+}
+
+fn may_close_with(before: State, closing_roster: List<Text>) -> Bool {
+  may("tess", before, db => db.rounds.put("cells", Round { ..round_at(:closed), closing_roster }))
+}
+
+test "a round closes with each of the class's students once, and nobody else" {
+  open = school(:answering)
+  expect may_close_with(open, ["ann", "bo"])
+  expect not may_close_with(open, [])
+  expect not may_close_with(open, ["ann"])
+  expect not may_close_with(open, ["ann", "bo", "bo"])
+  expect not may_close_with(open, ["ann", "bo", "cy"])
+}
+
+test "a closed round's roster doesn't follow the class" {
+  var closed = school(:closed)
+  closed.enrollments.remove(("bio", "bo"))
+  expect not may_close_with(closed, ["ann"])
 }
 
 test "only its author changes a question or its key, and only while it's a draft" {

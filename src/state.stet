@@ -121,7 +121,15 @@ pub fn State.is_student_of(self, class_id: Str, user_id: Str) -> Bool {
 }
 
 pub fn State.student_ids(self, class_id: Str) -> List<Text> {
-  everyone = @enrollments.all().under(class_id).keys().map(((_, id)) => id)
+  claim every id: Text { result.has(id) == (@enrollments.row((class_id, id))?.is_admitted == true) }
+  claim result.all_distinct(id => id)
+
+  keys = @enrollments.all().under(class_id).keys()
+  prove every key in keys { key.0 == class_id }
+  prove keys.all_distinct(key => key)
+  prove every j in 0..keys.size { every i in 0..j { keys[i].1 != keys[j].1 } }
+  everyone = keys.map(((_, id)) => id)
+  prove everyone.all_distinct(id => id)
   everyone.filter(id => @is_student_of(class_id, id))
 }
 
@@ -181,6 +189,12 @@ pub State is saved_state.Stored {
       rules.rounds_move_forward(before, after, tx.user_id),
     )
     proved require kept_rounds
+
+    kept_closing_roster = tx.keeps_rule(
+      "a round closes with just the students who are in its class",
+      rules.closes_with_whole_class(before, after),
+    )
+    proved require kept_closing_roster
 
     kept_wording = tx.keeps_rule(
       "only its author writes a question or its key, and only while it's a draft",
