@@ -71,17 +71,6 @@ fn may_write(db: State, question: Question, user_id: Str) -> Bool {
     and db.is_student_of(round.class_id, user_id)
 }
 
-pub fn stays_within_quota(before: State, after: State) -> Bool {
-  after.questions.all_new_values(
-    before.questions,
-    question => (question.round_id, question.author_id),
-    ((round_id, author_id)) => {
-      after.rounds.get(round_id) is some(round)
-        and after.count_written(round_id, author_id) <= round.plan.quota
-    },
-  )
-}
-
 pub fn teachers_decide(before: State, after: State, user_id: Str) -> Bool {
   after.questions.all_changes(before.questions, (_, was, now) => {
     later = now else return true

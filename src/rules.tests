@@ -67,10 +67,18 @@ test "only its teacher changes a round, and it never goes back" {
   is_a_step = Int(to) == Int(from) + 1
   expect may(user, school(from), db => db.rounds.put("cells", round_at(to)))
     == (from == to or (user == "tess" and is_a_step))
-  expect may(user, school(from), db => db.rounds.remove("cells"))
-    == (user == "tess" and from is :writing)
   expect may(user, school(), db => db.rounds.put("new", round_at(to)))
     == (user == "tess" and to is :writing)
+
+  var with_empty_round = school()
+  with_empty_round.rounds.put("empty", round_at(from))
+  expect may(user, with_empty_round, db => db.rounds.remove("empty"))
+    == (user == "tess" and from is :writing)
+}
+
+test "a round isn't deleted from under its questions" {
+  (user, stage, status) = (each("tess", "ann"), each(Stage.all), each(Status.all))
+  expect not may(user, school(stage, status), db => db.rounds.remove("cells"))
 }
 
 fn may_close_with(before: State, closing_roster: List<Text>) -> Bool {
@@ -118,6 +126,14 @@ test "nobody hands in more questions than the round asks for" {
   expect may("ann", full, db => db.questions.put("second", question_by("ann")))
   full.questions.put("second", question_by("ann"))
   expect not may("ann", full, db => db.questions.put("third", question_by("ann")))
+}
+
+test "a round can't ask for fewer questions than someone has handed in" {
+  var asks_for_one = round_at(:writing), written = school()
+  asks_for_one.plan.quota = 1
+  author = each("ann", "bo")
+  written.questions.put("second", question_by(author))
+  expect may("tess", written, db => db.rounds.put("cells", asks_for_one)) == (author == "bo")
 }
 
 table is_a_fair_move(user: Str, stage: Stage, from: Status, to: Status) -> Bool {

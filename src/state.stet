@@ -4,6 +4,7 @@ import server/members
 import server/private_rows { Private }
 import server/saved_state
 import server/store
+import ./invariants
 import ./roles { Role }
 import ./rules
 
@@ -202,12 +203,6 @@ pub State is saved_state.Stored {
     )
     proved require kept_wording
 
-    kept_quota = tx.keeps_rule(
-      "nobody hands in more questions than the round asks for",
-      rules.stays_within_quota(before, after),
-    )
-    proved require kept_quota
-
     kept_decisions = tx.keeps_rule(
       "only the teacher decides on a question",
       rules.teachers_decide(before, after, tx.user_id),
@@ -229,5 +224,20 @@ pub State is saved_state.Stored {
       rules.students_answer_open_quizzes(before, after, tx.user_id),
     )
     proved require kept_answers
+  }
+
+  // These are proved in the same way. A new release also checks them on the rows that it finds.
+  fn invariants(before: State, after: State, edit checks: saved_state.Checks) {
+    kept_quota = checks.keeps_rule(
+      "nobody hands in more questions than the round asks for",
+      invariants.stays_within_quota(before, after),
+    )
+    proved require kept_quota
+
+    kept_room = checks.keeps_rule(
+      "a round isn't deleted, or made to ask for fewer, from under its questions",
+      invariants.rounds_fit_their_questions(before, after),
+    )
+    proved require kept_room
   }
 }
