@@ -17,8 +17,14 @@ import ./people
 import ./routes
 import ./state { database }
 
-// No code but these functions can look inside a saved key or answer.
-claim never uses private_rows.read_as except [access.key, access.read_own, access.answers]
+// No code but these functions can look inside a saved key or answer. Only the store can call the
+// last, which returns nothing.
+claim never uses private_rows.read_as except [
+  access.key,
+  access.read_own,
+  access.answers,
+  state.State.invariants,
+]
 
 fn main() {
   system.private_file_modes()  // so that this machine's other users can't read what it saves

@@ -21,6 +21,16 @@ fn question_by(author_id: Str, status: Status = :waiting) -> Question {
 
 fn key_of(choice: Int) -> Private<Key> { Private("ann", Key { choice, explanation: "" }) }
 
+fn add(edit db: State, id: Str, question: Question) {
+  db.questions.insert(id, question)
+  db.keys.insert(id, key_of(0))
+}
+
+fn withdraw(edit db: State, id: Str) {
+  db.questions.remove(id)
+  db.keys.remove(id)
+}
+
 // Tess teaches Ann and Bo, and Cy has asked to join them. Ann has written one question.
 fn school(stage: Stage = :writing, status: Status = :waiting) -> State {
   var db = State {}
@@ -28,8 +38,7 @@ fn school(stage: Stage = :writing, status: Status = :waiting) -> State {
   for id in ["ann", "bo"] { db.enrollments.insert(("bio", id), admitted) }
   db.enrollments.insert(("bio", "cy"), asking)
   db.rounds.insert("cells", round_at(stage))
-  db.questions.insert("q", question_by("ann", status))
-  db.keys.insert("q", key_of(0))
+  add(edit db, "q", question_by("ann", status))
   db
 }
 
@@ -105,7 +114,7 @@ test "only its author changes a question or its key, and only while it's a draft
   is_allowed = user == "ann" and stage is :writing and status is :waiting | :sent_back
   reworded = Question { ..question_by("ann", status), prompt: "Why?" }
   expect may(user, school(stage, status), db => db.questions.put("q", reworded)) == is_allowed
-  expect may(user, school(stage, status), db => db.questions.remove("q")) == is_allowed
+  expect may(user, school(stage, status), db => withdraw(edit db, "q")) == is_allowed
   expect may(user, school(stage, status), db => db.keys.put("q", key_of(1))) == is_allowed
   expect not may(
     user,
@@ -116,24 +125,40 @@ test "only its author changes a question or its key, and only while it's a draft
 
 test "only a student of the class adds a question, in their own name, during the writing" {
   (user, author, stage) = (each("tess", "bo", "cy"), each("tess", "bo", "cy"), each(Stage.all))
-  expect may(user, school(stage), db => db.questions.put("new", question_by(author)))
+  expect may(user, school(stage), db => add(edit db, "new", question_by(author)))
     == (user == "bo" and author == "bo" and stage is :writing)
-  expect not may(user, school(stage), db => db.questions.put("new", question_by(author, :approved)))
+  expect not may(user, school(stage), db => add(edit db, "new", question_by(author, :approved)))
 }
 
 test "nobody hands in more questions than the round asks for" {
   var full = school()
-  expect may("ann", full, db => db.questions.put("second", question_by("ann")))
-  full.questions.put("second", question_by("ann"))
-  expect not may("ann", full, db => db.questions.put("third", question_by("ann")))
+  expect may("ann", full, db => add(edit db, "second", question_by("ann")))
+  add(edit full, "second", question_by("ann"))
+  expect not may("ann", full, db => add(edit db, "third", question_by("ann")))
 }
 
 test "a round can't ask for fewer questions than someone has handed in" {
   var asks_for_one = round_at(:writing), written = school()
   asks_for_one.plan.quota = 1
   author = each("ann", "bo")
-  written.questions.put("second", question_by(author))
+  add(edit written, "second", question_by(author))
   expect may("tess", written, db => db.rounds.put("cells", asks_for_one)) == (author == "bo")
+}
+
+test "a question and its key come and go together" {
+  expect not may("ann", school(), db => db.questions.put("new", question_by("ann")))
+  expect not may("ann", school(), db => db.questions.remove("q"))
+  expect not may("ann", school(), db => db.keys.remove("q"))
+}
+
+test "a key is one of its question's choices, even when those change" {
+  choice = each(-1, 0, 1, 2)
+  expect may("ann", school(), db => db.keys.put("q", key_of(choice))) == (choice is 0 | 1)
+
+  var longer = school()
+  longer.questions.put("q", Question { ..question_by("ann"), choices: ["a", "b", "c"] })
+  longer.keys.put("q", key_of(choice))
+  expect may("ann", longer, db => db.questions.put("q", question_by("ann"))) == (choice is 0 | 1)
 }
 
 table is_a_fair_move(user: Str, stage: Stage, from: Status, to: Status) -> Bool {
@@ -166,7 +191,7 @@ test "an author can't make up a note or wipe one" {
   sent_back.questions.put("q", noted(:sent_back))
   expect may("ann", sent_back, db => db.questions.put("q", noted(:waiting)))
   expect not may("ann", sent_back, db => db.questions.put("q", question_by("ann")))
-  expect not may("ann", school(), db => db.questions.put("new", noted(:waiting)))
+  expect not may("ann", school(), db => add(edit db, "new", noted(:waiting)))
 }
 
 test "only a classmate of its author answers a question, if it's in an open quiz" {
@@ -179,4 +204,10 @@ test "nobody answers for someone else" {
   var open = school(:answering, :approved)
   open.enrollments.put(("bio", "cy"), admitted)
   expect not may(each("tess", "cy"), open, db => db.answers.put(("q", "bo"), Private("bo", 0)))
+}
+
+test "an answer is one of its question's choices, and belongs to whoever gave it" {
+  (open, owner, choice) = (school(:answering, :approved), each("ann", "bo"), each(-1, 0, 1, 2))
+  expect may("bo", open, db => db.answers.put(("q", "bo"), Private(owner, choice)))
+    == (owner == "bo" and choice is 0 | 1)
 }

@@ -122,13 +122,19 @@ pub fn State.is_student_of(self, class_id: Str, user_id: Str) -> Bool {
 }
 
 pub fn State.student_ids(self, class_id: Str) -> List<Text> {
-  claim every id: Text { result.has(id) == (@enrollments.row((class_id, id))?.is_admitted == true) }
+  claim every id: Text {
+    result.has(id) == (@enrollments.row((class_id, id))?.is_admitted == true)
+  }
+
   claim result.all_distinct(id => id)
 
   keys = @enrollments.all().under(class_id).keys()
   prove every key in keys { key.0 == class_id }
   prove keys.all_distinct(key => key)
-  prove every j in 0..keys.size { every i in 0..j { keys[i].1 != keys[j].1 } }
+  prove every j in 0..keys.size {
+    every i in 0..j { keys[i].1 != keys[j].1 }
+  }
+
   everyone = keys.map(((_, id)) => id)
   prove everyone.all_distinct(id => id)
   everyone.filter(id => @is_student_of(class_id, id))
@@ -239,5 +245,33 @@ pub State is saved_state.Stored {
       invariants.rounds_fit_their_questions(before, after),
     )
     proved require kept_room
+
+    kept_keys = checks.keeps_rule(
+      "each question has a key, which is one of its choices",
+      invariants.questions_have_keys(
+        before,
+        after,
+        key => key.read(private_rows.read_as(key.owner))?.choice,
+      ),
+    )
+    proved require kept_keys
+
+    kept_choices = checks.keeps_rule(
+      "each answer is one of the choices of a classmate's question",
+      invariants.answers_are_choices(
+        before,
+        after,
+        (answer, student_id) => answer.read(private_rows.read_as(student_id)),
+      ),
+    )
+    proved require kept_choices
+
+    proved require if invariants.every_key_fits(before) and checks.have_passed() {
+      invariants.every_key_fits(after)
+    }
+
+    proved require if invariants.every_answer_fits(before) and checks.have_passed() {
+      invariants.every_answer_fits(after)
+    }
   }
 }

@@ -23,8 +23,23 @@ pub fn Wording.new(question: Question, key: Key) -> Wording {
 
 // Returns the choices that aren't blank, and the key to them, or tells the author what to mend.
 pub fn Wording.choices_and_key(self) -> (List<ChoiceText>, Key) {
+  claim if succeeds {
+    2 <= result.0.size <= 6 and 0 <= result.1.choice < result.0.size
+  }
+
+  // The key follows the choice that the author marked.
+  claim if succeeds {
+    @right_choice is some(marked) and @choices.get(marked) == result.0.get(result.1.choice)
+  }
+
   var choices = List<ChoiceText>(), right: Int? = none
   for position, text in @choices {
+    invariant if right is some(at) {
+      0 <= at < choices.size
+        and @right_choice is some(marked)
+        and @choices.get(marked) == choices.get(at)
+    }
+
     if unicode.trim(text).is_empty() { continue }
     if @right_choice == position { right = choices.size }
     choices.push(text)
