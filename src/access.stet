@@ -3,6 +3,7 @@
 import calls
 import server/backend { User }
 import server/private_rows { Private }
+import ./records
 import ./roles { Role }
 import ./state { Class, Key, Question, Round, State }
 
@@ -136,9 +137,8 @@ pub fn question_as_respondent(db: State, user: User, id: Str) -> (Question, Roun
 
 // This is the only way to see a key.
 pub fn key(db: State, user: User, question_id: Str) -> Key? {
-  claim if result is not none {
-    db.questions.row(question_id)?.author_id == user.id or is_revealed_to(db, user.id, question_id)
-  }
+  spec may_see = is_author_in_class(db, user, question_id) or is_revealed_to(db, user, question_id)
+  claim result == if may_see { records.key(db, question_id) } else { none }
 
   (found, its_round) = question(db, user, question_id) catch _ { return none }
   if found.author_id != user.id and not may_see_results(db, user, its_round) { return none }
@@ -147,6 +147,8 @@ pub fn key(db: State, user: User, question_id: Str) -> Key? {
 }
 
 pub fn own_answer(db: State, user: User, question_id: Str) -> Int? {
+  claim result == records.answer(db, question_id, user.id)
+
   read_own(user, try db.answers.get((question_id, user.id)))
 }
 
@@ -162,13 +164,49 @@ pub data Answers { all: List<Int> = [], by_student: Map<Text, Int> = Map() }
 // The answers that count for a question. This is the only way to see someone else's, and a student
 // gets no name with them but their own.
 pub fn answers(db: State, user: User, question_id: Str) -> Answers? {
-  claim if result is not none { is_revealed_to(db, user.id, question_id) }
+  claim (result is not none) == is_revealed_to(db, user, question_id)
+
+  // Only the teacher gets a name that isn't their own, and the order of `all` gives none away.
+  claim if result is some(given) and not is_taught_by(db, user, question_id) {
+    every id, _ in given.by_student { id == user.id }
+  }
+
+  claim if result is some(given) {
+    every i in 1..given.all.size { given.all[i - 1] <= given.all[i] }
+  }
+
+  // They're the saved answers of the students whom the round scores.
+  claim if result is some(given) and db.questions.row(question_id) is some(asked) {
+    are_all_answers(given.all, db, question_id, records.roster(db, asked.round_id))
+  }
+
+  claim if result is some(given) and db.questions.row(question_id) is some(asked) {
+    every id: Text {
+      given.by_student.get(id)
+        == if records.may_see_scores(db, user, asked.round_id, id) {
+          records.answer(db, question_id, id)
+        } else {
+          none
+        }
+    }
+  }
 
   (_, its_round) = question(db, user, question_id) catch _ { return none }
   if not may_see_results(db, user, its_round) { return none }
   is_teacher = teaches(db, user, its_round.class_id)
   var found = Answers {}
-  for id in db.students_to_score(its_round) {
+  roster = db.students_to_score(its_round)
+  for at, id in roster {
+    invariant are_all_answers(found.all, db, question_id, roster[..at])
+    invariant every other: Text {
+      found.by_student.get(other)
+        == if roster[..at].has(other) and (is_teacher or other == user.id) {
+          records.answer(db, question_id, other)
+        } else {
+          none
+        }
+    }
+
     stored = db.answers.get((question_id, id)) else continue
     choice = stored.read(private_rows.read_as(id)) else panic("a student owns their answer")
     found.all.push(choice)
@@ -189,10 +227,25 @@ pub fn may_see_results(db: State, user: User, its_round: Round) -> Bool {
 }
 
 // The claims read the rows for themselves, so that a slip in a helper above can't change them too.
-spec fn is_revealed_to(db: State, user_id: Str, question_id: Str) -> Bool {
-  found = db.questions.row(question_id) else return false
-  its_round = db.rounds.row(found.round_id) else return false
-  is_teacher = db.classes.row(its_round.class_id)?.teacher_id == user_id
-  is_student = db.enrollments.row((its_round.class_id, user_id))?.is_admitted == true
-  is_teacher or (is_student and its_round.stage is :closed)
+spec fn is_revealed_to(db: State, user: User, question_id: Str) -> Bool {
+  its_round = records.round_of(db, question_id) else return false
+  is_student = records.is_student(db, user.id, its_round.class_id)
+  is_taught_by(db, user, question_id) or (is_student and its_round.stage is :closed)
+}
+
+spec fn is_taught_by(db: State, user: User, question_id: Str) -> Bool {
+  records.round_of(db, question_id) is some(its_round)
+    and records.teaches(db, user, its_round.class_id)
+}
+
+spec fn is_author_in_class(db: State, user: User, question_id: Str) -> Bool {
+  its_round = records.round_of(db, question_id) else return false
+  db.questions.row(question_id)?.author_id == user.id
+    and records.is_student(db, user.id, its_round.class_id)
+}
+
+pub spec fn are_all_answers(all: [Int], db: State, question_id: Str, student_ids: [Text]) -> Bool {
+  all.size == records.respondents(db, question_id, student_ids) and every choice: Int {
+    all.count(it => it == choice) == records.picks(db, question_id, student_ids, choice)
+  }
 }

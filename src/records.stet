@@ -1,7 +1,33 @@
 // What the tables hold, for claims to read. The code uses none of this, so that a slip in one of
 // its helpers can't change a claim too.
+import server/backend { User }
 import server/private_rows
-import ./state { Key, State }
+import ./state { Key, Question, Round, State }
+
+// Rank 1 is a teacher's.
+pub spec fn teaches(db: State, user: User, class_id: Str) -> Bool {
+  user.role >= 1 and db.classes.row(class_id)?.teacher_id == user.id
+}
+
+pub spec fn is_student(db: State, user_id: Str, class_id: Str) -> Bool {
+  db.enrollments.row((class_id, user_id))?.is_admitted == true
+}
+
+// The students whom a round scores. The claims on `student_ids` say just who it lists.
+pub spec fn roster(db: State, round_id: Str) -> [Text] {
+  round = db.rounds.row(round_id) else return []
+  if round.stage is :closed { round.closing_roster } else { db.student_ids(round.class_id) }
+}
+
+pub spec fn may_see_scores(db: State, user: User, round_id: Str, student_id: Str) -> Bool {
+  round = db.rounds.row(round_id) else return false
+  roster(db, round_id).has(student_id)
+    and (student_id == user.id or teaches(db, user, round.class_id))
+}
+
+pub spec fn round_of(db: State, question_id: Str) -> Round? {
+  db.rounds.row((try db.questions.row(question_id)).round_id)
+}
 
 pub spec fn key(db: State, question_id: Str) -> Key? {
   stored = try db.keys.row(question_id)
@@ -11,4 +37,14 @@ pub spec fn key(db: State, question_id: Str) -> Key? {
 pub spec fn answer(db: State, question_id: Str, student_id: Str) -> Int? {
   stored = try db.answers.row((question_id, student_id))
   stored.read(private_rows.read_as(student_id))
+}
+
+// How many of these students answered the question.
+pub spec fn respondents(db: State, question_id: Str, student_ids: [Text]) -> Int {
+  student_ids.count(id => answer(db, question_id, id) is not none)
+}
+
+// How many of these students picked `choice`.
+pub spec fn picks(db: State, question_id: Str, student_ids: [Text], choice: Int) -> Int {
+  student_ids.count(id => answer(db, question_id, id) is some(picked) and picked == choice)
 }
