@@ -91,8 +91,11 @@ pub fn own_questions(db: State, user: User, round_id: Str) -> List<(Text, Questi
 // The questions that the quiz opened with, in order, including any that were voided since. Until it
 // opens, students see none of each other's.
 pub fn quiz_questions(db: State, user: User, round_id: Str) -> List<(Text, Question)> {
+  claim if succeeds { identical(result, records.quiz(db, round_id)) }
+
   if round(db, user, round_id).stage is :writing { return [] }
   all = db.questions.all_with_key(it => it.round, round_id).to_list()
+  proof same_members_sorted(all, records.questions(db, round_id), (a, b) => a.0 < b.0)
   all.filter(((_, found)) => not found.is_draft())
 }
 
@@ -217,7 +220,16 @@ pub fn answers(db: State, user: User, question_id: Str) -> Answers? {
   found
 }
 
-pub fn students_with_visible_scores(db: State, user: User, its_round: Round) -> List<Text> {
+pub fn students_with_visible_scores(db: State, user: User, round_id: Str) -> List<Text> {
+  claim if succeeds {
+    identical(result, records.visible_roster(db, user, round_id))
+  }
+
+  claim if succeeds {
+    every id in result { records.may_see_scores(db, user, round_id, id) }
+  }
+
+  its_round = round(db, user, round_id)
   is_teacher = teaches(db, user, its_round.class_id)
   db.students_to_score(its_round).filter(id => is_teacher or id == user.id)
 }

@@ -25,6 +25,22 @@ pub spec fn may_see_scores(db: State, user: User, round_id: Str, student_id: Str
     and (student_id == user.id or teaches(db, user, round.class_id))
 }
 
+pub spec fn visible_roster(db: State, user: User, round_id: Str) -> [Text] {
+  is_teacher = db.rounds.row(round_id) is some(round) and teaches(db, user, round.class_id)
+  roster(db, round_id).filter(id => is_teacher or id == user.id)
+}
+
+// A round's questions, with their ids.
+pub spec fn questions(db: State, round_id: Str) -> [(Text, Question)] {
+  db.questions.entries().filter(((_, question)) => question.round_id == round_id)
+}
+
+// Those that its quiz opened with.
+pub spec fn quiz(db: State, round_id: Str) -> [(Text, Question)] {
+  if db.rounds.row(round_id)?.stage == :writing { return [] }
+  questions(db, round_id).filter(((_, question)) => question.status is :approved | :voided)
+}
+
 pub spec fn round_of(db: State, question_id: Str) -> Round? {
   db.rounds.row((try db.questions.row(question_id)).round_id)
 }

@@ -1,9 +1,13 @@
 // How a round went. The teacher can watch this during the quiz, and students see it after closing.
+part proofs/results
+
 import extra/text_order
 import server/backend { User }
 import ../share/sweet_spot { Tally }
 import ./access
 import ./account
+import ./fair_scores
+import ./records
 import ./rounds { check_stage }
 import ./scoring { Outcome }
 import ./state { Question, Round, State }
@@ -29,29 +33,51 @@ pub data StudentScores { key id: Text, name: Text, answered: Int, answering: Sco
 pub data Results { questions: List<QuestionResult>, scores: List<StudentScores> }
 
 export query of_round(user: User, db: State, round_id: Text) -> Results {
+  claim succeeds == may_get_results(db, user, round_id)
+  claim if succeeds { are_fair(result.scores, db, user, round_id) }
+  claim if succeeds {
+    show_how_they_went(result.questions, db, user, records.quiz(db, round_id))
+  }
+
   round = access.round(db, user, round_id)
   if not access.may_see_results(db, user, round) { check_stage(round, :closed) }
 
-  var questions = List<QuestionResult>(), outcomes = List<Outcome>()
-  for i, (id, question) in access.quiz_questions(db, user, round_id) {
-    outcome = outcome_of(db, user, id, question)
-    questions.push(QuestionResult {
-      number: i + 1,
-      submission: writing.submission(db, user, id, question),
-      author: access.author_name(db, user, round, question),
-      is_own: question.author_id == user.id,
-      chosen: outcome.answer_by.get(user.id),
-      picks: List.filled_by(
-        question.choices.size,
-        choice => outcome.answers.count(it => it == choice),
-      ),
-      tally: outcome.tally(),
-    })
-
-    outcomes.push(outcome)
+  quiz = access.quiz_questions(db, user, round_id)
+  outcomes = outcomes_of(db, user, quiz)
+  Results {
+    questions: List.filled_by(
+      quiz.size,
+      i => result_of(db, user, round, i + 1, quiz[i], outcomes[i]),
+    ),
+    scores: scores_for(db, user, round_id, outcomes),
   }
+}
 
-  Results { questions, scores: scores_for(db, user, round, outcomes) }
+fn result_of(
+  db: State,
+  user: User,
+  round: Round,
+  number: Int,
+  row: (Text, Question),
+  outcome: Outcome,
+) -> QuestionResult {
+  proved require db.rounds.row(row.1.round_id) == round
+    and is_outcome_of(outcome, db, user, row.1.round_id, row)
+  claim result.number == number and shows_how_it_went(result, db, user, row)
+
+  (id, question) = row
+  QuestionResult {
+    number,
+    submission: writing.submission(db, user, id, question),
+    author: access.author_name(db, user, round, question),
+    is_own: question.author_id == user.id,
+    chosen: outcome.answer_by.get(user.id),
+    picks: List.filled_by(
+      question.choices.size,
+      choice => outcome.answers.count(it => it == choice),
+    ),
+    tally: outcome.tally(),
+  }
 }
 
 pub data RoundScores { topic: Text, scores: List<StudentScores> }
@@ -62,11 +88,10 @@ export query gradebook(user: User, db: State, class_id: Text) -> Gradebook {
   var closed = List<RoundScores>()
   for (round_id, round) in access.rounds_of(db, user, class_id) {
     if round.stage is not :closed { continue }
-    questions = access.quiz_questions(db, user, round_id)
-    outcomes = questions.map(((id, question)) => outcome_of(db, user, id, question))
+    outcomes = outcomes_of(db, user, access.quiz_questions(db, user, round_id))
     closed.push(RoundScores {
       topic: round.plan.topic,
-      scores: scores_for(db, user, round, outcomes),
+      scores: scores_for(db, user, round_id, outcomes),
     })
   }
 
@@ -85,12 +110,13 @@ fn add_up(rows: [StudentScores]) -> List<StudentScores> {
     }
   }
 
-  var totals = by_student.values()
-  text_order.sort_by(edit totals, row => row.name)
-  totals
+  by_name(by_student.values())
 }
 
 fn outcome_of(db: State, user: User, id: Str, question: Question) -> Outcome {
+  proved require db.questions.row(id) == question
+  claim is_outcome_of(result, db, user, question.round_id, (id, question))
+
   key = access.key(db, user, id) else panic("whoever sees the results can see the keys")
   answers = access.answers(db, user, id) else panic("whoever sees the results can see the answers")
   Outcome {
@@ -102,15 +128,112 @@ fn outcome_of(db: State, user: User, id: Str, question: Question) -> Outcome {
   }
 }
 
-fn scores_for(db: State, user: User, round: Round, outcomes: [Outcome]) -> List<StudentScores> {
-  var scores = access.students_with_visible_scores(db, user, round).map(id => StudentScores {
+fn outcomes_of(db: State, user: User, questions: [(Text, Question)]) -> List<Outcome> {
+  proved require every (id, question) in questions { db.questions.row(id) == question }
+  claim result.size == questions.size
+  claim every i, row in questions { is_outcome_of(result[i], db, user, row.1.round_id, row) }
+
+  questions.map(((id, question)) => outcome_of(db, user, id, question))
+}
+
+fn scores_for(db: State, user: User, round_id: Str, outcomes: [Outcome]) -> List<StudentScores> {
+  proved require are_outcomes_of(outcomes, db, user, round_id, records.quiz(db, round_id))
+  claim if succeeds { are_fair(result, db, user, round_id) }
+
+  ids = access.students_with_visible_scores(db, user, round_id)
+  prove every id in ids { added_up(outcomes, id) == fair_scores.of(db, round_id, id) } by {
+    prove records.may_see_scores(db, user, round_id, id)
+    prove are_outcomes_of(outcomes, db, user, round_id, records.quiz(db, round_id))
+    outcomes_are_fair(outcomes, db, user, round_id, records.quiz(db, round_id), id)
+  }
+
+  rows = ids.map(id => scores_of(db, outcomes, id))
+  prove identical(rows.map(row => row.id), ids)
+  prove every row in rows { is_fair(row, db, round_id) }
+  by_name(rows)
+}
+
+fn by_name(take rows: List<StudentScores>) -> List<StudentScores> {
+  claim is_permutation(result, old rows)
+  claim is_permutation(result.map(row => row.id), (old rows).map(row => row.id))
+
+  text_order.sort_by(edit rows, row => row.name)
+  rows
+}
+
+fn scores_of(db: State, outcomes: [Outcome], id: Str) -> StudentScores {
+  claim result.id == id and result.figures() == added_up(outcomes, id)
+  claim result.name == (db.names.row(id) else "")
+
+  StudentScores {
     id,
     name: account.name_of(db, id),
     answered: outcomes.count(it => it.status is :approved and it.answer_by.has(id)),
     answering: scoring.answering(outcomes, id),
     writing: scoring.writing(outcomes, id),
-  })
+  }
+}
 
-  text_order.sort_by(edit scores, row => row.name)
-  scores
+// ## What the claims mean
+
+spec fn may_get_results(db: State, user: User, round_id: Str) -> Bool {
+  round = db.rounds.row(round_id) else return false
+  records.teaches(db, user, round.class_id)
+    or (records.is_student(db, user.id, round.class_id) and round.stage is :closed)
+}
+
+// There's a row for each student whose scores the user may see, with what the rules give them.
+spec fn are_fair(rows: [StudentScores], db: State, user: User, round_id: Str) -> Bool {
+  is_permutation(rows.map(row => row.id), records.visible_roster(db, user, round_id))
+    and every row in rows { is_fair(row, db, round_id) }
+}
+
+spec fn is_fair(row: StudentScores, db: State, round_id: Str) -> Bool {
+  opaque
+
+  row.figures() == fair_scores.of(db, round_id, row.id)
+    and row.name == (db.names.row(row.id) else "")
+}
+
+spec fn StudentScores.figures(self) -> fair_scores.Scores {
+  fair_scores.Scores {
+    answered: @answered,
+    right: @answering.points,
+    could_take: @answering.out_of,
+    writing_points: @writing.points,
+    writing_out_of: @writing.out_of,
+  }
+}
+
+spec fn show_how_they_went(
+  shown: [QuestionResult],
+  db: State,
+  user: User,
+  quiz: [(Text, Question)],
+) -> Bool {
+  shown.size == quiz.size and every i, row in quiz {
+    shown[i].number == i + 1 and shows_how_it_went(shown[i], db, user, row)
+  }
+}
+
+spec fn shows_how_it_went(
+  shown: QuestionResult,
+  db: State,
+  user: User,
+  row: (Text, Question),
+) -> Bool {
+  (id, question) = row
+  round = db.rounds.row(question.round_id) else return false
+  key = records.key(db, id) else return false
+  roster = records.roster(db, question.round_id)
+  shown.submission.id == id
+    and shown.submission.status == question.status
+    and shown.submission.wording.right_choice == key.choice
+    and (shown.author is none or records.teaches(db, user, round.class_id))
+    and shown.is_own == (question.author_id == user.id)
+    and shown.chosen == (if roster.has(user.id) { records.answer(db, id, user.id) } else { none })
+    and shown.tally.respondents == records.respondents(db, id, roster)
+    and shown.tally.right == records.picks(db, id, roster, key.choice)
+    and shown.picks.size == question.choices.size
+    and every choice, count in shown.picks { count == records.picks(db, id, roster, choice) }
 }

@@ -67,19 +67,19 @@ pub fn writing(outcomes: [Outcome], student_id: Str) -> Score {
 // ## The rules, as NOTES.md gives them
 // The claims use these in place of the code's own helpers, so that one slip can't change both.
 
-spec fn could_take(outcome: Outcome, student_id: Str) -> Bool {
+pub spec fn could_take(outcome: Outcome, student_id: Str) -> Bool {
   outcome.status is :approved and outcome.author_id != student_id
 }
 
-spec fn got_right(outcome: Outcome, student_id: Str) -> Bool {
+pub spec fn got_right(outcome: Outcome, student_id: Str) -> Bool {
   outcome.answer_by.get(student_id) == some(outcome.right_choice)
 }
 
-spec fn is_judged(outcome: Outcome, author_id: Str) -> Bool {
+pub spec fn is_judged(outcome: Outcome, author_id: Str) -> Bool {
   outcome.status is :approved and outcome.author_id == author_id and outcome.answers.size > 0
 }
 
-spec fn worth(outcome: Outcome) -> Int {
+pub spec fn worth(outcome: Outcome) -> Int {
   right = outcome.answers.count(choice => choice == outcome.right_choice)
   if outcome.answers.size <= 3 * right <= 2 * outcome.answers.size { 3 } else { 1 }
 }

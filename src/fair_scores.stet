@@ -1,0 +1,80 @@
+// Rules 4 to 6 of NOTES.md, in terms of the saved questions, keys and answers. results.stet claims
+// that these are the scores that it sends.
+import ./records
+import ./state { Question, State }
+
+pub spec data Scores {
+  answered: Int,
+  right: Int,
+  could_take: Int,
+  writing_points: Int,
+  writing_out_of: Int,
+}
+
+pub spec fn of(db: State, round_id: Str, student_id: Str) -> Scores {
+  opaque
+
+  over(db, records.quiz(db, round_id), records.roster(db, round_id), student_id)
+}
+
+pub spec fn over(
+  db: State,
+  questions: [(Text, Question)],
+  roster: [Text],
+  student_id: Str,
+) -> Scores {
+  Scores {
+    answered: questions.sum(row => from_one(db, row, roster, student_id).answered),
+    right: questions.sum(row => from_one(db, row, roster, student_id).right),
+    could_take: questions.sum(row => from_one(db, row, roster, student_id).could_take),
+    writing_points: questions.sum(row => from_one(db, row, roster, student_id).writing_points),
+    writing_out_of: questions.sum(row => from_one(db, row, roster, student_id).writing_out_of),
+  }
+}
+
+// What one question adds to a student's scores.
+pub spec fn from_one(db: State, row: (Text, Question), roster: [Text], student_id: Str) -> Scores {
+  (id, question) = row
+  (key, choice) = (records.key(db, id)?.choice, records.answer(db, id, student_id))
+  counts = question.status is :approved
+  could_take = counts and question.author_id != student_id
+  is_judged =
+    counts and question.author_id == student_id and records.respondents(db, id, roster) > 0
+  Scores {
+    answered: if counts and choice is not none { 1 } else { 0 },
+    right: if could_take and choice is not none and choice == key { 1 } else { 0 },
+    could_take: if could_take { 1 } else { 0 },
+    writing_points: if is_judged { worth(db, id, roster) } else { 0 },
+    writing_out_of: if is_judged { 3 } else { 0 },
+  }
+}
+
+spec fn worth(db: State, question_id: Str, roster: [Text]) -> Int {
+  key = records.key(db, question_id) else return 1
+  respondents = records.respondents(db, question_id, roster)
+  right = records.picks(db, question_id, roster, key.choice)
+  if respondents <= 3 * right <= 2 * respondents { 3 } else { 1 }
+}
+
+// ## Harm that the rules mustn't do
+
+pub proof fn nobody_gets_over_full_marks(db: State, round_id: Str, student_id: Str) {
+  spec scores = of(db, round_id, student_id)
+  claim 0 <= scores.right <= scores.could_take
+  claim 0 <= scores.writing_points <= scores.writing_out_of
+}
+
+// Everyone's scores are what they'd be if the voided questions had never been written.
+pub proof fn voided_questions_drop_out(
+  db: State,
+  questions: [(Text, Question)],
+  roster: [Text],
+  student_id: Str,
+) {
+  spec rest = questions.filter(row => row.1.status is not :voided)
+  claim over(db, questions, roster, student_id) == over(db, rest, roster, student_id)
+
+  if questions.size > 0 {
+    voided_questions_drop_out(db, questions[..questions.size - 1], roster, student_id)
+  }
+}
