@@ -55,8 +55,12 @@ fn check_is_student(db: State, user: User, class_id: Str) {
 
 // Gives the oldest first.
 pub fn rounds_of(db: State, user: User, class_id: Str) -> List<(Text, Round)> {
+  claim if succeeds { identical(result, records.rounds(db, class_id)) }
+
   _ = class(db, user, class_id)
-  db.rounds.all_with_key(it => it.class, class_id).to_list()
+  all = db.rounds.all_with_key(it => it.class, class_id).to_list()
+  proof same_members_sorted(all, records.rounds(db, class_id), (a, b) => a.0 < b.0)
+  all
 }
 
 pub fn round(db: State, user: User, id: Str) -> Round {

@@ -30,6 +30,11 @@ pub spec fn visible_roster(db: State, user: User, round_id: Str) -> [Text] {
   roster(db, round_id).filter(id => is_teacher or id == user.id)
 }
 
+// A class's rounds, with their ids.
+pub spec fn rounds(db: State, class_id: Str) -> [(Text, Round)] {
+  db.rounds.entries().filter(((_, round)) => round.class_id == class_id)
+}
+
 // A round's questions, with their ids.
 pub spec fn questions(db: State, round_id: Str) -> [(Text, Question)] {
   db.questions.entries().filter(((_, question)) => question.round_id == round_id)

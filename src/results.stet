@@ -84,23 +84,48 @@ pub data RoundScores { topic: Text, scores: List<StudentScores> }
 pub data Gradebook { rounds: List<RoundScores>, totals: List<StudentScores> }
 
 export query gradebook(user: User, db: State, class_id: Text) -> Gradebook {
-  _ = access.class_as_teacher(db, user, class_id)
-  var closed = List<RoundScores>()
-  for (round_id, round) in access.rounds_of(db, user, class_id) {
-    if round.stage is not :closed { continue }
-    outcomes = outcomes_of(db, user, access.quiz_questions(db, user, round_id))
-    closed.push(RoundScores {
-      topic: round.plan.topic,
-      scores: scores_for(db, user, round_id, outcomes),
-    })
+  claim succeeds == records.teaches(db, user, class_id)
+  claim if succeeds { cover_closed_rounds(result.rounds, db, user, class_id) }
+  claim if succeeds {
+    are_totals_of(result.totals, result.rounds.flat_map(it => it.scores))
   }
 
-  Gradebook { totals: add_up(closed.flat_map(it => it.scores)), rounds: closed }
+  _ = access.class_as_teacher(db, user, class_id)
+  closed = access.rounds_of(db, user, class_id).filter(((_, round)) => round.stage is :closed)
+  scored = closed.map(((id, round)) => scores_in(db, user, id, round))
+  Gradebook { totals: add_up(scored.flat_map(it => it.scores)), rounds: scored }
+}
+
+fn scores_in(db: State, user: User, round_id: Str, round: Round) -> RoundScores {
+  claim if may_get_results(db, user, round_id) { succeeds }
+  claim if succeeds {
+    result.topic == round.plan.topic and are_fair(result.scores, db, user, round_id)
+  }
+
+  outcomes = outcomes_of(db, user, access.quiz_questions(db, user, round_id))
+  RoundScores { topic: round.plan.topic, scores: scores_for(db, user, round_id, outcomes) }
 }
 
 fn add_up(rows: [StudentScores]) -> List<StudentScores> {
+  claim are_totals_of(result, rows)
+
+  by_student = totals_by_student(rows)
+  totals = by_student.values()
+  prove identical(totals.map(it => it.id), by_student.keys())
+  prove are_totals_of(totals, rows)
+  by_name(totals)
+}
+
+fn totals_by_student(rows: [StudentScores]) -> Map<Text, StudentScores> {
+  claim every row in rows { result.has(row.id) }
+  claim every id, total in result { total.id == id and is_total_of(total, rows) }
+
   var by_student = Map<Text, StudentScores>()
-  for row in rows {
+  for at, row in rows {
+    invariant every earlier in rows[..at] { by_student.has(earlier.id) }
+    invariant every id, total in by_student { total.id == id and is_total_of(total, rows[..at]) }
+
+    proof one_more_row(rows, at)
     if edit by_student.get(row.id) is some(total) {
       total.answered += row.answered
       total.answering.add(row.answering)
@@ -110,7 +135,7 @@ fn add_up(rows: [StudentScores]) -> List<StudentScores> {
     }
   }
 
-  by_name(by_student.values())
+  by_student
 }
 
 fn outcome_of(db: State, user: User, id: Str, question: Question) -> Outcome {
@@ -236,4 +261,32 @@ spec fn shows_how_it_went(
     and shown.tally.right == records.picks(db, id, roster, key.choice)
     and shown.picks.size == question.choices.size
     and every choice, count in shown.picks { count == records.picks(db, id, roster, choice) }
+}
+
+spec fn cover_closed_rounds(scored: [RoundScores], db: State, user: User, class_id: Str) -> Bool {
+  closed = records.rounds(db, class_id).filter(((_, round)) => round.stage is :closed)
+  scored.size == closed.size and every i, (id, round) in closed {
+    scored[i].topic == round.plan.topic and are_fair(scored[i].scores, db, user, id)
+  }
+}
+
+// Each student who has a row has one total.
+spec fn are_totals_of(totals: [StudentScores], rows: [StudentScores]) -> Bool {
+  ids = totals.map(total => total.id)
+  ids.all_distinct(id => id)
+    and (every row in rows { ids.has(row.id) })
+    and every total in totals { is_total_of(total, rows) }
+}
+
+spec fn is_total_of(total: StudentScores, rows: [StudentScores]) -> Bool {
+  opaque
+
+  own = rows.filter(row => row.id == total.id)
+  own.size > 0
+    and total.name == own[0].name
+    and total.answered == own.sum(row => row.answered)
+    and total.answering.points == own.sum(row => row.answering.points)
+    and total.answering.out_of == own.sum(row => row.answering.out_of)
+    and total.writing.points == own.sum(row => row.writing.points)
+    and total.writing.out_of == own.sum(row => row.writing.out_of)
 }

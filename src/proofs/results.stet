@@ -90,3 +90,37 @@ proof fn outcomes_are_fair(
     one_outcome_is_fair(outcomes[last], db, user, round_id, rows[last], id)
   }
 }
+
+// ## The gradebook's totals
+
+spec fn is_sum(sum: StudentScores, total: StudentScores, row: StudentScores) -> Bool {
+  sum.id == total.id
+    and sum.name == total.name
+    and sum.answered == total.answered + row.answered
+    and sum.answering.points == total.answering.points + row.answering.points
+    and sum.answering.out_of == total.answering.out_of + row.answering.out_of
+    and sum.writing.points == total.writing.points + row.writing.points
+    and sum.writing.out_of == total.writing.out_of + row.writing.out_of
+}
+
+// A row starts its student's total or adds to it, and leaves everyone else's alone.
+proof fn one_more_row(rows: [StudentScores], at: Size) {
+  require at < rows.size
+
+  spec row = rows[at]
+  claim if (every earlier in rows[..at] { earlier.id != row.id }) {
+    is_total_of(row, rows[..at + 1])
+  }
+
+  claim every total: StudentScores {
+    if is_total_of(total, rows[..at]) and total.id != row.id { is_total_of(total, rows[..at + 1]) }
+  }
+
+  claim every total: StudentScores {
+    every sum: StudentScores {
+      if is_total_of(total, rows[..at]) and total.id == row.id and is_sum(sum, total, row) {
+        is_total_of(sum, rows[..at + 1])
+      }
+    }
+  }
+}
