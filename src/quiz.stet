@@ -5,21 +5,26 @@ import server/backend { User }
 import server/private_rows { Private }
 import ./access
 import ./rounds { check_stage }
-import ./state { State }
+import ./state { Question, State }
 
 // A question has the same `number` for everyone, so that the class can talk about it.
 pub data QuizQuestion { key id: Text, number: Int, prompt: Text, choices: List<Text>, chosen: Int? }
 
 export query sheet(user: User, db: State, round_id: Text) -> List<QuizQuestion> {
+  blank_sheet(access.quiz_questions(db, user, round_id), user.id)
+    .map(blank => QuizQuestion { ..blank, chosen: access.own_answer(db, user, blank.id) })
+}
+
+fn blank_sheet(questions: [(Text, Question)], student_id: Str) -> List<QuizQuestion> {
   var to_answer = List<QuizQuestion>()
-  for i, (id, question) in access.quiz_questions(db, user, round_id) {
-    if question.status is :voided or question.author_id == user.id { continue }
+  for i, (id, question) in questions {
+    if question.status is :voided or question.author_id == student_id { continue }
     to_answer.push(QuizQuestion {
       id,
       number: i + 1,
       prompt: question.prompt,
       choices: question.choices,
-      chosen: access.own_answer(db, user, id),
+      chosen: none,
     })
   }
 

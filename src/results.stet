@@ -7,6 +7,7 @@ import ../share/sweet_spot { Tally }
 import ./access
 import ./account
 import ./fair_scores
+import ./privacy
 import ./records
 import ./rounds { check_stage }
 import ./scoring { Outcome }
@@ -61,9 +62,11 @@ fn result_of(
   row: (Text, Question),
   outcome: Outcome,
 ) -> QuestionResult {
-  proved require db.rounds.row(row.1.round_id) == round
-    and is_outcome_of(outcome, db, user, row.1.round_id, row)
-  claim result.number == number and shows_how_it_went(result, db, user, row)
+  claim result.number == number
+  claim if db.rounds.row(row.1.round_id) == round
+      and is_outcome_of(outcome, db, user, row.1.round_id, row) {
+    shows_how_it_went(result, db, user, row)
+  }
 
   (id, question) = row
   QuestionResult {
@@ -156,6 +159,11 @@ fn outcome_of(db: State, user: User, id: Str, question: Question) -> Outcome {
 fn outcomes_of(db: State, user: User, questions: [(Text, Question)]) -> List<Outcome> {
   proved require every (id, question) in questions { db.questions.row(id) == question }
   claim result.size == questions.size
+  claim every i, (id, question) in questions {
+    outcome_of(db, user, id, question) returns _
+      and identical(result[i], outcome_of(db, user, id, question))
+  }
+
   claim every i, row in questions { is_outcome_of(result[i], db, user, row.1.round_id, row) }
 
   questions.map(((id, question)) => outcome_of(db, user, id, question))

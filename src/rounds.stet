@@ -1,7 +1,11 @@
 // A class's rounds, which its teacher plans and moves from stage to stage.
+part proofs/rounds
+
 import calls { Edit, Seen }
 import server/backend { Tx, User }
 import ./access
+import ./privacy
+import ./records
 import ./state { Round, State }
 import ./to_do { ToDo }
 
@@ -25,29 +29,37 @@ pub data RoundCard {
 
 // Gives the newest first.
 export query list(user: User, db: State, class_id: Text) -> List<RoundCard> {
-  access.rounds_of(db, user, class_id)
-    .reversed()
-    .map(((id, round)) => card_for(db, user, id, round))
+  cards_for(db, user, access.rounds_of(db, user, class_id).reversed())
 }
 
 // The rounds that haven't closed, in all of the user's classes.
 export query under_way(user: User, db: State) -> List<RoundCard> {
-  var cards = List<RoundCard>()
-  for (class_id, _) in access.classes_of(db, user) {
-    if not access.is_in_class(db, user, class_id) { continue }
-    for (id, round) in access.rounds_of(db, user, class_id) {
-      if round.stage is not :closed { cards.push(card_for(db, user, id, round)) }
-    }
-  }
+  cards_for(db, user, open_rounds(db, user))
+}
 
-  cards
+fn open_rounds(db: State, user: User) -> List<(Text, Round)> {
+  claim succeeds and every (id, round) in result { may_see(db, user, id, round) }
+
+  access.classes_of(db, user)
+    .filter(((class_id, _)) => access.is_in_class(db, user, class_id))
+    .flat_map(((class_id, _)) => access.rounds_of(db, user, class_id))
+    .filter(((_, round)) => round.stage is not :closed)
 }
 
 export query one(user: User, db: State, round_id: Text) -> RoundCard {
   card_for(db, user, round_id, access.round(db, user, round_id))
 }
 
+fn cards_for(db: State, user: User, rows: [(Text, Round)]) -> List<RoundCard> {
+  proved require every (id, round) in rows { may_see(db, user, id, round) }
+  claim succeeds
+
+  rows.map(((id, round)) => card_for(db, user, id, round))
+}
+
 fn card_for(db: State, user: User, id: Str, round: Round) -> RoundCard {
+  claim if may_see(db, user, id, round) { succeeds }
+
   is_teacher = access.teaches(db, user, round.class_id)
   lineup: Lineup? = if is_teacher { lineup_of(db, user, id) } else { none }
   RoundCard {

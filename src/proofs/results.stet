@@ -124,3 +124,111 @@ proof fn one_more_row(rows: [StudentScores], at: Size) {
     }
   }
 }
+
+// ## The steps that privacy.stet needs
+
+proof fn answers_alike(a: State, b: State, user: User, id: Text) {
+  require privacy.look_alike(a, b, user)
+  claim if access.answers(a, user, id) returns x and access.answers(b, user, id) returns y {
+    identical(x, y)
+  }
+
+  if access.answers(a, user, id) returns some(_)
+      and access.answers(b, user, id) returns some(_)
+      and records.round_of(a, id) is some(round) {
+    prove every n in 0..access.answers.given(a, user, id).passes() + 1 {
+      identical(
+        access.answers.given(a, user, id).after(n).found,
+        access.answers.given(b, user, id).after(n).found,
+      )
+    }
+
+    prove access.answers.given(a, user, id).passes() == a.students_to_score(round).size
+    prove access.answers.given(b, user, id).passes() == b.students_to_score(round).size
+    prove access.answers.given(a, user, id).passes() == access.answers.given(b, user, id).passes()
+  }
+}
+
+proof fn outcome_alike(a: State, b: State, user: User, id: Text, q: Question) {
+  require privacy.look_alike(a, b, user) and a.questions.row(id) == q
+  claim if outcome_of(a, user, id, q) returns x and outcome_of(b, user, id, q) returns y {
+    identical(x, y)
+  }
+
+  answers_alike(a, b, user, id)
+}
+
+proof fn outcomes_alike(a: State, b: State, user: User, rows: [(Text, Question)]) {
+  require privacy.look_alike(a, b, user) and every (id, q) in rows { a.questions.row(id) == q }
+  claim if outcomes_of(a, user, rows) returns x and outcomes_of(b, user, rows) returns y {
+    identical(x, y)
+  }
+
+  if outcomes_of(a, user, rows) returns x and outcomes_of(b, user, rows) returns y {
+    prove every i, (id, q) in rows { identical(x[i], y[i]) } by {
+      outcome_alike(a, b, user, id, q)
+      prove outcome_of(a, user, id, q) returns _ and identical(outcome_of(a, user, id, q), x[i])
+      prove outcome_of(b, user, id, q) returns _ and identical(outcome_of(b, user, id, q), y[i])
+    }
+  }
+}
+
+proof fn result_alike(
+  a: State,
+  b: State,
+  user: User,
+  round: Round,
+  number: Int,
+  row: (Text, Question),
+  outcome: Outcome,
+) {
+  require privacy.look_alike(a, b, user)
+  claim if result_of(a, user, round, number, row, outcome) returns x
+      and result_of(b, user, round, number, row, outcome) returns y {
+    identical(x, y)
+  }
+}
+
+proof fn scores_alike(a: State, b: State, user: User, id: Text, round: Round) {
+  require privacy.look_alike(a, b, user)
+  claim if scores_in(a, user, id, round) returns x and scores_in(b, user, id, round) returns y {
+    identical(x, y)
+  }
+
+  if access.quiz_questions(a, user, id) returns rows { outcomes_alike(a, b, user, rows) }
+}
+
+pub proof fn gradebooks_alike(a: State, b: State, user: User, class_id: Text) {
+  require privacy.look_alike(a, b, user)
+  claim if gradebook(user, a, class_id) returns x and gradebook(user, b, class_id) returns y {
+    identical(x, y)
+  }
+
+  if access.rounds_of(a, user, class_id) returns rows {
+    prove every (id, round) in rows {
+      if scores_in(a, user, id, round) returns x and scores_in(b, user, id, round) returns y {
+        identical(x, y)
+      }
+    } by {
+      scores_alike(a, b, user, id, round)
+    }
+  }
+}
+
+pub proof fn results_alike(a: State, b: State, user: User, id: Text) {
+  require privacy.look_alike(a, b, user)
+  claim if of_round(user, a, id) returns x and of_round(user, b, id) returns y { identical(x, y) }
+
+  if of_round(user, a, id) returns x
+      and of_round(user, b, id) returns y
+      and access.round(a, user, id) returns round
+      and access.quiz_questions(a, user, id) returns rows
+      and outcomes_of(a, user, rows) returns outcomes {
+    outcomes_alike(a, b, user, rows)
+    prove identical(x.scores, y.scores)
+    prove x.questions.size == rows.size and y.questions.size == rows.size
+    prove every i, row in rows { identical(x.questions[i], y.questions[i]) } by {
+      result_alike(a, b, user, round, i + 1, row, outcomes[i])
+    }
+  }
+}

@@ -1,0 +1,138 @@
+// Rules 2 and 3 of NOTES.md: no reply or refusal depends on a key or an answer that its caller may
+// not see. Each function makes the same call in two States that differ only in those. Nothing calls
+// them, and `stet prove` proves them. Add one for each new query.
+import server/backend { User }
+import ./access
+import ./classes
+import ./quiz
+import ./records
+import ./results
+import ./review { Reason }
+import ./roster
+import ./rounds
+import ./state { State }
+import ./to_do
+import ./writing { Submission, Wording }
+
+// Any other key or answer may be different in the two, or be missing from one.
+pub spec fn look_alike(a: State, b: State, user: User) -> Bool {
+  identical(b, State { ..a, keys: b.keys, answers: b.answers })
+    and (every id: Text {
+      if is_open_to(a, user, id) or a.questions.row(id)?.author_id == user.id {
+        identical(a.keys.row(id), b.keys.row(id))
+      }
+    })
+    and every id: (Text, Text) {
+      if is_open_to(a, user, id.0) or id.1 == user.id {
+        identical(a.answers.row(id), b.answers.row(id))
+      }
+    }
+}
+
+spec fn is_open_to(db: State, user: User, question_id: Str) -> Bool {
+  round = records.round_of(db, question_id) else return false
+  records.teaches(db, user, round.class_id)
+    or (records.is_student(db, user.id, round.class_id) and round.stage is :closed)
+}
+
+type Reply<T, E> = sent(T) | refused(E)
+
+fn reply_to<T, E>(call: fn() -> T fails E) -> Reply<T, E> {
+  :sent(call() catch refusal { return :refused(refusal) })
+}
+
+// ## Queries
+
+inline fn read_alike<T, E>(a: State, b: State, query: fn(State) -> T fails E) -> ProofOnly<Bool> {
+  (first, second) = (reply_to(() => query(a)), reply_to(() => query(b)))
+  proof_only(identical(first, second))
+}
+
+pub fn classes_mine(a: State, b: State, user: User) -> ProofOnly<Bool> fails nothing {
+  proved require look_alike(a, b, user)
+  claim result
+
+  read_alike(a, b, db => classes.mine(user, db))
+}
+
+pub fn classes_one(a: State, b: State, user: User, id: Text) -> ProofOnly<Bool> fails nothing {
+  proved require look_alike(a, b, user)
+  claim result
+
+  read_alike(a, b, db => classes.one(user, db, id))
+}
+
+pub fn quiz_sheet(a: State, b: State, user: User, id: Text) -> ProofOnly<Bool> fails nothing {
+  proved require look_alike(a, b, user)
+  claim result
+
+  read_alike(a, b, db => quiz.sheet(user, db, id))
+}
+
+pub fn results_of_round(a: State, b: State, user: User, id: Text) -> ProofOnly<Bool> fails nothing {
+  proved require look_alike(a, b, user)
+  claim result
+
+  proof results.results_alike(a, b, user, id)
+  read_alike(a, b, db => results.of_round(user, db, id))
+}
+
+pub fn results_gradebook(a: State, b: State, user: User, id: Text) -> ProofOnly<Bool>
+    fails nothing {
+  proved require look_alike(a, b, user)
+  claim result
+
+  proof results.gradebooks_alike(a, b, user, id)
+  read_alike(a, b, db => results.gradebook(user, db, id))
+}
+
+pub fn review_list(a: State, b: State, user: User, id: Text) -> ProofOnly<Bool> fails nothing {
+  proved require look_alike(a, b, user)
+  claim result
+
+  read_alike(a, b, db => review.list(user, db, id))
+}
+
+pub fn roster_list(a: State, b: State, user: User, id: Text) -> ProofOnly<Bool> fails nothing {
+  proved require look_alike(a, b, user)
+  claim result
+
+  read_alike(a, b, db => roster.list(user, db, id))
+}
+
+pub fn rounds_list(a: State, b: State, user: User, id: Text) -> ProofOnly<Bool> fails nothing {
+  proved require look_alike(a, b, user)
+  claim result
+
+  proof rounds.lists_alike(a, b, user, id)
+  read_alike(a, b, db => rounds.list(user, db, id))
+}
+
+pub fn rounds_one(a: State, b: State, user: User, id: Text) -> ProofOnly<Bool> fails nothing {
+  proved require look_alike(a, b, user)
+  claim result
+
+  read_alike(a, b, db => rounds.one(user, db, id))
+}
+
+pub fn rounds_under_way(a: State, b: State, user: User) -> ProofOnly<Bool> fails nothing {
+  proved require look_alike(a, b, user)
+  claim result
+
+  proof rounds.under_way_alike(a, b, user)
+  read_alike(a, b, db => rounds.under_way(user, db))
+}
+
+pub fn to_do_writers(a: State, b: State, user: User, id: Text) -> ProofOnly<Bool> fails nothing {
+  proved require look_alike(a, b, user)
+  claim result
+
+  read_alike(a, b, db => to_do.writers(user, db, id))
+}
+
+pub fn writing_mine(a: State, b: State, user: User, id: Text) -> ProofOnly<Bool> fails nothing {
+  proved require look_alike(a, b, user)
+  claim result
+
+  read_alike(a, b, db => writing.mine(user, db, id))
+}

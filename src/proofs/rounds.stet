@@ -1,0 +1,52 @@
+// The steps that privacy.stet needs for a list of rounds.
+part of rounds
+
+spec fn may_see(db: State, user: User, id: Str, round: Round) -> Bool {
+  db.rounds.row(id) == round
+    and db.classes.row(round.class_id) is not none
+    and (records.teaches(db, user, round.class_id)
+      or records.is_student(db, user.id, round.class_id))
+}
+
+proof fn card_alike(a: State, b: State, user: User, id: Text, round: Round) {
+  require privacy.look_alike(a, b, user)
+  claim if card_for(a, user, id, round) returns x and card_for(b, user, id, round) returns y {
+    identical(x, y)
+  }
+}
+
+proof fn cards_alike(a: State, b: State, user: User, rows: [(Text, Round)]) {
+  require privacy.look_alike(a, b, user)
+    and every (id, round) in rows { may_see(a, user, id, round) }
+  claim if cards_for(a, user, rows) returns x and cards_for(b, user, rows) returns y {
+    identical(x, y)
+  }
+
+  prove every (id, round) in rows {
+    if card_for(a, user, id, round) returns x and card_for(b, user, id, round) returns y {
+      identical(x, y)
+    }
+  } by {
+    card_alike(a, b, user, id, round)
+  }
+}
+
+proof fn open_rounds_alike(a: State, b: State, user: User) {
+  require privacy.look_alike(a, b, user)
+  claim if open_rounds(a, user) returns x and open_rounds(b, user) returns y { identical(x, y) }
+}
+
+pub proof fn lists_alike(a: State, b: State, user: User, id: Text) {
+  require privacy.look_alike(a, b, user)
+  claim if list(user, a, id) returns x and list(user, b, id) returns y { identical(x, y) }
+
+  if access.rounds_of(a, user, id) returns rows { cards_alike(a, b, user, rows.reversed()) }
+}
+
+pub proof fn under_way_alike(a: State, b: State, user: User) {
+  require privacy.look_alike(a, b, user)
+  claim if under_way(user, a) returns x and under_way(user, b) returns y { identical(x, y) }
+
+  open_rounds_alike(a, b, user)
+  if open_rounds(a, user) returns rows { cards_alike(a, b, user, rows) }
+}
