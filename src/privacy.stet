@@ -1,8 +1,8 @@
 // Rules 2 and 3 of NOTES.md: no reply or refusal depends on a key or an answer that its caller may
 // not see. Each function makes the same call in two States that differ only in those. Nothing calls
 // them, and `stet prove` proves them. Add one for each new query.
+import calls { Edit, Seen }
 import server/backend { User }
-import ./access
 import ./classes
 import ./quiz
 import ./records
@@ -135,4 +135,95 @@ pub fn writing_mine(a: State, b: State, user: User, id: Text) -> ProofOnly<Bool>
   claim result
 
   read_alike(a, b, db => writing.mine(user, db, id))
+}
+
+// ## Mutations of a question or an answer
+// A caller could otherwise test a guess at a key by how it's refused. The two States also have to
+// look alike afterward, so that no secret is copied to where a query would show it.
+
+inline fn write_alike<T, E>(
+  edit a: State,
+  edit b: State,
+  user: User,
+  mutation: fn(edit State) -> T fails E,
+) -> ProofOnly<Bool> {
+  first = reply_to(() => mutation(edit a))
+  second = reply_to(() => mutation(edit b))
+  proof_only(identical(first, second) and look_alike(a, b, user))
+}
+
+pub fn quiz_answer(
+  edit a: State,
+  edit b: State,
+  user: User,
+  id: Text,
+  choice: Int,
+) -> ProofOnly<Bool> fails nothing {
+  proved require look_alike(a, b, user)
+  claim result
+
+  write_alike(edit a, edit b, user, db => quiz.answer(user, edit db, id, choice))
+}
+
+pub fn review_approve(
+  edit a: State,
+  edit b: State,
+  user: User,
+  seen: Seen<Submission>,
+) -> ProofOnly<Bool> fails nothing {
+  proved require look_alike(a, b, user)
+  claim result
+
+  write_alike(edit a, edit b, user, db => review.approve(user, edit db, seen))
+}
+
+pub fn review_send_back(
+  edit a: State,
+  edit b: State,
+  user: User,
+  seen: Seen<Submission>,
+  reason: Reason,
+) -> ProofOnly<Bool> fails nothing {
+  proved require look_alike(a, b, user)
+  claim result
+
+  write_alike(edit a, edit b, user, db => review.send_back(user, edit db, seen, reason))
+}
+
+pub fn review_void_question(
+  edit a: State,
+  edit b: State,
+  user: User,
+  id: Text,
+  reason: Reason,
+) -> ProofOnly<Bool> fails nothing {
+  proved require look_alike(a, b, user)
+  claim result
+
+  write_alike(edit a, edit b, user, db => review.void_question(user, edit db, id, reason))
+}
+
+pub fn writing_revise(
+  edit a: State,
+  edit b: State,
+  user: User,
+  id: Text,
+  change: Edit<Wording>,
+) -> ProofOnly<Bool> fails nothing {
+  proved require look_alike(a, b, user)
+  claim result
+
+  write_alike(edit a, edit b, user, db => writing.revise(user, edit db, id, change))
+}
+
+pub fn writing_withdraw(
+  edit a: State,
+  edit b: State,
+  user: User,
+  seen: Seen<Submission>,
+) -> ProofOnly<Bool> fails nothing {
+  proved require look_alike(a, b, user)
+  claim result
+
+  write_alike(edit a, edit b, user, db => writing.withdraw(user, edit db, seen))
 }
