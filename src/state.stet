@@ -4,6 +4,7 @@ import server/members
 import server/private_rows { Private }
 import server/saved_state
 import server/store
+import ./closed_rounds
 import ./invariants
 import ./roles { Role }
 import ./rules
@@ -230,6 +231,11 @@ pub State is saved_state.Stored {
       rules.students_answer_open_quizzes(before, after, tx.user_id),
     )
     proved require kept_answers
+
+    // This follows from the rules above, so it needs no check of its own.
+    if not tx.skips_proof {
+      proved require closed_rounds.stay_as_they_were(before, after)
+    }
   }
 
   // These are proved in the same way. A new release also checks them on the rows that it finds.
