@@ -4,6 +4,7 @@ import calls
 import server/backend { User }
 import server/private_rows { Private }
 import ./access
+import ./records
 import ./rounds { check_stage }
 import ./state { Question, State }
 
@@ -11,11 +12,23 @@ import ./state { Question, State }
 pub data QuizQuestion { key id: Text, number: Int, prompt: Text, choices: List<Text>, chosen: Int? }
 
 export query sheet(user: User, db: State, round_id: Text) -> List<QuizQuestion> {
+  // A student is given just the questions that their answering score is out of.
+  claim if succeeds {
+    result.map(it => it.id) == for_student(records.quiz(db, round_id), user.id)
+  }
+
+  claim if succeeds {
+    every it in result { it.chosen == records.answer(db, it.id, user.id) }
+  }
+
   blank_sheet(access.quiz_questions(db, user, round_id), user.id)
     .map(blank => QuizQuestion { ..blank, chosen: access.own_answer(db, user, blank.id) })
 }
 
 fn blank_sheet(questions: [(Text, Question)], student_id: Str) -> List<QuizQuestion> {
+  proved require every (_, question) in questions { question.status is :approved | :voided }
+  claim result.map(it => it.id) == for_student(questions, student_id)
+
   var to_answer = List<QuizQuestion>()
   for i, (id, question) in questions {
     if question.status is :voided or question.author_id == student_id { continue }
@@ -32,10 +45,29 @@ fn blank_sheet(questions: [(Text, Question)], student_id: Str) -> List<QuizQuest
 }
 
 export mutation answer(user: User, edit db: State, question_id: Text, choice: Int) {
+  claim succeeds == may_answer(old db, user.id, question_id, choice)
+  claim if succeeds { records.answer(db, question_id, user.id) == choice }
+
   (question, round) = access.question_as_respondent(db, user, question_id)
   check_stage(round, :answering)
   if question.status is :voided { fail calls.invalid("Your teacher has voided that question.") }
   if question.is_draft() { fail calls.invalid("That question isn't in the quiz.") }
   if not 0 <= choice < question.choices.size { fail calls.invalid("Pick one of the choices.") }
   db.answers.put((question_id, user.id), Private(user.id, choice))
+}
+
+spec fn for_student(questions: [(Text, Question)], student_id: Str) -> [Text] {
+  questions
+    .filter(((_, it)) => it.status is :approved and it.author_id != student_id)
+    .map(((id, _)) => id)
+}
+
+spec fn may_answer(db: State, user_id: Str, question_id: Str, choice: Int) -> Bool {
+  question = db.questions.row(question_id) else return false
+  round = db.rounds.row(question.round_id) else return false
+  records.is_student(db, user_id, round.class_id)
+    and round.stage is :answering
+    and question.status is :approved
+    and question.author_id != user_id
+    and 0 <= choice < question.choices.size
 }

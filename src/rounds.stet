@@ -138,6 +138,12 @@ export mutation open_quiz(user: User, edit db: State, seen: Seen<Lineup>) {
 }
 
 export mutation close(user: User, edit db: State, round_id: Text) {
+  claim succeeds
+    == ((old db).rounds.row(round_id) is some(was)
+      and was.stage is :answering
+      and records.teaches(old db, user, was.class_id))
+  claim if succeeds { db.rounds.row(round_id)?.stage == :closed }
+
   round = access.round_as_teacher(db, user, round_id)
   check_stage(round, :answering)
   closing_roster = db.student_ids(round.class_id)

@@ -3,6 +3,7 @@ import calls { Edit, Seen }
 import server/backend { Tx, User }
 import server/private_rows { Private }
 import ./access
+import ./records
 import ./rounds { check_stage }
 import ./state { Question, State }
 import ./wording
@@ -36,6 +37,8 @@ export mutation hand_in(
   round_id: Text,
   typed: Wording,
 ) -> Text {
+  claim if succeeds { has_marked_key(db, result, typed) }
+
   round = access.round_as_student(db, user, round_id)
   check_stage(round, :writing)
   if db.count_written(round_id, user.id) >= round.plan.quota {
@@ -57,6 +60,8 @@ export mutation revise(
   question_id: Text,
   change: Edit<Wording>,
 ) -> Wording {
+  claim if succeeds { is_saved_as(db, question_id, result) }
+
   question = open_to_changes(db, user, question_id)
   typed = change.over(submission(db, user, question_id, question).wording)
   (choices, key) = typed.choices_and_key()
@@ -83,4 +88,21 @@ fn open_to_changes(db: State, user: User, id: Str) -> Question {
   }
 
   question
+}
+
+pub spec fn is_saved_as(db: State, question_id: Str, shown: Wording) -> Bool {
+  question = db.questions.row(question_id) else return false
+  key = records.key(db, question_id) else return false
+  question.prompt == shown.prompt
+    and question.choices == shown.choices
+    and shown.right_choice == key.choice
+    and key.explanation == shown.explanation
+}
+
+// The saved key points at the choice that its author marked, though blank ones were dropped.
+spec fn has_marked_key(db: State, question_id: Str, typed: Wording) -> Bool {
+  question = db.questions.row(question_id) else return false
+  key = records.key(db, question_id) else return false
+  marked = typed.right_choice else return false
+  question.choices.get(key.choice) is some(text) and typed.choices.get(marked) == text
 }
