@@ -15,6 +15,13 @@ pub fn teachers_keep_rosters(before: State, after: State, user_id: Str) -> Bool 
   })
 }
 
+// Otherwise they could answer questions whose keys they can see.
+pub fn teachers_never_enroll(before: State, after: State) -> Bool {
+  after.enrollments.all_changes(before.enrollments, ((class_id, student_id), was, _) => {
+    was is not none or not after.is_teacher_of(class_id, student_id)
+  })
+}
+
 pub fn rounds_move_forward(before: State, after: State, user_id: Str) -> Bool {
   after.rounds.all_changes(before.rounds, (_, was, now) => match (was, now) {
     (some(earlier), some(later)) => before.is_teacher_of(earlier.class_id, user_id)

@@ -71,6 +71,11 @@ test "only its teacher lets someone into a class, or removes them" {
   expect may(user, school(), db => db.enrollments.remove(("bio", "bo"))) == (user == "tess")
 }
 
+test "a teacher doesn't join their own class" {
+  enrollment = each(asking, admitted)
+  expect not may("tess", school(), db => db.enrollments.put(("bio", "tess"), enrollment))
+}
+
 test "only its teacher changes a round, and it never goes back" {
   (user, from, to) = (each("tess", "ann"), each(Stage.all), each(Stage.all))
   is_a_step = Int(to) == Int(from) + 1

@@ -192,6 +192,12 @@ pub State is saved_state.Stored {
     )
     proved require kept_rosters
 
+    kept_teachers_out = tx.keeps_rule(
+      "a teacher doesn't join their own class",
+      rules.teachers_never_enroll(before, after),
+    )
+    proved require kept_teachers_out
+
     kept_rounds = tx.keeps_rule(
       "only its teacher changes a round, and it never goes back",
       rules.rounds_move_forward(before, after, tx.user_id),
