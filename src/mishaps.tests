@@ -3,7 +3,7 @@ import calls { Edit }
 import tasks
 import test_tabs { css, in_row }
 import server/scenarios { becomes_true, kill, start, wait }
-import ./classroom { right, wording_of, wrong }
+import ./classroom { Classroom, plan_for, right, wording_of, write, wrong }
 import ./main { play }
 import ./quiz { Quiz, opened_quiz, written_quiz }
 import ./results { Played, all_scores, closed_round, scores_seen_by }
@@ -22,6 +22,35 @@ test "of four questions that a student sends at once, just the two asked for get
         tasks.map_index(4, i => cy.post_call(Server.writing.hand_in(round, wording_of("C{i}"))))
       expect replies.count(reply => reply.status() == 200) == 2
       expect cy.send(Server.writing.mine(round)).size == 2
+    })
+  })
+}
+
+test "when a question races the lowering or deleting of its round, just one of them happens" {
+  is_deleting = each(false, true)
+  play(() => {
+    room = Classroom()
+    (ann, round) = (room.enroll("ann"), room.start_round("Cells"))
+    if not is_deleting { _ = write(ann, round, "A1") }
+    fewer = Edit.of(plan_for("Cells"), plan_for("Cells", quota: 1))
+    simulate(only: [], () => {
+      replies = tasks.map_index(2, i => if i == 0 {
+        ann.post_call(Server.writing.hand_in(round, wording_of("A2")))
+      } else if is_deleting {
+        room.teacher.post_call(Server.rounds.delete(round))
+      } else {
+        room.teacher.post_call(Server.rounds.replan(round, fewer))
+      })
+
+      is_handed_in = replies[0].status() == 200
+      expect (replies[1].status() == 200) != is_handed_in
+      expect ann.post_call(Server.writing.mine(round)).contains("A2") == is_handed_in
+      expect match (is_handed_in, is_deleting) {
+        (true, true) => replies[1].contains("so this round can't be deleted")
+        (true, false) => replies[1].contains("already handed in more than that")
+        (false, true) => replies[0].contains("isn't in any of your classes")
+        (false, false) => replies[0].contains("already handed in all the questions")
+      }
     })
   })
 }
