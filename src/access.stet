@@ -202,8 +202,8 @@ pub fn answers(db: State, user: User, question_id: Str) -> Answers? {
   if not may_see_results(db, user, its_round) { return none }
   is_teacher = teaches(db, user, its_round.class_id)
   var found = Answers {}
-  roster = db.students_to_score(its_round)
-  for at, id in roster {
+  spec roster = db.students_to_score(its_round)
+  for at, id in db.students_to_score(its_round) {
     invariant are_all_answers(found.all, db, question_id, roster[..at])
     invariant every other: Text {
       found.by_student.get(other)

@@ -21,27 +21,30 @@ export query sheet(user: User, db: State, round_id: Text) -> List<QuizQuestion> 
     every it in result { it.chosen == records.answer(db, it.id, user.id) }
   }
 
-  blank_sheet(access.quiz_questions(db, user, round_id), user.id)
-    .map(blank => QuizQuestion { ..blank, chosen: access.own_answer(db, user, blank.id) })
-}
-
-fn blank_sheet(questions: [(Text, Question)], student_id: Str) -> List<QuizQuestion> {
-  proved require every (_, question) in questions { question.status is :approved | :voided }
-  claim result.map(it => it.id) == for_student(questions, student_id)
-
-  var to_answer = List<QuizQuestion>()
-  for i, (id, question) in questions {
-    if question.status is :voided or question.author_id == student_id { continue }
-    to_answer.push(QuizQuestion {
+  questions = access.quiz_questions(db, user, round_id)
+  positions_for(questions, user.id).map(at => {
+    (id, question) = questions[at]
+    QuizQuestion {
       id,
-      number: i + 1,
+      number: at + 1,
       prompt: question.prompt,
       choices: question.choices,
-      chosen: none,
-    })
+      chosen: access.own_answer(db, user, id),
+    }
+  })
+}
+
+fn positions_for(questions: [(Text, Question)], student_id: Str) -> List<Int> {
+  proved require every (_, question) in questions { question.status is :approved | :voided }
+  claim every at in result { 0 <= at < questions.size }
+  claim result.map(at => questions[at].0) == for_student(questions, student_id)
+
+  var positions = List<Int>()
+  for at, (_, question) in questions {
+    if question.status is not :voided and question.author_id != student_id { positions.push(at) }
   }
 
-  to_answer
+  positions
 }
 
 export mutation answer(user: User, edit db: State, question_id: Text, choice: Int) {
