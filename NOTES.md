@@ -39,7 +39,7 @@
 - A quiz needs at least one approved question. Those that aren't approved when it opens are left out for good.
 - An answer is saved as it's picked, and can be changed until the round closes.
 - A question can be voided during the quiz or after closing. That can't be undone, since students may have lost their chance to answer it.
-- A round scores the students who are in the class when it closes. If someone was removed before then, their answers don't count, though their approved questions stay. Someone who joins later can read the results, and has no score.
+- A round scores the students who are in the class when it closes. If someone was removed before then, their answers don't count, though their approved questions stay. If they're let in again before closing, their answers count again. Someone who joins later can read the results, and has no score.
 - A class's gradebook adds up the points of its closed rounds, as they stand when it's opened. Every other screen follows people's changes by itself.
 - A teacher who is made a student loses their classes until they're made a teacher again.
 - Teachers can rename their classes and change their own names. Students can't change theirs.
