@@ -124,3 +124,23 @@ test "once the quiz is open, it's too late to write or review" {
     expect replies.all(reply => reply.contains("since the quiz has opened."))
   })
 }
+
+// Fifteen questions fall into either order by chance less than once in 100,000 times.
+test "the quiz isn't in the order that its questions were handed in, or grouped by author" {
+  play(() => {
+    room = Classroom()
+    round = room.teacher.send(Server.rounds.create(room.id, plan_for("Cells", quota: 5)))
+    var handed_in = List<Text>()
+    for name in ["ann", "bo", "cy"] {
+      author = room.enroll(name)
+      for _ in 0..5 { handed_in.push(room.approved(author, round, "By {name}")) }
+    }
+
+    room.open_quiz(round)
+    asked = room.enroll("di").send(Server.quiz.sheet(round))
+    expect asked.map(it => it.id) != handed_in
+    expect asked.map(it => it.id).sorted() == handed_in.sorted()
+    expect any i, question in asked { question.prompt != asked[i - i % 5].prompt }
+    expect room.teacher.send(Server.review.list(round)).map(it => it.submission.id) == handed_in
+  })
+}
