@@ -1,6 +1,6 @@
 import calls { Edit }
 import server/access_test { Customer }
-import server/scenarios { TestClient, anonymous }
+import server/scenarios { TestClient, anonymous, wait }
 import server/two_worlds
 import ./account { joined, signed_in }
 import ./classroom { Classroom, right, wording_of, write, wrong }
@@ -179,6 +179,32 @@ test "a student can never tell which classmate wrote a question" with scenarios 
     _ = cy.post_call(Server.quiz.answer(id, right))
     _ = cy.post_call(Server.review.void_question(id, "Whose is it?"))
     if stage is :closed { room.close(round_id) }
+  })
+}
+
+// A student can see who is typing when, so the time would give the author away.
+test "a student can never tell when a classmate's question was handed in" with scenarios {
+  set_time_limit(10m)
+  is_closed = each(false, true)
+  two_worlds.run(play, worlds => {
+    room = Classroom()
+    (ann, bo, round_id) = (room.enroll("ann"), room.enroll("bo"), room.start_round("Cells"))
+    handing_in = Server.writing.hand_in(round_id, wording_of("When?"))
+    _ = worlds.secretly_either(
+      owner: room.teacher,
+      outsiders: [bo],
+      () => {
+        wait(1m)
+        ann.post_call(handing_in)
+      },
+      () => ann.post_call(handing_in),
+    )
+
+    id = room.teacher.send(Server.review.list(round_id))[0].submission.id
+    room.teacher.send(Server.review.approve(room.seen(round_id, id)))
+    room.open_quiz(round_id)
+    bo.send(Server.quiz.answer(id, right))
+    if is_closed { room.close(round_id) }
   })
 }
 
