@@ -37,6 +37,7 @@
 - An author can edit or withdraw a question that's waiting or was sent back. Editing one that was sent back hands it in again.
 - Sending back and voiding both need a reason. The teacher can send back an approved question until the quiz opens.
 - A quiz needs at least one approved question. Those that aren't approved when it opens are left out for good.
+- The quiz is in a random order, which is the same for everyone. The teacher reviews questions, and an author sees their own, in the order that they were first handed in.
 - An answer is saved as it's picked, and can be changed until the round closes.
 - A question can be voided during the quiz or after closing. That can't be undone, since students may have lost their chance to answer it.
 - A round scores the students who are in the class when it closes. If someone was removed before then, their answers don't count, though their approved questions stay. If they're let in again before closing, their answers count again. Someone who joins later can read the results, and has no score.

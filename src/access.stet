@@ -84,16 +84,20 @@ pub fn round_as_student(db: State, user: User, id: Str) -> Round {
 
 pub fn questions_as_teacher(db: State, user: User, round_id: Str) -> List<(Text, Question)> {
   _ = round_as_teacher(db, user, round_id)
-  db.questions.all_with_key(it => it.round, round_id).to_list()
+  oldest_first(db.questions.all_with_key(it => it.round, round_id).to_list())
 }
 
 pub fn own_questions(db: State, user: User, round_id: Str) -> List<(Text, Question)> {
   _ = round(db, user, round_id)
-  db.questions.all_with_key(it => it.author, (round_id, user.id)).to_list()
+  oldest_first(db.questions.all_with_key(it => it.author, (round_id, user.id)).to_list())
 }
 
-// The questions that the quiz opened with, in order, including any that were voided since. Until it
-// opens, students see none of each other's.
+fn oldest_first(questions: [(Text, Question)]) -> List<(Text, Question)> {
+  questions.sorted_by(((_, found)) => found.handed_in_at)
+}
+
+// The questions that the quiz opened with, in the order of their ids, including any that were
+// voided since. Until it opens, students see none of each other's.
 pub fn quiz_questions(db: State, user: User, round_id: Str) -> List<(Text, Question)> {
   claim if succeeds { identical(result, records.quiz(db, round_id)) }
 

@@ -1,6 +1,6 @@
-import calls { Edit }
+import calls { Edit, Seen }
 import server/access_test { Customer }
-import server/scenarios { TestClient, anonymous, wait }
+import server/scenarios { Reply, TestClient, anonymous, wait }
 import server/two_worlds
 import ./account { joined, signed_in }
 import ./classroom { Classroom, right, wording_of, write, wrong }
@@ -182,28 +182,37 @@ test "a student can never tell which classmate wrote a question" with scenarios 
   })
 }
 
-// A student can see who is typing when, so the time would give the author away.
+fn hand_in_after(delay: Duration, first: TestClient, second: TestClient, round_id: Str) -> Reply {
+  wait(delay)
+  _ = write(first, round_id, "When?")
+  second.post_call(Server.writing.hand_in(round_id, wording_of("When?")))
+}
+
+// A student can see who is typing when, so the time would give the author away. The authors change
+// places too, so that the teacher's list differs, which two_worlds needs.
 test "a student can never tell when a classmate's question was handed in" with scenarios {
   set_time_limit(10m)
   is_closed = each(false, true)
   two_worlds.run(play, worlds => {
     room = Classroom()
-    (ann, bo, round_id) = (room.enroll("ann"), room.enroll("bo"), room.start_round("Cells"))
-    handing_in = Server.writing.hand_in(round_id, wording_of("When?"))
+    (ann, bo, cy) = (room.enroll("ann"), room.enroll("bo"), room.enroll("cy"))
+    round_id = room.start_round("Cells")
     _ = worlds.secretly_either(
       owner: room.teacher,
-      outsiders: [bo],
-      () => {
-        wait(1m)
-        ann.post_call(handing_in)
-      },
-      () => ann.post_call(handing_in),
+      outsiders: [cy],
+      () => hand_in_after(2s, ann, bo, round_id),
+      () => hand_in_after(1s, bo, ann, round_id),
     )
 
-    id = room.teacher.send(Server.review.list(round_id))[0].submission.id
-    room.teacher.send(Server.review.approve(room.seen(round_id, id)))
+    for listed in room.teacher.send(Server.review.list(round_id)) {
+      room.teacher.send(Server.review.approve(Seen.of(listed.submission)))
+    }
+
     room.open_quiz(round_id)
-    bo.send(Server.quiz.answer(id, right))
+    for asked in cy.send(Server.quiz.sheet(round_id)) {
+      cy.send(Server.quiz.answer(asked.id, right))
+    }
+
     if is_closed { room.close(round_id) }
   })
 }

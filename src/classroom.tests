@@ -4,6 +4,7 @@ import server/scenarios { TestClient }
 import ./account { joined }
 import ./classes
 import ./people { invited }
+import ./results
 import ./review
 import ./roster
 import ./rounds { Lineup, Plan }
@@ -81,3 +82,12 @@ pub fn Classroom.open_quiz(self, round_id: Str) {
 }
 
 pub fn Classroom.close(self, round_id: Str) { @teacher.send(Server.rounds.close(round_id)) }
+
+// The quiz is in a random order, so this looks up the numbers of the questions with these prompts.
+pub fn Classroom.numbers_of(self, round_id: Str, prompts: [Str]) -> List<Text> {
+  questions = @teacher.send(Server.results.of_round(round_id)).questions
+  prompts.map(prompt => {
+    found = questions.first_where(it => it.submission.wording.prompt == prompt)
+    "{found?.number else panic("it isn't in the quiz")}"
+  })
+}

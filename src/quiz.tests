@@ -47,12 +47,12 @@ test "the teacher opens the quiz, and a student answers what others wrote" with 
 
     expect becomes_true(10s, () => tab.is_visible("0 of 2 answered"))
     expect tab.texts(css("[aria-current=step]")) == ["Answering"]
-    expect tab.texts(css(".prompt")) == ["B1", "B2"]
+    expect tab.texts(css(".prompt")).sorted() == ["B1", "B2"]
     tab.click(in_row("B2", "No"))
     tab.click(in_row("B2", "Maybe"))
     tab.reload()
     expect tab.is_visible("1 of 2 answered") and tab.is_checked(in_row("B2", "Maybe"))
-    expect tab.texts(css(".jumps .done")) == ["3"]
+    expect tab.texts(css(".jumps .done")) == room.numbers_of(round, ["B2"])
 
     tab.click("Your questions")
     expect tab.texts(css("article .badge")) == ["Approved", "Left out of the quiz"]

@@ -1,4 +1,4 @@
-import test_tabs { css, in_row }
+import test_tabs { BrowserTab, css, in_row }
 import server/scenarios { TestClient, becomes_true }
 import ./classroom { Classroom, right, write, wrong }
 import ./main { play }
@@ -116,29 +116,36 @@ test "joining or leaving the class after closing changes no score" {
 
 // ## Through the page
 
+// The text of one part of each question's card, in the order of their prompts.
+fn by_prompt(tab: BrowserTab, selector: Str) -> List<Text> {
+  prompts = tab.texts(css(".prompt")).sorted()
+  prompts.flat_map(prompt => tab.texts(in_row(prompt, css(selector))))
+}
+
 test "a student sees their two scores, and what each question earned them" with test_tabs {
   play(() => {
     Played { round, ann, .. } = closed_round()
     tab = ann.open_tab("/rounds/{round}")
     expect tab.texts(css(".big-score")) == ["1 of 3", "4 of 6"]
-    expect tab.texts(css(".prompt")) == ["A1", "A2", "B1", "B2", "C1"]
-    expect tab.texts(css(".verdict"))
+    prompts = tab.texts(css(".prompt"))
+    expect prompts[..2].sorted() == ["A1", "A2"] and prompts[2..].sorted() == ["B1", "B2", "C1"]
+    expect by_prompt(tab, ".verdict")
       == ["Sweet spot", "Too easy", "Sweet spot", "Too hard", "Unanswered"]
-    expect tab.texts(css(".earned")) == [
+    expect by_prompt(tab, ".earned") == [
       "You earned 3 points",
       "You earned 1 point",
       "You got it right",
       "You missed it",
       "You didn't answer",
     ]
-    expect tab.texts(css(".tally")) == [
+    expect by_prompt(tab, ".tally") == [
       "1 of 3 got it right",
       "3 of 3 got it right",
       "2 of 3 got it right",
       "0 of 1 got it right",
       "No answers",
     ]
-    expect tab.texts(css(".choice:has(.yours) .choice-text")) == ["Yes", "No"]
+    expect by_prompt(tab, ".choice:has(.yours) .choice-text") == ["Yes", "No"]
     expect tab.is_visible("Why: Because of B1.")
   })
 }
@@ -146,15 +153,16 @@ test "a student sees their two scores, and what each question earned them" with 
 test "the drawings put each question in its zone, and size each choice by its picks"
     with test_tabs {
   play(() => {
-    Played { round, bo, .. } = closed_round()
+    Played { room, round, bo, .. } = closed_round()
     tab = bo.open_tab("/rounds/{round}")
-    expect tab.texts(css(".hard .dot")) == ["4"]
-    expect tab.texts(css(".sweet .dot")) == ["1", "3"]
-    expect tab.texts(css(".easy .dot")) == ["2"]
+    expect tab.texts(css(".hard .dot")) == room.numbers_of(round, ["B2"])
+    expect tab.texts(css(".sweet .dot")) == room.numbers_of(round, ["A1", "B1"])
+    expect tab.texts(css(".easy .dot")) == room.numbers_of(round, ["A2"])
     expect tab.count(css(".score-bar [style*='67%']")) == 2  // Bo has 2 of 3, and 4 of 6.
-    expect tab.texts(css(".dot.own")) == ["4", "3"]
-    expect tab.texts(css("#question-3 .picks")) == ["1", "2", "0"]
-    expect (tab.attribute(css("#question-3 .right .share"), "style") else "").contains("66%")
+    expect tab.texts(css(".dot.own")) == room.numbers_of(round, ["B2", "B1"])
+    card = "#question-{room.numbers_of(round, ["B1"])[0]}"
+    expect tab.texts(css("{card} .picks")) == ["1", "2", "0"]
+    expect (tab.attribute(css("{card} .right .share"), "style") else "").contains("66%")
   })
 }
 
@@ -190,7 +198,9 @@ test "the teacher watches the answers come in, closes the round and sees the sco
     desk.click(css("th button", text: "Answering"))
     expect desk.texts(css("td:nth-child(2) .percent")) == ["20%", "50%", "67%", "67%"]
     desk.click("Questions and keys")
-    expect desk.texts(css(".byline"))[3..] == ["Question 4 · bo", "Question 5 · cy"]
+    numbers = room.numbers_of(round, ["B2", "C1"])
+    expect by_prompt(desk, ".byline")[3..]
+      == ["Question {numbers[0]} · bo", "Question {numbers[1]} · cy"]
   })
 }
 

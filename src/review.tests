@@ -83,11 +83,13 @@ test "a question that's voided after closing drops out of everyone's scores" wit
     Played { room, round, ann, .. } = closed_round()
     (desk, tab) = (room.teacher.open_tab("/rounds/{round}"), ann.open_tab("/rounds/{round}"))
     desk.click("Questions and keys")
-    desk.click("Void question 3")
+    void_b1 = "Void question {room.numbers_of(round, ["B1"])[0]}"
+    desk.click(void_b1)
     desk.type("What's wrong with it?", "A is right too.")
     desk.click("Void it")
     expect scores_seen_by(room.teacher, round) == scores_without_b1
-    expect desk.texts(css(".sweet .dot")) == ["1"] and not desk.is_visible("Void question 3")
+    expect desk.texts(css(".sweet .dot")) == room.numbers_of(round, ["A1"])
+    expect not desk.is_visible(void_b1)
     desk.click("Students")
     expect desk.texts(css(".stats dd")) == ["1 of 4", "4 of 7"]
 
@@ -103,7 +105,8 @@ test "a question that's voided during the quiz leaves it, and only its author is
     Played { room, round, ann, bo, b1, .. } = answered_quiz()
     room.teacher.send(Server.review.void_question(b1, "A is right too."))
     (anns, bos) = (ann.open_tab("/rounds/{round}"), bo.open_tab("/rounds/{round}"))
-    expect anns.texts(css(".jumps a")) == ["4", "5"] and anns.is_visible("1 of 2 answered")
+    expect anns.texts(css(".jumps a")) == room.numbers_of(round, ["B2", "C1"]).sorted()
+    expect anns.is_visible("1 of 2 answered")
     expect not anns.received_text().contains("A is right too.")
     expect ann.send(Server.quiz.answer(b1, right)) fails e
       and e.message == "Your teacher has voided that question."

@@ -64,7 +64,8 @@ pub type ChoiceText = Text where it.char_count() <= 200, "Keep a choice to 200 c
 
 pub type Status = waiting | sent_back | approved | voided
 
-// `teacher_note` says why it was sent back or voided.
+// `teacher_note` says why it was sent back or voided. `handed_in_at` would give its author away, so
+// it only orders the teacher's list and the author's.
 pub data Question {
   round_id: Text,
   author_id: Text,
@@ -72,6 +73,7 @@ pub data Question {
   choices: List<ChoiceText>,
   status: Status = :waiting,
   teacher_note: Text = "",
+  handed_in_at: Moment = Moment.epoch(),
 }
 
 // A draft is still in its author's hands, and isn't part of the quiz.

@@ -1,6 +1,7 @@
 // A student's own questions.
 import calls { Edit, Seen }
-import server/backend { Tx, User }
+import codec
+import server/backend { After, Tx, User }
 import server/private_rows { Private }
 import ./access
 import ./records
@@ -29,27 +30,37 @@ pub fn submission(db: State, user: User, id: Str, question: Question) -> Submiss
   }
 }
 
-// Returns the new question's id.
-export mutation hand_in(
-  user: User,
-  edit db: State,
-  edit tx: Tx,
-  round_id: Text,
-  typed: Wording,
-) -> Text {
-  claim if succeeds { has_marked_key(db, result, typed) }
+// Returns the new question's id. Classmates are sent that, and the quiz is in its order, so it's
+// random. One from `tx.new_id()` would show when the question was handed in.
+export mutation hand_in(_user: User, round_id: Text, typed: Wording) -> After<NewQuestion, Text> {
+  After(NewQuestion { id: codec.hex(Random.bytes(16)), round_id, typed })
+}
 
-  round = access.round_as_student(db, user, round_id)
-  check_stage(round, :writing)
-  if db.count_written(round_id, user.id) >= round.plan.quota {
-    fail calls.invalid("You've already handed in all the questions that this round asks for.")
+data NewQuestion { id: Text, round_id: Text, typed: Wording }
+
+NewQuestion is backend.Change {
+  fn save(self, user: User, edit db: State, edit tx: Tx) -> Text {
+    claim if succeeds { has_marked_key(db, result, @typed) }
+
+    round = access.round_as_student(db, user, @round_id)
+    check_stage(round, :writing)
+    if db.count_written(@round_id, user.id) >= round.plan.quota {
+      fail calls.invalid("You've already handed in all the questions that this round asks for.")
+    }
+
+    (choices, key) = @typed.choices_and_key()
+    question = Question {
+      round_id: @round_id,
+      author_id: user.id,
+      prompt: @typed.prompt,
+      choices,
+      handed_in_at: tx.now,
+    }
+
+    db.questions.insert(@id, question)
+    db.keys.put(@id, Private(user.id, key))
+    @id
   }
-
-  (choices, key) = typed.choices_and_key()
-  id = tx.new_id()
-  db.questions.insert(id, Question { round_id, author_id: user.id, prompt: typed.prompt, choices })
-  db.keys.put(id, Private(user.id, key))
-  id
 }
 
 // This also hands in again a question that was sent back. The teacher's note stays, so that they
