@@ -28,9 +28,13 @@ pub fn Classroom.id_of(self, name: Str) -> Text {
 // Makes an account for a student, and lets them in.
 pub fn Classroom.enroll(self, name: Str) -> TestClient {
   student = joined(name)
+  @let_in(student, name)
+  student
+}
+
+pub fn Classroom.let_in(self, student: TestClient, name: Str) {
   student.send(Server.roster.ask_to_join(@code()))
   @teacher.send(Server.roster.let_in(@id, @id_of(name)))
-  student
 }
 
 pub fn Classroom.remove(self, name: Str) { @teacher.send(Server.roster.remove(@id, @id_of(name))) }

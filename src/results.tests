@@ -177,6 +177,17 @@ test "a student is told why they have no writing score, or no scores at all" wit
   })
 }
 
+test "someone who was out of the class at closing isn't told that they earned or skipped anything"
+    with test_tabs {
+  play(() => {
+    Played { room, round, bo, .. } = answered_quiz()
+    room.remove("bo")
+    room.close(round)
+    room.let_in(bo, "bo")
+    expect bo.open_tab("/rounds/{round}").texts(css(".earned")) == []
+  })
+}
+
 test "the teacher watches the answers come in, closes the round and sees the scores"
     with test_tabs {
   play(() => {
