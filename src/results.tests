@@ -3,6 +3,7 @@ import server/scenarios { TestClient, becomes_true }
 import ./classroom { Classroom, right, write, wrong }
 import ./main { play }
 import ./quiz
+import ./review
 
 with scenarios
 
@@ -185,6 +186,39 @@ test "someone who was out of the class at closing isn't told that they earned or
     room.close(round)
     room.let_in(bo, "bo")
     expect bo.open_tab("/rounds/{round}").texts(css(".earned")) == []
+  })
+}
+
+type Absence = not_at_all | during_quiz | at_closing | after_closing
+
+test "what a student's cards say adds up to the teacher's row for them, whenever they were away"
+    with test_tabs {
+  (absence, is_voided) = (each(Absence.all), each(false, true))
+  play(() => {
+    Played { room, round, bo, a1, b1, .. } = answered_quiz()
+    if absence is :during_quiz | :at_closing { room.remove("bo") }
+    if absence is :during_quiz { room.let_in(bo, "bo") }
+    room.close(round)
+    if absence is :after_closing { room.remove("bo") }
+    if absence is :at_closing | :after_closing { room.let_in(bo, "bo") }
+    if is_voided {
+      for id in [a1, b1] {
+        room.teacher.send(Server.review.void_question(id, "Faulty."))
+      }
+    }
+
+    said = bo.open_tab("/rounds/{round}").texts(css(".earned"))
+    (hits, misses, skips) = (
+      said.count(it => it == "You got it right"),
+      said.count(it => it == "You missed it"),
+      said.count(it => it == "You didn't answer"),
+    )
+    points = said.filter_map(it => it.strip_prefix("You earned ")?.cut(' ').0.to_int()).sum()
+    row = room.teacher.send(Server.results.of_round(round)).scores
+      .first_where(it => it.name == "bo")
+    expect hits == (row?.answering.points else 0) and hits + misses == (row?.answered else 0)
+    expect hits + misses + skips == (row?.answering.out_of else 0)
+    expect points == (row?.writing.points else 0)
   })
 }
 
