@@ -24,10 +24,12 @@ pub view StudentResults(round_id: Text) {
       </hgroup>
       <Spectrum questions={found.questions}/>
     </div>
-    <Questions heading="Your questions" questions={found.questions.filter(it => it.is_own)}/>
+    is_scored = not found.scores.is_empty()
+    <Questions heading="Your questions" questions={found.questions.filter(it => it.is_own)} is_scored={is_scored}/>
     <Questions
       heading="Your classmates' questions"
       questions={found.questions.filter(it => not it.is_own)}
+      is_scored={is_scored}
     />
   } else {
     <Loading failure={@found.failure}/>
@@ -62,13 +64,13 @@ view ScoreCard(heading: Str, score: Score, children: view()) {
   </div>
 }
 
-view Questions(heading: Str, questions: List<QuestionResult>) {
+view Questions(heading: Str, questions: List<QuestionResult>, is_scored: Bool) {
   if not questions.is_empty() {
     <h2>{heading}</h2>
     <div class="question-grid">
       for question in questions {
         <ResultCard question={question}>
-          if question.submission.status is :approved { <Earned question={question}/> }
+          if is_scored and question.submission.status is :approved { <Earned question={question}/> }
         </ResultCard>
       }
     </div>
