@@ -20,3 +20,9 @@ test "the key has to be one of the choices" {
   expect tidied(["a", "b", ""], each(none, some(-1), some(2), some(3))) fails e
     and e.message == "Mark which choice is the right answer."
 }
+
+test "two choices that look the same are refused, and one that shows nothing is blank" {
+  expect tidied(["cell wall", "cell  wall"], 0) fails e
+    and e.message == "Two of the choices are the same."
+  expect tidied(["a", "\u{200b}"], 0) fails e and e.message == "Give 2 to 6 choices."
+}
