@@ -26,3 +26,35 @@ test "two choices that look the same are refused, and one that shows nothing is 
     and e.message == "Two of the choices are the same."
   expect tidied(["a", "\u{200b}"], 0) fails e and e.message == "Give 2 to 6 choices."
 }
+
+// Each of these changes the text below without changing what the page shows.
+table Disguise     | plain: Str | disguised: Str {
+  two_spaces       | " "        | "  "
+  no_break_space   | " "        | "\u{a0}"
+  line_break       | " "        | "\n"
+  leading_tab      | "c"        | "\tc"
+  separate_accent  | "\u{e9}"   | "e\u{301}"
+  zero_width_space | " "        | "\u{200b} \u{200b} "
+  word_joiner      | " "        | "\u{2060} "
+  soft_hyphen      | "\u{e9}"   | "\u{ad}\u{e9}\u{ad}"
+  joiner           | "a"        | "a\u{200d}"
+  direction_mark   | "t"        | "t\u{200e}"
+}
+
+test "a choice can't be given twice, in any disguise" (disguises: List<Disguise>) {
+  var twin = "caf\u{e9} au lait"
+  for disguise in Set.of(disguises) { twin = twin.replace(disguise.plain, disguise.disguised) }
+  expect tidied(["caf\u{e9} au lait", "tea", twin], 0) fails e
+    and e.message == "Two of the choices are the same."
+}
+
+test "choices that look different are kept as they were typed, however close they are" {
+  pair = each<List<ChoiceText>>(
+    ["resume", "r\u{e9}sum\u{e9}"],
+    ["x2", "x\u{b2}"],
+    ["a  part", "apart"],
+    ["\u{1f469}\u{200d}\u{1f52c}", "\u{1f469}\u{1f52c}"],        // one emoji, and two
+    ["\u{645}\u{6cc}\u{200c}\u{631}", "\u{645}\u{6cc}\u{631}"],  // Persian, apart and joined
+  )
+  expect tidied(pair, 1) == (pair, 1)
+}
