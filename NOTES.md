@@ -33,7 +33,7 @@
 - The teacher lets each student in, seeing their email address, since a second account would let an author answer their own question.
 - The teacher can replace a class's code, and the old one then stops working.
 - A round asks for 1 to 5 questions from each student. Its topic, instructions and that number can be changed while it's in writing, but the number can't go below what someone has handed in. A round can be deleted while it has no questions.
-- A question has 2 to 6 different choices, one of which is right, and may have an explanation.
+- A question has 2 to 6 different choices, one of which is right, and may have an explanation. Case and accents make choices different, but extra spaces and invisible characters don't.
 - An author can edit or withdraw a question that's waiting or was sent back. Editing one that was sent back hands it in again.
 - Sending back and voiding both need a reason. The teacher can send back an approved question until the quiz opens.
 - A quiz needs at least one approved question. Those that aren't approved when it opens are left out for good.

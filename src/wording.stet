@@ -40,7 +40,7 @@ pub fn Wording.choices_and_key(self) -> (List<ChoiceText>, Key) {
         and @choices.get(marked) == choices.get(at)
     }
 
-    if unicode.trim(text).is_empty() { continue }
+    if as_shown(text).is_empty() { continue }
     if @right_choice == position { right = choices.size }
     choices.push(text)
   }
@@ -48,10 +48,33 @@ pub fn Wording.choices_and_key(self) -> (List<ChoiceText>, Key) {
   if not 2 <= choices.size <= max_choices { fail calls.invalid("Give 2 to {max_choices} choices.") }
 
   // Case counts, since a question may be about Co and CO.
-  if Set.of(choices.map(text => Text(unicode.trim(text)))).size < choices.size {
+  if Set.of(choices.map(text => as_shown(text))).size < choices.size {
     fail calls.invalid("Two of the choices are the same.")
   }
 
   choice = right else fail calls.invalid("Mark which choice is the right answer.")
   (choices, Key { choice, explanation: @explanation })
 }
+
+// Leaves out the differences that the page wouldn't show.
+fn as_shown(text: Str) -> Text {
+  var visible = "", can_be_shaped = false
+  for c in text.chars {
+    if not unicode.is_default_ignorable(c) {
+      visible.push_char(c)
+      can_be_shaped = c > last_cyrillic_letter
+    } else if can_be_shaped and is_shaping_mark(c) {
+      visible.push_char(c)
+    }
+  }
+
+  unicode.words(unicode.nfc(visible)).join(" ")
+}
+
+// Joiners, variation selectors and tags are invisible, but change how an emoji or a script such as
+// Persian is drawn. They do nothing to Latin, Greek or Cyrillic, which come first in Unicode.
+fn is_shaping_mark(c: Char) -> Bool {
+  c is '\u{200c}' | '\u{200d}' | '\u{fe00}'..='\u{fe0f}' | '\u{e0020}'..='\u{e01ef}'
+}
+
+const last_cyrillic_letter = '\u{52f}'
