@@ -107,6 +107,17 @@ test "a quiz doesn't open with no questions, or over one that the teacher hasn't
   })
 }
 
+test "a quiz doesn't open over a new question that came in as another was withdrawn" {
+  play(() => {
+    Quiz { room, round, ann, a2, .. } = written_quiz()
+    seen = room.lineup(round)
+    ann.send(Server.writing.withdraw(room.seen(round, a2)))
+    _ = write(room.enroll("cy"), round, "C1")
+    expect room.teacher.send(Server.rounds.open_quiz(seen)) fails e
+      and e.code == "changed_elsewhere"
+  })
+}
+
 test "once the quiz is open, it's too late to write or review" {
   play(() => {
     Quiz { room, round, ann, a1, a2, .. } = opened_quiz()
