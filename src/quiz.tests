@@ -1,4 +1,4 @@
-import calls { Edit }
+import calls { Edit, Seen }
 import test_tabs { css, in_row }
 import server/scenarios { TestClient, becomes_true }
 import ./classroom { Classroom, plan_for, right, wording_of, write }
@@ -115,6 +115,43 @@ test "a quiz doesn't open over a new question that came in as another was withdr
     _ = write(room.enroll("cy"), round, "C1")
     expect room.teacher.send(Server.rounds.open_quiz(seen)) fails e
       and e.code == "changed_elsewhere"
+  })
+}
+
+type Move = hand_in | revise | withdraw
+type Moves = List<Move> where it.size <= 4
+
+// Revising and withdrawing are done to their newest question. Any move may be refused.
+fn try_move(author: TestClient, round: Str, move: Move) {
+  newest = author.send(Server.writing.mine(round)).reversed()[0]
+  _ = match move {
+    :hand_in => author.post_call(Server.writing.hand_in(round, wording_of("New")))
+    :revise => author.post_call(
+      Server.writing.revise(newest.id, Edit.of(newest.wording, wording_of("Mended")))
+    )
+    :withdraw => author.post_call(Server.writing.withdraw(Seen.of(newest)))
+  }
+}
+
+fn statuses(room: Classroom, round: Str) -> List<(Text, writing.Status)> {
+  room.teacher.send(Server.review.list(round)).map(it => (it.submission.id, it.submission.status))
+}
+
+test "a quiz opens just if the teacher's piles are as they were, whatever a student did meanwhile" (
+  is_sent_back: Bool,
+  moves: Moves,
+) {
+  set_time_limit(2m)
+  play(() => {
+    Quiz { room, round, ann, a2, .. } = written_quiz()
+    if is_sent_back {
+      room.teacher.send(Server.review.send_back(room.seen(round, a2), "Vague."))
+    }
+
+    (seen, piles) = (room.lineup(round), statuses(room, round))
+    for move in moves { try_move(ann, round, move) }
+    is_opened = room.teacher.post_call(Server.rounds.open_quiz(seen)).status() == 200
+    expect is_opened == (statuses(room, round) == piles)
   })
 }
 
