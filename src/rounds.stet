@@ -6,14 +6,14 @@ import server/backend { Tx, User }
 import ./access
 import ./privacy
 import ./records
-import ./state { Round, State }
+import ./state { Question, Round, State, Status }
 import ./to_do { ToDo }
 
 pub type Plan = state.Plan
 pub type Stage = state.Stage
 
-// How many of a round's questions have each status.
-pub data Lineup { round_id: Text, approved: Int, waiting: Int, sent_back: Int }
+// The ids of a round's questions that have each status.
+pub data Lineup { round_id: Text, approved: List<Text>, waiting: List<Text>, sent_back: List<Text> }
 
 // Only the teacher gets `lineup`.
 pub data RoundCard {
@@ -71,20 +71,24 @@ fn card_for(db: State, user: User, id: Str, round: Round) -> RoundCard {
     is_teacher,
     lineup,
     to_do: match lineup {
-      some(counts) => to_do.for_teacher(round, counts.waiting)
+      some(ids) => to_do.for_teacher(round, ids.waiting.size)
       none => to_do.for_student(db, user, id, round)
     },
   }
 }
 
 fn lineup_of(db: State, user: User, round_id: Str) -> Lineup {
-  statuses = access.questions_as_teacher(db, user, round_id).map(((_, question)) => question.status)
+  questions = access.questions_as_teacher(db, user, round_id)
   Lineup {
     round_id,
-    approved: statuses.count(it => it is :approved),
-    waiting: statuses.count(it => it is :waiting),
-    sent_back: statuses.count(it => it is :sent_back),
+    approved: ids_with(questions, :approved),
+    waiting: ids_with(questions, :waiting),
+    sent_back: ids_with(questions, :sent_back),
   }
+}
+
+fn ids_with(questions: [(Text, Question)], status: Status) -> List<Text> {
+  questions.filter(((_, question)) => question.status == status).map(((id, _)) => id)
 }
 
 // Returns the new round's id.
@@ -133,7 +137,7 @@ export mutation open_quiz(user: User, edit db: State, seen: Seen<Lineup>) {
     lineup,
     message: "The questions have just changed. Take another look, and then open the quiz.",
   )
-  if lineup.approved == 0 { fail calls.invalid("Approve at least one question first.") }
+  if lineup.approved.is_empty() { fail calls.invalid("Approve at least one question first.") }
   db.rounds.put(id, Round { ..round, stage: :answering })
 }
 

@@ -10,7 +10,7 @@ import ./question_parts { count_questions }
 pub view RoundControls(round: RoundCard) {
   <div class="row">
     if round.stage is :writing and round.lineup is some(lineup) {
-      if lineup.approved + lineup.waiting + lineup.sent_back == 0 { <DeleteButton round={round}/> }
+      if (lineup.approved + lineup.waiting + lineup.sent_back).is_empty() { <DeleteButton round={round}/> }
       <EditButton round={round}/>
       <OpenQuizButton lineup={lineup}/>
     }
@@ -40,20 +40,20 @@ view EditButton(round: RoundCard) {
 
 view OpenQuizButton(lineup: Lineup) {
   fn open(asked: Lineup) {
-    left_out = asked.waiting + asked.sent_back
-    title = "Open the quiz with {count_questions(asked.approved)}?"
+    left_out = asked.waiting.size + asked.sent_back.size
+    title = "Open the quiz with {count_questions(asked.approved.size)}?"
     var detail = "Nobody can write or change a question after this."
     if left_out > 0 {
       detail += " {count_questions(left_out)} that you haven't approved will be left out."
     }
 
     if await dialog.confirm(title, detail: detail, accept: "Open it") {
-      // allow(unchecked-edit): The counts keep changing, and these are the ones in the dialog.
+      // allow(unchecked-edit): The lineup keeps changing, and this is the one in the dialog.
       await Server.rounds.open_quiz(calls.Seen.of(asked))
     }
   }
 
-  <button class="primary" disabled={lineup.approved == 0} on.click={await open(lineup)}>
+  <button class="primary" disabled={lineup.approved.is_empty()} on.click={await open(lineup)}>
     <Icon name={icons.play}/>"Open the quiz"
   </button>
 }
