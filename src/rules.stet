@@ -9,8 +9,8 @@ pub fn teachers_own_classes(before: State, after: State, user_id: Str) -> Bool {
 }
 
 pub fn teachers_keep_rosters(before: State, after: State, user_id: Str) -> Bool {
-  after.enrollments.all_changes(before.enrollments, ((class_id, student_id), _, now) => {
-    is_asking = student_id == user_id and now?.is_admitted == false
+  after.enrollments.all_changes(before.enrollments, ((class_id, student_id), was, now) => {
+    is_asking = student_id == user_id and was?.is_admitted != true and now?.is_admitted == false
     is_asking or before.is_teacher_of(class_id, user_id)
   })
 }

@@ -71,6 +71,12 @@ test "only its teacher lets someone into a class, or removes them" {
   expect may(user, school(), db => db.enrollments.remove(("bio", "bo"))) == (user == "tess")
 }
 
+// They'd escape a bad score, and take their answers out of the authors' scores too.
+test "a student can't take themselves out of a class" {
+  expect not may("ann", school(), db => db.enrollments.put(("bio", "ann"), asking))
+  expect not may("ann", school(), db => db.enrollments.remove(("bio", "ann")))
+}
+
 test "a teacher doesn't join their own class" {
   enrollment = each(asking, admitted)
   expect not may("tess", school(), db => db.enrollments.put(("bio", "tess"), enrollment))
