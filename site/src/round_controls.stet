@@ -10,7 +10,9 @@ import ./question_parts { count_questions }
 pub view RoundControls(round: RoundCard) {
   <div class="row">
     if round.stage is :writing and round.lineup is some(lineup) {
-      if (lineup.approved + lineup.waiting + lineup.sent_back).is_empty() { <DeleteButton round={round}/> }
+      if (lineup.approved + lineup.waiting + lineup.sent_back).is_empty() {
+        <DeleteButton round={round}/>
+      }
       <EditButton round={round}/>
       <OpenQuizButton lineup={lineup}/>
     }

@@ -25,7 +25,11 @@ pub view StudentResults(round_id: Text) {
       <Spectrum questions={found.questions}/>
     </div>
     is_scored = not found.scores.is_empty()
-    <Questions heading="Your questions" questions={found.questions.filter(it => it.is_own)} is_scored={is_scored}/>
+    <Questions
+      heading="Your questions"
+      questions={found.questions.filter(it => it.is_own)}
+      is_scored={is_scored}
+    />
     <Questions
       heading="Your classmates' questions"
       questions={found.questions.filter(it => not it.is_own)}
