@@ -32,6 +32,9 @@ pub fn Wording.choices_and_key(self) -> (List<ChoiceText>, Key) {
     @right_choice is some(marked) and @choices.get(marked) == result.0.get(result.1.choice)
   }
 
+  // Classmates see the choices, so their order mustn't depend on which is right.
+  claim if succeeds { result.0 == filled_in(@choices) }
+
   var choices = List<ChoiceText>(), right: Int? = none
   for position, text in @choices {
     invariant if right is some(at) {
@@ -54,6 +57,10 @@ pub fn Wording.choices_and_key(self) -> (List<ChoiceText>, Key) {
 
   choice = right else fail calls.invalid("Mark which choice is the right answer.")
   (choices, Key { choice, explanation: @explanation })
+}
+
+pub spec fn filled_in(choices: [ChoiceText]) -> [ChoiceText] {
+  choices.filter(text => not as_shown(text).is_empty())
 }
 
 // Leaves out the differences that the page wouldn't show.

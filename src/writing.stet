@@ -40,7 +40,7 @@ data NewQuestion { id: Text, round_id: Text, typed: Wording }
 
 NewQuestion is backend.Change {
   fn save(self, user: User, edit db: State, edit tx: Tx) -> Text {
-    claim if succeeds { has_marked_key(db, result, @typed) }
+    claim if succeeds { is_saved_as_typed(db, result, @typed) }
 
     round = access.round_as_student(db, user, @round_id)
     check_stage(round, :writing)
@@ -72,6 +72,11 @@ export mutation revise(
   change: Edit<Wording>,
 ) -> Wording {
   claim if succeeds { is_saved_as(db, question_id, result) }
+  claim if succeeds {
+    every shown: Wording {
+      if change.over(shown) returns wanted { is_saved_as_typed(db, question_id, wanted) }
+    }
+  }
 
   question = open_to_changes(db, user, question_id)
   typed = change.over(submission(db, user, question_id, question).wording)
@@ -110,10 +115,14 @@ pub spec fn is_saved_as(db: State, question_id: Str, shown: Wording) -> Bool {
     and key.explanation == shown.explanation
 }
 
-// The saved key points at the choice that its author marked, though blank ones were dropped.
-spec fn has_marked_key(db: State, question_id: Str, typed: Wording) -> Bool {
+// Only blank choices are dropped, and the key still points at the one that its author marked.
+spec fn is_saved_as_typed(db: State, question_id: Str, typed: Wording) -> Bool {
   question = db.questions.row(question_id) else return false
   key = records.key(db, question_id) else return false
   marked = typed.right_choice else return false
-  question.choices.get(key.choice) is some(text) and typed.choices.get(marked) == text
+  question.prompt == typed.prompt
+    and question.choices == wording.filled_in(typed.choices)
+    and key.explanation == typed.explanation
+    and question.choices.get(key.choice) is some(text)
+    and typed.choices.get(marked) == text
 }
