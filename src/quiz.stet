@@ -12,6 +12,11 @@ import ./state { Question, State }
 pub data QuizQuestion { key id: Text, number: Int, prompt: Text, choices: List<Text>, chosen: Int? }
 
 export query sheet(user: User, db: State, round_id: Text) -> List<QuizQuestion> {
+  claim if db.rounds.row(round_id) is some(round)
+      and records.is_student(db, user.id, round.class_id) {
+    succeeds
+  }
+
   // A student is given just the questions that their answering score is out of.
   claim if succeeds {
     result.map(it => it.id) == for_student(records.quiz(db, round_id), user.id)
@@ -19,6 +24,15 @@ export query sheet(user: User, db: State, round_id: Text) -> List<QuizQuestion> 
 
   claim if succeeds {
     every it in result { it.chosen == records.answer(db, it.id, user.id) }
+  }
+
+  // An answer is a position, so it's only marked fairly if the choices are in their saved order.
+  claim if succeeds {
+    every it in result {
+      db.questions.row(it.id) is some(saved)
+        and it.prompt == saved.prompt
+        and it.choices == saved.choices
+    }
   }
 
   questions = access.quiz_questions(db, user, round_id)
@@ -50,6 +64,10 @@ fn positions_for(questions: [(Text, Question)], student_id: Str) -> List<Int> {
 export mutation answer(user: User, edit db: State, question_id: Text, choice: Int) {
   claim succeeds == may_answer(old db, user.id, question_id, choice)
   claim if succeeds { records.answer(db, question_id, user.id) == choice }
+  claim every id: (Text, Text) {
+    (succeeds and id.0 == question_id and id.1 == user.id)
+      or identical(db.answers.row(id), (old db).answers.row(id))
+  }
 
   (question, round) = access.question_as_respondent(db, user, question_id)
   check_stage(round, :answering)

@@ -261,7 +261,10 @@ spec fn shows_how_it_went(
   roster = records.roster(db, question.round_id)
   shown.submission.id == id
     and shown.submission.status == question.status
+    and shown.submission.wording.prompt == question.prompt
+    and shown.submission.wording.choices == question.choices
     and shown.submission.wording.right_choice == key.choice
+    and shown.submission.wording.explanation == key.explanation
     and (shown.author is none or records.teaches(db, user, round.class_id))
     and shown.is_own == (question.author_id == user.id)
     and shown.chosen == (if roster.has(user.id) { records.answer(db, id, user.id) } else { none })

@@ -27,6 +27,9 @@ export mutation approve(user: User, edit db: State, seen: Seen<Submission>) {
       and writing.is_saved_as(db, seen.value.id, seen.value.wording)
   }
 
+  // The results show the class a question's note, so the reason that it was sent back has to go.
+  claim if succeeds { db.questions.row(seen.value.id)?.teacher_note == "" }
+
   question = under_review(db, user, seen)
   db.questions.put(seen.value.id, Question { ..question, status: :approved, teacher_note: "" })
 }
