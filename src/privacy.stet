@@ -4,6 +4,7 @@
 import calls { Edit, Seen }
 import server/backend { User }
 import ./classes
+import ./invariants
 import ./quiz
 import ./records
 import ./results
@@ -12,7 +13,7 @@ import ./roster
 import ./rounds
 import ./state { State }
 import ./to_do
-import ./writing { Submission, Wording }
+import ./writing { NewQuestion, Submission, Wording }
 
 // Any other key or answer may be different in the two, or be missing from one.
 pub spec fn look_alike(a: State, b: State, user: User) -> Bool {
@@ -201,6 +202,21 @@ pub fn review_void_question(
   claim result
 
   write_alike(edit a, edit b, user, db => review.void_question(user, edit db, id, reason))
+}
+
+// `every_answer_fits` holds of any saved State, and shows that the new question has no answers yet.
+pub fn writing_hand_in(
+  edit a: State,
+  edit b: State,
+  user: User,
+  question: NewQuestion,
+  now: Moment,
+) -> ProofOnly<Bool> fails nothing {
+  proved require look_alike(a, b, user)
+  proved require invariants.every_answer_fits(a) and invariants.every_answer_fits(b)
+  claim result
+
+  write_alike(edit a, edit b, user, db => question.add_to(edit db, user, now))
 }
 
 pub fn writing_revise(

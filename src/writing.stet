@@ -36,31 +36,33 @@ export mutation hand_in(_user: User, round_id: Text, typed: Wording) -> After<Ne
   After(NewQuestion { id: codec.hex(Random.bytes(16)), round_id, typed })
 }
 
-data NewQuestion { id: Text, round_id: Text, typed: Wording }
+pub type NewQuestion { id: Text, round_id: Text, typed: Wording }
 
-NewQuestion is backend.Change {
-  fn save(self, user: User, edit db: State, edit tx: Tx) -> Text {
-    claim if succeeds { is_saved_as_typed(db, result, @typed) }
+pub NewQuestion is backend.Change {
+  fn save(self, user: User, edit db: State, edit tx: Tx) -> Text { @add_to(edit db, user, tx.now) }
+}
 
-    round = access.round_as_student(db, user, @round_id)
-    check_stage(round, :writing)
-    if db.count_written(@round_id, user.id) >= round.plan.quota {
-      fail calls.invalid("You've already handed in all the questions that this round asks for.")
-    }
+pub fn NewQuestion.add_to(self, edit db: State, user: User, now: Moment) -> Text {
+  claim if succeeds { is_saved_as_typed(db, result, @typed) }
 
-    (choices, key) = @typed.choices_and_key()
-    question = Question {
-      round_id: @round_id,
-      author_id: user.id,
-      prompt: @typed.prompt,
-      choices,
-      handed_in_at: tx.now,
-    }
-
-    db.questions.insert(@id, question)
-    db.keys.put(@id, Private(user.id, key))
-    @id
+  round = access.round_as_student(db, user, @round_id)
+  check_stage(round, :writing)
+  if db.count_written(@round_id, user.id) >= round.plan.quota {
+    fail calls.invalid("You've already handed in all the questions that this round asks for.")
   }
+
+  (choices, key) = @typed.choices_and_key()
+  question = Question {
+    round_id: @round_id,
+    author_id: user.id,
+    prompt: @typed.prompt,
+    choices,
+    handed_in_at: now,
+  }
+
+  db.questions.insert(@id, question)
+  db.keys.put(@id, Private(user.id, key))
+  @id
 }
 
 // This also hands in again a question that was sent back. The teacher's note stays, so that they

@@ -1,0 +1,24 @@
+#!/usr/bin/env python3
+"""Fails if an export is missing from src/privacy.stet, where nothing else would notice."""
+import re
+import sys
+from fnmatch import fnmatch
+from pathlib import Path
+
+# These read no key and no answer.
+LEFT_OUT = """
+    account_* people_* reset_* classes_create classes_rename
+    roster_ask_to_join roster_let_in roster_remove roster_replace_code
+    rounds_create rounds_replan rounds_delete rounds_open_quiz rounds_close
+""".split()
+
+source = Path(__file__).resolve().parent.parent / "src"
+proved = set(re.findall(r"^pub fn (\w+)", (source / "privacy.stet").read_text(), re.MULTILINE))
+exports = {
+    f"{file.stem}_{name}"
+    for file in source.rglob("*.stet")
+    for name in re.findall(r"^export \w+ (\w+)", file.read_text(), re.MULTILINE)
+}
+needed = {name for name in exports if not any(fnmatch(name, pattern) for pattern in LEFT_OUT)}
+if needed != proved:
+    sys.exit(f"src/privacy.stet and the exports differ in: {', '.join(sorted(needed ^ proved))}")
