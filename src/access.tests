@@ -3,7 +3,8 @@ import server/access_test { Customer }
 import server/scenarios { Reply, TestClient, anonymous, wait }
 import server/two_worlds
 import ./account { joined, signed_in }
-import ./classroom { Classroom, right, wording_of, write, wrong }
+import ./classes
+import ./classroom { Classroom, plan_for, right, wording_of, write, wrong }
 import ./main { play }
 import ./people { invited }
 import ./quiz { Quiz, opened_quiz, written_quiz }
@@ -122,6 +123,17 @@ fn work_on_drafts(room: Classroom, author: TestClient, round_id: Str, prompt: St
 
 // ## Secrets
 
+// two_worlds can't always make up these calls, so a scene ends with its outsider trying them.
+fn pry(outsider: TestClient, room: Classroom, round_id: Str, question_id: Str) {
+  (wording, plan) = (room.seen(round_id, question_id).value.wording, plan_for("Cells"))
+  _ = outsider.post_call(Server.classes.rename(room.id, Edit.of("Biology", "Botany")))
+  _ = outsider.post_call(Server.quiz.answer(question_id, right))
+  _ = outsider.post_call(Server.rounds.close(round_id))
+  _ = outsider.post_call(Server.rounds.open_quiz(room.lineup(round_id)))
+  _ = outsider.post_call(Server.rounds.replan(round_id, Edit.of(plan, plan)))
+  _ = outsider.post_call(Server.writing.revise(question_id, Edit.of(wording, wording)))
+}
+
 test "before closing, a classmate can't tell what a key is, even by answering" with scenarios {
   set_time_limit(5m)
   is_open = each(false, true)
@@ -148,13 +160,15 @@ test "before closing, not even its author can tell how a question is being answe
     with scenarios {
   set_time_limit(5m)
   two_worlds.run(play, worlds => {
-    Quiz { room, ann, bo, a1, .. } = opened_quiz()
+    Quiz { room, round: round_id, ann, bo, a1, .. } = opened_quiz()
     cy = room.enroll("cy")
     _ = worlds.secretly(
       owner: bo,
       outsiders: [ann, cy],
       () => bo.post_call(Server.quiz.answer(a1, right)),
     )
+
+    for outsider in [ann, cy] { pry(outsider, room, round_id, a1) }
   })
 }
 
@@ -179,6 +193,7 @@ test "a student can never tell which classmate wrote a question" with scenarios 
     _ = cy.post_call(Server.quiz.answer(id, right))
     _ = cy.post_call(Server.review.void_question(id, "Whose is it?"))
     if stage is :closed { room.close(round_id) }
+    pry(cy, room, round_id, id)
   })
 }
 
@@ -214,6 +229,7 @@ test "a student can never tell when a classmate's question was handed in" with s
     }
 
     if is_closed { room.close(round_id) }
+    pry(cy, room, round_id, cy.send(Server.quiz.sheet(round_id))[0].id)
   })
 }
 
@@ -243,19 +259,22 @@ test "a classmate can never tell why a question was sent back" with scenarios {
     if stage is not :writing { room.open_quiz(round_id) }
     _ = bo.post_call(Server.quiz.answer(a2, right))
     if stage is :closed { room.close(round_id) }
+    pry(bo, room, round_id, a2)
   })
 }
 
 test "before closing, a classmate can't tell why a question was voided" with scenarios {
   set_time_limit(5m)
   two_worlds.run(play, worlds => {
-    Quiz { room, bo, a1, .. } = opened_quiz()
+    Quiz { room, round: round_id, bo, a1, .. } = opened_quiz()
     _ = worlds.secretly_either(
       owner: room.teacher,
       outsiders: [bo],
       () => room.teacher.post_call(Server.review.void_question(a1, "A is right too.")),
       () => room.teacher.post_call(Server.review.void_question(a1, "C is right too.")),
     )
+
+    pry(bo, room, round_id, a1)
   })
 }
 
@@ -273,5 +292,6 @@ test "after closing, a student can't tell which classmate got a question right" 
     )
 
     room.close(round_id)
+    pry(ann, room, round_id, a1)
   })
 }
