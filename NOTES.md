@@ -6,6 +6,11 @@
 - **What about a question that nobody answered?** It can't be judged, so it's left out of its author's score. It still counts against the students who skipped it.
 - **Is someone who skipped a question a respondent?** No. A skip loses them the mark, and makes no difference to the author.
 - **Are there deadlines?** No. The teacher opens the quiz and closes the round by hand.
+- **Should the gradebook tell apart two students who have the same name?** Here it and its download show only names, which students choose and nobody can change. It could show their addresses too, which would mean keeping those of students who have left.
+- **Who takes over a class when its teacher leaves?** Here nobody does. If the teacher is disabled or made a student, the class can go on answering, but nobody can close a round or get the gradebook. An admin could be allowed to hand a class on, and could then reach its keys.
+- **May the counts after closing give an answer away?** Here they do if few answered or all agreed. Hiding them then would leave an author unable to check their points.
+- **Will the teacher's screen be shown to the class during the quiz?** Here it has each student's progress by name, so voiding a question shows who wrote it, as the only one whose total doesn't drop. It could show just the class's totals.
+- **Should an admin's invitations end when they're disabled?** Here they still work, even one to be an admin, until someone deletes them on the People screen.
 
 ## Rules that always hold
 
@@ -36,7 +41,7 @@
 - A question has 2 to 6 different choices, one of which is right, and may have an explanation. Case and accents make choices different, but extra spaces and invisible characters don't.
 - An author can edit or withdraw a question that's waiting or was sent back. Editing one that was sent back hands it in again.
 - Sending back and voiding both need a reason. The teacher can send back an approved question until the quiz opens.
-- A quiz needs at least one approved question. Those that aren't approved when it opens are left out for good.
+- A quiz needs at least one approved question. Those that aren't approved when it opens are left out for good. It doesn't open if a question was added, withdrawn or handed in again after being sent back while the teacher was confirming.
 - The quiz is in a random order, which is the same for everyone. The teacher reviews questions, and an author sees their own, in the order that they were first handed in.
 - An answer is saved as it's picked, and can be changed until the round closes.
 - A question can be voided during the quiz or after closing. That can't be undone, since students may have lost their chance to answer it.

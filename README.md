@@ -16,20 +16,22 @@ Open http://127.0.0.1:8081, sign in with those, and create a class. Students cre
 - Nobody answers their own question. Students answer only for themselves, and only approved questions in their class's open quiz.
 - Only its author writes a question or its key, and never while it's approved or once the quiz has opened. Each question has a key, and each key and answer is one of its question's choices.
 - Nobody has more questions than the round asks for, even if that number is changed. A round that has questions isn't deleted.
-- Only the class's teacher lets students in, decides on questions, writes notes on them or moves a round on, and they can't join the class themselves.
+- Only the class's teacher lets students in or takes them out, decides on questions, writes notes on them or moves a round on, and they can't join the class themselves.
 - A round never goes back, and closes with just the students who are then in the class.
 
 **The scores that people are sent follow the rules, starting from the saved questions, keys and answers** (src/fair_scores.stet, src/results.stet).
 - Answering is out of the approved questions that others wrote, which are the ones on that student's quiz sheet. An approved question that was answered earns its author 3 points in the sweet spot and 1 outside it. A voided question leaves every score as if it had never been written.
-- The teacher gets the scores of everyone whom the round scores. A student gets only their own, and only after closing. Each question comes with its saved key and true counts, and only the teacher gets its author's name.
+- The teacher gets the scores of everyone whom the round scores. A student gets only their own, and only after closing. Each question comes with its saved wording and key, and true counts, and only the teacher gets its author's name.
 - The gradebook has each of the class's closed rounds, and its totals are their sums.
 - Once a round has closed, only voiding changes its scores (src/closed_rounds.stet).
 
 **Keys and answers stay secret** (src/privacy.stet, src/access.stet).
-- Until a round closes, nothing that a student is told depends on a classmate's key or explanation, or on whether or how they answered. For someone outside the class, it never does. That covers the replies and refusals of the twelve queries about classes and their rounds, and of answering, revising, withdrawing, approving, sending back and voiding. The other calls are only tested, and so is a new one until it's added to src/privacy.stet.
+- Until a round closes, nothing that a student is told depends on a classmate's key or explanation, or on whether or how they answered. For someone outside the class, it never does. That covers the replies and refusals of the twelve queries about classes and their rounds, and of handing in, answering, revising, withdrawing, approving, sending back and voiding. The other calls are only tested. test/secrecy_proofs.py lists them, and fails if a new call is in neither place.
 - No call, even a new one, can look inside a saved key except for its author, the class's teacher, or the class's students after closing. Other people's answers can be read only for the last two, and for a student they come with no name but their own. That doesn't stop new code from testing an exact guess at one.
 
-**Some calls are sure to work.** Answering, voiding, closing and asking for results are accepted whenever the rules allow them, and do what was asked. A new question's key is the choice that its author marked, and an approved question has the wording and key that the teacher saw.
+**Some calls are sure to work.** Answering, voiding, closing, and asking for the quiz or its results are accepted whenever the rules allow them, and do what was asked. Giving one answer changes no other.
+
+**The class answers what the author wrote.** A new or revised question is saved as it was typed, less its blank choices, and its key is the choice that was marked. An approved question has the wording and key that the teacher saw, and the quiz has its saved prompt and choices, in their order.
 
 ## What's checked as it runs
 The rules on saved data are checked again at each save. One more is only checked: that only a teacher can set someone else's name. The proofs are about this build's changes, so a new release checks src/invariants.stet on the rows that it finds, and won't start if they break it.
@@ -39,11 +41,13 @@ The rules on saved data are checked again at each save. One more is only checked
 
 - That the other calls which should work do, and save what was sent, including through races, lost replies and crashes.
 - That classes are kept apart in everything but keys, answers and scores, and that a teacher who is made a student loses their classes.
-- That no reply gives away who wrote a question, why someone else's was sent back, why it was voided (until closing), or after closing, which classmate gave which answer.
+- Which choices count as blank or as the same, and that a quiz doesn't open over a question that came in while the teacher was confirming.
+- That the quiz isn't in the order of handing in.
+- That no reply gives away who wrote a question or when, why someone else's was sent back, why it was voided (until closing), or after closing, which classmate gave which answer.
 - Everything that the page shows, including the gradebook's download.
 - Whole rounds from end to end: generated ones against a plain model, and one of 36 students and 180 questions on the built server.
 
-Nothing checks whether the time that a reply takes gives anything away. Nothing stops students from telling each other their keys. In a very small class, the counts shown after closing can give away how someone answered.
+Nothing checks whether the time that a reply takes gives anything away. Nothing stops students from telling each other their keys. The counts shown after closing can give away how someone answered, if few answered or all agreed. Questions that the first release saved have ids that show when they were handed in, and stay in that order.
 
 ## The code
 src/ is the server: start at state.stet, rules.stet and access.stet. The claims read the tables through records.stet, and the longer proofs are in src/proofs/. site/ is the page, and share/ has what both use. The page uses Stet's look, icons, dialogs, tabs, toasts and data tables. The lists of people are the look's plain lists and not data tables, since a row is only a person and their buttons. The plot of where questions landed is drawn by hand, as there's no part for charts.

@@ -1,5 +1,5 @@
 // What the teacher sees once the quiz has opened. The first tab shows no keys, and no scores until
-// the round closes, so it can be on the classroom's screen during the quiz.
+// the round closes. It does show whose question has just been voided (see NOTES.md).
 import widgets/tabs
 import ../../src/results { QuestionResult, Results }
 import ../../src/rounds { RoundCard }
