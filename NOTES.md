@@ -21,6 +21,9 @@ There are none.
 13. A writing score is out of 3 for each question that the round asked for, less 3 for each of the student's that was voided, was approved but has no answer that counts, or was still waiting when the quiz opened. So one that's missing, because it was never written or was sent back and not handed in again, is 0 of 3. That applies to everyone whom the round scores, however late they were let in.
 14. Leaving a question unwritten never gives a better writing score than writing it.
 
+### Accounts
+15. Once an admin is disabled or demoted, no earlier invitation to be a teacher or an admin still works.
+
 ### Who may see and do what
 - **A visitor** can create an account or sign in, and sees nothing else.
 - **A student** asks to join a class with its code, and sees only its name and teacher until they're let in. They then write and answer questions. They see their own answers and scores, and after closing, every key and how many people picked each choice. They're never shown who wrote a question, or a classmate's answers or scores.
@@ -47,3 +50,5 @@ There are none.
 - A class's gradebook adds up the points of its closed rounds, as they stand when it's opened. Every other screen follows people's changes by itself.
 - Nobody takes over a class. If its teacher is disabled or made a student, it waits until their account or role is restored.
 - Teachers can rename their classes and change their own names. Students can't change theirs.
+- When an admin is disabled or given a lower role, every unaccepted invitation to be a teacher or an admin is withdrawn, whoever sent it. Students' invitations stay. Changing an admin who is only invited ends nothing, and nor does disabling one who is disabled already.
+- The People screen names those invitations to the admin who made the change, until each is sent again or they leave that screen.

@@ -33,7 +33,7 @@ test "a teacher who is made a student loses their classes" {
   play(() => {
     (tess, tess_id) = invited("tess", :teacher)
     class_id = tess.send(Server.classes.create("Biology"))
-    signed_in("admin").send(Server.people.set_role(tess_id, :student))
+    _ = signed_in("admin").send(Server.people.set_role(tess_id, :student))
     expect tess.send(Server.classes.mine()).is_empty()
     expect tess.send(Server.classes.one(class_id)) fails e and e.kind is :not_found
   })

@@ -1,6 +1,7 @@
 // What becomes of the invitations that are out when an admin is disabled or demoted.
 import tasks
-import server/scenarios { TestClient, anonymous, checkpoint }
+import test_tabs { css }
+import server/scenarios { TestClient, anonymous, checkpoint, wait }
 import ./account { mailed_code, signed_in }
 import ./main { play }
 import ./people { id_of, invited }
@@ -110,5 +111,28 @@ test "an admin who is being removed can't slip an invitation in" {
       expect were_accepted[0]
       expect ada.send(Server.people.list()).all(it => not it.is_invited or it.role is :student)
     })
+  })
+}
+
+test "the People screen names the invitations that ended, until they're sent again" with test_tabs {
+  play(() => {
+    (ada, (bo, _)) = (signed_in("admin"), invited("bo", :admin))
+    _ = (invite(bo, "x", :admin), invite(bo, "s", :student), invite(ada, "t", :teacher))
+    (office, named) = (ada.open_tab("/people"), css("[role=alert] li"))
+    both: List<Text> = ["x (x@example.com), admin", "t (t@example.com), teacher"]
+    office.set_network(each(:ok, :lost_reply(1)))
+    office.click("Disable bo@example.com")
+    wait(45s)
+    expect office.texts(named) == both and office.is_focused(css(".alert.warning"))
+    expect office.texts(css(".list small")) == ["admin", "admin", "student, invited"]
+
+    office.click("Enable bo@example.com")
+    office.type("Their name", "t")
+    office.type("Their email", "t@example.com")
+    office.type("Their role", "teacher")
+    office.click("Invite")
+    expect office.texts(named) == ["x (x@example.com), admin"]
+    office.click("Make bo@example.com teacher")
+    expect office.texts(named) == both
   })
 }

@@ -74,22 +74,55 @@ export mutation withdraw(staff: Staff, edit db: State, edit tx: Tx, id: Text) {
   db.names.remove(id)
 }
 
-export mutation set_role(staff: Staff, edit _db: State, edit tx: Tx, id: Text, role: Role) {
+// Returns the invitations that this ended.
+export mutation set_role(
+  staff: Staff,
+  edit db: State,
+  edit tx: Tx,
+  id: Text,
+  role: Role,
+) -> List<EndedInvitation> {
   roles.check_at_least(staff.role, :admin)
+  removes_admin = role is not :admin and tx.members.get(id) is some(was) and is_accepted_admin(was)
   members.set_role(edit tx, id, role.rank(), members.as_staff(staff), database)
+  if removes_admin { end_staff_invitations(staff, edit db, edit tx) } else { [] }
 }
 
-// For someone who has left. They're signed out and can't sign in, and their rows stay.
+// For someone who has left. They're signed out and can't sign in, and their rows stay. Returns the
+// invitations that this ended.
 export mutation set_disabled(
   staff: Staff,
-  edit _db: State,
+  edit db: State,
   edit tx: Tx,
   id: Text,
   is_disabled: Bool,
-) {
-  if is_disabled {
-    members.disable(edit tx, id, members.as_staff(staff), database)
-  } else {
+) -> List<EndedInvitation> {
+  if not is_disabled {
     members.enable(edit tx, id, members.as_staff(staff), database)
+    return []
   }
+
+  removes_admin = tx.members.get(id) is some(was) and is_accepted_admin(was) and not was.disabled
+  members.disable(edit tx, id, members.as_staff(staff), database)
+  if removes_admin { end_staff_invitations(staff, edit db, edit tx) } else { [] }
+}
+
+fn is_accepted_admin(member: members.Member) -> Bool {
+  member.role >= Role.admin.rank() and not member.invited
+}
+
+pub data EndedInvitation { name: Text, key email: Text, role: Role }
+
+// Any of these could be a removed admin's way back in. It doesn't matter who sent one, since an
+// admin can raise the role of anyone who is invited.
+fn end_staff_invitations(staff: Staff, edit db: State, edit tx: Tx) -> List<EndedInvitation> {
+  invitees = tx.members.list().items.filter(it => it.invited and it.role >= Role.teacher.rank())
+  ended = invitees.map(member => EndedInvitation {
+    name: account.name_of(db, member.id),
+    email: member.name,
+    role: roles.with_rank(member.role),
+  })
+
+  for member in invitees { withdraw(staff, edit db, edit tx, member.id) }
+  ended
 }
