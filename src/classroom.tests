@@ -22,7 +22,7 @@ pub fn Classroom.code(self) -> Text { @teacher.send(Server.roster.list(@id)).cod
 pub fn Classroom.id_of(self, name: Str) -> Text {
   listed = @teacher.send(Server.roster.list(@id))
   everyone = listed.students + listed.waiting
-  everyone.first_where(student => student.name == name)?.id else panic("they aren't listed")
+  everyone.first_where(it => it.email == "{name}@example.com")?.id else panic("they aren't listed")
 }
 
 // Makes an account for a student, and lets them in.

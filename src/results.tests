@@ -1,3 +1,4 @@
+import csv
 import test_tabs { BrowserTab, css, in_row }
 import server/scenarios { TestClient, becomes_true }
 import ./classroom { Classroom, right, write, wrong }
@@ -247,6 +248,14 @@ test "the teacher watches the answers come in, closes the round and sees the sco
     expect by_prompt(desk, ".byline")[3..]
       == ["Question {numbers[0]} · bo", "Question {numbers[1]} · cy"]
   })
+}
+
+// Downloads the gradebook, and returns its cells.
+pub fn downloaded_cells(desk: BrowserTab) -> List<List<Text>> {
+  desk.click("Download for a spreadsheet")
+  file = desk.downloads()[0].text()
+  var reader = csv.reader(file, ',')
+  reader.read_all()
 }
 
 test "the gradebook adds up the closed rounds, and only the teacher gets it" with test_tabs {
