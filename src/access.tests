@@ -295,3 +295,31 @@ test "after closing, a student can't tell which classmate got a question right" 
     pry(ann, room, round_id, a1)
   })
 }
+
+fn join_and_write(room: Classroom, round_id: Str, mailbox: Str) -> Reply {
+  (sam, _) = invited(mailbox, called: "Sam Lee")
+  room.let_in(sam, mailbox)
+  sam.post_call(Server.writing.hand_in(round_id, wording_of("Whose?")))
+}
+
+// Every account here has the same password, so the outsider could otherwise sign in as Sam.
+test "a student can never tell what a classmate's address is" with scenarios {
+  set_time_limit(10m)
+  stage = each(Stage.all)
+  two_worlds.run(play, except: ["POST /_calls/account/sign_in"], worlds => {
+    room = Classroom()
+    (cy, round_id) = (room.enroll("cy"), room.start_round("Cells"))
+    _ = worlds.secretly_either(
+      owner: room.teacher,
+      outsiders: [cy],
+      () => join_and_write(room, round_id, "sam.a"),
+      () => join_and_write(room, round_id, "sam.b"),
+    )
+
+    id = room.teacher.send(Server.review.list(round_id))[0].submission.id
+    room.teacher.send(Server.review.approve(room.seen(round_id, id)))
+    if stage is not :writing { room.open_quiz(round_id) }
+    if stage is :closed { room.close(round_id) }
+    pry(cy, room, round_id, id)
+  })
+}
