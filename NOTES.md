@@ -23,6 +23,7 @@ There are none.
 
 ### Accounts
 15. Once an admin is disabled or demoted, no earlier invitation to be a teacher or an admin still works.
+16. No student is ever sent a classmate's address.
 
 ### Who may see and do what
 - **A visitor** can create an account or sign in, and sees nothing else.
@@ -47,6 +48,7 @@ There are none.
 - The teacher's screens are for the teacher alone, and aren't safe to show to the class.
 - A question can be voided during the quiz or after closing. That can't be undone, since students may have lost their chance to answer it.
 - A round scores the students who are in the class when it closes. If someone was removed before then, their answers don't count, though their approved questions stay. If they're let in again before closing, their answers count again. Someone who joins later can read the results, and has no score.
+- A closed round's score table, the gradebook and its download have each student's address with their name, even if they've since been removed or disabled. In any list that's in order of name, namesakes go in order of address.
 - A class's gradebook adds up the points of its closed rounds, as they stand when it's opened. Every other screen follows people's changes by itself.
 - Nobody takes over a class. If its teacher is disabled or made a student, it waits until their account or role is restored.
 - Teachers can rename their classes and change their own names. Students can't change theirs.

@@ -319,6 +319,8 @@ test "a student can never tell what a classmate's address is" with scenarios {
     id = room.teacher.send(Server.review.list(round_id))[0].submission.id
     room.teacher.send(Server.review.approve(room.seen(round_id, id)))
     if stage is not :writing { room.open_quiz(round_id) }
+    _ = cy.post_call(Server.quiz.answer(id, right))
+    _ = cy.post_call(Server.review.void_question(id, "Whose is it?"))
     if stage is :closed { room.close(round_id) }
     pry(cy, room, round_id, id)
   })

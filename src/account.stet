@@ -1,5 +1,6 @@
 // Joining, signing in, and a user's own account.
 import calls { Edit }
+import extra/text_order
 import server/backend { Password, Session, Staff, User }
 import ../share/joining { anyone_may_join }
 import ./account_mail
@@ -9,6 +10,15 @@ import ./state { database, State }
 pub type UserName = state.UserName
 
 pub fn name_of(db: State, user_id: Str) -> Text { db.names.get(user_id) else "" }
+
+pub fn email_of(db: State, student_id: Str) -> Text {
+  db.emails.get(student_id) else panic("every student's address is saved")
+}
+
+// A key for sorting people by name, and namesakes by address.
+pub fn sort_key(name: Str, email: Str) -> (Text, Text) {
+  (text_order.sort_key(name), text_order.sort_key(email))
+}
 
 export query my_name(user: User, db: State) -> UserName {
   db.names.get(user.id) else panic("every account has a name")

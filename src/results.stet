@@ -1,7 +1,6 @@
 // How a round went. The teacher can watch this during the quiz, and students see it after closing.
 part proofs/results
 
-import extra/text_order
 import server/backend { User }
 import ../share/sweet_spot { Tally }
 import ./access
@@ -28,7 +27,14 @@ pub data QuestionResult {
   tally: Tally,
 }
 
-pub data StudentScores { key id: Text, name: Text, answered: Int, answering: Score, writing: Score }
+pub data StudentScores {
+  key id: Text,
+  name: Text,
+  email: Text,
+  answered: Int,
+  answering: Score,
+  writing: Score,
+}
 
 // A student gets only their own row of `scores`, if they have one.
 pub data Results { questions: List<QuestionResult>, scores: List<StudentScores> }
@@ -190,17 +196,18 @@ fn by_name(take rows: List<StudentScores>) -> List<StudentScores> {
   claim is_permutation(result, old rows)
   claim is_permutation(result.map(row => row.id), (old rows).map(row => row.id))
 
-  text_order.sort_by(edit rows, row => row.name)
+  rows.sort_by(row => account.sort_key(row.name, row.email))
   rows
 }
 
 fn scores_of(db: State, outcomes: [Outcome], id: Str) -> StudentScores {
   claim result.id == id and result.figures() == added_up(outcomes, id)
-  claim result.name == (db.names.row(id) else "")
+  claim result.name == (db.names.row(id) else "") and db.emails.row(id) == result.email
 
   StudentScores {
     id,
     name: account.name_of(db, id),
+    email: account.email_of(db, id),
     answered: outcomes.count(it => it.status is :approved and it.answer_by.has(id)),
     answering: scoring.answering(outcomes, id),
     writing: scoring.writing(outcomes, id),
@@ -226,6 +233,7 @@ spec fn is_fair(row: StudentScores, db: State, round_id: Str) -> Bool {
 
   row.figures() == fair_scores.of(db, round_id, row.id)
     and row.name == (db.names.row(row.id) else "")
+    and db.emails.row(row.id) == row.email
 }
 
 spec fn StudentScores.figures(self) -> fair_scores.Scores {
@@ -295,6 +303,7 @@ spec fn is_total_of(total: StudentScores, rows: [StudentScores]) -> Bool {
   own = rows.filter(row => row.id == total.id)
   own.size > 0
     and total.name == own[0].name
+    and total.email == own[0].email
     and total.answered == own.sum(row => row.answered)
     and total.answering.points == own.sum(row => row.answering.points)
     and total.answering.out_of == own.sum(row => row.answering.out_of)

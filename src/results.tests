@@ -274,12 +274,11 @@ test "the gradebook adds up the closed rounds, and only the teacher gets it" wit
     expect desk.texts(css("td:nth-child(2) .score")) == ["2 of 4", "2 of 4", "2 of 5", "1 of 5"]
     expect desk.texts(css("td:nth-child(3) .score")) == ["4 of 6", "4 of 6", "0 of 0", "1 of 3"]
     desk.click(css("th button", text: "Writing"))
-    expect desk.texts(css("td:first-child")) == ["cy", "di", "ann", "bo"]
+    expect desk.texts(css("td .name")) == ["cy", "di", "ann", "bo"]
 
-    desk.click("Download for a spreadsheet")
-    file = desk.downloads()[0].text()
-    lines = file.lines()
-    expect lines.size == 9 and lines[1] == "Cells,ann,1,3,4,6" and lines[8] == "Genes,di,0,0,1,3"
+    lines = downloaded_cells(desk).map(row => row.join("|"))
+    expect lines.size == 9 and lines[1] == "Cells|ann|ann@example.com|1|3|4|6"
+    expect lines[8] == "Genes|di|di@example.com|0|0|1|3"
     expect ann.send(Server.results.gradebook(room.id)) fails e and e.kind is :forbidden
   })
 }

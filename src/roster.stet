@@ -1,11 +1,11 @@
 // Who is in a class. A student asks with its code, and the teacher lets them in.
 import calls
-import extra/text_order
 import server/backend { After, Tx, User }
+import server/rules
 import ./access
 import ./account
 import ./class_codes
-import ./state { Enrollment, State }
+import ./state { database, Enrollment, State }
 
 pub data Student { key id: Text, name: Text, email: Text }
 pub data Roster { code: Text, students: List<Student> = [], waiting: List<Student> = [] }
@@ -22,7 +22,7 @@ export query list(user: User, db: State, class_id: Text) -> Roster {
     }
   }
 
-  text_order.sort_by(edit roster.students, student => student.name)
+  roster.students.sort_by(it => account.sort_key(it.name, it.email))
   roster
 }
 
@@ -36,7 +36,20 @@ export mutation ask_to_join(user: User, edit db: State, edit tx: Tx, code: Text)
   }
 
   email = tx.members.get(user.id)?.name else panic("a caller has an account")
+  if not db.emails.has(user.id) { db.emails.insert(user.id, email) }
   db.enrollments.put((class_id, user.id), Enrollment { email, is_admitted: false })
+}
+
+// Earlier releases had no `emails`, so each start fills any gaps from the accounts.
+pub fn add_missing_emails() {
+  database.change(rules.no_caller(), (db, tx) => {
+    enrolled = db.enrollments.all().keys().map(((_, id)) => id)
+    scored = db.rounds.all().values().flat_map(round => round.closing_roster)
+    for id in enrolled + scored {
+      if db.emails.has(id) { continue }
+      db.emails.insert(id, tx.members.get(id)?.name else panic("a student has an account"))
+    }
+  })
 }
 
 export mutation let_in(user: User, edit db: State, class_id: Text, student_id: Text) {

@@ -2,6 +2,14 @@
 // it, and `State.rules` holds every change to all of them.
 import ./state { Question, Stage, State }
 
+// A closed round's scores show the addresses of students who have since left.
+pub fn emails_are_kept(before: State, after: State) -> Bool {
+  after.emails.all_old_rows(before.emails, _ => false)
+    and after.enrollments.all_changes(before.enrollments, ((_, student_id), was, _) => {
+      was is not none or after.emails.has(student_id)
+    })
+}
+
 pub fn teachers_own_classes(before: State, after: State, user_id: Str) -> Bool {
   after.classes.all_changes(before.classes, (_, was, now) => {
     now?.teacher_id == user_id and (was is none or was?.teacher_id == user_id)

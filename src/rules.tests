@@ -35,6 +35,7 @@ fn withdraw(edit db: State, id: Str) {
 fn school(stage: Stage = :writing, status: Status = :waiting) -> State {
   var db = State {}
   db.classes.insert("bio", class_of("tess"))
+  for id in ["tess", "ann", "bo", "cy", "di"] { db.emails.insert(id, "{id}@example.com") }
   for id in ["ann", "bo"] { db.enrollments.insert(("bio", id), admitted) }
   db.enrollments.insert(("bio", "cy"), asking)
   db.rounds.insert("cells", round_at(stage))
@@ -53,6 +54,18 @@ test "only a teacher can set someone else's name" {
   expect may("ann", school(), db => db.names.put("ann", "Ann"))
   expect not may("bo", school(), db => db.names.put("ann", "Ann"))
   expect may("tess", school(), :teacher, db => db.names.put("ann", "Ann"))
+}
+
+test "a student's address is saved as they ask to join, and is kept" {
+  expect not may("ed", school(), db => db.enrollments.put(("bio", "ed"), asking))
+  expect may("ed", school(), db => {
+    db.emails.insert("ed", "ed@example.com")
+    db.enrollments.put(("bio", "ed"), asking)
+  })
+
+  user = each("ann", "tess")
+  expect not may(user, school(), db => db.emails.put("ann", "bo@example.com"))
+  expect not may(user, school(), db => { db.emails.remove("ann") })
 }
 
 test "only its teacher changes a class" {

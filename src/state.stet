@@ -94,6 +94,11 @@ pub data Key { choice: Int, explanation: Paragraph }
 
 pub type State {
   pub names: store.Table<Text, UserName> = store.Table(),  // by user id
+
+  // The address of everyone who has asked to join a class, by user id. A query that read the
+  // accounts instead couldn't take `db`, and would be run every two seconds for each open page.
+  pub emails: store.Table<Text, Text> = store.Table(),
+
   pub classes: store.Table<Text, Class, store.InMemory, ClassIndexes> = store.Table(),
 
   // By class id and student id.
@@ -173,7 +178,7 @@ pub State is saved_state.Stored {
   // shows that no mutation ever breaks its rule.
   fn rules(before: State, after: State, edit tx: saved_state.Tx) {
     // A new table won't compile until it's listed here, as a reminder to give it a rule.
-    State { names, classes: _, enrollments: _, rounds: _, questions: _, keys: _, answers: _ } =
+    State { names, emails: _, classes: _, enrollments: _, rounds: _, questions: _, keys: _, answers: _ } =
       after
 
     only_own_name = names.all_changes(before.names, (user_id, _, _) => user_id == tx.user_id)
@@ -181,6 +186,12 @@ pub State is saved_state.Stored {
       "only a teacher can set someone else's name",
       only_own_name or tx.role >= Role.teacher.rank(),
     )
+
+    kept_emails = tx.keeps_rule(
+      "a student's address is saved as they ask to join, and is kept",
+      rules.emails_are_kept(before, after),
+    )
+    proved require kept_emails
 
     kept_classes = tx.keeps_rule(
       "only its teacher changes a class",

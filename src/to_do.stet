@@ -1,5 +1,4 @@
 // What a round is waiting for each person to do.
-import extra/text_order
 import server/backend { User }
 import ./access
 import ./account
@@ -45,6 +44,6 @@ export query writers(user: User, db: State, round_id: Text) -> List<Writer> {
     handed_in: questions.count(((_, it)) => it.author_id == id and it.status is not :sent_back),
   })
 
-  text_order.sort_by(edit students, student => student.name)
+  students.sort_by(it => account.sort_key(it.name, account.email_of(db, it.id)))
   students
 }

@@ -41,14 +41,15 @@ pub view GradebookPanel(class_id: Text, class_name: Text) {
 
 // It has a row for each student in each round.
 fn spreadsheet(rounds: [RoundScores]) -> Text {
-  var sheet = csv.Writer.for_people(',', [:words, :words])
+  var sheet = csv.Writer.for_people(',', [:words, :words, :words])
   sheet.write_row([
-    "Round", "Student", "Answering", "Answering out of", "Writing", "Writing out of",
+    "Round", "Student", "Email", "Answering", "Answering out of", "Writing", "Writing out of",
   ])
   for round in rounds {
     for student in round.scores {
       sheet.write_cell(round.topic)
       sheet.write_cell(student.name)
+      sheet.write_cell(student.email)
       for score in [student.answering, student.writing] {
         sheet.write_cell("{score.points}")
         sheet.write_cell("{score.out_of}")

@@ -7,21 +7,22 @@ import ./scores { ScoreBar, percent }
 const whole_class = data_table.Query { page_size: 100 }
 
 // Answering sorts by percentage, since each student's is out of a different number. Writing sorts
-// by points, since writing more is meant to earn more.
-data ScoreRow { name: Text, answering: Int?, writing: Int, scores: StudentScores }
+// by points, since writing more is meant to earn more. Students sort by their `position` in the
+// server's list, which has namesakes in order of address.
+data ScoreRow { position: Int, answering: Int?, writing: Int, scores: StudentScores }
 
 ScoreRow is fields.Fields
 
 pub view ScoreTable(scores: List<StudentScores>) {
-  live rows = scores.map(it => ScoreRow {
-    name: it.name,
-    answering: percent(it.answering),
-    writing: it.writing.points,
-    scores: it,
+  live rows = List.filled_by(scores.size, i => ScoreRow {
+    position: i,
+    answering: percent(scores[i].answering),
+    writing: scores[i].writing.points,
+    scores: scores[i],
   })
 
   live columns = [
-    data_table.column("name", "Student", cell_class: "wrap"),
+    data_table.column("position", "Student", cell_class: "wrap"),
     data_table.column("answering", "Answering"),
     data_table.column("writing", "Writing"),
   ]
@@ -34,7 +35,10 @@ pub view ScoreTable(scores: List<StudentScores>) {
       match field {
         "answering" => <ScoreCell score={row.scores.answering}/>
         "writing" => <ScoreCell score={row.scores.writing}/>
-        else => "{row.name}"
+        else => {
+          <div class="name">{row.scores.name}</div>
+          <small class="email muted">{row.scores.email}</small>
+        }
       }
     }
   </data_table.Table>

@@ -96,6 +96,7 @@ proof fn outcomes_are_fair(
 spec fn is_sum(sum: StudentScores, total: StudentScores, row: StudentScores) -> Bool {
   sum.id == total.id
     and sum.name == total.name
+    and sum.email == total.email
     and sum.answered == total.answered + row.answered
     and sum.answering.points == total.answering.points + row.answering.points
     and sum.answering.out_of == total.answering.out_of + row.answering.out_of
