@@ -1,19 +1,24 @@
 // Plays generated rounds on the server and on a plain model of NOTES.md, and compares the scores
 // after every step. This shares nothing with the code or its claims.
+import calls { Edit }
 import server/scenarios { TestClient }
-import ./classroom { Classroom, right, wrong }
+import ./classroom { Classroom, right, wording_of, write, wrong }
 import ./main { play }
 import ./quiz
 import ./results { scores_seen_by }
 import ./review
 import ./roster
 import ./rounds
+import ./writing
 
 with scenarios
 
-// Each student writes one question, so a Student names a question too.
+// Each student has one question in the quiz, so a Student names a question too.
 type Student = ann | bo | cy | di
 type Pick = skip | miss | hit
+
+// What became of the other question that the round asks them for.
+type Second = never_written | withdrawn | waiting | sent_back | handed_in_again
 
 type Step =
   | answer(Student, Student, is_right: Bool)
@@ -24,6 +29,7 @@ type Step =
 type Steps = List<Step> where it.size <= 8
 
 data Model {
+  seconds: [Second; 4],
   in_class: List<Student> = Student.all.map(it => it),
   at_closing: List<Student>? = none,
   voided: List<Student> = [],
@@ -63,17 +69,33 @@ fn Model.line_for(self, student: Student) -> Text {
 
 fn Model.writing_score(self, author: Student) -> Text {
   given = @scored().filter_map(student => @is_right.get((student, author)))
-  if @voided.has(author) or given.is_empty() { return "0/0" }
-  if (given.count(it => it), given.size) is (1, 2) | (1, 3) | (2, 3) { "3/3" } else { "1/3" }
+  out_of = if @seconds[Int(author)] is :waiting | :handed_in_again { 3 } else { 6 }
+  if @voided.has(author) or given.is_empty() { return "0/{out_of - 3}" }
+  points = if (given.count(it => it), given.size) is (1, 2) | (1, 3) | (2, 3) { 3 } else { 1 }
+  "{points}/{out_of}"
 }
 
 // `students` and `questions` are in the order of Student's cases.
 data Game { room: Classroom, round: Text, students: List<TestClient>, questions: List<Text> }
 
-fn Game.new() -> Game {
+fn Game.new(seconds: [Second; 4]) -> Game {
   room = Classroom()
   (students, round) = (Student.all.map(it => room.enroll(it.name)), room.start_round("Cells"))
   questions = students.map(author => room.approved(author, round, "Which?"))
+  for i, second in seconds {
+    if second is :never_written { continue }
+    (id, wording) = (write(students[i], round, "And?"), wording_of("And?"))
+    seen = room.seen(round, id)
+    if second is :withdrawn { students[i].send(Server.writing.withdraw(seen)) }
+    if second is :sent_back | :handed_in_again {
+      room.teacher.send(Server.review.send_back(seen, "Too vague."))
+    }
+
+    if second is :handed_in_again {
+      _ = students[i].send(Server.writing.revise(id, Edit.of(wording, wording)))
+    }
+  }
+
   room.open_quiz(round)
   Game { room, round, students, questions }
 }
@@ -115,14 +137,15 @@ fn first_answers(picks: [Pick; 16]) -> List<Step> {
 }
 
 test "the server scores any round as a plain model does" (
+  seconds: [Second; 4],
   picks: [Pick; 16],
   during: Steps,
   afterward: Steps,
 ) {
   set_time_limit(5m)
   play(() => {
-    game = Game()
-    var model = Model {}
+    game = Game(seconds)
+    var model = Model { seconds }
     for step in first_answers(picks) + during + [Step.close] + afterward {
       expect game.take_step(step) == model.take_step(step)
       expect scores_seen_by(game.room.teacher, game.round)

@@ -57,8 +57,8 @@ spec fn still_standing(before: State, after: State, round_id: Str) -> [(Text, Qu
   records.quiz(before, round_id).filter(((id, _)) => after.questions.row(id)?.status != :voided)
 }
 
-// The same students are scored, on the old keys and answers of the questions that still stand. So
-// if none was voided, every score is just what it was.
+// The same students are scored, on the old keys and answers of the questions that still stand, and
+// with as many missing. So if none was voided, every score is just what it was.
 pub proof fn only_voiding_changes_scores(
   before: State,
   after: State,
@@ -69,9 +69,10 @@ pub proof fn only_voiding_changes_scores(
 
   spec roster = records.roster(before, round_id)
   spec standing = still_standing(before, after, round_id)
+  spec missing = fair_scores.missing(before, round_id, student_id)
   claim identical(records.roster(after, round_id), roster)
   claim fair_scores.of(after, round_id, student_id)
-    == fair_scores.over(before, standing, roster, student_id)
+    == fair_scores.over(before, standing, roster, student_id, missing)
   claim if (every (id, question) in records.quiz(before, round_id) {
     after.questions.row(id)?.status == question.status
   }) {
@@ -80,7 +81,19 @@ pub proof fn only_voiding_changes_scores(
 
   lists_the_quiz(before, round_id)
   same_questions_stand(before, after, round_id)
-  they_score_the_same(before, after, standing, roster, student_id)
-  fair_scores.voided_questions_drop_out(after, records.quiz(after, round_id), roster, student_id)
-  fair_scores.voided_questions_drop_out(before, records.quiz(before, round_id), roster, student_id)
+  they_score_the_same(before, after, standing, roster, student_id, missing)
+  fair_scores.voided_questions_drop_out(
+    after,
+    records.quiz(after, round_id),
+    roster,
+    student_id,
+    missing,
+  )
+  fair_scores.voided_questions_drop_out(
+    before,
+    records.quiz(before, round_id),
+    roster,
+    student_id,
+    missing,
+  )
 }

@@ -1,5 +1,5 @@
-// Rules 4 to 6 of NOTES.md, in terms of the saved questions, keys and answers. results.stet claims
-// that these are the scores that it sends.
+// Rules 4 to 6, 13 and 14 of NOTES.md, in terms of the saved questions, keys and answers.
+// results.stet claims that these are the scores that it sends.
 import ./records
 import ./state { Question, State }
 
@@ -9,12 +9,25 @@ pub spec data Scores {
   could_take: Int,
   writing_points: Int,
   writing_out_of: Int,
+  missing: Int = 0,
 }
 
 pub spec fn of(db: State, round_id: Str, student_id: Str) -> Scores {
   opaque
 
-  over(db, records.quiz(db, round_id), records.roster(db, round_id), student_id)
+  over(
+    db,
+    records.quiz(db, round_id),
+    records.roster(db, round_id),
+    student_id,
+    missing(db, round_id, student_id),
+  )
+}
+
+pub spec fn missing(db: State, round_id: Str, student_id: Str) -> Int {
+  written = records.written(db, round_id, student_id)
+  never_written = records.quota(db, round_id) - written.size
+  never_written + written.count(row => row.1.status is :sent_back)
 }
 
 pub spec fn over(
@@ -22,13 +35,16 @@ pub spec fn over(
   questions: [(Text, Question)],
   roster: [Text],
   student_id: Str,
+  missing_count: Int,
 ) -> Scores {
   Scores {
     answered: questions.sum(row => from_one(db, row, roster, student_id).answered),
     right: questions.sum(row => from_one(db, row, roster, student_id).right),
     could_take: questions.sum(row => from_one(db, row, roster, student_id).could_take),
     writing_points: questions.sum(row => from_one(db, row, roster, student_id).writing_points),
-    writing_out_of: questions.sum(row => from_one(db, row, roster, student_id).writing_out_of),
+    writing_out_of: 3 * missing_count
+      + questions.sum(row => from_one(db, row, roster, student_id).writing_out_of),
+    missing: missing_count,
   }
 }
 
@@ -64,17 +80,25 @@ pub proof fn nobody_gets_over_full_marks(db: State, round_id: Str, student_id: S
   claim 0 <= scores.writing_points <= scores.writing_out_of
 }
 
-// Everyone's scores are what they'd be if the voided questions had never been written.
+// Everyone's scores are what they'd be if the voided questions had never been asked for.
 pub proof fn voided_questions_drop_out(
   db: State,
   questions: [(Text, Question)],
   roster: [Text],
   student_id: Str,
+  missing_count: Int,
 ) {
   spec rest = questions.filter(row => row.1.status is not :voided)
-  claim over(db, questions, roster, student_id) == over(db, rest, roster, student_id)
+  claim over(db, questions, roster, student_id, missing_count)
+    == over(db, rest, roster, student_id, missing_count)
 
   if questions.size > 0 {
-    voided_questions_drop_out(db, questions[..questions.size - 1], roster, student_id)
+    voided_questions_drop_out(
+      db,
+      questions[..questions.size - 1],
+      roster,
+      student_id,
+      missing_count,
+    )
   }
 }

@@ -40,11 +40,11 @@ test "two students with one name are told apart by address, even after one is re
       expect not tab.received_text().contains("sam.b")
     }
 
-    cells = downloaded_cells(desk).map(row => row[..5].join("|"))
+    cells = downloaded_cells(desk).map(row => row.join("|"))
     expect cells == [
-      "Round|Student|Email|Answering|Answering out of",
-      "Cells|Sam Lee|sam.a@example.com|0|0",
-      "Cells|Sam Lee|sam.b@example.com|1|1",
+      "Round|Student|Email|Answering|Answering out of|Writing|Writing out of",
+      "Cells|Sam Lee|sam.a@example.com|0|0|1|3",
+      "Cells|Sam Lee|sam.b@example.com|1|1|0|3",
     ]
   })
 }

@@ -40,6 +40,14 @@ pub spec fn questions(db: State, round_id: Str) -> [(Text, Question)] {
   db.questions.entries().filter(((_, question)) => question.round_id == round_id)
 }
 
+// Those that one student wrote.
+pub spec fn written(db: State, round_id: Str, author_id: Str) -> [(Text, Question)] {
+  questions(db, round_id).filter(((_, question)) => question.author_id == author_id)
+}
+
+// How many it asks each student for.
+pub spec fn quota(db: State, round_id: Str) -> Int { db.rounds.row(round_id)?.plan.quota else 0 }
+
 // Those that its quiz opened with.
 pub spec fn quiz(db: State, round_id: Str) -> [(Text, Question)] {
   if db.rounds.row(round_id)?.stage == :writing { return [] }

@@ -27,6 +27,7 @@ pub data QuestionResult {
   tally: Tally,
 }
 
+// `missing` counts the questions that they never wrote, or left sent back.
 pub data StudentScores {
   key id: Text,
   name: Text,
@@ -34,6 +35,7 @@ pub data StudentScores {
   answered: Int,
   answering: Score,
   writing: Score,
+  missing: Int,
 }
 
 // A student gets only their own row of `scores`, if they have one.
@@ -139,6 +141,7 @@ fn totals_by_student(rows: [StudentScores]) -> Map<Text, StudentScores> {
       total.answered += row.answered
       total.answering.add(row.answering)
       total.writing.add(row.writing)
+      total.missing += row.missing
     } else {
       by_student[row.id] = row
     }
@@ -180,13 +183,24 @@ fn scores_for(db: State, user: User, round_id: Str, outcomes: [Outcome]) -> List
   claim if succeeds { are_fair(result, db, user, round_id) }
 
   ids = access.students_with_visible_scores(db, user, round_id)
-  prove every id in ids { added_up(outcomes, id) == fair_scores.of(db, round_id, id) } by {
+  prove every id in ids {
+    added_up(outcomes, id, fair_scores.missing(db, round_id, id))
+      == fair_scores.of(db, round_id, id)
+  } by {
     prove records.may_see_scores(db, user, round_id, id)
     prove are_outcomes_of(outcomes, db, user, round_id, records.quiz(db, round_id))
-    outcomes_are_fair(outcomes, db, user, round_id, records.quiz(db, round_id), id)
+    outcomes_are_fair(
+      outcomes,
+      db,
+      user,
+      round_id,
+      records.quiz(db, round_id),
+      id,
+      fair_scores.missing(db, round_id, id),
+    )
   }
 
-  rows = ids.map(id => scores_of(db, outcomes, id))
+  rows = ids.map(id => scores_of(db, round_id, outcomes, id))
   prove identical(rows.map(row => row.id), ids)
   prove every row in rows { is_fair(row, db, round_id) }
   by_name(rows)
@@ -200,18 +214,30 @@ fn by_name(take rows: List<StudentScores>) -> List<StudentScores> {
   rows
 }
 
-fn scores_of(db: State, outcomes: [Outcome], id: Str) -> StudentScores {
-  claim result.id == id and result.figures() == added_up(outcomes, id)
+fn scores_of(db: State, round_id: Str, outcomes: [Outcome], id: Str) -> StudentScores {
+  claim result.id == id
+  claim result.figures() == added_up(outcomes, id, fair_scores.missing(db, round_id, id))
   claim result.name == (db.names.row(id) else "") and db.emails.row(id) == result.email
 
+  missing = count_missing(db, round_id, id)
   StudentScores {
     id,
     name: account.name_of(db, id),
     email: account.email_of(db, id),
     answered: outcomes.count(it => it.status is :approved and it.answer_by.has(id)),
     answering: scoring.answering(outcomes, id),
-    writing: scoring.writing(outcomes, id),
+    writing: scoring.writing(outcomes, id, missing),
+    missing,
   }
+}
+
+// A draft can't change once the quiz has opened, so its status is still the one that it had then.
+fn count_missing(db: State, round_id: Str, author_id: Str) -> Size {
+  claim result == fair_scores.missing(db, round_id, author_id)
+
+  round = db.rounds.get(round_id) else panic("a round that's being scored exists")
+  written = db.questions.all_with_key(it => it.author, (round_id, author_id)).to_list()
+  round.plan.quota - written.count(((_, question)) => question.status is not :sent_back)
 }
 
 // ## What the claims mean
@@ -243,6 +269,7 @@ spec fn StudentScores.figures(self) -> fair_scores.Scores {
     could_take: @answering.out_of,
     writing_points: @writing.points,
     writing_out_of: @writing.out_of,
+    missing: @missing,
   }
 }
 
@@ -309,4 +336,5 @@ spec fn is_total_of(total: StudentScores, rows: [StudentScores]) -> Bool {
     and total.answering.out_of == own.sum(row => row.answering.out_of)
     and total.writing.points == own.sum(row => row.writing.points)
     and total.writing.out_of == own.sum(row => row.writing.out_of)
+    and total.missing == own.sum(row => row.missing)
 }

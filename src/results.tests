@@ -61,7 +61,7 @@ pub fn scores_seen_by(viewer: TestClient, round_id: Str) -> List<Text> {
   })
 }
 
-pub const all_scores: List<Text> = ["ann 1/3 4/6", "bo 2/3 4/6", "cy 2/4 0/0", "di 1/5 0/0"]
+pub const all_scores: List<Text> = ["ann 1/3 4/6", "bo 2/3 4/6", "cy 2/4 0/3", "di 1/5 0/3"]
 
 test "the teacher sees everyone's scores, and a student only their own" {
   play(() => {
@@ -102,7 +102,7 @@ test "someone removed before closing has no score, and their answers don't count
     Played { room, round, .. } = answered_quiz()
     room.remove("bo")
     room.close(round)
-    expect scores_seen_by(room.teacher, round) == ["ann 1/3 2/6", "cy 2/4 0/0", "di 1/5 0/0"]
+    expect scores_seen_by(room.teacher, round) == ["ann 1/3 2/6", "cy 2/4 0/3", "di 1/5 0/3"]
   })
 }
 
@@ -128,7 +128,7 @@ test "a student sees their two scores, and what each question earned them" with 
   play(() => {
     Played { round, ann, .. } = closed_round()
     tab = ann.open_tab("/rounds/{round}")
-    expect tab.texts(css(".big-score")) == ["1 of 3", "4 of 6"]
+    expect tab.texts(css(".big-score")) == ["1 of 3", "4 of 6"] and tab.count(css(".missing")) == 0
     prompts = tab.texts(css(".prompt"))
     expect prompts[..2].sorted() == ["A1", "A2"] and prompts[2..].sorted() == ["B1", "B2", "C1"]
     expect by_prompt(tab, ".verdict")
@@ -168,12 +168,13 @@ test "the drawings put each question in its zone, and size each choice by its pi
   })
 }
 
-test "a student is told why they have no writing score, or no scores at all" with test_tabs {
+test "a student is told what their writing is out of, or why they have no scores" with test_tabs {
   play(() => {
     Played { room, round, di, .. } = closed_round()
     tab = di.open_tab("/rounds/{round}")
-    expect tab.texts(css(".big-score")) == ["1 of 5", "0 of 0"]
-    expect tab.has_text(css("main"), "No question of yours counted.")
+    expect tab.texts(css(".big-score")) == ["1 of 5", "0 of 3"]
+    expect tab.has_text(css("main"), "That's out of 3 for each question that the round asked for")
+    expect tab.texts(css(".missing")) == ["You had 1 question missing"]
     newcomer = room.enroll("ed").open_tab("/rounds/{round}")
     expect newcomer.has_text(css("main"), "You weren't in the class when this round closed")
   })
@@ -238,8 +239,8 @@ test "the teacher watches the answers come in, closes the round and sees the sco
     expect becomes_true(10s, () => tab.texts(css(".big-score")) == ["2 of 3", "4 of 6"])
     expect desk.texts(css(".stats dd")) == ["2 of 5", "7 of 11"]
     expect desk.texts(css("td:nth-child(2) .score")) == ["2 of 3", "2 of 3", "2 of 4", "1 of 5"]
-    expect desk.texts(css("td:nth-child(3) .score")) == ["4 of 6", "4 of 6", "1 of 3", "0 of 0"]
-    expect desk.texts(in_row("di", css(".percent"))) == ["20%", "–"]
+    expect desk.texts(css("td:nth-child(3) .score")) == ["4 of 6", "4 of 6", "1 of 6", "0 of 3"]
+    expect desk.texts(in_row("di", css(".percent"))) == ["20%", "0%"]
 
     desk.click(css("th button", text: "Answering"))
     expect desk.texts(css("td:nth-child(2) .percent")) == ["20%", "50%", "67%", "67%"]
@@ -272,13 +273,13 @@ test "the gradebook adds up the closed rounds, and only the teacher gets it" wit
     desk = room.teacher.open_tab("/classes/{room.id}?tab=gradebook")
     expect desk.is_visible("Totals over 2 closed rounds")
     expect desk.texts(css("td:nth-child(2) .score")) == ["2 of 4", "2 of 4", "2 of 5", "1 of 5"]
-    expect desk.texts(css("td:nth-child(3) .score")) == ["4 of 6", "4 of 6", "0 of 0", "1 of 3"]
+    expect desk.texts(css("td:nth-child(3) .score")) == ["4 of 12", "4 of 12", "0 of 9", "1 of 9"]
     desk.click(css("th button", text: "Writing"))
     expect desk.texts(css("td .name")) == ["cy", "di", "ann", "bo"]
 
     lines = downloaded_cells(desk).map(row => row.join("|"))
     expect lines.size == 9 and lines[1] == "Cells|ann|ann@example.com|1|3|4|6"
-    expect lines[8] == "Genes|di|di@example.com|0|0|1|3"
+    expect lines[8] == "Genes|di|di@example.com|0|0|1|6"
     expect ann.send(Server.results.gradebook(room.id)) fails e and e.kind is :forbidden
   })
 }

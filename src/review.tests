@@ -76,7 +76,7 @@ test "only the class's teacher reviews questions" {
 // ## Voiding
 
 // B1 was in the sweet spot. Ann and Cy had it right, and Di had it wrong.
-const scores_without_b1: List<Text> = ["ann 0/2 4/6", "bo 2/3 1/3", "cy 1/3 0/0", "di 1/4 0/0"]
+const scores_without_b1: List<Text> = ["ann 0/2 4/6", "bo 2/3 1/3", "cy 1/3 0/3", "di 1/4 0/3"]
 
 test "a question that's voided after closing drops out of everyone's scores" with test_tabs {
   play(() => {

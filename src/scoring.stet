@@ -47,12 +47,14 @@ pub fn answering(outcomes: [Outcome], student_id: Str) -> Score {
   score
 }
 
-pub fn writing(outcomes: [Outcome], student_id: Str) -> Score {
-  claim result.out_of == outcomes.sum(it => if is_judged(it, student_id) { 3 } else { 0 })
+// `missing` counts the questions that they never wrote, or left sent back.
+pub fn writing(outcomes: [Outcome], student_id: Str, missing: Size) -> Score {
+  claim result.out_of
+    == 3 * missing + outcomes.sum(it => if is_judged(it, student_id) { 3 } else { 0 })
   claim result.points == outcomes.sum(it => if is_judged(it, student_id) { worth(it) } else { 0 })
   claim 0 <= result.points <= result.out_of
 
-  var score = Score { points: 0, out_of: 0 }
+  var score = Score { points: 0, out_of: top_points * missing }
   for outcome in outcomes {
     if outcome.status is not :approved or outcome.author_id != student_id { continue }
     verdict = outcome.tally().verdict()
@@ -84,10 +86,16 @@ pub spec fn worth(outcome: Outcome) -> Int {
   if outcome.answers.size <= 3 * right <= 2 * outcome.answers.size { 3 } else { 1 }
 }
 
-// Everyone's scores are just what they'd be if the voided question had never been written.
-pub proof fn voided_question_drops_out(all: [Outcome], rest: [Outcome], at: Size, student_id: Str) {
+// Everyone's scores are just what they'd be if the voided question had never been asked for.
+pub proof fn voided_question_drops_out(
+  all: [Outcome],
+  rest: [Outcome],
+  at: Size,
+  student_id: Str,
+  missing: Size,
+) {
   require at < all.size and all[at].status is :voided
   require identical(rest, all[..at] + all[at + 1..])
   claim answering(all, student_id) == answering(rest, student_id)
-  claim writing(all, student_id) == writing(rest, student_id)
+  claim writing(all, student_id, missing) == writing(rest, student_id, missing)
 }

@@ -11,7 +11,7 @@ fn sample_round() -> List<Outcome> {
     outcome("bo", [("ann", 1), ("cy", 0)], :voided),
     outcome("bo", [("ann", 2)]),
     outcome("cy", []),
-    outcome("cy", [], :sent_back),
+    outcome("cy", [], :waiting),
   ]
 }
 
@@ -21,8 +21,13 @@ test "an answering score counts skips, but not one's own, voided or unapproved q
   expect answering(sample_round(), "cy") == Score { points: 1, out_of: 3 }
 }
 
-test "a writing score leaves out questions that were voided, unapproved or unanswered" {
-  expect writing(sample_round(), "ann") == Score { points: 4, out_of: 6 }
-  expect writing(sample_round(), "bo") == Score { points: 1, out_of: 3 }
-  expect writing(sample_round(), "cy") == Score { points: 0, out_of: 0 }
+test "a writing score leaves out questions that were voided, waiting or unanswered" {
+  expect writing(sample_round(), "ann", 0) == Score { points: 4, out_of: 6 }
+  expect writing(sample_round(), "bo", 0) == Score { points: 1, out_of: 3 }
+  expect writing(sample_round(), "cy", 0) == Score { points: 0, out_of: 0 }
+}
+
+test "a missing question is 0 of 3" {
+  expect writing(sample_round(), "ann", 1) == Score { points: 4, out_of: 9 }
+  expect writing([], "di", 5) == Score { points: 0, out_of: 15 }
 }

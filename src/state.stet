@@ -178,8 +178,16 @@ pub State is saved_state.Stored {
   // shows that no mutation ever breaks its rule.
   fn rules(before: State, after: State, edit tx: saved_state.Tx) {
     // A new table won't compile until it's listed here, as a reminder to give it a rule.
-    State { names, emails: _, classes: _, enrollments: _, rounds: _, questions: _, keys: _, answers: _ } =
-      after
+    State {
+      names,
+      emails: _,
+      classes: _,
+      enrollments: _,
+      rounds: _,
+      questions: _,
+      keys: _,
+      answers: _,
+    } = after
 
     only_own_name = names.all_changes(before.names, (user_id, _, _) => user_id == tx.user_id)
     tx.guard_rule(

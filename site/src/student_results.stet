@@ -1,7 +1,9 @@
 // What a student sees of a closed round: their two scores, and every question with its key.
 import icons { Icon }
+import ../../share/sweet_spot { top_points }
 import ../../src/results { QuestionResult, Score, StudentScores }
 import ./layout { Loading }
+import ./question_parts { count_questions }
 import ./result_card { ResultCard }
 import ./scores { ScoreBar }
 import ./verdicts { Spectrum }
@@ -50,10 +52,11 @@ view TwoScores(mine: StudentScores) {
       }
     </ScoreCard>
     <ScoreCard heading="Writing" score={mine.writing}>
-      if mine.writing.out_of == 0 {
-        "No question of yours counted. One has to be approved and answered, and not voided."
-      } else {
-        "That's out of what you'd get if all of yours that counted had hit the sweet spot."
+      "That's out of {top_points} for each question that the round asked for, except any of yours that was voided, had no answer that counts, or was still waiting when the quiz opened."
+      if mine.missing > 0 {
+        " "
+        <strong class="missing">"You had {count_questions(mine.missing)} missing"</strong>
+        " (never written, or sent back and not handed in again)."
       }
     </ScoreCard>
   </div>

@@ -70,11 +70,12 @@ proof fn they_score_the_same(
   questions: [(Text, Question)],
   roster: [Text],
   student_id: Text,
+  missing: Int,
 ) {
   require keys_stay(before, after) and answers_stay(before, after)
   require every (id, _) in questions { is_in_closed(before, before.questions.row(id)) }
-  claim fair_scores.over(after, questions, roster, student_id)
-    == fair_scores.over(before, questions, roster, student_id)
+  claim fair_scores.over(after, questions, roster, student_id, missing)
+    == fair_scores.over(before, questions, roster, student_id, missing)
 
   prove every row in questions {
     fair_scores.from_one(after, row, roster, student_id)

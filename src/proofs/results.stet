@@ -34,7 +34,7 @@ spec fn are_outcomes_of(
     and every i in 0..rows.size { is_outcome_of(outcomes[i], db, user, round_id, rows[i]) }
 }
 
-spec fn added_up(outcomes: [Outcome], id: Str) -> fair_scores.Scores {
+spec fn added_up(outcomes: [Outcome], id: Str, missing: Int) -> fair_scores.Scores {
   opaque
 
   fair_scores.Scores {
@@ -46,7 +46,8 @@ spec fn added_up(outcomes: [Outcome], id: Str) -> fair_scores.Scores {
     } else {
       0
     }),
-    writing_out_of: outcomes.sum(it => if scoring.is_judged(it, id) { 3 } else { 0 }),
+    writing_out_of: 3 * missing + outcomes.sum(it => if scoring.is_judged(it, id) { 3 } else { 0 }),
+    missing,
   }
 }
 
@@ -79,14 +80,16 @@ proof fn outcomes_are_fair(
   round_id: Str,
   rows: [(Text, Question)],
   id: Text,
+  missing: Int,
 ) {
   require are_outcomes_of(outcomes, db, user, round_id, rows)
   require records.may_see_scores(db, user, round_id, id)
-  claim added_up(outcomes, id) == fair_scores.over(db, rows, records.roster(db, round_id), id)
+  claim added_up(outcomes, id, missing)
+    == fair_scores.over(db, rows, records.roster(db, round_id), id, missing)
 
   if rows.size > 0 {
     last = rows.size - 1
-    outcomes_are_fair(outcomes[..last], db, user, round_id, rows[..last], id)
+    outcomes_are_fair(outcomes[..last], db, user, round_id, rows[..last], id, missing)
     one_outcome_is_fair(outcomes[last], db, user, round_id, rows[last], id)
   }
 }
@@ -102,6 +105,7 @@ spec fn is_sum(sum: StudentScores, total: StudentScores, row: StudentScores) -> 
     and sum.answering.out_of == total.answering.out_of + row.answering.out_of
     and sum.writing.points == total.writing.points + row.writing.points
     and sum.writing.out_of == total.writing.out_of + row.writing.out_of
+    and sum.missing == total.missing + row.missing
 }
 
 // A row starts its student's total or adds to it, and leaves everyone else's alone.
