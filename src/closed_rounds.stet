@@ -27,7 +27,9 @@ spec fn questions_stay(before: State, after: State) -> Bool {
 
 spec fn question_stays(before: State, was: Question?, now: Question?) -> Bool {
   if not is_in_closed(before, was) and not is_in_closed(before, now) { return true }
-  identical(was, now) or (was?.status == :approved and now?.status == :voided)
+  is_voided = was?.status == :approved and now?.status == :voided
+  identical(was, now)
+    or (is_voided and now?.round_id == was?.round_id and now?.author_id == was?.author_id)
 }
 
 spec fn keys_stay(before: State, after: State) -> Bool {
@@ -79,6 +81,7 @@ pub proof fn only_voiding_changes_scores(
     fair_scores.of(after, round_id, student_id) == fair_scores.of(before, round_id, student_id)
   }
 
+  as_many_are_missing(before, after, round_id, student_id)
   lists_the_quiz(before, round_id)
   same_questions_stand(before, after, round_id)
   they_score_the_same(before, after, standing, roster, student_id, missing)

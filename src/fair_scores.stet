@@ -26,7 +26,7 @@ pub spec fn of(db: State, round_id: Str, student_id: Str) -> Scores {
 
 pub spec fn missing(db: State, round_id: Str, student_id: Str) -> Int {
   written = records.written(db, round_id, student_id)
-  never_written = records.quota(db, round_id) - written.size
+  never_written = max(0, records.quota(db, round_id) - written.size)
   never_written + written.count(row => row.1.status is :sent_back)
 }
 

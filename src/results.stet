@@ -237,7 +237,9 @@ fn count_missing(db: State, round_id: Str, author_id: Str) -> Size {
 
   round = db.rounds.get(round_id) else panic("a round that's being scored exists")
   written = db.questions.all_with_key(it => it.author, (round_id, author_id)).to_list()
-  round.plan.quota - written.count(((_, question)) => question.status is not :sent_back)
+  proof is_all_they_wrote(written, db, round_id, author_id)
+  never_written: Size = round.plan.quota - written.size
+  never_written + written.count(((_, question)) => question.status is :sent_back)
 }
 
 // ## What the claims mean

@@ -115,3 +115,38 @@ proof fn still_stands(before: State, after: State, round_id: Text, row: (Text, Q
 
   lists_the_quiz(before, round_id)
 }
+
+// ## Missing questions
+
+// The student has the same ids as before, and the same ones were sent back.
+proof fn as_many_are_missing(before: State, after: State, round_id: Text, student_id: Text) {
+  require rounds_stay(before, after)
+    and questions_stay(before, after)
+    and is_closed(before, round_id)
+  claim fair_scores.missing(after, round_id, student_id)
+    == fair_scores.missing(before, round_id, student_id)
+
+  spec was = records.written(before, round_id, student_id)
+  spec now = records.written(after, round_id, student_id)
+  lists_what_they_wrote(before, round_id, student_id)
+  lists_what_they_wrote(after, round_id, student_id)
+  same_members_sorted(was.map(row => row.0), now.map(row => row.0), (a, b) => a < b)
+  prove was.size == now.size
+  prove every i in 0..was.size { was[i].0 == now[i].0 }
+  prove every i in 0..was.size {
+    (was[i].1.status is :sent_back) == (now[i].1.status is :sent_back)
+  }
+}
+
+proof fn lists_what_they_wrote(db: State, round_id: Text, student_id: Text) {
+  spec written = records.written(db, round_id, student_id)
+  spec ids = written.map(row => row.0)
+  claim ids.strictly_sorted((a, b) => a < b)
+  claim every (id, question) in written { identical(db.questions.row(id), some(question)) }
+  claim every id: Text {
+    ids.has(id)
+      == (db.questions.row(id) is some(it)
+        and it.round_id == round_id
+        and it.author_id == student_id)
+  }
+}

@@ -94,6 +94,37 @@ proof fn outcomes_are_fair(
   }
 }
 
+proof fn is_all_they_wrote(rows: [(Text, Question)], db: State, round_id: Str, author_id: Str) {
+  require rows.strictly_sorted((a, b) => a.0 < b.0)
+  require every (id, question) in rows {
+    identical(db.questions.row(id), some(question))
+      and question.round_id == round_id
+      and question.author_id == author_id
+  }
+
+  require every id: Text {
+    if db.questions.row(id) is some(it) and it.round_id == round_id and it.author_id == author_id {
+      any row in rows { row.0 == id }
+    }
+  }
+
+  spec written = records.written(db, round_id, author_id)
+  claim identical(rows, written)
+
+  prove every row in rows {
+    any other in records.questions(db, round_id) { identical(other, row) }
+  }
+
+  prove every row in written {
+    any other in rows { identical(other, row) }
+  } by {
+    prove identical(db.questions.row(row.0), some(row.1))
+    prove any other in rows { other.0 == row.0 }
+  }
+
+  same_members_sorted(rows, written, (a, b) => a.0 < b.0)
+}
+
 // ## The gradebook's totals
 
 spec fn is_sum(sum: StudentScores, total: StudentScores, row: StudentScores) -> Bool {
