@@ -1,5 +1,7 @@
 // Rules 4 to 6, 13 and 14 of NOTES.md, in terms of the saved questions, keys and answers.
 // results.stet claims that these are the scores that it sends.
+part proofs/fair_scores
+
 import ./records
 import ./state { Question, State }
 
@@ -72,6 +74,29 @@ spec fn worth(db: State, question_id: Str, roster: [Text]) -> Int {
   if respondents <= 3 * right <= 2 * respondents { 3 } else { 1 }
 }
 
+// Rule 13 in its own words. Rule 11 keeps what they wrote within the quota.
+pub proof fn writing_is_out_of_what_was_asked(db: State, round_id: Str, student_id: Str) {
+  spec written = records.written(db, round_id, student_id)
+  spec quota = records.quota(db, round_id)
+
+  require db.rounds.row(round_id)?.stage != :writing and written.size <= quota
+
+  spec roster = records.roster(db, round_id)
+  claim of(db, round_id, student_id).writing_out_of
+    == 3 * quota - 3 * written.count(row => drops_out(db, row, roster))
+
+  drafts_add_nothing(db, records.questions(db, round_id), roster, student_id)
+  each_has_one_fate(db, records.questions(db, round_id), roster, student_id)
+}
+
+spec fn drops_out(db: State, row: (Text, Question), roster: [Text]) -> Bool {
+  match row.1.status {
+    :voided | :waiting => true
+    :approved => records.respondents(db, row.0, roster) == 0
+    :sent_back => false
+  }
+}
+
 // ## Harm that the rules mustn't do
 
 pub proof fn nobody_gets_over_full_marks(db: State, round_id: Str, student_id: Str) {
@@ -100,5 +125,37 @@ pub proof fn voided_questions_drop_out(
       student_id,
       missing_count,
     )
+  }
+}
+
+// `without` lacks one of the student's questions. Whatever became of that, leaving it unwritten
+// gives them no more points, out of no fewer, and so no higher a percentage.
+pub proof fn not_writing_never_pays(
+  db: State,
+  without: State,
+  round_id: Str,
+  student_id: Str,
+  at: Size,
+) {
+  spec all = records.questions(db, round_id)
+
+  require at < all.size and all[at].1.author_id == student_id
+  require records.written(db, round_id, student_id).size <= records.quota(db, round_id)
+  require identical(without, State { ..db, questions: without.questions })
+  require identical(records.questions(without, round_id), all[..at] + all[at + 1..])
+
+  spec written = of(db, round_id, student_id)
+  spec unwritten = of(without, round_id, student_id)
+  claim unwritten.writing_points <= written.writing_points
+  claim unwritten.writing_out_of >= written.writing_out_of
+
+  spec roster = records.roster(db, round_id)
+  spec rest = records.questions(without, round_id)
+  prove identical(records.roster(without, round_id), roster)
+  one_fewer(db, all, at, roster, student_id)
+  drafts_add_nothing(db, all, roster, student_id)
+  drafts_add_nothing(without, rest, roster, student_id)
+  prove every row in rest {
+    from_one(without, row, roster, student_id) == from_one(db, row, roster, student_id)
   }
 }

@@ -1,0 +1,42 @@
+// The steps from a round's quiz to all of its questions.
+part of fair_scores
+
+proof fn drafts_add_nothing(db: State, questions: [(Text, Question)], roster: [Text], id: Str) {
+  spec quiz = questions.filter(((_, question)) => question.status is :approved | :voided)
+  claim quiz.sum(row => from_one(db, row, roster, id).writing_points)
+    == questions.sum(row => from_one(db, row, roster, id).writing_points)
+  claim quiz.sum(row => from_one(db, row, roster, id).writing_out_of)
+    == questions.sum(row => from_one(db, row, roster, id).writing_out_of)
+
+  if questions.size > 0 {
+    drafts_add_nothing(db, questions[..questions.size - 1], roster, id)
+  }
+}
+
+// Each of a student's questions is judged, is left sent back, or drops out.
+proof fn each_has_one_fate(db: State, questions: [(Text, Question)], roster: [Text], id: Str) {
+  spec own = questions.filter(((_, question)) => question.author_id == id)
+  claim 3 * own.size
+    == questions.sum(row => from_one(db, row, roster, id).writing_out_of)
+      + 3 * own.count(row => row.1.status is :sent_back)
+      + 3 * own.count(row => drops_out(db, row, roster))
+
+  if questions.size > 0 {
+    each_has_one_fate(db, questions[..questions.size - 1], roster, id)
+  }
+}
+
+// What's lost when one of a student's own questions is taken away.
+proof fn one_fewer(db: State, all: [(Text, Question)], at: Size, roster: [Text], id: Str) {
+  require at < all.size and all[at].1.author_id == id
+
+  spec rest = all[..at] + all[at + 1..]
+  spec had = all.filter(((_, question)) => question.author_id == id)
+  spec left = rest.filter(((_, question)) => question.author_id == id)
+  claim had.size == left.size + 1
+  claim had.count(row => row.1.status is :sent_back) - left.count(row => row.1.status is :sent_back)
+    == if all[at].1.status is :sent_back { 1 } else { 0 }
+  claim all.sum(row => from_one(db, row, roster, id).writing_out_of)
+    == rest.sum(row => from_one(db, row, roster, id).writing_out_of)
+      + from_one(db, all[at], roster, id).writing_out_of
+}
