@@ -8,14 +8,15 @@ const whole_class = data_table.Query { page_size: 100 }
 
 // Answering sorts by percentage, since each student's is out of a different number. Writing sorts
 // by points, since writing more is meant to earn more. Students sort by their `position` in the
-// server's list, which has namesakes in order of address.
-data ScoreRow { position: Int, answering: Int?, writing: Int, scores: StudentScores }
+// server's list, which has namesakes in order of address. That's text, or the column would be
+// aligned as numbers are.
+data ScoreRow { position: Text, answering: Int?, writing: Int, scores: StudentScores }
 
 ScoreRow is fields.Fields
 
 pub view ScoreTable(scores: List<StudentScores>) {
   live rows = List.filled_by(scores.size, i => ScoreRow {
-    position: i,
+    position: i.zero_pad(9),
     answering: percent(scores[i].answering),
     writing: scores[i].writing.points,
     scores: scores[i],
