@@ -23,7 +23,7 @@ There are none.
 
 ### Accounts
 15. Once an admin is disabled or demoted, no earlier invitation to be a teacher or an admin still works.
-16. No student is ever sent a classmate's address.
+16. No student is ever sent a classmate's address. Someone with a teacher's role can still list the accounts, even if they've joined a class.
 
 ### Who may see and do what
 - **A visitor** can create an account or sign in, and sees nothing else.

@@ -1,13 +1,18 @@
 # Sweet Spot
 
-A quiz that the class writes. Students hand in multiple-choice questions on a topic, the teacher approves them or sends them back, and everyone answers the ones that others wrote. When the teacher closes the round, each student gets one score for answering and one for writing. A question earns its author 3 points if between a third and two thirds of its respondents got it right, and 1 otherwise. The teacher can void a faulty question, and download a gradebook. NOTES.md has all the rules.
+A quiz that the class writes. Students hand in multiple-choice questions on a topic, the teacher approves them or sends them back, and everyone answers the ones that others wrote. When the teacher closes the round, each student gets one score for answering and one for writing. A question earns its author 3 points if between a third and two thirds of its respondents got it right, and 1 otherwise. One that the round asked for and was never written is 0 of 3. The teacher can void a faulty question, and download a gradebook. NOTES.md has all the rules.
 
 ## Starting it
 With Node 22.15 or later:
 
     ADMIN_EMAIL=you@example.com ADMIN_PASSWORD=a-long-password stet run --watch
 
-Open http://127.0.0.1:8081, sign in with those, and create a class. Students create their own accounts and enter the class's code, and you let them in. Mail, such as the code that confirms an address, is printed in the terminal. The server starts without those two settings too, but nobody can teach until there's an admin. Admins make others teachers on the People screen, and can demote or disable each other.
+Open http://127.0.0.1:8081, sign in with those, and create a class. Students create their own accounts and enter the class's code, and you let them in. Mail, such as the code that confirms an address, is printed in the terminal. The server starts without those two settings too, but nobody can teach until there's an admin. Admins make others teachers on the People screen, and can demote or disable each other. That ends every unaccepted invitation to be a teacher or an admin.
+
+## Limits
+- Nobody takes over a class. It waits until its teacher's role or account is restored.
+- The counts after closing are always shown. They can give away how someone answered, if few answered or all agreed.
+- The teacher's screens are for the teacher alone, and aren't safe to show to the class. Even the progress tab shows whose question has just been voided.
 
 ## What's proved
 `stet prove --thorough` shows these. They take Stet's store and sign-in on trust, stop at the reply that the server hands to Stet to send, and say nothing of a call that panics.
@@ -18,12 +23,15 @@ Open http://127.0.0.1:8081, sign in with those, and create a class. Students cre
 - Nobody has more questions than the round asks for, even if that number is changed. A round that has questions isn't deleted.
 - Only the class's teacher lets students in or takes them out, decides on questions, writes notes on them or moves a round on, and they can't join the class themselves.
 - A round never goes back, and closes with just the students who are then in the class.
+- Whoever asks to join a class has an address saved, which is never changed or removed.
 
 **The scores that people are sent follow the rules, starting from the saved questions, keys and answers** (src/fair_scores.stet, src/results.stet).
-- Answering is out of the approved questions that others wrote, which are the ones on that student's quiz sheet. An approved question that was answered earns its author 3 points in the sweet spot and 1 outside it. A voided question leaves every score as if it had never been written.
-- The teacher gets the scores of everyone whom the round scores. A student gets only their own, and only after closing. Each question comes with its saved wording and key, and true counts, and only the teacher gets its author's name.
+- Answering is out of the approved questions that others wrote, which are the ones on that student's quiz sheet. An approved question that was answered earns its author 3 points in the sweet spot and 1 outside it. A voided question leaves every score as if it had never been asked for.
+- Writing is out of 3 for each question that the round asked for, less 3 for each of the student's that was voided, is approved with no answer that counts, or was left waiting. The number missing is those that they never wrote or left sent back.
+- Leaving a question unwritten gives its author no more writing points, out of no fewer, whatever would have become of it. Nobody gets over full marks.
+- The teacher gets the scores of everyone whom the round scores. A student gets only their own, and only after closing. Each row has that student's saved name and address. Each question comes with its saved wording and key, and true counts, and only the teacher gets its author's name.
 - The gradebook has each of the class's closed rounds, and its totals are their sums.
-- Once a round has closed, only voiding changes its scores (src/closed_rounds.stet).
+- Once a round has closed, only voiding changes its scores, and that never makes a question missing (src/closed_rounds.stet).
 
 **Keys and answers stay secret** (src/privacy.stet, src/access.stet).
 - Until a round closes, nothing that a student is told depends on a classmate's key or explanation, or on whether or how they answered. For someone outside the class, it never does. That covers the replies and refusals of the twelve queries about classes and their rounds, and of handing in, answering, revising, withdrawing, approving, sending back and voiding. The other calls are only tested. test/secrecy_proofs.py lists them, and fails if a new call is in neither place.
@@ -41,13 +49,16 @@ The rules on saved data are checked again at each save. One more is only checked
 
 - That the other calls which should work do, and save what was sent, including through races, lost replies and crashes.
 - That classes are kept apart in everything but keys, answers and scores, and that a teacher who is made a student loses their classes.
+- That disabling or demoting an admin ends the invitations to be a teacher or an admin, and no others, even if they're sending one at that moment.
+- That a student's saved address is their account's, that no other part of any reply gives it to a classmate, and that namesakes are in order of address.
+- That data from before addresses were kept still opens, with every address and today's scores.
 - Which choices count as blank or as the same, and that a quiz doesn't open over a question that came in while the teacher was confirming.
 - That the quiz isn't in the order of handing in.
 - That no reply gives away who wrote a question or when, why someone else's was sent back, why it was voided (until closing), or after closing, which classmate gave which answer.
 - Everything that the page shows, including the gradebook's download.
 - Whole rounds from end to end: generated ones against a plain model, and one of 36 students and 180 questions on the built server.
 
-Nothing checks whether the time that a reply takes gives anything away. Nothing stops students from telling each other their keys. The counts shown after closing can give away how someone answered, if few answered or all agreed. Questions that the first release saved have ids that show when they were handed in, and stay in that order.
+Nothing checks whether the time that a reply takes gives anything away. Nothing stops students from telling each other their keys. Questions that the first release saved have ids that show when they were handed in, and stay in that order.
 
 ## The code
 src/ is the server: start at state.stet, rules.stet and access.stet. The claims read the tables through records.stet, and the longer proofs are in src/proofs/. site/ is the page, and share/ has what both use. The page uses Stet's look, icons, dialogs, tabs, toasts and data tables. The lists of people are the look's plain lists and not data tables, since a row is only a person and their buttons. The plot of where questions landed is drawn by hand, as there's no part for charts.
@@ -58,4 +69,7 @@ For a hosting service, run `stet release --verify --target x86_64-linux-gnu` and
 - STET_BEHIND_PROXY=https says that a proxy in front of it handles TLS. With no proxy, as on a local network, set it to `none`. Passwords and cookies then travel unencrypted.
 - DATA is the folder that it saves in, which has to be on a disk that lasts. After the first start, set DATA_THERE=1, so that it won't start empty if that disk is missing. Back it up with `out/backup --from FOLDER --to NEW_FOLDER`, and never with cp.
 - ADMIN_EMAIL and ADMIN_PASSWORD add an admin. Use an address that's yours, since its mail can reset the password. If no admin can sign in, a new address adds another.
+- On a shared machine, set STET_MEMORY, as in STET_MEMORY=256M. Otherwise one student who keeps repeating a large save can make the server take hundreds of megabytes more each minute.
 - SMTP is the mail relay's HOST:PORT, and SMTP_LOGIN is user:password@HOST if it needs a login. MAIL_FROM is the sender's address, and SITE_URL is where a mail's links lead.
+
+Back up before you upgrade from a release whose gradebook had no addresses, since that release can't open the data afterward. If an admin was disabled or demoted in the week before, also delete any invitations that you don't want on the People screen, since that release didn't end them.
