@@ -7,17 +7,17 @@ There are none.
 
 ### The quiz
 1. Nobody answers their own question.
-2. Until a round closes, only a question's author and the teacher can see its key, its explanation, or what the teacher said about it.
+2. Until a round closes, only a question's author and the teacher can see its key, its explanation, or what the teacher said about it. No student can tell that a key was corrected, not even its author.
 3. Until a round closes, no student can tell how a classmate answered, or whether their own answer is right.
 4. A student's answering score is out of the questions that they could take: those that are approved, not voided, and written by someone else.
 5. A question earns its author the most when between a third and two thirds of those who answered it got it right. That's 3 points, even at exactly a third or two thirds, and any other that was answered earns 1.
 6. A voided question drops out of everyone's scores, both for answering and for writing. It isn't treated as one that was never written.
-7. Only the class's teacher approves, sends back or voids a question, or moves a round on.
+7. Only the class's teacher approves, sends back or voids a question, corrects its key, settles a challenge, or moves a round on.
 8. A round goes from writing to answering to closed, and never back.
-9. The class answers just what the teacher approved. Only its author can write a question or its key, only while the round is in writing, and never while the question is approved.
+9. The class answers just what the teacher approved. Only its author can write a question or its key, only while the round is in writing, and never while the question is approved. A correction leaves the author's wording, key and explanation as written.
 10. Only a student of the class answers, only for themselves, only an approved question, and only while the quiz is open.
 11. Nobody hands in more questions than the round asks for.
-12. Once a round has closed, only voiding a question can change its scores.
+12. Once a round has closed, only voiding a question or correcting its key can change its scores.
 13. A writing score is out of 3 for each question that the round asked for, less 3 for each of the student's that was voided, was approved but has no answer that counts, or was still waiting when the quiz opened. So one that's missing, because it was never written or was sent back and not handed in again, is 0 of 3. That applies to everyone whom the round scores, however late they were let in.
 14. Leaving a question unwritten never gives a better writing score than writing it.
 
@@ -25,9 +25,16 @@ There are none.
 15. Once an admin is disabled or demoted, no earlier invitation to be a teacher or an admin still works.
 16. No student is ever sent a classmate's address. Someone with a teacher's role can still list the accounts, even if they've joined a class.
 
+### Corrections and challenges
+17. An answer is right if it's any of its question's right choices: those of the latest correction, or else the author's key. At least one choice is right, and never all.
+18. Everyone's scores are what they'd be if each question had had its present right choices from the start. A correction doesn't change what a score is out of, and a challenge alone changes no score.
+19. Only a student whom a closed round scored, and who is still in the class, challenges a question in its quiz, and never a voided one. They have at most one challenge on a question.
+20. A challenge can be withdrawn only by its student, and only while it's open. A settled one is final, and later decisions don't rewrite it.
+21. No student is told of a classmate's challenge or the reply to it, even on their own question, and challenging never reveals who wrote a question.
+
 ### Who may see and do what
 - **A visitor** can create an account or sign in, and sees nothing else.
-- **A student** asks to join a class with its code, and sees only its name and teacher until they're let in. They then write and answer questions. They see their own answers and scores, and after closing, every key and how many people picked each choice. They're never shown who wrote a question, or a classmate's answers or scores.
+- **A student** asks to join a class with its code, and sees only its name and teacher until they're let in. They then write and answer questions. They see their own answers, scores and challenges, and after closing, every key and how many people picked each choice. They're never shown who wrote a question, or a classmate's answers, scores or challenges.
 - **A teacher** creates classes, and sees and decides everything in their own, but nothing in anyone else's. They don't write or answer in their own class. They can also list the school's accounts, and invite or disable students.
 - **An admin** is a teacher who also gives out roles. That doesn't open other teachers' classes to them.
 
@@ -47,9 +54,18 @@ There are none.
 - A student's Writing card says what the score is out of, and how many questions were missing, if any were.
 - The teacher's screens are for the teacher alone, and aren't safe to show to the class.
 - A question can be voided during the quiz or after closing. That can't be undone, since students may have lost their chance to answer it.
+- The teacher can correct an approved question that isn't voided once the quiz has opened, whether or not it was challenged. They give a reason, and have to change which choices are right. They can correct it again, even back to the author's key.
+- Before saving a correction, the teacher sees how many students would gain the mark and how many would lose it. Those are among the answers that count, so during the quiz the numbers can still move.
+- The results mark every right choice. A corrected question says so, with the latest reason and the choice that its author marked, even if it was corrected back or voided since.
+- A student can challenge their own question, one that they skipped, or one that was kept or corrected after someone else's challenge. After withdrawing a challenge they can make another. If they're removed, their challenges stay for the teacher to settle.
+- The teacher sees each challenge, open or settled, with its question and the student's name, address, reason and answer. The Challenges tab has the questions with open ones: the most open challenges first, and ties by number.
+- Correcting a question, voiding it, or keeping its key with a reply settles all of its open challenges. Keeping needs an open one. Each challenger sees which was done, with that reason or reply.
+- Keeping or correcting is refused if the question's open challenges or right choices changed while the teacher was deciding, even if they changed back. The teacher is shown what changed, and keeps what they typed. Voiding is never refused for that.
+- A round's open challenges are counted in the teacher's list of rounds, and keep it on their home screen. The gradebook warns that scores may change while any in the class is open.
+- Every reason and reply has 1 to 500 characters, and isn't blank.
 - A round scores the students who are in the class when it closes. If someone was removed before then, their answers don't count, though their approved questions stay. If they're let in again before closing, their answers count again. Someone who joins later can read the results, and has no score.
 - A closed round's score table, the gradebook and its download have each student's address with their name, even if they've since been removed or disabled. In any list that's in order of name, namesakes go in order of address.
-- A class's gradebook adds up the points of its closed rounds, as they stand when it's opened. Every other screen follows people's changes by itself.
+- A class's gradebook adds up the points of its closed rounds, as they stand when it's opened or its number of open challenges changes. Every other screen follows people's changes by itself.
 - Nobody takes over a class. If its teacher is disabled or made a student, it waits until their account or role is restored.
 - Teachers can rename their classes and change their own names. Students can't change theirs.
 - When an admin is disabled or given a lower role, every unaccepted invitation to be a teacher or an admin is withdrawn, whoever sent it. Students' invitations stay. Changing an admin who is only invited ends nothing, and nor does disabling one who is disabled already.
