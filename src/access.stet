@@ -5,7 +5,7 @@ import server/backend { User }
 import server/private_rows { Private }
 import ./records
 import ./roles { Role }
-import ./state { Class, Key, Question, Round, State }
+import ./state { Class, Correction, Key, Question, Round, State }
 
 // ## Classes
 
@@ -157,6 +157,28 @@ pub fn key(db: State, user: User, question_id: Str) -> Key? {
   stored.read(private_rows.read_as(stored.owner))
 }
 
+// This is the only way to see a correction. Unlike a key, it's kept from the question's author too.
+pub fn correction(db: State, user: User, question_id: Str) -> Correction? {
+  claim result
+    == if is_revealed_to(db, user, question_id) { records.correction(db, question_id) } else { none }
+
+  (_, its_round) = question(db, user, question_id) catch _ { return none }
+  if not may_see_results(db, user, its_round) { return none }
+  stored = try db.corrections.get(question_id)
+  stored.read(private_rows.read_as(stored.owner))
+}
+
+// The choices that count as right, for those who can see the results.
+pub fn right_choices(db: State, user: User, question_id: Str) -> List<Int> {
+  claim if is_revealed_to(db, user, question_id) {
+    every choice: Int { result.has(choice) == records.is_right(db, question_id, choice) }
+  }
+
+  if correction(db, user, question_id) is some(latest) { return latest.right_choices }
+  written = key(db, user, question_id) else panic("whoever sees the results can see the keys")
+  [written.choice]
+}
+
 pub fn own_answer(db: State, user: User, question_id: Str) -> Int? {
   claim result == records.answer(db, question_id, user.id)
 
@@ -265,7 +287,10 @@ spec fn is_author_in_class(db: State, user: User, question_id: Str) -> Bool {
 }
 
 pub spec fn are_all_answers(all: [Int], db: State, question_id: Str, student_ids: [Text]) -> Bool {
-  all.size == records.respondents(db, question_id, student_ids) and every choice: Int {
-    all.count(it => it == choice) == records.picks(db, question_id, student_ids, choice)
-  }
+  all.size == records.respondents(db, question_id, student_ids)
+    and all.count(it => records.is_right(db, question_id, it))
+      == records.right_answers(db, question_id, student_ids)
+    and every choice: Int {
+      all.count(it => it == choice) == records.picks(db, question_id, student_ids, choice)
+    }
 }

@@ -3,6 +3,7 @@ import calls { Seen }
 import server/scenarios { TestClient }
 import ./account { joined }
 import ./classes
+import ./disputes { Dispute, Standing }
 import ./people { invited }
 import ./results
 import ./review
@@ -86,6 +87,20 @@ pub fn Classroom.open_quiz(self, round_id: Str) {
 }
 
 pub fn Classroom.close(self, round_id: Str) { @teacher.send(Server.rounds.close(round_id)) }
+
+pub fn Classroom.dispute(self, round_id: Str, id: Str) -> Dispute {
+  listed = @teacher.send(Server.disputes.list(round_id))
+  listed.first_where(it => it.standing.question_id == id) else panic("it isn't in the quiz")
+}
+
+// A question's right choices and open challenges, as the teacher sees them now.
+pub fn Classroom.standing(self, round_id: Str, id: Str) -> Seen<Standing> {
+  Seen.of(@dispute(round_id, id).standing)
+}
+
+pub fn Classroom.correct(self, round_id: Str, id: Str, marked: List<Int>, reason: Str = "Typo.") {
+  @teacher.send(Server.disputes.correct_key(@standing(round_id, id), marked, reason))
+}
 
 // The quiz is in a random order, so this looks up the numbers of the questions with these prompts.
 pub fn Classroom.numbers_of(self, round_id: Str, prompts: [Str]) -> List<Text> {

@@ -1,5 +1,5 @@
-// Rules 4 to 6, 13 and 14 of NOTES.md, in terms of the saved questions, keys and answers.
-// results.stet claims that these are the scores that it sends.
+// Rules 4 to 6, 13, 14 and 18 of NOTES.md, in terms of the saved questions, keys, corrections and
+// answers. results.stet claims that these are the scores that it sends.
 part proofs/fair_scores
 
 import ./records
@@ -53,14 +53,15 @@ pub spec fn over(
 // What one question adds to a student's scores.
 pub spec fn from_one(db: State, row: (Text, Question), roster: [Text], student_id: Str) -> Scores {
   (id, question) = row
-  (key, choice) = (records.key(db, id)?.choice, records.answer(db, id, student_id))
+  choice = records.answer(db, id, student_id)
+  is_right = choice is some(picked) and records.is_right(db, id, picked)
   counts = question.status is :approved
   could_take = counts and question.author_id != student_id
   is_judged =
     counts and question.author_id == student_id and records.respondents(db, id, roster) > 0
   Scores {
     answered: if counts and choice is not none { 1 } else { 0 },
-    right: if could_take and choice is not none and choice == key { 1 } else { 0 },
+    right: if could_take and is_right { 1 } else { 0 },
     could_take: if could_take { 1 } else { 0 },
     writing_points: if is_judged { worth(db, id, roster) } else { 0 },
     writing_out_of: if is_judged { 3 } else { 0 },
@@ -68,9 +69,8 @@ pub spec fn from_one(db: State, row: (Text, Question), roster: [Text], student_i
 }
 
 spec fn worth(db: State, question_id: Str, roster: [Text]) -> Int {
-  key = records.key(db, question_id) else return 1
   respondents = records.respondents(db, question_id, roster)
-  right = records.picks(db, question_id, roster, key.choice)
+  right = records.right_answers(db, question_id, roster)
   if respondents <= 3 * right <= 2 * respondents { 3 } else { 1 }
 }
 

@@ -2,7 +2,7 @@
 // change edits, and on all of the rows when a new release starts.
 import server/private_rows { Private }
 import ./records
-import ./state { Key, State }
+import ./state { Correction, Key, State }
 
 pub fn stays_within_quota(before: State, after: State) -> Bool {
   after.questions.all_new_values(
@@ -57,6 +57,20 @@ pub fn answers_are_choices(
       and question.author_id != student_id
       and choice_in(stored, student_id) is some(choice)
       and 0 <= choice < question.choices.size
+  })
+}
+
+pub fn corrections_are_choices(
+  before: State,
+  after: State,
+  choices_in: fn(Private<Correction>) -> List<Int>?,
+) -> Bool {
+  after.corrections.all_changes(before.corrections, (id, _, now) => {
+    stored = now else return true
+    question = after.questions.get(id) else return false
+    right = choices_in(stored) else return false
+    0 < right.size < question.choices.size
+      and right.all(choice => 0 <= choice < question.choices.size)
   })
 }
 

@@ -19,10 +19,11 @@ import ./roster
 import ./routes
 import ./state { database }
 
-// No code but these functions can look inside a saved key or answer. Only the store can call the
-// last, which returns nothing.
+// No code but these functions can look inside a saved key, correction or answer. Only the store can
+// call the last, which returns nothing.
 claim never uses private_rows.read_as except [
   access.key,
+  access.correction,
   access.read_own,
   access.answers,
   state.State.invariants,

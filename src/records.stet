@@ -2,7 +2,7 @@
 // its helpers can't change a claim too.
 import server/backend { User }
 import server/private_rows
-import ./state { Key, Question, Round, State }
+import ./state { Correction, Key, Question, Round, State }
 
 // Rank 1 is a teacher's.
 pub spec fn teaches(db: State, user: User, class_id: Str) -> Bool {
@@ -63,6 +63,17 @@ pub spec fn key(db: State, question_id: Str) -> Key? {
   stored.read(private_rows.read_as(stored.owner))
 }
 
+pub spec fn correction(db: State, question_id: Str) -> Correction? {
+  stored = try db.corrections.row(question_id)
+  stored.read(private_rows.read_as(stored.owner))
+}
+
+// Rule 17 of NOTES.md.
+pub spec fn is_right(db: State, question_id: Str, choice: Int) -> Bool {
+  if correction(db, question_id) is some(latest) { return latest.right_choices.has(choice) }
+  key(db, question_id)?.choice == choice
+}
+
 pub spec fn answer(db: State, question_id: Str, student_id: Str) -> Int? {
   stored = try db.answers.row((question_id, student_id))
   stored.read(private_rows.read_as(student_id))
@@ -76,4 +87,11 @@ pub spec fn respondents(db: State, question_id: Str, student_ids: [Text]) -> Int
 // How many of these students picked `choice`.
 pub spec fn picks(db: State, question_id: Str, student_ids: [Text], choice: Int) -> Int {
   student_ids.count(id => answer(db, question_id, id) is some(picked) and picked == choice)
+}
+
+// How many of these students picked any of the right choices.
+pub spec fn right_answers(db: State, question_id: Str, student_ids: [Text]) -> Int {
+  student_ids.count(id => {
+    answer(db, question_id, id) is some(picked) and is_right(db, question_id, picked)
+  })
 }

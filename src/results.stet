@@ -16,10 +16,12 @@ import ./writing { Submission }
 pub type Score = scoring.Score
 
 // `picks` counts those who picked each choice, and `chosen` is the viewer's own answer. Only the
-// teacher gets `author`.
+// teacher gets `author`. `submission` has the author's own key, whatever `right_choices` now are.
 pub data QuestionResult {
   key number: Int,
   submission: Submission,
+  right_choices: List<Int>,
+  correction_reason: Text?,
   author: Text?,
   is_own: Bool,
   chosen: Int?,
@@ -80,6 +82,8 @@ fn result_of(
   QuestionResult {
     number,
     submission: writing.submission(db, user, id, question),
+    right_choices: outcome.right_choices,
+    correction_reason: access.correction(db, user, id)?.reason,
     author: access.author_name(db, user, round, question),
     is_own: question.author_id == user.id,
     chosen: outcome.answer_by.get(user.id),
@@ -154,12 +158,11 @@ fn outcome_of(db: State, user: User, id: Str, question: Question) -> Outcome {
   proved require db.questions.row(id) == question
   claim is_outcome_of(result, db, user, question.round_id, (id, question))
 
-  key = access.key(db, user, id) else panic("whoever sees the results can see the keys")
   answers = access.answers(db, user, id) else panic("whoever sees the results can see the answers")
   Outcome {
     author_id: question.author_id,
     status: question.status,
-    right_choice: key.choice,
+    right_choices: access.right_choices(db, user, id),
     answers: answers.all,
     answer_by: answers.by_student,
   }
@@ -302,11 +305,15 @@ spec fn shows_how_it_went(
     and shown.submission.wording.choices == question.choices
     and shown.submission.wording.right_choice == key.choice
     and shown.submission.wording.explanation == key.explanation
+    and (every choice: Int {
+      shown.right_choices.has(choice) == records.is_right(db, id, choice)
+    })
+    and shown.correction_reason == records.correction(db, id)?.reason
     and (shown.author is none or records.teaches(db, user, round.class_id))
     and shown.is_own == (question.author_id == user.id)
     and shown.chosen == (if roster.has(user.id) { records.answer(db, id, user.id) } else { none })
     and shown.tally.respondents == records.respondents(db, id, roster)
-    and shown.tally.right == records.picks(db, id, roster, key.choice)
+    and shown.tally.right == records.right_answers(db, id, roster)
     and shown.picks.size == question.choices.size
     and every choice, count in shown.picks { count == records.picks(db, id, roster, choice) }
 }

@@ -8,8 +8,7 @@ import ./rounds { check_stage }
 import ./state { Question, State }
 import ./writing { Submission }
 
-pub type Reason = Text
-  where not it.is_blank() and it.char_count() <= 500, "Give a reason of up to 500 characters."
+pub type Reason = state.Reason
 
 pub data Authored { submission: Submission, author: Text }
 
@@ -58,9 +57,14 @@ export mutation void_question(user: User, edit db: State, question_id: Text, rea
     fail calls.invalid("The quiz hasn't opened, so send it back instead.")
   }
 
+  check_counts(question)
+  db.questions.put(question_id, Question { ..question, status: :voided, teacher_note: reason })
+}
+
+// Once the quiz has opened, this refuses a question that isn't scored.
+pub fn check_counts(question: Question) {
   if question.status is :voided { fail calls.invalid("That question has already been voided.") }
   if question.is_draft() { fail calls.invalid("That question isn't in the quiz.") }
-  db.questions.put(question_id, Question { ..question, status: :voided, teacher_note: reason })
 }
 
 // This refuses a question that has changed since the teacher saw it, so none is approved unread.

@@ -4,6 +4,7 @@ import server/http
 import ./account
 import ./account_mail
 import ./classes
+import ./disputes
 import ./people
 import ./quiz
 import ./reset
@@ -26,6 +27,7 @@ pub fn config() -> http.Config {
 pub fn add(edit router: backend.Router) {
   account.add_routes(edit router)
   classes.add_routes(edit router)
+  disputes.add_routes(edit router)
   people.add_routes(edit router)
   quiz.add_routes(edit router)
   reset.add_routes(edit router)

@@ -135,3 +135,14 @@ pub fn students_answer_open_quizzes(before: State, after: State, user_id: Str) -
       and round.stage is :answering
   })
 }
+
+pub fn teachers_correct_keys(before: State, after: State, user_id: Str) -> Bool {
+  after.corrections.all_changes(before.corrections, (id, _, now) => {
+    question = before.questions.get(id) else return false
+    round = before.rounds.get(question.round_id) else return false
+    now is not none
+      and before.is_teacher_of(round.class_id, user_id)
+      and question.status is :approved
+      and round.stage is not :writing
+  })
+}

@@ -3,7 +3,7 @@
 import server/private_rows { Private }
 import server/saved_state
 import ./roles { Role }
-import ./state { Class, Enrollment, Key, Plan, Round, Status }
+import ./state { Class, Correction, Enrollment, Key, Plan, Round, Status }
 
 fn class_of(teacher_id: Str) -> Class { Class { name: "Biology", teacher_id, code: "BCDFGH" } }
 
@@ -234,4 +234,28 @@ test "an answer is one of its question's choices, and belongs to whoever gave it
   (open, owner, choice) = (school(:answering, :approved), each("ann", "bo"), each(-1, 0, 1, 2))
   expect may("bo", open, db => db.answers.put(("q", "bo"), Private(owner, choice)))
     == (owner == "bo" and choice is 0 | 1)
+}
+
+fn correct(edit db: State, right_choices: List<Int>) {
+  db.corrections.put("q", Private("tess", Correction {
+    right_choices,
+    reason: "Typo.",
+    revision: 1,
+  }))
+}
+
+test "only the teacher corrects a key, and only of a question that counts in a quiz" {
+  (user, stage, status) = (each("tess", "ann", "bo"), each(Stage.all), each(Status.all))
+  var before = school(stage, status)
+  expect may(user, before, db => correct(edit db, [1]))
+    == (user == "tess" and stage is not :writing and status is :approved)
+
+  correct(edit before, [1])
+  expect not may(user, before, db => db.corrections.remove("q"))
+}
+
+test "a correction makes some of its question's choices right, and not all" {
+  choices = each<List<Int>>([], [0], [1], [0, 1], [2], [-1])
+  expect may("tess", school(:closed, :approved), db => correct(edit db, choices))
+    == (choices is [0] | [1])
 }

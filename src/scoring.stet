@@ -1,5 +1,5 @@
 // A student's two scores. They're never saved, but worked out from the answers whenever they're
-// shown, so voiding a question corrects all of them at once.
+// shown, so voiding a question or correcting its key changes all of them at once.
 import ../share/sweet_spot { Tally, top_points }
 import ./state { Status }
 
@@ -15,13 +15,13 @@ pub fn Score.add(edit self, more: Score) {
 pub data Outcome {
   author_id: Text,
   status: Status,
-  right_choice: Int,
+  right_choices: List<Int>,
   answers: List<Int>,
   answer_by: Map<Text, Int>,
 }
 
 pub fn Outcome.tally(self) -> Tally {
-  Tally { right: @answers.count(choice => choice == @right_choice), respondents: @answers.size }
+  Tally { right: @answers.count(choice => @right_choices.has(choice)), respondents: @answers.size }
 }
 
 pub fn answering(outcomes: [Outcome], student_id: Str) -> Score {
@@ -41,7 +41,8 @@ pub fn answering(outcomes: [Outcome], student_id: Str) -> Score {
   for outcome in outcomes {
     if outcome.status is not :approved or outcome.author_id == student_id { continue }
     score.out_of += 1
-    if outcome.answer_by.get(student_id) == outcome.right_choice { score.points += 1 }
+    choice = outcome.answer_by.get(student_id) else continue
+    if outcome.right_choices.has(choice) { score.points += 1 }
   }
 
   score
@@ -74,7 +75,7 @@ pub spec fn could_take(outcome: Outcome, student_id: Str) -> Bool {
 }
 
 pub spec fn got_right(outcome: Outcome, student_id: Str) -> Bool {
-  outcome.answer_by.get(student_id) == some(outcome.right_choice)
+  outcome.answer_by.get(student_id) is some(choice) and outcome.right_choices.has(choice)
 }
 
 pub spec fn is_judged(outcome: Outcome, author_id: Str) -> Bool {
@@ -82,7 +83,7 @@ pub spec fn is_judged(outcome: Outcome, author_id: Str) -> Bool {
 }
 
 pub spec fn worth(outcome: Outcome) -> Int {
-  right = outcome.answers.count(choice => choice == outcome.right_choice)
+  right = outcome.answers.count(choice => outcome.right_choices.has(choice))
   if outcome.answers.size <= 3 * right <= 2 * outcome.answers.size { 3 } else { 1 }
 }
 

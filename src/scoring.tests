@@ -1,7 +1,7 @@
 // The right choice is always 1.
 fn outcome(author_id: Str, given: [(Text, Int)], status: Status = :approved) -> Outcome {
   answer_by = Map.of(given, it => it)
-  Outcome { author_id, status, right_choice: 1, answers: answer_by.values(), answer_by }
+  Outcome { author_id, status, right_choices: [1], answers: answer_by.values(), answer_by }
 }
 
 fn sample_round() -> List<Outcome> {

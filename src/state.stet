@@ -92,6 +92,13 @@ pub QuestionIndexes is store.Indexes<Text, Question> {
 // `choice` is the right answer's position among its question's choices.
 pub data Key { choice: Int, explanation: Paragraph }
 
+pub type Reason = Text
+  where not it.is_blank() and it.char_count() <= 500, "Give a reason of up to 500 characters."
+
+// The teacher's latest word on which choices are right, in place of the author's key. `revision`
+// counts the question's corrections, so that one which is undone by the next still shows.
+pub data Correction { right_choices: List<Int>, reason: Reason, revision: Int }
+
 pub type State {
   pub names: store.Table<Text, UserName> = store.Table(),  // by user id
 
@@ -108,6 +115,7 @@ pub type State {
   pub rounds: store.Table<Text, Round, store.InMemory, RoundIndexes> = store.Table(),
   pub questions: store.Table<Text, Question, store.InMemory, QuestionIndexes> = store.Table(),
   pub keys: store.Table<Text, Private<Key>> = store.Table(),  // by question id
+  pub corrections: store.Table<Text, Private<Correction>> = store.Table(),  // by question id
 
   // The position of the choice that was picked, by question id and student id.
   pub answers: store.Table<(Text, Text), Private<Int>> = store.Table(),
@@ -186,6 +194,7 @@ pub State is saved_state.Stored {
       rounds: _,
       questions: _,
       keys: _,
+      corrections: _,
       answers: _,
     } = after
 
@@ -259,6 +268,12 @@ pub State is saved_state.Stored {
     )
     proved require kept_answers
 
+    kept_corrections = tx.keeps_rule(
+      "only the teacher corrects a key, and only of a question that counts in a quiz",
+      rules.teachers_correct_keys(before, after, tx.user_id),
+    )
+    proved require kept_corrections
+
     // This follows from the rules above, so it needs no check of its own.
     if not tx.skips_proof {
       proved require closed_rounds.stay_as_they_were(before, after)
@@ -298,6 +313,16 @@ pub State is saved_state.Stored {
       ),
     )
     proved require kept_choices
+
+    kept_right_choices = checks.keeps_rule(
+      "a correction makes some of its question's choices right, and not all",
+      invariants.corrections_are_choices(
+        before,
+        after,
+        correction => correction.read(private_rows.read_as(correction.owner))?.right_choices,
+      ),
+    )
+    proved require kept_right_choices
 
     proved require if invariants.every_key_fits(before) and checks.have_passed() {
       invariants.every_key_fits(after)

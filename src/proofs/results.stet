@@ -11,7 +11,9 @@ spec fn is_outcome_of(
   (id, question) = row
   outcome.author_id == question.author_id
     and outcome.status == question.status
-    and records.key(db, id)?.choice == outcome.right_choice
+    and (every choice: Int {
+      outcome.right_choices.has(choice) == records.is_right(db, id, choice)
+    })
     and access.are_all_answers(outcome.answers, db, id, records.roster(db, round_id))
     and every student_id: Text {
       outcome.answer_by.get(student_id)

@@ -1,0 +1,71 @@
+// What the teacher does about a key that's in doubt.
+import calls { Seen }
+import server/backend { User }
+import server/private_rows { Private }
+import ./access
+import ./review { Reason }
+import ./state { Correction, Question, State }
+
+// What the teacher's decision rests on. `revision` counts the question's corrections.
+pub data Standing { question_id: Text, right_choices: List<Int>, revision: Int }
+
+pub data Dispute { standing: Standing }
+
+// There's one for each question in the quiz, in its order.
+export query list(user: User, db: State, round_id: Text) -> List<Dispute> {
+  _ = access.round_as_teacher(db, user, round_id)
+  access.quiz_questions(db, user, round_id)
+    .map(((id, _)) => Dispute { standing: standing_of(db, user, id) })
+}
+
+fn standing_of(db: State, user: User, question_id: Str) -> Standing {
+  Standing {
+    question_id,
+    right_choices: access.right_choices(db, user, question_id),
+    revision: access.correction(db, user, question_id)?.revision else 0,
+  }
+}
+
+// `marked` has the positions of the right choices, in any order.
+export mutation correct_key(
+  user: User,
+  edit db: State,
+  seen: Seen<Standing>,
+  marked: List<Int>,
+  reason: Reason,
+) {
+  question = under_dispute(db, user, seen)
+  Standing { question_id, right_choices: were_right, revision } = seen.value
+  right_choices = choices_among(marked, question.choices.size)
+  if right_choices == were_right { fail calls.invalid("Those are already the right choices.") }
+
+  correction = Correction { right_choices, reason, revision: revision + 1 }
+  db.corrections.put(question_id, Private(user.id, correction))
+}
+
+// Returns each marked choice once, in order.
+fn choices_among(marked: [Int], choice_count: Size) -> List<Int> {
+  if marked.any(choice => not 0 <= choice < choice_count) {
+    fail calls.invalid("Mark only the question's own choices.")
+  }
+
+  choices = List.filled_by(choice_count, choice => choice).filter(choice => marked.has(choice))
+  if choices.is_empty() { fail calls.invalid("Mark at least one choice as right.") }
+  if choices.size == choice_count {
+    fail calls.invalid("Leave at least one choice wrong, or else void the question.")
+  }
+
+  choices
+}
+
+// This refuses a decision that was made before the latest change.
+fn under_dispute(db: State, user: User, seen: Seen<Standing>) -> Question {
+  (question, round) = access.question_as_teacher(db, user, seen.value.question_id)
+  if round.stage is :writing { fail calls.invalid("The quiz hasn't opened yet.") }
+  review.check_counts(question)
+  seen.check_unchanged(
+    standing_of(db, user, seen.value.question_id),
+    message: "This question has changed since you began. Take another look, and then save again.",
+  )
+  question
+}
