@@ -160,7 +160,11 @@ pub fn key(db: State, user: User, question_id: Str) -> Key? {
 // This is the only way to see a correction. Unlike a key, it's kept from the question's author too.
 pub fn correction(db: State, user: User, question_id: Str) -> Correction? {
   claim result
-    == if is_revealed_to(db, user, question_id) { records.correction(db, question_id) } else { none }
+    == if is_revealed_to(db, user, question_id) {
+      records.correction(db, question_id)
+    } else {
+      none
+    }
 
   (_, its_round) = question(db, user, question_id) catch _ { return none }
   if not may_see_results(db, user, its_round) { return none }
@@ -171,7 +175,9 @@ pub fn correction(db: State, user: User, question_id: Str) -> Correction? {
 // The choices that count as right, for those who can see the results.
 pub fn right_choices(db: State, user: User, question_id: Str) -> List<Int> {
   claim if is_revealed_to(db, user, question_id) {
-    every choice: Int { result.has(choice) == records.is_right(db, question_id, choice) }
+    every choice: Int {
+      result.has(choice) == records.is_right(db, question_id, choice)
+    }
   }
 
   if correction(db, user, question_id) is some(latest) { return latest.right_choices }

@@ -1,10 +1,11 @@
-import server/scenarios { TestClient }
+import test_tabs { BrowserTab, css }
+import server/scenarios { TestClient, becomes_true, wait }
 import ./account { signed_in }
 import ./classes
 import ./classroom { Classroom, plan_for, wording_of, write }
 import ./main { play }
 import ./quiz
-import ./results { scores_seen_by }
+import ./results { downloaded_cells, scores_seen_by }
 import ./rounds
 import ./writing { Wording }
 
@@ -148,7 +149,8 @@ test "a correction is refused if the right choices changed meanwhile, even if th
   })
 }
 
-test "a key can be corrected once the quiz opens, and no student can tell until it closes" {
+test "a key can be corrected once the quiz opens, and no student can tell until it closes"
+    with test_tabs {
   play(() => {
     Disputed { room, ann, ben, cy, di, .. } = closed_dispute()
     round = room.teacher.send(Server.rounds.create(room.id, plan_for("Genes", quota: 1)))
@@ -168,5 +170,93 @@ test "a key can be corrected once the quiz opens, and no student can tell until 
     room.close(round)
     expect scores_seen_by(room.teacher, round)
       == ["ann 0/0 3/3", "ben 1/1 0/3", "cy 1/1 0/3", "di 0/1 0/3"]
+    tab = di.open_tab("/rounds/{round}")
+    expect tab.texts(css(".choice.right .letter")) == ["B"]
+    expect tab.texts(css(".choice:has(.authors-key) .letter")) == ["A"]
+  })
+}
+
+// ## Through the page
+
+pub fn number_of(room: Classroom, round_id: Str, question_id: Str) -> Int {
+  questions = room.teacher.send(Server.results.of_round(round_id)).questions
+  questions.first_where(it => it.submission.id == question_id)?.number
+    else panic("it isn't in the quiz")
+}
+
+// Ticks or unticks these choices, and returns what the teacher was told before they saved.
+pub fn correct_by_form(desk: BrowserTab, number: Int, letters: [Str], reason: Str) -> Text {
+  desk.click("Correct question {number}")
+  for letter in letters { desk.click("{letter} is right") }
+  effect = desk.texts(css(".effect"))[0]
+  desk.type("Why are you correcting it?", reason)
+  desk.click("Save the correction")
+  expect desk.count(css("dialog")) == 0
+  effect
+}
+
+test "the teacher sees who gains and loses, and the results and gradebook follow" with test_tabs {
+  play(() => {
+    Disputed { room, round, ben, cy, anns, .. } = closed_dispute()
+    (desk, number) = (room.teacher.open_tab("/rounds/{round}"), number_of(room, round, anns))
+    (tab, card) = (ben.open_tab("/rounds/{round}"), "#question-{number}")
+    expect tab.count(css(".correction, .authors-key")) == 0
+    desk.click("Questions and keys")
+    expect correct_by_form(desk, number, ["B"], "B is right too.")
+      == "2 students would gain the mark, and 0 would lose it."
+    expect becomes_true(10s, () => tab.is_visible("The key was corrected: B is right too."))
+    expect tab.texts(css("{card} .choice.right .letter")) == ["A", "B"]
+    expect tab.texts(css("{card} .verdict, {card} .tally, {card} .earned"))
+      == ["Too easy", "3 of 3 got it right", "You got it right"]
+    expect tab.count(css(".easy .dot")) == 2
+    expect cy.open_tab("/rounds/{round}").texts(css(".big-score, {card} .earned"))
+      == ["2 of 2", "0 of 3", "You got it right"]
+
+    book = room.teacher.open_tab("/classes/{room.id}?tab=gradebook")
+    expect book.texts(css("td:nth-child(2) .score")) == ["1 of 1", "1 of 1", "2 of 2", "2 of 2"]
+    expect book.texts(css("td:nth-child(3) .score")) == ["1 of 3", "1 of 3", "0 of 3", "0 of 3"]
+    expect downloaded_cells(book)[1..].map(row => row[3..].join(" "))
+      == ["1 1 1 3", "1 1 1 3", "2 2 0 3", "2 2 0 3"]
+
+    expect correct_by_form(desk, number, ["A"], "Only B is.")
+      == "0 students would gain the mark, and 1 would lose it."
+    expect becomes_true(10s, () => tab.texts(css("{card} .earned")) == ["You missed it"])
+    expect correct_by_form(desk, number, ["A", "B"], "It was A after all.")
+      == "1 student would gain the mark, and 2 would lose it."
+    expect scores_seen_by(room.teacher, round) == with_a
+    expect desk.texts(css(".correction")) == ["The key was corrected: It was A after all."]
+    expect desk.texts(css(".choice.right:has(.authors-key) .letter")) == ["A"]
+  })
+}
+
+test "if the key changes as the teacher corrects it, they're shown how, and keep what they typed"
+    with test_tabs {
+  is_heard_in_time = each(true, false)
+  play(() => {
+    Disputed { room, round, anns, .. } = closed_dispute()
+    desk = room.teacher.open_tab("/rounds/{round}")
+    desk.click("Questions and keys")
+    desk.click("Correct question {number_of(room, round, anns)}")
+    desk.click("B is right")
+    desk.type("Why are you correcting it?", "B is right too.")
+    if not is_heard_in_time {
+      desk.set_network(:late_request(2s))
+      desk.click("Save the correction")
+    }
+
+    room.correct(round, anns, [b])
+    wait(10s)
+    if is_heard_in_time { desk.click("Save the correction") }
+    expect desk.has_text(css("dialog"), "has changed since")
+    expect scores_seen_by(room.teacher, round) == with_b
+    expect desk.texts(css(".changed, .effect")) == [
+      "The key has been corrected since you began, from A to B.",
+      "1 student would gain the mark, and 0 would lose it.",
+    ]
+    expect desk.value("Why are you correcting it?") == "B is right too."
+
+    desk.set_network(:ok)
+    desk.click("Save the correction")
+    expect scores_seen_by(room.teacher, round) == with_a_and_b
   })
 }

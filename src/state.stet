@@ -114,7 +114,7 @@ pub type State {
 
   pub rounds: store.Table<Text, Round, store.InMemory, RoundIndexes> = store.Table(),
   pub questions: store.Table<Text, Question, store.InMemory, QuestionIndexes> = store.Table(),
-  pub keys: store.Table<Text, Private<Key>> = store.Table(),  // by question id
+  pub keys: store.Table<Text, Private<Key>> = store.Table(),                // by question id
   pub corrections: store.Table<Text, Private<Correction>> = store.Table(),  // by question id
 
   // The position of the choice that was picked, by question id and student id.

@@ -5,6 +5,15 @@ import ../../src/writing { Status }
 
 pub fn letter_for(position: Int) -> Text { "ABCDEF"[position..position + 1] }
 
+// Gives "A", "A and B" or "A, B and D".
+pub fn letters_for(positions: [Int]) -> Text {
+  letters = positions.map(position => letter_for(position))
+  if letters.size < 2 { return letters.join("") }
+  "{letters[..letters.size - 1].join(", ")} and {letters[letters.size - 1]}"
+}
+
+expect letters_for([1]) == "B" and letters_for([0, 1, 3]) == "A, B and D"
+
 pub fn count_questions(count: Int) -> Text { count.with_noun("question", "questions") }
 
 pub view Author(name: Str) {
@@ -21,22 +30,28 @@ pub view StatusBadge(status: Status) {
 }
 
 // Once there are answers, `picks` counts those who picked each choice, and `chosen` is the
-// viewer's.
+// viewer's. If there are `corrected` choices, they're right, and `right_choice` is only the
+// author's.
 pub view ChoicesWithKey(
   choices: [Text],
   right_choice: Int?,
   picks: [Int] = [],
   chosen: Int? = none,
+  corrected: [Int] = [],
 ) {
   live respondents = picks.sum()
 
   <ol class="choices">
     for i, text in choices key i {
-      <li class="choice" class.right={right_choice == i}>
+      is_right = if corrected.is_empty() { right_choice == i } else { corrected.has(i) }
+      <li class="choice" class.right={is_right}>
         <span class="letter">{letter_for(i)}</span>
         <span class="choice-text">{text}</span>
         if chosen == i { <span class="badge primary yours">"You"</span> }
-        if right_choice == i {
+        if right_choice == i and not corrected.is_empty() {
+          <span class="badge authors-key">"Author's key"</span>
+        }
+        if is_right {
           <span class="key-mark"><Icon name={icons.check}/>"Right"</span>
         }
         if @respondents > 0 {

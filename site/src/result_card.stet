@@ -26,11 +26,15 @@ pub view ResultCard(question: QuestionResult, children: view()) {
     if @is_voided {
       <p class="alert typed">"Voided: {question.submission.teacher_note}"</p>
     }
+    if question.correction_reason is some(reason) {
+      <p class="alert typed correction">"The key was corrected: {reason}"</p>
+    }
     <ChoicesWithKey
       choices={@wording.choices}
       right_choice={@wording.right_choice}
       picks={question.picks}
       chosen={question.chosen}
+      corrected={if question.correction_reason is none { [] } else { question.right_choices }}
     />
     <Explanation text={@wording.explanation}/>
     <div class="row last-line">

@@ -93,7 +93,7 @@ view Earned(question: QuestionResult) {
       <span class="badge primary">"You earned {points.with_noun("point", "points")}"</span>
     } else if question.chosen is none {
       <span class="badge">"You didn't answer"</span>
-    } else if question.chosen == question.submission.wording.right_choice {
+    } else if question.right_choices.any(choice => question.chosen == choice) {
       <span class="badge success"><Icon name={icons.check}/>"You got it right"</span>
     } else {
       <span class="badge danger"><Icon name={icons.x}/>"You missed it"</span>

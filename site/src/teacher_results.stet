@@ -1,8 +1,11 @@
 // What the teacher sees once the quiz has opened. The first tab shows no keys, and no scores until
 // the round closes. It does show whose question has just been voided (see NOTES.md).
+import icons { Icon }
 import widgets/tabs
+import ../../src/disputes
 import ../../src/results { QuestionResult, Results }
 import ../../src/rounds { RoundCard }
+import ./dispute_dialogs { CorrectionDialog }
 import ./layout { Loading }
 import ./result_card { ResultCard }
 import ./student_tables { ProgressRow, ProgressTable, ScoreTable }
@@ -16,7 +19,9 @@ table Tab   | label: Str {
 
 pub view TeacherResults(round: RoundCard) {
   live found = Server.results.of_round(round.id)
+  live disputed = Server.disputes.list(round.id)
   var tab = Tab.students
+  var correcting: Int? = none
 
   <tabs.Tabs
     id="results"
@@ -30,7 +35,7 @@ pub view TeacherResults(round: RoundCard) {
   <tabs.Panel id="results" class="stack">
     if @found is some(found) {
       if @tab is :questions {
-        <AllQuestions questions={found.questions}/>
+        <AllQuestions questions={found.questions} on.correct={@correcting = value}/>
       } else if round.stage is :closed {
         <FinalScores found={found}/>
       } else {
@@ -40,6 +45,13 @@ pub view TeacherResults(round: RoundCard) {
       <Loading failure={@found.failure}/>
     }
   </tabs.Panel>
+  if @correcting is some(number) and @found is some(found) and @disputed is some(disputed) {
+    <CorrectionDialog
+      question={found.questions[number - 1]}
+      dispute={disputed[number - 1]}
+      on.close={@correcting = none}
+    />
+  }
 }
 
 view QuizProgress(found: Results) {
@@ -83,12 +95,21 @@ view Stat(label: Str, part: Int, whole: Int) {
   <div><dt>{label}</dt><dd>"{part} of {whole}"</dd></div>
 }
 
-view AllQuestions(questions: List<QuestionResult>) {
+view AllQuestions(questions: List<QuestionResult>, on.correct: Int) {
   <Spectrum questions={questions}/>
   <div class="question-grid">
     for question in questions {
       <ResultCard question={question}>
-        if question.submission.status is :approved { <VoidButton question={question}/> }
+        if question.submission.status is :approved {
+          <button
+            class="ghost end"
+            aria-label="Correct question {question.number}"
+            on.click={on.correct(question.number)}
+          >
+            <Icon name={icons.pencil}/>"Correct"
+          </button>
+          <VoidButton question={question}/>
+        }
       </ResultCard>
     }
   </div>

@@ -8,7 +8,7 @@ import ./layout { FormButtons, LongField }
 pub view VoidButton(question: QuestionResult) {
   var is_open = false
 
-  <button class="ghost end" aria-label="Void question {question.number}" on.click={@is_open = true}>
+  <button class="ghost" aria-label="Void question {question.number}" on.click={@is_open = true}>
     <Icon name={icons.ban}/>"Void"
   </button>
   if @is_open {
