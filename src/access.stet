@@ -5,7 +5,7 @@ import server/backend { User }
 import server/private_rows { Private }
 import ./records
 import ./roles { Role }
-import ./state { Class, Correction, Key, Question, Round, State }
+import ./state { Challenge, ChallengeKey, Class, Correction, Key, Question, Round, State }
 
 // ## Classes
 
@@ -142,6 +142,36 @@ pub fn question_as_respondent(db: State, user: User, id: Str) -> (Question, Roun
   check_is_student(db, user, its_round.class_id)
   if found.author_id == user.id { fail calls.forbidden("You can't answer your own question.") }
   (found, its_round)
+}
+
+// A student may challenge any question, so no refusal says who wrote it.
+pub fn question_as_challenger(db: State, user: User, id: Str) -> (Question, Round) {
+  (found, its_round) = question(db, user, id)
+  if not db.is_student_of(its_round.class_id, user.id) {
+    fail calls.forbidden("Only the class's students challenge questions.")
+  }
+
+  if its_round.stage is not :closed {
+    fail calls.invalid("A question can't be challenged until the round has closed.")
+  }
+
+  if not its_round.closing_roster.has(user.id) {
+    fail calls.forbidden("You have no scores in this round, so you can't challenge its questions.")
+  }
+
+  (found, its_round)
+}
+
+// ## Challenges
+
+pub fn own_challenge(db: State, user: User, round_id: Str, question_id: Str) -> Challenge? {
+  db.challenges.get((round_id, question_id, user.id))
+}
+
+// Everyone's challenges to a question. Only the teacher gets any.
+pub fn challenges(db: State, user: User, question_id: Str) -> List<(ChallengeKey, Challenge)> {
+  (found, _) = question_as_teacher(db, user, question_id) catch _ { return [] }
+  db.challenges.all().under((found.round_id, question_id)).to_list()
 }
 
 // ## Secrets

@@ -3,19 +3,52 @@ import calls { Seen }
 import server/backend { User }
 import server/private_rows { Private }
 import ./access
+import ./account
+import ./challenges { Settlement }
 import ./review { Reason }
 import ./state { Correction, Question, State }
 
-// What the teacher's decision rests on. `revision` counts the question's corrections.
-pub data Standing { question_id: Text, right_choices: List<Int>, revision: Int }
+// What the teacher's decision rests on. `revision` counts the question's corrections, and `open`
+// has the ids of its open challenges.
+pub data Standing { question_id: Text, right_choices: List<Int>, revision: Int, open: List<Text> }
 
-pub data Dispute { standing: Standing }
+// `chosen` is the student's answer to the question.
+pub data ReceivedChallenge {
+  key id: Text,
+  name: Text,
+  email: Text,
+  is_author: Bool,
+  chosen: Int?,
+  reason: Text,
+  settlement: Settlement?,
+}
+
+// `challenges` has the settled ones too.
+pub data Dispute { standing: Standing, challenges: List<ReceivedChallenge> }
 
 // There's one for each question in the quiz, in its order.
 export query list(user: User, db: State, round_id: Text) -> List<Dispute> {
   _ = access.round_as_teacher(db, user, round_id)
   access.quiz_questions(db, user, round_id)
-    .map(((id, _)) => Dispute { standing: standing_of(db, user, id) })
+    .map(((id, question)) => dispute_of(db, user, id, question))
+}
+
+fn dispute_of(db: State, user: User, id: Str, question: Question) -> Dispute {
+  (standing, rows) = (standing_of(db, user, id), access.challenges(db, user, id))
+  if rows.is_empty() { return Dispute { standing, challenges: [] } }
+
+  answers = access.answers(db, user, id) else panic("the teacher can see the answers")
+  received = rows.map((((_, _, student_id), challenge)) => ReceivedChallenge {
+    id: challenge.id,
+    name: account.name_of(db, student_id),
+    email: account.email_of(db, student_id),
+    is_author: student_id == question.author_id,
+    chosen: answers.by_student.get(student_id),
+    reason: challenge.reason,
+    settlement: challenge.settlement,
+  })
+
+  Dispute { standing, challenges: received.sorted_by(it => account.sort_key(it.name, it.email)) }
 }
 
 fn standing_of(db: State, user: User, question_id: Str) -> Standing {
@@ -23,6 +56,9 @@ fn standing_of(db: State, user: User, question_id: Str) -> Standing {
     question_id,
     right_choices: access.right_choices(db, user, question_id),
     revision: access.correction(db, user, question_id)?.revision else 0,
+    open: access.challenges(db, user, question_id)
+      .filter(((_, it)) => it.settlement is none)
+      .map(((_, it)) => it.id),
   }
 }
 
@@ -35,7 +71,7 @@ export mutation correct_key(
   reason: Reason,
 ) {
   question = under_dispute(db, user, seen)
-  Standing { question_id, right_choices: were_right, revision } = seen.value
+  Standing { question_id, right_choices: were_right, revision, .. } = seen.value
   right_choices = choices_among(marked, question.choices.size)
   if right_choices == were_right { fail calls.invalid("Those are already the right choices.") }
 

@@ -1,6 +1,7 @@
 import test_tabs { BrowserTab, css }
 import server/scenarios { TestClient, becomes_true, wait }
 import ./account { signed_in }
+import ./challenges
 import ./classes
 import ./classroom { Classroom, plan_for, wording_of, write }
 import ./main { play }
@@ -79,6 +80,7 @@ pub fn all_sent_to(student: TestClient, room: Classroom, round_id: Str) -> List<
     student.post_call(Server.writing.mine(round_id)),
     student.post_call(Server.quiz.sheet(round_id)),
     student.post_call(Server.results.of_round(round_id)),
+    student.post_call(Server.challenges.mine(round_id)),
   ].map(reply => reply.body)
 }
 
@@ -155,7 +157,7 @@ test "a key can be corrected once the quiz opens, and no student can tell until 
     Disputed { room, ann, ben, cy, di, .. } = closed_dispute()
     round = room.teacher.send(Server.rounds.create(room.id, plan_for("Genes", quota: 1)))
     id = ask(room, ann, round, "Which base?", ["Alpha", "Beta", "Gamma"])
-    unseen = Seen.of(Standing { question_id: id, right_choices: [a], revision: 0 })
+    unseen = Seen.of(Standing { question_id: id, right_choices: [a], revision: 0, open: [] })
     expect room.teacher.send(Server.disputes.correct_key(unseen, [b], "Typo.")) fails e
       and e.message == "The quiz hasn't opened yet."
 

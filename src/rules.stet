@@ -1,6 +1,6 @@
 // How saved rows may change. Each function compares the State before a change with the State after
 // it, and `State.rules` holds every change to all of them.
-import ./state { Question, Stage, State }
+import ./state { Challenge, Question, Stage, State }
 
 // A closed round's scores show the addresses of students who have since left.
 pub fn emails_are_kept(before: State, after: State) -> Bool {
@@ -145,4 +145,27 @@ pub fn teachers_correct_keys(before: State, after: State, user_id: Str) -> Bool 
       and question.status is :approved
       and round.stage is not :writing
   })
+}
+
+pub fn challenges_are_settled_once(before: State, after: State, user_id: Str) -> Bool {
+  after.challenges.all_changes(
+    before.challenges,
+    ((round_id, question_id, student_id), was, now) => {
+      question = before.questions.get(question_id) else return false
+      round = before.rounds.get(round_id) else return false
+      is_own = student_id == user_id and before.is_student_of(round.class_id, user_id)
+      match (was, now) {
+        (none, some(made)) => is_own
+          and made.settlement is none
+          and round.stage is :closed
+          and round.closing_roster.has(student_id)
+          and question.round_id == round_id
+          and question.status is :approved
+        (some(withdrawn), none) => is_own and withdrawn.settlement is none
+        (some(earlier), some(later)) => before.is_teacher_of(round.class_id, user_id)
+          and earlier == Challenge { ..later, settlement: none }
+        (none, none) => true
+      }
+    },
+  )
 }

@@ -3,7 +3,7 @@
 import server/private_rows { Private }
 import server/saved_state
 import ./roles { Role }
-import ./state { Class, Correction, Enrollment, Key, Plan, Round, Status }
+import ./state { Class, Correction, Enrollment, Key, Plan, Round, Settlement, Status }
 
 fn class_of(teacher_id: Str) -> Class { Class { name: "Biology", teacher_id, code: "BCDFGH" } }
 
@@ -258,4 +258,45 @@ test "a correction makes some of its question's choices right, and not all" {
   choices = each<List<Int>>([], [0], [1], [0, 1], [2], [-1])
   expect may("tess", school(:closed, :approved), db => correct(edit db, choices))
     == (choices is [0] | [1])
+}
+
+const open_challenge = Challenge { id: "1", reason: "B is right." }
+
+const settled_challenge = Challenge {
+  ..open_challenge,
+  settlement: Settlement { ruling: :kept, reason: "No." },
+}
+
+test "only a student whom a closed round scored challenges its questions, in their own name" {
+  (user, student) = (each("tess", "ann", "bo", "cy"), each("tess", "ann", "bo", "cy"))
+  (stage, status) = (each(Stage.all), each(Status.all))
+  var before = school(stage, status)
+  before.enrollments.put(("bio", "cy"), admitted)  // Cy came after the closing, and Bo has left.
+  before.enrollments.remove(("bio", "bo"))
+  before.rounds.put("genes", round_at(stage))
+  expect may(user, before, db => db.challenges.put(("cells", "q", student), open_challenge))
+    == (user == "ann" and student == "ann" and stage is :closed and status is :approved)
+  expect not may(user, before, db => db.challenges.put(("cells", "q", student), settled_challenge))
+  expect not may(user, before, db => db.challenges.put(("genes", "q", student), open_challenge))
+}
+
+test "an open challenge is withdrawn by its student or settled by the teacher, and is then final" {
+  user = each("tess", "ann", "bo")
+  key: (Text, Text, Text) = ("cells", "q", "bo")
+  var before = school(:closed, :approved)
+  before.challenges.put(key, open_challenge)
+  expect may(user, before, db => db.challenges.remove(key)) == (user == "bo")
+  expect may(user, before, db => db.challenges.put(key, settled_challenge)) == (user == "tess")
+  reworded = Challenge { ..each(open_challenge, settled_challenge), reason: "Sorry." }
+  expect not may(user, before, db => db.challenges.put(key, reworded))
+
+  before.challenges.put(key, settled_challenge)
+  rewritten = Challenge {
+    ..open_challenge,
+    settlement: Settlement { ruling: :kept, reason: "Yes." },
+  }
+
+  expect not may(user, before, db => db.challenges.remove(key))
+  expect not may(user, before, db => db.challenges.put(key, open_challenge))
+  expect not may(user, before, db => db.challenges.put(key, rewritten))
 }

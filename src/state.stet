@@ -99,6 +99,25 @@ pub type Reason = Text
 // counts the question's corrections, so that one which is undone by the next still shows.
 pub data Correction { right_choices: List<Int>, reason: Reason, revision: Int }
 
+pub type Ruling = corrected | voided | kept
+
+// `reason` is a copy of what the teacher said at the time, so that later decisions leave it alone.
+pub data Settlement { ruling: Ruling, reason: Reason }
+
+// It's open until it has a `settlement`. `id` tells it from one that its student withdrew.
+pub data Challenge { id: Text, reason: Reason, settlement: Settlement? = none }
+
+// The ids of the round, the question and the student.
+pub type ChallengeKey = (Text, Text, Text)
+
+pub data ChallengeIndexes { open_in_round: store.Index<Text> }
+
+pub ChallengeIndexes is store.Indexes<ChallengeKey, Challenge> {
+  fn add_keys(edit self, key: ChallengeKey, challenge: Challenge) {
+    if challenge.settlement is none { @open_in_round.add(key.0) }
+  }
+}
+
 pub type State {
   pub names: store.Table<Text, UserName> = store.Table(),  // by user id
 
@@ -119,6 +138,9 @@ pub type State {
 
   // The position of the choice that was picked, by question id and student id.
   pub answers: store.Table<(Text, Text), Private<Int>> = store.Table(),
+
+  pub challenges: store.Table<ChallengeKey, Challenge, store.InMemory, ChallengeIndexes> =
+    store.Table(),
 }
 
 pub State is store.Tables
@@ -196,6 +218,7 @@ pub State is saved_state.Stored {
       keys: _,
       corrections: _,
       answers: _,
+      challenges: _,
     } = after
 
     only_own_name = names.all_changes(before.names, (user_id, _, _) => user_id == tx.user_id)
@@ -273,6 +296,12 @@ pub State is saved_state.Stored {
       rules.teachers_correct_keys(before, after, tx.user_id),
     )
     proved require kept_corrections
+
+    kept_challenges = tx.keeps_rule(
+      "a student makes or withdraws only their own challenge, and the teacher settles it for good",
+      rules.challenges_are_settled_once(before, after, tx.user_id),
+    )
+    proved require kept_challenges
 
     // This follows from the rules above, so it needs no check of its own.
     if not tx.skips_proof {

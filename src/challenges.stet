@@ -1,0 +1,61 @@
+// A student's own challenges to the questions of a closed round.
+import calls { Seen }
+import codec
+import server/backend { After, Tx, User }
+import ./access
+import ./review { Reason }
+import ./state { Challenge, State }
+
+pub type Ruling = state.Ruling
+pub type Settlement = state.Settlement
+
+pub data OwnChallenge { key id: Text, question_id: Text, reason: Text, settlement: Settlement? }
+
+export query mine(user: User, db: State, round_id: Text) -> List<OwnChallenge> {
+  access.quiz_questions(db, user, round_id)
+    .map(((id, _)) => own_challenge(db, user, round_id, id))
+    .filter_map(it => it)
+}
+
+fn own_challenge(db: State, user: User, round_id: Str, question_id: Str) -> OwnChallenge? {
+  Challenge { id, reason, settlement } = try access.own_challenge(db, user, round_id, question_id)
+  OwnChallenge { id, question_id, reason, settlement }
+}
+
+// The id is random, since gaps in those from `tx.new_id()` would count other people's challenges.
+export mutation make(_user: User, question_id: Text, reason: Reason) -> After<NewChallenge, ()> {
+  After(NewChallenge { id: codec.hex(Random.bytes(16)), question_id, reason })
+}
+
+pub type NewChallenge { id: Text, question_id: Text, reason: Reason }
+
+pub NewChallenge is backend.Change {
+  fn save(self, user: User, edit db: State, edit _tx: Tx) { @add_to(edit db, user) }
+}
+
+pub fn NewChallenge.add_to(self, edit db: State, user: User) {
+  (question, _) = access.question_as_challenger(db, user, @question_id)
+  review.check_counts(question)
+  if access.own_challenge(db, user, question.round_id, @question_id) is not none {
+    fail calls.invalid("You've already challenged that question.")
+  }
+
+  db.challenges.insert((question.round_id, @question_id, user.id), Challenge {
+    id: @id,
+    reason: @reason,
+  })
+}
+
+export mutation withdraw(user: User, edit db: State, seen: Seen<OwnChallenge>) {
+  question_id = seen.value.question_id
+  (question, _) = access.question_as_challenger(db, user, question_id)
+  own = own_challenge(db, user, question.round_id, question_id)
+    else fail calls.not_found("You have no challenge to that question.")
+
+  if own.settlement is not none {
+    fail calls.invalid("Your teacher has settled that challenge.")
+  }
+
+  seen.check_unchanged(own)
+  db.challenges.remove((question.round_id, question_id, user.id))
+}
