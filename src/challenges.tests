@@ -1,4 +1,6 @@
-import server/scenarios { TestClient }
+import tasks
+import server/scenarios { TestClient, kill, start }
+import ./account { signed_in }
 import ./classroom { Classroom }
 import ./disputes {
   Disputed, a, all_sent_to, b, closed_dispute, expect_only_good_reasons, open_dispute, with_a,
@@ -94,5 +96,142 @@ test "a challenge needs a reason, and a student who was scored and is still in t
     room.remove("di")
     for person in [di, cy, room.teacher] { expect person.send(withdrawing) fails _ }
     expect received(room, round, anns) == [("di di@example.com", b, "B is right.")]
+  })
+}
+
+// ## Settling
+
+// What became of a student's challenge, as they're told.
+fn fate(student: TestClient, round_id: Str, question_id: Str) -> Text {
+  settlement = seen_by(student, round_id, question_id).value.settlement else return "open"
+  "{settlement.ruling.name}: {settlement.reason}"
+}
+
+fn open_count(room: Classroom, round_id: Str) -> Int {
+  room.teacher.send(Server.disputes.list(round_id)).sum(it => it.standing.open.size)
+}
+
+test "each ruling settles a question's open challenges, and no later one rewrites them" {
+  play(() => {
+    Disputed { room, round, ann, ben, cy, di, anns, bens } = closed_dispute()
+    for student in [copy cy, copy di] { challenge(student, anns) }
+    challenge(ann, bens)
+    room.correct(round, anns, [a, b], "B is right too.")
+    expect [fate(cy, round, anns), fate(di, round, anns), fate(ann, round, bens)]
+      == ["corrected: B is right too.", "corrected: B is right too.", "open"]
+    expect ben.send(Server.challenges.mine(round)).is_empty()
+
+    for choice in [b, a] { room.correct(round, anns, [choice]) }
+    expect fate(cy, round, anns) == "corrected: B is right too."
+    expect cy.send(Server.challenges.withdraw(seen_by(cy, round, anns))) fails e
+      and e.message == "Your teacher has settled that challenge."
+    expect challenge(cy, anns) fails e and e.message.starts_with("You've already")
+    expect room.keep(round, anns) fails e and e.message == "That question has no open challenge."
+
+    before = (all_sent_to(cy, room, round), all_sent_to(di, room, round))
+    challenge(ben, bens)
+    room.keep(round, bens, "See page 12.")
+    expect fate(ann, round, bens) == "kept: See page 12."
+      and fate(ben, round, bens) == "kept: See page 12."
+    expect (all_sent_to(cy, room, round), all_sent_to(di, room, round)) == before
+    expect scores_seen_by(room.teacher, round) == with_a
+
+    challenge(di, bens, "It's dead.")
+    room.remove("di")
+    expect open_count(room, round) == 1
+    expect received(room, round, bens)[2] == ("di di@example.com", a, "It's dead.")
+    room.teacher.send(Server.review.void_question(bens, "Ambiguous."))
+    expect open_count(room, round) == 0
+    expect scores_seen_by(room.teacher, round)
+      == ["ann 0/0 3/3", "ben 1/1 0/0", "cy 0/1 0/3", "di 0/1 0/3"]
+    expect challenge(cy, bens) fails e and e.message.ends_with("already been voided.")
+    expect room.correct(round, bens, [b]) fails e and e.message.ends_with("already been voided.")
+
+    room.let_in(di, "di")
+    kill()
+    start([])
+    expect fate(di, round, bens) == "voided: Ambiguous."
+      and fate(ann, round, bens) == "kept: See page 12."
+    challenge(ben, anns)
+    expect fate(ben, round, anns) == "open"
+  })
+}
+
+test "only the class's teacher keeps a key, and they give a reply" {
+  play(() => {
+    Disputed { room, round, ann, cy, anns, .. } = closed_dispute()
+    challenge(cy, anns)
+    keeping = Server.disputes.keep_key(room.standing(round, anns), "REASON")
+    for student in [ann, copy cy] {
+      expect student.send(keeping) fails e and e.kind is :forbidden
+    }
+
+    expect signed_in("admin").send(keeping) fails e and e.kind is :not_found
+    expect_only_good_reasons(room.teacher, keeping)
+    expect fate(cy, round, anns) == "open"
+  })
+}
+
+type Meanwhile = another | withdrawn | made_again | kept | other_question
+
+test "keeping or correcting is refused if that question's open challenges have changed" {
+  (meanwhile, is_keeping) = (each(Meanwhile.all), each(true, false))
+  play(() => {
+    Disputed { room, round, cy, di, anns, bens, .. } = closed_dispute()
+    challenge(cy, anns)
+    seen = room.standing(round, anns)
+    match meanwhile {
+      :another => challenge(di, anns)
+      :withdrawn | :made_again => cy.send(Server.challenges.withdraw(seen_by(cy, round, anns)))
+      :kept => room.keep(round, anns)
+      :other_question => challenge(di, bens)
+    }
+
+    if meanwhile is :made_again { challenge(cy, anns) }
+    before = room.dispute(round, anns)
+    reply = room.teacher.post_call(
+      if is_keeping {
+        Server.disputes.keep_key(seen, "No.")
+      } else {
+        Server.disputes.correct_key(seen, [b], "Yes.")
+      }
+    )
+
+    expect reply.contains("has changed since") == (meanwhile is not :other_question)
+    expect (room.dispute(round, anns) == before) == (meanwhile is not :other_question)
+  })
+}
+
+test "when challenges race a ruling, it settles none unread, and leaves none on a voided question" {
+  ruling = each(Ruling.all)
+  play(() => {
+    Disputed { room, round, cy, di, anns, .. } = closed_dispute()
+    challenge(cy, anns)
+    seen = room.standing(round, anns)
+    deciding = match ruling {
+      :corrected => Server.disputes.correct_key(seen, [b], "So.")
+      :kept => Server.disputes.keep_key(seen, "So.")
+      :voided => Server.review.void_question(anns, "So.")
+    }
+
+    withdrawing = Server.challenges.withdraw(seen_by(cy, round, anns))
+    simulate(only: [], () => {
+      are_accepted = tasks
+        .map_index(4, i => match i {
+          0 => room.teacher.post_call(deciding)
+          1 => cy.post_call(withdrawing)
+          else => di.post_call(Server.challenges.make(anns, "Me too."))
+        })
+        .map(reply => reply.status() == 200)
+
+      (is_decided, is_withdrawn) = (are_accepted[0], are_accepted[1])
+      made = are_accepted[2..].count(it => it)
+      if not is_withdrawn { expect fate(cy, round, anns) == "{ruling.name}: So." }
+      if ruling is :voided {
+        expect is_decided and made <= 1 and open_count(room, round) == 0
+      } else {
+        expect is_decided != is_withdrawn and made == 1 and fate(di, round, anns) == "open"
+      }
+    })
   })
 }

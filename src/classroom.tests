@@ -102,6 +102,10 @@ pub fn Classroom.correct(self, round_id: Str, id: Str, marked: List<Int>, reason
   @teacher.send(Server.disputes.correct_key(@standing(round_id, id), marked, reason))
 }
 
+pub fn Classroom.keep(self, round_id: Str, id: Str, reply: Str = "See page 12.") {
+  @teacher.send(Server.disputes.keep_key(@standing(round_id, id), reply))
+}
+
 // The quiz is in a random order, so this looks up the numbers of the questions with these prompts.
 pub fn Classroom.numbers_of(self, round_id: Str, prompts: [Str]) -> List<Text> {
   questions = @teacher.send(Server.results.of_round(round_id)).questions

@@ -4,9 +4,10 @@ import server/backend { User }
 import server/private_rows { Private }
 import ./access
 import ./account
-import ./challenges { Settlement }
 import ./review { Reason }
-import ./state { Correction, Question, State }
+import ./state { Challenge, Correction, Question, State }
+
+pub type Settlement = state.Settlement
 
 // What the teacher's decision rests on. `revision` counts the question's corrections, and `open`
 // has the ids of its open challenges.
@@ -77,6 +78,22 @@ export mutation correct_key(
 
   correction = Correction { right_choices, reason, revision: revision + 1 }
   db.corrections.put(question_id, Private(user.id, correction))
+  settle(edit db, user, question_id, Settlement { ruling: :corrected, reason })
+}
+
+export mutation keep_key(user: User, edit db: State, seen: Seen<Standing>, reply: Reason) {
+  _ = under_dispute(db, user, seen)
+  if seen.value.open.is_empty() { fail calls.invalid("That question has no open challenge.") }
+  settle(edit db, user, seen.value.question_id, Settlement { ruling: :kept, reason: reply })
+}
+
+// Settles all of a question's open challenges.
+pub fn settle(edit db: State, user: User, question_id: Str, settlement: Settlement) {
+  for (key, challenge) in access.challenges(db, user, question_id) {
+    if challenge.settlement is none {
+      db.challenges.put(key, Challenge { ..challenge, settlement })
+    }
+  }
 }
 
 // Returns each marked choice once, in order.

@@ -3,6 +3,7 @@ import calls { Seen }
 import server/backend { User }
 import ./access
 import ./account
+import ./disputes { Settlement }
 import ./records
 import ./rounds { check_stage }
 import ./state { Question, State }
@@ -44,7 +45,8 @@ export mutation send_back(user: User, edit db: State, seen: Seen<Submission>, re
   db.questions.put(seen.value.id, Question { ..question, status: :sent_back, teacher_note: reason })
 }
 
-// An id is enough here, since a question can't be reworded once the quiz has opened.
+// An id is enough here, since a question can't be reworded once the quiz has opened, and no
+// new challenge or correction stops it from being voided.
 export mutation void_question(user: User, edit db: State, question_id: Text, reason: Reason) {
   claim succeeds == may_void(old db, user, question_id)
   claim if succeeds { db.questions.row(question_id)?.status == :voided }
@@ -59,6 +61,7 @@ export mutation void_question(user: User, edit db: State, question_id: Text, rea
 
   check_counts(question)
   db.questions.put(question_id, Question { ..question, status: :voided, teacher_note: reason })
+  disputes.settle(edit db, user, question_id, Settlement { ruling: :voided, reason })
 }
 
 // Once the quiz has opened, this refuses a question that isn't scored.
