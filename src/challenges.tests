@@ -1,9 +1,11 @@
 import tasks
-import server/scenarios { TestClient, kill, start }
+import test_tabs { BrowserTab, css }
+import server/scenarios { TestClient, becomes_true, kill, start }
 import ./account { signed_in }
 import ./classroom { Classroom }
 import ./disputes {
-  Disputed, a, all_sent_to, b, closed_dispute, expect_only_good_reasons, open_dispute, with_a,
+  Disputed, a, all_sent_to, b, closed_dispute, expect_only_good_reasons, number_of, open_dispute,
+  with_a,
 }
 import ./main { play }
 import ./quiz { Quiz, opened_quiz }
@@ -233,5 +235,46 @@ test "when challenges race a ruling, it settles none unread, and leaves none on 
         expect is_decided != is_withdrawn and made == 1 and fate(di, round, anns) == "open"
       }
     })
+  })
+}
+
+// ## Through the page
+
+fn challenge_by_form(tab: BrowserTab, number: Int, reason: Str) {
+  tab.click("Challenge question {number}")
+  tab.type("What's wrong with it?", reason)
+  tab.click("Send the challenge")
+}
+
+test "a student challenges a question, withdraws, tries again and sees how it was settled"
+    with test_tabs {
+  (ruling, shown) = each<(Ruling, Text)>(
+    (:corrected, "Settled by correcting the key: See page 12."),
+    (:voided, "Settled by voiding the question: See page 12."),
+    (:kept, "Settled by keeping the key: See page 12."),
+  )
+  play(() => {
+    Disputed { room, round, ann, ben, bens, .. } = closed_dispute()
+    (tab, authors) = (ann.open_tab("/rounds/{round}"), ben.open_tab("/rounds/{round}"))
+    number = number_of(room, round, bens)
+    withdraw = "Withdraw your challenge to question {number}"
+    challenge_by_form(tab, number, "First.")
+    expect tab.texts(css("#question-{number} .challenge.open .reason")) == ["First."]
+    expect not tab.is_visible("Challenge question {number}") and tab.count(css("dialog")) == 0
+    tab.click(withdraw)
+    expect tab.count(css(".challenge")) == 0
+    challenge_by_form(tab, number, "Second.")
+
+    match ruling {
+      :corrected => room.correct(round, bens, [b], "See page 12.")
+      :voided => room.teacher.send(Server.review.void_question(bens, "See page 12."))
+      :kept => room.keep(round, bens, "See page 12.")
+    }
+
+    expect becomes_true(10s, () => tab.texts(css(".challenge p")) == ["Second.", shown])
+    expect not tab.is_visible(withdraw) and not tab.is_visible("Challenge question {number}")
+    expect authors.count(css(".challenge")) == 0 and not authors.received_text().contains("Second.")
+    expect authors.is_visible("Challenge question {number}") == (ruling is not :voided)
+    expect not room.enroll("ed").open_tab("/rounds/{round}").has_text(css("main"), "Challenge")
   })
 }

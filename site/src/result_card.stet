@@ -3,8 +3,8 @@ import ../../src/results { QuestionResult }
 import ./question_parts { ChoicesWithKey, Explanation, StatusBadge }
 import ./verdicts { VerdictBadge }
 
-// The children go at the end of its last line.
-pub view ResultCard(question: QuestionResult, children: view()) {
+// The children go at the end of its last line, and `challenges` just above that.
+pub view ResultCard(question: QuestionResult, challenges: view(), children: view()) {
   live wording = question.submission.wording
   live is_voided = question.submission.status is :voided
 
@@ -37,6 +37,7 @@ pub view ResultCard(question: QuestionResult, children: view()) {
       corrected={if question.correction_reason is none { [] } else { question.right_choices }}
     />
     <Explanation text={@wording.explanation}/>
+    challenges()
     <div class="row last-line">
       <span class="muted tally">
         if @is_voided {

@@ -1,8 +1,10 @@
 // What a student sees of a closed round: their two scores, and every question with its key.
 import icons { Icon }
 import ../../share/sweet_spot { top_points }
+import ../../src/challenges { OwnChallenge }
 import ../../src/results { QuestionResult, Score, StudentScores }
 import ./layout { Loading }
+import ./own_challenges { ChallengeButton, OwnChallengeNote }
 import ./question_parts { count_questions }
 import ./result_card { ResultCard }
 import ./scores { ScoreBar }
@@ -10,8 +12,9 @@ import ./verdicts { Spectrum }
 
 pub view StudentResults(round_id: Text) {
   live found = Server.results.of_round(round_id)
+  live challenged = Server.challenges.mine(round_id)
 
-  if @found is some(found) {
+  if @found is some(found) and @challenged is some(challenged) {
     if found.scores.first() is some(mine) {
       <TwoScores mine={mine}/>
     } else {
@@ -30,15 +33,17 @@ pub view StudentResults(round_id: Text) {
     <Questions
       heading="Your questions"
       questions={found.questions.filter(it => it.is_own)}
+      challenged={challenged}
       is_scored={is_scored}
     />
     <Questions
       heading="Your classmates' questions"
       questions={found.questions.filter(it => not it.is_own)}
+      challenged={challenged}
       is_scored={is_scored}
     />
   } else {
-    <Loading failure={@found.failure}/>
+    <Loading failure={@found.failure else @challenged.failure}/>
   }
 }
 
@@ -71,13 +76,27 @@ view ScoreCard(heading: Str, score: Score, children: view()) {
   </div>
 }
 
-view Questions(heading: Str, questions: List<QuestionResult>, is_scored: Bool) {
+view Questions(
+  heading: Str,
+  questions: List<QuestionResult>,
+  challenged: List<OwnChallenge>,
+  is_scored: Bool,
+) {
   if not questions.is_empty() {
     <h2>{heading}</h2>
     <div class="question-grid">
       for question in questions {
+        own = challenged.first_where(it => it.question_id == question.submission.id)
         <ResultCard question={question}>
-          if is_scored and question.submission.status is :approved { <Earned question={question}/> }
+          view challenges() {
+            if own is some(challenge) {
+              <OwnChallengeNote challenge={challenge} number={question.number} key={challenge.id}/>
+            }
+          }
+          if is_scored and question.submission.status is :approved {
+            <Earned question={question}/>
+            if own is none { <ChallengeButton question={question}/> }
+          }
         </ResultCard>
       }
     </div>

@@ -100,6 +100,7 @@ view AllQuestions(questions: List<QuestionResult>, on.correct: Int) {
   <div class="question-grid">
     for question in questions {
       <ResultCard question={question}>
+        view challenges() {}
         if question.submission.status is :approved {
           <button
             class="ghost end"
