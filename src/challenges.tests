@@ -1,6 +1,6 @@
 import tasks
 import test_tabs { BrowserTab, css }
-import server/scenarios { TestClient, becomes_true, kill, start }
+import server/scenarios { TestClient, becomes_true, kill, start, wait }
 import ./account { signed_in }
 import ./classroom { Classroom }
 import ./disputes {
@@ -9,7 +9,7 @@ import ./disputes {
 }
 import ./main { play }
 import ./quiz { Quiz, opened_quiz }
-import ./results { scores_seen_by }
+import ./results { Played, closed_round, scores_seen_by }
 
 with scenarios
 
@@ -276,5 +276,85 @@ test "a student challenges a question, withdraws, tries again and sees how it wa
     expect authors.count(css(".challenge")) == 0 and not authors.received_text().contains("Second.")
     expect authors.is_visible("Challenge question {number}") == (ruling is not :voided)
     expect not room.enroll("ed").open_tab("/rounds/{round}").has_text(css("main"), "Challenge")
+  })
+}
+
+fn challenges_tab(room: Classroom, round_id: Str) -> BrowserTab {
+  desk = room.teacher.open_tab("/rounds/{round_id}")
+  desk.click(css("[role=tab]:nth-child(3)"))
+  desk
+}
+
+test "the teacher sees the most challenged questions first, and ties by number" with test_tabs {
+  play(() => {
+    Played { room, round, ann, bo, di, .. } = closed_round()
+    desk = challenges_tab(room, round)
+    expect desk.is_visible("There are no open challenges.")
+
+    ids = room.teacher.send(Server.results.of_round(round)).questions.map(it => it.submission.id)
+    for student in [copy ann, copy bo] { challenge(student, ids[4]) }
+    room.keep(round, ids[4])
+    for number in [5, 4, 2] { challenge(di, ids[number - 1]) }
+    challenge(ann, ids[3])
+    wait(5s)
+    expect desk.texts(css(".byline")).map(it => it.first_bytes(10))
+      == ["Question 4", "Question 2", "Question 5"]
+    expect desk.texts(css(".open-count"))
+      == ["2 open challenges", "1 open challenge", "1 open challenge"]
+    expect desk.texts(css("[role=tab] .badge")) == ["4"]
+    expect desk.count(css("#question-5 .settlement")) == 2
+  })
+}
+
+test "a reply stays typed when another challenge comes in, and then settles both" with test_tabs {
+  play(() => {
+    Disputed { room, round, ann, ben, bens, .. } = closed_dispute()
+    challenge(ann, bens, "Viruses aren't.")
+    desk = challenges_tab(room, round)
+    expect desk.texts(css(".challenge :is(.name, .email, .answer, .reason)"))
+      == ["ann", "ann@example.com", "Picked A", "Viruses aren't."]
+    desk.click("Keep the key of question {number_of(room, round, bens)}")
+    desk.type("Your reply", "See page 12.")
+    challenge(ben, bens, "I slipped.")
+    wait(each(0s, 5s))
+    desk.click("Keep the key")
+    expect desk.has_text(css("dialog"), "has changed since") and open_count(room, round) == 2
+    expect desk.texts(css("dialog .challenge:has(.changed) :is(.name, .answer, .reason)"))
+      == ["ben", "Wrote it", "I slipped."]
+    expect desk.value("Your reply") == "See page 12."
+
+    desk.click("Keep the key")
+    for student in [ann, ben] { expect fate(student, round, bens) == "kept: See page 12." }
+    expect desk.count(css("dialog")) == 0 and desk.is_visible("There are no open challenges.")
+  })
+}
+
+test "if the last challenge is withdrawn meanwhile, correcting is stopped once and voiding isn't"
+    with test_tabs {
+  is_voiding = each(false, true)
+  play(() => {
+    Disputed { room, round, cy, anns, .. } = closed_dispute()
+    challenge(cy, anns)
+    (desk, number) = (challenges_tab(room, round), number_of(room, round, anns))
+    if is_voiding {
+      desk.click("Void question {number}")
+      desk.type("What's wrong with it?", "Faulty.")
+    } else {
+      desk.click("Correct question {number}")
+      desk.click("B is right")
+      desk.type("Why are you correcting it?", "B is right too.")
+    }
+
+    cy.send(Server.challenges.withdraw(seen_by(cy, round, anns)))
+    wait(5s)
+    if not is_voiding {
+      desk.click("Save the correction")
+      expect scores_seen_by(room.teacher, round) == with_a
+      expect desk.texts(css(".changed"))
+        == ["The challenge by cy (cy@example.com) has been withdrawn since you began."]
+    }
+
+    desk.click(if is_voiding { "Void it" } else { "Save the correction" })
+    expect scores_seen_by(cy, round) == [if is_voiding { "cy 1/1 0/3" } else { "cy 2/2 0/3" }]
   })
 }

@@ -1,5 +1,9 @@
 // How a challenge is shown, to its student and to the teacher.
 import ../../src/challenges { Ruling, Settlement }
+import ../../src/disputes { ReceivedChallenge }
+import ./question_parts { letter_for }
+
+pub fn count_open(count: Int) -> Text { count.with_noun("open challenge", "open challenges") }
 
 table label_of(ruling: Ruling) -> Str {
   :corrected => "Settled by correcting the key"
@@ -18,4 +22,21 @@ pub view ChallengeNote(reason: Str, settlement: Settlement?, children: view()) {
       </p>
     }
   </div>
+}
+
+pub view ReceivedNote(challenge: ReceivedChallenge, is_new: Bool = false) {
+  <ChallengeNote reason={challenge.reason} settlement={challenge.settlement}>
+    <strong class="name">{challenge.name}</strong>
+    <small class="email muted">{challenge.email}</small>
+    if is_new {
+      <span class="badge warning changed">"New since you began"</span>
+    }
+    <span class="badge end answer">
+      match challenge.chosen {
+        some(choice) => "Picked {letter_for(choice)}"
+        none if challenge.is_author => "Wrote it"
+        none => "Didn't answer"
+      }
+    </span>
+  </ChallengeNote>
 }

@@ -1,10 +1,13 @@
-// The dialogs in which the teacher decides about a key.
+// The dialogs in which the teacher corrects a question's key, keeps it or voids the question.
 import calls
 import widgets/dialog
-import ../../src/disputes { Dispute }
+import ../../src/disputes { Dispute, ReceivedChallenge }
 import ../../src/results { QuestionResult }
+import ../../src/review
+import ./challenge_parts { ReceivedNote, count_open }
 import ./layout { FormButtons, LongField }
 import ./question_parts { letter_for, letters_for }
+import ./result_card { ChoicesWithPicks }
 
 // How many students picked a choice that's in `these` and not in `those`.
 fn picked_only(picks: [Int], these: [Int], those: [Int]) -> Int {
@@ -29,7 +32,7 @@ pub view CorrectionDialog(question: QuestionResult, dispute: Dispute, on.close) 
     >
       <h2>"Correct question {question.number}"</h2>
       <p class="prompt">{question.submission.wording.prompt}</p>
-      <WhatChanged dispute={dispute}/>
+      <ToSettle dispute={dispute}/>
       <fieldset>
         <legend>"Which choices are right?"</legend>
         for i, text in question.submission.wording.choices key i {
@@ -51,19 +54,81 @@ pub view CorrectionDialog(question: QuestionResult, dispute: Dispute, on.close) 
         "{@gaining.with_noun("student", "students")} would gain the mark, and {@losing} would lose it."
       </p>
       <LongField label="Why are you correcting it?" name="reason" required/>
-      <small class="muted">"The whole class sees this once the round has closed."</small>
+      <small class="muted">
+        "The whole class sees this once the round has closed, so don't name the author or a challenger."
+      </small>
       <FormButtons on.cancel={on.close()}>"Save the correction"</FormButtons>
     </form>
   </dialog.Dialog>
 }
 
-// Compares the dispute with how it was when this appeared.
-view WhatChanged(dispute: Dispute) {
-  var began = dispute
+pub view KeepDialog(question: QuestionResult, dispute: Dispute, on.close) {
+  live decision = calls.deciding_on(dispute.standing)
 
-  if dispute.standing.revision != @began.standing.revision {
+  <dialog.Dialog aria-label="Keep this key" on.close={on.close()}>
+    <form
+      on.submit={
+        await Server.disputes.keep_key(@decision.seen, form)
+        on.close()
+      }
+    >
+      <h2>"Keep the key of question {question.number}"</h2>
+      <p class="prompt">{question.submission.wording.prompt}</p>
+      <ChoicesWithPicks question={question}/>
+      <ToSettle dispute={dispute}/>
+      <LongField label="Your reply" name="reply" required autofocus/>
+      <small class="muted">
+        "Each of these students sees it, so don't name them or the author."
+      </small>
+      <FormButtons on.cancel={on.close()}>"Keep the key"</FormButtons>
+    </form>
+  </dialog.Dialog>
+}
+
+pub view VoidDialog(question: QuestionResult, on.close) {
+  <dialog.Dialog aria-label="Void this question?" on.close={on.close()}>
+    <form
+      on.submit={
+        await Server.review.void_question(question.submission.id, form)
+        on.close()
+      }
+    >
+      <h2>"Void question {question.number}?"</h2>
+      <p class="prompt">{question.submission.wording.prompt}</p>
+      <p class="muted">
+        "It will drop out of everyone's scores, and this can't be undone. Its author sees your reason at once, and the rest of the class when the round has closed. This settles any open challenges to it."
+      </p>
+      <LongField label="What's wrong with it?" name="reason" required autofocus/>
+      <FormButtons on.cancel={on.close()}>"Void it"</FormButtons>
+    </form>
+  </dialog.Dialog>
+}
+
+// The open challenges, and what has changed since this appeared.
+view ToSettle(dispute: Dispute) {
+  live open = dispute.challenges.filter(it => it.settlement is none)
+  var began = dispute.standing
+  var ever_open = List<ReceivedChallenge>()
+
+  task remember {
+    restart on @open
+
+    @ever_open += @open.filter(it => not @ever_open.any(known => known.id == it.id))
+  }
+
+  if dispute.standing.revision != @began.revision {
     <p class="alert warning changed">
-      "The key has been corrected since you began, from {letters_for(@began.standing.right_choices)} to {letters_for(dispute.standing.right_choices)}."
+      "The key has been corrected since you began, from {letters_for(@began.right_choices)} to {letters_for(dispute.standing.right_choices)}."
     </p>
+  }
+  for earlier in @ever_open if not dispute.standing.open.has(earlier.id) {
+    fate = if dispute.challenges.any(it => it.id == earlier.id) { "settled" } else { "withdrawn" }
+    <p class="alert warning changed">
+      "The challenge by {earlier.name} ({earlier.email}) has been {fate} since you began."
+    </p>
+  }
+  if not @open.is_empty() { <h3>"This settles {count_open(@open.size)}"</h3> }
+  for challenge in @open {
+    <ReceivedNote challenge={challenge} is_new={not @began.open.has(challenge.id)}/>
   }
 }

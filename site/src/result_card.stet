@@ -29,13 +29,7 @@ pub view ResultCard(question: QuestionResult, challenges: view(), children: view
     if question.correction_reason is some(reason) {
       <p class="alert typed correction">"The key was corrected: {reason}"</p>
     }
-    <ChoicesWithKey
-      choices={@wording.choices}
-      right_choice={@wording.right_choice}
-      picks={question.picks}
-      chosen={question.chosen}
-      corrected={if question.correction_reason is none { [] } else { question.right_choices }}
-    />
+    <ChoicesWithPicks question={question}/>
     <Explanation text={@wording.explanation}/>
     challenges()
     <div class="row last-line">
@@ -51,4 +45,14 @@ pub view ResultCard(question: QuestionResult, challenges: view(), children: view
       children()
     </div>
   </article>
+}
+
+pub view ChoicesWithPicks(question: QuestionResult) {
+  <ChoicesWithKey
+    choices={question.submission.wording.choices}
+    right_choice={question.submission.wording.right_choice}
+    picks={question.picks}
+    chosen={question.chosen}
+    corrected={if question.correction_reason is none { [] } else { question.right_choices }}
+  />
 }

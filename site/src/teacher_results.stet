@@ -1,57 +1,58 @@
 // What the teacher sees once the quiz has opened. The first tab shows no keys, and no scores until
 // the round closes. It does show whose question has just been voided (see NOTES.md).
-import icons { Icon }
 import widgets/tabs
 import ../../src/disputes
-import ../../src/results { QuestionResult, Results }
+import ../../src/results { Results }
 import ../../src/rounds { RoundCard }
-import ./dispute_dialogs { CorrectionDialog }
 import ./layout { Loading }
-import ./result_card { ResultCard }
 import ./student_tables { ProgressRow, ProgressTable, ScoreTable }
+import ./teacher_questions { TeacherQuestions }
 import ./verdicts { Spectrum }
-import ./void_button { VoidButton }
 
-table Tab   | label: Str {
-  students  | "Students"
-  questions | "Questions and keys"
+table Tab    | label: Str {
+  students   | "Students"
+  questions  | "Questions and keys"
+  challenges | "Challenges"
 }
 
 pub view TeacherResults(round: RoundCard) {
   live found = Server.results.of_round(round.id)
   live disputed = Server.disputes.list(round.id)
+  live open_count = @disputed.map(all => all.sum(it => it.standing.open.size)) else 0
   var tab = Tab.students
-  var correcting: Int? = none
 
   <tabs.Tabs
     id="results"
     aria-label="Results"
-    items={Tab.all}
+    items={Tab.all.filter(it => it is not :challenges or round.stage is :closed)}
     selected={@tab}
     on.select={@tab = value}
   >
-    view label(item) { {item.label} }
+    view label(item) {
+      {item.label}
+      if item is :challenges and @open_count > 0 {
+        <span class="badge warning">"{@open_count}"</span>
+      }
+    }
   </tabs.Tabs>
   <tabs.Panel id="results" class="stack">
-    if @found is some(found) {
-      if @tab is :questions {
-        <AllQuestions questions={found.questions} on.correct={@correcting = value}/>
+    if @found is some(found) and @disputed is some(disputed) {
+      if @tab is :questions { <Spectrum questions={found.questions}/> }
+      if @tab is not :students {
+        <TeacherQuestions
+          questions={found.questions}
+          disputes={disputed}
+          only_challenged={@tab is :challenges}
+        />
       } else if round.stage is :closed {
         <FinalScores found={found}/>
       } else {
         <QuizProgress found={found}/>
       }
     } else {
-      <Loading failure={@found.failure}/>
+      <Loading failure={@found.failure else @disputed.failure}/>
     }
   </tabs.Panel>
-  if @correcting is some(number) and @found is some(found) and @disputed is some(disputed) {
-    <CorrectionDialog
-      question={found.questions[number - 1]}
-      dispute={disputed[number - 1]}
-      on.close={@correcting = none}
-    />
-  }
 }
 
 view QuizProgress(found: Results) {
@@ -93,25 +94,4 @@ view FinalScores(found: Results) {
 
 view Stat(label: Str, part: Int, whole: Int) {
   <div><dt>{label}</dt><dd>"{part} of {whole}"</dd></div>
-}
-
-view AllQuestions(questions: List<QuestionResult>, on.correct: Int) {
-  <Spectrum questions={questions}/>
-  <div class="question-grid">
-    for question in questions {
-      <ResultCard question={question}>
-        view challenges() {}
-        if question.submission.status is :approved {
-          <button
-            class="ghost end"
-            aria-label="Correct question {question.number}"
-            on.click={on.correct(question.number)}
-          >
-            <Icon name={icons.pencil}/>"Correct"
-          </button>
-          <VoidButton question={question}/>
-        }
-      </ResultCard>
-    }
-  </div>
 }
