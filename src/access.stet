@@ -174,6 +174,12 @@ pub fn challenges(db: State, user: User, question_id: Str) -> List<(ChallengeKey
   db.challenges.all().under((found.round_id, question_id)).to_list()
 }
 
+// Only the teacher is told of any.
+pub fn count_open_challenges(db: State, user: User, round_id: Str, its_round: Round) -> Int {
+  if not teaches(db, user, its_round.class_id) { return 0 }
+  db.challenges.count_by(it => it.open_in_round, round_id)
+}
+
 // ## Secrets
 
 // This is the only way to see a key.

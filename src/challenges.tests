@@ -358,3 +358,28 @@ test "if the last challenge is withdrawn meanwhile, correcting is stopped once a
     expect scores_seen_by(cy, round) == [if is_voiding { "cy 1/1 0/3" } else { "cy 2/2 0/3" }]
   })
 }
+
+test "the home screen, the list of rounds and the gradebook follow the open challenges"
+    with test_tabs {
+  play(() => {
+    Disputed { room, round, ann, cy, di, anns, .. } = closed_dispute()
+    (home, rounds, book) = (
+      room.teacher.open_tab("/"),
+      room.teacher.open_tab("/classes/{room.id}"),
+      room.teacher.open_tab("/classes/{room.id}?tab=gradebook"),
+    )
+    expect home.count(css(".round-card")) == 0 and book.count(css(".alert")) == 0
+    for student in [copy cy, copy di] { challenge(student, anns) }
+    wait(5s)
+    for tab in [copy home, copy rounds] { expect tab.texts(css(".to-do")) == ["2 open challenges"] }
+    expect book.texts(css(".alert"))
+      == ["These scores may change, since you have 2 open challenges to settle."]
+    for student in [ann, cy] { expect student.open_tab("/").count(css(".round-card")) == 0 }
+
+    room.correct(round, anns, [a, b], "B is right too.")
+    wait(5s)
+    expect home.count(css(".round-card")) == 0 and rounds.count(css(".to-do")) == 0
+    expect book.count(css(".alert")) == 0
+    expect book.texts(css("td:nth-child(2) .score")) == ["1 of 1", "1 of 1", "2 of 2", "2 of 2"]
+  })
+}

@@ -32,7 +32,8 @@ export query list(user: User, db: State, class_id: Text) -> List<RoundCard> {
   cards_for(db, user, access.rounds_of(db, user, class_id).reversed())
 }
 
-// The rounds that haven't closed, in all of the user's classes.
+// The rounds that haven't closed or that have challenges for the user to settle, in all of their
+// classes.
 export query under_way(user: User, db: State) -> List<RoundCard> {
   cards_for(db, user, open_rounds(db, user))
 }
@@ -43,7 +44,10 @@ fn open_rounds(db: State, user: User) -> List<(Text, Round)> {
   access.classes_of(db, user)
     .filter(((class_id, _)) => access.is_in_class(db, user, class_id))
     .flat_map(((class_id, _)) => access.rounds_of(db, user, class_id))
-    .filter(((_, round)) => round.stage is not :closed)
+    .filter(
+      ((id, round)) => round.stage is not :closed
+        or access.count_open_challenges(db, user, id, round) > 0
+    )
 }
 
 export query one(user: User, db: State, round_id: Text) -> RoundCard {
@@ -71,7 +75,11 @@ fn card_for(db: State, user: User, id: Str, round: Round) -> RoundCard {
     is_teacher,
     lineup,
     to_do: match lineup {
-      some(ids) => to_do.for_teacher(round, ids.waiting.size)
+      some(ids) => to_do.for_teacher(
+        round,
+        ids.waiting.size,
+        access.count_open_challenges(db, user, id, round),
+      )
       none => to_do.for_student(db, user, id, round)
     },
   }

@@ -5,10 +5,11 @@ import ./account
 import ./quiz
 import ./state { Round, State }
 
-// Each case has a number of questions.
-pub type ToDo = review(Int) | mend(Int) | write(Int) | answer(Int)
+// Each case has a number of questions, or for `settle`, of challenges.
+pub type ToDo = review(Int) | settle(Int) | mend(Int) | write(Int) | answer(Int)
 
-pub fn for_teacher(round: Round, waiting: Int) -> ToDo? {
+pub fn for_teacher(round: Round, waiting: Int, open_challenges: Int) -> ToDo? {
+  if open_challenges > 0 { return :settle(open_challenges) }
   if round.stage is :writing and waiting > 0 { :review(waiting) } else { none }
 }
 

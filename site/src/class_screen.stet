@@ -19,6 +19,8 @@ view ClassScreen(id: Text, edit tab: Tab = :rounds) at "/classes/{id}" in Shell 
   live class = await Server.classes.one(id)
   live cards = await Server.rounds.list(id)
   live is_teacher = @class.place is :teacher
+  live open_challenges =
+    @cards.sum(card => if card.to_do is some(:settle(count)) { count } else { 0 })
   var is_renaming = false
 
   <title>{@class.name}</title>
@@ -56,7 +58,11 @@ view ClassScreen(id: Text, edit tab: Tab = :rounds) at "/classes/{id}" in Shell 
       match @tab {
         :rounds => <RoundList cards={@cards} is_teacher={true}/>
         :students => <RosterPanel class_id={id}/>
-        :gradebook => <GradebookPanel class_id={id} class_name={@class.name}/>
+        :gradebook => <GradebookPanel
+          class_id={id}
+          class_name={@class.name}
+          open_challenges={@open_challenges}
+        />
       }
     </tabs.Panel>
   } else {

@@ -4,16 +4,21 @@ import calls { CallError }
 import csv
 import icons { Icon }
 import ../../src/results { Gradebook, RoundScores }
+import ./challenge_parts { count_open }
 import ./layout { Loading }
 import ./student_tables { ScoreTable }
 
-pub view GradebookPanel(class_id: Text, class_name: Text) {
+pub view GradebookPanel(class_id: Text, class_name: Text, open_challenges: Int) {
   var book: Gradebook? = none
   var failure: CallError? = none
 
-  // This scores a whole year's rounds, so it's fetched once, and not again after everyone's saves.
+  // This scores a whole year's rounds, so it isn't fetched again after everyone's saves. But the
+  // warning mustn't go and leave the old scores behind.
   task load {
+    restart on open_challenges
+
     @book = await Server.results.gradebook(class_id) catch error {
+      @book = none
       @failure = error
       return
     }
@@ -32,6 +37,11 @@ pub view GradebookPanel(class_id: Text, class_name: Text) {
           <Icon name={icons.download}/>"Download for a spreadsheet"
         </button>
       </div>
+      if open_challenges > 0 {
+        <p class="alert warning">
+          "These scores may change, since you have {count_open(open_challenges)} to settle."
+        </p>
+      }
       <ScoreTable scores={book.totals}/>
     }
   } else {

@@ -2,6 +2,7 @@
 import icons { Icon }
 import ../../src/rounds { RoundCard }
 import ../../src/to_do { ToDo }
+import ./challenge_parts { count_open }
 import ./plan_dialogs { NewRoundDialog }
 import ./question_parts { count_questions }
 import ./stages { StageBadge }
@@ -41,6 +42,7 @@ pub view RoundTile(card: RoundCard, shows_class: Bool = false) {
 fn describe(to_do: ToDo) -> Text {
   match to_do {
     :review(count) => "{count_questions(count)} to review"
+    :settle(count) => count_open(count)
     :mend(count) => "{count_questions(count)} sent back to you"
     :write(count) => "{count_questions(count)} to write"
     :answer(count) => "{count_questions(count)} to answer"
