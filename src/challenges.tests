@@ -319,8 +319,11 @@ test "a reply stays typed when another challenge comes in, and then settles both
     wait(each(0s, 5s))
     desk.click("Keep the key")
     expect desk.has_text(css("dialog"), "has changed since") and open_count(room, round) == 2
-    expect desk.texts(css("dialog .challenge:has(.changed) :is(.name, .answer, .reason)"))
-      == ["ben", "Wrote it", "I slipped."]
+    expect desk.texts(css("dialog .answer, .changed")) == [
+      "Picked A",
+      "Wrote it",
+      "ben (ben@example.com) has challenged it since you began: I slipped.",
+    ]
     expect desk.value("Your reply") == "See page 12."
 
     desk.click("Keep the key")

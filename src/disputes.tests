@@ -174,7 +174,7 @@ test "a key can be corrected once the quiz opens, and no student can tell until 
       == ["ann 0/0 3/3", "ben 1/1 0/3", "cy 1/1 0/3", "di 0/1 0/3"]
     tab = di.open_tab("/rounds/{round}")
     expect tab.texts(css(".choice.right .letter")) == ["B"]
-    expect tab.texts(css(".choice:has(.authors-key) .letter")) == ["A"]
+    expect tab.texts(css(".authors-key")) == ["Its author had marked A."]
   })
 }
 
@@ -227,7 +227,8 @@ test "the teacher sees who gains and loses, and the results and gradebook follow
       == "1 student would gain the mark, and 2 would lose it."
     expect scores_seen_by(room.teacher, round) == with_a
     expect desk.texts(css(".correction")) == ["The key was corrected: It was A after all."]
-    expect desk.texts(css(".choice.right:has(.authors-key) .letter")) == ["A"]
+    expect desk.texts(css("{card} .right .letter, .authors-key"))
+      == ["Its author had marked A.", "A"]
   })
 }
 
@@ -252,8 +253,8 @@ test "if the key changes as the teacher corrects it, they're shown how, and keep
     expect desk.has_text(css("dialog"), "has changed since")
     expect scores_seen_by(room.teacher, round) == with_b
     expect desk.texts(css(".changed, .effect")) == [
-      "The key has been corrected since you began, from A to B.",
       "1 student would gain the mark, and 0 would lose it.",
+      "The key has been corrected since you began, from A to B.",
     ]
     expect desk.value("Why are you correcting it?") == "B is right too."
 

@@ -24,13 +24,10 @@ pub view ChallengeNote(reason: Str, settlement: Settlement?, children: view()) {
   </div>
 }
 
-pub view ReceivedNote(challenge: ReceivedChallenge, is_new: Bool = false) {
+pub view ReceivedNote(challenge: ReceivedChallenge) {
   <ChallengeNote reason={challenge.reason} settlement={challenge.settlement}>
     <strong class="name">{challenge.name}</strong>
     <small class="email muted">{challenge.email}</small>
-    if is_new {
-      <span class="badge warning changed">"New since you began"</span>
-    }
     <span class="badge end answer">
       match challenge.chosen {
         some(choice) => "Picked {letter_for(choice)}"

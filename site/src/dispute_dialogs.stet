@@ -6,8 +6,7 @@ import ../../src/results { QuestionResult }
 import ../../src/review
 import ./challenge_parts { ReceivedNote, count_open }
 import ./layout { FormButtons, LongField }
-import ./question_parts { letter_for, letters_for }
-import ./result_card { ChoicesWithPicks }
+import ./question_parts { ChoicesWithKey, letter_for, letters_for }
 
 // How many students picked a choice that's in `these` and not in `those`.
 fn picked_only(picks: [Int], these: [Int], those: [Int]) -> Int {
@@ -25,6 +24,7 @@ pub view CorrectionDialog(question: QuestionResult, dispute: Dispute, on.close) 
 
   <dialog.Dialog aria-label="Correct this key" on.close={on.close()}>
     <form
+      key={question.submission.id}
       on.submit={
         await Server.disputes.correct_key(@decision.seen, @marked, form)
         on.close()
@@ -57,6 +57,7 @@ pub view CorrectionDialog(question: QuestionResult, dispute: Dispute, on.close) 
       <small class="muted">
         "The whole class sees this once the round has closed, so don't name the author or a challenger."
       </small>
+      <WhatChanged dispute={dispute}/>
       <FormButtons on.cancel={on.close()}>"Save the correction"</FormButtons>
     </form>
   </dialog.Dialog>
@@ -67,6 +68,7 @@ pub view KeepDialog(question: QuestionResult, dispute: Dispute, on.close) {
 
   <dialog.Dialog aria-label="Keep this key" on.close={on.close()}>
     <form
+      key={question.submission.id}
       on.submit={
         await Server.disputes.keep_key(@decision.seen, form)
         on.close()
@@ -74,12 +76,17 @@ pub view KeepDialog(question: QuestionResult, dispute: Dispute, on.close) {
     >
       <h2>"Keep the key of question {question.number}"</h2>
       <p class="prompt">{question.submission.wording.prompt}</p>
-      <ChoicesWithPicks question={question}/>
+      <ChoicesWithKey
+        choices={question.submission.wording.choices}
+        right_choices={question.right_choices}
+        picks={question.picks}
+      />
       <ToSettle dispute={dispute}/>
       <LongField label="Your reply" name="reply" required autofocus/>
       <small class="muted">
         "Each of these students sees it, so don't name them or the author."
       </small>
+      <WhatChanged dispute={dispute}/>
       <FormButtons on.cancel={on.close()}>"Keep the key"</FormButtons>
     </form>
   </dialog.Dialog>
@@ -88,6 +95,7 @@ pub view KeepDialog(question: QuestionResult, dispute: Dispute, on.close) {
 pub view VoidDialog(question: QuestionResult, on.close) {
   <dialog.Dialog aria-label="Void this question?" on.close={on.close()}>
     <form
+      key={question.submission.id}
       on.submit={
         await Server.review.void_question(question.submission.id, form)
         on.close()
@@ -104,31 +112,49 @@ pub view VoidDialog(question: QuestionResult, on.close) {
   </dialog.Dialog>
 }
 
-// The open challenges, and what has changed since this appeared.
 view ToSettle(dispute: Dispute) {
-  live open = dispute.challenges.filter(it => it.settlement is none)
+  live open = open_in(dispute)
+
+  if not @open.is_empty() { <h3>"This settles {count_open(@open.size)}"</h3> }
+  for challenge in @open { <ReceivedNote challenge={challenge}/> }
+}
+
+fn open_in(dispute: Dispute) -> List<ReceivedChallenge> {
+  dispute.challenges.filter(it => it.settlement is none)
+}
+
+// What has changed since this appeared. It goes by the buttons, where a refusal is shown.
+view WhatChanged(dispute: Dispute) {
+  live now = dispute.standing
   var began = dispute.standing
   var ever_open = List<ReceivedChallenge>()
 
   task remember {
-    restart on @open
+    restart on dispute
 
-    @ever_open += @open.filter(it => not @ever_open.any(known => known.id == it.id))
+    @ever_open += open_in(dispute).filter(it => not @ever_open.any(known => known.id == it.id))
   }
 
-  if dispute.standing.revision != @began.revision {
+  if @now.revision != @began.revision {
     <p class="alert warning changed">
-      "The key has been corrected since you began, from {letters_for(@began.right_choices)} to {letters_for(dispute.standing.right_choices)}."
+      "The key has been corrected since you began, from {letters_for(@began.right_choices)} to {letters_for(@now.right_choices)}."
     </p>
   }
-  for earlier in @ever_open if not dispute.standing.open.has(earlier.id) {
-    fate = if dispute.challenges.any(it => it.id == earlier.id) { "settled" } else { "withdrawn" }
-    <p class="alert warning changed">
-      "The challenge by {earlier.name} ({earlier.email}) has been {fate} since you began."
-    </p>
-  }
-  if not @open.is_empty() { <h3>"This settles {count_open(@open.size)}"</h3> }
-  for challenge in @open {
-    <ReceivedNote challenge={challenge} is_new={not @began.open.has(challenge.id)}/>
+  for challenge in @ever_open {
+    whose = "{challenge.name} ({challenge.email})"
+    if not @now.open.has(challenge.id) {
+      fate = if dispute.challenges.any(it => it.id == challenge.id) {
+        "settled"
+      } else {
+        "withdrawn"
+      }
+      <p class="alert warning changed">
+        "The challenge by {whose} has been {fate} since you began."
+      </p>
+    } else if not @began.open.has(challenge.id) {
+      <p class="alert warning typed changed">
+        "{whose} has challenged it since you began: {challenge.reason}"
+      </p>
+    }
   }
 }

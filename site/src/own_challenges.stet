@@ -19,7 +19,10 @@ pub view ChallengeButton(question: QuestionResult) {
   </button>
   if @is_open {
     <dialog.Dialog aria-label="Challenge this question" on.close={@is_open = false}>
-      <form on.submit={await Server.challenges.make(question.submission.id, form)}>
+      <form
+        key={question.submission.id}
+        on.submit={await Server.challenges.make(question.submission.id, form)}
+      >
         <h2>"Challenge question {question.number}"</h2>
         <p class="prompt">{question.submission.wording.prompt}</p>
         <p class="muted">
@@ -38,7 +41,7 @@ pub view OwnChallengeNote(challenge: OwnChallenge, number: Int) {
   <ChallengeNote reason={challenge.reason} settlement={challenge.settlement}>
     <strong>"Your challenge"</strong>
     if challenge.settlement is none {
-      <span class="badge warning">"Waiting for your teacher"</span>
+      <span class="badge warning">"Open"</span>
       <button
         class="ghost small end"
         aria-label="Withdraw your challenge to question {number}"

@@ -6,7 +6,7 @@ import ../../src/rounds { RoundCard }
 import ../../src/writing { Submission }
 import ./layout { Loading }
 import ./question_editor { NewQuestionForm, RevisionForm }
-import ./question_parts { ChoicesWithKey, Explanation, StatusBadge }
+import ./question_parts { ChoicesWithKey, Explanation, StatusBadge, authors_key }
 import ./verdicts { PointsGuide }
 
 pub view WritingDesk(round: RoundCard) {
@@ -83,7 +83,7 @@ view OwnQuestionCard(question: Submission, is_locked: Bool) {
       <h3 class="prompt">{question.wording.prompt}</h3>
       <ChoicesWithKey
         choices={question.wording.choices}
-        right_choice={question.wording.right_choice}
+        right_choices={authors_key(question.wording)}
       />
       <Explanation text={question.wording.explanation}/>
       if @is_draft and not is_locked {

@@ -1,7 +1,7 @@
 // The pieces that a question is drawn from, on any screen.
 import avatar { Avatar }
 import icons { Icon }
-import ../../src/writing { Status }
+import ../../src/writing { Status, Wording }
 
 pub fn letter_for(position: Int) -> Text { "ABCDEF"[position..position + 1] }
 
@@ -13,6 +13,10 @@ pub fn letters_for(positions: [Int]) -> Text {
 }
 
 expect letters_for([1]) == "B" and letters_for([0, 1, 3]) == "A, B and D"
+
+pub fn authors_key(wording: Wording) -> List<Int> {
+  if wording.right_choice is some(choice) { [choice] } else { [] }
+}
 
 pub fn count_questions(count: Int) -> Text { count.with_noun("question", "questions") }
 
@@ -30,28 +34,22 @@ pub view StatusBadge(status: Status) {
 }
 
 // Once there are answers, `picks` counts those who picked each choice, and `chosen` is the
-// viewer's. If there are `corrected` choices, they're right, and `right_choice` is only the
-// author's.
+// viewer's.
 pub view ChoicesWithKey(
   choices: [Text],
-  right_choice: Int?,
+  right_choices: [Int],
   picks: [Int] = [],
   chosen: Int? = none,
-  corrected: [Int] = [],
 ) {
   live respondents = picks.sum()
 
   <ol class="choices">
     for i, text in choices key i {
-      is_right = if corrected.is_empty() { right_choice == i } else { corrected.has(i) }
-      <li class="choice" class.right={is_right}>
+      <li class="choice" class.right={right_choices.has(i)}>
         <span class="letter">{letter_for(i)}</span>
         <span class="choice-text">{text}</span>
         if chosen == i { <span class="badge primary yours">"You"</span> }
-        if right_choice == i and not corrected.is_empty() {
-          <span class="badge authors-key">"Author's key"</span>
-        }
-        if is_right {
+        if right_choices.has(i) {
           <span class="key-mark"><Icon name={icons.check}/>"Right"</span>
         }
         if @respondents > 0 {

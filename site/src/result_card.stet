@@ -1,6 +1,6 @@
 // A question with its key, and how the class answered it.
 import ../../src/results { QuestionResult }
-import ./question_parts { ChoicesWithKey, Explanation, StatusBadge }
+import ./question_parts { ChoicesWithKey, Explanation, StatusBadge, authors_key, letters_for }
 import ./verdicts { VerdictBadge }
 
 // The children go at the end of its last line, and `challenges` just above that.
@@ -27,9 +27,21 @@ pub view ResultCard(question: QuestionResult, challenges: view(), children: view
       <p class="alert typed">"Voided: {question.submission.teacher_note}"</p>
     }
     if question.correction_reason is some(reason) {
-      <p class="alert typed correction">"The key was corrected: {reason}"</p>
+      <div class="alert">
+        <div>
+          <div class="typed correction">"The key was corrected: {reason}"</div>
+          <small class="authors-key">
+            "Its author had marked {letters_for(authors_key(@wording))}."
+          </small>
+        </div>
+      </div>
     }
-    <ChoicesWithPicks question={question}/>
+    <ChoicesWithKey
+      choices={@wording.choices}
+      right_choices={question.right_choices}
+      picks={question.picks}
+      chosen={question.chosen}
+    />
     <Explanation text={@wording.explanation}/>
     challenges()
     <div class="row last-line">
@@ -45,14 +57,4 @@ pub view ResultCard(question: QuestionResult, challenges: view(), children: view
       children()
     </div>
   </article>
-}
-
-pub view ChoicesWithPicks(question: QuestionResult) {
-  <ChoicesWithKey
-    choices={question.submission.wording.choices}
-    right_choice={question.submission.wording.right_choice}
-    picks={question.picks}
-    chosen={question.chosen}
-    corrected={if question.correction_reason is none { [] } else { question.right_choices }}
-  />
 }

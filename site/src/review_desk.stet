@@ -7,7 +7,7 @@ import ../../src/rounds { RoundCard }
 import ../../src/to_do
 import ../../src/writing { Status }
 import ./layout { FormButtons, Loading, LongField }
-import ./question_parts { Author, ChoicesWithKey, Explanation }
+import ./question_parts { Author, ChoicesWithKey, Explanation, authors_key }
 import ./student_tables { ProgressRow, ProgressTable }
 
 table Tab   | label: Str  | status: Status? {
@@ -91,7 +91,7 @@ view ReviewCard(authored: Authored) {
     <h3 class="prompt">{@question.wording.prompt}</h3>
     <ChoicesWithKey
       choices={@question.wording.choices}
-      right_choice={@question.wording.right_choice}
+      right_choices={authors_key(@question.wording)}
     />
     <Explanation text={@question.wording.explanation}/>
     if not @question.teacher_note.is_empty() {
