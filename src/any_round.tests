@@ -1,8 +1,10 @@
 // Plays generated rounds on the server and on a plain model of NOTES.md, and compares the scores
-// after every step. This shares nothing with the code or its claims.
-import calls { Edit }
+// and the challenges after every step. This shares nothing with the code or its claims.
+import calls { Edit, Seen }
 import server/scenarios { TestClient }
-import ./classroom { Classroom, right, wording_of, write, wrong }
+import ./challenges { OwnChallenge }
+import ./classroom { Classroom, wording_of, write }
+import ./disputes
 import ./main { play }
 import ./quiz
 import ./results { scores_seen_by }
@@ -15,39 +17,62 @@ with scenarios
 
 // Each student has one question in the quiz, so a Student names a question too.
 type Student = ann | bo | cy | di
-type Pick = skip | miss | hit
+type Choice = no | yes | maybe  // Each author's key is `yes`.
 
 // What became of the other question that the round asks them for.
 type Second = never_written | withdrawn | waiting | sent_back | handed_in_again
 
 type Step =
-  | answer(Student, Student, is_right: Bool)
+  | answer(Student, Student, Choice)
   | void(Student)
+  | correct(Student, marked: [Bool; 3])
+  | challenge(Student, Student)
+  | withdraw(Student, Student)
+  | keep(Student)
   | leave_or_return(Student)
   | close
 
-type Steps = List<Step> where it.size <= 8
+type Steps = List<Step> where it.size <= 12
 
 data Model {
   seconds: [Second; 4],
   in_class: List<Student> = Student.all.map(it => it),
   at_closing: List<Student>? = none,
   voided: List<Student> = [],
-  is_right: Map<(Student, Student), Bool> = Map(),  // by who answered, and whose question
+  picked: Map<(Student, Student), Choice> = Map(),  // by who answered, and whose question
+  right: List<[Bool; 3]> = List.filled(4, [false, true, false]),  // by whose question, and choice
+  challenges: Map<(Student, Student), Text> = Map(),  // by who made it, and whose question
 }
 
-// Returns whether the step is allowed.
-fn Model.take_step(edit self, step: Step) -> Bool {
+// Returns whether the step is allowed. `reason` is what the teacher says, if it's their step.
+fn Model.take_step(edit self, step: Step, reason: Str) -> Bool {
   match step {
-    :answer(student, author, is_right) => {
+    :answer(student, author, choice) => {
       if @at_closing is not none or not @in_class.has(student) { return false }
       if student == author or @voided.has(author) { return false }
-      @is_right[(student, author)] = is_right
+      @picked[(student, author)] = choice
     }
     :void(author) => {
       if @voided.has(author) { return false }
       @voided.push(author)
+      _ = @settle(author, "voided {reason}")
     }
+    :correct(author, marked) => {
+      if @voided.has(author) or marked == @right[Int(author)] { return false }
+      if marked.count(it => it) is 0 | 3 { return false }
+      @right[Int(author)] = marked
+      _ = @settle(author, "corrected {reason}")
+    }
+    :challenge(student, author) => {
+      if not (@at_closing else []).has(student) or not @in_class.has(student) { return false }
+      if @voided.has(author) or @challenges.has((student, author)) { return false }
+      @challenges[(student, author)] = "open"
+    }
+    :withdraw(student, author) => {
+      if not @in_class.has(student) or @challenges.get((student, author)) != "open" { return false }
+      _ = @challenges.swap_remove((student, author))
+    }
+    :keep(author) => return @settle(author, "kept {reason}")
     :leave_or_return(student) =>
       @in_class = Student.all.filter(it => @in_class.has(it) != (it == student))
     :close => {
@@ -59,16 +84,27 @@ fn Model.take_step(edit self, step: Step) -> Bool {
   true
 }
 
+// Returns whether any was open.
+fn Model.settle(edit self, author: Student, how: Str) -> Bool {
+  waiting = Student.all.filter(student => @challenges.get((student, author)) == "open")
+  for student in waiting { @challenges[(student, author)] = how }
+  not waiting.is_empty()
+}
+
+fn Model.is_right(self, student: Student, author: Student) -> Bool? {
+  @right[Int(author)][Int(try @picked.get((student, author)))]
+}
+
 fn Model.scored(self) -> List<Student> { @at_closing else @in_class }
 
 fn Model.line_for(self, student: Student) -> Text {
   could_take = Student.all.filter(author => author != student and not @voided.has(author))
-  points = could_take.count(author => @is_right.get((student, author)) == true)
+  points = could_take.count(author => @is_right(student, author) == true)
   "{student.name} {points}/{could_take.size} {@writing_score(student)}"
 }
 
 fn Model.writing_score(self, author: Student) -> Text {
-  given = @scored().filter_map(student => @is_right.get((student, author)))
+  given = @scored().filter_map(student => @is_right(student, author))
   out_of = if @seconds[Int(author)] is :waiting | :handed_in_again { 3 } else { 6 }
   if @voided.has(author) or given.is_empty() { return "0/{out_of - 3}" }
   points = if (given.count(it => it), given.size) is (1, 2) | (1, 3) | (2, 3) { 3 } else { 1 }
@@ -101,13 +137,37 @@ fn Game.new(seconds: [Second; 4]) -> Game {
 }
 
 // Returns whether the server accepted it.
-fn Game.take_step(self, step: Step) -> Bool {
+fn Game.take_step(self, step: Step, reason: Str) -> Bool {
   reply = match step {
-    :answer(student, author, is_right) => @students[Int(student)].post_call(
-      Server.quiz.answer(@questions[Int(author)], if is_right { right } else { wrong })
-    )
+    :answer(student, author, choice) =>
+      @students[Int(student)].post_call(Server.quiz.answer(@questions[Int(author)], Int(choice)))
     :void(author) =>
-      @room.teacher.post_call(Server.review.void_question(@questions[Int(author)], "Faulty."))
+      @room.teacher.post_call(Server.review.void_question(@questions[Int(author)], reason))
+    :correct(author, marked) => {
+      seen = @room.standing(@round, @questions[Int(author)])
+      @room.teacher.post_call(
+        Server.disputes.correct_key(seen, [2, 0, 1].filter(i => marked[i]), reason)
+      )
+    }
+    :challenge(student, author) =>
+      @students[Int(student)].post_call(Server.challenges.make(@questions[Int(author)], "Why?"))
+    :withdraw(student, author) => {
+      question_id = @questions[Int(author)]
+      made =
+        @room.dispute(@round, question_id).challenges.first_where(it => it.name == student.name)
+      own = OwnChallenge {
+        id: made?.id else "",
+        question_id,
+        reason: "Why?",
+        settlement: made?.settlement,
+      }
+
+      @students[Int(student)].post_call(Server.challenges.withdraw(Seen.of(own)))
+    }
+    :keep(author) => {
+      seen = @room.standing(@round, @questions[Int(author)])
+      @room.teacher.post_call(Server.disputes.keep_key(seen, reason))
+    }
     :leave_or_return(student) => {
       // Asking is refused for someone who is in the class already.
       asked = @students[Int(student)].post_call(Server.roster.ask_to_join(@room.code()))
@@ -124,21 +184,51 @@ fn Game.take_step(self, step: Step) -> Bool {
   reply.status() == 200
 }
 
+fn in_words(settlement: challenges.Settlement?) -> Text {
+  if settlement is some(settled) { "{settled.ruling.name} {settled.reason}" } else { "open" }
+}
+
+fn Game.author_of(self, question_id: Text) -> Student {
+  Student.all[@questions.find(question_id) else panic("it's in the quiz")]
+}
+
+// All of the challenges, as the teacher sees them.
+fn Game.challenges(self) -> Map<(Student, Student), Text> {
+  var found = Map<(Student, Student), Text>()
+  for dispute in @room.teacher.send(Server.disputes.list(@round)) {
+    for it in dispute.challenges {
+      student = Student.from_name(it.name) else panic("it's a student's")
+      found[(student, @author_of(dispute.standing.question_id))] = in_words(it.settlement)
+    }
+  }
+
+  found
+}
+
 // Everyone first has a go at every question, so that the later steps have scores to change.
-fn first_answers(picks: [Pick; 16]) -> List<Step> {
+fn first_answers(picks: [Choice?; 16]) -> List<Step> {
   var steps = List<Step>()
   for i, pick in picks {
-    if pick is not :skip {
-      steps.push(:answer(Student.all[i / 4], Student.all[i % 4], pick is :hit))
+    if pick is some(choice) {
+      steps.push(:answer(Student.all[i / 4], Student.all[i % 4], choice))
     }
   }
 
   steps
 }
 
+// Likewise, some challenge as soon as the round closes, so that there's something to settle.
+fn first_challenges(are_made: [Bool; 8]) -> List<Step> {
+  List
+    .filled_by(8, i => i)
+    .filter(i => are_made[i])
+    .map(i => Step.challenge(Student.all[i % 4], Student.all[i / 4]))
+}
+
 test "the server scores any round as a plain model does" (
   seconds: [Second; 4],
-  picks: [Pick; 16],
+  picks: [Choice?; 16],
+  challenged: [Bool; 8],
   during: Steps,
   afterward: Steps,
 ) {
@@ -146,13 +236,26 @@ test "the server scores any round as a plain model does" (
   play(() => {
     game = Game(seconds)
     var model = Model { seconds }
-    for step in first_answers(picks) + during + [Step.close] + afterward {
-      expect game.take_step(step) == model.take_step(step)
+    steps = first_answers(picks) + during + [Step.close] + first_challenges(challenged) + afterward
+    for i, step in steps {
+      expect game.take_step(step, "at {i}") == model.take_step(step, "at {i}")
+      expect game.challenges() == model.challenges
       expect scores_seen_by(game.room.teacher, game.round)
         == model.scored().map(it => model.line_for(it))
     }
 
+    open = model.challenges.count((_, it) => it == "open")
+    to_do = game.room.teacher.send(Server.rounds.one(game.round)).to_do
+    expect if open == 0 { to_do is none } else { to_do == some(:settle(open)) }
     for student in model.in_class {
+      told = game.students[Int(student)].send(Server.challenges.mine(game.round))
+      var made = copy model.challenges
+      made.retain((key, _) => key.0 == student)
+      expect Map.of(
+        told,
+        it => ((student, game.author_of(it.question_id)), in_words(it.settlement)),
+      ) == made
+
       own = model.scored().filter(it => it == student).map(it => model.line_for(it))
       expect scores_seen_by(game.students[Int(student)], game.round) == own
     }
