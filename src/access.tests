@@ -3,8 +3,10 @@ import server/access_test { Customer }
 import server/scenarios { Reply, TestClient, anonymous, wait }
 import server/two_worlds
 import ./account { joined, signed_in }
+import ./challenges { challenge, seen_by }
 import ./classes
 import ./classroom { Classroom, plan_for, right, wording_of, write, wrong }
+import ./disputes
 import ./main { play }
 import ./people { invited }
 import ./quiz { Quiz, opened_quiz, written_quiz }
@@ -84,15 +86,16 @@ test "each other route keeps classes apart, and students out of what's the teach
 const not_for_students = """
   /_calls/* except {account_routes} /_calls/classes/mine /_calls/classes/one /_calls/quiz/*
   /_calls/results/of_round /_calls/roster/ask_to_join /_calls/rounds/list /_calls/rounds/one
-  /_calls/rounds/under_way /_calls/writing/*
+  /_calls/rounds/under_way /_calls/writing/* /_calls/challenges/*
   """
 
-// Makes a class with a round in each stage, and one that's empty.
+// Makes a class with a round in each stage, and one that's empty. The test reads the oldest, so
+// that's the closed one, which has the most to show.
 fn set_up_class(name: Str) -> Customer {
   room = Classroom(teacher_name: name, name: "Class of {name}")
   (ann, bo, leaver) =
     (room.enroll("ann-{name}"), room.enroll("bo-{name}"), room.enroll("left-{name}"))
-  for stage in Stage.all {
+  for stage in Stage.all.reversed() {
     round_id = room.start_round("Round of {name}")
     if stage is :writing { work_on_drafts(room, ann, round_id, "Draft of {name}") }
     question_id = room.approved(ann, round_id, "Question of {name}")
@@ -100,7 +103,9 @@ fn set_up_class(name: Str) -> Customer {
     room.open_quiz(round_id)
     _ = bo.send(Server.quiz.sheet(round_id))
     bo.send(Server.quiz.answer(question_id, right))
-    if stage is :closed { room.close(round_id) }
+    if stage is :answering { continue }
+    room.close(round_id)
+    dispute(room, ann, bo, round_id, question_id, "Challenge of {name}")
   }
 
   _ = room.start_round("Empty round of {name}")
@@ -121,6 +126,23 @@ fn work_on_drafts(room: Classroom, author: TestClient, round_id: Str, prompt: St
   _ = author.send(Server.writing.mine(round_id))
 }
 
+// Nor these. It leaves one challenge settled and one open.
+fn dispute(
+  room: Classroom,
+  first: TestClient,
+  second: TestClient,
+  round_id: Str,
+  id: Str,
+  reason: Str,
+) {
+  room.correct(round_id, id, [wrong, right])
+  challenge(first, id, reason)
+  room.keep(round_id, id)
+  challenge(second, id, reason)
+  second.send(Server.challenges.withdraw(seen_by(second, round_id, id)))
+  challenge(second, id, reason)
+}
+
 // ## Secrets
 
 // two_worlds can't always make up these calls, so a scene ends with its outsider trying them.
@@ -132,6 +154,7 @@ fn pry(outsider: TestClient, room: Classroom, round_id: Str, question_id: Str) {
   _ = outsider.post_call(Server.rounds.open_quiz(room.lineup(round_id)))
   _ = outsider.post_call(Server.rounds.replan(round_id, Edit.of(plan, plan)))
   _ = outsider.post_call(Server.writing.revise(question_id, Edit.of(wording, wording)))
+  _ = outsider.post_call(Server.challenges.make(question_id, "Whose is it?"))
 }
 
 test "before closing, a classmate can't tell what a key is, even by answering" with scenarios {
@@ -293,6 +316,44 @@ test "after closing, a student can't tell which classmate got a question right" 
 
     room.close(round_id)
     pry(ann, room, round_id, a1)
+  })
+}
+
+test "before closing, not even its author can tell that a key was corrected" with scenarios {
+  set_time_limit(5m)
+  two_worlds.run(play, worlds => {
+    Quiz { room, round: round_id, ann, bo, a1, .. } = opened_quiz()
+    bo.send(Server.quiz.answer(a1, wrong))
+    correcting = Server.disputes.correct_key(room.standing(round_id, a1), [wrong], "Typo.")
+    _ = worlds.secretly(
+      owner: room.teacher,
+      outsiders: [ann, bo],
+      () => room.teacher.post_call(correcting),
+    )
+    for outsider in [ann, bo] {
+      _ = outsider.post_call(correcting)
+      pry(outsider, room, round_id, a1)
+    }
+  })
+}
+
+test "not even its author can tell that a question was challenged, or what the reply was"
+    with scenarios {
+  set_time_limit(10m)
+  is_settled = each(false, true)
+  two_worlds.run(play, worlds => {
+    Quiz { room, round: round_id, ann, bo, a1, .. } = opened_quiz()
+    room.close(round_id)
+    keeping = Server.disputes.keep_key(room.standing(round_id, a1), "Is anyone there?")
+    _ = worlds.secretly(owner: bo, outsiders: [ann], () => {
+      reply = bo.post_call(Server.challenges.make(a1, "A is right."))
+      if is_settled { room.keep(round_id, a1) }
+      reply
+    })
+
+    _ = ann.post_call(keeping)
+    pry(ann, room, round_id, a1)
+    ann.send(Server.challenges.withdraw(seen_by(ann, round_id, a1)))
   })
 }
 
