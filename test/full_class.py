@@ -16,6 +16,7 @@ class Question:
     id: str
     author: Person
     key: int
+    right: set
     answers: dict = field(default_factory=dict)
 
 
@@ -38,7 +39,8 @@ def fill_class(teacher, class_id):
 def write(author, round_id):
     key = random.randrange(len(CHOICES))
     typed = {"prompt": "?" * 500, "choices": CHOICES, "right_choice": key, "explanation": "." * 1000}
-    return Question(author.call("writing/hand_in", round_id=round_id, typed=typed), author, key)
+    question_id = author.call("writing/hand_in", round_id=round_id, typed=typed)
+    return Question(question_id, author, key, {key})
 
 
 def choose_answers(question, students):
@@ -57,18 +59,51 @@ def take_quiz(student, questions):
 
 def worth(question):
     given = list(question.answers.values())
-    share = Fraction(given.count(question.key), len(given))
+    share = Fraction(sum(choice in question.right for choice in given), len(given))
     return 3 if Fraction(1, 3) <= share <= Fraction(2, 3) else 1
 
 
 def expected_scores(student, questions):
     own = [question for question in questions if question.author is student]
     others = [question for question in questions if question.author is not student]
-    right = sum(question.answers.get(student) == question.key for question in others)
+    right = sum(question.answers.get(student) in question.right for question in others)
     return (
         {"points": right, "out_of": len(others)},
         {"points": sum(map(worth, own)), "out_of": 3 * len(own)},
     )
+
+
+def timed(person, export, **arguments):
+    began = time.monotonic()
+    reply = person.call(export, **arguments)
+    print(f"{export} took {1000 * (time.monotonic() - began):.0f} ms.")
+    return reply
+
+
+def check_scores(teacher, students, class_id, round_id, questions):
+    totals = timed(teacher, "results/gradebook", class_id=class_id)["totals"]
+    for student, row in zip(students, totals, strict=True):
+        assert (row["answering"], row["writing"]) == expected_scores(student, questions), row
+        assert student.call("results/of_round", round_id=round_id)["scores"] == [row]
+
+
+def challenge_all(student, questions):
+    for question in questions:
+        student.call("challenges/make", question_id=question.id, reason="?" * 500)
+
+
+def settle_all(teacher, round_id, questions):
+    disputes = timed(teacher, "disputes/list", round_id=round_id)
+    standings = {it["standing"]["question_id"]: it["standing"] for it in disputes}
+    for question in questions:
+        seen = standings[question.id]
+        assert len(seen["open"]) == STUDENTS
+        marked = random.sample(range(len(CHOICES)), random.randrange(1, len(CHOICES)))
+        if set(marked) == question.right or random.random() < 0.3:
+            teacher.call("disputes/keep_key", seen=seen, reply="." * 500)
+        else:
+            teacher.call("disputes/correct_key", seen=seen, marked=marked, reason="." * 500)
+            question.right = set(marked)
 
 
 def play(teacher):
@@ -90,12 +125,21 @@ def play(teacher):
     teacher.call("rounds/close", round_id=round_id)
     teacher.call("review/void_question", question_id=questions.pop().id, reason="Faulty.")
 
-    began = time.monotonic()
-    totals = teacher.call("results/gradebook", class_id=class_id)["totals"]
-    print(f"Scoring the round took {1000 * (time.monotonic() - began):.0f} ms.")
-    for student, row in zip(students, totals, strict=True):
-        assert (row["answering"], row["writing"]) == expected_scores(student, questions), row
-        assert student.call("results/of_round", round_id=round_id)["scores"] == [row]
+    check_scores(teacher, students, class_id, round_id, questions)
+
+    with ThreadPoolExecutor(STUDENTS) as all_at_once:
+        list(all_at_once.map(lambda student: challenge_all(student, questions), students))
+    [card] = timed(teacher, "rounds/under_way")
+    assert card["to_do"] == {"settle": STUDENTS * len(questions)}, card
+    check_scores(teacher, students, class_id, round_id, questions)
+
+    timed(teacher, "review/void_question", question_id=questions.pop().id, reason="Faulty.")
+    settle_all(teacher, round_id, questions)
+    assert teacher.call("rounds/under_way") == []
+    own = timed(students[0], "challenges/mine", round_id=round_id)
+    assert len(own) == len(questions) + 1 and all(it["settlement"] for it in own)
+    timed(teacher, "disputes/list", round_id=round_id)
+    check_scores(teacher, students, class_id, round_id, questions)
 
 
 random.seed(1)
