@@ -170,8 +170,24 @@ pub fn own_challenge(db: State, user: User, round_id: Str, question_id: Str) -> 
 
 // Everyone's challenges to a question. Only the teacher gets any.
 pub fn challenges(db: State, user: User, question_id: Str) -> List<(ChallengeKey, Challenge)> {
+  claim if is_taught_by(db, user, question_id) {
+    identical(result, records.challenges(db, question_id))
+  } else {
+    result.is_empty()
+  }
+
   (found, _) = question_as_teacher(db, user, question_id) catch _ { return [] }
-  db.challenges.all().under((found.round_id, question_id)).to_list()
+  all = db.challenges.all().under((found.round_id, question_id)).to_list()
+  prove every (key, _) in all {
+    db.questions.row(question_id)?.round_id == key.0 and key.1 == question_id
+  }
+
+  prove every row in all {
+    any other in db.challenges.entries() { identical(other, row) }
+  }
+
+  proof same_members_sorted(all, records.challenges(db, question_id), (a, b) => a.0 < b.0)
+  all
 }
 
 // Only the teacher is told of any.
@@ -211,9 +227,7 @@ pub fn correction(db: State, user: User, question_id: Str) -> Correction? {
 // The choices that count as right, for those who can see the results.
 pub fn right_choices(db: State, user: User, question_id: Str) -> List<Int> {
   claim if is_revealed_to(db, user, question_id) {
-    every choice: Int {
-      result.has(choice) == records.is_right(db, question_id, choice)
-    }
+    records.are_right_choices(result, db, question_id)
   }
 
   if correction(db, user, question_id) is some(latest) { return latest.right_choices }

@@ -1,5 +1,6 @@
-// Rule 12 of NOTES.md: once a round has closed, only voiding a question can change its scores.
-// `State.rules` proves `stay_as_they_were` of every change, and this goes from there to the scores.
+// Rule 12 of NOTES.md: once a round has closed, only voiding a question or correcting its key can
+// change its scores. `State.rules` proves `stay_as_they_were` of every change, and this goes from
+// there to the scores.
 part proofs/closed_rounds
 
 import ./fair_scores
@@ -59,9 +60,15 @@ spec fn still_standing(before: State, after: State, round_id: Str) -> [(Text, Qu
   records.quiz(before, round_id).filter(((id, _)) => after.questions.row(id)?.status != :voided)
 }
 
-// The same students are scored, on the old keys and answers of the questions that still stand, and
-// with as many missing. So if none was voided, every score is just what it was.
-pub proof fn only_voiding_changes_scores(
+// The old rows, with only the corrections brought up to date.
+spec fn corrected(before: State, after: State) -> State {
+  State { ..before, corrections: after.corrections }
+}
+
+// The same students are scored, on the old keys and answers of the questions that still stand, with
+// their latest corrections and with as many missing. So if none was voided or corrected, every
+// score is just what it was.
+pub proof fn only_voiding_and_correcting_change_scores(
   before: State,
   after: State,
   round_id: Text,
@@ -74,9 +81,10 @@ pub proof fn only_voiding_changes_scores(
   spec missing = fair_scores.missing(before, round_id, student_id)
   claim identical(records.roster(after, round_id), roster)
   claim fair_scores.of(after, round_id, student_id)
-    == fair_scores.over(before, standing, roster, student_id, missing)
+    == fair_scores.over(corrected(before, after), standing, roster, student_id, missing)
   claim if (every (id, question) in records.quiz(before, round_id) {
     after.questions.row(id)?.status == question.status
+      and identical(after.corrections.row(id), before.corrections.row(id))
   }) {
     fair_scores.of(after, round_id, student_id) == fair_scores.of(before, round_id, student_id)
   }
@@ -84,7 +92,13 @@ pub proof fn only_voiding_changes_scores(
   as_many_are_missing(before, after, round_id, student_id)
   lists_the_quiz(before, round_id)
   same_questions_stand(before, after, round_id)
-  they_score_the_same(before, after, standing, roster, student_id, missing)
+  they_score_the_same(corrected(before, after), after, standing, roster, student_id, missing)
+  if (every (id, _) in standing {
+    identical(after.corrections.row(id), before.corrections.row(id))
+  }) {
+    they_score_the_same(before, after, standing, roster, student_id, missing)
+  }
+
   fair_scores.voided_questions_drop_out(
     after,
     records.quiz(after, round_id),

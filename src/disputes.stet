@@ -4,8 +4,9 @@ import server/backend { User }
 import server/private_rows { Private }
 import ./access
 import ./account
+import ./records
 import ./review { Reason }
-import ./state { Challenge, Correction, Question, State }
+import ./state { Challenge, ChallengeKey, Correction, Question, State }
 
 pub type Settlement = state.Settlement
 
@@ -89,6 +90,11 @@ export mutation keep_key(user: User, edit db: State, seen: Seen<Standing>, reply
 
 // Settles all of a question's open challenges.
 pub fn settle(edit db: State, user: User, question_id: Str, settlement: Settlement) {
+  proved require records.round_of(db, question_id) is some(round)
+    and records.teaches(db, user, round.class_id)
+  claim identical(db, State { ..old db, challenges: db.challenges })
+  claim are_settled(old db, db, question_id, settlement)
+
   for (key, challenge) in access.challenges(db, user, question_id) {
     if challenge.settlement is none {
       db.challenges.put(key, Challenge { ..challenge, settlement })
@@ -121,4 +127,25 @@ fn under_dispute(db: State, user: User, seen: Seen<Standing>) -> Question {
     message: "This question has changed since you began. Take another look, and then save again.",
   )
   question
+}
+
+// ## What the claims mean
+
+// Each open challenge to the question now has this settlement, and no other challenge has changed.
+pub spec fn are_settled(
+  before: State,
+  after: State,
+  question_id: Str,
+  settlement: Settlement,
+) -> Bool {
+  every key: ChallengeKey {
+    if before.challenges.row(key) is some(was)
+        and was.settlement is none
+        and key.1 == question_id
+        and before.questions.row(question_id)?.round_id == key.0 {
+      identical(after.challenges.row(key), some(Challenge { ..was, settlement }))
+    } else {
+      identical(after.challenges.row(key), before.challenges.row(key))
+    }
+  }
 }

@@ -97,12 +97,74 @@ spec fn drops_out(db: State, row: (Text, Question), roster: [Text]) -> Bool {
   }
 }
 
+// Rule 18. `other` may have any challenges, and may have come to the same right choices by any keys
+// and corrections, as by having had them from the start.
+pub proof fn only_present_right_choices_count(
+  db: State,
+  other: State,
+  round_id: Str,
+  student_id: Str,
+) {
+  require identical(other, State {
+    ..db,
+    keys: other.keys,
+    corrections: other.corrections,
+    challenges: other.challenges,
+  })
+
+  require every (id, _) in records.quiz(db, round_id) {
+    every choice: Int {
+      records.is_right(other, id, choice) == records.is_right(db, id, choice)
+    }
+  }
+
+  claim of(other, round_id, student_id) == of(db, round_id, student_id)
+
+  spec roster = records.roster(db, round_id)
+  spec quiz = records.quiz(db, round_id)
+  scores_the_same_quiz(db, other, round_id, student_id)
+  prove every row in quiz {
+    from_one(other, row, roster, student_id) == from_one(db, row, roster, student_id)
+  } by {
+    prove records.right_answers(other, row.0, roster) == records.right_answers(db, row.0, roster)
+  }
+
+  add_up_the_same(db, other, quiz, roster, student_id, missing(db, round_id, student_id))
+}
+
 // ## Harm that the rules mustn't do
 
 pub proof fn nobody_gets_over_full_marks(db: State, round_id: Str, student_id: Str) {
   spec scores = of(db, round_id, student_id)
   claim 0 <= scores.right <= scores.could_take
   claim 0 <= scores.writing_points <= scores.writing_out_of
+}
+
+// No correction changes what a score is out of.
+pub proof fn corrections_keep_what_scores_are_out_of(
+  db: State,
+  other: State,
+  round_id: Str,
+  student_id: Str,
+) {
+  require identical(other, State { ..db, corrections: other.corrections })
+
+  spec was = of(db, round_id, student_id)
+  spec now = of(other, round_id, student_id)
+  claim now.could_take == was.could_take and now.writing_out_of == was.writing_out_of
+
+  spec roster = records.roster(db, round_id)
+  spec quiz = records.quiz(db, round_id)
+  scores_the_same_quiz(db, other, round_id, student_id)
+  prove every row in quiz {
+    from_one(other, row, roster, student_id).writing_out_of
+      == from_one(db, row, roster, student_id).writing_out_of
+  }
+
+  prove every row in quiz {
+    from_one(other, row, roster, student_id).could_take
+      == from_one(db, row, roster, student_id).could_take
+  }
 }
 
 // Everyone's scores are what they'd be if the voided questions had never been asked for.

@@ -2,7 +2,7 @@
 // its helpers can't change a claim too.
 import server/backend { User }
 import server/private_rows
-import ./state { Correction, Key, Question, Round, State }
+import ./state { Challenge, ChallengeKey, Correction, Key, Question, Round, State }
 
 // Rank 1 is a teacher's.
 pub spec fn teaches(db: State, user: User, class_id: Str) -> Bool {
@@ -74,6 +74,12 @@ pub spec fn is_right(db: State, question_id: Str, choice: Int) -> Bool {
   key(db, question_id)?.choice == choice
 }
 
+pub spec fn are_right_choices(choices: [Int], db: State, question_id: Str) -> Bool {
+  opaque
+
+  every choice: Int { choices.has(choice) == is_right(db, question_id, choice) }
+}
+
 pub spec fn answer(db: State, question_id: Str, student_id: Str) -> Int? {
   stored = try db.answers.row((question_id, student_id))
   stored.read(private_rows.read_as(student_id))
@@ -94,4 +100,10 @@ pub spec fn right_answers(db: State, question_id: Str, student_ids: [Text]) -> I
   student_ids.count(id => {
     answer(db, question_id, id) is some(picked) and is_right(db, question_id, picked)
   })
+}
+
+// The challenges to a question, open or settled.
+pub spec fn challenges(db: State, question_id: Str) -> [(ChallengeKey, Challenge)] {
+  question = db.questions.row(question_id) else return []
+  db.challenges.entries().filter(((key, _)) => key.0 == question.round_id and key.1 == question_id)
 }

@@ -74,6 +74,8 @@ fn result_of(
 ) -> QuestionResult {
   claim result.number == number
   claim if db.rounds.row(row.1.round_id) == round
+      and db.questions.row(row.0) == row.1
+      and may_get_results(db, user, row.1.round_id)
       and is_outcome_of(outcome, db, user, row.1.round_id, row) {
     shows_how_it_went(result, db, user, row)
   }
@@ -305,9 +307,7 @@ spec fn shows_how_it_went(
     and shown.submission.wording.choices == question.choices
     and shown.submission.wording.right_choice == key.choice
     and shown.submission.wording.explanation == key.explanation
-    and (every choice: Int {
-      shown.right_choices.has(choice) == records.is_right(db, id, choice)
-    })
+    and records.are_right_choices(shown.right_choices, db, id)
     and shown.correction_reason == records.correction(db, id)?.reason
     and (shown.author is none or records.teaches(db, user, round.class_id))
     and shown.is_own == (question.author_id == user.id)

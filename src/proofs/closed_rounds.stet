@@ -74,6 +74,10 @@ proof fn they_score_the_same(
 ) {
   require keys_stay(before, after) and answers_stay(before, after)
   require every (id, _) in questions { is_in_closed(before, before.questions.row(id)) }
+  require every (id, _) in questions {
+    identical(after.corrections.row(id), before.corrections.row(id))
+  }
+
   claim fair_scores.over(after, questions, roster, student_id, missing)
     == fair_scores.over(before, questions, roster, student_id, missing)
 

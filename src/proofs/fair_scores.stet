@@ -40,3 +40,38 @@ proof fn one_fewer(db: State, all: [(Text, Question)], at: Size, roster: [Text],
     == rest.sum(row => from_one(db, row, roster, id).writing_out_of)
       + from_one(db, all[at], roster, id).writing_out_of
 }
+
+// Keys, corrections and challenges don't decide who is scored, or on which questions.
+proof fn scores_the_same_quiz(db: State, other: State, round_id: Str, id: Str) {
+  require identical(other, State {
+    ..db,
+    keys: other.keys,
+    corrections: other.corrections,
+    challenges: other.challenges,
+  })
+
+  spec quiz = records.quiz(db, round_id)
+  spec roster = records.roster(db, round_id)
+  claim of(db, round_id, id) == over(db, quiz, roster, id, missing(db, round_id, id))
+  claim of(other, round_id, id) == over(other, quiz, roster, id, missing(db, round_id, id))
+
+  prove identical(records.quiz(other, round_id), quiz)
+  prove identical(records.roster(other, round_id), roster)
+  prove missing(other, round_id, id) == missing(db, round_id, id)
+}
+
+proof fn add_up_the_same(
+  db: State,
+  other: State,
+  questions: [(Text, Question)],
+  roster: [Text],
+  id: Str,
+  missing_count: Int,
+) {
+  require every row in questions {
+    from_one(other, row, roster, id) == from_one(db, row, roster, id)
+  }
+
+  claim over(other, questions, roster, id, missing_count)
+    == over(db, questions, roster, id, missing_count)
+}

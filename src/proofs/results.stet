@@ -8,12 +8,12 @@ spec fn is_outcome_of(
   round_id: Str,
   row: (Text, Question),
 ) -> Bool {
+  opaque
+
   (id, question) = row
   outcome.author_id == question.author_id
     and outcome.status == question.status
-    and (every choice: Int {
-      outcome.right_choices.has(choice) == records.is_right(db, id, choice)
-    })
+    and records.are_right_choices(outcome.right_choices, db, id)
     and access.are_all_answers(outcome.answers, db, id, records.roster(db, round_id))
     and every student_id: Text {
       outcome.answer_by.get(student_id)
