@@ -3,8 +3,9 @@ import calls { Seen }
 import codec
 import server/backend { After, Tx, User }
 import ./access
+import ./records
 import ./review { Reason }
-import ./state { Challenge, State }
+import ./state { Challenge, ChallengeKey, State }
 
 pub type Ruling = state.Ruling
 pub type Settlement = state.Settlement
@@ -34,6 +35,16 @@ pub NewChallenge is backend.Change {
 }
 
 pub fn NewChallenge.add_to(self, edit db: State, user: User) {
+  spec key = key_of(old db, user, @question_id)
+  claim succeeds
+    == (may_challenge(old db, user, @question_id) and (old db).challenges.row(key) is none)
+  claim if succeeds {
+    db.challenges.row(key) == Challenge { id: @id, reason: @reason }
+  }
+
+  claim identical(db, State { ..old db, challenges: db.challenges })
+  claim db.challenges.differs_only_at((old db).challenges, key)
+
   (question, _) = access.question_as_challenger(db, user, @question_id)
   review.check_counts(question)
   if access.own_challenge(db, user, question.round_id, @question_id) is not none {
@@ -47,6 +58,11 @@ pub fn NewChallenge.add_to(self, edit db: State, user: User) {
 }
 
 export mutation withdraw(user: User, edit db: State, seen: Seen<OwnChallenge>) {
+  spec key = key_of(old db, user, seen.value.question_id)
+  claim if succeeds { db.challenges.row(key) is none }
+  claim identical(db, State { ..old db, challenges: db.challenges })
+  claim db.challenges.differs_only_at((old db).challenges, key)
+
   question_id = seen.value.question_id
   (question, _) = access.question_as_challenger(db, user, question_id)
   own = own_challenge(db, user, question.round_id, question_id)
@@ -58,4 +74,17 @@ export mutation withdraw(user: User, edit db: State, seen: Seen<OwnChallenge>) {
 
   seen.check_unchanged(own)
   db.challenges.remove((question.round_id, question_id, user.id))
+}
+
+spec fn key_of(db: State, user: User, question_id: Text) -> ChallengeKey {
+  (db.questions.row(question_id)?.round_id else "", question_id, user.id)
+}
+
+// It makes no difference who wrote the question.
+spec fn may_challenge(db: State, user: User, question_id: Str) -> Bool {
+  round = records.round_of(db, question_id) else return false
+  records.is_student(db, user.id, round.class_id)
+    and round.stage is :closed
+    and round.closing_roster.has(user.id)
+    and db.questions.row(question_id)?.status == :approved
 }

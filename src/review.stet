@@ -50,6 +50,10 @@ export mutation send_back(user: User, edit db: State, seen: Seen<Submission>, re
 export mutation void_question(user: User, edit db: State, question_id: Text, reason: Reason) {
   claim succeeds == may_void(old db, user, question_id)
   claim if succeeds { db.questions.row(question_id)?.status == :voided }
+  claim if succeeds {
+    disputes.are_settled(old db, db, question_id, Settlement { ruling: :voided, reason })
+  }
+
   claim every id: Text {
     id == question_id or db.questions.row(id) == (old db).questions.row(id)
   }
