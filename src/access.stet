@@ -192,8 +192,17 @@ pub fn challenges(db: State, user: User, question_id: Str) -> List<(ChallengeKey
 
 // Only the teacher is told of any.
 pub fn count_open_challenges(db: State, user: User, round_id: Str, its_round: Round) -> Int {
+  claim result
+    == if records.teaches(db, user, its_round.class_id) {
+      records.open_challenges(db, round_id).size
+    } else {
+      0
+    }
+
   if not teaches(db, user, its_round.class_id) { return 0 }
-  db.challenges.count_by(it => it.open_in_round, round_id)
+  keys = db.challenges.all_with_key(it => it.open_in_round, round_id).keys()
+  proof same_members_sorted(keys, records.open_challenges(db, round_id), (a, b) => a < b)
+  keys.size
 }
 
 // ## Secrets

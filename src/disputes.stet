@@ -1,10 +1,14 @@
 // What the teacher does about a key that's in doubt.
+part proofs/disputes
+
 import calls { Seen }
 import server/backend { User }
 import server/private_rows { Private }
 import ./access
 import ./account
+import ./privacy
 import ./records
+import ./results
 import ./review { Reason }
 import ./state { Challenge, ChallengeKey, Correction, Question, State }
 

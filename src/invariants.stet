@@ -68,18 +68,20 @@ pub fn corrections_are_choices(
   after.corrections.all_changes(before.corrections, (id, _, now) => {
     stored = now else return true
     question = after.questions.get(id) else return false
+    round = after.rounds.get(question.round_id) else return false
     right = choices_in(stored) else return false
-    0 < right.size < question.choices.size
+    round.stage is not :writing
+      and 0 < right.size < question.choices.size
       and right.all(choice => 0 <= choice < question.choices.size)
   })
 }
 
 // ## What the checks add up to
 // The checks only see the rows that a change edits. These are proved of all the rows, so an answer
-// can't be stranded by a change to its question.
+// or a correction can't be stranded by a change to its question.
 
 pub proof fn new_state_fits() {
-  claim every_key_fits(State {}) and every_answer_fits(State {})
+  claim every_key_fits(State {}) and every_answer_fits(State {}) and every_correction_fits(State {})
 }
 
 pub spec fn every_key_fits(db: State) -> Bool {
@@ -103,4 +105,19 @@ spec fn answer_fits(db: State, question_id: Str, student_id: Str) -> Bool {
   round.stage is not :writing
     and question.author_id != student_id
     and 0 <= choice < question.choices.size
+}
+
+pub spec fn every_correction_fits(db: State) -> Bool {
+  every id: Text {
+    if db.corrections.row(id) is not none { correction_fits(db, id) }
+  }
+}
+
+spec fn correction_fits(db: State, question_id: Str) -> Bool {
+  question = db.questions.row(question_id) else return false
+  round = db.rounds.row(question.round_id) else return false
+  latest = records.correction(db, question_id) else return false
+  round.stage is not :writing
+    and 0 < latest.right_choices.size < question.choices.size
+    and every choice in latest.right_choices { 0 <= choice < question.choices.size }
 }

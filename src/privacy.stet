@@ -1,9 +1,12 @@
-// Rules 2 and 3 of NOTES.md: no reply or refusal depends on a key or an answer that its caller may
-// not see. Each function makes the same call in two States that differ only in those. Nothing calls
-// them, and `stet prove` proves them. Add one for each new query.
+// Rules 2, 3 and 21 of NOTES.md: no reply or refusal depends on a key, a correction, an answer or a
+// challenge that its caller may not see. Each function makes the same call in two States that
+// differ only in those. Nothing calls them, and `stet prove` proves them. Add one for each new
+// query.
 import calls { Edit, Seen }
 import server/backend { User }
+import ./challenges { NewChallenge, OwnChallenge }
 import ./classes
+import ./disputes { Standing }
 import ./invariants
 import ./quiz
 import ./records
@@ -11,13 +14,28 @@ import ./results
 import ./review { Reason }
 import ./roster
 import ./rounds
-import ./state { State }
+import ./state { ChallengeKey, State }
 import ./to_do
 import ./writing { NewQuestion, Submission, Wording }
 
-// Any other key or answer may be different in the two, or be missing from one.
+// Any other key, correction, answer or challenge may be different in the two, or be missing from
+// one.
 pub spec fn look_alike(a: State, b: State, user: User) -> Bool {
-  identical(b, State { ..a, keys: b.keys, answers: b.answers })
+  identical(b, State {
+    ..a,
+    keys: b.keys,
+    corrections: b.corrections,
+    answers: b.answers,
+    challenges: b.challenges,
+  })
+    and (every id: Text {
+      if is_open_to(a, user, id) { identical(a.corrections.row(id), b.corrections.row(id)) }
+    })
+    and (every id: ChallengeKey {
+      if teaches_round(a, user, id.0) or id.2 == user.id {
+        identical(a.challenges.row(id), b.challenges.row(id))
+      }
+    })
     and (every id: Text {
       if is_open_to(a, user, id) or a.questions.row(id)?.author_id == user.id {
         identical(a.keys.row(id), b.keys.row(id))
@@ -36,6 +54,10 @@ spec fn is_open_to(db: State, user: User, question_id: Str) -> Bool {
     or (records.is_student(db, user.id, round.class_id) and round.stage is :closed)
 }
 
+spec fn teaches_round(db: State, user: User, round_id: Str) -> Bool {
+  db.rounds.row(round_id) is some(round) and records.teaches(db, user, round.class_id)
+}
+
 type Reply<T, E> = sent(T) | refused(E)
 
 fn reply_to<T, E>(call: fn() -> T fails E) -> Reply<T, E> {
@@ -47,6 +69,13 @@ fn reply_to<T, E>(call: fn() -> T fails E) -> Reply<T, E> {
 inline fn read_alike<T, E>(a: State, b: State, query: fn(State) -> T fails E) -> ProofOnly<Bool> {
   (first, second) = (reply_to(() => query(a)), reply_to(() => query(b)))
   proof_only(identical(first, second))
+}
+
+pub fn challenges_mine(a: State, b: State, user: User, id: Text) -> ProofOnly<Bool> fails nothing {
+  proved require look_alike(a, b, user)
+  claim result
+
+  read_alike(a, b, db => challenges.mine(user, db, id))
 }
 
 pub fn classes_mine(a: State, b: State, user: User) -> ProofOnly<Bool> fails nothing {
@@ -61,6 +90,14 @@ pub fn classes_one(a: State, b: State, user: User, id: Text) -> ProofOnly<Bool> 
   claim result
 
   read_alike(a, b, db => classes.one(user, db, id))
+}
+
+pub fn disputes_list(a: State, b: State, user: User, id: Text) -> ProofOnly<Bool> fails nothing {
+  proved require look_alike(a, b, user)
+  claim result
+
+  proof disputes.lists_alike(a, b, user, id)
+  read_alike(a, b, db => disputes.list(user, db, id))
 }
 
 pub fn quiz_sheet(a: State, b: State, user: User, id: Text) -> ProofOnly<Bool> fails nothing {
@@ -113,6 +150,7 @@ pub fn rounds_one(a: State, b: State, user: User, id: Text) -> ProofOnly<Bool> f
   proved require look_alike(a, b, user)
   claim result
 
+  proof rounds.ones_alike(a, b, user, id)
   read_alike(a, b, db => rounds.one(user, db, id))
 }
 
@@ -138,7 +176,7 @@ pub fn writing_mine(a: State, b: State, user: User, id: Text) -> ProofOnly<Bool>
   read_alike(a, b, db => writing.mine(user, db, id))
 }
 
-// ## Mutations of a question or an answer
+// ## Mutations of a question, an answer or a challenge
 // A caller could otherwise test a guess at a key by how it's refused. The two States also have to
 // look alike afterward, so that no secret is copied to where a query would show it.
 
@@ -151,6 +189,59 @@ inline fn write_alike<T, E>(
   first = reply_to(() => mutation(edit a))
   second = reply_to(() => mutation(edit b))
   proof_only(identical(first, second) and look_alike(a, b, user))
+}
+
+pub fn challenges_make(
+  edit a: State,
+  edit b: State,
+  user: User,
+  challenge: NewChallenge,
+) -> ProofOnly<Bool> fails nothing {
+  proved require look_alike(a, b, user)
+  claim result
+
+  write_alike(edit a, edit b, user, db => challenge.add_to(edit db, user))
+}
+
+pub fn challenges_withdraw(
+  edit a: State,
+  edit b: State,
+  user: User,
+  seen: Seen<OwnChallenge>,
+) -> ProofOnly<Bool> fails nothing {
+  proved require look_alike(a, b, user)
+  claim result
+
+  write_alike(edit a, edit b, user, db => challenges.withdraw(user, edit db, seen))
+}
+
+pub fn disputes_correct_key(
+  edit a: State,
+  edit b: State,
+  user: User,
+  seen: Seen<Standing>,
+  marked: List<Int>,
+  reason: Reason,
+) -> ProofOnly<Bool> fails nothing {
+  proved require look_alike(a, b, user)
+  claim result
+
+  proof disputes.standings_alike(a, b, user, seen.value.question_id)
+  write_alike(edit a, edit b, user, db => disputes.correct_key(user, edit db, seen, marked, reason))
+}
+
+pub fn disputes_keep_key(
+  edit a: State,
+  edit b: State,
+  user: User,
+  seen: Seen<Standing>,
+  reply: Reason,
+) -> ProofOnly<Bool> fails nothing {
+  proved require look_alike(a, b, user)
+  claim result
+
+  proof disputes.standings_alike(a, b, user, seen.value.question_id)
+  write_alike(edit a, edit b, user, db => disputes.keep_key(user, edit db, seen, reply))
 }
 
 pub fn quiz_answer(
@@ -204,7 +295,8 @@ pub fn review_void_question(
   write_alike(edit a, edit b, user, db => review.void_question(user, edit db, id, reason))
 }
 
-// `every_answer_fits` holds of any saved State, and shows that the new question has no answers yet.
+// The invariants hold of any saved State, and show that the new question has no answers or
+// correction yet.
 pub fn writing_hand_in(
   edit a: State,
   edit b: State,
@@ -214,6 +306,7 @@ pub fn writing_hand_in(
 ) -> ProofOnly<Bool> fails nothing {
   proved require look_alike(a, b, user)
   proved require invariants.every_answer_fits(a) and invariants.every_answer_fits(b)
+  proved require invariants.every_correction_fits(a) and invariants.every_correction_fits(b)
   claim result
 
   write_alike(edit a, edit b, user, db => question.add_to(edit db, user, now))

@@ -107,3 +107,10 @@ pub spec fn challenges(db: State, question_id: Str) -> [(ChallengeKey, Challenge
   question = db.questions.row(question_id) else return []
   db.challenges.entries().filter(((key, _)) => key.0 == question.round_id and key.1 == question_id)
 }
+
+// The keys of a round's open challenges.
+pub spec fn open_challenges(db: State, round_id: Str) -> [ChallengeKey] {
+  db.challenges.entries()
+    .filter(((key, it)) => key.0 == round_id and it.settlement is none)
+    .map(((key, _)) => key)
+}

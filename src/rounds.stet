@@ -41,13 +41,19 @@ export query under_way(user: User, db: State) -> List<RoundCard> {
 fn open_rounds(db: State, user: User) -> List<(Text, Round)> {
   claim succeeds and every (id, round) in result { may_see(db, user, id, round) }
 
+  counted = all_rounds(db, user)
+    .map(((id, round)) => ((id, round), access.count_open_challenges(db, user, id, round)))
+  counted
+    .filter(((row, to_settle)) => row.1.stage is not :closed or to_settle > 0)
+    .map(((row, _)) => row)
+}
+
+fn all_rounds(db: State, user: User) -> List<(Text, Round)> {
+  claim succeeds and every (id, round) in result { may_see(db, user, id, round) }
+
   access.classes_of(db, user)
     .filter(((class_id, _)) => access.is_in_class(db, user, class_id))
     .flat_map(((class_id, _)) => access.rounds_of(db, user, class_id))
-    .filter(
-      ((id, round)) => round.stage is not :closed
-        or access.count_open_challenges(db, user, id, round) > 0
-    )
 }
 
 export query one(user: User, db: State, round_id: Text) -> RoundCard {

@@ -360,5 +360,9 @@ pub State is saved_state.Stored {
     proved require if invariants.every_answer_fits(before) and checks.have_passed() {
       invariants.every_answer_fits(after)
     }
+
+    proved require if invariants.every_correction_fits(before) and checks.have_passed() {
+      invariants.every_correction_fits(after)
+    }
   }
 }

@@ -165,7 +165,7 @@ proof fn one_more_row(rows: [StudentScores], at: Size) {
 
 // ## The steps that privacy.stet needs
 
-proof fn answers_alike(a: State, b: State, user: User, id: Text) {
+pub proof fn answers_alike(a: State, b: State, user: User, id: Text) {
   require privacy.look_alike(a, b, user)
   claim if access.answers(a, user, id) returns x and access.answers(b, user, id) returns y {
     identical(x, y)

@@ -8,11 +8,29 @@ spec fn may_see(db: State, user: User, id: Str, round: Round) -> Bool {
       or records.is_student(db, user.id, round.class_id))
 }
 
+proof fn counts_alike(a: State, b: State, user: User, id: Text, round: Round) {
+  require privacy.look_alike(a, b, user) and a.rounds.row(id) == round
+  claim if access.count_open_challenges(a, user, id, round) returns x
+      and access.count_open_challenges(b, user, id, round) returns y {
+    x == y
+  }
+
+  if records.teaches(a, user, round.class_id) {
+    same_members_sorted(
+      records.open_challenges(a, id),
+      records.open_challenges(b, id),
+      (x, y) => x < y,
+    )
+  }
+}
+
 proof fn card_alike(a: State, b: State, user: User, id: Text, round: Round) {
-  require privacy.look_alike(a, b, user)
+  require privacy.look_alike(a, b, user) and a.rounds.row(id) == round
   claim if card_for(a, user, id, round) returns x and card_for(b, user, id, round) returns y {
     identical(x, y)
   }
+
+  counts_alike(a, b, user, id, round)
 }
 
 proof fn cards_alike(a: State, b: State, user: User, rows: [(Text, Round)]) {
@@ -34,6 +52,16 @@ proof fn cards_alike(a: State, b: State, user: User, rows: [(Text, Round)]) {
 proof fn open_rounds_alike(a: State, b: State, user: User) {
   require privacy.look_alike(a, b, user)
   claim if open_rounds(a, user) returns x and open_rounds(b, user) returns y { identical(x, y) }
+
+  if all_rounds(a, user) returns rows and all_rounds(b, user) returns others {
+    prove identical(rows, others)
+    prove every (id, round) in rows {
+      access.count_open_challenges(a, user, id, round)
+        == access.count_open_challenges(b, user, id, round)
+    } by {
+      counts_alike(a, b, user, id, round)
+    }
+  }
 }
 
 pub proof fn lists_alike(a: State, b: State, user: User, id: Text) {
@@ -41,6 +69,13 @@ pub proof fn lists_alike(a: State, b: State, user: User, id: Text) {
   claim if list(user, a, id) returns x and list(user, b, id) returns y { identical(x, y) }
 
   if access.rounds_of(a, user, id) returns rows { cards_alike(a, b, user, rows.reversed()) }
+}
+
+pub proof fn ones_alike(a: State, b: State, user: User, id: Text) {
+  require privacy.look_alike(a, b, user)
+  claim if one(user, a, id) returns x and one(user, b, id) returns y { identical(x, y) }
+
+  if access.round(a, user, id) returns round { card_alike(a, b, user, id, round) }
 }
 
 pub proof fn under_way_alike(a: State, b: State, user: User) {
