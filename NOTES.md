@@ -1,7 +1,7 @@
 # Notes
 
 ## Open questions about the brief
-There are none.
+- **Should the teacher be able to excuse a student, or take an excuse back, after the round has closed?** Today both are refused. Either would change a closed round's scores, and classmates' writing scores too, which rule 12 forbids and the ticket on excuses doesn't lift. So a sick note that comes after closing still has to be mended in the spreadsheet. Allowing it means changing rule 12, and deciding what becomes of that student's challenges (rule 19).
 
 ## Rules that always hold
 
@@ -32,9 +32,15 @@ There are none.
 20. A challenge can be withdrawn only by its student, and only while it's open. A settled one is final, and later decisions don't rewrite it.
 21. No student is told of a classmate's challenge or the reply to it, even on their own question, and challenging never reveals who wrote a question.
 
+### Excuses
+22. A round doesn't score a student who is excused from it. Their answers don't count, and their approved questions stay in the quiz.
+23. Only the class's teacher excuses a student of the class or takes an excuse back, and only until the round closes. Once it's taken back, it's as if it had never been given.
+24. An excuse from one round changes nothing in any other round.
+25. No student is told who else is excused.
+
 ### Who may see and do what
 - **A visitor** can create an account or sign in, and sees nothing else.
-- **A student** asks to join a class with its code, and sees only its name and teacher until they're let in. They then write and answer questions. They see their own answers, scores and challenges, and after closing, every key and how many people picked each choice. They're never shown who wrote a question, or a classmate's answers, scores or challenges.
+- **A student** asks to join a class with its code, and sees only its name and teacher until they're let in. They then write and answer questions. They see their own answers, scores, challenges and excuses, and after closing, every key and how many people picked each choice. They're never shown who wrote a question, or a classmate's answers, scores, challenges or excuses.
 - **A teacher** creates classes, and sees and decides everything in their own, but nothing in anyone else's. They don't write or answer in their own class. They can also list the school's accounts, and invite or disable students.
 - **An admin** is a teacher who also gives out roles. That doesn't open other teachers' classes to them.
 
@@ -63,8 +69,12 @@ There are none.
 - Keeping or correcting is refused if the question's open challenges or right choices changed while the teacher was deciding, even if they changed back. The teacher is shown what changed, and keeps what they typed. Voiding is never refused for that.
 - A round's open challenges are counted in the teacher's list of rounds, and keep it on their home screen. The gradebook warns that scores may change while any in the class is open.
 - Every reason and reply has 1 to 500 characters, and isn't blank.
-- A round scores the students who are in the class when it closes. If someone was removed before then, their answers don't count, though their approved questions stay. If they're let in again before closing, their answers count again. Someone who joins later can read the results, and has no score.
-- A closed round's score table, the gradebook and its download have each student's address with their name, even if they've since been removed or disabled. In any list that's in order of name, namesakes go in order of address.
+- A round scores the students who are in the class when it closes, unless they're excused. If someone was removed before then, their answers don't count, though their approved questions stay. If they're let in again before closing, their answers count again. Someone who joins later can read the results, and has no score.
+- The teacher excuses a student, or takes that back, from the round's table of students. Neither needs a reason, and doing either twice changes nothing, even if the round has closed in between. Both need the student to be in the class. The dialog for closing says that excuses can't be changed afterward.
+- An excuse lasts through being removed and let in again. Someone who is out of the class at closing has no row, excused or not.
+- An excused student keeps their row in the teacher's progress and score tables, with "Excused" in place of the figures, and in all four score cells of the download. The counts of students finished and answers in leave them out. So do their gradebook totals for that round, which are 0 of 0 if no other round scored them.
+- The round's screen tells a student that they're excused, and their home screen and list of rounds show no work left in it. They can still write and answer, for practice. After closing they read the results with their own picks marked, but have no scores and can't challenge.
+- The teacher's progress and score tables, the gradebook and its download have each student's address with their name. A closed round's rows keep it even if they've since been removed or disabled. In any list that's in order of name, namesakes go in order of address.
 - A class's gradebook adds up the points of its closed rounds, as they stand when it's opened or its number of open challenges changes. Every other screen follows people's changes by itself.
 - Nobody takes over a class. If its teacher is disabled or made a student, it waits until their account or role is restored.
 - Teachers can rename their classes and change their own names. Students can't change theirs.
