@@ -80,6 +80,9 @@ pub fn round_as_student(db: State, user: User, id: Str) -> Round {
   found
 }
 
+// Whether the user is excused from a round.
+pub fn is_excused(db: State, user: User, round_id: Str) -> Bool { db.is_excused(round_id, user.id) }
+
 // ## Questions
 
 pub fn questions_as_teacher(db: State, user: User, round_id: Str) -> List<(Text, Question)> {

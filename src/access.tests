@@ -97,6 +97,7 @@ fn set_up_class(name: Str) -> Customer {
     (room.enroll("ann-{name}"), room.enroll("bo-{name}"), room.enroll("left-{name}"))
   for stage in Stage.all.reversed() {
     round_id = room.start_round("Round of {name}")
+    room.excuse(round_id, "left-{name}")
     if stage is :writing { work_on_drafts(room, ann, round_id, "Draft of {name}") }
     question_id = room.approved(ann, round_id, "Question of {name}")
     if stage is :writing { continue }

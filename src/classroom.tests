@@ -4,6 +4,7 @@ import server/scenarios { TestClient }
 import ./account { joined }
 import ./classes
 import ./disputes { Dispute, Standing }
+import ./excuses
 import ./people { invited }
 import ./results
 import ./review
@@ -87,6 +88,14 @@ pub fn Classroom.open_quiz(self, round_id: Str) {
 }
 
 pub fn Classroom.close(self, round_id: Str) { @teacher.send(Server.rounds.close(round_id)) }
+
+pub fn Classroom.excuse(self, round_id: Str, name: Str) {
+  @teacher.send(Server.excuses.set_excused(round_id, @id_of(name), true))
+}
+
+pub fn Classroom.take_excuse_back(self, round_id: Str, name: Str) {
+  @teacher.send(Server.excuses.set_excused(round_id, @id_of(name), false))
+}
 
 pub fn Classroom.dispute(self, round_id: Str, id: Str) -> Dispute {
   listed = @teacher.send(Server.disputes.list(round_id))

@@ -29,7 +29,7 @@ pub data Disputed {
 }
 
 // Returns the id of an approved question whose key is A.
-fn ask(
+pub fn ask(
   room: Classroom,
   author: TestClient,
   round_id: Str,

@@ -13,6 +13,10 @@ pub spec fn is_student(db: State, user_id: Str, class_id: Str) -> Bool {
   db.enrollments.row((class_id, user_id))?.is_admitted == true
 }
 
+pub spec fn is_excused(db: State, round_id: Str, student_id: Str) -> Bool {
+  db.excuses.row((round_id, student_id)) is not none
+}
+
 // The students whom a round scores. The claims on `student_ids` say just who it lists.
 pub spec fn roster(db: State, round_id: Str) -> [Text] {
   round = db.rounds.row(round_id) else return []

@@ -15,7 +15,7 @@ pub type Stage = state.Stage
 // The ids of a round's questions that have each status.
 pub data Lineup { round_id: Text, approved: List<Text>, waiting: List<Text>, sent_back: List<Text> }
 
-// Only the teacher gets `lineup`.
+// Only the teacher gets `lineup`. `is_excused` is about the viewer.
 pub data RoundCard {
   key id: Text,
   class_id: Text,
@@ -23,6 +23,7 @@ pub data RoundCard {
   plan: Plan,
   stage: Stage,
   is_teacher: Bool,
+  is_excused: Bool,
   lineup: Lineup?,
   to_do: ToDo?,
 }
@@ -79,6 +80,7 @@ fn card_for(db: State, user: User, id: Str, round: Round) -> RoundCard {
     plan: round.plan,
     stage: round.stage,
     is_teacher,
+    is_excused: access.is_excused(db, user, id),
     lineup,
     to_do: match lineup {
       some(ids) => to_do.for_teacher(
@@ -138,6 +140,7 @@ export mutation delete(user: User, edit db: State, round_id: Text) {
     fail calls.invalid("Students have handed in questions, so this round can't be deleted.")
   }
 
+  for key in db.excuses.all().under(round_id).keys() { db.excuses.remove(key) }
   db.rounds.remove(round_id)
 }
 

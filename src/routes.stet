@@ -6,6 +6,7 @@ import ./account_mail
 import ./challenges
 import ./classes
 import ./disputes
+import ./excuses
 import ./people
 import ./quiz
 import ./reset
@@ -30,6 +31,7 @@ pub fn add(edit router: backend.Router) {
   challenges.add_routes(edit router)
   classes.add_routes(edit router)
   disputes.add_routes(edit router)
+  excuses.add_routes(edit router)
   people.add_routes(edit router)
   quiz.add_routes(edit router)
   reset.add_routes(edit router)

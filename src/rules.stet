@@ -169,3 +169,12 @@ pub fn challenges_are_settled_once(before: State, after: State, user_id: Str) ->
     },
   )
 }
+
+pub fn teachers_excuse_students(before: State, after: State, user_id: Str) -> Bool {
+  after.excuses.all_changes(before.excuses, ((round_id, student_id), _, now) => {
+    round = before.rounds.get(round_id) else return false
+    before.is_teacher_of(round.class_id, user_id)
+      and round.stage is not :closed
+      and (now is none or before.is_student_of(round.class_id, student_id))
+  })
+}

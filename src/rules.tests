@@ -300,3 +300,16 @@ test "an open challenge is withdrawn by its student or settled by the teacher, a
   expect not may(user, before, db => db.challenges.put(key, open_challenge))
   expect not may(user, before, db => db.challenges.put(key, rewritten))
 }
+
+test "only the teacher excuses a student of the class or takes that back, until the round closes" {
+  (user, student) = (each("tess", "ann", "bo"), each("tess", "bo", "cy", "di"))
+  stage = each(Stage.all)
+  is_allowed = user == "tess" and stage is not :closed
+  var before = school(stage)
+  expect may(user, before, db => db.excuses.put(("cells", student), ()))
+    == (is_allowed and student == "bo")
+  expect not may(user, before, db => db.excuses.put(("no such round", student), ()))
+
+  before.excuses.put(("cells", "bo"), ())
+  expect may(user, before, db => db.excuses.remove(("cells", "bo"))) == is_allowed
+}

@@ -141,6 +141,9 @@ pub type State {
 
   pub challenges: store.Table<ChallengeKey, Challenge, store.InMemory, ChallengeIndexes> =
     store.Table(),
+
+  // There's a row for each student who is excused, by round id and student id.
+  pub excuses: store.Table<(Text, Text), ()> = store.Table(),
 }
 
 pub State is store.Tables
@@ -176,6 +179,12 @@ pub fn State.student_ids(self, class_id: Str) -> List<Text> {
   everyone = keys.map(((_, id)) => id)
   prove everyone.all_distinct(id => id)
   everyone.filter(id => @is_student_of(class_id, id))
+}
+
+pub fn State.is_excused(self, round_id: Str, student_id: Str) -> Bool {
+  claim result == (@excuses.row((round_id, student_id)) is not none)
+
+  @excuses.has((round_id, student_id))
 }
 
 // These students get scores, and only their answers count.
@@ -219,6 +228,7 @@ pub State is saved_state.Stored {
       corrections: _,
       answers: _,
       challenges: _,
+      excuses: _,
     } = after
 
     only_own_name = names.all_changes(before.names, (user_id, _, _) => user_id == tx.user_id)
@@ -302,6 +312,12 @@ pub State is saved_state.Stored {
       rules.challenges_are_settled_once(before, after, tx.user_id),
     )
     proved require kept_challenges
+
+    kept_excuses = tx.keeps_rule(
+      "only the teacher excuses a student or takes that back, and only until the round closes",
+      rules.teachers_excuse_students(before, after, tx.user_id),
+    )
+    proved require kept_excuses
 
     // This follows from the rules above, so it needs no check of its own.
     if not tx.skips_proof {

@@ -14,6 +14,7 @@ pub fn for_teacher(round: Round, waiting: Int, open_challenges: Int) -> ToDo? {
 }
 
 pub fn for_student(db: State, user: User, round_id: Str, round: Round) -> ToDo? {
+  if access.is_excused(db, user, round_id) { return none }
   match round.stage {
     :writing => left_to_write(db, user, round_id, round.plan.quota)
     :answering => left_to_answer(db, user, round_id)
@@ -33,7 +34,7 @@ fn left_to_answer(db: State, user: User, round_id: Str) -> ToDo? {
   if left > 0 { :answer(left) } else { none }
 }
 
-pub data Writer { key id: Text, name: Text, handed_in: Int }
+pub data Writer { key id: Text, name: Text, email: Text, is_excused: Bool, handed_in: Int }
 
 // Shows the teacher who still has questions to write. One that was sent back isn't counted.
 export query writers(user: User, db: State, round_id: Text) -> List<Writer> {
@@ -42,9 +43,11 @@ export query writers(user: User, db: State, round_id: Text) -> List<Writer> {
   var students = db.student_ids(round.class_id).map(id => Writer {
     id,
     name: account.name_of(db, id),
+    email: account.email_of(db, id),
+    is_excused: db.is_excused(round_id, id),
     handed_in: questions.count(((_, it)) => it.author_id == id and it.status is not :sent_back),
   })
 
-  students.sort_by(it => account.sort_key(it.name, account.email_of(db, it.id)))
+  students.sort_by(it => account.sort_key(it.name, it.email))
   students
 }
