@@ -158,7 +158,7 @@ pub fn question_as_challenger(db: State, user: User, id: Str) -> (Question, Roun
     fail calls.invalid("A question can't be challenged until the round has closed.")
   }
 
-  if not its_round.closing_roster.has(user.id) {
+  if not db.students_to_score(found.round_id, its_round).has(user.id) {
     fail calls.forbidden("You have no scores in this round, so you can't challenge its questions.")
   }
 
@@ -292,12 +292,12 @@ pub fn answers(db: State, user: User, question_id: Str) -> Answers? {
     }
   }
 
-  (_, its_round) = question(db, user, question_id) catch _ { return none }
+  (its_question, its_round) = question(db, user, question_id) catch _ { return none }
   if not may_see_results(db, user, its_round) { return none }
   is_teacher = teaches(db, user, its_round.class_id)
   var found = Answers {}
-  spec roster = db.students_to_score(its_round)
-  for at, id in db.students_to_score(its_round) {
+  roster = db.students_to_score(its_question.round_id, its_round)
+  for at, id in roster {
     invariant are_all_answers(found.all, db, question_id, roster[..at])
     invariant every other: Text {
       found.by_student.get(other)
@@ -318,18 +318,20 @@ pub fn answers(db: State, user: User, question_id: Str) -> Answers? {
   found
 }
 
-pub fn students_with_visible_scores(db: State, user: User, round_id: Str) -> List<Text> {
+pub fn students_with_visible_rows(db: State, user: User, round_id: Str) -> List<Text> {
   claim if succeeds {
-    identical(result, records.visible_roster(db, user, round_id))
+    identical(result, records.visible_students(db, user, round_id))
   }
 
   claim if succeeds {
-    every id in result { records.may_see_scores(db, user, round_id, id) }
+    every id in result {
+      records.is_excused(db, round_id, id) or records.may_see_scores(db, user, round_id, id)
+    }
   }
 
   its_round = round(db, user, round_id)
   is_teacher = teaches(db, user, its_round.class_id)
-  db.students_to_score(its_round).filter(id => is_teacher or id == user.id)
+  db.students_in(its_round).filter(id => is_teacher or id == user.id)
 }
 
 pub fn may_see_results(db: State, user: User, its_round: Round) -> Bool {

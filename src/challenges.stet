@@ -82,9 +82,11 @@ spec fn key_of(db: State, user: User, question_id: Text) -> ChallengeKey {
 
 // It makes no difference who wrote the question.
 spec fn may_challenge(db: State, user: User, question_id: Str) -> Bool {
-  round = records.round_of(db, question_id) else return false
+  question = db.questions.row(question_id) else return false
+  round = db.rounds.row(question.round_id) else return false
   records.is_student(db, user.id, round.class_id)
     and round.stage is :closed
     and round.closing_roster.has(user.id)
-    and db.questions.row(question_id)?.status == :approved
+    and not records.is_excused(db, question.round_id, user.id)
+    and question.status is :approved
 }

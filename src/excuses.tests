@@ -1,9 +1,12 @@
+import tasks
 import test_tabs { css }
-import server/scenarios { TestClient }
+import server/scenarios { TestClient, kill, start }
 import ./account { joined, signed_in }
+import ./challenges { challenge }
 import ./classroom { Classroom, plan_for, write }
-import ./disputes { all_sent_to, ask }
+import ./disputes { a, all_sent_to, ask, b }
 import ./main { play }
+import ./results { give, line_of, scores_seen_by }
 import ./review
 import ./roster
 import ./rounds
@@ -114,5 +117,142 @@ test "a round that someone is excused from can be deleted, and their other excus
     class.room.teacher.send(Server.rounds.delete(cells))
     expect class.di.send(Server.rounds.under_way()).map(it => (it.id, it.is_excused))
       == [(genes, true)]
+  })
+}
+
+// ## Scores
+
+// Leaves the quiz open, with nobody excused. Di has answered nothing. Returns the round's id.
+fn Biology.play_cells(self) -> Text {
+  round = @start("Cells")
+  (anns, bens) = (@question_by(@ann, round, "Ann's"), @question_by(@ben, round, "Ben's"))
+  @room.open_quiz(round)
+  give(@ann, [(bens, a)])
+  give(@ben, [(anns, a)])
+  give(@cy, [(anns, b), (bens, a)])
+  round
+}
+
+const cells_without_di: List<Text> = ["ann 1/1 3/3", "ben 1/1 1/3", "cy 1/2 0/3", "di excused"]
+
+// Leaves the quiz open. Only Di gets Ann's question wrong, and only Ann gets Di's right.
+fn Biology.ann_and_di_write(self, round_id: Str) {
+  (anns, dis) = (@question_by(@ann, round_id, "Ann's"), @question_by(@di, round_id, "Di's"))
+  @room.open_quiz(round_id)
+  give(@ann, [(dis, a)])
+  for student in [copy @ben, copy @cy] { give(student, [(anns, a), (dis, b)]) }
+  give(@di, [(anns, b)])
+}
+
+fn Biology.got_anns_right(self, round_id: Str) -> Text {
+  questions = @room.teacher.send(Server.results.of_round(round_id)).questions
+  anns = questions.first_where(it => it.author == "ann") else panic("it's in the quiz")
+  "{anns.tally.right} of {anns.tally.respondents}"
+}
+
+fn Biology.totals(self) -> List<Text> {
+  @room.teacher.send(Server.results.gradebook(@room.id)).totals.map(line_of)
+}
+
+test "a round doesn't score an excused student, who reads its keys but can't challenge" {
+  play(() => {
+    class = Biology()
+    Biology { room, cy, di, .. } = class
+    cells = class.play_cells()
+    room.excuse(cells, "di")
+    room.close(cells)
+    expect scores_seen_by(room.teacher, cells) == cells_without_di
+    kill()
+    start([])
+    expect scores_seen_by(room.teacher, cells) == cells_without_di
+    expect class.totals() == ["ann 1/1 3/3", "ben 1/1 1/3", "cy 1/2 0/3", "di 0/0 0/0"]
+    expect scores_seen_by(di, cells) == ["di excused"]
+    expect scores_seen_by(cy, cells) == ["cy 1/2 0/3"]
+
+    questions = di.send(Server.results.of_round(cells)).questions
+    expect questions.map(it => it.right_choices) == [[a], [a]]
+    expect challenge(di, questions[0].submission.id) fails e
+      and e.message == "You have no scores in this round, so you can't challenge its questions."
+  })
+}
+
+test "an excuse that's taken back leaves no trace, and one that stands outlasts a removal" {
+  play(() => {
+    class = Biology()
+    Biology { room, di, .. } = class
+    cells = class.play_cells()
+    room.excuse(cells, "di")
+    room.close(cells)
+
+    genes = class.start("Genes")
+    expect class.excused_from(genes).is_empty()
+    class.ann_and_di_write(genes)
+    expect class.got_anns_right(genes) == "2 of 3"
+    room.excuse(genes, "di")
+    expect class.got_anns_right(genes) == "2 of 2"
+    room.take_excuse_back(genes, "di")
+    expect class.got_anns_right(genes) == "2 of 3"
+    room.close(genes)
+    expect class.totals() == ["ann 2/2 6/6", "ben 2/3 1/6", "cy 2/4 0/6", "di 0/1 3/3"]
+
+    plants = class.start("Plants")
+    room.excuse(plants, "di")
+    room.remove("di")
+    room.let_in(di, "di")
+    expect class.excused_from(plants) == ["di"]
+    class.ann_and_di_write(plants)
+    room.close(plants)
+    expect class.got_anns_right(plants) == "2 of 2"
+    expect scores_seen_by(room.teacher, plants)
+      == ["ann 1/1 1/3", "ben 1/2 0/3", "cy 1/2 0/3", "di excused"]
+    expect class.totals() == ["ann 3/3 7/9", "ben 3/5 1/9", "cy 3/6 0/9", "di 0/1 3/3"]
+  })
+}
+
+test "a question that only an excused student answered drops out of its author's score" {
+  play(() => {
+    class = Biology()
+    cells = class.start("Cells")
+    anns = class.question_by(class.ann, cells, "Ann's")
+    class.room.open_quiz(cells)
+    class.room.excuse(cells, "di")
+    give(class.di, [(anns, a)])
+    class.room.close(cells)
+    expect scores_seen_by(class.ann, cells) == ["ann 0/0 0/0"]
+  })
+}
+
+test "once a round has closed, nobody is excused from it and no excuse is taken back" {
+  play(() => {
+    class = Biology()
+    (room, cells) = (class.room, class.play_cells())
+    room.excuse(cells, "di")
+    room.close(cells)
+    too_late = "This round has closed, so it's too late to change who is excused."
+    expect room.excuse(cells, "cy") fails e and e.message == too_late
+    expect room.take_excuse_back(cells, "di") fails e and e.message == too_late
+
+    // These ask for what's so already.
+    room.excuse(cells, "di")
+    room.take_excuse_back(cells, "cy")
+    expect scores_seen_by(room.teacher, cells) == cells_without_di
+  })
+}
+
+test "an excuse that races the closing counts just if the teacher was told that it was saved" {
+  is_excusing = each(true, false)
+  play(() => {
+    class = Biology()
+    (room, cells) = (class.room, class.play_cells())
+    if not is_excusing { room.excuse(cells, "di") }
+    setting = Server.excuses.set_excused(cells, room.id_of("di"), is_excusing)
+    calls_made = [setting, Server.rounds.close(cells)]
+    simulate(only: [], () => {
+      replies = tasks.map_index(2, i => room.teacher.post_call(calls_made[i]))
+      expect replies[1].status() == 200
+      is_excused = (replies[0].status() == 200) == is_excusing
+      expect scores_seen_by(class.di, cells)
+        == [if is_excused { "di excused" } else { "di 0/2 0/3" }]
+    })
   })
 }

@@ -17,10 +17,15 @@ pub spec fn is_excused(db: State, round_id: Str, student_id: Str) -> Bool {
   db.excuses.row((round_id, student_id)) is not none
 }
 
-// The students whom a round scores. The claims on `student_ids` say just who it lists.
-pub spec fn roster(db: State, round_id: Str) -> [Text] {
+// The students who have a row in a round. The claims on `student_ids` say just who it lists.
+pub spec fn students(db: State, round_id: Str) -> [Text] {
   round = db.rounds.row(round_id) else return []
   if round.stage is :closed { round.closing_roster } else { db.student_ids(round.class_id) }
+}
+
+// Those whom it scores.
+pub spec fn roster(db: State, round_id: Str) -> [Text] {
+  students(db, round_id).filter(id => not is_excused(db, round_id, id))
 }
 
 pub spec fn may_see_scores(db: State, user: User, round_id: Str, student_id: Str) -> Bool {
@@ -29,9 +34,9 @@ pub spec fn may_see_scores(db: State, user: User, round_id: Str, student_id: Str
     and (student_id == user.id or teaches(db, user, round.class_id))
 }
 
-pub spec fn visible_roster(db: State, user: User, round_id: Str) -> [Text] {
+pub spec fn visible_students(db: State, user: User, round_id: Str) -> [Text] {
   is_teacher = db.rounds.row(round_id) is some(round) and teaches(db, user, round.class_id)
-  roster(db, round_id).filter(id => is_teacher or id == user.id)
+  students(db, round_id).filter(id => is_teacher or id == user.id)
 }
 
 // A class's rounds, with their ids.

@@ -29,15 +29,17 @@ pub data QuestionResult {
   tally: Tally,
 }
 
-// `missing` counts the questions that they never wrote, or left sent back.
+// `missing` counts the questions that they never wrote, or left sent back. Every figure is 0 in the
+// row of someone who is excused, and a total is never marked as excused.
 pub data StudentScores {
   key id: Text,
   name: Text,
   email: Text,
-  answered: Int,
-  answering: Score,
-  writing: Score,
-  missing: Int,
+  is_excused: Bool,
+  answered: Int = 0,
+  answering: Score = Score { points: 0, out_of: 0 },
+  writing: Score = Score { points: 0, out_of: 0 },
+  missing: Int = 0,
 }
 
 // A student gets only their own row of `scores`, if they have one.
@@ -88,7 +90,11 @@ fn result_of(
     correction_reason: access.correction(db, user, id)?.reason,
     author: access.author_name(db, user, round, question),
     is_own: question.author_id == user.id,
-    chosen: outcome.answer_by.get(user.id),
+    chosen: if access.is_excused(db, user, question.round_id) {
+      access.own_answer(db, user, id)  // It was for practice, so it isn't in the outcome.
+    } else {
+      outcome.answer_by.get(user.id)
+    },
     picks: List.filled_by(
       question.choices.size,
       choice => outcome.answers.count(it => it == choice),
@@ -149,7 +155,7 @@ fn totals_by_student(rows: [StudentScores]) -> Map<Text, StudentScores> {
       total.writing.add(row.writing)
       total.missing += row.missing
     } else {
-      by_student[row.id] = row
+      by_student[row.id] = StudentScores { ..row, is_excused: false }
     }
   }
 
@@ -187,22 +193,25 @@ fn scores_for(db: State, user: User, round_id: Str, outcomes: [Outcome]) -> List
   proved require are_outcomes_of(outcomes, db, user, round_id, records.quiz(db, round_id))
   claim if succeeds { are_fair(result, db, user, round_id) }
 
-  ids = access.students_with_visible_scores(db, user, round_id)
+  ids = access.students_with_visible_rows(db, user, round_id)
   prove every id in ids {
-    added_up(outcomes, id, fair_scores.missing(db, round_id, id))
-      == fair_scores.of(db, round_id, id)
+    records.is_excused(db, round_id, id)
+      or added_up(outcomes, id, fair_scores.missing(db, round_id, id))
+        == fair_scores.of(db, round_id, id)
   } by {
-    prove records.may_see_scores(db, user, round_id, id)
-    prove are_outcomes_of(outcomes, db, user, round_id, records.quiz(db, round_id))
-    outcomes_are_fair(
-      outcomes,
-      db,
-      user,
-      round_id,
-      records.quiz(db, round_id),
-      id,
-      fair_scores.missing(db, round_id, id),
-    )
+    if not records.is_excused(db, round_id, id) {
+      prove records.may_see_scores(db, user, round_id, id)
+      prove are_outcomes_of(outcomes, db, user, round_id, records.quiz(db, round_id))
+      outcomes_are_fair(
+        outcomes,
+        db,
+        user,
+        round_id,
+        records.quiz(db, round_id),
+        id,
+        fair_scores.missing(db, round_id, id),
+      )
+    }
   }
 
   rows = ids.map(id => scores_of(db, round_id, outcomes, id))
@@ -220,15 +229,25 @@ fn by_name(take rows: List<StudentScores>) -> List<StudentScores> {
 }
 
 fn scores_of(db: State, round_id: Str, outcomes: [Outcome], id: Str) -> StudentScores {
-  claim result.id == id
-  claim result.figures() == added_up(outcomes, id, fair_scores.missing(db, round_id, id))
+  claim result.id == id and result.is_excused == records.is_excused(db, round_id, id)
+  claim result.figures()
+    == if result.is_excused {
+      no_figures()
+    } else {
+      added_up(outcomes, id, fair_scores.missing(db, round_id, id))
+    }
+
   claim result.name == (db.names.row(id) else "") and db.emails.row(id) == result.email
+
+  (name, email) = (account.name_of(db, id), account.email_of(db, id))
+  if db.is_excused(round_id, id) { return StudentScores { id, name, email, is_excused: true } }
 
   missing = count_missing(db, round_id, id)
   StudentScores {
     id,
-    name: account.name_of(db, id),
-    email: account.email_of(db, id),
+    name,
+    email,
+    is_excused: false,
     answered: outcomes.count(it => it.status is :approved and it.answer_by.has(id)),
     answering: scoring.answering(outcomes, id),
     writing: scoring.writing(outcomes, id, missing),
@@ -257,16 +276,22 @@ spec fn may_get_results(db: State, user: User, round_id: Str) -> Bool {
 
 // There's a row for each student whose scores the user may see, with what the rules give them.
 spec fn are_fair(rows: [StudentScores], db: State, user: User, round_id: Str) -> Bool {
-  is_permutation(rows.map(row => row.id), records.visible_roster(db, user, round_id))
+  is_permutation(rows.map(row => row.id), records.visible_students(db, user, round_id))
     and every row in rows { is_fair(row, db, round_id) }
 }
 
 spec fn is_fair(row: StudentScores, db: State, round_id: Str) -> Bool {
   opaque
 
-  row.figures() == fair_scores.of(db, round_id, row.id)
+  row.is_excused == records.is_excused(db, round_id, row.id)
+    and row.figures()
+      == (if row.is_excused { no_figures() } else { fair_scores.of(db, round_id, row.id) })
     and row.name == (db.names.row(row.id) else "")
     and db.emails.row(row.id) == row.email
+}
+
+spec fn no_figures() -> fair_scores.Scores {
+  fair_scores.Scores { answered: 0, right: 0, could_take: 0, writing_points: 0, writing_out_of: 0 }
 }
 
 spec fn StudentScores.figures(self) -> fair_scores.Scores {
@@ -301,6 +326,7 @@ spec fn shows_how_it_went(
   round = db.rounds.row(question.round_id) else return false
   key = records.key(db, id) else return false
   roster = records.roster(db, question.round_id)
+  shows_own_answer = roster.has(user.id) or records.is_excused(db, question.round_id, user.id)
   shown.submission.id == id
     and shown.submission.status == question.status
     and shown.submission.wording.prompt == question.prompt
@@ -311,7 +337,7 @@ spec fn shows_how_it_went(
     and shown.correction_reason == records.correction(db, id)?.reason
     and (shown.author is none or records.teaches(db, user, round.class_id))
     and shown.is_own == (question.author_id == user.id)
-    and shown.chosen == (if roster.has(user.id) { records.answer(db, id, user.id) } else { none })
+    and shown.chosen == (if shows_own_answer { records.answer(db, id, user.id) } else { none })
     and shown.tally.respondents == records.respondents(db, id, roster)
     and shown.tally.right == records.right_answers(db, id, roster)
     and shown.picks.size == question.choices.size
@@ -338,6 +364,7 @@ spec fn is_total_of(total: StudentScores, rows: [StudentScores]) -> Bool {
 
   own = rows.filter(row => row.id == total.id)
   own.size > 0
+    and not total.is_excused
     and total.name == own[0].name
     and total.email == own[0].email
     and total.answered == own.sum(row => row.answered)

@@ -50,15 +50,18 @@ pub fn closed_round() -> Played {
   played
 }
 
-fn give(student: TestClient, answers: [(Text, Int)]) {
+pub fn give(student: TestClient, answers: [(Text, Int)]) {
   for (question_id, choice) in answers { student.send(Server.quiz.answer(question_id, choice)) }
 }
 
-// Each line has a name, the score for answering, and the score for writing.
 pub fn scores_seen_by(viewer: TestClient, round_id: Str) -> List<Text> {
-  viewer.send(Server.results.of_round(round_id)).scores.map(it => {
-    "{it.name} {it.answering.points}/{it.answering.out_of} {it.writing.points}/{it.writing.out_of}"
-  })
+  viewer.send(Server.results.of_round(round_id)).scores.map(line_of)
+}
+
+// It has a name, the score for answering, and the score for writing.
+pub fn line_of(it: StudentScores) -> Text {
+  if it.is_excused { return "{it.name} excused" }
+  "{it.name} {it.answering.points}/{it.answering.out_of} {it.writing.points}/{it.writing.out_of}"
 }
 
 pub const all_scores: List<Text> = ["ann 1/3 4/6", "bo 2/3 4/6", "cy 2/4 0/3", "di 1/5 0/3"]

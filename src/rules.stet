@@ -159,6 +159,7 @@ pub fn challenges_are_settled_once(before: State, after: State, user_id: Str) ->
           and made.settlement is none
           and round.stage is :closed
           and round.closing_roster.has(student_id)
+          and not before.is_excused(round_id, student_id)
           and question.round_id == round_id
           and question.status is :approved
         (some(withdrawn), none) => is_own and withdrawn.settlement is none

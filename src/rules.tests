@@ -280,6 +280,14 @@ test "only a student whom a closed round scored challenges its questions, in the
   expect not may(user, before, db => db.challenges.put(("genes", "q", student), open_challenge))
 }
 
+test "a student who was excused from a round can't challenge its questions" {
+  var before = school(:closed, :approved)
+  round_id = each("cells", "genes")
+  before.excuses.put((round_id, "bo"), ())
+  expect may("bo", before, db => db.challenges.put(("cells", "q", "bo"), open_challenge))
+    == (round_id == "genes")
+}
+
 test "an open challenge is withdrawn by its student or settled by the teacher, and is then final" {
   user = each("tess", "ann", "bo")
   key: (Text, Text, Text) = ("cells", "q", "bo")

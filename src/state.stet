@@ -187,9 +187,14 @@ pub fn State.is_excused(self, round_id: Str, student_id: Str) -> Bool {
   @excuses.has((round_id, student_id))
 }
 
-// These students get scores, and only their answers count.
-pub fn State.students_to_score(self, round: Round) -> List<Text> {
+// These students have a row in the round's tables, even if they're excused.
+pub fn State.students_in(self, round: Round) -> List<Text> {
   if round.stage is :closed { round.closing_roster } else { @student_ids(round.class_id) }
+}
+
+// These students get scores, and only their answers count.
+pub fn State.students_to_score(self, round_id: Str, round: Round) -> List<Text> {
+  @students_in(round).filter(id => not @is_excused(round_id, id))
 }
 
 pub fn State.count_written(self, round_id: Str, author_id: Str) -> Int {

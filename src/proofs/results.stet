@@ -173,6 +173,7 @@ pub proof fn answers_alike(a: State, b: State, user: User, id: Text) {
 
   if access.answers(a, user, id) returns some(_)
       and access.answers(b, user, id) returns some(_)
+      and a.questions.row(id) is some(question)
       and records.round_of(a, id) is some(round) {
     prove every n in 0..access.answers.given(a, user, id).passes() + 1 {
       identical(
@@ -181,8 +182,10 @@ pub proof fn answers_alike(a: State, b: State, user: User, id: Text) {
       )
     }
 
-    prove access.answers.given(a, user, id).passes() == a.students_to_score(round).size
-    prove access.answers.given(b, user, id).passes() == b.students_to_score(round).size
+    prove access.answers.given(a, user, id).passes()
+      == a.students_to_score(question.round_id, round).size
+    prove access.answers.given(b, user, id).passes()
+      == b.students_to_score(question.round_id, round).size
     prove access.answers.given(a, user, id).passes() == access.answers.given(b, user, id).passes()
   }
 }
