@@ -1,12 +1,12 @@
 import tasks
-import test_tabs { css }
+import test_tabs { css, in_row }
 import server/scenarios { TestClient, kill, start }
 import ./account { joined, signed_in }
 import ./challenges { challenge }
 import ./classroom { Classroom, plan_for, write }
 import ./disputes { a, all_sent_to, ask, b }
 import ./main { play }
-import ./results { give, line_of, scores_seen_by }
+import ./results { downloaded_cells, give, line_of, scores_seen_by }
 import ./review
 import ./roster
 import ./rounds
@@ -254,5 +254,72 @@ test "an excuse that races the closing counts just if the teacher was told that 
       expect scores_seen_by(class.di, cells)
         == [if is_excused { "di excused" } else { "di 0/2 0/3" }]
     })
+  })
+}
+
+// ## The teacher's screens
+
+test "the teacher excuses a student from the round's table, while it's in writing" with test_tabs {
+  play(() => {
+    class = Biology()
+    cells = class.start("Cells")
+    _ = class.question_by(class.ann, cells, "Ann's")
+    desk = class.room.teacher.open_tab("/rounds/{cells}")
+    desk.click("Students")
+    desk.click("Excuse di@example.com")
+    expect desk.texts(css(".score")) == ["1 of 1", "0 of 1", "0 of 1", "Excused"]
+    expect desk.texts(in_row("Excused", css(".name, .email"))) == ["di", "di@example.com"]
+    desk.click("Take back the excuse for di@example.com")
+    expect desk.texts(css(".score")) == ["1 of 1", "0 of 1", "0 of 1", "0 of 1"]
+  })
+}
+
+test "an excused student keeps their row, and is left out of the counts and totals" with test_tabs {
+  play(() => {
+    class = Biology()
+    (room, cells) = (class.room, class.play_cells())
+    desk = room.teacher.open_tab("/rounds/{cells}")
+    expect desk.texts(css(".stats dd")) == ["3 of 4", "4 of 6"]
+    desk.click("Excuse di@example.com")
+    expect desk.texts(css(".stats dd")) == ["3 of 3", "4 of 4"]
+    expect desk.texts(css(".score")) == ["1 of 1", "1 of 1", "2 of 2", "Excused"]
+    expect desk.texts(in_row("Excused", css(".name, .email"))) == ["di", "di@example.com"]
+
+    // Cy has answered everything.
+    desk.click("Excuse cy@example.com")
+    expect desk.texts(css(".stats dd")) == ["2 of 2", "2 of 2"]
+    desk.click("Take back the excuse for cy@example.com")
+
+    desk.click("Close the round")
+    expect desk.has_text(css("dialog"), "you can't change who is excused")
+    desk.click("Close it")
+    expect desk.texts(css("td:nth-child(2) .score")) == ["1 of 1", "1 of 1", "1 of 2", "Excused"]
+    expect desk.texts(css("td:nth-child(3) .score")) == ["3 of 3", "1 of 3", "0 of 3", "Excused"]
+    expect desk.texts(css("td .email"))[3] == "di@example.com" and desk.count(css("td button")) == 0
+
+    desk.visit("/classes/{room.id}?tab=gradebook")
+    expect desk.texts(in_row("di@example.com", css(".score"))) == ["0 of 0", "0 of 0"]
+    expect downloaded_cells(desk)[3..].map(row => row.join("|")) == [
+      "Cells|cy|cy@example.com|1|2|0|3",
+      "Cells|di|di@example.com|Excused|Excused|Excused|Excused",
+    ]
+  })
+}
+
+test "an excused student who is out of the class at closing has no row" with test_tabs {
+  play(() => {
+    class = Biology()
+    (room, round) = (class.room, class.start("Fungi"))
+    _ = class.question_by(class.ann, round, "Ann's")
+    room.excuse(round, "di")
+    room.open_quiz(round)
+    room.remove("di")
+    room.close(round)
+    room.let_in(class.di, "di")
+
+    desk = room.teacher.open_tab("/rounds/{round}")
+    expect desk.texts(css("td .name")) == ["ann", "ben", "cy"]
+    desk.visit("/classes/{room.id}?tab=gradebook")
+    expect downloaded_cells(desk)[1..].map(row => row[1]) == ["ann", "ben", "cy"]
   })
 }

@@ -81,6 +81,12 @@ test "every list has each student's own marks and address, in order of name and 
     expect room.teacher.send(Server.roster.list(room.id)).students.map(it => it.id) == ids
     expect room.teacher.send(Server.to_do.writers(round)).map(it => it.id) == ids
 
+    desk = room.teacher.open_tab("/rounds/{round}")
+    emails = in_order.map(((_, mailbox)) => "{mailbox}@example.com")
+    expect desk.texts(css("td .email")) == emails
+    for column in ["Answered", "Student"] { desk.click(css("th button", text: column)) }
+    expect desk.texts(css("td .email")) == emails
+
     room.close(round)
     for i, (pupil, mailbox) in in_order {
       match pupil.fate {
@@ -94,7 +100,6 @@ test "every list has each student's own marks and address, in order of name and 
       ("{pupil.name.text}", "{mailbox}@example.com", if pupil.is_right { 1 } else { 0 })
     })
 
-    desk = room.teacher.open_tab("/")
     for screen in ["/rounds/{round}", "/classes/{room.id}?tab=gradebook"] {
       desk.visit(screen)
       expect desk.texts(css("td .email")) == rows.map(it => it.1)

@@ -61,8 +61,9 @@ fn spreadsheet(rounds: [RoundScores]) -> Text {
       sheet.write_cell(student.name)
       sheet.write_cell(student.email)
       for score in [student.answering, student.writing] {
-        sheet.write_cell("{score.points}")
-        sheet.write_cell("{score.out_of}")
+        for figure in [score.points, score.out_of] {
+          sheet.write_cell(if student.is_excused { "Excused" } else { "{figure}" })
+        }
       }
 
       sheet.end_row()

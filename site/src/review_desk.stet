@@ -8,7 +8,7 @@ import ../../src/to_do
 import ../../src/writing { Status }
 import ./layout { FormButtons, Loading, LongField }
 import ./question_parts { Author, ChoicesWithKey, Explanation, authors_key }
-import ./student_tables { ProgressRow, ProgressTable }
+import ./student_tables { Progress, ProgressTable }
 
 table Tab   | label: Str  | status: Status? {
   to_review | "To review" | :waiting
@@ -69,13 +69,14 @@ view Writers(round: RoundCard) {
   live writers = Server.to_do.writers(round.id)
 
   if @writers is some(writers) {
-    rows = writers.map(it => ProgressRow {
+    students = writers.map(it => Progress {
       id: it.id,
       name: it.name,
-      done: it.handed_in,
+      email: it.email,
+      done: if it.is_excused { none } else { it.handed_in },
       out_of: round.plan.quota,
     })
-    <ProgressTable heading="Handed in" rows={rows}/>
+    <ProgressTable round_id={round.id} heading="Handed in" students={students}/>
   } else {
     <Loading failure={@writers.failure}/>
   }

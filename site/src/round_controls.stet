@@ -62,7 +62,7 @@ view OpenQuizButton(lineup: Lineup) {
 
 view CloseButton(round_id: Text) {
   fn close() {
-    detail = "Answering ends, and students see the keys and their scores. It can't be opened again. Your own screen will then show everyone's scores."
+    detail = "Answering ends, and students see the keys and their scores. It can't be opened again, and you can't change who is excused. Your own screen will then show everyone's scores."
     if await dialog.confirm("Close this round?", detail: detail, accept: "Close it") {
       await Server.rounds.close(round_id)
     }

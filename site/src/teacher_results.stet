@@ -5,7 +5,7 @@ import ../../src/disputes
 import ../../src/results { Results }
 import ../../src/rounds { RoundCard }
 import ./layout { Loading }
-import ./student_tables { ProgressRow, ProgressTable, ScoreTable }
+import ./student_tables { Progress, ProgressTable, ScoreTable }
 import ./teacher_questions { TeacherQuestions }
 import ./verdicts { Spectrum }
 
@@ -47,7 +47,7 @@ pub view TeacherResults(round: RoundCard) {
       } else if round.stage is :closed {
         <FinalScores found={found}/>
       } else {
-        <QuizProgress found={found}/>
+        <QuizProgress round_id={round.id} found={found}/>
       }
     } else {
       <Loading failure={@found.failure else @disputed.failure}/>
@@ -55,23 +55,25 @@ pub view TeacherResults(round: RoundCard) {
   </tabs.Panel>
 }
 
-view QuizProgress(found: Results) {
-  live rows = found.scores.map(it => ProgressRow {
+view QuizProgress(round_id: Text, found: Results) {
+  live scored = found.scores.filter(it => not it.is_excused)
+  live students = found.scores.map(it => Progress {
     id: it.id,
     name: it.name,
-    done: it.answered,
+    email: it.email,
+    done: if it.is_excused { none } else { it.answered },
     out_of: it.answering.out_of,
   })
 
   <dl class="stats">
     <Stat
       label="Students finished"
-      part={@rows.count(it => it.done == it.out_of)}
-      whole={@rows.size}
+      part={@scored.count(it => it.answered == it.answering.out_of)}
+      whole={@scored.size}
     />
-    <Stat label="Answers in" part={@rows.sum(it => it.done)} whole={@rows.sum(it => it.out_of)}/>
+    <Stat label="Answers in" part={@scored.sum(it => it.answered)} whole={@scored.sum(it => it.answering.out_of)}/>
   </dl>
-  <ProgressTable heading="Answered" rows={@rows}/>
+  <ProgressTable round_id={round_id} heading="Answered" students={@students}/>
 }
 
 view FinalScores(found: Results) {
