@@ -1,6 +1,6 @@
 import tasks
 import test_tabs { css, in_row }
-import server/scenarios { TestClient, kill, start }
+import server/scenarios { TestClient, becomes_true, kill, start }
 import ./account { joined, signed_in }
 import ./challenges { challenge }
 import ./classroom { Classroom, plan_for, write }
@@ -321,5 +321,51 @@ test "an excused student who is out of the class at closing has no row" with tes
     expect desk.texts(css("td .name")) == ["ann", "ben", "cy"]
     desk.visit("/classes/{room.id}?tab=gradebook")
     expect downloaded_cells(desk)[1..].map(row => row[1]) == ["ann", "ben", "cy"]
+  })
+}
+
+// ## The student's screens
+
+test "the round's screen tells just the excused student so, for as long as they are"
+    with test_tabs {
+  play(() => {
+    class = Biology()
+    (room, cells) = (class.room, class.start("Cells"))
+    (tab, other) = (class.di.open_tab("/rounds/{cells}"), class.cy.open_tab("/rounds/{cells}"))
+    room.excuse(cells, "di")
+    expect becomes_true(10s, () => tab.has_text(css("main"), "You're excused from this round"))
+    expect tab.is_visible("Hand in") and other.count(css(".excused")) == 0
+
+    _ = class.question_by(class.ann, cells, "Ann's")
+    room.open_quiz(cells)
+    expect becomes_true(10s, () => tab.is_visible("0 of 1 answered"))
+    expect tab.count(css(".excused")) == 1 and not tab.has_text(css("main"), "counts as wrong")
+    room.take_excuse_back(cells, "di")
+    expect becomes_true(10s, () => tab.count(css(".excused")) == 0)
+    expect tab.has_text(css("main"), "counts as wrong")
+  })
+}
+
+test "an excused student reads every key and their own picks, with no scores or challenges"
+    with test_tabs {
+  is_out_at_closing = each(false, true)
+  play(() => {
+    class = Biology()
+    (room, plants) = (class.room, class.start("Plants"))
+    room.excuse(plants, "di")
+    class.ann_and_di_write(plants)
+    if is_out_at_closing { room.remove("di") }
+    room.close(plants)
+    if is_out_at_closing { room.let_in(class.di, "di") }
+
+    tab = class.di.open_tab("/rounds/{plants}")
+    expect tab.texts(css(".alert")) == [
+      "You were excused from this round, so you have no scores in it, and your answers didn't count.",
+    ]
+    expect tab.texts(css(".prompt")) == ["Di's", "Ann's"]
+    expect tab.texts(css(".right .choice-text")) == ["A", "A"]
+    expect tab.texts(css(".choice:has(.yours) .choice-text")) == ["B"]
+    expect tab.texts(css(".tally")) == ["1 of 3 got it right", "2 of 2 got it right"]
+    expect tab.count(css(".big-score, .earned, article button")) == 0
   })
 }

@@ -22,14 +22,14 @@ pub view QuizDesk(round: RoundCard) {
     if @tab is :own {
       <LockedQuestions round_id={round.id}/>
     } else if @sheet is some(questions) {
-      <Sheet questions={questions}/>
+      <Sheet questions={questions} is_excused={round.is_excused}/>
     } else {
       <Loading failure={@sheet.failure}/>
     }
   </tabs.Panel>
 }
 
-view Sheet(questions: List<QuizQuestion>) {
+view Sheet(questions: List<QuizQuestion>, is_excused: Bool) {
   if questions.is_empty() {
     <p class="empty">
       "This quiz has no questions by anyone else, so there's nothing for you to answer."
@@ -39,7 +39,7 @@ view Sheet(questions: List<QuizQuestion>) {
       <div class="stack">
         for question in questions { <QuestionToAnswer question={question}/> }
       </div>
-      <SheetProgress questions={questions}/>
+      <SheetProgress questions={questions} is_excused={is_excused}/>
     </div>
   }
 }
@@ -77,7 +77,7 @@ view QuestionToAnswer(question: QuizQuestion) {
   </article>
 }
 
-view SheetProgress(questions: List<QuizQuestion>) {
+view SheetProgress(questions: List<QuizQuestion>, is_excused: Bool) {
   live answered = questions.count(question => question.chosen is not none)
 
   <aside class="card stack">
@@ -92,7 +92,7 @@ view SheetProgress(questions: List<QuizQuestion>) {
     <p class="muted">
       if @answered == questions.size {
         "That's all of them, and there's nothing to hand in. "
-      } else {
+      } else if not is_excused {
         "One that you skip counts as wrong. "
       }
       "You can change your answers until your teacher closes the round."

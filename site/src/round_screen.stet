@@ -26,11 +26,20 @@ view RoundScreen(id: Text) at "/rounds/{id}" in Shell {
     if @round.is_teacher { <RoundControls round={@round}/> }
   </header>
   <StageSteps current={@round.stage}/>
+  if @round.is_excused {
+    <p class="alert excused">
+      if @round.stage is :closed {
+        "You were excused from this round, so you have no scores in it, and your answers didn't count."
+      } else {
+        "You're excused from this round, so it won't score you. You can still take part for practice, but your answers won't count."
+      }
+    </p>
+  }
   match (@round.stage, @round.is_teacher) {
     (:writing, true) => <ReviewDesk round={@round}/>
     (:writing, false) => <WritingDesk round={@round}/>
     (_, true) => <TeacherResults round={@round}/>
     (:answering, false) => <QuizDesk round={@round}/>
-    (:closed, false) => <StudentResults round_id={id}/>
+    (:closed, false) => <StudentResults round={@round}/>
   }
 }

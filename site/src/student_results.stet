@@ -3,6 +3,7 @@ import icons { Icon }
 import ../../share/sweet_spot { top_points }
 import ../../src/challenges { OwnChallenge }
 import ../../src/results { QuestionResult, Score, StudentScores }
+import ../../src/rounds { RoundCard }
 import ./layout { Loading }
 import ./own_challenges { ChallengeButton, OwnChallengeNote }
 import ./question_parts { count_questions }
@@ -10,14 +11,15 @@ import ./result_card { ResultCard }
 import ./scores { ScoreBar }
 import ./verdicts { Spectrum }
 
-pub view StudentResults(round_id: Text) {
-  live found = Server.results.of_round(round_id)
-  live challenged = Server.challenges.mine(round_id)
+pub view StudentResults(round: RoundCard) {
+  live found = Server.results.of_round(round.id)
+  live challenged = Server.challenges.mine(round.id)
 
   if @found is some(found) and @challenged is some(challenged) {
-    if found.scores.first() is some(mine) {
+    own_scores = found.scores.first_where(it => not it.is_excused)
+    if own_scores is some(mine) {
       <TwoScores mine={mine}/>
-    } else {
+    } else if not round.is_excused {
       <p class="alert">
         "You weren't in the class when this round closed, so you have no scores in it."
       </p>
@@ -29,7 +31,7 @@ pub view StudentResults(round_id: Text) {
       </hgroup>
       <Spectrum questions={found.questions}/>
     </div>
-    is_scored = not found.scores.is_empty()
+    is_scored = own_scores is not none
     <Questions
       heading="Your questions"
       questions={found.questions.filter(it => it.is_own)}
