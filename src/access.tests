@@ -7,6 +7,7 @@ import ./challenges { challenge, seen_by }
 import ./classes
 import ./classroom { Classroom, plan_for, right, wording_of, write, wrong }
 import ./disputes
+import ./excuses
 import ./main { play }
 import ./people { invited }
 import ./quiz { Quiz, opened_quiz, written_quiz }
@@ -97,6 +98,7 @@ fn set_up_class(name: Str) -> Customer {
     (room.enroll("ann-{name}"), room.enroll("bo-{name}"), room.enroll("left-{name}"))
   for stage in Stage.all.reversed() {
     round_id = room.start_round("Round of {name}")
+    room.take_excuse_back(round_id, "ann-{name}")
     room.excuse(round_id, "left-{name}")
     if stage is :writing { work_on_drafts(room, ann, round_id, "Draft of {name}") }
     question_id = room.approved(ann, round_id, "Question of {name}")
@@ -156,6 +158,8 @@ fn pry(outsider: TestClient, room: Classroom, round_id: Str, question_id: Str) {
   _ = outsider.post_call(Server.rounds.replan(round_id, Edit.of(plan, plan)))
   _ = outsider.post_call(Server.writing.revise(question_id, Edit.of(wording, wording)))
   _ = outsider.post_call(Server.challenges.make(question_id, "Whose is it?"))
+  student_id = room.teacher.send(Server.roster.list(room.id)).students[0].id
+  _ = outsider.post_call(Server.excuses.set_excused(round_id, student_id, true))
 }
 
 test "before closing, a classmate can't tell what a key is, even by answering" with scenarios {
@@ -355,6 +359,28 @@ test "not even its author can tell that a question was challenged, or what the r
     _ = ann.post_call(keeping)
     pry(ann, room, round_id, a1)
     ann.send(Server.challenges.withdraw(seen_by(ann, round_id, a1)))
+  })
+}
+
+// Even in the counts after closing, an excused student looks like one who skipped everything.
+test "a student can never tell who else is excused" with scenarios {
+  set_time_limit(10m)
+  stage = each(Stage.all)
+  two_worlds.run(play, worlds => {
+    Quiz { room, round: round_id, ann, bo, a1, .. } = written_quiz()
+    bo_id = room.id_of("bo")
+    if stage is not :writing { room.open_quiz(round_id) }
+    _ = worlds.secretly(owner: room.teacher, outsiders: [ann], () => {
+      _ = bo.post_call(Server.quiz.answer(a1, right))
+      room.teacher.post_call(Server.excuses.set_excused(round_id, bo_id, true))
+    })
+
+    if stage is :closed { room.close(round_id) }
+    for is_excused in [true, false] {
+      _ = ann.post_call(Server.excuses.set_excused(round_id, bo_id, is_excused))
+    }
+
+    pry(ann, room, round_id, a1)
   })
 }
 

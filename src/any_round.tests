@@ -5,6 +5,7 @@ import server/scenarios { TestClient }
 import ./challenges { OwnChallenge }
 import ./classroom { Classroom, wording_of, write }
 import ./disputes
+import ./excuses
 import ./main { play }
 import ./quiz
 import ./results { scores_seen_by }
@@ -30,6 +31,8 @@ type Step =
   | withdraw(Student, Student)
   | keep(Student)
   | leave_or_return(Student)
+  | excuse(Student)
+  | take_excuse_back(Student)
   | close
 
 type Steps = List<Step> where it.size <= 12
@@ -38,6 +41,7 @@ data Model {
   seconds: [Second; 4],
   in_class: List<Student> = Student.all.map(it => it),
   at_closing: List<Student>? = none,
+  excused: List<Student> = [],
   voided: List<Student> = [],
   picked: Map<(Student, Student), Choice> = Map(),  // by who answered, and whose question
   right: List<[Bool; 3]> = List.filled(4, [false, true, false]),  // by whose question, and choice
@@ -65,6 +69,7 @@ fn Model.take_step(edit self, step: Step, reason: Str) -> Bool {
     }
     :challenge(student, author) => {
       if not (@at_closing else []).has(student) or not @in_class.has(student) { return false }
+      if @excused.has(student) { return false }
       if @voided.has(author) or @challenges.has((student, author)) { return false }
       @challenges[(student, author)] = "open"
     }
@@ -75,12 +80,22 @@ fn Model.take_step(edit self, step: Step, reason: Str) -> Bool {
     :keep(author) => return @settle(author, "kept {reason}")
     :leave_or_return(student) =>
       @in_class = Student.all.filter(it => @in_class.has(it) != (it == student))
+    :excuse(student) => return @set_excused(student, true)
+    :take_excuse_back(student) => return @set_excused(student, false)
     :close => {
       if @at_closing is not none { return false }
       @at_closing = @in_class
     }
   }
 
+  true
+}
+
+// Returns whether it's allowed.
+fn Model.set_excused(edit self, student: Student, is_excused: Bool) -> Bool {
+  wanted = Student.all.filter(it => if it == student { is_excused } else { @excused.has(it) })
+  if not @in_class.has(student) or (@at_closing is not none and wanted != @excused) { return false }
+  @excused = wanted
   true
 }
 
@@ -95,9 +110,11 @@ fn Model.is_right(self, student: Student, author: Student) -> Bool? {
   @right[Int(author)][Int(try @picked.get((student, author)))]
 }
 
-fn Model.scored(self) -> List<Student> { @at_closing else @in_class }
+fn Model.listed(self) -> List<Student> { @at_closing else @in_class }
+fn Model.scored(self) -> List<Student> { @listed().filter(it => not @excused.has(it)) }
 
 fn Model.line_for(self, student: Student) -> Text {
+  if @excused.has(student) { return "{student.name} excused" }
   could_take = Student.all.filter(author => author != student and not @voided.has(author))
   points = could_take.count(author => @is_right(student, author) == true)
   "{student.name} {points}/{could_take.size} {@writing_score(student)}"
@@ -111,8 +128,14 @@ fn Model.writing_score(self, author: Student) -> Text {
   "{points}/{out_of}"
 }
 
-// `students` and `questions` are in the order of Student's cases.
-data Game { room: Classroom, round: Text, students: List<TestClient>, questions: List<Text> }
+// The lists are in the order of Student's cases.
+data Game {
+  room: Classroom,
+  round: Text,
+  students: List<TestClient>,
+  ids: List<Text>,
+  questions: List<Text>,
+}
 
 fn Game.new(seconds: [Second; 4]) -> Game {
   room = Classroom()
@@ -133,7 +156,8 @@ fn Game.new(seconds: [Second; 4]) -> Game {
   }
 
   room.open_quiz(round)
-  Game { room, round, students, questions }
+  ids = Student.all.map(it => room.id_of(it.name))
+  Game { room, round, students, ids, questions }
 }
 
 // Returns whether the server accepted it.
@@ -178,6 +202,9 @@ fn Game.take_step(self, step: Step, reason: Str) -> Bool {
         @room.teacher.post_call(Server.roster.remove(@room.id, id))
       }
     }
+    :excuse(student) | :take_excuse_back(student) => @room.teacher.post_call(
+      Server.excuses.set_excused(@round, @ids[Int(student)], step is :excuse(_))
+    )
     :close => @room.teacher.post_call(Server.rounds.close(@round))
   }
 
@@ -241,7 +268,7 @@ test "the server scores any round as a plain model does" (
       expect game.take_step(step, "at {i}") == model.take_step(step, "at {i}")
       expect game.challenges() == model.challenges
       expect scores_seen_by(game.room.teacher, game.round)
-        == model.scored().map(it => model.line_for(it))
+        == model.listed().map(it => model.line_for(it))
     }
 
     open = model.challenges.count((_, it) => it == "open")
@@ -256,7 +283,7 @@ test "the server scores any round as a plain model does" (
         it => ((student, game.author_of(it.question_id)), in_words(it.settlement)),
       ) == made
 
-      own = model.scored().filter(it => it == student).map(it => model.line_for(it))
+      own = model.listed().filter(it => it == student).map(it => model.line_for(it))
       expect scores_seen_by(game.students[Int(student)], game.round) == own
     }
   })
