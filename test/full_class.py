@@ -3,7 +3,7 @@
 import random
 import time
 from concurrent.futures import ThreadPoolExecutor
-from dataclasses import dataclass, field
+from dataclasses import dataclass, field, replace
 from fractions import Fraction
 
 from built_server import PASSWORD, Person, run, wait_for_log
@@ -87,6 +87,40 @@ def check_scores(teacher, students, class_id, round_id, questions):
         assert student.call("results/of_round", round_id=round_id)["scores"] == [row]
 
 
+def set_excused(teacher, round_id, ids, is_excused):
+    def send(student_id):
+        teacher.call(
+            "excuses/set_excused", round_id=round_id, student_id=student_id, is_excused=is_excused
+        )
+
+    with ThreadPoolExecutor(STUDENTS) as all_at_once:
+        list(all_at_once.map(send, ids))
+
+
+def excuse_and_take_back(teacher, students, round_id, questions):
+    """Excuses every third student and then everyone, which mustn't leave a trace."""
+    before = timed(teacher, "results/of_round", round_id=round_id)
+    ids = [row["id"] for row in before["scores"]]
+    set_excused(teacher, round_id, ids[::3], True)
+    excused = students[::3]
+    counted = [
+        replace(it, answers={who: pick for who, pick in it.answers.items() if who not in excused})
+        for it in questions
+    ]
+    rows = timed(teacher, "results/of_round", round_id=round_id)["scores"]
+    for student, row in zip(students, rows, strict=True):
+        assert row["is_excused"] == (student in excused), row
+        if student not in excused:
+            assert (row["answering"], row["writing"]) == expected_scores(student, counted), row
+
+    set_excused(teacher, round_id, ids, True)
+    assert all(row["is_excused"] for row in timed(teacher, "to_do/writers", round_id=round_id))
+    results = teacher.call("results/of_round", round_id=round_id)
+    assert not any(it["tally"]["respondents"] for it in results["questions"])
+    set_excused(teacher, round_id, ids, False)
+    assert teacher.call("results/of_round", round_id=round_id) == before
+
+
 def challenge_all(student, questions):
     for question in questions:
         student.call("challenges/make", question_id=question.id, reason="?" * 500)
@@ -122,6 +156,7 @@ def play(teacher):
         list(all_at_once.map(lambda student: take_quiz(student, questions), students))
 
     teacher.call("review/void_question", question_id=questions.pop(0).id, reason="Faulty.")
+    excuse_and_take_back(teacher, students, round_id, questions)
     teacher.call("rounds/close", round_id=round_id)
     teacher.call("review/void_question", question_id=questions.pop().id, reason="Faulty.")
 
