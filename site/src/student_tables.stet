@@ -66,7 +66,8 @@ pub view ProgressTable(round_id: Text, heading: Str, students: List<Progress>) {
     data_table.actions_column("Excuse", width: 120),
   ]
   var query = whole_class
-  live table = data_table.table(@rows, row => row.student.id, @columns, @query, on.query: @query = value)
+  live table =
+    data_table.table(@rows, row => row.student.id, @columns, @query, on.query: @query = value)
 
   <data_table.Table
     table={@table}
@@ -76,7 +77,9 @@ pub view ProgressTable(round_id: Text, heading: Str, students: List<Progress>) {
   >
     view cell(row, field) {
       match (field, row.done) {
-        ("done", some(done)) => <ScoreCell score={Score { points: done, out_of: row.student.out_of }}/>
+        ("done", some(done)) => <ScoreCell
+          score={Score { points: done, out_of: row.student.out_of }}
+        />
         ("done", none) => <ExcusedCell/>
         ("actions", _) => <ExcuseButton round_id={round_id} student={row.student}/>
         else => <StudentCell name={row.student.name} email={row.student.email}/>
@@ -91,7 +94,13 @@ view ExcuseButton(round_id: Text, student: Progress) {
 
   <button
     class="ghost small"
-    aria-label={if @is_excused { "Take back the excuse for {student.email}" } else { "Excuse {student.email}" }}
+    aria-label={
+      if @is_excused {
+        "Take back the excuse for {student.email}"
+      } else {
+        "Excuse {student.email}"
+      }
+    }
     on.click={await Server.excuses.set_excused(round_id, student.id, not @is_excused)}
   >
     if @is_excused { "Take back" } else { "Excuse" }

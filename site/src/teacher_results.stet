@@ -71,7 +71,11 @@ view QuizProgress(round_id: Text, found: Results) {
       part={@scored.count(it => it.answered == it.answering.out_of)}
       whole={@scored.size}
     />
-    <Stat label="Answers in" part={@scored.sum(it => it.answered)} whole={@scored.sum(it => it.answering.out_of)}/>
+    <Stat
+      label="Answers in"
+      part={@scored.sum(it => it.answered)}
+      whole={@scored.sum(it => it.answering.out_of)}
+    />
   </dl>
   <ProgressTable round_id={round_id} heading="Answered" students={@students}/>
 }
