@@ -158,7 +158,7 @@ pub fn question_as_challenger(db: State, user: User, id: Str) -> (Question, Roun
     fail calls.invalid("A question can't be challenged until the round has closed.")
   }
 
-  if not db.students_to_score(found.round_id, its_round).has(user.id) {
+  if not its_round.closing_roster.has(user.id) or is_excused(db, user, found.round_id) {
     fail calls.forbidden("You have no scores in this round, so you can't challenge its questions.")
   }
 

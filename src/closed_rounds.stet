@@ -12,6 +12,7 @@ pub spec fn stay_as_they_were(before: State, after: State) -> Bool {
     and questions_stay(before, after)
     and keys_stay(before, after)
     and answers_stay(before, after)
+    and excuses_stay(before, after)
 }
 
 spec fn rounds_stay(before: State, after: State) -> Bool {
@@ -46,6 +47,12 @@ spec fn answers_stay(before: State, after: State) -> Bool {
     if is_in_closed(before, before.questions.row(id.0)) {
       identical(after.answers.row(id), before.answers.row(id))
     }
+  }
+}
+
+spec fn excuses_stay(before: State, after: State) -> Bool {
+  every id: (Text, Text) {
+    if is_closed(before, id.0) { identical(after.excuses.row(id), before.excuses.row(id)) }
   }
 }
 
@@ -89,6 +96,7 @@ pub proof fn only_voiding_and_correcting_change_scores(
     fair_scores.of(after, round_id, student_id) == fair_scores.of(before, round_id, student_id)
   }
 
+  records.same_roster(before, after, round_id)
   as_many_are_missing(before, after, round_id, student_id)
   lists_the_quiz(before, round_id)
   same_questions_stand(before, after, round_id)

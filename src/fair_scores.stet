@@ -1,5 +1,5 @@
-// Rules 4 to 6, 13, 14 and 18 of NOTES.md, in terms of the saved questions, keys, corrections and
-// answers. results.stet claims that these are the scores that it sends.
+// Rules 4 to 6, 13, 14, 18, 22 and 24 of NOTES.md, in terms of the saved questions, keys,
+// corrections, answers and excuses. results.stet claims that these are the scores that it sends.
 part proofs/fair_scores
 
 import ./records
@@ -126,13 +126,83 @@ pub proof fn only_present_right_choices_count(
   prove every row in quiz {
     from_one(other, row, roster, student_id) == from_one(db, row, roster, student_id)
   } by {
+    prove records.respondents(other, row.0, roster) == records.respondents(db, row.0, roster)
     prove records.right_answers(other, row.0, roster) == records.right_answers(db, row.0, roster)
   }
 
   add_up_the_same(db, other, quiz, roster, student_id, missing(db, round_id, student_id))
 }
 
+// Rule 22. `other` may have any answers from those who are excused from the round, or none.
+pub proof fn practice_changes_no_score(db: State, other: State, round_id: Text, student_id: Text) {
+  require identical(other, State { ..db, answers: other.answers })
+  require every id: (Text, Text) {
+    records.is_excused(db, round_id, id.1) or identical(other.answers.row(id), db.answers.row(id))
+  }
+
+  require not records.is_excused(db, round_id, student_id)
+  claim of(other, round_id, student_id) == of(db, round_id, student_id)
+
+  spec roster = records.roster(db, round_id)
+  spec quiz = records.quiz(db, round_id)
+  scores_the_same_quiz(db, other, round_id, student_id)
+  prove every id in roster { not records.is_excused(db, round_id, id) }
+  prove every row in quiz {
+    from_one(other, row, roster, student_id) == from_one(db, row, roster, student_id)
+  } by {
+    prove every id in roster {
+      records.answer(other, row.0, id) == records.answer(db, row.0, id)
+    }
+
+    prove records.respondents(other, row.0, roster) == records.respondents(db, row.0, roster)
+    prove records.right_answers(other, row.0, roster) == records.right_answers(db, row.0, roster)
+  }
+
+  add_up_the_same(db, other, quiz, roster, student_id, missing(db, round_id, student_id))
+}
+
+// Rule 24. `other` may have any excuses from other rounds.
+pub proof fn excuses_keep_to_their_round(
+  db: State,
+  other: State,
+  round_id: Text,
+  student_id: Text,
+) {
+  require identical(other, State { ..db, excuses: other.excuses })
+  require every id: Text {
+    records.is_excused(other, round_id, id) == records.is_excused(db, round_id, id)
+  }
+
+  claim identical(records.roster(other, round_id), records.roster(db, round_id))
+  claim of(other, round_id, student_id) == of(db, round_id, student_id)
+}
+
 // ## Harm that the rules mustn't do
+
+// Whoever else is excused, a student keeps every mark for answering, out of the same questions.
+pub proof fn excuses_cost_no_classmate_a_mark(
+  db: State,
+  other: State,
+  round_id: Text,
+  student_id: Text,
+) {
+  require identical(other, State { ..db, excuses: other.excuses })
+
+  spec was = of(db, round_id, student_id)
+  spec now = of(other, round_id, student_id)
+  claim now.right == was.right and now.could_take == was.could_take
+
+  spec quiz = records.quiz(db, round_id)
+  prove identical(records.quiz(other, round_id), quiz)
+  answering_ignores_the_roster(
+    db,
+    other,
+    quiz,
+    records.roster(db, round_id),
+    records.roster(other, round_id),
+    student_id,
+  )
+}
 
 pub proof fn nobody_gets_over_full_marks(db: State, round_id: Str, student_id: Str) {
   spec scores = of(db, round_id, student_id)

@@ -1,12 +1,13 @@
-// Rules 2, 3 and 21 of NOTES.md: no reply or refusal depends on a key, a correction, an answer or a
-// challenge that its caller may not see. Each function makes the same call in two States that
-// differ only in those. Nothing calls them, and `stet prove` proves them. Add one for each new
-// query.
+// Rules 2, 3, 21 and 25 of NOTES.md: no reply or refusal depends on a key, a correction, an answer,
+// a challenge or an excuse that's hidden from its caller. Each function makes the same call in two
+// States that differ only in those. Nothing calls them, and `stet prove` proves them. Add one for
+// each new query.
 import calls { Edit, Seen }
 import server/backend { User }
 import ./challenges { NewChallenge, OwnChallenge }
 import ./classes
 import ./disputes { Standing }
+import ./excuses
 import ./invariants
 import ./quiz
 import ./records
@@ -18,8 +19,8 @@ import ./state { ChallengeKey, State }
 import ./to_do
 import ./writing { NewQuestion, Submission, Wording }
 
-// Any other key, correction, answer or challenge may be different in the two, or be missing from
-// one.
+// Any other key, correction, answer, challenge or excuse may be different in the two, or be missing
+// from one. After closing, the class sees counts of the answers, and those depend on the excuses.
 pub spec fn look_alike(a: State, b: State, user: User) -> Bool {
   identical(b, State {
     ..a,
@@ -27,7 +28,13 @@ pub spec fn look_alike(a: State, b: State, user: User) -> Bool {
     corrections: b.corrections,
     answers: b.answers,
     challenges: b.challenges,
+    excuses: b.excuses,
   })
+    and (every id: (Text, Text) {
+      if is_round_open_to(a, user, id.0) or id.1 == user.id {
+        identical(a.excuses.row(id), b.excuses.row(id))
+      }
+    })
     and (every id: Text {
       if is_open_to(a, user, id) { identical(a.corrections.row(id), b.corrections.row(id)) }
     })
@@ -49,7 +56,11 @@ pub spec fn look_alike(a: State, b: State, user: User) -> Bool {
 }
 
 spec fn is_open_to(db: State, user: User, question_id: Str) -> Bool {
-  round = records.round_of(db, question_id) else return false
+  db.questions.row(question_id) is some(question) and is_round_open_to(db, user, question.round_id)
+}
+
+spec fn is_round_open_to(db: State, user: User, round_id: Str) -> Bool {
+  round = db.rounds.row(round_id) else return false
   records.teaches(db, user, round.class_id)
     or (records.is_student(db, user.id, round.class_id) and round.stage is :closed)
 }
@@ -176,7 +187,7 @@ pub fn writing_mine(a: State, b: State, user: User, id: Text) -> ProofOnly<Bool>
   read_alike(a, b, db => writing.mine(user, db, id))
 }
 
-// ## Mutations of a question, an answer or a challenge
+// ## Mutations of a question, an answer, a challenge or an excuse
 // A caller could otherwise test a guess at a key by how it's refused. The two States also have to
 // look alike afterward, so that no secret is copied to where a query would show it.
 
@@ -242,6 +253,25 @@ pub fn disputes_keep_key(
 
   proof disputes.standings_alike(a, b, user, seen.value.question_id)
   write_alike(edit a, edit b, user, db => disputes.keep_key(user, edit db, seen, reply))
+}
+
+pub fn excuses_set_excused(
+  edit a: State,
+  edit b: State,
+  user: User,
+  round_id: Text,
+  student_id: Text,
+  is_excused: Bool,
+) -> ProofOnly<Bool> fails nothing {
+  proved require look_alike(a, b, user)
+  claim result
+
+  write_alike(
+    edit a,
+    edit b,
+    user,
+    db => excuses.set_excused(user, edit db, round_id, student_id, is_excused),
+  )
 }
 
 pub fn quiz_answer(

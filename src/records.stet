@@ -28,6 +28,12 @@ pub spec fn roster(db: State, round_id: Str) -> [Text] {
   students(db, round_id).filter(id => not is_excused(db, round_id, id))
 }
 
+pub proof fn same_roster(a: State, b: State, round_id: Text) {
+  require identical(students(a, round_id), students(b, round_id))
+  require every id: Text { is_excused(a, round_id, id) == is_excused(b, round_id, id) }
+  claim identical(roster(a, round_id), roster(b, round_id))
+}
+
 pub spec fn may_see_scores(db: State, user: User, round_id: Str, student_id: Str) -> Bool {
   round = db.rounds.row(round_id) else return false
   roster(db, round_id).has(student_id)

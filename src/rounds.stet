@@ -135,12 +135,33 @@ export mutation replan(user: User, edit db: State, round_id: Text, change: Edit<
 }
 
 export mutation delete(user: User, edit db: State, round_id: Text) {
+  // Its excuses go with it, and no others do.
+  claim every id: (Text, Text) {
+    if succeeds and id.0 == round_id {
+      db.excuses.row(id) is none
+    } else {
+      identical(db.excuses.row(id), (old db).excuses.row(id))
+    }
+  }
+
   check_stage(access.round_as_teacher(db, user, round_id), :writing)
   if not access.questions_as_teacher(db, user, round_id).is_empty() {
     fail calls.invalid("Students have handed in questions, so this round can't be deleted.")
   }
 
-  for key in db.excuses.all().under(round_id).keys() { db.excuses.remove(key) }
+  excused = db.excuses.all().under(round_id).keys()
+  for at, key in excused {
+    invariant every id: (Text, Text) {
+      if excused[..at].has(id) {
+        db.excuses.row(id) is none
+      } else {
+        identical(db.excuses.row(id), (old db).excuses.row(id))
+      }
+    }
+
+    db.excuses.remove(key)
+  }
+
   db.rounds.remove(round_id)
 }
 

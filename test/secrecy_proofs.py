@@ -5,7 +5,8 @@ import sys
 from fnmatch import fnmatch
 from pathlib import Path
 
-# These read no key, correction, answer or challenge.
+# These read no key, correction, answer, challenge or excuse, but for those that the teacher deletes
+# with a round.
 LEFT_OUT = """
     account_* people_* reset_* classes_create classes_rename
     roster_ask_to_join roster_let_in roster_remove roster_replace_code

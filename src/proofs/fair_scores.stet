@@ -41,12 +41,13 @@ proof fn one_fewer(db: State, all: [(Text, Question)], at: Size, roster: [Text],
       + from_one(db, all[at], roster, id).writing_out_of
 }
 
-// Keys, corrections and challenges don't decide who is scored, or on which questions.
+// Keys, corrections, answers and challenges don't decide who is scored, or on which questions.
 proof fn scores_the_same_quiz(db: State, other: State, round_id: Str, id: Str) {
   require identical(other, State {
     ..db,
     keys: other.keys,
     corrections: other.corrections,
+    answers: other.answers,
     challenges: other.challenges,
   })
 
@@ -74,4 +75,30 @@ proof fn add_up_the_same(
 
   claim over(other, questions, roster, id, missing_count)
     == over(db, questions, roster, id, missing_count)
+}
+
+proof fn answering_ignores_the_roster(
+  db: State,
+  other: State,
+  questions: [(Text, Question)],
+  roster: [Text],
+  other_roster: [Text],
+  id: Str,
+) {
+  require identical(other, State { ..db, excuses: other.excuses })
+  claim questions.sum(row => from_one(other, row, other_roster, id).right)
+    == questions.sum(row => from_one(db, row, roster, id).right)
+  claim questions.sum(row => from_one(other, row, other_roster, id).could_take)
+    == questions.sum(row => from_one(db, row, roster, id).could_take)
+
+  if questions.size > 0 {
+    answering_ignores_the_roster(
+      db,
+      other,
+      questions[..questions.size - 1],
+      roster,
+      other_roster,
+      id,
+    )
+  }
 }

@@ -133,6 +133,7 @@ spec fn is_sum(sum: StudentScores, total: StudentScores, row: StudentScores) -> 
   sum.id == total.id
     and sum.name == total.name
     and sum.email == total.email
+    and sum.is_excused == total.is_excused
     and sum.answered == total.answered + row.answered
     and sum.answering.points == total.answering.points + row.answering.points
     and sum.answering.out_of == total.answering.out_of + row.answering.out_of
@@ -147,7 +148,7 @@ proof fn one_more_row(rows: [StudentScores], at: Size) {
 
   spec row = rows[at]
   claim if (every earlier in rows[..at] { earlier.id != row.id }) {
-    is_total_of(row, rows[..at + 1])
+    is_total_of(StudentScores { ..row, is_excused: false }, rows[..at + 1])
   }
 
   claim every total: StudentScores {
@@ -174,19 +175,23 @@ pub proof fn answers_alike(a: State, b: State, user: User, id: Text) {
   if access.answers(a, user, id) returns some(_)
       and access.answers(b, user, id) returns some(_)
       and a.questions.row(id) is some(question)
-      and records.round_of(a, id) is some(round) {
+      and records.round_of(a, id) is some(round)
+      and a.students_to_score(question.round_id, round) returns roster
+      and b.students_to_score(question.round_id, round) returns other_roster {
+    records.same_roster(a, b, question.round_id)
+    prove identical(roster, other_roster)
+    prove every student_id: Text {
+      identical(a.answers.row((id, student_id)), b.answers.row((id, student_id)))
+    }
+
+    prove access.answers.given(a, user, id).passes() == roster.size
+    prove access.answers.given(b, user, id).passes() == roster.size
     prove every n in 0..access.answers.given(a, user, id).passes() + 1 {
       identical(
         access.answers.given(a, user, id).after(n).found,
         access.answers.given(b, user, id).after(n).found,
       )
     }
-
-    prove access.answers.given(a, user, id).passes()
-      == a.students_to_score(question.round_id, round).size
-    prove access.answers.given(b, user, id).passes()
-      == b.students_to_score(question.round_id, round).size
-    prove access.answers.given(a, user, id).passes() == access.answers.given(b, user, id).passes()
   }
 }
 
@@ -230,13 +235,33 @@ proof fn result_alike(
   }
 }
 
+// Whoever is sent a student's row may know whether they're excused.
+proof fn rows_alike(a: State, b: State, user: User, round_id: Text, outcomes: [Outcome]) {
+  require privacy.look_alike(a, b, user)
+  claim if access.students_with_visible_rows(a, user, round_id) returns ids {
+    every id in ids {
+      if scores_of(a, round_id, outcomes, id) returns x
+          and scores_of(b, round_id, outcomes, id) returns y {
+        identical(x, y)
+      }
+    }
+  }
+
+  if access.students_with_visible_rows(a, user, round_id) returns ids {
+    prove every id in ids { a.is_excused(round_id, id) == b.is_excused(round_id, id) }
+  }
+}
+
 proof fn scores_alike(a: State, b: State, user: User, id: Text, round: Round) {
   require privacy.look_alike(a, b, user)
   claim if scores_in(a, user, id, round) returns x and scores_in(b, user, id, round) returns y {
     identical(x, y)
   }
 
-  if access.quiz_questions(a, user, id) returns rows { outcomes_alike(a, b, user, rows) }
+  if access.quiz_questions(a, user, id) returns rows {
+    outcomes_alike(a, b, user, rows)
+    if outcomes_of(a, user, rows) returns outcomes { rows_alike(a, b, user, id, outcomes) }
+  }
 }
 
 pub proof fn gradebooks_alike(a: State, b: State, user: User, class_id: Text) {
@@ -266,6 +291,7 @@ pub proof fn results_alike(a: State, b: State, user: User, id: Text) {
       and access.quiz_questions(a, user, id) returns rows
       and outcomes_of(a, user, rows) returns outcomes {
     outcomes_alike(a, b, user, rows)
+    rows_alike(a, b, user, id, outcomes)
     prove identical(x.scores, y.scores)
     prove x.questions.size == rows.size and y.questions.size == rows.size
     prove every i, row in rows { identical(x.questions[i], y.questions[i]) } by {
