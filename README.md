@@ -35,8 +35,8 @@ Open http://127.0.0.1:8081, sign in with those, and create a class. Students cre
 - Answering is out of the approved questions that others wrote, which are the ones on that student's quiz sheet. An approved question that was answered earns its author 3 points in the sweet spot and 1 outside it. A voided question leaves every score as if it had never been asked for.
 - Writing is out of 3 for each question that the round asked for, less 3 for each of the student's that was voided, is approved with no answer that counts, or was left waiting. The number missing is those that they never wrote or left sent back.
 - Leaving a question unwritten gives its author no more writing points, out of no fewer, whatever would have become of it. Nobody gets over full marks.
-- A round doesn't score an excused student, and no score or count depends on their answers. No excuse changes a classmate's answering score, or any score in another round.
-- The teacher gets the scores of everyone whom the round scores, and a row that's marked as excused and is 0 of 0 for each of its students who is. A student gets only their own row, and only after closing. Each row has that student's saved name and address. Each question comes with its author's wording and key, its right choices, the latest correction's reason and true counts, and only the teacher gets its author's name.
+- A round doesn't score an excused student, and their answers are in no score and no count of picks. No excuse changes a classmate's answering score, or any score in another round.
+- The teacher gets the scores of everyone whom the round scores. An excused student who is in the class, or was at closing, has a row that says so and adds nothing to their totals. A student gets only their own row, and only after closing. Each row has that student's saved name and address. Each question comes with its author's wording and key, its right choices, the latest correction's reason and true counts, and only the teacher gets its author's name.
 - The gradebook has each of the class's closed rounds, and its totals are their sums.
 - Once a round has closed, only voiding and correcting change its scores, and neither makes a question missing (src/closed_rounds.stet).
 
