@@ -17,36 +17,51 @@ Open http://127.0.0.1:8081, sign in with those, and create a class. Students cre
 - The teacher's screens are for the teacher alone, and aren't safe to show to the class. Even the progress tab shows whose question has just been voided.
 
 ## What's proved
-`stet prove --thorough` shows these. They take Stet's store and sign-in on trust, stop at the reply that the server hands to Stet to send, and say nothing of a call that panics.
+`stet prove --thorough` shows the rules below. They all have these gaps:
+- They're about the server, and take Stet's store and sign-in on trust. The page is only tested.
+- They say nothing of a call that panics, which means that it stops on an internal error.
+- For a new question or challenge, they start at the step that saves it. Passing what was typed to that step is only tested.
 
 **No change to the saved data breaks these rules** (src/rules.stet, src/invariants.stet).
 - Nobody answers their own question. Students answer only for themselves, and only approved questions in their class's open quiz.
 - Only its author writes a question or its key, and never while it's approved or once the quiz has opened. Each question has a key, and each key and answer is one of its question's choices.
 - Nobody has more questions than the round asks for, even if that number is changed. A round that has questions isn't deleted.
-- Only the class's teacher lets students in or takes them out, decides on questions, writes notes on them or moves a round on, and they can't join the class themselves.
+- Only the class's teacher lets students in or takes them out, decides on questions, writes notes on them or moves a round on. The teacher can't join their own class.
 - A round never goes back, and closes with just the students who are then in the class.
-- Only the class's teacher corrects a key, and only of an approved question once the quiz has opened. A correction makes some of the question's choices right but not all, and is never removed.
-- Only a student whom a closed round scored, and who is still in the class, challenges one of its approved questions, in their own name. Only they withdraw the challenge and only the teacher settles it, and it's then never changed or removed.
+- Only the class's teacher corrects a key, and only of an approved question once the quiz has opened. A correction makes some of the choices right, but not all. It can be replaced, but never removed.
+- A student challenges only in their own name, and only an approved question of a closed round that scored them. They have to be in the class still.
+- Only its student withdraws a challenge, and only the teacher settles it. A settled one is never changed or removed.
 - Only the class's teacher excuses a student of the class or takes an excuse back, and never once the round has closed.
 - Whoever asks to join a class has an address saved, which is never changed or removed.
 
-**The scores that people are sent follow the rules, starting from the saved questions, keys, corrections, answers and excuses** (src/fair_scores.stet, src/results.stet).
-- An answer is right if it's any choice of the latest correction, or the author's key if there's none. Scores are the same however a question came by its present right choices, and whatever challenges there are. No correction changes what a score is out of.
-- Answering is out of the approved questions that others wrote, which are the ones on that student's quiz sheet. An approved question that was answered earns its author 3 points in the sweet spot and 1 outside it. A voided question leaves every score as if it had never been asked for.
-- Writing is out of 3 for each question that the round asked for, less 3 for each of the student's that was voided, is approved with no answer that counts, or was left waiting. The number missing is those that they never wrote or left sent back.
-- Leaving a question unwritten gives its author no more writing points, out of no fewer, whatever would have become of it. Nobody gets over full marks.
-- A round doesn't score an excused student, and their answers are in no score and no count of picks. No excuse changes a classmate's answering score, or any score in another round.
-- The teacher gets the scores of everyone whom the round scores. An excused student who is in the class, or was at closing, has a row that says so and adds nothing to their totals. A student gets only their own row, and only after closing. Each row has that student's saved name and address. Each question comes with its author's wording and key, its right choices, the latest correction's reason and true counts, and only the teacher gets its author's name.
-- The gradebook has each of the class's closed rounds, and its totals are their sums.
+**The scores that the server sends follow the rules** (src/fair_scores.stet, src/results.stet).
+- An answer is right if it's among the right choices of the latest correction, or is the author's key if there's no correction. A challenge alone changes no score, and no correction changes what a score is out of.
+- Answering is out of the approved questions that others wrote, which are the ones in that student's quiz.
+- An approved question that has answers that count earns its author 3 points if between a third and two thirds of them are right, and otherwise 1.
+- Writing is out of 3 for each question that the round asked for. A question is left out of that if it was voided, was left waiting, or was approved but has no answer that counts. One that was never written, or was left sent back, is missing, and is 0 of 3.
+- A voided question leaves every score as if it had never been asked for.
+- Leaving a question unwritten never gives a better writing score. Nobody gets over full marks.
+- A round doesn't score an excused student, and their answers are in no score or count of picks. That can change classmates' writing scores, but not their answering scores, or any score in another round.
+- The teacher gets a row for each student who is in the class, or for a closed round, who was at closing. It has their saved name and address, and their scores or that they're excused. A student gets only their own row, and only after closing.
+- In the results, each question has its author's wording and key, its right choices, the latest correction's reason, and how many picked each choice.
+- The gradebook has each of the class's closed rounds, and its totals are their sums. An excused round adds nothing to them. A gradebook that's left open, and its download, can miss later changes.
 - Once a round has closed, only voiding and correcting change its scores, and neither makes a question missing (src/closed_rounds.stet).
 
-**Keys, corrections, answers, challenges and excuses stay secret** (src/privacy.stet, src/access.stet).
-- Until a round closes, nothing that a student is told depends on a classmate's key or explanation, on whether or how they answered, on whether they're excused, or on whether any key was corrected. For someone outside the class, it never does. Nothing that anyone but the teacher is told ever depends on someone else's challenge or how it was settled, beyond the correction or voiding that the whole class sees. That covers the replies and refusals of the fourteen queries about classes and their rounds, and of handing in, answering, revising, withdrawing, approving, sending back, voiding, correcting, keeping a key, excusing or taking that back, and making or withdrawing a challenge. The other calls are only tested. test/secrecy_proofs.py lists them, and fails if a new call is in neither place.
-- No call, even a new one, can look inside a saved key except for its author, the class's teacher, or the class's students after closing. Corrections and other people's answers can be read only for the last two, and for a student the answers come with no name but their own. That doesn't stop new code from testing an exact guess at one, or from seeing that a correction exists. Challenges and excuses have no such lock, and rest on the proofs above.
+**Replies don't give these secrets away** (src/privacy.stet).
+- Until a round closes, a student learns nothing of a classmate's key, explanation, answers or excuse, or of whether any key was corrected. Someone outside the class never does.
+- Only the teacher ever learns of someone else's challenge, or of how it was settled. The class does see a correction or a voiding that comes of it.
 
-**Some calls are sure to work.** Answering, voiding, correcting, keeping a key, challenging, excusing or taking that back, closing, and asking for the quiz or its results are accepted whenever the rules allow them, and do what was asked. Giving one answer changes no other. Giving an excuse or taking it back changes that one excuse and nothing else, so one that's taken back leaves no trace in the tables.
+That covers what's sent back, refusals included, by every query about classes and rounds, and by every call that changes a question, answer, challenge or excuse, apart from deleting a round. test/secrecy_proofs.py lists the other calls, and fails if a new one is neither listed nor proved. These parts of secrecy are only tested:
+- That those other calls give nothing away.
+- That no call by someone who may see a secret, such as the teacher, copies it to where the class can read it.
+- That after closing, a student can't tell which classmate gave which answer, or who was excused.
+- That no reply gives away who wrote a question or when, even to someone who challenges it, why someone else's was sent back, or why it was voided (until closing).
 
-**A ruling settles just what it should** (src/disputes.stet). Correcting, keeping or voiding settles all of that question's open challenges, with that ruling and its reason, and changes no other challenge. Correcting and keeping are refused unless the right choices and open challenges are the ones that the page says the teacher saw. A student can't make a second challenge on a question while they have one.
+**Saved keys, corrections and answers are opened only through src/access.stet,** and by the checks on saved data. It gives a key only to its author, the class's teacher, and the class's students after closing. It gives corrections and other people's answers only to the last two, and a student gets no name with the answers but their own. New code could still get around that, as by passing it altered tables or testing a guess. Challenges and excuses have no such lock.
+
+**These calls aren't refused when the rules allow them:** answering, voiding, correcting, keeping a key, challenging, excusing or taking that back, closing, and asking for the quiz or its results. Each does what was asked, though it's only tested that a voided question shows the teacher's reason. Giving one answer changes no other. Giving an excuse or taking it back changes nothing but that excuse.
+
+**The teacher's decision settles just what it should** (src/disputes.stet). Correcting, keeping or voiding settles all of that question's open challenges, with the teacher's reason, and changes no other challenge. Correcting and keeping are refused unless the right choices and open challenges are still the ones that the teacher's page sent. A student has at most one challenge on a question.
 
 **The class answers what the author wrote.** A new or revised question is saved as it was typed, less its blank choices, and its key is the choice that was marked. An approved question has the wording and key that the teacher saw, and the quiz has its saved prompt and choices, in their order.
 
@@ -54,19 +69,18 @@ Open http://127.0.0.1:8081, sign in with those, and create a class. Students cre
 The rules on saved data are checked again at each save. One more is only checked: that only a teacher can set someone else's name. The proofs are about this build's changes, so a new release checks src/invariants.stet on the rows that it finds, and won't start if they break it.
 
 ## What's only tested
-`stet test --thorough --scripts` covers the rest.
+`stet test --thorough --scripts` covers what's called only tested above, and these.
 
 - That the other calls which should work do, and save what was sent, including through races, lost replies and crashes.
 - That the teacher and each challenger are sent the right challenges, with the right names, addresses, answers and counts, and in the right order.
 - How many students the teacher is told would gain or lose the mark, and what they're told has changed while they were deciding.
-- That an excuse outlasts being removed and let in again, that an excused student has no work left to do, and that after closing, a classmate can't tell them from someone who skipped.
+- That an excuse outlasts being removed and let in again, and that an excused student has no work left to do.
 - That classes are kept apart in everything but keys, corrections, answers, challenges, excuses and scores, and that a teacher who is made a student loses their classes.
 - That disabling or demoting an admin ends the invitations to be a teacher or an admin, and no others, even if they're sending one at that moment.
 - That a student's saved address is their account's, that no other part of any reply gives it to a classmate, and that namesakes are in order of address.
 - That data from before addresses were kept still opens, with every address and today's scores, that a round from before there were challenges can be challenged and corrected, and that a student can be excused from an open quiz from before there were excuses.
 - Which choices count as blank or as the same, and that a quiz doesn't open over a question that came in while the teacher was confirming.
 - That the quiz isn't in the order of handing in.
-- That no reply gives away who wrote a question or when, even to someone who challenges it, why someone else's was sent back, why it was voided (until closing), or after closing, which classmate gave which answer.
 - Everything that the page shows, including the gradebook's download.
 - Whole rounds from end to end: generated ones against a plain model, and one of 36 students and 180 questions on the built server, in which everyone challenges everything.
 
