@@ -1,0 +1,75 @@
+// How a student picks a choice in the quiz, and what mustn't pick one.
+import test_tabs { BrowserTab, css, in_row, wait }
+import server/scenarios { TestClient }
+import ./classroom { Classroom, plan_for, wording_of }
+import ./main { play }
+import ./quiz
+import ./review
+import ./rounds
+import ./state { ChoiceText }
+import ./writing { Wording }
+
+with scenarios, test_tabs
+
+const choices: List<ChoiceText> = ["Oak", "Ash", "Elm", "Yew"]
+
+// Ben has a quiz open, of five questions with four choices each. It's taller than his window.
+data Sitting { ben: TestClient, round: Text, tab: BrowserTab }
+
+fn Sitting.new() -> Sitting {
+  room = Classroom()
+  (ann, ben) = (room.enroll("ann"), room.enroll("ben"))
+  round = room.teacher.send(Server.rounds.create(room.id, plan_for("Trees", quota: 5)))
+  for _ in 0..5 {
+    id = ann.send(Server.writing.hand_in(round, Wording { ..wording_of("Which?"), choices }))
+    room.teacher.send(Server.review.approve(room.seen(round, id)))
+  }
+
+  room.open_quiz(round)
+  tab = ben.open_tab("/rounds/{round}")
+  Sitting { ben, round, tab }
+}
+
+fn Sitting.saved(self) -> List<Int?> { @ben.send(Server.quiz.sheet(@round)).map(it => it.chosen) }
+
+// A choice's control. Both positions count from 0.
+fn control(question: Int, choice: Int) -> Text {
+  in_row("Question {question + 1}", choices[choice])
+}
+
+// This is how far down the window the first question is, once the page has come to rest.
+fn Sitting.top(self) -> F64 {
+  wait(1s)
+  @tab.bounding_box(css("#question-1")).y
+}
+
+test "the arrow keys scroll the quiz, and Tab and Space answer it" {
+  set_time_limit(2m)
+  play(() => {
+    sitting = Sitting()
+    tab = sitting.tab
+    tab.click(control(0, 0))
+    at_first = sitting.top()
+    for _ in 0..3 { tab.press("down") }
+    expect sitting.saved() == [0, none, none, none, none]
+    further_down = sitting.top()
+    expect further_down < at_first
+    for key in ["up", "left", "right"] { tab.press(key) }
+    expect sitting.top() > further_down
+
+    tab.scroll_by(css("#question-1"), 0, 10_000)
+    at_bottom = sitting.top()
+    tab.press("down")
+    expect at_bottom < -500.0 and sitting.top() == at_bottom
+    expect sitting.saved() == [0, none, none, none, none]
+
+    for (question, choice) in [(0, 1), (0, 2), (0, 3), (1, 0), (1, 1), (1, 2)] {
+      tab.press("tab")
+      expect tab.is_focused(control(question, choice))
+      expect sitting.saved() == [0, none, none, none, none]
+    }
+
+    tab.press("space")
+    expect sitting.saved() == [0, 2, none, none, none]
+  })
+}
