@@ -73,3 +73,72 @@ test "the arrow keys scroll the quiz, and Tab and Space answer it" {
     expect sitting.saved() == [0, 2, none, none, none]
   })
 }
+
+type Key = down | up | left | right | home | end | tab | space | enter | escape
+type Position = Int where 0 <= it <= 3
+
+// `elsewhere` is a pick that Ben makes on another device.
+type Step =
+  | click(Position, Position)
+  | press_on(Position, Position, Key)
+  | press(Key)
+  | elsewhere(Position, Position)
+  | reload
+
+// The question and the choice that have the focus.
+fn focused(tab: BrowserTab) -> (Int, Int)? {
+  for question in 0..5 {
+    for choice in 0..choices.size {
+      if tab.is_focused(control(question, choice)) { return (question, choice) }
+    }
+  }
+
+  none
+}
+
+// Returns the question and the choice that this picks on purpose, if any.
+fn Sitting.take_step(self, step: Step) -> (Int, Int)? {
+  match step {
+    :click(question, choice) => {
+      @tab.click(control(question, choice))
+      (question, choice)
+    }
+    :press_on(question, choice, key) => {
+      @tab.focus(control(question, choice))
+      @take_step(:press(key))
+    }
+    :press(key) => {
+      is_deliberate = key is :space | :enter
+      target = if is_deliberate { focused(@tab) } else { none }
+
+      // Elsewhere on the screen, those two could follow a link.
+      if not is_deliberate or target is not none { @tab.press(key.name) }
+      target
+    }
+    :elsewhere(question, choice) => {
+      @ben.send(Server.quiz.answer(@ben.send(Server.quiz.sheet(@round))[question].id, choice))
+      (question, choice)
+    }
+    :reload => {
+      @tab.reload()
+      none
+    }
+  }
+}
+
+test "the saved answers, and those that show as picked, are just the ones that were picked on purpose" (
+  steps: [Step; 8],
+) {
+  set_time_limit(5m)
+  play(() => {
+    sitting = Sitting()
+    var picked: List<Int?> = [none, none, none, none, none]
+    for step in steps {
+      if sitting.take_step(step) is some((question, choice)) { picked[question] = choice }
+      wait(1s)
+      expect sitting.saved() == picked
+      expect sitting.tab.texts(css(".chosen .choice-text"))
+        == picked.filter_map(it => it.map(choice => choices[choice]))
+    }
+  })
+}
