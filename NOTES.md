@@ -38,6 +38,9 @@
 24. An excuse from one round changes nothing in any other round.
 25. No student is told who else is excused.
 
+### Screens and sessions
+26. A student's answer changes only when they deliberately pick a choice.
+
 ### Who may see and do what
 - **A visitor** can create an account or sign in, and sees nothing else.
 - **A student** asks to join a class with its code, and sees only its name and teacher until they're let in. They then write and answer questions. They see their own answers, scores, challenges and excuses, and after closing, every key and how many people picked each choice. They're never shown who wrote a question, or a classmate's answers, scores, challenges or excuses.
@@ -54,7 +57,7 @@
 - A quiz needs at least one approved question. Those that aren't approved when it opens are left out for good. It doesn't open if a question was added, withdrawn or handed in again after being sent back while the teacher was confirming.
 - The quiz is in a random order, which is the same for everyone. The teacher reviews questions, and an author sees their own, in the order that they were first handed in.
 - There are no deadlines. The teacher opens the quiz and closes the round by hand.
-- An answer is saved as it's picked, and can be changed until the round closes.
+- An answer is saved as it's picked, and can be changed until the round closes. Tab reaches each choice, and a click, Space or Enter picks it. No arrow key does, and up and down scroll the page.
 - A skip isn't a response. It loses the student the mark, even if everyone skipped, and makes no difference to the author.
 - The counts after closing are always shown, even where they give an answer away.
 - A student's Writing card says what the score is out of, and how many questions were missing, if any were.

@@ -137,8 +137,9 @@ test "the saved answers, and those that show as picked, are just the ones that w
       if sitting.take_step(step) is some((question, choice)) { picked[question] = choice }
       wait(1s)
       expect sitting.saved() == picked
-      expect sitting.tab.texts(css(".chosen .choice-text"))
-        == picked.filter_map(it => it.map(choice => choices[choice]))
+      shown = picked.filter_map(it => it.map(choice => choices[choice]))
+      expect sitting.tab.texts(css(".chosen .choice-text")) == shown
+      expect sitting.tab.texts(css("[aria-checked=true] .choice-text")) == shown
     }
   })
 }

@@ -1,10 +1,7 @@
 article { scroll-margin-top: 5rem }
 
-/* The letter stands for the radio button, which lies unseen over its whole row. */
 .choice { min-height: 2.9rem }
-.choice input { position: absolute; inset: 0; width: 100%; height: 100%; margin: 0; border-radius: 0; opacity: 0; cursor: pointer }
 .choice:hover { border-color: var(--primary) }
-.choice:has(:focus-visible) { outline: 2px solid var(--ring); outline-offset: 2px }
 .chosen { border-color: var(--primary); background: color-mix(in srgb, var(--primary) 10%, var(--card)) }
 .chosen .letter { background: var(--primary); color: var(--primary-foreground) }
 

@@ -59,19 +59,21 @@ view QuestionToAnswer(question: QuizQuestion) {
       }
     </div>
     <h3 class="prompt">{question.prompt}</h3>
+
+    // With the browser's own radio buttons, an arrow key that's meant to scroll would pick one.
     <div class="choices" role="radiogroup" aria-label="Question {question.number}">
       for i, text in question.choices key i {
-        <label class="choice" class.chosen={@chosen == i}>
-          <input
-            type="radio"
-            name="answer-{question.number}"
-            aria-label={text}
-            checked={@chosen == i}
-            on.change={Server.quiz.answer(question.id, i)}
-          />
+        <button
+          class="plain choice"
+          class.chosen={@chosen == i}
+          role="radio"
+          aria-label={text}
+          aria-checked={@chosen == i}
+          on.click={Server.quiz.answer(question.id, i)}
+        >
           <span class="letter">{letter_for(i)}</span>
           <span class="choice-text">{text}</span>
-        </label>
+        </button>
       }
     </div>
   </article>
