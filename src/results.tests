@@ -256,8 +256,9 @@ test "the teacher watches the answers come in, closes the round and sees the sco
 
 // Downloads the gradebook, and returns its cells.
 pub fn downloaded_cells(desk: BrowserTab) -> List<List<Text>> {
+  earlier = desk.downloads().size
   desk.click("Download for a spreadsheet")
-  file = desk.downloads()[0].text()
+  file = desk.downloads()[earlier].text()
   var reader = csv.reader(file, ',')
   reader.read_all()
 }

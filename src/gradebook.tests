@@ -1,0 +1,98 @@
+// A gradebook that's left open while its scores change.
+import test_tabs { BrowserTab, css }
+import server/scenarios { TestClient, becomes_true, wait }
+import ./classroom { Classroom, plan_for, wording_of }
+import ./main { play }
+import ./results { downloaded_cells, give }
+import ./review
+import ./rounds
+import ./writing { Wording }
+
+with scenarios, test_tabs
+
+const a = 0
+const b = 1
+
+data Course { room: Classroom, ann: TestClient, ben: TestClient, cy: TestClient }
+
+fn Course.new() -> Course {
+  room = Classroom()
+  Course { ann: room.enroll("ann"), ben: room.enroll("ben"), cy: room.enroll("cy"), room }
+}
+
+data Asked { round: Text, question: Text }
+
+// Ann writes the round's only question, with key A. Ben picks A and Cy picks B. It's left open.
+fn Course.ask(self, topic: Str) -> Asked {
+  round = @room.teacher.send(Server.rounds.create(@room.id, plan_for(topic, quota: 1)))
+  typed = Wording { ..wording_of("Which?"), right_choice: a }
+  question = @ann.send(Server.writing.hand_in(round, typed))
+  @room.teacher.send(Server.review.approve(@room.seen(round, question)))
+  @room.open_quiz(round)
+  give(@ben, [(question, a)])
+  give(@cy, [(question, b)])
+  Asked { round, question }
+}
+
+// Closes the round "Cells", and opens the gradebook.
+fn Course.open_book(self) -> (Asked, BrowserTab) {
+  cells = @ask("Cells")
+  @room.close(cells.round)
+  (cells, @room.teacher.open_tab("/classes/{@room.id}?tab=gradebook"))
+}
+
+// Both of these give each student's score for answering and then for writing.
+fn on_screen(book: BrowserTab) -> List<Text> { book.texts(css("td .score")) }
+
+fn in_download(book: BrowserTab) -> List<Text> {
+  downloaded_cells(book)[1..].flat_map(row => ["{row[3]} of {row[4]}", "{row[5]} of {row[6]}"])
+}
+
+const at_closing: List<Text> = ["0 of 0", "3 of 3", "1 of 1", "0 of 3", "0 of 1", "0 of 3"]
+const corrected: List<Text> = ["0 of 0", "3 of 3", "0 of 1", "0 of 3", "1 of 1", "0 of 3"]
+const voided: List<Text> = ["0 of 0", "0 of 0", "0 of 0", "0 of 3", "0 of 0", "0 of 3"]
+
+test "an open gradebook and its download follow a correction, a voiding and a closing" {
+  play(() => {
+    course = Course()
+    (cells, book) = course.open_book()
+    expect on_screen(book) == at_closing and in_download(book) == at_closing
+
+    desk = course.room.teacher.open_tab("/rounds/{cells.round}")
+    desk.click("Questions and keys")
+    for control in ["Correct question 1", "A is right", "B is right"] { desk.click(control) }
+    desk.type("Why are you correcting it?", "It's B.")
+    desk.click("Save the correction")
+    expect in_download(book) == corrected
+    expect becomes_true(5s, () => on_screen(book) == corrected)
+
+    desk.click("Void question 1")
+    desk.type("What's wrong with it?", "It's neither.")
+    desk.click("Void it")
+    expect in_download(book) == voided
+    expect becomes_true(5s, () => on_screen(book) == voided)
+
+    desk.visit("/rounds/{course.ask("Genes").round}")
+    desk.click("Close the round")
+    desk.click("Close it")
+    expect becomes_true(5s, () => book.is_visible("Totals over 2 closed rounds"))
+    expect on_screen(book) == ["0 of 0", "3 of 3", "1 of 1", "0 of 6", "0 of 1", "0 of 6"]
+    expect in_download(book) == voided + at_closing
+  })
+}
+
+test "with the network down there's no download, and the teacher is told" {
+  play(() => {
+    (_, book) = Course().open_book()
+    book.set_network(:offline)
+    book.click("Download for a spreadsheet")
+    wait(1m)
+    expect book.downloads().is_empty()
+    expect book.has_text(css("main"), "The download failed.")
+
+    book.set_network(:ok)
+    wait(10s)
+    expect book.downloads().is_empty() and in_download(book) == at_closing
+    expect not book.has_text(css("main"), "The download failed.")
+  })
+}
