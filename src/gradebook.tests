@@ -1,9 +1,10 @@
 // A gradebook that's left open while its scores change.
 import test_tabs { BrowserTab, css }
 import server/scenarios { TestClient, becomes_true, wait }
+import ./challenges { challenge }
 import ./classroom { Classroom, plan_for, wording_of }
 import ./main { play }
-import ./results { downloaded_cells, give }
+import ./results { StudentScores, downloaded_cells, give }
 import ./review
 import ./rounds
 import ./writing { Wording }
@@ -94,5 +95,70 @@ test "with the network down there's no download, and the teacher is told" {
     wait(10s)
     expect book.downloads().is_empty() and in_download(book) == at_closing
     expect not book.has_text(css("main"), "The download failed.")
+  })
+}
+
+// Each acts on the first or the second round, unless that's against the rules by then.
+type Which = Int where 0 <= it <= 1
+type Change = correct(Which) | void(Which) | challenge(Which) | close_second
+
+// What's wrong with the gradebook's tab while a change is made.
+type Trouble = nothing | hidden | late_scores | lost_scores | offline
+
+fn Course.try_change(self, asked: [Asked], change: Change) {
+  match change {
+    :correct(i) => {
+      Asked { round, question } = asked[i]
+      is_a = @room.dispute(round, question).standing.right_choices == [a]
+      @room.correct(round, question, [if is_a { b } else { a }])
+    }
+    :void(i) => @room.teacher.send(Server.review.void_question(asked[i].question, "Faulty."))
+    :challenge(i) => challenge(@cy, asked[i].question)
+    :close_second => @room.close(asked[1].round)
+  } catch refusal {
+    expect refusal.kind is :invalid
+  }
+}
+
+fn cause(book: BrowserTab, trouble: Trouble) {
+  scores = "/_calls/results/gradebook"
+  match trouble {
+    :nothing => {}
+    :hidden => book.hide()
+    :late_scores => book.set_network(:late_reply(1500ms), only: scores, optional: true)
+    :lost_scores => book.set_network(:lost_request(1_000), only: scores, optional: true)
+    :offline => book.set_network(:offline, optional: true)
+  }
+}
+
+fn figures(rows: [StudentScores]) -> List<Text> {
+  rows.flat_map(it => [it.answering, it.writing].map(score => "{score.points} of {score.out_of}"))
+}
+
+test "a download has every change that was saved before it, and the table catches up by itself" (
+  steps: [(Change, Trouble, Bool); 5],
+) {
+  set_time_limit(5m)
+  play(() => {
+    course = Course()
+    (cells, book) = course.open_book()
+    asked = [cells, course.ask("Genes")]
+    for (change, trouble, is_downloaded) in steps {
+      cause(book, trouble)
+      course.try_change(asked, change)
+      saved = course.room.teacher.send(Server.results.gradebook(course.room.id))
+      if trouble is :lost_scores | :offline {
+        wait(1m)
+      } else if is_downloaded {
+        book.show()
+        expect in_download(book) == figures(saved.rounds.flat_map(it => it.scores))
+      }
+
+      book.show()
+      book.set_network(:ok)
+      expect becomes_true(10s, () => on_screen(book) == figures(saved.totals))
+      wait(2s)
+      expect on_screen(book) == figures(saved.totals)
+    }
   })
 }
