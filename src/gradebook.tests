@@ -98,6 +98,33 @@ test "with the network down there's no download, and the teacher is told" {
   })
 }
 
+test "older scores that are still on their way reach neither the download nor the table" {
+  play(() => {
+    course = Course()
+    (cells, book) = course.open_book()
+    book.set_network(:late_reply(10s), only: "/_calls/results/gradebook")
+    course.room.correct(cells.round, cells.question, [b])
+    wait(500ms)
+    expect on_screen(book) == at_closing
+    course.room.teacher.send(Server.review.void_question(cells.question, "Faulty."))
+    expect in_download(book) == voided
+    wait(15s)
+    expect on_screen(book) == voided
+  })
+}
+
+test "the scores aren't fetched again while a class writes, answers or challenges" {
+  play(() => {
+    course = Course()
+    (cells, book) = course.open_book()
+    _ = course.ask("Genes")
+    challenge(course.cy, cells.question)
+    wait(10s)
+    expect book.has_text(css("main"), "1 open challenge")
+    expect book.received_text().split_text(`"totals"`).list().size - 1 == 1
+  })
+}
+
 // Each acts on the first or the second round, unless that's against the rules by then.
 type Which = Int where 0 <= it <= 1
 type Change = correct(Which) | void(Which) | challenge(Which) | close_second

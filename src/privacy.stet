@@ -135,6 +135,15 @@ pub fn results_gradebook(a: State, b: State, user: User, id: Text) -> ProofOnly<
   read_alike(a, b, db => results.gradebook(user, db, id))
 }
 
+pub fn results_gradebook_revision(a: State, b: State, user: User, id: Text) -> ProofOnly<Bool>
+    fails nothing {
+  proved require look_alike(a, b, user)
+  claim result
+
+  proof results.revisions_alike(a, b, user, id)
+  read_alike(a, b, db => results.gradebook_revision(user, db, id))
+}
+
 pub fn review_list(a: State, b: State, user: User, id: Text) -> ProofOnly<Bool> fails nothing {
   proved require look_alike(a, b, user)
   claim result

@@ -119,6 +119,25 @@ export query gradebook(user: User, db: State, class_id: Text) -> Gradebook {
   Gradebook { totals: add_up(scored.flat_map(it => it.scores)), rounds: scored }
 }
 
+// Counts the closings, voidings and corrections that are in the gradebook, since nothing else
+// changes its scores. It reads no answers, so a page can follow it while a class is answering.
+export query gradebook_revision(user: User, db: State, class_id: Text) -> Int {
+  claim succeeds == records.teaches(db, user, class_id)
+
+  _ = access.class_as_teacher(db, user, class_id)
+  closed = access.rounds_of(db, user, class_id).filter(((_, round)) => round.stage is :closed)
+  closed.size + closed.map(((id, _)) => count_amendments(db, user, id)).sum()
+}
+
+// How many times a round's questions have been voided or corrected.
+fn count_amendments(db: State, user: User, round_id: Str) -> Int {
+  claim if may_get_results(db, user, round_id) { succeeds }
+
+  quiz = access.quiz_questions(db, user, round_id)
+  corrections = quiz.map(((id, _)) => access.correction(db, user, id)?.revision else 0)
+  quiz.count(((_, question)) => question.status is :voided) + corrections.sum()
+}
+
 fn scores_in(db: State, user: User, round_id: Str, round: Round) -> RoundScores {
   claim if may_get_results(db, user, round_id) { succeeds }
   claim if succeeds {

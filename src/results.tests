@@ -258,6 +258,7 @@ test "the teacher watches the answers come in, closes the round and sees the sco
 pub fn downloaded_cells(desk: BrowserTab) -> List<List<Text>> {
   earlier = desk.downloads().size
   desk.click("Download for a spreadsheet")
+  expect becomes_true(5s, () => desk.downloads().size > earlier)
   file = desk.downloads()[earlier].text()
   var reader = csv.reader(file, ',')
   reader.read_all()

@@ -81,6 +81,7 @@ def timed(person, export, **arguments):
 
 
 def check_scores(teacher, students, class_id, round_id, questions):
+    timed(teacher, "results/gradebook_revision", class_id=class_id)
     totals = timed(teacher, "results/gradebook", class_id=class_id)["totals"]
     for student, row in zip(students, totals, strict=True):
         assert (row["answering"], row["writing"]) == expected_scores(student, questions), row

@@ -9,31 +9,49 @@ import ./layout { Loading }
 import ./student_tables { ScoreTable }
 
 pub view GradebookPanel(class_id: Text, class_name: Text, open_challenges: Int) {
+  live revision = Server.results.gradebook_revision(class_id)
   var book: Gradebook? = none
   var failure: CallError? = none
+  var download_failure: CallError? = none
 
-  // This scores a whole year's rounds, so it isn't fetched again after everyone's saves. But the
-  // warning mustn't go and leave the old scores behind.
+  // This scores a whole year's rounds, so it isn't fetched again after everyone's saves.
   task load {
-    restart on open_challenges
+    run while @revision is not none
+    restart on @revision
 
-    @book = await Server.results.gradebook(class_id) catch error {
-      @book = none
-      @failure = error
+    loop {
+      @book = await Server.results.gradebook(class_id) catch error {
+        @book = none
+        @failure = error
+        await sleep(5s)
+        continue
+      }
+
       return
     }
   }
 
+  // The table may be behind, so the file has scores of its own.
+  fn download() {
+    @download_failure = none
+    latest = await Server.results.gradebook(class_id) catch error {
+      @download_failure = error
+      return
+    }
+
+    Files.download(File([spreadsheet(latest.rounds)], "{class_name}.csv"))
+  }
+
+  if @download_failure is some(error) {
+    <p class="alert danger" role="alert">"The download failed. {error.message}"</p>
+  }
   if @book is some(book) {
     if book.rounds.is_empty() {
       <p class="empty">"Scores appear here when you close a round."</p>
     } else {
       <div class="row">
         <h2>"Totals over {book.rounds.size.with_noun("closed round", "closed rounds")}"</h2>
-        <button
-          class="end"
-          on.click={Files.download(File([spreadsheet(book.rounds)], "{class_name}.csv"))}
-        >
+        <button class="end" on.click={await download()}>
           <Icon name={icons.download}/>"Download for a spreadsheet"
         </button>
       </div>
@@ -45,7 +63,7 @@ pub view GradebookPanel(class_id: Text, class_name: Text, open_challenges: Int) 
       <ScoreTable scores={book.totals}/>
     }
   } else {
-    <Loading failure={@failure}/>
+    <Loading failure={@revision.failure else @failure}/>
   }
 }
 

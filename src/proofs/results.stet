@@ -281,6 +281,38 @@ pub proof fn gradebooks_alike(a: State, b: State, user: User, class_id: Text) {
   }
 }
 
+proof fn amendments_alike(a: State, b: State, user: User, id: Text) {
+  require privacy.look_alike(a, b, user)
+  claim if count_amendments(a, user, id) returns x and count_amendments(b, user, id) returns y {
+    x == y
+  }
+
+  if access.quiz_questions(a, user, id) returns rows {
+    prove identical(
+      rows.map(((question_id, _)) => access.correction(a, user, question_id)?.revision else 0),
+      rows.map(((question_id, _)) => access.correction(b, user, question_id)?.revision else 0),
+    )
+  }
+}
+
+pub proof fn revisions_alike(a: State, b: State, user: User, class_id: Text) {
+  require privacy.look_alike(a, b, user)
+  claim if gradebook_revision(user, a, class_id) returns x
+      and gradebook_revision(user, b, class_id) returns y {
+    x == y
+  }
+
+  if access.rounds_of(a, user, class_id) returns rows {
+    prove every (id, _) in rows {
+      if count_amendments(a, user, id) returns x and count_amendments(b, user, id) returns y {
+        x == y
+      }
+    } by {
+      amendments_alike(a, b, user, id)
+    }
+  }
+}
+
 pub proof fn results_alike(a: State, b: State, user: User, id: Text) {
   require privacy.look_alike(a, b, user)
   claim if of_round(user, a, id) returns x and of_round(user, b, id) returns y { identical(x, y) }
