@@ -1,12 +1,13 @@
 // A session ends once nobody has used it for 30 minutes.
-import test_tabs { BrowserTab, css, in_row }
-import server/scenarios { wait }
-import ./account { sign_in_by_form }
+import test_tabs { BrowserTab, css }
+import server/scenarios { kill, start, wait }
+import ./account { sign_in_by_form, signed_in }
+import ./challenges { challenge }
 import ./classes
 import ./classroom { Classroom, right, wrong }
 import ./main { play }
 import ./quiz { Quiz, opened_quiz }
-import ./results { give }
+import ./results { Played, closed_round, give }
 
 with scenarios, test_tabs
 
@@ -66,5 +67,62 @@ test "screens that are left open hide themselves, and keep what was typed for it
     expect tab.value("Question") == "Which of these is"
     wait(29m)
     expect tab.is_visible("Write a question")
+  })
+}
+
+// What may happen to the teacher's open gradebook, and whether that's them using this session.
+table Event           | is_use: Bool {
+  follows_a_link      | true
+  sorts_the_table     | true
+  types_in_a_dialog   | true
+  scrolls             | true
+  works_in_second_tab | true
+  student_challenges  | false
+  corrects_elsewhere  | false
+  server_restarts     | false
+  network_blinks      | false
+  network_goes_down   | false
+  tab_is_covered      | false
+}
+
+fn cause(event: Event, played: Played, tab: BrowserTab) {
+  Played { room, round, ann, b1, .. } = played
+  match event {
+    :follows_a_link => tab.click("People")
+    :sorts_the_table => tab.click(css("th button", text: "Writing"))
+    :types_in_a_dialog => tab.press("x")
+    :scrolls => tab.scroll_by(css("main"), 0, 100)
+    :works_in_second_tab => room.teacher.open_tab("/").close()
+    :student_challenges => challenge(ann, b1)
+    :corrects_elsewhere =>
+      Classroom { ..room, teacher: signed_in("tess") }.correct(round, b1, [wrong])
+    :server_restarts => {
+      kill()
+      start([])
+    }
+    :network_blinks => {
+      tab.set_network(:offline)
+      wait(10s)
+      tab.set_network(:ok)
+    }
+    :network_goes_down => tab.set_network(:offline)
+    :tab_is_covered => tab.hide()
+  }
+}
+
+test "a session and its screen last 30 minutes from their owner's last use, whatever else happens" {
+  set_time_limit(5m)
+  event = each(Event.all)
+  play(() => {
+    played = closed_round()
+    tab = played.room.teacher.open_tab("/classes/{played.room.id}?tab=gradebook")
+    if event is :types_in_a_dialog { tab.click("Rename") }
+    wait(20m)
+    cause(event, played, tab)
+    wait(if event.is_use { 29m } else { 9m })
+    expect tab.is_visible(css("main")) and not tab.is_visible("Sign in")
+    wait(2m)
+    expect is_locked(tab)
+    expect played.room.teacher.send(Server.classes.mine()) fails e and e.kind is :signed_out
   })
 }
