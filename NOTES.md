@@ -41,6 +41,7 @@
 ### Screens and sessions
 26. A student's answer changes only when they deliberately pick a choice.
 27. A downloaded gradebook has every correction, voiding and closing that was saved before it was asked for.
+28. A session that nobody has used for 30 minutes opens nothing.
 
 ### Who may see and do what
 - **A visitor** can create an account or sign in, and sees nothing else.
@@ -80,6 +81,8 @@
 - The round's screen tells a student that they're excused, and their home screen and list of rounds show no work left in it. They can still write and answer, for practice. After closing they read the results with their own picks marked, but have no scores and can't challenge.
 - The teacher's progress and score tables, the gradebook and its download have each student's address with their name. A closed round's rows keep it even if they've since been removed or disabled. In any list that's in order of name, namesakes go in order of address.
 - A class's gradebook adds up the points of its closed rounds. Like every other screen, it follows people's changes by itself. Its download fetches the scores afresh, and if they can't be had there's no file, and the teacher is told.
+- Typing, pressing or scrolling in any tab of a browser uses its session. Moving the pointer doesn't, and nor does a screen that's following other people's changes. However much it's used, a session ends 30 days after its sign-in.
+- When a session ends, its open screens hide themselves and ask for a sign-in, even if they're covered or offline. What was typed is there again if the same person signs in. A tab that's been left for 30 minutes also hides while it can't reach the server, even if another tab has kept the session alive.
 - Nobody takes over a class. If its teacher is disabled or made a student, it waits until their account or role is restored.
 - Teachers can rename their classes and change their own names. Students can't change theirs.
 - When an admin is disabled or given a lower role, every unaccepted invitation to be a teacher or an admin is withdrawn, whoever sent it. Students' invitations stay. Changing an admin who is only invited ends nothing, and nor does disabling one who is disabled already.

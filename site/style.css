@@ -75,7 +75,8 @@
 .key-mark { display: flex; gap: .2rem; align-items: center; color: var(--right); font-size: .85rem; font-weight: 600; white-space: nowrap }
 
 .sign-in { width: 100%; max-width: 24rem; margin-inline: auto }
-.signed-out { visibility: hidden }
+/* A modal dialog doesn't inherit this. */
+.signed-out, .signed-out dialog { visibility: hidden }
 .sign-in-again { width: 26rem; border: 0; background: none; box-shadow: none }
 .sign-in-again[open] { display: grid; gap: 1rem }
 .sign-in-again > .row { order: -1 }

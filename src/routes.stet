@@ -1,6 +1,7 @@
 // The server's routes.
 import server/backend
 import server/http
+import server/verbs { Verbs }
 import ./account
 import ./account_mail
 import ./challenges
@@ -42,6 +43,9 @@ pub fn add(edit router: backend.Router) {
   to_do.add_routes(edit router)
   writing.add_routes(edit router)
   backend.add_sign_out(edit router, database)
+
+  // The page asks for this to keep its session alive while someone types or scrolls.
+  router.read("GET /in-use", (_: http.SignedIn<Text>) => http.empty(204))
   router.background(() => account_mail.send_codes(database))
   router.background(() => account_mail.send_links(database))
 }

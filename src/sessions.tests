@@ -47,7 +47,7 @@ test "a student who answers every 20 minutes stays signed in for two hours" {
 }
 
 test "screens that are left open hide themselves, and keep what was typed for its author" {
-  set_time_limit(2m)
+  set_time_limit(5m)
   play(() => {
     Quiz { room, round, ann, bo, a1, .. } = opened_quiz()
     tab = ann.open_tab("/rounds/{room.start_round("Genes")}")
@@ -67,6 +67,29 @@ test "screens that are left open hide themselves, and keep what was typed for it
     expect tab.value("Question") == "Which of these is"
     wait(29m)
     expect tab.is_visible("Write a question")
+  })
+}
+
+test "an open dialog is hidden too, and its typing is only there for the same person" {
+  set_time_limit(5m)
+  returning = each("tess", "ann")
+  play(() => {
+    Played { room, round, .. } = closed_round()
+    desk = room.teacher.open_tab("/rounds/{round}")
+    desk.click("Questions and keys")
+    desk.click("Correct question 1")
+    desk.type("Why are you correcting it?", "Page 12 says")
+    _ = desk.bounding_box(css("dialog"))  // Only a real browser draws one dialog over another.
+    wait(35m)
+    for _ in 0..3 { desk.press("escape") }
+    expect is_locked(desk) and not desk.is_visible("Which choices are right?")
+
+    sign_in_by_form(desk, returning, "a-password")
+    if returning == "tess" {
+      expect desk.value("Why are you correcting it?") == "Page 12 says"
+    } else {
+      expect desk.is_visible(css("main")) and not desk.screen().contains("Page 12")
+    }
   })
 }
 

@@ -4,6 +4,7 @@ import server/members
 import server/private_rows { Private }
 import server/saved_state
 import server/store
+import ../share/limits { idle_limit }
 import ./closed_rounds
 import ./invariants
 import ./roles { Role }
@@ -207,6 +208,7 @@ pub const database = saved_state.Database<State>.new()
 pub const store_options: saved_state.Options = saved_state.Options {
   members: members.Options {
     token_transport: :cookie,
+    idle_timeout: idle_limit,
     names: :confirmed_emails,
     // This lets an admin who leaves be removed by another.
     top_role: Role.admin.rank(),

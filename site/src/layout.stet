@@ -6,18 +6,19 @@ import router
 import widgets/dialog
 import widgets/toasts
 import ../../src/account
+import ./session_watch { SessionWatch }
 import ./sign_in { SignInAgain }
 
 // Goes around every screen, including the sign-in form.
 pub view Layout(children: view()) {
   <title>"Sweet Spot"</title>
-  if Server.session_ended { <SignInAgain/> }
+  if session_watch.has_ended { <SignInAgain/> }
 
   // An invisible screen keeps its typing and its scroll position.
-  <div class.signed-out={Server.session_ended}>children()</div>
+  <div class.signed-out={session_watch.has_ended}>children()</div>
 
   // The last title wins, and the screen's may be private.
-  if Server.session_ended { <title>"Sign in again"</title> }
+  if session_watch.has_ended { <title>"Sign in again"</title> }
 }
 
 pub view NarrowLayout(children: view()) in Layout { <main class="flow narrow">children()</main> }
@@ -54,6 +55,7 @@ pub view Shell(children: view()) in Layout {
     </header>
     <main class="flow page">children()</main>
   </div>
+  <SessionWatch/>
   <dialog.ConfirmDialog/>
   <toasts.ToastList/>
 }
