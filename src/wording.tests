@@ -48,6 +48,15 @@ test "a choice can't be given twice, in any disguise" (disguises: List<Disguise>
     and e.message == "Two of the choices are the same."
 }
 
+const england = "\u{1f3f4}\u{e0067}\u{e0062}\u{e0065}\u{e006e}\u{e0067}\u{e007f}"
+const scotland = "\u{1f3f4}\u{e0067}\u{e0062}\u{e0073}\u{e0063}\u{e0074}\u{e007f}"
+
+test "a Braille blank by itself is a blank choice" {
+  choices: List<ChoiceText> = ["Rome", "Paris", "\u{2800}"]
+  expect tidied(choices, 2) fails e and e.message == "Mark which choice is the right answer."
+  expect tidied(choices, 0) == (["Rome", "Paris"], 0)
+}
+
 test "choices that look different are kept as they were typed, however close they are" {
   pair = each<List<ChoiceText>>(
     ["resume", "r\u{e9}sum\u{e9}"],
@@ -55,6 +64,9 @@ test "choices that look different are kept as they were typed, however close the
     ["a  part", "apart"],
     ["\u{1f469}\u{200d}\u{1f52c}", "\u{1f469}\u{1f52c}"],        // one emoji, and two
     ["\u{645}\u{6cc}\u{200c}\u{631}", "\u{645}\u{6cc}\u{631}"],  // Persian, apart and joined
+    ["Co", "CO"],
+    [england, scotland],
+    ["\u{2801}\u{2800}\u{2803}", "\u{2801}\u{2803}"],  // Braille, with a blank and without
   )
   expect tidied(pair, 1) == (pair, 1)
 }

@@ -17,6 +17,26 @@ test "a student can hand in as many questions as the round asks for, and no more
   })
 }
 
+test "twin choices are refused, whether they're handed in or made by an edit" {
+  choices = each<List<state.ChoiceText>>(
+    ["5 €", "5 €\u{200d}"],
+    ["thế", "thế\u{200d}"],
+    ["水", "水\u{200d}"],
+    ["Rome", "Rome\u{200d}"],
+    ["it’s", "it’\u{200c}s"],
+    ["Rome", "Rome\u{2800}"],
+  )
+  play(() => {
+    room = Classroom()
+    (ann, round) = (room.enroll("ann"), room.start_round("Cells"))
+    (id, twins) = (write(ann, round, "A1"), Wording { ..wording_of("A1"), choices })
+    expect ann.send(Server.writing.hand_in(round, twins)) fails e
+      and e.message == "Two of the choices are the same."
+    expect ann.send(Server.writing.revise(id, Edit.of(wording_of("A1"), twins))) fails e
+      and e.message == "Two of the choices are the same."
+  })
+}
+
 test "only a student of the class writes, and only its author changes a question" {
   play(() => {
     room = Classroom()
