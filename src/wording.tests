@@ -70,3 +70,70 @@ test "choices that look different are kept as they were typed, however close the
   )
   expect tidied(pair, 1) == (pair, 1)
 }
+
+fn are_twins(one: ChoiceText, other: ChoiceText) -> Bool {
+  _ = tidied(["first", one, other], 0) catch e {
+    expect e.message == "Two of the choices are the same."
+    return true
+  }
+
+  false
+}
+
+table Unseen         | text: Str {
+  joiner             | "\u{200d}"
+  non_joiner         | "\u{200c}"
+  emoji_selector     | "\u{fe0f}"
+  ideograph_selector | "\u{e0100}"
+  mongolian_selector | "\u{180b}"
+  tag                | "\u{e0067}"
+  zero_width_space   | "\u{200b}"
+  direction_override | "\u{202e}"
+  hangul_filler      | "\u{3164}"
+  annotation_anchor  | "\u{fff9}"
+  missing_object     | "\u{fffc}"
+}
+
+// No joiner, selector or tag changes how these are drawn.
+const letters = "a|ế|e\u{301}|Ω|ж|ա|ა|\u{5e9}|\u{5e9}\u{5c1}|ก|ሀ|あ|カ|한|Ａ|𝐀"
+const signs = "5|#|\u{663}|३|€|’|—|\u{60c}|।|。|≤|½|⠁|\u{631} |😀 "
+const unshaped: List<Text> = "{letters}|{signs}".split('|').list().map(it => Text(it))
+
+test "an invisible character never makes a new choice of a sign, a digit or an unshaped letter" {
+  (text, unseen) = (each(unshaped), each(Unseen.all).text)
+  expect are_twins(text, "{text}{unseen}") and are_twins(text, "{unseen}{text}")
+  expect are_twins("{text}x", "{text}{unseen}x")
+}
+
+test "nor does any run of them, or a Braille blank for a space" (parts: List<(u8, List<Unseen>)>) {
+  var plain = "x", disguised = "x\u{2800}"
+  for (which, run) in parts[..min(parts.size, 5)] {
+    text = unshaped[which % unshaped.size]
+    plain += " {text}"
+    disguised += "{text}{run[..min(run.size, 5)].map(it => Text(it.text)).join("")}\u{2800}"
+  }
+
+  expect are_twins(plain, disguised)
+}
+
+test "an invisible character counts just where it shapes an emoji or a letter" {
+  (before, after, counting) = each<(Text, Text, List<Unseen>)>(
+    ("\u{1f469}", "\u{1f52c}", [:joiner, :emoji_selector]),
+    ("\u{1f469}\u{1f3fd}", "\u{1f52c}", [:joiner, :emoji_selector]),  // with a skin tone
+    ("\u{2764}", "", [:emoji_selector]),                              // a heart
+    ("\u{1f3f4}", "", [:emoji_selector, :tag]),                       // a flag
+    ("5", "\u{20e3}", [:emoji_selector]),                             // a key cap
+    ("葛", "", [:ideograph_selector]),
+    ("\u{645}\u{6cc}", "\u{631}", shaping),         // Persian
+    ("\u{628}\u{650}", "\u{647}", shaping),         // Arabic, with a vowel sign
+    ("\u{915}\u{94d}", "\u{937}", shaping),         // Hindi, with a virama
+    ("\u{dc1}\u{dca}", "\u{dbb}\u{dd3}", shaping),  // Sinhala
+    ("\u{1820}", "", shaping),                      // Mongolian
+  )
+  unseen = each(Unseen.all)
+  expect are_twins("{before}{after}", "{before}{unseen.text}{after}") == not counting.has(unseen)
+}
+
+const shaping: List<Unseen> = [
+  :joiner, :non_joiner, :emoji_selector, :ideograph_selector, :mongolian_selector, :tag,
+]
