@@ -53,7 +53,8 @@
 - The teacher lets each student in, seeing their email address, since a second account would let an author answer their own question.
 - The teacher can replace a class's code, and the old one then stops working.
 - A round asks for 1 to 5 questions from each student. Its topic, instructions and that number can be changed while it's in writing, but the number can't go below what someone has handed in. A round can be deleted while it has no questions.
-- A question has 2 to 6 different choices, one of which is right, and may have an explanation. Case and accents make choices different, but extra spaces and invisible characters don't.
+- A question has 2 to 6 different choices, one of which is right, and may have an explanation. Case and accents make choices different, but extra spaces don't, and a Braille blank (U+2800) is a space.
+- Invisible characters don't make choices different, except that joiners, selectors and tags count in an emoji, or after a letter of a script that they shape, such as Persian or Hindi. After a Chinese character, only a selector of its variants counts. A saved question that breaks this stays as it is, though an edit to it has to mend that.
 - An author can edit or withdraw a question that's waiting or was sent back. Editing one that was sent back hands it in again.
 - Sending back and voiding both need a reason. The teacher can send back an approved question until the quiz opens.
 - A quiz needs at least one approved question. Those that aren't approved when it opens are left out for good. It doesn't open if a question was added, withdrawn or handed in again after being sent back while the teacher was confirming.

@@ -1,7 +1,7 @@
 // A question as its author types it.
 import calls
-import unicode
 import ../share/limits { max_choices }
+import ./lookalikes { as_shown }
 import ./state { ChoiceText, Key, Paragraph, Prompt, Question }
 
 // `right_choice` is a position in `choices`, some of which may be blank.
@@ -62,26 +62,3 @@ pub fn Wording.choices_and_key(self) -> (List<ChoiceText>, Key) {
 pub spec fn filled_in(choices: [ChoiceText]) -> [ChoiceText] {
   choices.filter(text => not as_shown(text).is_empty())
 }
-
-// Leaves out the differences that the page wouldn't show.
-fn as_shown(text: Str) -> Text {
-  var visible = "", can_be_shaped = false
-  for c in text.chars {
-    if not unicode.is_default_ignorable(c) {
-      visible.push_char(c)
-      can_be_shaped = c > last_cyrillic_letter
-    } else if can_be_shaped and is_shaping_mark(c) {
-      visible.push_char(c)
-    }
-  }
-
-  unicode.words(unicode.nfc(visible)).join(" ")
-}
-
-// Joiners, variation selectors and tags are invisible, but change how an emoji or a script such as
-// Persian is drawn. They do nothing to Latin, Greek or Cyrillic, which come first in Unicode.
-fn is_shaping_mark(c: Char) -> Bool {
-  c is '\u{200c}' | '\u{200d}' | '\u{fe00}'..='\u{fe0f}' | '\u{e0020}'..='\u{e01ef}'
-}
-
-const last_cyrillic_letter = '\u{52f}'
