@@ -42,6 +42,7 @@
 26. A student's answer changes only when they deliberately pick a choice.
 27. A downloaded gradebook has every correction, voiding and closing that was saved before it was asked for.
 28. A session that nobody has used for 30 minutes opens nothing.
+29. Nothing in a name changes how the address or words beside it are drawn.
 
 ### Who may see and do what
 - **A visitor** can create an account or sign in, and sees nothing else.
@@ -85,6 +86,7 @@
 - Typing, pressing or scrolling in any tab of a browser uses its session. Moving the pointer doesn't, and nor does a screen that's following other people's changes. However much it's used, a session ends 30 days after its sign-in.
 - When a session ends, its open screens hide themselves and ask for a sign-in, even if they're covered or offline. What was typed is there again if the same person signs in. A tab that's been left for 30 minutes also hides while it can't reach the server, even if another tab has kept the session alive.
 - Nobody takes over a class. If its teacher is disabled or made a student, it waits until their account or role is restored.
+- A name is saved as it was typed, and is drawn in its own direction, so an Arabic or Hebrew one reads from right to left.
 - Teachers can rename their classes and change their own names. Students can't change theirs.
 - When an admin is disabled or given a lower role, every unaccepted invitation to be a teacher or an admin is withdrawn, whoever sent it. Students' invitations stay. Changing an admin who is only invited ends nothing, and nor does disabling one who is disabled already.
 - The People screen names those invitations to the admin who made the change, until each is sent again or they leave that screen.

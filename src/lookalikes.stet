@@ -25,7 +25,9 @@ pub fn as_shown(text: Str) -> Text {
 }
 
 // Unicode doesn't list those that stand for an annotation or an object, but a browser hides them.
-fn is_invisible(c: Char) -> Bool { unicode.is_default_ignorable(c) or c is '\u{fff9}'..='\u{fffc}' }
+fn is_invisible(c: Char) -> Bool {
+  unicode.is_default_ignorable(c) or c is '\u{fff9}'..='\u{fffc}'
+}
 
 type Shaper = joiner | non_joiner | emoji_selector | variant_selector | mongolian_selector | tag
 

@@ -56,7 +56,8 @@ def check_screen(tab, selector):
                     assert follows(letter, earlier), f"{letter[0]!a} is out of place in {text!a}"
             before = [letter] if is_pages_own else [*before, letter]
         if (at := text.find(DANA)) >= 0:
-            assert follows(letters[at], letters[at + 1]) and follows(letters[at + 1], letters[at + 2])
+            first, second, third = letters[at : at + 3]
+            assert follows(first, second) and follows(second, third), f"{text!a} runs the wrong way"
 
 
 def join(mailbox, name):

@@ -1,6 +1,7 @@
 // How a challenge is shown, to its student and to the teacher.
 import ../../src/challenges { Ruling, Settlement }
 import ../../src/disputes { ReceivedChallenge }
+import ./names { Name }
 import ./question_parts { letter_for }
 
 pub fn count_open(count: Int) -> Text { count.with_noun("open challenge", "open challenges") }
@@ -26,7 +27,7 @@ pub view ChallengeNote(reason: Str, settlement: Settlement?, children: view()) {
 
 pub view ReceivedNote(challenge: ReceivedChallenge) {
   <ChallengeNote reason={challenge.reason} settlement={challenge.settlement}>
-    <strong class="name">{challenge.name}</strong>
+    <strong class="name"><Name name={challenge.name}/></strong>
     <small class="email muted">{challenge.email}</small>
     <span class="badge end answer">
       match challenge.chosen {

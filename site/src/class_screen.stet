@@ -6,6 +6,7 @@ import ../../src/classes { ClassCard }
 import ../../src/rounds
 import ./gradebook { GradebookPanel }
 import ./layout { Field, FormButtons, Shell }
+import ./names { Name }
 import ./roster_panel { RosterPanel }
 import ./round_list { NewRoundButton, RoundList }
 
@@ -27,7 +28,9 @@ view ClassScreen(id: Text, edit tab: Tab = :rounds) at "/classes/{id}" in Shell 
   <header>
     <hgroup>
       <h1>{@class.name}</h1>
-      <p>"{@class.teacher} · {@class.student_count.with_noun("student", "students")}"</p>
+      <p>
+        <Name name={@class.teacher}/>" · {@class.student_count.with_noun("student", "students")}"
+      </p>
     </hgroup>
     if @is_teacher {
       <div class="row">

@@ -6,6 +6,7 @@ import ../../src/results { QuestionResult }
 import ../../src/review
 import ./challenge_parts { ReceivedNote, count_open }
 import ./layout { FormButtons, LongField }
+import ./names { NameAndAddress }
 import ./question_parts { ChoicesWithKey, letter_for, letters_for }
 
 // How many students picked a choice that's in `these` and not in `those`.
@@ -141,7 +142,6 @@ view WhatChanged(dispute: Dispute) {
     </p>
   }
   for challenge in @ever_open {
-    whose = "{challenge.name} ({challenge.email})"
     if not @now.open.has(challenge.id) {
       fate = if dispute.challenges.any(it => it.id == challenge.id) {
         "settled"
@@ -149,11 +149,18 @@ view WhatChanged(dispute: Dispute) {
         "withdrawn"
       }
       <p class="alert warning changed">
-        "The challenge by {whose} has been {fate} since you began."
+        <span>
+          "The challenge by "
+          <NameAndAddress name={challenge.name} email={challenge.email}/>
+          " has been {fate} since you began."
+        </span>
       </p>
     } else if not @began.open.has(challenge.id) {
       <p class="alert warning typed changed">
-        "{whose} has challenged it since you began: {challenge.reason}"
+        <span>
+          <NameAndAddress name={challenge.name} email={challenge.email}/>
+          " has challenged it since you began: {challenge.reason}"
+        </span>
       </p>
     }
   }

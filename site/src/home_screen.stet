@@ -5,6 +5,7 @@ import ../../src/classes { ClassCard }
 import ../../src/roster
 import ../../src/rounds
 import ./layout { Field, Shell }
+import ./names { Name }
 import ./round_list { RoundTile }
 
 view HomeScreen() at "/" in Shell {
@@ -50,7 +51,7 @@ view ClassTile(card: ClassCard) {
           <a class="card-link" href="/classes/{card.id}">{card.name}</a>
         }
       </h2>
-      <p>{card.teacher}</p>
+      <p><Name name={card.teacher}/></p>
     </hgroup>
     <p class="row">
       if card.place is :waiting {

@@ -6,6 +6,7 @@ import router
 import widgets/dialog
 import widgets/toasts
 import ../../src/account
+import ./names { Name }
 import ./session_watch { SessionWatch }
 import ./sign_in { SignInAgain }
 
@@ -49,7 +50,7 @@ pub view Shell(children: view()) in Layout {
       </nav>
       <div class="row">
         <Avatar name={@name}/>
-        <span class="wide-only">{@name}</span>
+        <span class="wide-only"><Name name={@name}/></span>
         <button class="ghost" on.click={Server.sign_out("/")}>"Sign out"</button>
       </div>
     </header>

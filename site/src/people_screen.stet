@@ -4,6 +4,7 @@ import ../../src/account
 import ../../src/people { EndedInvitation, Person }
 import ../../src/roles { Role }
 import ./layout { Field, Shell }
+import ./names { NameAndAddress }
 
 view PeopleScreen() at "/people" in Shell {
   live everyone = await Server.people.list()
@@ -59,7 +60,9 @@ view EndedNotice(invitations: List<EndedInvitation>) {
         "These invitations ended, since an admin was disabled or demoted. Send again any that you still want."
       </p>
       <ul>
-        for it in invitations { <li>"{it.name} ({it.email}), {it.role.name}"</li> }
+        for it in invitations {
+          <li><NameAndAddress name={it.name} email={it.email}/>", {it.role.name}"</li>
+        }
       </ul>
     </div>
   </div>
@@ -68,7 +71,7 @@ view EndedNotice(invitations: List<EndedInvitation>) {
 view PersonRow(person: Person, is_admin: Bool, on.end_invitations: List<EndedInvitation>) {
   <li tabindex="-1">
     <div>
-      "{person.name} ({person.email})"
+      <NameAndAddress name={person.name} email={person.email}/>
       <small>
         {person.role.name}
         if person.is_invited { ", invited" }

@@ -2,6 +2,7 @@
 import avatar { Avatar }
 import icons { Icon }
 import ../../src/writing { Status, Wording }
+import ./names { Name }
 
 pub fn letter_for(position: Int) -> Text { "ABCDEF"[position..position + 1] }
 
@@ -21,7 +22,7 @@ pub fn authors_key(wording: Wording) -> List<Int> {
 pub fn count_questions(count: Int) -> Text { count.with_noun("question", "questions") }
 
 pub view Author(name: Str) {
-  <div class="row"><Avatar name={name}/><span class="author muted">{name}</span></div>
+  <div class="row"><Avatar name={name}/><span class="author muted"><Name name={name}/></span></div>
 }
 
 pub view StatusBadge(status: Status) {

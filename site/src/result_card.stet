@@ -1,5 +1,6 @@
 // A question with its key, and how the class answered it.
 import ../../src/results { QuestionResult }
+import ./names { Name }
 import ./question_parts { ChoicesWithKey, Explanation, StatusBadge, authors_key, letters_for }
 import ./verdicts { VerdictBadge }
 
@@ -12,7 +13,7 @@ pub view ResultCard(question: QuestionResult, challenges: view(), children: view
     <div class="row">
       <span class="muted byline">
         "Question {question.number}"
-        if question.author is some(name) { " · {name}" }
+        if question.author is some(name) { " · " <Name name={name}/> }
       </span>
       <span class="end">
         if @is_voided {

@@ -5,6 +5,7 @@ import widgets/dialog
 import widgets/toasts
 import ../../src/roster { Student }
 import ./layout { Loading }
+import ./names { Name }
 
 pub view RosterPanel(class_id: Text) {
   live listed = Server.roster.list(class_id)
@@ -77,30 +78,38 @@ view RequestRow(class_id: Text, student: Student) {
 }
 
 view StudentRow(class_id: Text, student: Student) {
-  fn remove() {
-    detail =
-      "Their answers won't count in rounds that are still open. Closed rounds stay as they are."
-    if await dialog.confirm(
-      "Remove {student.name}?",
-      detail: detail,
-      accept: "Remove",
-      is_destructive: true,
-    ) {
-      await Server.roster.remove(class_id, student.id)
-    }
-  }
+  var is_asking = false
 
   <PersonRow student={student}>
-    <button class="ghost" aria-label="Remove {student.email}" on.click={await remove()}>
+    <button class="ghost" aria-label="Remove {student.email}" on.click={@is_asking = true}>
       "Remove"
     </button>
+    if @is_asking {
+      <RemovalDialog class_id={class_id} student={student} on.close={@is_asking = false}/>
+    }
   </PersonRow>
+}
+
+// This isn't a `dialog.confirm`, whose title is a string and so can't hold a Name.
+view RemovalDialog(class_id: Text, student: Student, on.close) {
+  <dialog.AlertDialog aria-labelledby="removal-title" on.close={on.close()}>
+    <h2 id="removal-title">"Remove "<Name name={student.name}/>"?"</h2>
+    <p class="muted">
+      "Their answers won't count in rounds that are still open. Closed rounds stay as they are."
+    </p>
+    <footer>
+      <button autofocus on.click={on.close()}>"Cancel"</button>
+      <button class="danger" on.click={await Server.roster.remove(class_id, student.id)}>
+        "Remove"
+      </button>
+    </footer>
+  </dialog.AlertDialog>
 }
 
 view PersonRow(student: Student, children: view()) {
   <li>
     <Avatar name={student.name}/>
-    <div>{student.name}<small>{student.email}</small></div>
+    <div><Name name={student.name}/><small>{student.email}</small></div>
     children()
   </li>
 }

@@ -3,6 +3,7 @@ import fields
 import extra/data_table
 import ../../src/excuses
 import ../../src/results { Score, StudentScores }
+import ./names { Name }
 import ./scores { ScoreBar, percent }
 
 const whole_class = data_table.Query { page_size: 100 }
@@ -108,7 +109,7 @@ view ExcuseButton(round_id: Text, student: Progress) {
 }
 
 view StudentCell(name: Str, email: Str) {
-  <div class="name">{name}</div>
+  <div class="name"><Name name={name}/></div>
   <small class="email muted">{email}</small>
 }
 
