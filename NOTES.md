@@ -1,7 +1,7 @@
 # Notes
 
 ## Open questions about the brief
-- **Should the teacher be able to excuse a student, or take an excuse back, after the round has closed?** Today both are refused. Either would change a closed round's scores, and classmates' writing scores too, which rule 12 forbids and the ticket on excuses doesn't lift. So a sick note that comes after closing still has to be mended in the spreadsheet. Allowing it means changing rule 12, and deciding what becomes of that student's challenges (rule 19).
+There are none.
 
 ## Rules that always hold
 

@@ -11,7 +11,12 @@ Open http://127.0.0.1:8081, sign in with those, and create a class. Students cre
 
 ## Limits
 - Nobody takes over a class. It waits until its teacher's role or account is restored.
-- Who is excused can't be changed once a round has closed. NOTES.md has that as an open question.
+- Who is excused can't be changed once a round has closed.
+- A session ends after 30 minutes in which its owner has done nothing. Closing the browser doesn't sign anyone out, so on a shared computer, sign out when you finish. Otherwise whoever comes within those 30 minutes has your account.
+- Any teacher can disable or enable any student.
+- An address can imitate another with letters from a different alphabet.
+- Two choices are refused if they differ only in spacing or in invisible characters, as NOTES.md says. Other lookalikes are for the teacher to notice.
+- Closing a dialog discards its typing.
 - The counts after closing are always shown. They can give away how someone answered, if few answered or all agreed. They leave out an excused student, who looks like one who skipped.
 - What the teacher writes in a reason or a reply is shown as written, so it can give away an author or a challenger. The forms for correcting and keeping warn of that.
 - The teacher's screens are for the teacher alone, and aren't safe to show to the class. Even the progress tab shows whose question has just been voided.
@@ -44,7 +49,7 @@ Open http://127.0.0.1:8081, sign in with those, and create a class. Students cre
 - A round doesn't score an excused student, and their answers are in no score or count of picks. That can change classmates' writing scores, but not their answering scores, or any score in another round.
 - The teacher gets a row for each student who is in the class, or for a closed round, who was at closing. It has their saved name and address, and their scores or that they're excused. A student gets only their own row, and only after closing.
 - In the results, each question has its author's wording and key, its right choices, the latest correction's reason, and how many picked each choice.
-- The gradebook has each of the class's closed rounds, and its totals are their sums. An excused round adds nothing to them. A gradebook that's left open, and its download, can miss later changes.
+- The gradebook has each of the class's closed rounds, and its totals are their sums. An excused round adds nothing to them. Keeping an open gradebook and its download up to date is only tested.
 - Once a round has closed, only voiding and correcting change its scores, and neither makes a question missing (src/closed_rounds.stet).
 
 **Replies don't give these secrets away** (src/privacy.stet).
@@ -69,7 +74,7 @@ That covers what's sent back, refusals included, by every query about classes an
 The rules on saved data are checked again at each save. One more is only checked: that only a teacher can set someone else's name. The proofs are about this build's changes, so a new release checks src/invariants.stet on the rows that it finds, and won't start if they break it.
 
 ## What's only tested
-`stet test --thorough --scripts` covers what's called only tested above, and these.
+`stet test --thorough --scripts` covers what's called only tested above, and these. It needs Chromium.
 
 - That the other calls which should work do, and save what was sent, including through races, lost replies and crashes.
 - That the teacher and each challenger are sent the right challenges, with the right names, addresses, answers and counts, and in the right order.
@@ -78,16 +83,20 @@ The rules on saved data are checked again at each save. One more is only checked
 - That classes are kept apart in everything but keys, corrections, answers, challenges, excuses and scores, and that a teacher who is made a student loses their classes.
 - That disabling or demoting an admin ends the invitations to be a teacher or an admin, and no others, even if they're sending one at that moment.
 - That a student's saved address is their account's, that no other part of any reply gives it to a classmate, and that namesakes are in order of address.
-- That data from before addresses were kept still opens, with every address and today's scores, that a round from before there were challenges can be challenged and corrected, and that a student can be excused from an open quiz from before there were excuses.
+- That data from before addresses were kept still opens, with every address and today's scores, that a round from before there were challenges can be challenged and corrected, that a student can be excused from an open quiz from before there were excuses, and that a quiz which was saved with twin choices can be answered and closed.
 - Which choices count as blank or as the same, and that a quiz doesn't open over a question that came in while the teacher was confirming.
 - That the quiz isn't in the order of handing in.
-- Everything that the page shows, including the gradebook's download.
+- That only a deliberate pick changes an answer, and that the arrow keys scroll the quiz.
+- That a download has every change that was saved before it was asked for, or else fails and says so, and that a class's answers don't make an open gradebook fetch its scores again.
+- That a session ends after 30 minutes without use, that typing and scrolling count as use while other people's changes don't, and that its screens then hide and keep their typing.
+- That no name changes the order in which the words beside it are drawn.
+- Everything else that the page shows.
 - Whole rounds from end to end: generated ones against a plain model, and one of 36 students and 180 questions on the built server, in which everyone challenges everything.
 
 Nothing checks whether the time that a reply takes gives anything away. Nothing stops students from telling each other their keys. Questions that the first release saved have ids that show when they were handed in, and stay in that order.
 
 ## The code
-src/ is the server: start at state.stet, rules.stet and access.stet. The claims read the tables through records.stet, and the longer proofs are in src/proofs/. site/ is the page, and share/ has what both use. The page uses Stet's look, icons, dialogs, tabs, toasts and data tables. The lists of people are the look's plain lists and not data tables, since a row is only a person and their buttons. Challenges are notes on their question's card, since each is a paragraph to read beside it. The plot of where questions landed is drawn by hand, as there's no part for charts.
+src/ is the server: start at state.stet, rules.stet and access.stet. The claims read the tables through records.stet, and the longer proofs are in src/proofs/. site/ is the page, and share/ has what both use. The page uses Stet's look, icons, dialogs, tabs, toasts and data tables. The lists of people are the look's plain lists and not data tables, since a row is only a person and their buttons. The question before removing a student is a dialog of its own, since the ready-made one takes only a string, and a name has to be drawn apart. Challenges are notes on their question's card, since each is a paragraph to read beside it. The plot of where questions landed is drawn by hand, as there's no part for charts.
 
 ## Putting it online
 For a hosting service, run `stet release --verify --target x86_64-linux-gnu` and then `stet deploy docker`, which adds a Dockerfile and out/backup. Ship everything in out/, and give it these settings. `stet doc DEPLOY BACKUPS` has the rest.
