@@ -37,18 +37,22 @@ class Tab:
         assert "exceptionDetails" not in reply, reply
         return reply["result"].get("value")
 
-    def wait_for(self, selector):
+    def wait_until(self, condition):
         for _ in range(600):
-            if self.run(f"document.querySelector({json.dumps(selector)}) !== null"):
+            if self.run(condition):
                 return
             time.sleep(0.05)
-        raise TimeoutError(f"{selector} isn't in:\n{self.run('document.body.innerText')}")
+        raise TimeoutError(f"{condition} is false of:\n{self.run('document.body.innerText')}")
+
+    def wait_for(self, selector):
+        self.wait_until(f"document.querySelector({json.dumps(selector)}) !== null")
 
     def visit(self, person, path):
         name, value = person.headers["Cookie"].split("=", 1)
         self.send("Network.setCookie", name=name, value=value, url=os.environ["URL"])
         self.send("Page.navigate", url=os.environ["URL"] + path)
-        self.wait_for("main")
+        # The server draws the first screen, which doesn't hear `click` until its script is running.
+        self.wait_until("performance.getEntries().some(it => it.name.includes('/_calls/live'))")
 
     def click(self, selector):
         self.wait_for(selector)
