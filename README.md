@@ -10,6 +10,9 @@ With Node 22.15 or later:
 Open http://127.0.0.1:8081, sign in with those, and create a class. Students create their own accounts and enter the class's code, and you let them in. Mail, such as the code that confirms an address, is printed in the terminal. The server starts without those two settings too, but nobody can teach until there's an admin. Admins make others teachers on the People screen, and can demote or disable each other. That ends every unaccepted invitation to be a teacher or an admin.
 
 ## Limits
+- A round asks each student for 1 to 5 questions. A question has 2 to 6 choices, one of which its author marks as right, and may have an explanation.
+- There are no deadlines. The teacher opens the quiz and closes the round by hand.
+- The teacher lets each student in by their address, which is all that keeps out a second account with which an author could answer their own question.
 - Nobody takes over a class. It waits until its teacher's role or account is restored.
 - Who is excused can't be changed once a round has closed.
 - A session ends after 30 minutes in which its owner has done nothing. Closing the browser doesn't sign anyone out, so on a shared computer, sign out when you finish. Otherwise whoever comes within those 30 minutes has your account.

@@ -1,4 +1,4 @@
-// Rule 12 of NOTES.md: once a round has closed, only voiding a question or correcting its key can
+// Rule 11 of NOTES.md: once a round has closed, only voiding a question or correcting its key can
 // change its scores. `State.rules` proves `stay_as_they_were` of every change, and this goes from
 // there to the scores.
 part proofs/closed_rounds

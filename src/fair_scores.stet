@@ -1,5 +1,5 @@
-// Rules 4 to 6, 13, 14, 18, 22 and 24 of NOTES.md, in terms of the saved questions, keys,
-// corrections, answers and excuses. results.stet claims that these are the scores that it sends.
+// Rules 7 to 10 and 12 of NOTES.md, in terms of the saved questions, keys, corrections, answers and
+// excuses. results.stet claims that these are the scores that it sends.
 part proofs/fair_scores
 
 import ./records
@@ -74,7 +74,7 @@ spec fn worth(db: State, question_id: Str, roster: [Text]) -> Int {
   if respondents <= 3 * right <= 2 * respondents { 3 } else { 1 }
 }
 
-// Rule 13 in its own words. Rule 11 keeps what they wrote within the quota.
+// Rule 8 in its own words. Rule 6 keeps what they wrote within the quota.
 pub proof fn writing_is_out_of_what_was_asked(db: State, round_id: Str, student_id: Str) {
   spec written = records.written(db, round_id, student_id)
   spec quota = records.quota(db, round_id)
@@ -97,7 +97,7 @@ spec fn drops_out(db: State, row: (Text, Question), roster: [Text]) -> Bool {
   }
 }
 
-// Rule 18. `other` may have any challenges, and may have come to the same right choices by any keys
+// Rule 7. `other` may have any challenges, and may have come to the same right choices by any keys
 // and corrections, as by having had them from the start.
 pub proof fn only_present_right_choices_count(
   db: State,
@@ -133,7 +133,7 @@ pub proof fn only_present_right_choices_count(
   add_up_the_same(db, other, quiz, roster, student_id, missing(db, round_id, student_id))
 }
 
-// Rule 22. `other` may have any answers from those who are excused from the round, or none.
+// Rule 12. `other` may have any answers from those who are excused from the round, or none.
 pub proof fn practice_changes_no_score(db: State, other: State, round_id: Text, student_id: Text) {
   require identical(other, State { ..db, answers: other.answers })
   require every id: (Text, Text) {
@@ -161,7 +161,7 @@ pub proof fn practice_changes_no_score(db: State, other: State, round_id: Text, 
   add_up_the_same(db, other, quiz, roster, student_id, missing(db, round_id, student_id))
 }
 
-// Rule 24. `other` may have any excuses from other rounds.
+// Rule 12 again. `other` may have any excuses from other rounds.
 pub proof fn excuses_keep_to_their_round(
   db: State,
   other: State,

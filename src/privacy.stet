@@ -1,7 +1,7 @@
-// Rules 2, 3, 21 and 25 of NOTES.md: no reply or refusal depends on a key, a correction, an answer,
-// a challenge or an excuse that's hidden from its caller. Each function makes the same call in two
-// States that differ only in those. Nothing calls them, and `stet prove` proves them. Add one for
-// each new query.
+// Most of rules 2 and 14 of NOTES.md: no reply or refusal depends on a key, a correction, an
+// answer, a challenge or an excuse that's hidden from its caller. Each function makes the same call
+// in two States that differ only in those. Nothing calls them, and `stet prove` proves them. Add
+// one for each new query.
 import calls { Edit, Seen }
 import server/backend { User }
 import ./challenges { NewChallenge, OwnChallenge }

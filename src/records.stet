@@ -83,7 +83,7 @@ pub spec fn correction(db: State, question_id: Str) -> Correction? {
   stored.read(private_rows.read_as(stored.owner))
 }
 
-// Rule 17 of NOTES.md.
+// Rule 7 of NOTES.md.
 pub spec fn is_right(db: State, question_id: Str, choice: Int) -> Bool {
   if correction(db, question_id) is some(latest) { return latest.right_choices.has(choice) }
   key(db, question_id)?.choice == choice

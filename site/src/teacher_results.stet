@@ -1,5 +1,5 @@
 // What the teacher sees once the quiz has opened. The first tab shows no keys, and no scores until
-// the round closes. It does show whose question has just been voided (see NOTES.md).
+// the round closes. It does show whose question has just been voided (see README.md).
 import widgets/tabs
 import ../../src/disputes
 import ../../src/results { Results }
