@@ -3,14 +3,17 @@ import server/access_test { Customer }
 import server/scenarios { Reply, TestClient, anonymous, wait }
 import server/two_worlds
 import ./account { joined, signed_in }
-import ./challenges { challenge, seen_by }
+import ./challenges
 import ./classes
-import ./classroom { Classroom, plan_for, right, wording_of, write, wrong }
+import ./classroom {
+  Classroom, Quiz, challenge, opened_quiz, plan_for, right, seen_by, wording_of, write,
+  written_quiz, wrong,
+}
 import ./disputes
 import ./excuses
 import ./main { play }
 import ./people { invited }
-import ./quiz { Quiz, opened_quiz, written_quiz }
+import ./quiz
 import ./review
 import ./roster
 import ./rounds { Stage }

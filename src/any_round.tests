@@ -3,12 +3,11 @@
 import calls { Edit, Seen }
 import server/scenarios { TestClient }
 import ./challenges { OwnChallenge }
-import ./classroom { Classroom, wording_of, write }
+import ./classroom { Classroom, scores_seen_by, wording_of, write }
 import ./disputes
 import ./excuses
 import ./main { play }
 import ./quiz
-import ./results { scores_seen_by }
 import ./review
 import ./roster
 import ./rounds

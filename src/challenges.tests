@@ -2,29 +2,18 @@ import tasks
 import test_tabs { BrowserTab, css }
 import server/scenarios { TestClient, becomes_true, kill, start, wait }
 import ./account { signed_in }
-import ./classroom { Classroom }
-import ./disputes {
-  Disputed, a, all_sent_to, b, closed_dispute, expect_only_good_reasons, number_of, open_dispute,
-  with_a,
+import ./classroom {
+  Classroom, Disputed, Played, Quiz, a, all_sent_to, b, challenge, closed_dispute, closed_round,
+  expect_only_good_reasons, open_dispute, opened_quiz, scores_seen_by, seen_by, with_a,
 }
+import ./disputes
 import ./main { play }
-import ./quiz { Quiz, opened_quiz }
-import ./results { Played, closed_round, scores_seen_by }
+import ./results
 
 with scenarios
 
-pub fn challenge(student: TestClient, question_id: Str, reason: Str = "B is right.") {
-  student.send(Server.challenges.make(question_id, reason))
-}
-
-// A student's challenge to a question, as they see it now.
-pub fn seen_by(student: TestClient, round_id: Str, question_id: Str) -> Seen<OwnChallenge> {
-  own = student.send(Server.challenges.mine(round_id))
-  Seen.of(own.first_where(it => it.question_id == question_id) else panic("they have none"))
-}
-
 // Each challenge that the teacher sees on a question, with the student's answer.
-pub fn received(room: Classroom, round_id: Str, question_id: Str) -> List<(Text, Int?, Text)> {
+fn received(room: Classroom, round_id: Str, question_id: Str) -> List<(Text, Int?, Text)> {
   room.dispute(round_id, question_id).challenges
     .map(it => ("{it.name} {it.email}", it.chosen, it.reason))
 }
@@ -240,7 +229,7 @@ test "when challenges race a ruling, it settles none unread, and leaves none on 
 
 // ## Through the page
 
-fn challenge_by_form(tab: BrowserTab, number: Int, reason: Str) {
+fn challenge_by_form(tab: BrowserTab, number: Str, reason: Str) {
   tab.click("Challenge question {number}")
   tab.type("What's wrong with it?", reason)
   tab.click("Send the challenge")
@@ -256,7 +245,7 @@ test "a student challenges a question, withdraws, tries again and sees how it wa
   play(() => {
     Disputed { room, round, ann, ben, bens, .. } = closed_dispute()
     (tab, authors) = (ann.open_tab("/rounds/{round}"), ben.open_tab("/rounds/{round}"))
-    number = number_of(room, round, bens)
+    number = room.number_of(round, bens)
     withdraw = "Withdraw your challenge to question {number}"
     challenge_by_form(tab, number, "First.")
     expect tab.texts(css("#question-{number} .challenge.open .reason")) == ["First."]
@@ -313,7 +302,7 @@ test "a reply stays typed when another challenge comes in, and then settles both
     desk = challenges_tab(room, round)
     expect desk.texts(css(".challenge :is(.name, .email, .answer, .reason)"))
       == ["ann", "ann@example.com", "Picked A", "Viruses aren't."]
-    desk.click("Keep the key of question {number_of(room, round, bens)}")
+    desk.click("Keep the key of question {room.number_of(round, bens)}")
     desk.type("Your reply", "See page 12.")
     challenge(ben, bens, "I slipped.")
     wait(each(0s, 5s))
@@ -338,7 +327,7 @@ test "if the last challenge is withdrawn meanwhile, correcting is stopped once a
   play(() => {
     Disputed { room, round, cy, anns, .. } = closed_dispute()
     challenge(cy, anns)
-    (desk, number) = (challenges_tab(room, round), number_of(room, round, anns))
+    (desk, number) = (challenges_tab(room, round), room.number_of(round, anns))
     if is_voiding {
       desk.click("Void question {number}")
       desk.type("What's wrong with it?", "Faulty.")

@@ -1,16 +1,23 @@
-// The class that most scenes start from.
+// Everything that the scenes about a class share: the class, what its people do, what they're sent,
+// and some rounds to start from. A helper that only one file needs stays in that file.
 import calls { Seen }
-import server/scenarios { TestClient }
+import csv
+import test_tabs { BrowserTab }
+import server/scenarios { TestClient, becomes_true }
 import ./account { joined }
+import ./challenges { OwnChallenge }
 import ./classes
 import ./disputes { Dispute, Standing }
 import ./excuses
 import ./people { invited }
-import ./results
+import ./quiz
+import ./results { StudentScores }
 import ./review
 import ./roster
 import ./rounds { Lineup, Plan }
 import ./writing { Submission, Wording }
+
+// ## A class
 
 pub data Classroom { id: Text, teacher: TestClient }
 
@@ -41,6 +48,8 @@ pub fn Classroom.let_in(self, student: TestClient, name: Str) {
 
 pub fn Classroom.remove(self, name: Str) { @teacher.send(Server.roster.remove(@id, @id_of(name))) }
 
+// ## Playing a round
+
 pub fn plan_for(topic: Str, quota: Int = 2) -> Plan { Plan { topic, instructions: "", quota } }
 
 // Returns the round's id.
@@ -51,6 +60,10 @@ pub fn Classroom.start_round(self, topic: Str) -> Text {
 // These are positions among the choices that `wording_of` gives a question.
 pub const wrong = 0
 pub const right = 1
+
+pub const a = 0
+pub const b = 1
+pub const c = 2
 
 pub fn wording_of(prompt: Str) -> Wording {
   Wording {
@@ -87,6 +100,10 @@ pub fn Classroom.open_quiz(self, round_id: Str) {
   @teacher.send(Server.rounds.open_quiz(@lineup(round_id)))
 }
 
+pub fn give(student: TestClient, answers: [(Text, Int)]) {
+  for (question_id, choice) in answers { student.send(Server.quiz.answer(question_id, choice)) }
+}
+
 pub fn Classroom.close(self, round_id: Str) { @teacher.send(Server.rounds.close(round_id)) }
 
 pub fn Classroom.excuse(self, round_id: Str, name: Str) {
@@ -95,6 +112,16 @@ pub fn Classroom.excuse(self, round_id: Str, name: Str) {
 
 pub fn Classroom.take_excuse_back(self, round_id: Str, name: Str) {
   @teacher.send(Server.excuses.set_excused(round_id, @id_of(name), false))
+}
+
+pub fn challenge(student: TestClient, question_id: Str, reason: Str = "B is right.") {
+  student.send(Server.challenges.make(question_id, reason))
+}
+
+// A student's challenge to a question, as they see it now.
+pub fn seen_by(student: TestClient, round_id: Str, question_id: Str) -> Seen<OwnChallenge> {
+  own = student.send(Server.challenges.mine(round_id))
+  Seen.of(own.first_where(it => it.question_id == question_id) else panic("they have none"))
 }
 
 pub fn Classroom.dispute(self, round_id: Str, id: Str) -> Dispute {
@@ -115,11 +142,181 @@ pub fn Classroom.keep(self, round_id: Str, id: Str, reply: Str = "See page 12.")
   @teacher.send(Server.disputes.keep_key(@standing(round_id, id), reply))
 }
 
-// The quiz is in a random order, so this looks up the numbers of the questions with these prompts.
-pub fn Classroom.numbers_of(self, round_id: Str, prompts: [Str]) -> List<Text> {
+// ## What people are sent
+
+// The quiz is in a random order, so this looks up a question's number.
+pub fn Classroom.number_of(self, round_id: Str, id: Str) -> Text {
   questions = @teacher.send(Server.results.of_round(round_id)).questions
-  prompts.map(prompt => {
-    found = questions.first_where(it => it.submission.wording.prompt == prompt)
-    "{found?.number else panic("it isn't in the quiz")}"
-  })
+  "{questions.first_where(it => it.submission.id == id)?.number else panic("it isn't in the quiz")}"
 }
+
+pub fn scores_seen_by(viewer: TestClient, round_id: Str) -> List<Text> {
+  viewer.send(Server.results.of_round(round_id)).scores.map(line_of)
+}
+
+// It has a name, the score for answering, and the score for writing.
+pub fn line_of(it: StudentScores) -> Text {
+  if it.is_excused { return "{it.name} excused" }
+  "{it.name} {it.answering.points}/{it.answering.out_of} {it.writing.points}/{it.writing.out_of}"
+}
+
+// Downloads the gradebook, and returns its cells.
+pub fn downloaded_cells(desk: BrowserTab) -> List<List<Text>> {
+  earlier = desk.downloads().size
+  desk.click("Download for a spreadsheet")
+  expect becomes_true(5s, () => desk.downloads().size > earlier)
+  file = desk.downloads()[earlier].text()
+  var reader = csv.reader(file, ',')
+  reader.read_all()
+}
+
+// The reply to each query that a student's screens make.
+pub fn all_sent_to(student: TestClient, room: Classroom, round_id: Str) -> List<Text> {
+  [
+    student.post_call(Server.classes.mine()),
+    student.post_call(Server.classes.one(room.id)),
+    student.post_call(Server.rounds.list(room.id)),
+    student.post_call(Server.rounds.under_way()),
+    student.post_call(Server.rounds.one(round_id)),
+    student.post_call(Server.writing.mine(round_id)),
+    student.post_call(Server.quiz.sheet(round_id)),
+    student.post_call(Server.results.of_round(round_id)),
+    student.post_call(Server.challenges.mine(round_id)),
+  ].map(reply => reply.body)
+}
+
+// Sends a call with bad reasons in place of "REASON", which its type wouldn't let a test pass.
+pub fn expect_only_good_reasons(sender: TestClient, call: calls.ExportCall<()>) {
+  for reason in ["", " ", "\u{a0}\u{200b}", "x".repeat(501)] {
+    reply = sender.post(call.path, call.body.replace("REASON", reason))
+    expect reply.contains("Give a reason of up to 500 characters.")
+  }
+}
+
+// ## Rounds to start from
+
+// Ann has an approved question and one that's waiting, and Bo has two that are approved.
+pub data Quiz {
+  room: Classroom,
+  round: Text,
+  ann: TestClient,
+  bo: TestClient,
+  a1: Text,
+  a2: Text,
+  b1: Text,
+  b2: Text,
+}
+
+pub fn written_quiz() -> Quiz {
+  room = Classroom()
+  (ann, bo, round) = (room.enroll("ann"), room.enroll("bo"), room.start_round("Cells"))
+  (a1, a2) = (room.approved(ann, round, "A1"), write(ann, round, "A2"))
+  (b1, b2) = (room.approved(bo, round, "B1"), room.approved(bo, round, "B2"))
+  Quiz { room, round, ann, bo, a1, a2, b1, b2 }
+}
+
+pub fn opened_quiz() -> Quiz {
+  quiz = written_quiz()
+  quiz.room.open_quiz(quiz.round)
+  quiz
+}
+
+pub data Played {
+  room: Classroom,
+  round: Text,
+  ann: TestClient,
+  bo: TestClient,
+  di: TestClient,
+  a1: Text,
+  a2: Text,
+  b1: Text,
+  b2: Text,
+  c1: Text,
+}
+
+// Leaves the quiz open, with these answers. Ann wrote A1 and A2, and so on. Di's question was never
+// approved.
+//
+//         A1     A2     B1     B2     C1
+//   ann                 right  wrong  -
+//   bo    right  right                -
+//   cy    wrong  right  right  -
+//   di    wrong  right  wrong  -      -
+pub fn answered_quiz() -> Played {
+  room = Classroom()
+  (di, cy, bo, ann) = (room.enroll("di"), room.enroll("cy"), room.enroll("bo"), room.enroll("ann"))
+  round = room.start_round("Cells")
+  _ = write(di, round, "D1")
+  (a1, a2) = (room.approved(ann, round, "A1"), room.approved(ann, round, "A2"))
+  (b1, b2) = (room.approved(bo, round, "B1"), room.approved(bo, round, "B2"))
+  c1 = room.approved(cy, round, "C1")
+  room.open_quiz(round)
+
+  also_wrong = 2
+  give(ann, [(b1, right), (b2, wrong)])
+  give(bo, [(a1, right), (a2, right)])
+  give(cy, [(a1, wrong), (a2, right), (b1, right)])
+  give(di, [(a1, also_wrong), (a2, right), (b1, wrong)])
+  Played { room, round, ann, bo, di, a1, a2, b1, b2, c1 }
+}
+
+pub fn closed_round() -> Played {
+  played = answered_quiz()
+  played.room.close(played.round)
+  played
+}
+
+pub const all_scores: List<Text> = ["ann 1/3 4/6", "bo 2/3 4/6", "cy 2/4 0/3", "di 1/5 0/3"]
+
+// `anns` and `bens` are the ids of their questions.
+pub data Disputed {
+  room: Classroom,
+  round: Text,
+  ann: TestClient,
+  ben: TestClient,
+  cy: TestClient,
+  di: TestClient,
+  anns: Text,
+  bens: Text,
+}
+
+// Returns the id of an approved question whose key is A.
+pub fn ask(
+  room: Classroom,
+  author: TestClient,
+  round_id: Str,
+  prompt: Str,
+  choices: List<Text>,
+) -> Text {
+  typed = Wording { ..wording_of(prompt), choices: choices.map(it => it), right_choice: a }
+  id = author.send(Server.writing.hand_in(round_id, typed))
+  room.teacher.send(Server.review.approve(room.seen(round_id, id)))
+  id
+}
+
+// Leaves the quiz open. On Ann's question Ben picked A, and Cy and Di picked B. Everyone got Ben's
+// right.
+pub fn open_dispute() -> Disputed {
+  room = Classroom()
+  (ann, ben, cy, di) =
+    (room.enroll("ann"), room.enroll("ben"), room.enroll("cy"), room.enroll("di"))
+  round = room.teacher.send(Server.rounds.create(room.id, plan_for("Cells", quota: 1)))
+  anns = ask(room, ann, round, "Which organelle?", ["Alpha", "Beta", "Gamma", "Delta"])
+  bens = ask(room, ben, round, "Is it alive?", ["Yes", "No"])
+  room.open_quiz(round)
+  ben.send(Server.quiz.answer(anns, a))
+  for student in [copy cy, copy di] { student.send(Server.quiz.answer(anns, b)) }
+  for student in [copy ann, copy cy, copy di] { student.send(Server.quiz.answer(bens, a)) }
+  Disputed { room, round, ann, ben, cy, di, anns, bens }
+}
+
+pub fn closed_dispute() -> Disputed {
+  disputed = open_dispute()
+  disputed.room.close(disputed.round)
+  disputed
+}
+
+// The scores when Ann's question has these right choices.
+pub const with_a: List<Text> = ["ann 1/1 3/3", "ben 1/1 1/3", "cy 1/2 0/3", "di 1/2 0/3"]
+pub const with_a_and_b: List<Text> = ["ann 1/1 1/3", "ben 1/1 1/3", "cy 2/2 0/3", "di 2/2 0/3"]
+pub const with_b: List<Text> = ["ann 1/1 3/3", "ben 0/1 1/3", "cy 2/2 0/3", "di 2/2 0/3"]

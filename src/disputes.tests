@@ -1,96 +1,17 @@
 import test_tabs { BrowserTab, css }
 import server/scenarios { TestClient, becomes_true, wait }
 import ./account { signed_in }
-import ./challenges
-import ./classes
-import ./classroom { Classroom, plan_for, wording_of, write }
+import ./classroom {
+  Disputed, a, all_sent_to, ask, b, c, closed_dispute, downloaded_cells, expect_only_good_reasons,
+  plan_for, scores_seen_by, with_a, with_a_and_b, with_b,
+}
 import ./main { play }
 import ./quiz
-import ./results { downloaded_cells, scores_seen_by }
+import ./results
 import ./rounds
 import ./writing { Wording }
 
 with scenarios
-
-pub const a = 0
-pub const b = 1
-pub const c = 2
-
-// `anns` and `bens` are the ids of their questions.
-pub data Disputed {
-  room: Classroom,
-  round: Text,
-  ann: TestClient,
-  ben: TestClient,
-  cy: TestClient,
-  di: TestClient,
-  anns: Text,
-  bens: Text,
-}
-
-// Returns the id of an approved question whose key is A.
-pub fn ask(
-  room: Classroom,
-  author: TestClient,
-  round_id: Str,
-  prompt: Str,
-  choices: List<Text>,
-) -> Text {
-  typed = Wording { ..wording_of(prompt), choices: choices.map(it => it), right_choice: a }
-  id = author.send(Server.writing.hand_in(round_id, typed))
-  room.teacher.send(Server.review.approve(room.seen(round_id, id)))
-  id
-}
-
-// Leaves the quiz open. On Ann's question Ben picked A, and Cy and Di picked B. Everyone got Ben's
-// right.
-pub fn open_dispute() -> Disputed {
-  room = Classroom()
-  (ann, ben, cy, di) =
-    (room.enroll("ann"), room.enroll("ben"), room.enroll("cy"), room.enroll("di"))
-  round = room.teacher.send(Server.rounds.create(room.id, plan_for("Cells", quota: 1)))
-  anns = ask(room, ann, round, "Which organelle?", ["Alpha", "Beta", "Gamma", "Delta"])
-  bens = ask(room, ben, round, "Is it alive?", ["Yes", "No"])
-  room.open_quiz(round)
-  ben.send(Server.quiz.answer(anns, a))
-  for student in [copy cy, copy di] { student.send(Server.quiz.answer(anns, b)) }
-  for student in [copy ann, copy cy, copy di] { student.send(Server.quiz.answer(bens, a)) }
-  Disputed { room, round, ann, ben, cy, di, anns, bens }
-}
-
-pub fn closed_dispute() -> Disputed {
-  disputed = open_dispute()
-  disputed.room.close(disputed.round)
-  disputed
-}
-
-// The scores when Ann's question has these right choices.
-pub const with_a: List<Text> = ["ann 1/1 3/3", "ben 1/1 1/3", "cy 1/2 0/3", "di 1/2 0/3"]
-pub const with_a_and_b: List<Text> = ["ann 1/1 1/3", "ben 1/1 1/3", "cy 2/2 0/3", "di 2/2 0/3"]
-pub const with_b: List<Text> = ["ann 1/1 3/3", "ben 0/1 1/3", "cy 2/2 0/3", "di 2/2 0/3"]
-
-// The reply to each query that a student's screens make.
-pub fn all_sent_to(student: TestClient, room: Classroom, round_id: Str) -> List<Text> {
-  [
-    student.post_call(Server.classes.mine()),
-    student.post_call(Server.classes.one(room.id)),
-    student.post_call(Server.rounds.list(room.id)),
-    student.post_call(Server.rounds.under_way()),
-    student.post_call(Server.rounds.one(round_id)),
-    student.post_call(Server.writing.mine(round_id)),
-    student.post_call(Server.quiz.sheet(round_id)),
-    student.post_call(Server.results.of_round(round_id)),
-    student.post_call(Server.challenges.mine(round_id)),
-  ].map(reply => reply.body)
-}
-
-// Sends a call with bad reasons in place of "REASON", which its type wouldn't let a test pass.
-pub fn expect_only_good_reasons(sender: TestClient, call: calls.ExportCall<()>) {
-  for reason in ["", " ", "\u{a0}\u{200b}", "x".repeat(501)] {
-    reply = sender.post(call.path, call.body.replace("REASON", reason))
-    expect reply.contains("Give a reason of up to 500 characters.")
-  }
-}
 
 test "the scores follow the latest correction, even back to the author's key" {
   play(() => {
@@ -180,14 +101,8 @@ test "a key can be corrected once the quiz opens, and no student can tell until 
 
 // ## Through the page
 
-pub fn number_of(room: Classroom, round_id: Str, question_id: Str) -> Int {
-  questions = room.teacher.send(Server.results.of_round(round_id)).questions
-  questions.first_where(it => it.submission.id == question_id)?.number
-    else panic("it isn't in the quiz")
-}
-
 // Ticks or unticks these choices, and returns what the teacher was told before they saved.
-pub fn correct_by_form(desk: BrowserTab, number: Int, letters: [Str], reason: Str) -> Text {
+fn correct_by_form(desk: BrowserTab, number: Str, letters: [Str], reason: Str) -> Text {
   desk.click("Correct question {number}")
   for letter in letters { desk.click("{letter} is right") }
   effect = desk.texts(css(".effect"))[0]
@@ -200,7 +115,7 @@ pub fn correct_by_form(desk: BrowserTab, number: Int, letters: [Str], reason: St
 test "the teacher sees who gains and loses, and the results and gradebook follow" with test_tabs {
   play(() => {
     Disputed { room, round, ben, cy, anns, .. } = closed_dispute()
-    (desk, number) = (room.teacher.open_tab("/rounds/{round}"), number_of(room, round, anns))
+    (desk, number) = (room.teacher.open_tab("/rounds/{round}"), room.number_of(round, anns))
     (tab, card) = (ben.open_tab("/rounds/{round}"), "#question-{number}")
     expect tab.count(css(".correction, .authors-key")) == 0
     desk.click("Questions and keys")
@@ -239,7 +154,7 @@ test "if the key changes as the teacher corrects it, they're shown how, and keep
     Disputed { room, round, anns, .. } = closed_dispute()
     desk = room.teacher.open_tab("/rounds/{round}")
     desk.click("Questions and keys")
-    desk.click("Correct question {number_of(room, round, anns)}")
+    desk.click("Correct question {room.number_of(round, anns)}")
     desk.click("B is right")
     desk.type("Why are you correcting it?", "B is right too.")
     if not is_heard_in_time {

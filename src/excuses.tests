@@ -2,11 +2,12 @@ import tasks
 import test_tabs { css, in_row }
 import server/scenarios { TestClient, becomes_true, kill, start }
 import ./account { joined, signed_in }
-import ./challenges { challenge }
-import ./classroom { Classroom, plan_for, write }
-import ./disputes { a, all_sent_to, ask, b }
+import ./classroom {
+  Classroom, a, all_sent_to, ask, b, challenge, downloaded_cells, give, line_of, plan_for,
+  scores_seen_by, write,
+}
 import ./main { play }
-import ./results { downloaded_cells, give, line_of, scores_seen_by }
+import ./results
 import ./review
 import ./roster
 import ./rounds

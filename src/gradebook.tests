@@ -1,18 +1,14 @@
 // A gradebook that's left open while its scores change.
 import test_tabs { BrowserTab, css }
 import server/scenarios { TestClient, becomes_true, wait }
-import ./challenges { challenge }
-import ./classroom { Classroom, plan_for, wording_of }
+import ./classroom { Classroom, a, b, challenge, downloaded_cells, give, plan_for, wording_of }
 import ./main { play }
-import ./results { StudentScores, downloaded_cells, give }
+import ./results { StudentScores }
 import ./review
 import ./rounds
 import ./writing { Wording }
 
 with scenarios, test_tabs
-
-const a = 0
-const b = 1
 
 data Course { room: Classroom, ann: TestClient, ben: TestClient, cy: TestClient }
 

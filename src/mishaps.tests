@@ -3,10 +3,12 @@ import calls { Edit }
 import tasks
 import test_tabs { css, in_row }
 import server/scenarios { becomes_true, kill, start, wait }
-import ./classroom { Classroom, plan_for, right, wording_of, write, wrong }
+import ./classroom {
+  Classroom, Played, Quiz, all_scores, closed_round, opened_quiz, plan_for, right, scores_seen_by,
+  wording_of, write, written_quiz, wrong,
+}
 import ./main { play }
-import ./quiz { Quiz, opened_quiz, written_quiz }
-import ./results { Played, all_scores, closed_round, scores_seen_by }
+import ./quiz
 import ./review
 import ./rounds
 import ./writing

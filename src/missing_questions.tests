@@ -1,10 +1,11 @@
 // A writing score is out of what the round asked for.
 import test_tabs { css }
 import server/scenarios { TestClient }
-import ./classroom { Classroom, plan_for, right, write, wrong }
+import ./classroom {
+  Classroom, Played, answered_quiz, plan_for, right, scores_seen_by, write, wrong,
+}
 import ./main { play }
 import ./quiz
-import ./results { Played, answered_quiz, scores_seen_by }
 import ./review
 import ./rounds
 import ./writing

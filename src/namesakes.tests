@@ -1,11 +1,10 @@
 // Telling apart students who have the same name.
 import test_tabs { css }
 import server/scenarios { TestClient }
-import ./classroom { Classroom, plan_for, right }
+import ./classroom { Classroom, downloaded_cells, plan_for, right }
 import ./main { play }
 import ./people { invited }
 import ./quiz
-import ./results { downloaded_cells }
 import ./roster
 import ./rounds
 import ./to_do

@@ -1,42 +1,18 @@
 import calls { Edit, Seen }
 import test_tabs { css, in_row }
 import server/scenarios { TestClient, becomes_true }
-import ./classroom { Classroom, plan_for, right, wording_of, write }
+import ./classroom {
+  Classroom, Quiz, opened_quiz, plan_for, right, wording_of, write, written_quiz,
+}
 import ./main { play }
 import ./writing
 import ./review
 
 with scenarios
 
-// Ann has an approved question and one that's waiting, and Bo has two that are approved.
-pub data Quiz {
-  room: Classroom,
-  round: Text,
-  ann: TestClient,
-  bo: TestClient,
-  a1: Text,
-  a2: Text,
-  b1: Text,
-  b2: Text,
-}
-
-pub fn written_quiz() -> Quiz {
-  room = Classroom()
-  (ann, bo, round) = (room.enroll("ann"), room.enroll("bo"), room.start_round("Cells"))
-  (a1, a2) = (room.approved(ann, round, "A1"), write(ann, round, "A2"))
-  (b1, b2) = (room.approved(bo, round, "B1"), room.approved(bo, round, "B2"))
-  Quiz { room, round, ann, bo, a1, a2, b1, b2 }
-}
-
-pub fn opened_quiz() -> Quiz {
-  quiz = written_quiz()
-  quiz.room.open_quiz(quiz.round)
-  quiz
-}
-
 test "the teacher opens the quiz, and a student answers what others wrote" with test_tabs {
   play(() => {
-    Quiz { room, round, ann, bo, .. } = written_quiz()
+    Quiz { room, round, ann, bo, b2, .. } = written_quiz()
     sent_back = room.seen(round, write(room.enroll("cy"), round, "C1"))
     room.teacher.send(Server.review.send_back(sent_back, "Too vague."))
     (desk, tab) = (room.teacher.open_tab("/rounds/{round}"), ann.open_tab("/rounds/{round}"))
@@ -52,7 +28,7 @@ test "the teacher opens the quiz, and a student answers what others wrote" with 
     tab.click(in_row("B2", "Maybe"))
     tab.reload()
     expect tab.is_visible("1 of 2 answered") and tab.is_checked(in_row("B2", "Maybe"))
-    expect tab.texts(css(".jumps .done")) == room.numbers_of(round, ["B2"])
+    expect tab.texts(css(".jumps .done")) == [room.number_of(round, b2)]
 
     tab.click("Your questions")
     expect tab.texts(css("article .badge")) == ["Approved", "Left out of the quiz"]

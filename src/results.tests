@@ -1,70 +1,13 @@
-import csv
 import test_tabs { BrowserTab, css, in_row }
 import server/scenarios { TestClient, becomes_true }
-import ./classroom { Classroom, right, write, wrong }
+import ./classroom {
+  Played, all_scores, answered_quiz, closed_round, downloaded_cells, give, right, scores_seen_by,
+  wrong,
+}
 import ./main { play }
-import ./quiz
 import ./review
 
 with scenarios
-
-pub data Played {
-  room: Classroom,
-  round: Text,
-  ann: TestClient,
-  bo: TestClient,
-  di: TestClient,
-  a1: Text,
-  b1: Text,
-}
-
-// Leaves the quiz open, with these answers. Ann wrote A1 and A2, and so on. Di's question was never
-// approved.
-//
-//         A1     A2     B1     B2     C1
-//   ann                 right  wrong  -
-//   bo    right  right                -
-//   cy    wrong  right  right  -
-//   di    wrong  right  wrong  -      -
-pub fn answered_quiz() -> Played {
-  room = Classroom()
-  (di, cy, bo, ann) = (room.enroll("di"), room.enroll("cy"), room.enroll("bo"), room.enroll("ann"))
-  round = room.start_round("Cells")
-  _ = write(di, round, "D1")
-  (a1, a2) = (room.approved(ann, round, "A1"), room.approved(ann, round, "A2"))
-  (b1, b2) = (room.approved(bo, round, "B1"), room.approved(bo, round, "B2"))
-  _ = room.approved(cy, round, "C1")
-  room.open_quiz(round)
-
-  also_wrong = 2
-  give(ann, [(b1, right), (b2, wrong)])
-  give(bo, [(a1, right), (a2, right)])
-  give(cy, [(a1, wrong), (a2, right), (b1, right)])
-  give(di, [(a1, also_wrong), (a2, right), (b1, wrong)])
-  Played { room, round, ann, bo, di, a1, b1 }
-}
-
-pub fn closed_round() -> Played {
-  played = answered_quiz()
-  played.room.close(played.round)
-  played
-}
-
-pub fn give(student: TestClient, answers: [(Text, Int)]) {
-  for (question_id, choice) in answers { student.send(Server.quiz.answer(question_id, choice)) }
-}
-
-pub fn scores_seen_by(viewer: TestClient, round_id: Str) -> List<Text> {
-  viewer.send(Server.results.of_round(round_id)).scores.map(line_of)
-}
-
-// It has a name, the score for answering, and the score for writing.
-pub fn line_of(it: StudentScores) -> Text {
-  if it.is_excused { return "{it.name} excused" }
-  "{it.name} {it.answering.points}/{it.answering.out_of} {it.writing.points}/{it.writing.out_of}"
-}
-
-pub const all_scores: List<Text> = ["ann 1/3 4/6", "bo 2/3 4/6", "cy 2/4 0/3", "di 1/5 0/3"]
 
 test "the teacher sees everyone's scores, and a student only their own" {
   play(() => {
@@ -158,14 +101,14 @@ test "a student sees their two scores, and what each question earned them" with 
 test "the drawings put each question in its zone, and size each choice by its picks"
     with test_tabs {
   play(() => {
-    Played { room, round, bo, .. } = closed_round()
+    Played { room, round, bo, a1, a2, b1, b2, .. } = closed_round()
     tab = bo.open_tab("/rounds/{round}")
-    expect tab.texts(css(".hard .dot")) == room.numbers_of(round, ["B2"])
-    expect tab.texts(css(".sweet .dot")) == room.numbers_of(round, ["A1", "B1"])
-    expect tab.texts(css(".easy .dot")) == room.numbers_of(round, ["A2"])
+    expect tab.texts(css(".hard .dot")) == [room.number_of(round, b2)]
+    expect tab.texts(css(".sweet .dot")) == [a1, b1].map(it => room.number_of(round, it))
+    expect tab.texts(css(".easy .dot")) == [room.number_of(round, a2)]
     expect tab.count(css(".score-bar [style*='67%']")) == 2  // Bo has 2 of 3, and 4 of 6.
-    expect tab.texts(css(".dot.own")) == room.numbers_of(round, ["B2", "B1"])
-    card = "#question-{room.numbers_of(round, ["B1"])[0]}"
+    expect tab.texts(css(".dot.own")) == [b2, b1].map(it => room.number_of(round, it))
+    card = "#question-{room.number_of(round, b1)}"
     expect tab.texts(css("{card} .picks")) == ["1", "2", "0"]
     expect (tab.attribute(css("{card} .right .share"), "style") else "").contains("66%")
   })
@@ -230,7 +173,7 @@ test "what a student's cards say adds up to the teacher's row for them, whenever
 test "the teacher watches the answers come in, closes the round and sees the scores"
     with test_tabs {
   play(() => {
-    Played { room, round, ann, .. } = answered_quiz()
+    Played { room, round, ann, b2, c1, .. } = answered_quiz()
     (desk, tab) = (room.teacher.open_tab("/rounds/{round}"), ann.open_tab("/rounds/{round}"))
     expect desk.texts(css(".stats dd")) == ["0 of 4", "10 of 15"]
     expect desk.texts(css(".score")) == ["2 of 3", "2 of 3", "3 of 4", "3 of 5"]
@@ -248,20 +191,10 @@ test "the teacher watches the answers come in, closes the round and sees the sco
     desk.click(css("th button", text: "Answering"))
     expect desk.texts(css("td:nth-child(2) .percent")) == ["20%", "50%", "67%", "67%"]
     desk.click("Questions and keys")
-    numbers = room.numbers_of(round, ["B2", "C1"])
+    numbers = [b2, c1].map(it => room.number_of(round, it))
     expect by_prompt(desk, ".byline")[3..]
       == ["Question {numbers[0]} · bo", "Question {numbers[1]} · cy"]
   })
-}
-
-// Downloads the gradebook, and returns its cells.
-pub fn downloaded_cells(desk: BrowserTab) -> List<List<Text>> {
-  earlier = desk.downloads().size
-  desk.click("Download for a spreadsheet")
-  expect becomes_true(5s, () => desk.downloads().size > earlier)
-  file = desk.downloads()[earlier].text()
-  var reader = csv.reader(file, ',')
-  reader.read_all()
 }
 
 test "the gradebook adds up the closed rounds, and only the teacher gets it" with test_tabs {

@@ -1,10 +1,12 @@
 import calls { Edit }
 import test_tabs { css, in_row }
 import server/scenarios { becomes_true }
-import ./classroom { Classroom, right, wording_of, write, wrong }
+import ./classroom {
+  Classroom, Played, Quiz, answered_quiz, closed_round, right, scores_seen_by, wording_of, write,
+  written_quiz, wrong,
+}
 import ./main { play }
-import ./quiz { Quiz, written_quiz }
-import ./results { Played, answered_quiz, closed_round, scores_seen_by }
+import ./quiz
 import ./writing { Wording }
 
 with scenarios
@@ -80,15 +82,15 @@ const scores_without_b1: List<Text> = ["ann 0/2 4/6", "bo 2/3 1/3", "cy 1/3 0/3"
 
 test "a question that's voided after closing drops out of everyone's scores" with test_tabs {
   play(() => {
-    Played { room, round, ann, .. } = closed_round()
+    Played { room, round, ann, a1, b1, .. } = closed_round()
     (desk, tab) = (room.teacher.open_tab("/rounds/{round}"), ann.open_tab("/rounds/{round}"))
     desk.click("Questions and keys")
-    void_b1 = "Void question {room.numbers_of(round, ["B1"])[0]}"
+    void_b1 = "Void question {room.number_of(round, b1)}"
     desk.click(void_b1)
     desk.type("What's wrong with it?", "A is right too.")
     desk.click("Void it")
     expect scores_seen_by(room.teacher, round) == scores_without_b1
-    expect desk.texts(css(".sweet .dot")) == room.numbers_of(round, ["A1"])
+    expect desk.texts(css(".sweet .dot")) == [room.number_of(round, a1)]
     expect not desk.is_visible(void_b1)
     desk.click("Students")
     expect desk.texts(css(".stats dd")) == ["1 of 4", "4 of 7"]
@@ -102,10 +104,10 @@ test "a question that's voided after closing drops out of everyone's scores" wit
 test "a question that's voided during the quiz leaves it, and only its author is told why"
     with test_tabs {
   play(() => {
-    Played { room, round, ann, bo, b1, .. } = answered_quiz()
+    Played { room, round, ann, bo, b1, b2, c1, .. } = answered_quiz()
     room.teacher.send(Server.review.void_question(b1, "A is right too."))
     (anns, bos) = (ann.open_tab("/rounds/{round}"), bo.open_tab("/rounds/{round}"))
-    expect anns.texts(css(".jumps a")) == room.numbers_of(round, ["B2", "C1"]).sorted()
+    expect anns.texts(css(".jumps a")) == [b2, c1].map(it => room.number_of(round, it)).sorted()
     expect anns.is_visible("1 of 2 answered")
     expect not anns.received_text().contains("A is right too.")
     expect ann.send(Server.quiz.answer(b1, right)) fails e

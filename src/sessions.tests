@@ -2,12 +2,12 @@
 import test_tabs { BrowserTab, css }
 import server/scenarios { kill, start, wait }
 import ./account { sign_in_by_form, signed_in }
-import ./challenges { challenge }
 import ./classes
-import ./classroom { Classroom, right, wrong }
+import ./classroom {
+  Classroom, Played, Quiz, challenge, closed_round, give, opened_quiz, right, wrong,
+}
 import ./main { play }
-import ./quiz { Quiz, opened_quiz }
-import ./results { Played, closed_round, give }
+import ./quiz
 
 with scenarios, test_tabs
 

@@ -1,8 +1,8 @@
 import test_tabs { css }
 import server/scenarios { TestClient }
-import ./classroom { right, write }
+import ./classroom { Quiz, opened_quiz, right, write, written_quiz }
 import ./main { play }
-import ./quiz { Quiz, opened_quiz, written_quiz }
+import ./quiz
 import ./review
 
 with scenarios
