@@ -6,8 +6,7 @@ import ./account { joined, signed_in }
 import ./challenges
 import ./classes
 import ./classroom {
-  Classroom, Quiz, challenge, opened_quiz, plan_for, right, seen_by, wording_of, write,
-  written_quiz, wrong,
+  Classroom, Quiz, a, b, challenge, opened_quiz, plan_for, seen_by, wording_of, write, written_quiz,
 }
 import ./disputes
 import ./excuses
@@ -108,7 +107,7 @@ fn set_up_class(name: Str) -> Customer {
     if stage is :writing { continue }
     room.open_quiz(round_id)
     _ = bo.send(Server.quiz.sheet(round_id))
-    bo.send(Server.quiz.answer(question_id, right))
+    bo.send(Server.quiz.answer(question_id, a))
     if stage is :answering { continue }
     room.close(round_id)
     dispute(room, ann, bo, round_id, question_id, "Challenge of {name}")
@@ -141,7 +140,7 @@ fn dispute(
   id: Str,
   reason: Str,
 ) {
-  room.correct(round_id, id, [wrong, right])
+  room.correct(round_id, id, [b, a])
   challenge(first, id, reason)
   room.keep(round_id, id)
   challenge(second, id, reason)
@@ -155,7 +154,7 @@ fn dispute(
 fn pry(outsider: TestClient, room: Classroom, round_id: Str, question_id: Str) {
   (wording, plan) = (room.seen(round_id, question_id).value.wording, plan_for("Cells"))
   _ = outsider.post_call(Server.classes.rename(room.id, Edit.of("Biology", "Botany")))
-  _ = outsider.post_call(Server.quiz.answer(question_id, right))
+  _ = outsider.post_call(Server.quiz.answer(question_id, a))
   _ = outsider.post_call(Server.rounds.close(round_id))
   _ = outsider.post_call(Server.rounds.open_quiz(room.lineup(round_id)))
   _ = outsider.post_call(Server.rounds.replan(round_id, Edit.of(plan, plan)))
@@ -171,7 +170,7 @@ test "before closing, a classmate can't tell what a key is, even by answering" w
   two_worlds.run(play, worlds => {
     Quiz { room, round: round_id, ann, bo, a2, .. } = written_quiz()
     first = wording_of("A2")
-    second = Wording { ..first, right_choice: wrong, explanation: "For another reason." }
+    second = Wording { ..first, right_choice: b, explanation: "For another reason." }
     _ = worlds.secretly_either(
       owner: ann,
       outsiders: [bo],
@@ -182,7 +181,7 @@ test "before closing, a classmate can't tell what a key is, even by answering" w
     room.teacher.send(Server.review.approve(room.seen(round_id, a2)))
     if is_open {
       room.open_quiz(round_id)
-      bo.send(Server.quiz.answer(a2, right))
+      bo.send(Server.quiz.answer(a2, a))
     }
   })
 }
@@ -196,7 +195,7 @@ test "before closing, not even its author can tell how a question is being answe
     _ = worlds.secretly(
       owner: bo,
       outsiders: [ann, cy],
-      () => bo.post_call(Server.quiz.answer(a1, right)),
+      () => bo.post_call(Server.quiz.answer(a1, a)),
     )
 
     for outsider in [ann, cy] { pry(outsider, room, round_id, a1) }
@@ -221,7 +220,7 @@ test "a student can never tell which classmate wrote a question" with scenarios 
     id = room.teacher.send(Server.review.list(round_id))[0].submission.id
     room.teacher.send(Server.review.approve(room.seen(round_id, id)))
     if stage is not :writing { room.open_quiz(round_id) }
-    _ = cy.post_call(Server.quiz.answer(id, right))
+    _ = cy.post_call(Server.quiz.answer(id, a))
     _ = cy.post_call(Server.review.void_question(id, "Whose is it?"))
     if stage is :closed { room.close(round_id) }
     pry(cy, room, round_id, id)
@@ -255,9 +254,7 @@ test "a student can never tell when a classmate's question was handed in" with s
     }
 
     room.open_quiz(round_id)
-    for asked in cy.send(Server.quiz.sheet(round_id)) {
-      cy.send(Server.quiz.answer(asked.id, right))
-    }
+    for asked in cy.send(Server.quiz.sheet(round_id)) { cy.send(Server.quiz.answer(asked.id, a)) }
 
     if is_closed { room.close(round_id) }
     pry(cy, room, round_id, cy.send(Server.quiz.sheet(round_id))[0].id)
@@ -275,9 +272,9 @@ test "a classmate can never tell why a question was sent back" with scenarios {
     _ = worlds.secretly_either(
       owner: ann,
       outsiders: [bo],
-      () => room.teacher.post_call(Server.review.send_back(seen, "A is right too.")),
+      () => room.teacher.post_call(Server.review.send_back(seen, "B is right too.")),
       () => room.teacher.post_call(
-        Server.review.send_back(seen, "Anyone could guess that it's B.")
+        Server.review.send_back(seen, "Anyone could guess that it's A.")
       ),
     )
 
@@ -288,7 +285,7 @@ test "a classmate can never tell why a question was sent back" with scenarios {
     }
 
     if stage is not :writing { room.open_quiz(round_id) }
-    _ = bo.post_call(Server.quiz.answer(a2, right))
+    _ = bo.post_call(Server.quiz.answer(a2, a))
     if stage is :closed { room.close(round_id) }
     pry(bo, room, round_id, a2)
   })
@@ -301,7 +298,7 @@ test "before closing, a classmate can't tell why a question was voided" with sce
     _ = worlds.secretly_either(
       owner: room.teacher,
       outsiders: [bo],
-      () => room.teacher.post_call(Server.review.void_question(a1, "A is right too.")),
+      () => room.teacher.post_call(Server.review.void_question(a1, "B is right too.")),
       () => room.teacher.post_call(Server.review.void_question(a1, "C is right too.")),
     )
 
@@ -314,12 +311,12 @@ test "after closing, a student can't tell which classmate got a question right" 
   two_worlds.run(play, worlds => {
     Quiz { room, round: round_id, ann, bo, a1, .. } = opened_quiz()
     cy = room.enroll("cy")
-    for student in [copy bo, copy cy] { student.send(Server.quiz.answer(a1, wrong)) }
+    for student in [copy bo, copy cy] { student.send(Server.quiz.answer(a1, b)) }
     _ = worlds.secretly_either(
       owner: room.teacher,
       outsiders: [ann],
-      () => bo.post_call(Server.quiz.answer(a1, right)),
-      () => cy.post_call(Server.quiz.answer(a1, right)),
+      () => bo.post_call(Server.quiz.answer(a1, a)),
+      () => cy.post_call(Server.quiz.answer(a1, a)),
     )
 
     room.close(round_id)
@@ -331,8 +328,8 @@ test "before closing, not even its author can tell that a key was corrected" wit
   set_time_limit(5m)
   two_worlds.run(play, worlds => {
     Quiz { room, round: round_id, ann, bo, a1, .. } = opened_quiz()
-    bo.send(Server.quiz.answer(a1, wrong))
-    correcting = Server.disputes.correct_key(room.standing(round_id, a1), [wrong], "Typo.")
+    bo.send(Server.quiz.answer(a1, b))
+    correcting = Server.disputes.correct_key(room.standing(round_id, a1), [b], "Typo.")
     _ = worlds.secretly(
       owner: room.teacher,
       outsiders: [ann, bo],
@@ -354,7 +351,7 @@ test "not even its author can tell that a question was challenged, or what the r
     room.close(round_id)
     keeping = Server.disputes.keep_key(room.standing(round_id, a1), "Is anyone there?")
     _ = worlds.secretly(owner: bo, outsiders: [ann], () => {
-      reply = bo.post_call(Server.challenges.make(a1, "A is right."))
+      reply = bo.post_call(Server.challenges.make(a1, "B is right."))
       if is_settled { room.keep(round_id, a1) }
       reply
     })
@@ -374,7 +371,7 @@ test "a student can never tell who else is excused" with scenarios {
     bo_id = room.id_of("bo")
     if stage is not :writing { room.open_quiz(round_id) }
     _ = worlds.secretly(owner: room.teacher, outsiders: [ann], () => {
-      _ = bo.post_call(Server.quiz.answer(a1, right))
+      _ = bo.post_call(Server.quiz.answer(a1, a))
       room.teacher.post_call(Server.excuses.set_excused(round_id, bo_id, true))
     })
 
@@ -410,7 +407,7 @@ test "a student can never tell what a classmate's address is" with scenarios {
     id = room.teacher.send(Server.review.list(round_id))[0].submission.id
     room.teacher.send(Server.review.approve(room.seen(round_id, id)))
     if stage is not :writing { room.open_quiz(round_id) }
-    _ = cy.post_call(Server.quiz.answer(id, right))
+    _ = cy.post_call(Server.quiz.answer(id, a))
     _ = cy.post_call(Server.review.void_question(id, "Whose is it?"))
     if stage is :closed { room.close(round_id) }
     pry(cy, room, round_id, id)

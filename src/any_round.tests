@@ -3,7 +3,7 @@
 import calls { Edit, Seen }
 import server/scenarios { TestClient }
 import ./challenges { OwnChallenge }
-import ./classroom { Classroom, scores_seen_by, wording_of, write }
+import ./classroom { Classroom, b, scores_seen_by, wording_of, write }
 import ./disputes
 import ./excuses
 import ./main { play }
@@ -17,7 +17,7 @@ with scenarios
 
 // Each student has one question in the quiz, so a Student names a question too.
 type Student = ann | bo | cy | di
-type Choice = no | yes | maybe  // Each author's key is `yes`.
+type Choice = first | second | third  // Each key is the second, so that a slip to 0 would show.
 
 // What became of the other question that the round asks them for.
 type Second = never_written | withdrawn | waiting | sent_back | handed_in_again
@@ -139,7 +139,7 @@ data Game {
 fn Game.new(seconds: [Second; 4]) -> Game {
   room = Classroom()
   (students, round) = (Student.all.map(it => room.enroll(it.name)), room.start_round("Cells"))
-  questions = students.map(author => room.approved(author, round, "Which?"))
+  questions = students.map(author => room.approved(author, round, "Which?", key: b))
   for i, second in seconds {
     if second is :never_written { continue }
     (id, wording) = (write(students[i], round, "And?"), wording_of("And?"))

@@ -15,6 +15,7 @@ import ./results { StudentScores }
 import ./review
 import ./roster
 import ./rounds { Lineup, Plan }
+import ./state { ChoiceText }
 import ./writing { Submission, Wording }
 
 // ## A class
@@ -53,30 +54,30 @@ pub fn Classroom.remove(self, name: Str) { @teacher.send(Server.roster.remove(@i
 pub fn plan_for(topic: Str, quota: Int = 2) -> Plan { Plan { topic, instructions: "", quota } }
 
 // Returns the round's id.
-pub fn Classroom.start_round(self, topic: Str) -> Text {
-  @teacher.send(Server.rounds.create(@id, plan_for(topic)))
+pub fn Classroom.start_round(self, topic: Str, quota: Int = 2) -> Text {
+  @teacher.send(Server.rounds.create(@id, plan_for(topic, quota)))
 }
 
-// These are positions among the choices that `wording_of` gives a question.
-pub const wrong = 0
-pub const right = 1
-
+// These are the positions of choices A, B and C. A question's key is A unless a test gives another.
 pub const a = 0
 pub const b = 1
 pub const c = 2
 
-pub fn wording_of(prompt: Str) -> Wording {
-  Wording {
-    prompt,
-    choices: ["No", "Yes", "Maybe"],
-    right_choice: right,
-    explanation: "Because of {prompt}.",
-  }
+const usual_choices: List<ChoiceText> = ["Yes", "No", "Maybe"]
+
+pub fn wording_of(prompt: Str, choices: [ChoiceText] = usual_choices, key: Int = a) -> Wording {
+  Wording { prompt, choices, right_choice: key, explanation: "Because of {prompt}." }
 }
 
 // Returns the question's id.
-pub fn write(author: TestClient, round_id: Str, prompt: Str) -> Text {
-  author.send(Server.writing.hand_in(round_id, wording_of(prompt)))
+pub fn write(
+  author: TestClient,
+  round_id: Str,
+  prompt: Str,
+  choices: [ChoiceText] = usual_choices,
+  key: Int = a,
+) -> Text {
+  author.send(Server.writing.hand_in(round_id, wording_of(prompt, choices, key)))
 }
 
 // A question as the teacher sees it now.
@@ -86,8 +87,15 @@ pub fn Classroom.seen(self, round_id: Str, id: Str) -> Seen<Submission> {
 }
 
 // Has `author` write a question and the teacher approve it, and returns its id.
-pub fn Classroom.approved(self, author: TestClient, round_id: Str, prompt: Str) -> Text {
-  id = write(author, round_id, prompt)
+pub fn Classroom.approved(
+  self,
+  author: TestClient,
+  round_id: Str,
+  prompt: Str,
+  choices: [ChoiceText] = usual_choices,
+  key: Int = a,
+) -> Text {
+  id = write(author, round_id, prompt, choices, key)
   @teacher.send(Server.review.approve(@seen(round_id, id)))
   id
 }
@@ -237,11 +245,11 @@ pub data Played {
 // Leaves the quiz open, with these answers. Ann wrote A1 and A2, and so on. Di's question was never
 // approved.
 //
-//         A1     A2     B1     B2     C1
-//   ann                 right  wrong  -
-//   bo    right  right                -
-//   cy    wrong  right  right  -
-//   di    wrong  right  wrong  -      -
+//         A1  A2  B1  B2  C1
+//   ann           A   B   -
+//   bo    A   A           -
+//   cy    B   A   A   -
+//   di    C   A   B   -   -
 pub fn answered_quiz() -> Played {
   room = Classroom()
   (di, cy, bo, ann) = (room.enroll("di"), room.enroll("cy"), room.enroll("bo"), room.enroll("ann"))
@@ -252,11 +260,10 @@ pub fn answered_quiz() -> Played {
   c1 = room.approved(cy, round, "C1")
   room.open_quiz(round)
 
-  also_wrong = 2
-  give(ann, [(b1, right), (b2, wrong)])
-  give(bo, [(a1, right), (a2, right)])
-  give(cy, [(a1, wrong), (a2, right), (b1, right)])
-  give(di, [(a1, also_wrong), (a2, right), (b1, wrong)])
+  give(ann, [(b1, a), (b2, b)])
+  give(bo, [(a1, a), (a2, a)])
+  give(cy, [(a1, b), (a2, a), (b1, a)])
+  give(di, [(a1, c), (a2, a), (b1, b)])
   Played { room, round, ann, bo, di, a1, a2, b1, b2, c1 }
 }
 
@@ -280,29 +287,15 @@ pub data Disputed {
   bens: Text,
 }
 
-// Returns the id of an approved question whose key is A.
-pub fn ask(
-  room: Classroom,
-  author: TestClient,
-  round_id: Str,
-  prompt: Str,
-  choices: List<Text>,
-) -> Text {
-  typed = Wording { ..wording_of(prompt), choices: choices.map(it => it), right_choice: a }
-  id = author.send(Server.writing.hand_in(round_id, typed))
-  room.teacher.send(Server.review.approve(room.seen(round_id, id)))
-  id
-}
-
 // Leaves the quiz open. On Ann's question Ben picked A, and Cy and Di picked B. Everyone got Ben's
 // right.
 pub fn open_dispute() -> Disputed {
   room = Classroom()
   (ann, ben, cy, di) =
     (room.enroll("ann"), room.enroll("ben"), room.enroll("cy"), room.enroll("di"))
-  round = room.teacher.send(Server.rounds.create(room.id, plan_for("Cells", quota: 1)))
-  anns = ask(room, ann, round, "Which organelle?", ["Alpha", "Beta", "Gamma", "Delta"])
-  bens = ask(room, ben, round, "Is it alive?", ["Yes", "No"])
+  round = room.start_round("Cells", quota: 1)
+  anns = room.approved(ann, round, "Which organelle?", ["Alpha", "Beta", "Gamma", "Delta"])
+  bens = room.approved(ben, round, "Is it alive?", ["Yes", "No"])
   room.open_quiz(round)
   ben.send(Server.quiz.answer(anns, a))
   for student in [copy cy, copy di] { student.send(Server.quiz.answer(anns, b)) }

@@ -2,13 +2,12 @@ import test_tabs { BrowserTab, css }
 import server/scenarios { TestClient, becomes_true, wait }
 import ./account { signed_in }
 import ./classroom {
-  Disputed, a, all_sent_to, ask, b, c, closed_dispute, downloaded_cells, expect_only_good_reasons,
-  plan_for, scores_seen_by, with_a, with_a_and_b, with_b,
+  Disputed, a, all_sent_to, b, c, closed_dispute, downloaded_cells, expect_only_good_reasons,
+  scores_seen_by, with_a, with_a_and_b, with_b,
 }
 import ./main { play }
 import ./quiz
 import ./results
-import ./rounds
 import ./writing { Wording }
 
 with scenarios
@@ -76,8 +75,8 @@ test "a key can be corrected once the quiz opens, and no student can tell until 
     with test_tabs {
   play(() => {
     Disputed { room, ann, ben, cy, di, .. } = closed_dispute()
-    round = room.teacher.send(Server.rounds.create(room.id, plan_for("Genes", quota: 1)))
-    id = ask(room, ann, round, "Which base?", ["Alpha", "Beta", "Gamma"])
+    round = room.start_round("Genes", quota: 1)
+    id = room.approved(ann, round, "Which base?")
     unseen = Seen.of(Standing { question_id: id, right_choices: [a], revision: 0, open: [] })
     expect room.teacher.send(Server.disputes.correct_key(unseen, [b], "Typo.")) fails e
       and e.message == "The quiz hasn't opened yet."

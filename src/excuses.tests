@@ -3,8 +3,7 @@ import test_tabs { css, in_row }
 import server/scenarios { TestClient, becomes_true, kill, start }
 import ./account { joined, signed_in }
 import ./classroom {
-  Classroom, a, all_sent_to, ask, b, challenge, downloaded_cells, give, line_of, plan_for,
-  scores_seen_by, write,
+  Classroom, a, all_sent_to, b, challenge, downloaded_cells, give, line_of, scores_seen_by, write,
 }
 import ./main { play }
 import ./results
@@ -24,16 +23,6 @@ fn Biology.new() -> Biology {
   Biology { room, ann, ben, cy, di }
 }
 
-// Returns the id of a round that asks for one question.
-fn Biology.start(self, topic: Str) -> Text {
-  @room.teacher.send(Server.rounds.create(@room.id, plan_for(topic, quota: 1)))
-}
-
-// Returns the id of an approved question with the choices A and B, whose key is A.
-fn Biology.question_by(self, author: TestClient, round_id: Str, prompt: Str) -> Text {
-  ask(@room, author, round_id, prompt, ["A", "B"])
-}
-
 fn Biology.excused_from(self, round_id: Str) -> List<Text> {
   @room.teacher.send(Server.to_do.writers(round_id)).filter(it => it.is_excused).map(it => it.name)
 }
@@ -42,8 +31,9 @@ test "an excuse is for one student and one round, and giving it twice changes no
   play(() => {
     class = Biology()
     Biology { room, ann, ben, cy, di } = class
-    (cells, genes) = (class.start("Cells"), class.start("Genes"))
-    _ = (class.question_by(ann, cells, "Ann's"), class.question_by(ben, cells, "Ben's"))
+    (cells, genes) =
+      (class.room.start_round("Cells", quota: 1), class.room.start_round("Genes", quota: 1))
+    _ = (class.room.approved(ann, cells, "Ann's"), class.room.approved(ben, cells, "Ben's"))
     before = [copy ann, copy ben, copy cy].map(it => all_sent_to(it, room, cells))
     (as_di, in_genes) = (all_sent_to(di, room, cells), di.send(Server.rounds.one(genes)))
 
@@ -66,7 +56,7 @@ test "only the class's teacher excuses, or takes that back, and only a student o
   play(() => {
     class = Biology()
     Biology { room, ann, di, .. } = class
-    plants = class.start("Plants")
+    plants = class.room.start_round("Plants", quota: 1)
     joined("ed").send(Server.roster.ask_to_join(room.code()))
     excusing = Server.excuses.set_excused(plants, room.id_of("di"), true)
     expect di.send(excusing) fails e and e.kind is :forbidden
@@ -94,7 +84,7 @@ test "an excused student has nothing left to write, mend or answer" with test_ta
   play(() => {
     class = Biology()
     Biology { room, ann, di, .. } = class
-    cells = class.start("Cells")
+    cells = class.room.start_round("Cells", quota: 1)
     caught_up = List.filled(2, Text("You're all caught up"))
     expect to_dos(room, di) == ["1 question to write", "1 question to write"]
     room.excuse(cells, "di")
@@ -102,7 +92,7 @@ test "an excused student has nothing left to write, mend or answer" with test_ta
     room.teacher.send(Server.review.send_back(room.seen(cells, write(di, cells, "Di's")), "Vague."))
     expect to_dos(room, di) == caught_up
 
-    _ = class.question_by(ann, cells, "Ann's")
+    _ = class.room.approved(ann, cells, "Ann's")
     room.open_quiz(cells)
     expect to_dos(room, di) == caught_up
     room.take_excuse_back(cells, "di")
@@ -113,7 +103,8 @@ test "an excused student has nothing left to write, mend or answer" with test_ta
 test "a round that someone is excused from can be deleted, and their other excuses stay" {
   play(() => {
     class = Biology()
-    (cells, genes) = (class.start("Cells"), class.start("Genes"))
+    (cells, genes) =
+      (class.room.start_round("Cells", quota: 1), class.room.start_round("Genes", quota: 1))
     for round in [copy cells, copy genes] { class.room.excuse(round, "di") }
     class.room.teacher.send(Server.rounds.delete(cells))
     expect class.di.send(Server.rounds.under_way()).map(it => (it.id, it.is_excused))
@@ -125,8 +116,8 @@ test "a round that someone is excused from can be deleted, and their other excus
 
 // Leaves the quiz open, with nobody excused. Di has answered nothing. Returns the round's id.
 fn Biology.play_cells(self) -> Text {
-  round = @start("Cells")
-  (anns, bens) = (@question_by(@ann, round, "Ann's"), @question_by(@ben, round, "Ben's"))
+  round = @room.start_round("Cells", quota: 1)
+  (anns, bens) = (@room.approved(@ann, round, "Ann's"), @room.approved(@ben, round, "Ben's"))
   @room.open_quiz(round)
   give(@ann, [(bens, a)])
   give(@ben, [(anns, a)])
@@ -138,7 +129,7 @@ const cells_without_di: List<Text> = ["ann 1/1 3/3", "ben 1/1 1/3", "cy 1/2 0/3"
 
 // Leaves the quiz open. Only Di gets Ann's question wrong, and only Ann gets Di's right.
 fn Biology.ann_and_di_write(self, round_id: Str) {
-  (anns, dis) = (@question_by(@ann, round_id, "Ann's"), @question_by(@di, round_id, "Di's"))
+  (anns, dis) = (@room.approved(@ann, round_id, "Ann's"), @room.approved(@di, round_id, "Di's"))
   @room.open_quiz(round_id)
   give(@ann, [(dis, a)])
   for student in [copy @ben, copy @cy] { give(student, [(anns, a), (dis, b)]) }
@@ -185,7 +176,7 @@ test "an excuse that's taken back leaves no trace, and one that stands outlasts 
     room.excuse(cells, "di")
     room.close(cells)
 
-    genes = class.start("Genes")
+    genes = class.room.start_round("Genes", quota: 1)
     expect class.excused_from(genes).is_empty()
     class.ann_and_di_write(genes)
     expect class.got_anns_right(genes) == "2 of 3"
@@ -196,7 +187,7 @@ test "an excuse that's taken back leaves no trace, and one that stands outlasts 
     room.close(genes)
     expect class.totals() == ["ann 2/2 6/6", "ben 2/3 1/6", "cy 2/4 0/6", "di 0/1 3/3"]
 
-    plants = class.start("Plants")
+    plants = class.room.start_round("Plants", quota: 1)
     room.excuse(plants, "di")
     room.remove("di")
     room.let_in(di, "di")
@@ -213,8 +204,8 @@ test "an excuse that's taken back leaves no trace, and one that stands outlasts 
 test "a question that only an excused student answered drops out of its author's score" {
   play(() => {
     class = Biology()
-    cells = class.start("Cells")
-    anns = class.question_by(class.ann, cells, "Ann's")
+    cells = class.room.start_round("Cells", quota: 1)
+    anns = class.room.approved(class.ann, cells, "Ann's")
     class.room.open_quiz(cells)
     class.room.excuse(cells, "di")
     give(class.di, [(anns, a)])
@@ -263,8 +254,8 @@ test "an excuse that races the closing counts just if the teacher was told that 
 test "the teacher excuses a student from the round's table, while it's in writing" with test_tabs {
   play(() => {
     class = Biology()
-    cells = class.start("Cells")
-    _ = class.question_by(class.ann, cells, "Ann's")
+    cells = class.room.start_round("Cells", quota: 1)
+    _ = class.room.approved(class.ann, cells, "Ann's")
     desk = class.room.teacher.open_tab("/rounds/{cells}")
     desk.click("Students")
     desk.click("Excuse di@example.com")
@@ -310,8 +301,8 @@ test "an excused student keeps their row, and is left out of the counts and tota
 test "an excused student who is out of the class at closing has no row" with test_tabs {
   play(() => {
     class = Biology()
-    (room, round) = (class.room, class.start("Fungi"))
-    _ = class.question_by(class.ann, round, "Ann's")
+    (room, round) = (class.room, class.room.start_round("Fungi", quota: 1))
+    _ = class.room.approved(class.ann, round, "Ann's")
     room.excuse(round, "di")
     room.open_quiz(round)
     room.remove("di")
@@ -331,13 +322,13 @@ test "the round's screen tells just the excused student so, for as long as they 
     with test_tabs {
   play(() => {
     class = Biology()
-    (room, cells) = (class.room, class.start("Cells"))
+    (room, cells) = (class.room, class.room.start_round("Cells", quota: 1))
     (tab, other) = (class.di.open_tab("/rounds/{cells}"), class.cy.open_tab("/rounds/{cells}"))
     room.excuse(cells, "di")
     expect becomes_true(10s, () => tab.has_text(css("main"), "You're excused from this round"))
     expect tab.is_visible("Hand in") and other.count(css(".excused")) == 0
 
-    _ = class.question_by(class.ann, cells, "Ann's")
+    _ = class.room.approved(class.ann, cells, "Ann's")
     room.open_quiz(cells)
     expect becomes_true(10s, () => tab.is_visible("0 of 1 answered"))
     expect tab.count(css(".excused")) == 1 and not tab.has_text(css("main"), "counts as wrong")
@@ -352,7 +343,7 @@ test "an excused student reads every key and their own picks, with no scores or 
   is_out_at_closing = each(false, true)
   play(() => {
     class = Biology()
-    (room, plants) = (class.room, class.start("Plants"))
+    (room, plants) = (class.room, class.room.start_round("Plants", quota: 1))
     room.excuse(plants, "di")
     class.ann_and_di_write(plants)
     if is_out_at_closing { room.remove("di") }
@@ -364,8 +355,8 @@ test "an excused student reads every key and their own picks, with no scores or 
       "You were excused from this round, so you have no scores in it, and your answers didn't count.",
     ]
     expect tab.texts(css(".prompt")) == ["Di's", "Ann's"]
-    expect tab.texts(css(".right .choice-text")) == ["A", "A"]
-    expect tab.texts(css(".choice:has(.yours) .choice-text")) == ["B"]
+    expect tab.texts(css(".right .choice-text")) == ["Yes", "Yes"]
+    expect tab.texts(css(".choice:has(.yours) .choice-text")) == ["No"]
     expect tab.texts(css(".tally")) == ["1 of 3 got it right", "2 of 2 got it right"]
     expect tab.count(css(".big-score, .earned, article button")) == 0
   })

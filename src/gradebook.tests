@@ -1,12 +1,10 @@
 // A gradebook that's left open while its scores change.
 import test_tabs { BrowserTab, css }
 import server/scenarios { TestClient, becomes_true, wait }
-import ./classroom { Classroom, a, b, challenge, downloaded_cells, give, plan_for, wording_of }
+import ./classroom { Classroom, a, b, challenge, downloaded_cells, give }
 import ./main { play }
 import ./results { StudentScores }
 import ./review
-import ./rounds
-import ./writing { Wording }
 
 with scenarios, test_tabs
 
@@ -21,10 +19,8 @@ data Asked { round: Text, question: Text }
 
 // Ann writes the round's only question, with key A. Ben picks A and Cy picks B. It's left open.
 fn Course.ask(self, topic: Str) -> Asked {
-  round = @room.teacher.send(Server.rounds.create(@room.id, plan_for(topic, quota: 1)))
-  typed = Wording { ..wording_of("Which?"), right_choice: a }
-  question = @ann.send(Server.writing.hand_in(round, typed))
-  @room.teacher.send(Server.review.approve(@room.seen(round, question)))
+  round = @room.start_round(topic, quota: 1)
+  question = @room.approved(@ann, round, "Which?")
   @room.open_quiz(round)
   give(@ben, [(question, a)])
   give(@cy, [(question, b)])

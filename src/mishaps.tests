@@ -4,8 +4,8 @@ import tasks
 import test_tabs { css, in_row }
 import server/scenarios { becomes_true, kill, start, wait }
 import ./classroom {
-  Classroom, Played, Quiz, all_scores, closed_round, opened_quiz, plan_for, right, scores_seen_by,
-  wording_of, write, written_quiz, wrong,
+  Classroom, Played, Quiz, a, all_scores, b, closed_round, opened_quiz, plan_for, scores_seen_by,
+  wording_of, write, written_quiz,
 }
 import ./main { play }
 import ./quiz
@@ -79,7 +79,7 @@ test "when an edit races an approval, the edited question is never the one appro
 test "an answer that races the closing counts just if the student was told that it was saved" {
   play(() => {
     Quiz { room, round, bo, a1, .. } = opened_quiz()
-    (answering, closing) = (Server.quiz.answer(a1, right), Server.rounds.close(round))
+    (answering, closing) = (Server.quiz.answer(a1, a), Server.rounds.close(round))
     simulate(only: [], () => {
       replies = tasks.map_index(2, i => if i == 0 {
         bo.post_call(answering)
@@ -98,10 +98,11 @@ test "a question is handed in once, even if the server crashes or its disk fails
     Quiz { room, round, .. } = written_quiz()
     cy = room.enroll("cy")
     same_call = cy.with_header("idempotency-key", "first-question")
-    handing_in = Server.writing.hand_in(round, wording_of("C1"))
+    typed = wording_of("C1", key: b)
+    handing_in = Server.writing.hand_in(round, typed)
     _ = simulate(() => same_call.post_call(handing_in))
     _ = same_call.send(handing_in)
-    expect cy.send(Server.writing.mine(round)).map(it => it.wording) == [wording_of("C1")]
+    expect cy.send(Server.writing.mine(round)).map(it => it.wording) == [typed]
   })
 }
 
@@ -134,7 +135,7 @@ test "a question is handed in once, whatever the network does" with test_tabs {
 test "an answer that can't be saved goes back, and the student is told" with test_tabs {
   play(() => {
     Quiz { round, bo, a1, .. } = opened_quiz()
-    bo.send(Server.quiz.answer(a1, wrong))
+    bo.send(Server.quiz.answer(a1, b))
     tab = bo.open_tab("/rounds/{round}")
     tab.set_network(:offline)
     tab.click("Yes")

@@ -1,13 +1,10 @@
 // A writing score is out of what the round asked for.
 import test_tabs { css }
 import server/scenarios { TestClient }
-import ./classroom {
-  Classroom, Played, answered_quiz, plan_for, right, scores_seen_by, write, wrong,
-}
+import ./classroom { Classroom, Played, a, answered_quiz, b, scores_seen_by, write }
 import ./main { play }
 import ./quiz
 import ./review
-import ./rounds
 import ./writing
 
 with scenarios
@@ -27,8 +24,8 @@ test "a missing question is 0 of 3, but one that's voided, unanswered or waiting
     first = room.start_round("Cells")
     only = room.approved(ann, first, "Only")
     room.open_quiz(first)
-    ben.send(Server.quiz.answer(only, right))
-    for student in [copy cy, copy di] { student.send(Server.quiz.answer(only, wrong)) }
+    ben.send(Server.quiz.answer(only, a))
+    for student in [copy cy, copy di] { student.send(Server.quiz.answer(only, b)) }
     room.close(first)
     expect scores_seen_by(room.teacher, first)
       == ["ann 0/0 3/6", "ben 1/1 0/6", "cy 0/1 0/6", "di 0/1 0/6"]
@@ -40,14 +37,14 @@ test "a missing question is 0 of 3, but one that's voided, unanswered or waiting
       == ["ann 0/0 0/3", "ben 0/0 0/6", "cy 0/0 0/6", "di 0/0 0/6"]
     expect cards_of(ann, first) == ["0 of 0", "0 of 3", "You had 1 question missing"]
 
-    second = room.teacher.send(Server.rounds.create(room.id, plan_for("Genes", quota: 5)))
+    second = room.start_round("Genes", quota: 5)
     easy = room.approved(ann, second, "Easy")
     _ = room.approved(ann, second, "Unanswered")
     _ = write(ann, second, "Waiting")
     vague = room.seen(second, write(ann, second, "Vague"))
     room.teacher.send(Server.review.send_back(vague, "Too vague."))
     room.open_quiz(second)
-    for student in [ben, cy, di] { student.send(Server.quiz.answer(easy, right)) }
+    for student in [ben, cy, di] { student.send(Server.quiz.answer(easy, a)) }
     room.close(second)
     expect scores_seen_by(room.teacher, second)
       == ["ann 0/0 1/9", "ben 1/2 0/15", "cy 1/2 0/15", "di 1/2 0/15"]

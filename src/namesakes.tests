@@ -1,12 +1,11 @@
 // Telling apart students who have the same name.
 import test_tabs { css }
 import server/scenarios { TestClient }
-import ./classroom { Classroom, downloaded_cells, plan_for, right }
+import ./classroom { Classroom, a, downloaded_cells }
 import ./main { play }
 import ./people { invited }
 import ./quiz
 import ./roster
-import ./rounds
 import ./to_do
 
 with scenarios
@@ -23,10 +22,10 @@ test "two students with one name are told apart by address, even after one is re
   play(() => {
     room = Classroom()
     (sam_b, sam_a) = (enroll(room, "Sam Lee", "sam.b"), enroll(room, "Sam Lee", "sam.a"))
-    round = room.teacher.send(Server.rounds.create(room.id, plan_for("Cells", quota: 1)))
+    round = room.start_round("Cells", quota: 1)
     question = room.approved(sam_a, round, "Which?")
     room.open_quiz(round)
-    sam_b.send(Server.quiz.answer(question, right))
+    sam_b.send(Server.quiz.answer(question, a))
     room.close(round)
     room.remove("sam.b")
 
@@ -73,7 +72,7 @@ test "every list has each student's own marks and address, in order of name and 
     room.open_quiz(round)
     for (pupil, mailbox) in joining {
       student = enroll(room, pupil.name.text, mailbox)
-      if pupil.is_right { student.send(Server.quiz.answer(question, right)) }
+      if pupil.is_right { student.send(Server.quiz.answer(question, a)) }
     }
 
     ids = in_order.map(((_, mailbox)) => room.id_of(mailbox))

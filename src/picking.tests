@@ -1,13 +1,10 @@
 // How a student picks a choice in the quiz, and what mustn't pick one.
 import test_tabs { BrowserTab, css, in_row, wait }
 import server/scenarios { TestClient }
-import ./classroom { Classroom, plan_for, wording_of }
+import ./classroom { Classroom }
 import ./main { play }
 import ./quiz
-import ./review
-import ./rounds
 import ./state { ChoiceText }
-import ./writing { Wording }
 
 with scenarios, test_tabs
 
@@ -19,12 +16,8 @@ data Sitting { ben: TestClient, round: Text, tab: BrowserTab }
 fn Sitting.new() -> Sitting {
   room = Classroom()
   (ann, ben) = (room.enroll("ann"), room.enroll("ben"))
-  round = room.teacher.send(Server.rounds.create(room.id, plan_for("Trees", quota: 5)))
-  for _ in 0..5 {
-    id = ann.send(Server.writing.hand_in(round, Wording { ..wording_of("Which?"), choices }))
-    room.teacher.send(Server.review.approve(room.seen(round, id)))
-  }
-
+  round = room.start_round("Trees", quota: 5)
+  for _ in 0..5 { _ = room.approved(ann, round, "Which?", choices) }
   room.open_quiz(round)
   tab = ben.open_tab("/rounds/{round}")
   Sitting { ben, round, tab }

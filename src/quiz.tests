@@ -1,9 +1,7 @@
 import calls { Edit, Seen }
 import test_tabs { css, in_row }
 import server/scenarios { TestClient, becomes_true }
-import ./classroom {
-  Classroom, Quiz, opened_quiz, plan_for, right, wording_of, write, written_quiz,
-}
+import ./classroom { Classroom, Quiz, a, opened_quiz, plan_for, wording_of, write, written_quiz }
 import ./main { play }
 import ./writing
 import ./review
@@ -40,7 +38,7 @@ test "the teacher opens the quiz, and a student answers what others wrote" with 
 test "nobody answers their own question, and the teacher and outsiders answer none" {
   play(() => {
     Quiz { room, round, ann, a1, .. } = opened_quiz()
-    answering = Server.quiz.answer(a1, right)
+    answering = Server.quiz.answer(a1, a)
     expect ann.send(answering) fails e and e.message == "You can't answer your own question."
     expect room.teacher.send(answering) fails e and e.kind is :forbidden
     outsider = Classroom(teacher_name: "tom").enroll("zed")
@@ -52,7 +50,7 @@ test "nobody answers their own question, and the teacher and outsiders answer no
 test "an answer has to be one of the choices of an approved question" {
   play(() => {
     Quiz { bo, a1, a2, .. } = opened_quiz()
-    expect bo.send(Server.quiz.answer(a2, right)) fails e
+    expect bo.send(Server.quiz.answer(a2, a)) fails e
       and e.message == "That question isn't in the quiz."
     for choice in [-1, 3] {
       expect bo.send(Server.quiz.answer(a1, choice)) fails e
@@ -65,8 +63,7 @@ test "nobody sees or answers a classmate's question until the teacher opens the 
   play(() => {
     Quiz { room, round, bo, a1, .. } = written_quiz()
     expect bo.send(Server.quiz.sheet(round)).is_empty()
-    expect bo.send(Server.quiz.answer(a1, right)) fails e
-      and e.message == "The quiz hasn't opened yet."
+    expect bo.send(Server.quiz.answer(a1, a)) fails e and e.message == "The quiz hasn't opened yet."
     expect bo.send(Server.rounds.open_quiz(room.lineup(round))) fails e and e.kind is :forbidden
   })
 }
@@ -153,7 +150,7 @@ test "once the quiz is open, it's too late to write or review" {
 test "the quiz isn't in the order that its questions were handed in, or grouped by author" {
   play(() => {
     room = Classroom()
-    round = room.teacher.send(Server.rounds.create(room.id, plan_for("Cells", quota: 5)))
+    round = room.start_round("Cells", quota: 5)
     var handed_in = List<Text>()
     for name in ["ann", "bo", "cy"] {
       author = room.enroll(name)

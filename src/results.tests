@@ -1,8 +1,7 @@
 import test_tabs { BrowserTab, css, in_row }
 import server/scenarios { TestClient, becomes_true }
 import ./classroom {
-  Played, all_scores, answered_quiz, closed_round, downloaded_cells, give, right, scores_seen_by,
-  wrong,
+  Played, a, all_scores, answered_quiz, b, closed_round, downloaded_cells, give, scores_seen_by,
 }
 import ./main { play }
 import ./review
@@ -28,7 +27,7 @@ test "students get no results until the teacher closes the round, and can't answ
       and e.message == "The quiz hasn't opened yet."
 
     room.close(round)
-    expect give(di, [(a1, right)]) fails e and e.message == "This round has closed."
+    expect give(di, [(a1, a)]) fails e and e.message == "This round has closed."
     expect room.close(round) fails e and e.message == "This round has closed."
     expect room.open_quiz(round) fails e and e.message == "This round has closed."
   })
@@ -37,7 +36,7 @@ test "students get no results until the teacher closes the round, and can't answ
 test "only a student's last answer counts" {
   play(() => {
     Played { room, round, bo, a1, .. } = answered_quiz()
-    give(bo, [(a1, wrong)])
+    give(bo, [(a1, b)])
     room.close(round)
     expect scores_seen_by(room.teacher, round)[..2] == ["ann 1/3 2/6", "bo 1/3 4/6"]
   })
@@ -109,7 +108,7 @@ test "the drawings put each question in its zone, and size each choice by its pi
     expect tab.count(css(".score-bar [style*='67%']")) == 2  // Bo has 2 of 3, and 4 of 6.
     expect tab.texts(css(".dot.own")) == [b2, b1].map(it => room.number_of(round, it))
     card = "#question-{room.number_of(round, b1)}"
-    expect tab.texts(css("{card} .picks")) == ["1", "2", "0"]
+    expect tab.texts(css("{card} .picks")) == ["2", "1", "0"]
     expect (tab.attribute(css("{card} .right .share"), "style") else "").contains("66%")
   })
 }
@@ -204,7 +203,7 @@ test "the gradebook adds up the closed rounds, and only the teacher gets it" wit
       round = room.start_round(topic)
       question = room.approved(di, round, "D1")
       room.open_quiz(round)
-      give(ann, [(question, right)])
+      give(ann, [(question, a)])
       if topic == "Genes" { room.close(round) }
     }
 

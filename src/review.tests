@@ -2,12 +2,12 @@ import calls { Edit }
 import test_tabs { css, in_row }
 import server/scenarios { becomes_true }
 import ./classroom {
-  Classroom, Played, Quiz, answered_quiz, closed_round, right, scores_seen_by, wording_of, write,
-  written_quiz, wrong,
+  Classroom, Played, Quiz, a, answered_quiz, b, c, closed_round, scores_seen_by, wording_of, write,
+  written_quiz,
 }
 import ./main { play }
 import ./quiz
-import ./writing { Wording }
+import ./writing
 
 with scenarios
 
@@ -15,10 +15,10 @@ test "a question is sent back, mended, handed in again and approved" with test_t
   play(() => {
     room = Classroom()
     (ann, bo, round) = (room.enroll("ann"), room.enroll("bo"), room.start_round("Cells"))
-    _ = (write(ann, round, "A1"), write(bo, round, "B1"), write(bo, round, "B2"))
+    _ = (write(ann, round, "A1"), write(bo, round, "B1", key: b), write(bo, round, "B2", key: c))
     (desk, tab) = (room.teacher.open_tab("/rounds/{round}"), ann.open_tab("/rounds/{round}"))
     expect desk.texts(css(".author")) == ["ann", "bo", "bo"]
-    expect desk.texts(css(".right .choice-text")) == ["Yes", "Yes", "Yes"]
+    expect desk.texts(css(".right .choice-text")) == ["Yes", "No", "Maybe"]
     desk.click(in_row("A1", "Send back"))
     desk.type("What should they change?", "Too vague.")
     desk.click("Send it back")
@@ -42,7 +42,7 @@ test "a question isn't approved if its key has changed since the teacher saw it"
     (ann, round) = (room.enroll("ann"), room.start_round("Cells"))
     id = write(ann, round, "A1")
     seen = room.seen(round, id)
-    rekeyed = Wording { ..wording_of("A1"), right_choice: wrong }
+    rekeyed = wording_of("A1", key: b)
     _ = ann.send(Server.writing.revise(id, Edit.of(wording_of("A1"), rekeyed)))
     expect room.teacher.send(Server.review.approve(seen)) fails e and e.code == "changed_elsewhere"
   })
@@ -87,7 +87,7 @@ test "a question that's voided after closing drops out of everyone's scores" wit
     desk.click("Questions and keys")
     void_b1 = "Void question {room.number_of(round, b1)}"
     desk.click(void_b1)
-    desk.type("What's wrong with it?", "A is right too.")
+    desk.type("What's wrong with it?", "B is right too.")
     desk.click("Void it")
     expect scores_seen_by(room.teacher, round) == scores_without_b1
     expect desk.texts(css(".sweet .dot")) == [room.number_of(round, a1)]
@@ -95,7 +95,7 @@ test "a question that's voided after closing drops out of everyone's scores" wit
     desk.click("Students")
     expect desk.texts(css(".stats dd")) == ["1 of 4", "4 of 7"]
 
-    expect becomes_true(10s, () => tab.is_visible("Voided: A is right too."))
+    expect becomes_true(10s, () => tab.is_visible("Voided: B is right too."))
     expect tab.texts(css(".big-score")) == ["0 of 2", "4 of 6"]
     expect not tab.is_visible("You got it right")
   })
@@ -105,15 +105,15 @@ test "a question that's voided during the quiz leaves it, and only its author is
     with test_tabs {
   play(() => {
     Played { room, round, ann, bo, b1, b2, c1, .. } = answered_quiz()
-    room.teacher.send(Server.review.void_question(b1, "A is right too."))
+    room.teacher.send(Server.review.void_question(b1, "B is right too."))
     (anns, bos) = (ann.open_tab("/rounds/{round}"), bo.open_tab("/rounds/{round}"))
     expect anns.texts(css(".jumps a")) == [b2, c1].map(it => room.number_of(round, it)).sorted()
     expect anns.is_visible("1 of 2 answered")
-    expect not anns.received_text().contains("A is right too.")
-    expect ann.send(Server.quiz.answer(b1, right)) fails e
+    expect not anns.received_text().contains("B is right too.")
+    expect ann.send(Server.quiz.answer(b1, a)) fails e
       and e.message == "Your teacher has voided that question."
     bos.click("Your questions")
-    expect bos.is_visible("Your teacher says: A is right too.")
+    expect bos.is_visible("Your teacher says: B is right too.")
     expect room.teacher.open_tab("/rounds/{round}").texts(css(".stats dd")) == ["0 of 4", "7 of 12"]
 
     room.close(round)

@@ -3,9 +3,7 @@ import test_tabs { BrowserTab, css }
 import server/scenarios { kill, start, wait }
 import ./account { sign_in_by_form, signed_in }
 import ./classes
-import ./classroom {
-  Classroom, Played, Quiz, challenge, closed_round, give, opened_quiz, right, wrong,
-}
+import ./classroom { Classroom, Played, Quiz, a, b, challenge, closed_round, give, opened_quiz }
 import ./main { play }
 import ./quiz
 
@@ -40,7 +38,7 @@ test "a student who answers every 20 minutes stays signed in for two hours" {
     tab = bo.open_tab("/rounds/{round}")
     for choice in [0, 1, 2, 0, 1, 2] {
       wait(20m)
-      tab.click(["No", "Yes", "Maybe"][choice])
+      tab.click(["Yes", "No", "Maybe"][choice])
       expect bo.send(Server.quiz.sheet(round))[0].chosen == choice
     }
   })
@@ -56,7 +54,7 @@ test "screens that are left open hide themselves, and keep what was typed for it
     desk.click("Questions and keys")
     for minutes in 0..35 by 5 {
       expect minutes == 30 or desk.is_visible("A1")
-      give(bo, [(a1, if minutes % 2 == 0 { right } else { wrong })])
+      give(bo, [(a1, if minutes % 2 == 0 { a } else { b })])
       wait(5m)
     }
 
@@ -117,8 +115,7 @@ fn cause(event: Event, played: Played, tab: BrowserTab) {
     :scrolls => tab.scroll_by(css("main"), 0, 100)
     :works_in_second_tab => room.teacher.open_tab("/").close()
     :student_challenges => challenge(ann, b1)
-    :corrects_elsewhere =>
-      Classroom { ..room, teacher: signed_in("tess") }.correct(round, b1, [wrong])
+    :corrects_elsewhere => Classroom { ..room, teacher: signed_in("tess") }.correct(round, b1, [b])
     :server_restarts => {
       kill()
       start([])

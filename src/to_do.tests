@@ -1,6 +1,6 @@
 import test_tabs { css }
 import server/scenarios { TestClient }
-import ./classroom { Quiz, opened_quiz, right, write, written_quiz }
+import ./classroom { Quiz, a, opened_quiz, write, written_quiz }
 import ./main { play }
 import ./quiz
 import ./review
@@ -25,7 +25,7 @@ test "the first screen tells each person what they have left to write or review"
 test "the first screen counts the questions left to answer, until the round closes" with test_tabs {
   play(() => {
     Quiz { room, round, ann, bo, a1, .. } = opened_quiz()
-    bo.send(Server.quiz.answer(a1, right))
+    bo.send(Server.quiz.answer(a1, a))
     expect to_dos_at_home(ann) == ["2 questions to answer"]
     expect to_dos_at_home(bo) == ["You're all caught up"]
     expect to_dos_at_home(room.teacher) == ["You're all caught up"]

@@ -1,6 +1,6 @@
 import test_tabs { css, in_row }
 import server/scenarios
-import ./classroom { Classroom, plan_for, wording_of, write }
+import ./classroom { Classroom, b, plan_for, wording_of, write }
 import ./main { play }
 
 with scenarios
@@ -29,7 +29,7 @@ test "twin choices are refused, whether they're handed in or made by an edit" {
   play(() => {
     room = Classroom()
     (ann, round) = (room.enroll("ann"), room.start_round("Cells"))
-    (id, twins) = (write(ann, round, "A1"), Wording { ..wording_of("A1"), choices })
+    (id, twins) = (write(ann, round, "A1"), wording_of("A1", choices, key: b))
     expect ann.send(Server.writing.hand_in(round, twins)) fails e
       and e.message == "Two of the choices are the same."
     expect ann.send(Server.writing.revise(id, Edit.of(wording_of("A1"), twins))) fails e
