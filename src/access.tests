@@ -96,8 +96,8 @@ const not_for_students = """
 // that's the closed one, which has the most to show.
 fn set_up_class(name: Str) -> Customer {
   room = Classroom(teacher_name: name, name: "Class of {name}")
-  (ann, bo, leaver) =
-    (room.enroll("ann-{name}"), room.enroll("bo-{name}"), room.enroll("left-{name}"))
+  (ann, ben, leaver) =
+    (room.enroll("ann-{name}"), room.enroll("ben-{name}"), room.enroll("left-{name}"))
   for stage in Stage.all.reversed() {
     round_id = room.start_round("Round of {name}")
     room.take_excuse_back(round_id, "ann-{name}")
@@ -106,18 +106,18 @@ fn set_up_class(name: Str) -> Customer {
     question_id = room.approved(ann, round_id, "Question of {name}")
     if stage is :writing { continue }
     room.open_quiz(round_id)
-    _ = bo.send(Server.quiz.sheet(round_id))
-    bo.send(Server.quiz.answer(question_id, a))
+    _ = ben.send(Server.quiz.sheet(round_id))
+    ben.send(Server.quiz.answer(question_id, a))
     if stage is :answering { continue }
     room.close(round_id)
-    dispute(room, ann, bo, round_id, question_id, "Challenge of {name}")
+    dispute(room, ann, ben, round_id, question_id, "Challenge of {name}")
   }
 
   _ = room.start_round("Empty round of {name}")
   removal = room.teacher.new_call(Server.roster.remove(room.id, room.id_of("left-{name}")))
   Customer {
-    people: [room.teacher, ann, bo],
-    refused: [(bo, not_for_students)],
+    people: [room.teacher, ann, ben],
+    refused: [(ben, not_for_students)],
     leavers: [(leaver, removal)],
   }
 }
@@ -168,20 +168,20 @@ test "before closing, a classmate can't tell what a key is, even by answering" w
   set_time_limit(5m)
   is_open = each(false, true)
   two_worlds.run(play, worlds => {
-    Quiz { room, round: round_id, ann, bo, a2, .. } = written_quiz()
+    Quiz { room, round: round_id, ann, ben, ann2, .. } = written_quiz()
     first = wording_of("A2")
     second = Wording { ..first, right_choice: b, explanation: "For another reason." }
     _ = worlds.secretly_either(
       owner: ann,
-      outsiders: [bo],
-      () => ann.post_call(Server.writing.revise(a2, Edit.of(first, first))),
-      () => ann.post_call(Server.writing.revise(a2, Edit.of(first, second))),
+      outsiders: [ben],
+      () => ann.post_call(Server.writing.revise(ann2, Edit.of(first, first))),
+      () => ann.post_call(Server.writing.revise(ann2, Edit.of(first, second))),
     )
 
-    room.teacher.send(Server.review.approve(room.seen(round_id, a2)))
+    room.teacher.send(Server.review.approve(room.seen(round_id, ann2)))
     if is_open {
       room.open_quiz(round_id)
-      bo.send(Server.quiz.answer(a2, a))
+      ben.send(Server.quiz.answer(ann2, a))
     }
   })
 }
@@ -190,15 +190,15 @@ test "before closing, not even its author can tell how a question is being answe
     with scenarios {
   set_time_limit(5m)
   two_worlds.run(play, worlds => {
-    Quiz { room, round: round_id, ann, bo, a1, .. } = opened_quiz()
+    Quiz { room, round: round_id, ann, ben, ann1, .. } = opened_quiz()
     cy = room.enroll("cy")
     _ = worlds.secretly(
-      owner: bo,
+      owner: ben,
       outsiders: [ann, cy],
-      () => bo.post_call(Server.quiz.answer(a1, a)),
+      () => ben.post_call(Server.quiz.answer(ann1, a)),
     )
 
-    for outsider in [ann, cy] { pry(outsider, room, round_id, a1) }
+    for outsider in [ann, cy] { pry(outsider, room, round_id, ann1) }
   })
 }
 
@@ -207,14 +207,14 @@ test "a student can never tell which classmate wrote a question" with scenarios 
   stage = each(Stage.all)
   two_worlds.run(play, worlds => {
     room = Classroom()
-    (ann, bo, cy) = (room.enroll("ann"), room.enroll("bo"), room.enroll("cy"))
+    (ann, ben, cy) = (room.enroll("ann"), room.enroll("ben"), room.enroll("cy"))
     round_id = room.start_round("Cells")
     handing_in = Server.writing.hand_in(round_id, wording_of("Whose?"))
     _ = worlds.secretly_either(
       owner: room.teacher,
       outsiders: [cy],
       () => ann.post_call(handing_in),
-      () => bo.post_call(handing_in),
+      () => ben.post_call(handing_in),
     )
 
     id = room.teacher.send(Server.review.list(round_id))[0].submission.id
@@ -240,13 +240,13 @@ test "a student can never tell when a classmate's question was handed in" with s
   is_closed = each(false, true)
   two_worlds.run(play, worlds => {
     room = Classroom()
-    (ann, bo, cy) = (room.enroll("ann"), room.enroll("bo"), room.enroll("cy"))
+    (ann, ben, cy) = (room.enroll("ann"), room.enroll("ben"), room.enroll("cy"))
     round_id = room.start_round("Cells")
     _ = worlds.secretly_either(
       owner: room.teacher,
       outsiders: [cy],
-      () => hand_in_after(2s, ann, bo, round_id),
-      () => hand_in_after(1s, bo, ann, round_id),
+      () => hand_in_after(2s, ann, ben, round_id),
+      () => hand_in_after(1s, ben, ann, round_id),
     )
 
     for listed in room.teacher.send(Server.review.list(round_id)) {
@@ -267,11 +267,11 @@ test "a classmate can never tell why a question was sent back" with scenarios {
   (stage, is_mended) =
     each<(Stage, Bool)>((:writing, false), (:answering, false), (:closed, false), (:closed, true))
   two_worlds.run(play, worlds => {
-    Quiz { room, round: round_id, ann, bo, a2, .. } = written_quiz()
-    seen = room.seen(round_id, a2)
+    Quiz { room, round: round_id, ann, ben, ann2, .. } = written_quiz()
+    seen = room.seen(round_id, ann2)
     _ = worlds.secretly_either(
       owner: ann,
-      outsiders: [bo],
+      outsiders: [ben],
       () => room.teacher.post_call(Server.review.send_back(seen, "B is right too.")),
       () => room.teacher.post_call(
         Server.review.send_back(seen, "Anyone could guess that it's A.")
@@ -280,64 +280,64 @@ test "a classmate can never tell why a question was sent back" with scenarios {
 
     _ = ann.send(Server.writing.mine(round_id))
     if is_mended {
-      _ = ann.send(Server.writing.revise(a2, Edit.of(wording_of("A2"), wording_of("A3"))))
-      room.teacher.send(Server.review.approve(room.seen(round_id, a2)))
+      _ = ann.send(Server.writing.revise(ann2, Edit.of(wording_of("A2"), wording_of("A3"))))
+      room.teacher.send(Server.review.approve(room.seen(round_id, ann2)))
     }
 
     if stage is not :writing { room.open_quiz(round_id) }
-    _ = bo.post_call(Server.quiz.answer(a2, a))
+    _ = ben.post_call(Server.quiz.answer(ann2, a))
     if stage is :closed { room.close(round_id) }
-    pry(bo, room, round_id, a2)
+    pry(ben, room, round_id, ann2)
   })
 }
 
 test "before closing, a classmate can't tell why a question was voided" with scenarios {
   set_time_limit(5m)
   two_worlds.run(play, worlds => {
-    Quiz { room, round: round_id, bo, a1, .. } = opened_quiz()
+    Quiz { room, round: round_id, ben, ann1, .. } = opened_quiz()
     _ = worlds.secretly_either(
       owner: room.teacher,
-      outsiders: [bo],
-      () => room.teacher.post_call(Server.review.void_question(a1, "B is right too.")),
-      () => room.teacher.post_call(Server.review.void_question(a1, "C is right too.")),
+      outsiders: [ben],
+      () => room.teacher.post_call(Server.review.void_question(ann1, "B is right too.")),
+      () => room.teacher.post_call(Server.review.void_question(ann1, "C is right too.")),
     )
 
-    pry(bo, room, round_id, a1)
+    pry(ben, room, round_id, ann1)
   })
 }
 
 test "after closing, a student can't tell which classmate got a question right" with scenarios {
   set_time_limit(5m)
   two_worlds.run(play, worlds => {
-    Quiz { room, round: round_id, ann, bo, a1, .. } = opened_quiz()
+    Quiz { room, round: round_id, ann, ben, ann1, .. } = opened_quiz()
     cy = room.enroll("cy")
-    for student in [copy bo, copy cy] { student.send(Server.quiz.answer(a1, b)) }
+    for student in [copy ben, copy cy] { student.send(Server.quiz.answer(ann1, b)) }
     _ = worlds.secretly_either(
       owner: room.teacher,
       outsiders: [ann],
-      () => bo.post_call(Server.quiz.answer(a1, a)),
-      () => cy.post_call(Server.quiz.answer(a1, a)),
+      () => ben.post_call(Server.quiz.answer(ann1, a)),
+      () => cy.post_call(Server.quiz.answer(ann1, a)),
     )
 
     room.close(round_id)
-    pry(ann, room, round_id, a1)
+    pry(ann, room, round_id, ann1)
   })
 }
 
 test "before closing, not even its author can tell that a key was corrected" with scenarios {
   set_time_limit(5m)
   two_worlds.run(play, worlds => {
-    Quiz { room, round: round_id, ann, bo, a1, .. } = opened_quiz()
-    bo.send(Server.quiz.answer(a1, b))
-    correcting = Server.disputes.correct_key(room.standing(round_id, a1), [b], "Typo.")
+    Quiz { room, round: round_id, ann, ben, ann1, .. } = opened_quiz()
+    ben.send(Server.quiz.answer(ann1, b))
+    correcting = Server.disputes.correct_key(room.standing(round_id, ann1), [b], "Typo.")
     _ = worlds.secretly(
       owner: room.teacher,
-      outsiders: [ann, bo],
+      outsiders: [ann, ben],
       () => room.teacher.post_call(correcting),
     )
-    for outsider in [ann, bo] {
+    for outsider in [ann, ben] {
       _ = outsider.post_call(correcting)
-      pry(outsider, room, round_id, a1)
+      pry(outsider, room, round_id, ann1)
     }
   })
 }
@@ -347,18 +347,18 @@ test "not even its author can tell that a question was challenged, or what the r
   set_time_limit(10m)
   is_settled = each(false, true)
   two_worlds.run(play, worlds => {
-    Quiz { room, round: round_id, ann, bo, a1, .. } = opened_quiz()
+    Quiz { room, round: round_id, ann, ben, ann1, .. } = opened_quiz()
     room.close(round_id)
-    keeping = Server.disputes.keep_key(room.standing(round_id, a1), "Is anyone there?")
-    _ = worlds.secretly(owner: bo, outsiders: [ann], () => {
-      reply = bo.post_call(Server.challenges.make(a1, "B is right."))
-      if is_settled { room.keep(round_id, a1) }
+    keeping = Server.disputes.keep_key(room.standing(round_id, ann1), "Is anyone there?")
+    _ = worlds.secretly(owner: ben, outsiders: [ann], () => {
+      reply = ben.post_call(Server.challenges.make(ann1, "B is right."))
+      if is_settled { room.keep(round_id, ann1) }
       reply
     })
 
     _ = ann.post_call(keeping)
-    pry(ann, room, round_id, a1)
-    ann.send(Server.challenges.withdraw(seen_by(ann, round_id, a1)))
+    pry(ann, room, round_id, ann1)
+    ann.send(Server.challenges.withdraw(seen_by(ann, round_id, ann1)))
   })
 }
 
@@ -367,20 +367,20 @@ test "a student can never tell who else is excused" with scenarios {
   set_time_limit(10m)
   stage = each(Stage.all)
   two_worlds.run(play, worlds => {
-    Quiz { room, round: round_id, ann, bo, a1, .. } = written_quiz()
-    bo_id = room.id_of("bo")
+    Quiz { room, round: round_id, ann, ben, ann1, .. } = written_quiz()
+    ben_id = room.id_of("ben")
     if stage is not :writing { room.open_quiz(round_id) }
     _ = worlds.secretly(owner: room.teacher, outsiders: [ann], () => {
-      _ = bo.post_call(Server.quiz.answer(a1, a))
-      room.teacher.post_call(Server.excuses.set_excused(round_id, bo_id, true))
+      _ = ben.post_call(Server.quiz.answer(ann1, a))
+      room.teacher.post_call(Server.excuses.set_excused(round_id, ben_id, true))
     })
 
     if stage is :closed { room.close(round_id) }
     for is_excused in [true, false] {
-      _ = ann.post_call(Server.excuses.set_excused(round_id, bo_id, is_excused))
+      _ = ann.post_call(Server.excuses.set_excused(round_id, ben_id, is_excused))
     }
 
-    pry(ann, room, round_id, a1)
+    pry(ann, room, round_id, ann1)
   })
 }
 

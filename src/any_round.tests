@@ -16,7 +16,7 @@ import ./writing
 with scenarios
 
 // Each student has one question in the quiz, so a Student names a question too.
-type Student = ann | bo | cy | di
+type Student = ann | ben | cy | di
 type Choice = first | second | third  // Each key is the second, so that a slip to 0 would show.
 
 // What became of the other question that the round asks them for.

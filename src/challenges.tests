@@ -56,17 +56,17 @@ test "a student has one challenge on a question, and can withdraw it and make an
 
 test "a student can challenge their own question or one they skipped, but only one that counts" {
   play(() => {
-    Quiz { room, round, ann, a1, a2, b1, b2, .. } = opened_quiz()
+    Quiz { room, round, ann, ann1, ann2, ben1, ben2, .. } = opened_quiz()
     room.close(round)
-    room.teacher.send(Server.review.void_question(b2, "Faulty."))
-    for id in [a1, b1] {
+    room.teacher.send(Server.review.void_question(ben2, "Faulty."))
+    for id in [ann1, ben1] {
       challenge(ann, id, "é".repeat(500))
       expect room.dispute(round, id).challenges.map(it => (it.is_author, it.chosen))
-        == [(id == a1, none)]
+        == [(id == ann1, none)]
     }
 
-    expect challenge(ann, a2) fails e and e.message == "That question isn't in the quiz."
-    expect challenge(ann, b2) fails e and e.message == "That question has already been voided."
+    expect challenge(ann, ann2) fails e and e.message == "That question isn't in the quiz."
+    expect challenge(ann, ben2) fails e and e.message == "That question has already been voided."
   })
 }
 
@@ -276,12 +276,12 @@ fn challenges_tab(room: Classroom, round_id: Str) -> BrowserTab {
 
 test "the teacher sees the most challenged questions first, and ties by number" with test_tabs {
   play(() => {
-    Played { room, round, ann, bo, di, .. } = closed_round()
+    Played { room, round, ann, ben, di, .. } = closed_round()
     desk = challenges_tab(room, round)
     expect desk.is_visible("There are no open challenges.")
 
     ids = room.teacher.send(Server.results.of_round(round)).questions.map(it => it.submission.id)
-    for student in [copy ann, copy bo] { challenge(student, ids[4]) }
+    for student in [copy ann, copy ben] { challenge(student, ids[4]) }
     room.keep(round, ids[4])
     for number in [5, 4, 2] { challenge(di, ids[number - 1]) }
     challenge(ann, ids[3])

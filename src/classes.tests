@@ -52,7 +52,7 @@ test "a teacher renames their class and themselves, and a student can do neither
     expect ann.open_tab("/").texts(css(".class-card hgroup > *")) == ["Botany", "Ms Okafor"]
 
     expect not ann.open_tab("/account").is_visible("Change name")
-    expect ann.send(Server.account.rename(Edit.of("ann", "bo"))) fails e and e.kind is :forbidden
+    expect ann.send(Server.account.rename(Edit.of("ann", "ben"))) fails e and e.kind is :forbidden
     expect ann.send(Server.classes.rename(room.id, Edit.of("Botany", "Recess"))) fails e
       and e.kind is :forbidden
   })

@@ -49,6 +49,22 @@ pub fn Classroom.let_in(self, student: TestClient, name: Str) {
 
 pub fn Classroom.remove(self, name: Str) { @teacher.send(Server.roster.remove(@id, @id_of(name))) }
 
+// A class of four. They join in reverse order of name, so that a list which isn't sorted shows.
+pub data Biology {
+  room: Classroom,
+  ann: TestClient,
+  ben: TestClient,
+  cy: TestClient,
+  di: TestClient,
+}
+
+pub fn Biology.new() -> Biology {
+  room = Classroom()
+  (di, cy, ben, ann) =
+    (room.enroll("di"), room.enroll("cy"), room.enroll("ben"), room.enroll("ann"))
+  Biology { room, ann, ben, cy, di }
+}
+
 // ## Playing a round
 
 pub fn plan_for(topic: Str, quota: Int = 2) -> Plan { Plan { topic, instructions: "", quota } }
@@ -203,24 +219,24 @@ pub fn expect_only_good_reasons(sender: TestClient, call: calls.ExportCall<()>) 
 
 // ## Rounds to start from
 
-// Ann has an approved question and one that's waiting, and Bo has two that are approved.
+// Ann has an approved question and one that's waiting, and Ben has two that are approved.
 pub data Quiz {
   room: Classroom,
   round: Text,
   ann: TestClient,
-  bo: TestClient,
-  a1: Text,
-  a2: Text,
-  b1: Text,
-  b2: Text,
+  ben: TestClient,
+  ann1: Text,
+  ann2: Text,
+  ben1: Text,
+  ben2: Text,
 }
 
 pub fn written_quiz() -> Quiz {
   room = Classroom()
-  (ann, bo, round) = (room.enroll("ann"), room.enroll("bo"), room.start_round("Cells"))
-  (a1, a2) = (room.approved(ann, round, "A1"), write(ann, round, "A2"))
-  (b1, b2) = (room.approved(bo, round, "B1"), room.approved(bo, round, "B2"))
-  Quiz { room, round, ann, bo, a1, a2, b1, b2 }
+  (ann, ben, round) = (room.enroll("ann"), room.enroll("ben"), room.start_round("Cells"))
+  (ann1, ann2) = (room.approved(ann, round, "A1"), write(ann, round, "A2"))
+  (ben1, ben2) = (room.approved(ben, round, "B1"), room.approved(ben, round, "B2"))
+  Quiz { room, round, ann, ben, ann1, ann2, ben1, ben2 }
 }
 
 pub fn opened_quiz() -> Quiz {
@@ -233,13 +249,13 @@ pub data Played {
   room: Classroom,
   round: Text,
   ann: TestClient,
-  bo: TestClient,
+  ben: TestClient,
   di: TestClient,
-  a1: Text,
-  a2: Text,
-  b1: Text,
-  b2: Text,
-  c1: Text,
+  ann1: Text,
+  ann2: Text,
+  ben1: Text,
+  ben2: Text,
+  cy1: Text,
 }
 
 // Leaves the quiz open, with these answers. Ann wrote A1 and A2, and so on. Di's question was never
@@ -247,24 +263,23 @@ pub data Played {
 //
 //         A1  A2  B1  B2  C1
 //   ann           A   B   -
-//   bo    A   A           -
+//   ben   A   A           -
 //   cy    B   A   A   -
 //   di    C   A   B   -   -
 pub fn answered_quiz() -> Played {
-  room = Classroom()
-  (di, cy, bo, ann) = (room.enroll("di"), room.enroll("cy"), room.enroll("bo"), room.enroll("ann"))
+  Biology { room, ann, ben, cy, di } = Biology()
   round = room.start_round("Cells")
   _ = write(di, round, "D1")
-  (a1, a2) = (room.approved(ann, round, "A1"), room.approved(ann, round, "A2"))
-  (b1, b2) = (room.approved(bo, round, "B1"), room.approved(bo, round, "B2"))
-  c1 = room.approved(cy, round, "C1")
+  (ann1, ann2) = (room.approved(ann, round, "A1"), room.approved(ann, round, "A2"))
+  (ben1, ben2) = (room.approved(ben, round, "B1"), room.approved(ben, round, "B2"))
+  cy1 = room.approved(cy, round, "C1")
   room.open_quiz(round)
 
-  give(ann, [(b1, a), (b2, b)])
-  give(bo, [(a1, a), (a2, a)])
-  give(cy, [(a1, b), (a2, a), (b1, a)])
-  give(di, [(a1, c), (a2, a), (b1, b)])
-  Played { room, round, ann, bo, di, a1, a2, b1, b2, c1 }
+  give(ann, [(ben1, a), (ben2, b)])
+  give(ben, [(ann1, a), (ann2, a)])
+  give(cy, [(ann1, b), (ann2, a), (ben1, a)])
+  give(di, [(ann1, c), (ann2, a), (ben1, b)])
+  Played { room, round, ann, ben, di, ann1, ann2, ben1, ben2, cy1 }
 }
 
 pub fn closed_round() -> Played {
@@ -273,7 +288,7 @@ pub fn closed_round() -> Played {
   played
 }
 
-pub const all_scores: List<Text> = ["ann 1/3 4/6", "bo 2/3 4/6", "cy 2/4 0/3", "di 1/5 0/3"]
+pub const all_scores: List<Text> = ["ann 1/3 4/6", "ben 2/3 4/6", "cy 2/4 0/3", "di 1/5 0/3"]
 
 // `anns` and `bens` are the ids of their questions.
 pub data Disputed {
@@ -290,9 +305,7 @@ pub data Disputed {
 // Leaves the quiz open. On Ann's question Ben picked A, and Cy and Di picked B. Everyone got Ben's
 // right.
 pub fn open_dispute() -> Disputed {
-  room = Classroom()
-  (ann, ben, cy, di) =
-    (room.enroll("ann"), room.enroll("ben"), room.enroll("cy"), room.enroll("di"))
+  Biology { room, ann, ben, cy, di } = Biology()
   round = room.start_round("Cells", quota: 1)
   anns = room.approved(ann, round, "Which organelle?", ["Alpha", "Beta", "Gamma", "Delta"])
   bens = room.approved(ben, round, "Is it alive?", ["Yes", "No"])

@@ -1,5 +1,5 @@
 import test_tabs { BrowserTab, css }
-import server/scenarios { TestClient, becomes_true, wait }
+import server/scenarios { becomes_true, wait }
 import ./account { signed_in }
 import ./classroom {
   Disputed, a, all_sent_to, b, c, closed_dispute, downloaded_cells, expect_only_good_reasons,
@@ -8,7 +8,7 @@ import ./classroom {
 import ./main { play }
 import ./quiz
 import ./results
-import ./writing { Wording }
+import ./writing
 
 with scenarios
 

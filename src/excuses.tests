@@ -3,7 +3,8 @@ import test_tabs { css, in_row }
 import server/scenarios { TestClient, becomes_true, kill, start }
 import ./account { joined, signed_in }
 import ./classroom {
-  Classroom, a, all_sent_to, b, challenge, downloaded_cells, give, line_of, scores_seen_by, write,
+  Biology, Classroom, a, all_sent_to, b, challenge, downloaded_cells, give, line_of, scores_seen_by,
+  write,
 }
 import ./main { play }
 import ./results
@@ -14,32 +15,21 @@ import ./to_do
 
 with scenarios
 
-data Biology { room: Classroom, ann: TestClient, ben: TestClient, cy: TestClient, di: TestClient }
-
-fn Biology.new() -> Biology {
-  room = Classroom()
-  (ann, ben, cy, di) =
-    (room.enroll("ann"), room.enroll("ben"), room.enroll("cy"), room.enroll("di"))
-  Biology { room, ann, ben, cy, di }
-}
-
-fn Biology.excused_from(self, round_id: Str) -> List<Text> {
-  @room.teacher.send(Server.to_do.writers(round_id)).filter(it => it.is_excused).map(it => it.name)
+fn excused_from(room: Classroom, round_id: Str) -> List<Text> {
+  room.teacher.send(Server.to_do.writers(round_id)).filter(it => it.is_excused).map(it => it.name)
 }
 
 test "an excuse is for one student and one round, and giving it twice changes nothing" {
   play(() => {
-    class = Biology()
-    Biology { room, ann, ben, cy, di } = class
-    (cells, genes) =
-      (class.room.start_round("Cells", quota: 1), class.room.start_round("Genes", quota: 1))
-    _ = (class.room.approved(ann, cells, "Ann's"), class.room.approved(ben, cells, "Ben's"))
+    Biology { room, ann, ben, cy, di } = Biology()
+    (cells, genes) = (room.start_round("Cells", quota: 1), room.start_round("Genes", quota: 1))
+    _ = (room.approved(ann, cells, "Ann's"), room.approved(ben, cells, "Ben's"))
     before = [copy ann, copy ben, copy cy].map(it => all_sent_to(it, room, cells))
     (as_di, in_genes) = (all_sent_to(di, room, cells), di.send(Server.rounds.one(genes)))
 
     for _ in 0..2 {
       room.excuse(cells, "di")
-      expect class.excused_from(cells) == ["di"] and class.excused_from(genes).is_empty()
+      expect excused_from(room, cells) == ["di"] and excused_from(room, genes).is_empty()
       expect di.send(Server.rounds.one(cells)).is_excused
       expect di.send(Server.rounds.one(genes)) == in_genes
       expect [copy ann, copy ben, copy cy].map(it => all_sent_to(it, room, cells)) == before
@@ -47,16 +37,15 @@ test "an excuse is for one student and one round, and giving it twice changes no
 
     for _ in 0..2 {
       room.take_excuse_back(cells, "di")
-      expect class.excused_from(cells).is_empty() and all_sent_to(di, room, cells) == as_di
+      expect excused_from(room, cells).is_empty() and all_sent_to(di, room, cells) == as_di
     }
   })
 }
 
 test "only the class's teacher excuses, or takes that back, and only a student of the class" {
   play(() => {
-    class = Biology()
-    Biology { room, ann, di, .. } = class
-    plants = class.room.start_round("Plants", quota: 1)
+    Biology { room, ann, di, .. } = Biology()
+    plants = room.start_round("Plants", quota: 1)
     joined("ed").send(Server.roster.ask_to_join(room.code()))
     excusing = Server.excuses.set_excused(plants, room.id_of("di"), true)
     expect di.send(excusing) fails e and e.kind is :forbidden
@@ -64,14 +53,14 @@ test "only the class's teacher excuses, or takes that back, and only a student o
     expect signed_in("admin").send(excusing) fails e and e.kind is :not_found
     expect room.excuse(plants, "ed") fails e and e.message == "That student isn't in the class."
     room.teacher.send(Server.roster.let_in(room.id, room.id_of("ed")))
-    expect class.excused_from(plants).is_empty()
+    expect excused_from(room, plants).is_empty()
 
     for name in ["di", "cy"] { room.excuse(plants, name) }
     expect di.send(Server.excuses.set_excused(plants, room.id_of("di"), false)) fails e
       and e.kind is :forbidden
-    expect class.excused_from(plants) == ["cy", "di"]
+    expect excused_from(room, plants) == ["cy", "di"]
     room.take_excuse_back(plants, "cy")
-    expect class.excused_from(plants) == ["di"]
+    expect excused_from(room, plants) == ["di"]
   })
 }
 
@@ -82,9 +71,8 @@ fn to_dos(room: Classroom, student: TestClient) -> List<Text> {
 
 test "an excused student has nothing left to write, mend or answer" with test_tabs {
   play(() => {
-    class = Biology()
-    Biology { room, ann, di, .. } = class
-    cells = class.room.start_round("Cells", quota: 1)
+    Biology { room, ann, di, .. } = Biology()
+    cells = room.start_round("Cells", quota: 1)
     caught_up = List.filled(2, Text("You're all caught up"))
     expect to_dos(room, di) == ["1 question to write", "1 question to write"]
     room.excuse(cells, "di")
@@ -92,7 +80,7 @@ test "an excused student has nothing left to write, mend or answer" with test_ta
     room.teacher.send(Server.review.send_back(room.seen(cells, write(di, cells, "Di's")), "Vague."))
     expect to_dos(room, di) == caught_up
 
-    _ = class.room.approved(ann, cells, "Ann's")
+    _ = room.approved(ann, cells, "Ann's")
     room.open_quiz(cells)
     expect to_dos(room, di) == caught_up
     room.take_excuse_back(cells, "di")
@@ -102,62 +90,62 @@ test "an excused student has nothing left to write, mend or answer" with test_ta
 
 test "a round that someone is excused from can be deleted, and their other excuses stay" {
   play(() => {
-    class = Biology()
-    (cells, genes) =
-      (class.room.start_round("Cells", quota: 1), class.room.start_round("Genes", quota: 1))
-    for round in [copy cells, copy genes] { class.room.excuse(round, "di") }
-    class.room.teacher.send(Server.rounds.delete(cells))
-    expect class.di.send(Server.rounds.under_way()).map(it => (it.id, it.is_excused))
-      == [(genes, true)]
+    Biology { room, di, .. } = Biology()
+    (cells, genes) = (room.start_round("Cells", quota: 1), room.start_round("Genes", quota: 1))
+    for round in [copy cells, copy genes] { room.excuse(round, "di") }
+    room.teacher.send(Server.rounds.delete(cells))
+    expect di.send(Server.rounds.under_way()).map(it => (it.id, it.is_excused)) == [(genes, true)]
   })
 }
 
 // ## Scores
 
 // Leaves the quiz open, with nobody excused. Di has answered nothing. Returns the round's id.
-fn Biology.play_cells(self) -> Text {
-  round = @room.start_round("Cells", quota: 1)
-  (anns, bens) = (@room.approved(@ann, round, "Ann's"), @room.approved(@ben, round, "Ben's"))
-  @room.open_quiz(round)
-  give(@ann, [(bens, a)])
-  give(@ben, [(anns, a)])
-  give(@cy, [(anns, b), (bens, a)])
+fn play_cells(class: Biology) -> Text {
+  Biology { room, ann, ben, cy, .. } = class
+  round = room.start_round("Cells", quota: 1)
+  (anns, bens) = (room.approved(ann, round, "Ann's"), room.approved(ben, round, "Ben's"))
+  room.open_quiz(round)
+  give(ann, [(bens, a)])
+  give(ben, [(anns, a)])
+  give(cy, [(anns, b), (bens, a)])
   round
 }
 
 const cells_without_di: List<Text> = ["ann 1/1 3/3", "ben 1/1 1/3", "cy 1/2 0/3", "di excused"]
 
 // Leaves the quiz open. Only Di gets Ann's question wrong, and only Ann gets Di's right.
-fn Biology.ann_and_di_write(self, round_id: Str) {
-  (anns, dis) = (@room.approved(@ann, round_id, "Ann's"), @room.approved(@di, round_id, "Di's"))
-  @room.open_quiz(round_id)
-  give(@ann, [(dis, a)])
-  for student in [copy @ben, copy @cy] { give(student, [(anns, a), (dis, b)]) }
-  give(@di, [(anns, b)])
+fn ann_and_di_write(class: Biology, round_id: Str) {
+  Biology { room, ann, ben, cy, di } = class
+  (anns, dis) = (room.approved(ann, round_id, "Ann's"), room.approved(di, round_id, "Di's"))
+  room.open_quiz(round_id)
+  give(ann, [(dis, a)])
+  for student in [copy ben, copy cy] { give(student, [(anns, a), (dis, b)]) }
+  give(di, [(anns, b)])
 }
 
-fn Biology.got_anns_right(self, round_id: Str) -> Text {
-  questions = @room.teacher.send(Server.results.of_round(round_id)).questions
+fn got_anns_right(room: Classroom, round_id: Str) -> Text {
+  questions = room.teacher.send(Server.results.of_round(round_id)).questions
   anns = questions.first_where(it => it.author == "ann") else panic("it's in the quiz")
   "{anns.tally.right} of {anns.tally.respondents}"
 }
 
-fn Biology.totals(self) -> List<Text> {
-  @room.teacher.send(Server.results.gradebook(@room.id)).totals.map(line_of)
+fn totals(room: Classroom) -> List<Text> {
+  room.teacher.send(Server.results.gradebook(room.id)).totals.map(line_of)
 }
 
 test "a round doesn't score an excused student, who reads its keys but can't challenge" {
   play(() => {
     class = Biology()
     Biology { room, cy, di, .. } = class
-    cells = class.play_cells()
+    cells = play_cells(class)
     room.excuse(cells, "di")
     room.close(cells)
     expect scores_seen_by(room.teacher, cells) == cells_without_di
     kill()
     start([])
     expect scores_seen_by(room.teacher, cells) == cells_without_di
-    expect class.totals() == ["ann 1/1 3/3", "ben 1/1 1/3", "cy 1/2 0/3", "di 0/0 0/0"]
+    expect totals(room) == ["ann 1/1 3/3", "ben 1/1 1/3", "cy 1/2 0/3", "di 0/0 0/0"]
     expect scores_seen_by(di, cells) == ["di excused"]
     expect scores_seen_by(cy, cells) == ["cy 1/2 0/3"]
 
@@ -172,52 +160,53 @@ test "an excuse that's taken back leaves no trace, and one that stands outlasts 
   play(() => {
     class = Biology()
     Biology { room, di, .. } = class
-    cells = class.play_cells()
+    cells = play_cells(class)
     room.excuse(cells, "di")
     room.close(cells)
 
-    genes = class.room.start_round("Genes", quota: 1)
-    expect class.excused_from(genes).is_empty()
-    class.ann_and_di_write(genes)
-    expect class.got_anns_right(genes) == "2 of 3"
+    genes = room.start_round("Genes", quota: 1)
+    expect excused_from(room, genes).is_empty()
+    ann_and_di_write(class, genes)
+    expect got_anns_right(room, genes) == "2 of 3"
     room.excuse(genes, "di")
-    expect class.got_anns_right(genes) == "2 of 2"
+    expect got_anns_right(room, genes) == "2 of 2"
     room.take_excuse_back(genes, "di")
-    expect class.got_anns_right(genes) == "2 of 3"
+    expect got_anns_right(room, genes) == "2 of 3"
     room.close(genes)
-    expect class.totals() == ["ann 2/2 6/6", "ben 2/3 1/6", "cy 2/4 0/6", "di 0/1 3/3"]
+    expect totals(room) == ["ann 2/2 6/6", "ben 2/3 1/6", "cy 2/4 0/6", "di 0/1 3/3"]
 
-    plants = class.room.start_round("Plants", quota: 1)
+    plants = room.start_round("Plants", quota: 1)
     room.excuse(plants, "di")
     room.remove("di")
     room.let_in(di, "di")
-    expect class.excused_from(plants) == ["di"]
-    class.ann_and_di_write(plants)
+    expect excused_from(room, plants) == ["di"]
+    ann_and_di_write(class, plants)
     room.close(plants)
-    expect class.got_anns_right(plants) == "2 of 2"
+    expect got_anns_right(room, plants) == "2 of 2"
     expect scores_seen_by(room.teacher, plants)
       == ["ann 1/1 1/3", "ben 1/2 0/3", "cy 1/2 0/3", "di excused"]
-    expect class.totals() == ["ann 3/3 7/9", "ben 3/5 1/9", "cy 3/6 0/9", "di 0/1 3/3"]
+    expect totals(room) == ["ann 3/3 7/9", "ben 3/5 1/9", "cy 3/6 0/9", "di 0/1 3/3"]
   })
 }
 
 test "a question that only an excused student answered drops out of its author's score" {
   play(() => {
-    class = Biology()
-    cells = class.room.start_round("Cells", quota: 1)
-    anns = class.room.approved(class.ann, cells, "Ann's")
-    class.room.open_quiz(cells)
-    class.room.excuse(cells, "di")
-    give(class.di, [(anns, a)])
-    class.room.close(cells)
-    expect scores_seen_by(class.ann, cells) == ["ann 0/0 0/0"]
+    Biology { room, ann, di, .. } = Biology()
+    cells = room.start_round("Cells", quota: 1)
+    anns = room.approved(ann, cells, "Ann's")
+    room.open_quiz(cells)
+    room.excuse(cells, "di")
+    give(di, [(anns, a)])
+    room.close(cells)
+    expect scores_seen_by(ann, cells) == ["ann 0/0 0/0"]
   })
 }
 
 test "once a round has closed, nobody is excused from it and no excuse is taken back" {
   play(() => {
     class = Biology()
-    (room, cells) = (class.room, class.play_cells())
+    Biology { room, .. } = class
+    cells = play_cells(class)
     room.excuse(cells, "di")
     room.close(cells)
     too_late = "This round has closed, so it's too late to change who is excused."
@@ -235,7 +224,8 @@ test "an excuse that races the closing counts just if the teacher was told that 
   is_excusing = each(true, false)
   play(() => {
     class = Biology()
-    (room, cells) = (class.room, class.play_cells())
+    Biology { room, di, .. } = class
+    cells = play_cells(class)
     if not is_excusing { room.excuse(cells, "di") }
     setting = Server.excuses.set_excused(cells, room.id_of("di"), is_excusing)
     calls_made = [setting, Server.rounds.close(cells)]
@@ -243,8 +233,7 @@ test "an excuse that races the closing counts just if the teacher was told that 
       replies = tasks.map_index(2, i => room.teacher.post_call(calls_made[i]))
       expect replies[1].status() == 200
       is_excused = (replies[0].status() == 200) == is_excusing
-      expect scores_seen_by(class.di, cells)
-        == [if is_excused { "di excused" } else { "di 0/2 0/3" }]
+      expect scores_seen_by(di, cells) == [if is_excused { "di excused" } else { "di 0/2 0/3" }]
     })
   })
 }
@@ -253,10 +242,10 @@ test "an excuse that races the closing counts just if the teacher was told that 
 
 test "the teacher excuses a student from the round's table, while it's in writing" with test_tabs {
   play(() => {
-    class = Biology()
-    cells = class.room.start_round("Cells", quota: 1)
-    _ = class.room.approved(class.ann, cells, "Ann's")
-    desk = class.room.teacher.open_tab("/rounds/{cells}")
+    Biology { room, ann, .. } = Biology()
+    cells = room.start_round("Cells", quota: 1)
+    _ = room.approved(ann, cells, "Ann's")
+    desk = room.teacher.open_tab("/rounds/{cells}")
     desk.click("Students")
     desk.click("Excuse di@example.com")
     expect desk.texts(css(".score")) == ["1 of 1", "0 of 1", "0 of 1", "Excused"]
@@ -269,7 +258,8 @@ test "the teacher excuses a student from the round's table, while it's in writin
 test "an excused student keeps their row, and is left out of the counts and totals" with test_tabs {
   play(() => {
     class = Biology()
-    (room, cells) = (class.room, class.play_cells())
+    Biology { room, .. } = class
+    cells = play_cells(class)
     desk = room.teacher.open_tab("/rounds/{cells}")
     expect desk.texts(css(".stats dd")) == ["3 of 4", "4 of 6"]
     desk.click("Excuse di@example.com")
@@ -300,14 +290,14 @@ test "an excused student keeps their row, and is left out of the counts and tota
 
 test "an excused student who is out of the class at closing has no row" with test_tabs {
   play(() => {
-    class = Biology()
-    (room, round) = (class.room, class.room.start_round("Fungi", quota: 1))
-    _ = class.room.approved(class.ann, round, "Ann's")
+    Biology { room, ann, di, .. } = Biology()
+    round = room.start_round("Fungi", quota: 1)
+    _ = room.approved(ann, round, "Ann's")
     room.excuse(round, "di")
     room.open_quiz(round)
     room.remove("di")
     room.close(round)
-    room.let_in(class.di, "di")
+    room.let_in(di, "di")
 
     desk = room.teacher.open_tab("/rounds/{round}")
     expect desk.texts(css("td .name")) == ["ann", "ben", "cy"]
@@ -321,14 +311,14 @@ test "an excused student who is out of the class at closing has no row" with tes
 test "the round's screen tells just the excused student so, for as long as they are"
     with test_tabs {
   play(() => {
-    class = Biology()
-    (room, cells) = (class.room, class.room.start_round("Cells", quota: 1))
-    (tab, other) = (class.di.open_tab("/rounds/{cells}"), class.cy.open_tab("/rounds/{cells}"))
+    Biology { room, ann, cy, di, .. } = Biology()
+    cells = room.start_round("Cells", quota: 1)
+    (tab, other) = (di.open_tab("/rounds/{cells}"), cy.open_tab("/rounds/{cells}"))
     room.excuse(cells, "di")
     expect becomes_true(10s, () => tab.has_text(css("main"), "You're excused from this round"))
     expect tab.is_visible("Hand in") and other.count(css(".excused")) == 0
 
-    _ = class.room.approved(class.ann, cells, "Ann's")
+    _ = room.approved(ann, cells, "Ann's")
     room.open_quiz(cells)
     expect becomes_true(10s, () => tab.is_visible("0 of 1 answered"))
     expect tab.count(css(".excused")) == 1 and not tab.has_text(css("main"), "counts as wrong")
@@ -343,14 +333,15 @@ test "an excused student reads every key and their own picks, with no scores or 
   is_out_at_closing = each(false, true)
   play(() => {
     class = Biology()
-    (room, plants) = (class.room, class.room.start_round("Plants", quota: 1))
+    Biology { room, di, .. } = class
+    plants = room.start_round("Plants", quota: 1)
     room.excuse(plants, "di")
-    class.ann_and_di_write(plants)
+    ann_and_di_write(class, plants)
     if is_out_at_closing { room.remove("di") }
     room.close(plants)
-    if is_out_at_closing { room.let_in(class.di, "di") }
+    if is_out_at_closing { room.let_in(di, "di") }
 
-    tab = class.di.open_tab("/rounds/{plants}")
+    tab = di.open_tab("/rounds/{plants}")
     expect tab.texts(css(".alert")) == [
       "You were excused from this round, so you have no scores in it, and your answers didn't count.",
     ]

@@ -1,37 +1,30 @@
 // A gradebook that's left open while its scores change.
 import test_tabs { BrowserTab, css }
-import server/scenarios { TestClient, becomes_true, wait }
-import ./classroom { Classroom, a, b, challenge, downloaded_cells, give }
+import server/scenarios { becomes_true, wait }
+import ./classroom { Biology, a, b, challenge, downloaded_cells, give }
 import ./main { play }
 import ./results { StudentScores }
 import ./review
 
 with scenarios, test_tabs
 
-data Course { room: Classroom, ann: TestClient, ben: TestClient, cy: TestClient }
-
-fn Course.new() -> Course {
-  room = Classroom()
-  Course { ann: room.enroll("ann"), ben: room.enroll("ben"), cy: room.enroll("cy"), room }
-}
-
 data Asked { round: Text, question: Text }
 
-// Ann writes the round's only question, with key A. Ben picks A and Cy picks B. It's left open.
-fn Course.ask(self, topic: Str) -> Asked {
-  round = @room.start_round(topic, quota: 1)
-  question = @room.approved(@ann, round, "Which?")
-  @room.open_quiz(round)
-  give(@ben, [(question, a)])
-  give(@cy, [(question, b)])
+// Ann writes the round's only question. Ben picks A, Cy picks B and Di skips it. It's left open.
+fn open_round(class: Biology, topic: Str) -> Asked {
+  round = class.room.start_round(topic, quota: 1)
+  question = class.room.approved(class.ann, round, "Which?")
+  class.room.open_quiz(round)
+  give(class.ben, [(question, a)])
+  give(class.cy, [(question, b)])
   Asked { round, question }
 }
 
 // Closes the round "Cells", and opens the gradebook.
-fn Course.open_book(self) -> (Asked, BrowserTab) {
-  cells = @ask("Cells")
-  @room.close(cells.round)
-  (cells, @room.teacher.open_tab("/classes/{@room.id}?tab=gradebook"))
+fn open_book(class: Biology) -> (Asked, BrowserTab) {
+  cells = open_round(class, "Cells")
+  class.room.close(cells.round)
+  (cells, class.room.teacher.open_tab("/classes/{class.room.id}?tab=gradebook"))
 }
 
 // Both of these give each student's score for answering and then for writing.
@@ -41,17 +34,25 @@ fn in_download(book: BrowserTab) -> List<Text> {
   downloaded_cells(book)[1..].flat_map(row => ["{row[3]} of {row[4]}", "{row[5]} of {row[6]}"])
 }
 
-const at_closing: List<Text> = ["0 of 0", "3 of 3", "1 of 1", "0 of 3", "0 of 1", "0 of 3"]
-const corrected: List<Text> = ["0 of 0", "3 of 3", "0 of 1", "0 of 3", "1 of 1", "0 of 3"]
-const voided: List<Text> = ["0 of 0", "0 of 0", "0 of 0", "0 of 3", "0 of 0", "0 of 3"]
+const at_closing: List<Text> = [
+  "0 of 0", "3 of 3", "1 of 1", "0 of 3", "0 of 1", "0 of 3", "0 of 1", "0 of 3",
+]
+
+const corrected: List<Text> = [
+  "0 of 0", "3 of 3", "0 of 1", "0 of 3", "1 of 1", "0 of 3", "0 of 1", "0 of 3",
+]
+
+const voided: List<Text> = [
+  "0 of 0", "0 of 0", "0 of 0", "0 of 3", "0 of 0", "0 of 3", "0 of 0", "0 of 3",
+]
 
 test "an open gradebook and its download follow a correction, a voiding and a closing" {
   play(() => {
-    course = Course()
-    (cells, book) = course.open_book()
+    class = Biology()
+    (cells, book) = open_book(class)
     expect on_screen(book) == at_closing and in_download(book) == at_closing
 
-    desk = course.room.teacher.open_tab("/rounds/{cells.round}")
+    desk = class.room.teacher.open_tab("/rounds/{cells.round}")
     desk.click("Questions and keys")
     for control in ["Correct question 1", "A is right", "B is right"] { desk.click(control) }
     desk.type("Why are you correcting it?", "It's B.")
@@ -65,18 +66,19 @@ test "an open gradebook and its download follow a correction, a voiding and a cl
     expect in_download(book) == voided
     expect becomes_true(5s, () => on_screen(book) == voided)
 
-    desk.visit("/rounds/{course.ask("Genes").round}")
+    desk.visit("/rounds/{open_round(class, "Genes").round}")
     desk.click("Close the round")
     desk.click("Close it")
     expect becomes_true(5s, () => book.is_visible("Totals over 2 closed rounds"))
-    expect on_screen(book) == ["0 of 0", "3 of 3", "1 of 1", "0 of 6", "0 of 1", "0 of 6"]
+    expect on_screen(book)
+      == ["0 of 0", "3 of 3", "1 of 1", "0 of 6", "0 of 1", "0 of 6", "0 of 1", "0 of 6"]
     expect in_download(book) == voided + at_closing
   })
 }
 
 test "with the network down there's no download, and the teacher is told" {
   play(() => {
-    (_, book) = Course().open_book()
+    (_, book) = open_book(Biology())
     book.set_network(:offline)
     book.click("Download for a spreadsheet")
     wait(1m)
@@ -92,13 +94,13 @@ test "with the network down there's no download, and the teacher is told" {
 
 test "older scores that are still on their way reach neither the download nor the table" {
   play(() => {
-    course = Course()
-    (cells, book) = course.open_book()
+    class = Biology()
+    (cells, book) = open_book(class)
     book.set_network(:late_reply(10s), only: "/_calls/results/gradebook")
-    course.room.correct(cells.round, cells.question, [b])
+    class.room.correct(cells.round, cells.question, [b])
     wait(500ms)
     expect on_screen(book) == at_closing
-    course.room.teacher.send(Server.review.void_question(cells.question, "Faulty."))
+    class.room.teacher.send(Server.review.void_question(cells.question, "Faulty."))
     expect in_download(book) == voided
     wait(15s)
     expect on_screen(book) == voided
@@ -107,10 +109,10 @@ test "older scores that are still on their way reach neither the download nor th
 
 test "the scores aren't fetched again while a class writes, answers or challenges" {
   play(() => {
-    course = Course()
-    (cells, book) = course.open_book()
-    _ = course.ask("Genes")
-    challenge(course.cy, cells.question)
+    class = Biology()
+    (cells, book) = open_book(class)
+    _ = open_round(class, "Genes")
+    challenge(class.cy, cells.question)
     wait(10s)
     expect book.has_text(css("main"), "1 open challenge")
     expect book.received_text().split_text(`"totals"`).list().size - 1 == 1
@@ -124,16 +126,16 @@ type Change = correct(Which) | void(Which) | challenge(Which) | close_second
 // What's wrong with the gradebook's tab while a change is made.
 type Trouble = nothing | hidden | late_scores | lost_scores | offline
 
-fn Course.try_change(self, asked: [Asked], change: Change) {
+fn try_change(class: Biology, asked: [Asked], change: Change) {
   match change {
     :correct(i) => {
       Asked { round, question } = asked[i]
-      is_a = @room.dispute(round, question).standing.right_choices == [a]
-      @room.correct(round, question, [if is_a { b } else { a }])
+      is_a = class.room.dispute(round, question).standing.right_choices == [a]
+      class.room.correct(round, question, [if is_a { b } else { a }])
     }
-    :void(i) => @room.teacher.send(Server.review.void_question(asked[i].question, "Faulty."))
-    :challenge(i) => challenge(@cy, asked[i].question)
-    :close_second => @room.close(asked[1].round)
+    :void(i) => class.room.teacher.send(Server.review.void_question(asked[i].question, "Faulty."))
+    :challenge(i) => challenge(class.cy, asked[i].question)
+    :close_second => class.room.close(asked[1].round)
   } catch refusal {
     expect refusal.kind is :invalid
   }
@@ -159,13 +161,13 @@ test "a download has every change that was saved before it, and the table catche
 ) {
   set_time_limit(5m)
   play(() => {
-    course = Course()
-    (cells, book) = course.open_book()
-    asked = [cells, course.ask("Genes")]
+    class = Biology()
+    (cells, book) = open_book(class)
+    asked = [cells, open_round(class, "Genes")]
     for (change, trouble, is_downloaded) in steps {
       cause(book, trouble)
-      course.try_change(asked, change)
-      saved = course.room.teacher.send(Server.results.gradebook(course.room.id))
+      try_change(class, asked, change)
+      saved = class.room.teacher.send(Server.results.gradebook(class.room.id))
       if trouble is :lost_scores | :offline {
         wait(1m)
       } else if is_downloaded {

@@ -59,9 +59,9 @@ test "when a question races the lowering or deleting of its round, just one of t
 
 test "when an edit races an approval, the edited question is never the one approved" {
   play(() => {
-    Quiz { room, round, ann, a2, .. } = written_quiz()
-    approving = Server.review.approve(room.seen(round, a2))
-    revising = Server.writing.revise(a2, Edit.of(wording_of("A2"), wording_of("Rude")))
+    Quiz { room, round, ann, ann2, .. } = written_quiz()
+    approving = Server.review.approve(room.seen(round, ann2))
+    revising = Server.writing.revise(ann2, Edit.of(wording_of("A2"), wording_of("Rude")))
     simulate(only: [], () => {
       replies = tasks.map_index(2, i => if i == 0 {
         room.teacher.post_call(approving)
@@ -70,7 +70,7 @@ test "when an edit races an approval, the edited question is never the one appro
       })
 
       expect replies.count(reply => reply.status() == 200) == 1
-      saved = room.seen(round, a2).value
+      saved = room.seen(round, ann2).value
       expect (saved.status is :approved) == (saved.wording.prompt == "A2")
     })
   })
@@ -78,17 +78,17 @@ test "when an edit races an approval, the edited question is never the one appro
 
 test "an answer that races the closing counts just if the student was told that it was saved" {
   play(() => {
-    Quiz { room, round, bo, a1, .. } = opened_quiz()
-    (answering, closing) = (Server.quiz.answer(a1, a), Server.rounds.close(round))
+    Quiz { room, round, ben, ann1, .. } = opened_quiz()
+    (answering, closing) = (Server.quiz.answer(ann1, a), Server.rounds.close(round))
     simulate(only: [], () => {
       replies = tasks.map_index(2, i => if i == 0 {
-        bo.post_call(answering)
+        ben.post_call(answering)
       } else {
         room.teacher.post_call(closing)
       })
 
       points = if replies[0].status() == 200 { 1 } else { 0 }
-      expect scores_seen_by(bo, round) == ["bo {points}/1 0/0"]
+      expect scores_seen_by(ben, round) == ["ben {points}/1 0/0"]
     })
   })
 }
@@ -134,9 +134,9 @@ test "a question is handed in once, whatever the network does" with test_tabs {
 
 test "an answer that can't be saved goes back, and the student is told" with test_tabs {
   play(() => {
-    Quiz { round, bo, a1, .. } = opened_quiz()
-    bo.send(Server.quiz.answer(a1, b))
-    tab = bo.open_tab("/rounds/{round}")
+    Quiz { round, ben, ann1, .. } = opened_quiz()
+    ben.send(Server.quiz.answer(ann1, b))
+    tab = ben.open_tab("/rounds/{round}")
     tab.set_network(:offline)
     tab.click("Yes")
     expect tab.is_checked("Yes") and tab.is_visible("Saving")
@@ -147,8 +147,8 @@ test "an answer that can't be saved goes back, and the student is told" with tes
 
 test "a student whose answer arrives after the closing is told so" with test_tabs {
   play(() => {
-    Quiz { room, round, bo, .. } = opened_quiz()
-    tab = bo.open_tab("/rounds/{round}")
+    Quiz { room, round, ben, .. } = opened_quiz()
+    tab = ben.open_tab("/rounds/{round}")
     tab.set_network(:late_request(2s))
     tab.click("Yes")
     room.close(round)
@@ -159,14 +159,14 @@ test "a student whose answer arrives after the closing is told so" with test_tab
 
 test "Approve is stopped once if the question changed on the teacher's screen" with test_tabs {
   play(() => {
-    Quiz { room, round, ann, a2, .. } = written_quiz()
+    Quiz { room, round, ann, ann2, .. } = written_quiz()
     desk = room.teacher.open_tab("/rounds/{round}")
-    _ = ann.send(Server.writing.revise(a2, Edit.of(wording_of("A2"), wording_of("Changed"))))
+    _ = ann.send(Server.writing.revise(ann2, Edit.of(wording_of("A2"), wording_of("Changed"))))
     wait(5s)
     desk.click(in_row("Changed", "Approve"))
     expect desk.has_text(css("body"), "has changed since")
-    expect room.seen(round, a2).value.status is :waiting
+    expect room.seen(round, ann2).value.status is :waiting
     desk.click(in_row("Changed", "Approve"))
-    expect room.seen(round, a2).value.status is :approved
+    expect room.seen(round, ann2).value.status is :approved
   })
 }

@@ -1,7 +1,7 @@
 // A writing score is out of what the round asked for.
 import test_tabs { css }
 import server/scenarios { TestClient }
-import ./classroom { Classroom, Played, a, answered_quiz, b, scores_seen_by, write }
+import ./classroom { Biology, Played, a, answered_quiz, b, scores_seen_by, write }
 import ./main { play }
 import ./quiz
 import ./review
@@ -18,9 +18,7 @@ fn cards_of(student: TestClient, round_id: Str) -> List<Text> {
 test "a missing question is 0 of 3, but one that's voided, unanswered or waiting drops out"
     with test_tabs {
   play(() => {
-    room = Classroom()
-    (ann, ben, cy, di) =
-      (room.enroll("ann"), room.enroll("ben"), room.enroll("cy"), room.enroll("di"))
+    Biology { room, ann, ben, cy, di } = Biology()
     first = room.start_round("Cells")
     only = room.approved(ann, first, "Only")
     room.open_quiz(first)

@@ -10,7 +10,7 @@ with scenarios
 
 test "the teacher opens the quiz, and a student answers what others wrote" with test_tabs {
   play(() => {
-    Quiz { room, round, ann, bo, b2, .. } = written_quiz()
+    Quiz { room, round, ann, ben, ben2, .. } = written_quiz()
     sent_back = room.seen(round, write(room.enroll("cy"), round, "C1"))
     room.teacher.send(Server.review.send_back(sent_back, "Too vague."))
     (desk, tab) = (room.teacher.open_tab("/rounds/{round}"), ann.open_tab("/rounds/{round}"))
@@ -26,19 +26,19 @@ test "the teacher opens the quiz, and a student answers what others wrote" with 
     tab.click(in_row("B2", "Maybe"))
     tab.reload()
     expect tab.is_visible("1 of 2 answered") and tab.is_checked(in_row("B2", "Maybe"))
-    expect tab.texts(css(".jumps .done")) == [room.number_of(round, b2)]
+    expect tab.texts(css(".jumps .done")) == [room.number_of(round, ben2)]
 
     tab.click("Your questions")
     expect tab.texts(css("article .badge")) == ["Approved", "Left out of the quiz"]
     expect not tab.is_visible("Edit")
-    expect bo.open_tab("/rounds/{round}").texts(css(".prompt")) == ["A1"]
+    expect ben.open_tab("/rounds/{round}").texts(css(".prompt")) == ["A1"]
   })
 }
 
 test "nobody answers their own question, and the teacher and outsiders answer none" {
   play(() => {
-    Quiz { room, round, ann, a1, .. } = opened_quiz()
-    answering = Server.quiz.answer(a1, a)
+    Quiz { room, round, ann, ann1, .. } = opened_quiz()
+    answering = Server.quiz.answer(ann1, a)
     expect ann.send(answering) fails e and e.message == "You can't answer your own question."
     expect room.teacher.send(answering) fails e and e.kind is :forbidden
     outsider = Classroom(teacher_name: "tom").enroll("zed")
@@ -49,11 +49,11 @@ test "nobody answers their own question, and the teacher and outsiders answer no
 
 test "an answer has to be one of the choices of an approved question" {
   play(() => {
-    Quiz { bo, a1, a2, .. } = opened_quiz()
-    expect bo.send(Server.quiz.answer(a2, a)) fails e
+    Quiz { ben, ann1, ann2, .. } = opened_quiz()
+    expect ben.send(Server.quiz.answer(ann2, a)) fails e
       and e.message == "That question isn't in the quiz."
     for choice in [-1, 3] {
-      expect bo.send(Server.quiz.answer(a1, choice)) fails e
+      expect ben.send(Server.quiz.answer(ann1, choice)) fails e
         and e.message == "Pick one of the choices."
     }
   })
@@ -61,10 +61,11 @@ test "an answer has to be one of the choices of an approved question" {
 
 test "nobody sees or answers a classmate's question until the teacher opens the quiz" {
   play(() => {
-    Quiz { room, round, bo, a1, .. } = written_quiz()
-    expect bo.send(Server.quiz.sheet(round)).is_empty()
-    expect bo.send(Server.quiz.answer(a1, a)) fails e and e.message == "The quiz hasn't opened yet."
-    expect bo.send(Server.rounds.open_quiz(room.lineup(round))) fails e and e.kind is :forbidden
+    Quiz { room, round, ben, ann1, .. } = written_quiz()
+    expect ben.send(Server.quiz.sheet(round)).is_empty()
+    expect ben.send(Server.quiz.answer(ann1, a)) fails e
+      and e.message == "The quiz hasn't opened yet."
+    expect ben.send(Server.rounds.open_quiz(room.lineup(round))) fails e and e.kind is :forbidden
   })
 }
 
@@ -82,9 +83,9 @@ test "a quiz doesn't open with no questions, or over one that the teacher hasn't
 
 test "a quiz doesn't open over a new question that came in as another was withdrawn" {
   play(() => {
-    Quiz { room, round, ann, a2, .. } = written_quiz()
+    Quiz { room, round, ann, ann2, .. } = written_quiz()
     seen = room.lineup(round)
-    ann.send(Server.writing.withdraw(room.seen(round, a2)))
+    ann.send(Server.writing.withdraw(room.seen(round, ann2)))
     _ = write(room.enroll("cy"), round, "C1")
     expect room.teacher.send(Server.rounds.open_quiz(seen)) fails e
       and e.code == "changed_elsewhere"
@@ -116,9 +117,9 @@ test "a quiz opens just if the teacher's piles are as they were, whatever a stud
 ) {
   set_time_limit(2m)
   play(() => {
-    Quiz { room, round, ann, a2, .. } = written_quiz()
+    Quiz { room, round, ann, ann2, .. } = written_quiz()
     if is_sent_back {
-      room.teacher.send(Server.review.send_back(room.seen(round, a2), "Vague."))
+      room.teacher.send(Server.review.send_back(room.seen(round, ann2), "Vague."))
     }
 
     (seen, piles) = (room.lineup(round), statuses(room, round))
@@ -130,13 +131,13 @@ test "a quiz opens just if the teacher's piles are as they were, whatever a stud
 
 test "once the quiz is open, it's too late to write or review" {
   play(() => {
-    Quiz { room, round, ann, a1, a2, .. } = opened_quiz()
+    Quiz { room, round, ann, ann1, ann2, .. } = opened_quiz()
     replies = [
       room.enroll("cy").post_call(Server.writing.hand_in(round, wording_of("C1"))),
-      ann.post_call(Server.writing.revise(a2, Edit.of(wording_of("A2"), wording_of("A3")))),
-      ann.post_call(Server.writing.withdraw(room.seen(round, a2))),
-      room.teacher.post_call(Server.review.approve(room.seen(round, a2))),
-      room.teacher.post_call(Server.review.send_back(room.seen(round, a1), "No.")),
+      ann.post_call(Server.writing.revise(ann2, Edit.of(wording_of("A2"), wording_of("A3")))),
+      ann.post_call(Server.writing.withdraw(room.seen(round, ann2))),
+      room.teacher.post_call(Server.review.approve(room.seen(round, ann2))),
+      room.teacher.post_call(Server.review.send_back(room.seen(round, ann1), "No.")),
       room.teacher.post_call(
         Server.rounds.replan(round, Edit.of(plan_for("Cells"), plan_for("Life")))
       ),
@@ -152,7 +153,7 @@ test "the quiz isn't in the order that its questions were handed in, or grouped 
     room = Classroom()
     round = room.start_round("Cells", quota: 5)
     var handed_in = List<Text>()
-    for name in ["ann", "bo", "cy"] {
+    for name in ["ann", "ben", "cy"] {
       author = room.enroll(name)
       for _ in 0..5 { handed_in.push(room.approved(author, round, "By {name}")) }
     }

@@ -1,5 +1,5 @@
 import test_tabs { BrowserTab, css, in_row }
-import server/scenarios { TestClient, becomes_true }
+import server/scenarios { becomes_true }
 import ./classroom {
   Played, a, all_scores, answered_quiz, b, closed_round, downloaded_cells, give, scores_seen_by,
 }
@@ -10,16 +10,16 @@ with scenarios
 
 test "the teacher sees everyone's scores, and a student only their own" {
   play(() => {
-    Played { room, round, bo, .. } = closed_round()
+    Played { room, round, ben, .. } = closed_round()
     expect scores_seen_by(room.teacher, round) == all_scores
-    expect scores_seen_by(bo, round) == ["bo 2/3 4/6"]
-    expect bo.send(Server.results.of_round(round)).questions.all(it => it.author is none)
+    expect scores_seen_by(ben, round) == ["ben 2/3 4/6"]
+    expect ben.send(Server.results.of_round(round)).questions.all(it => it.author is none)
   })
 }
 
 test "students get no results until the teacher closes the round, and can't answer after" {
   play(() => {
-    Played { room, round, di, a1, .. } = answered_quiz()
+    Played { room, round, di, ann1, .. } = answered_quiz()
     expect scores_seen_by(di, round) fails e
       and e.message == "The results aren't out until the teacher closes the round."
     expect di.send(Server.rounds.close(round)) fails e and e.kind is :forbidden
@@ -27,7 +27,7 @@ test "students get no results until the teacher closes the round, and can't answ
       and e.message == "The quiz hasn't opened yet."
 
     room.close(round)
-    expect give(di, [(a1, a)]) fails e and e.message == "This round has closed."
+    expect give(di, [(ann1, a)]) fails e and e.message == "This round has closed."
     expect room.close(round) fails e and e.message == "This round has closed."
     expect room.open_quiz(round) fails e and e.message == "This round has closed."
   })
@@ -35,17 +35,17 @@ test "students get no results until the teacher closes the round, and can't answ
 
 test "only a student's last answer counts" {
   play(() => {
-    Played { room, round, bo, a1, .. } = answered_quiz()
-    give(bo, [(a1, b)])
+    Played { room, round, ben, ann1, .. } = answered_quiz()
+    give(ben, [(ann1, b)])
     room.close(round)
-    expect scores_seen_by(room.teacher, round)[..2] == ["ann 1/3 2/6", "bo 1/3 4/6"]
+    expect scores_seen_by(room.teacher, round)[..2] == ["ann 1/3 2/6", "ben 1/3 4/6"]
   })
 }
 
 test "someone removed before closing has no score, and their answers don't count" {
   play(() => {
     Played { room, round, .. } = answered_quiz()
-    room.remove("bo")
+    room.remove("ben")
     room.close(round)
     expect scores_seen_by(room.teacher, round) == ["ann 1/3 2/6", "cy 2/4 0/3", "di 1/5 0/3"]
   })
@@ -53,11 +53,11 @@ test "someone removed before closing has no score, and their answers don't count
 
 test "joining or leaving the class after closing changes no score" {
   play(() => {
-    Played { room, round, bo, .. } = closed_round()
-    room.remove("bo")
+    Played { room, round, ben, .. } = closed_round()
+    room.remove("ben")
     expect scores_seen_by(room.enroll("ed"), round).is_empty()
     expect scores_seen_by(room.teacher, round) == all_scores
-    expect scores_seen_by(bo, round) fails e and e.kind is :not_found
+    expect scores_seen_by(ben, round) fails e and e.kind is :not_found
   })
 }
 
@@ -100,14 +100,14 @@ test "a student sees their two scores, and what each question earned them" with 
 test "the drawings put each question in its zone, and size each choice by its picks"
     with test_tabs {
   play(() => {
-    Played { room, round, bo, a1, a2, b1, b2, .. } = closed_round()
-    tab = bo.open_tab("/rounds/{round}")
-    expect tab.texts(css(".hard .dot")) == [room.number_of(round, b2)]
-    expect tab.texts(css(".sweet .dot")) == [a1, b1].map(it => room.number_of(round, it))
-    expect tab.texts(css(".easy .dot")) == [room.number_of(round, a2)]
-    expect tab.count(css(".score-bar [style*='67%']")) == 2  // Bo has 2 of 3, and 4 of 6.
-    expect tab.texts(css(".dot.own")) == [b2, b1].map(it => room.number_of(round, it))
-    card = "#question-{room.number_of(round, b1)}"
+    Played { room, round, ben, ann1, ann2, ben1, ben2, .. } = closed_round()
+    tab = ben.open_tab("/rounds/{round}")
+    expect tab.texts(css(".hard .dot")) == [room.number_of(round, ben2)]
+    expect tab.texts(css(".sweet .dot")) == [ann1, ben1].map(it => room.number_of(round, it))
+    expect tab.texts(css(".easy .dot")) == [room.number_of(round, ann2)]
+    expect tab.count(css(".score-bar [style*='67%']")) == 2  // Ben has 2 of 3, and 4 of 6.
+    expect tab.texts(css(".dot.own")) == [ben2, ben1].map(it => room.number_of(round, it))
+    card = "#question-{room.number_of(round, ben1)}"
     expect tab.texts(css("{card} .picks")) == ["2", "1", "0"]
     expect (tab.attribute(css("{card} .right .share"), "style") else "").contains("66%")
   })
@@ -128,11 +128,11 @@ test "a student is told what their writing is out of, or why they have no scores
 test "someone who was out of the class at closing isn't told that they earned or skipped anything"
     with test_tabs {
   play(() => {
-    Played { room, round, bo, .. } = answered_quiz()
-    room.remove("bo")
+    Played { room, round, ben, .. } = answered_quiz()
+    room.remove("ben")
     room.close(round)
-    room.let_in(bo, "bo")
-    expect bo.open_tab("/rounds/{round}").texts(css(".earned")) == []
+    room.let_in(ben, "ben")
+    expect ben.open_tab("/rounds/{round}").texts(css(".earned")) == []
   })
 }
 
@@ -142,19 +142,19 @@ test "what a student's cards say adds up to the teacher's row for them, whenever
     with test_tabs {
   (absence, is_voided) = (each(Absence.all), each(false, true))
   play(() => {
-    Played { room, round, bo, a1, b1, .. } = answered_quiz()
-    if absence is :during_quiz | :at_closing { room.remove("bo") }
-    if absence is :during_quiz { room.let_in(bo, "bo") }
+    Played { room, round, ben, ann1, ben1, .. } = answered_quiz()
+    if absence is :during_quiz | :at_closing { room.remove("ben") }
+    if absence is :during_quiz { room.let_in(ben, "ben") }
     room.close(round)
-    if absence is :after_closing { room.remove("bo") }
-    if absence is :at_closing | :after_closing { room.let_in(bo, "bo") }
+    if absence is :after_closing { room.remove("ben") }
+    if absence is :at_closing | :after_closing { room.let_in(ben, "ben") }
     if is_voided {
-      for id in [a1, b1] {
+      for id in [ann1, ben1] {
         room.teacher.send(Server.review.void_question(id, "Faulty."))
       }
     }
 
-    said = bo.open_tab("/rounds/{round}").texts(css(".earned"))
+    said = ben.open_tab("/rounds/{round}").texts(css(".earned"))
     (hits, misses, skips) = (
       said.count(it => it == "You got it right"),
       said.count(it => it == "You missed it"),
@@ -162,7 +162,7 @@ test "what a student's cards say adds up to the teacher's row for them, whenever
     )
     points = said.filter_map(it => it.strip_prefix("You earned ")?.cut(' ').0.to_int()).sum()
     row = room.teacher.send(Server.results.of_round(round)).scores
-      .first_where(it => it.name == "bo")
+      .first_where(it => it.name == "ben")
     expect hits == (row?.answering.points else 0) and hits + misses == (row?.answered else 0)
     expect hits + misses + skips == (row?.answering.out_of else 0)
     expect points == (row?.writing.points else 0)
@@ -172,7 +172,7 @@ test "what a student's cards say adds up to the teacher's row for them, whenever
 test "the teacher watches the answers come in, closes the round and sees the scores"
     with test_tabs {
   play(() => {
-    Played { room, round, ann, b2, c1, .. } = answered_quiz()
+    Played { room, round, ann, ben2, cy1, .. } = answered_quiz()
     (desk, tab) = (room.teacher.open_tab("/rounds/{round}"), ann.open_tab("/rounds/{round}"))
     expect desk.texts(css(".stats dd")) == ["0 of 4", "10 of 15"]
     expect desk.texts(css(".score")) == ["2 of 3", "2 of 3", "3 of 4", "3 of 5"]
@@ -190,9 +190,9 @@ test "the teacher watches the answers come in, closes the round and sees the sco
     desk.click(css("th button", text: "Answering"))
     expect desk.texts(css("td:nth-child(2) .percent")) == ["20%", "50%", "67%", "67%"]
     desk.click("Questions and keys")
-    numbers = [b2, c1].map(it => room.number_of(round, it))
+    numbers = [ben2, cy1].map(it => room.number_of(round, it))
     expect by_prompt(desk, ".byline")[3..]
-      == ["Question {numbers[0]} · bo", "Question {numbers[1]} · cy"]
+      == ["Question {numbers[0]} · ben", "Question {numbers[1]} · cy"]
   })
 }
 
@@ -212,7 +212,7 @@ test "the gradebook adds up the closed rounds, and only the teacher gets it" wit
     expect desk.texts(css("td:nth-child(2) .score")) == ["2 of 4", "2 of 4", "2 of 5", "1 of 5"]
     expect desk.texts(css("td:nth-child(3) .score")) == ["4 of 12", "4 of 12", "0 of 9", "1 of 9"]
     desk.click(css("th button", text: "Writing"))
-    expect desk.texts(css("td .name")) == ["cy", "di", "ann", "bo"]
+    expect desk.texts(css("td .name")) == ["cy", "di", "ann", "ben"]
 
     lines = downloaded_cells(desk).map(row => row.join("|"))
     expect lines.size == 9 and lines[1] == "Cells|ann|ann@example.com|1|3|4|6"

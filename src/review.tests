@@ -14,10 +14,10 @@ with scenarios
 test "a question is sent back, mended, handed in again and approved" with test_tabs {
   play(() => {
     room = Classroom()
-    (ann, bo, round) = (room.enroll("ann"), room.enroll("bo"), room.start_round("Cells"))
-    _ = (write(ann, round, "A1"), write(bo, round, "B1", key: b), write(bo, round, "B2", key: c))
+    (ann, ben, round) = (room.enroll("ann"), room.enroll("ben"), room.start_round("Cells"))
+    _ = (write(ann, round, "A1"), write(ben, round, "B1", key: b), write(ben, round, "B2", key: c))
     (desk, tab) = (room.teacher.open_tab("/rounds/{round}"), ann.open_tab("/rounds/{round}"))
-    expect desk.texts(css(".author")) == ["ann", "bo", "bo"]
+    expect desk.texts(css(".author")) == ["ann", "ben", "ben"]
     expect desk.texts(css(".right .choice-text")) == ["Yes", "No", "Maybe"]
     desk.click(in_row("A1", "Send back"))
     desk.type("What should they change?", "Too vague.")
@@ -78,19 +78,19 @@ test "only the class's teacher reviews questions" {
 // ## Voiding
 
 // B1 was in the sweet spot. Ann and Cy had it right, and Di had it wrong.
-const scores_without_b1: List<Text> = ["ann 0/2 4/6", "bo 2/3 1/3", "cy 1/3 0/3", "di 1/4 0/3"]
+const scores_without_b1: List<Text> = ["ann 0/2 4/6", "ben 2/3 1/3", "cy 1/3 0/3", "di 1/4 0/3"]
 
 test "a question that's voided after closing drops out of everyone's scores" with test_tabs {
   play(() => {
-    Played { room, round, ann, a1, b1, .. } = closed_round()
+    Played { room, round, ann, ann1, ben1, .. } = closed_round()
     (desk, tab) = (room.teacher.open_tab("/rounds/{round}"), ann.open_tab("/rounds/{round}"))
     desk.click("Questions and keys")
-    void_b1 = "Void question {room.number_of(round, b1)}"
+    void_b1 = "Void question {room.number_of(round, ben1)}"
     desk.click(void_b1)
     desk.type("What's wrong with it?", "B is right too.")
     desk.click("Void it")
     expect scores_seen_by(room.teacher, round) == scores_without_b1
-    expect desk.texts(css(".sweet .dot")) == [room.number_of(round, a1)]
+    expect desk.texts(css(".sweet .dot")) == [room.number_of(round, ann1)]
     expect not desk.is_visible(void_b1)
     desk.click("Students")
     expect desk.texts(css(".stats dd")) == ["1 of 4", "4 of 7"]
@@ -104,16 +104,16 @@ test "a question that's voided after closing drops out of everyone's scores" wit
 test "a question that's voided during the quiz leaves it, and only its author is told why"
     with test_tabs {
   play(() => {
-    Played { room, round, ann, bo, b1, b2, c1, .. } = answered_quiz()
-    room.teacher.send(Server.review.void_question(b1, "B is right too."))
-    (anns, bos) = (ann.open_tab("/rounds/{round}"), bo.open_tab("/rounds/{round}"))
-    expect anns.texts(css(".jumps a")) == [b2, c1].map(it => room.number_of(round, it)).sorted()
+    Played { room, round, ann, ben, ben1, ben2, cy1, .. } = answered_quiz()
+    room.teacher.send(Server.review.void_question(ben1, "B is right too."))
+    (anns, bens) = (ann.open_tab("/rounds/{round}"), ben.open_tab("/rounds/{round}"))
+    expect anns.texts(css(".jumps a")) == [ben2, cy1].map(it => room.number_of(round, it)).sorted()
     expect anns.is_visible("1 of 2 answered")
     expect not anns.received_text().contains("B is right too.")
-    expect ann.send(Server.quiz.answer(b1, a)) fails e
+    expect ann.send(Server.quiz.answer(ben1, a)) fails e
       and e.message == "Your teacher has voided that question."
-    bos.click("Your questions")
-    expect bos.is_visible("Your teacher says: B is right too.")
+    bens.click("Your questions")
+    expect bens.is_visible("Your teacher says: B is right too.")
     expect room.teacher.open_tab("/rounds/{round}").texts(css(".stats dd")) == ["0 of 4", "7 of 12"]
 
     room.close(round)
@@ -123,12 +123,12 @@ test "a question that's voided during the quiz leaves it, and only its author is
 
 test "only the teacher voids a question, only one that's in the quiz, and only once" {
   play(() => {
-    Quiz { room, round, ann, a1, a2, .. } = written_quiz()
-    voiding = Server.review.void_question(a1, "Faulty.")
+    Quiz { room, round, ann, ann1, ann2, .. } = written_quiz()
+    voiding = Server.review.void_question(ann1, "Faulty.")
     expect room.teacher.send(voiding) fails e and e.message.ends_with("send it back instead.")
     room.open_quiz(round)
     expect ann.send(voiding) fails e and e.kind is :forbidden
-    expect room.teacher.send(Server.review.void_question(a2, "Faulty.")) fails e
+    expect room.teacher.send(Server.review.void_question(ann2, "Faulty.")) fails e
       and e.message == "That question isn't in the quiz."
     room.teacher.send(voiding)
     expect room.teacher.send(voiding) fails e and e.message.ends_with("already been voided.")

@@ -39,14 +39,14 @@ test "a student asks to join, and the class opens once the teacher lets them in"
 test "someone who is waiting or was removed sees nothing of the class" {
   play(() => {
     room = Classroom()
-    (ann, bo) = (joined("ann"), room.enroll("bo"))
+    (ann, ben) = (joined("ann"), room.enroll("ben"))
     ann.send(Server.roster.ask_to_join(room.code()))
-    room.remove("bo")
+    room.remove("ben")
     _ = (room.enroll("cy"), room.start_round("Cells"))
     expect ann.send(Server.classes.mine())
       == [classes.ClassCard { id: room.id, name: "Biology", teacher: "tess" }]
-    expect bo.send(Server.classes.mine()).is_empty()
-    for outsider in [ann, bo] {
+    expect ben.send(Server.classes.mine()).is_empty()
+    for outsider in [ann, ben] {
       expect outsider.send(Server.rounds.under_way()).is_empty()
       expect outsider.send(Server.classes.one(room.id)) fails e and e.kind is :not_found
     }
@@ -56,14 +56,18 @@ test "someone who is waiting or was removed sees nothing of the class" {
 test "only the class's teacher sees or changes its roster" {
   play(() => {
     room = Classroom()
-    (ann, bo, (tom, _)) = (joined("ann"), room.enroll("bo"), invited("tom", :teacher))
+    (ann, ben, (tom, _)) = (joined("ann"), room.enroll("ben"), invited("tom", :teacher))
     ann.send(Server.roster.ask_to_join(room.code()))
     stranger = "That isn't one of your classes."
-    for (caller, why) in [(ann, stranger), (tom, stranger), (bo, "Only the teacher can do that.")] {
+    for (caller, why) in [
+      (ann, stranger),
+      (tom, stranger),
+      (ben, "Only the teacher can do that."),
+    ] {
       expect caller.send(Server.roster.list(room.id)) fails e and e.message == why
       expect caller.send(Server.roster.let_in(room.id, room.id_of("ann"))) fails e
         and e.message == why
-      expect caller.send(Server.roster.remove(room.id, room.id_of("bo"))) fails e
+      expect caller.send(Server.roster.remove(room.id, room.id_of("ben"))) fails e
         and e.message == why
       expect caller.send(Server.roster.replace_code(room.id)) fails e and e.message == why
     }
@@ -77,7 +81,7 @@ test "nobody joins their own class, joins twice, or joins by a code that was rep
     expect room.teacher.send(asking) fails e and e.message == "That's your own class."
     expect room.enroll("ann").send(asking) fails e and e.message == "You're already in that class."
     room.teacher.send(Server.roster.replace_code(room.id))
-    expect joined("bo").send(asking) fails e and e.message.starts_with("No class has that code.")
+    expect joined("ben").send(asking) fails e and e.message.starts_with("No class has that code.")
     _ = room.enroll("cy")
   })
 }

@@ -34,12 +34,12 @@ test "whoever opens the app 35 minutes after the teacher left gets the sign-in f
 test "a student who answers every 20 minutes stays signed in for two hours" {
   set_time_limit(2m)
   play(() => {
-    Quiz { round, bo, .. } = opened_quiz()
-    tab = bo.open_tab("/rounds/{round}")
+    Quiz { round, ben, .. } = opened_quiz()
+    tab = ben.open_tab("/rounds/{round}")
     for choice in [0, 1, 2, 0, 1, 2] {
       wait(20m)
       tab.click(["Yes", "No", "Maybe"][choice])
-      expect bo.send(Server.quiz.sheet(round))[0].chosen == choice
+      expect ben.send(Server.quiz.sheet(round))[0].chosen == choice
     }
   })
 }
@@ -47,14 +47,14 @@ test "a student who answers every 20 minutes stays signed in for two hours" {
 test "screens that are left open hide themselves, and keep what was typed for its author" {
   set_time_limit(5m)
   play(() => {
-    Quiz { room, round, ann, bo, a1, .. } = opened_quiz()
+    Quiz { room, round, ann, ben, ann1, .. } = opened_quiz()
     tab = ann.open_tab("/rounds/{room.start_round("Genes")}")
     tab.type("Question", "Which of these is")
     desk = room.teacher.open_tab("/rounds/{round}")
     desk.click("Questions and keys")
     for minutes in 0..35 by 5 {
       expect minutes == 30 or desk.is_visible("A1")
-      give(bo, [(a1, if minutes % 2 == 0 { a } else { b })])
+      give(ben, [(ann1, if minutes % 2 == 0 { a } else { b })])
       wait(5m)
     }
 
@@ -107,15 +107,16 @@ table Event           | is_use: Bool {
 }
 
 fn cause(event: Event, played: Played, tab: BrowserTab) {
-  Played { room, round, ann, b1, .. } = played
+  Played { room, round, ann, ben1, .. } = played
   match event {
     :follows_a_link => tab.click("People")
     :sorts_the_table => tab.click(css("th button", text: "Writing"))
     :types_in_a_dialog => tab.press("x")
     :scrolls => tab.scroll_by(css("main"), 0, 100)
     :works_in_second_tab => room.teacher.open_tab("/").close()
-    :student_challenges => challenge(ann, b1)
-    :corrects_elsewhere => Classroom { ..room, teacher: signed_in("tess") }.correct(round, b1, [b])
+    :student_challenges => challenge(ann, ben1)
+    :corrects_elsewhere =>
+      Classroom { ..room, teacher: signed_in("tess") }.correct(round, ben1, [b])
     :server_restarts => {
       kill()
       start([])

@@ -8,8 +8,8 @@ with scenarios
 test "a student can hand in as many questions as the round asks for, and no more" {
   play(() => {
     room = Classroom()
-    (ann, bo, round) = (room.enroll("ann"), room.enroll("bo"), room.start_round("Cells"))
-    _ = (write(ann, round, "A1"), write(ann, round, "A2"), write(bo, round, "B1"))
+    (ann, ben, round) = (room.enroll("ann"), room.enroll("ben"), room.start_round("Cells"))
+    _ = (write(ann, round, "A1"), write(ann, round, "A2"), write(ben, round, "B1"))
     expect write(ann, round, "A3") fails e and e.message.starts_with("You've already handed in all")
     ann.send(Server.writing.withdraw(Seen.of(ann.send(Server.writing.mine(round))[0])))
     _ = (write(ann, round, "A3"), write(ann, room.start_round("Genes"), "A4"))
@@ -40,11 +40,11 @@ test "twin choices are refused, whether they're handed in or made by an edit" {
 test "only a student of the class writes, and only its author changes a question" {
   play(() => {
     room = Classroom()
-    (ann, bo, round) = (room.enroll("ann"), room.enroll("bo"), room.start_round("Cells"))
+    (ann, ben, round) = (room.enroll("ann"), room.enroll("ben"), room.start_round("Cells"))
     id = write(ann, round, "A1")
     revising = Server.writing.revise(id, Edit.of(wording_of("A1"), wording_of("Spoiled")))
     withdrawing = Server.writing.withdraw(Seen.of(ann.send(Server.writing.mine(round))[0]))
-    for other in [copy bo, copy room.teacher] {
+    for other in [copy ben, copy room.teacher] {
       expect other.send(revising) fails e and e.message == "That isn't your question."
       expect other.send(withdrawing) fails e and e.message == "That isn't your question."
     }
