@@ -2,10 +2,7 @@ import tasks
 import test_tabs { BrowserTab, css }
 import server/scenarios { TestClient, becomes_true, kill, start, wait }
 import ./account { signed_in }
-import ./classroom {
-  Classroom, Disputed, Played, Quiz, a, all_sent_to, b, challenge, closed_dispute, closed_round,
-  expect_only_good_reasons, open_dispute, opened_quiz, scores_seen_by, seen_by, with_a,
-}
+import ./classroom { Classroom, Disputed, Played, Quiz, a, all_sent_to, b, challenge, closed_dispute, closed_round, expect_only_good_reasons, give, open_dispute, opened_quiz, scores_seen_by, seen_by, with_a }
 import ./disputes
 import ./main { play }
 import ./results
@@ -348,6 +345,53 @@ test "if the last challenge is withdrawn meanwhile, correcting is stopped once a
 
     desk.click(if is_voiding { "Void it" } else { "Save the correction" })
     expect scores_seen_by(cy, round) == [if is_voiding { "cy 1/1 0/3" } else { "cy 2/2 0/3" }]
+  })
+}
+
+test "a challenge that's kept during a correction stays kept, and a voided card tells of it all"
+    with test_tabs {
+  play(() => {
+    room = Classroom()
+    (ann, ben, cy) = (room.enroll("ann"), room.enroll("ben"), room.enroll("cy"))
+    round = room.start_round("Cells", quota: 1)
+    question = room.approved(ann, round, "Which?")
+    room.open_quiz(round)
+    give(ben, [(question, a)])
+    room.close(round)
+    challenge(cy, question)
+
+    (desk, other) = (challenges_tab(room, round), challenges_tab(room, round))
+    desk.click("Correct question 1")
+    expect desk.texts(css("dialog .answer")) == ["Didn't answer"]
+    desk.click("B is right")
+    desk.type("Why are you correcting it?", "B too.")
+    other.click("Keep the key of question 1")
+    other.type("Your reply", "No.")
+    other.click("Keep the key")
+    wait(5s)
+    expect desk.texts(css(".changed"))
+      == ["The challenge by cy (cy@example.com) has been settled since you began."]
+
+    desk.click("Save the correction")
+    expect room.dispute(round, question).standing.right_choices == [a]
+    expect desk.has_text(css("dialog"), "has changed since")
+    expect desk.value("Why are you correcting it?") == "B too."
+    desk.click("Save the correction")
+    expect room.dispute(round, question).standing.right_choices == [a, b]
+    expect fate(cy, round, question) == "kept: No."
+
+    room.teacher.send(Server.review.void_question(question, "Unclear."))
+    tab = ben.open_tab("/rounds/{round}")
+    expect tab.texts(css("article :is(p.alert, .correction, .authors-key, .tally)")) == [
+      "Voided: Unclear.",
+      "The key was corrected: B too.",
+      "Its author had marked A.",
+      "It doesn't count for anyone.",
+    ]
+    expect tab.texts(css(".right .letter")) == ["A", "B"]
+    expect tab.texts(css(".choice:has(.yours) .letter")) == ["A"]
+    expect tab.count(css("article button")) == 0
+    expect tab.texts(css(".big-score")) == ["0 of 0", "0 of 3"]
   })
 }
 

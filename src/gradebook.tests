@@ -1,12 +1,43 @@
-// A gradebook that's left open while its scores change.
+// The gradebook and its download, even when it's left open while its scores change.
 import test_tabs { BrowserTab, css }
-import server/scenarios { becomes_true, wait }
-import ./classroom { Biology, a, b, challenge, downloaded_cells, give }
+import server/scenarios { TestClient, becomes_true, wait }
+import ./classroom { Biology, Classroom, a, b, challenge, downloaded_cells, give }
 import ./main { play }
 import ./results { StudentScores }
 import ./review
 
 with scenarios, test_tabs
+
+test "the gradebook has everyone whom a round scored, and its download keeps a topic as text" {
+  play(() => {
+    room = Classroom()
+    (ann, ben) = (room.enroll("ann"), room.enroll("ben"))
+    play_round(room, "=1+1", ann, ben, a)
+    room.remove("ben")
+    play_round(room, `Cells, "part 2"`, ann, room.enroll("cy"), b)
+
+    book = room.teacher.open_tab("/classes/{room.id}?tab=gradebook")
+    expect book.texts(css("td .name")) == ["ann", "ben", "cy"]
+    expect on_screen(book) == ["0 of 0", "2 of 6", "1 of 1", "0 of 3", "0 of 1", "0 of 3"]
+    expect downloaded_cells(book)[1..].map(row => row.join("|")) == [
+      "'=1+1|ann|ann@example.com|0|0|1|3",
+      "'=1+1|ben|ben@example.com|1|1|0|3",
+      `Cells, "part 2"|ann|ann@example.com|0|0|1|3`,
+      `Cells, "part 2"|cy|cy@example.com|0|1|0|3`,
+    ]
+    expect book.downloads()[0].body.starts_with("\u{feff}Round,")
+  })
+}
+
+fn play_round(room: Classroom, topic: Str, author: TestClient, classmate: TestClient, pick: Int) {
+  round = room.start_round(topic, quota: 1)
+  question = room.approved(author, round, "Which?")
+  room.open_quiz(round)
+  give(classmate, [(question, pick)])
+  room.close(round)
+}
+
+// ## While it's open
 
 data Asked { round: Text, question: Text }
 

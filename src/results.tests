@@ -1,8 +1,6 @@
 import test_tabs { BrowserTab, css, in_row }
 import server/scenarios { becomes_true }
-import ./classroom {
-  Played, a, all_scores, answered_quiz, b, closed_round, downloaded_cells, give, scores_seen_by,
-}
+import ./classroom { Classroom, Played, a, all_scores, answered_quiz, b, closed_round, downloaded_cells, give, scores_seen_by }
 import ./main { play }
 import ./review
 
@@ -122,6 +120,26 @@ test "a student is told what their writing is out of, or why they have no scores
     expect tab.texts(css(".missing")) == ["You had 1 question missing"]
     newcomer = room.enroll("ed").open_tab("/rounds/{round}")
     expect newcomer.has_text(css("main"), "You weren't in the class when this round closed")
+  })
+}
+
+test "the author of the only question has nothing to take, and it isn't counted if it's skipped"
+    with test_tabs {
+  play(() => {
+    room = Classroom()
+    (ann, _, round) = (room.enroll("ann"), room.enroll("ben"), room.start_round("Cells", quota: 1))
+    _ = room.approved(ann, round, "Which?")
+    room.open_quiz(round)
+    tab = ann.open_tab("/rounds/{round}")
+    expect tab.texts(css(".empty"))
+      == ["This quiz has no questions by anyone else, so there's nothing for you to answer."]
+
+    room.close(round)
+    expect becomes_true(10s, () => tab.is_visible("There were no questions for you to take."))
+    expect tab.texts(css(".big-score")) == ["0 of 0", "0 of 0"]
+    expect tab.texts(css("article :is(.verdict, .tally, .earned)"))
+      == ["Unanswered", "No answers", "Not counted"]
+    expect scores_seen_by(room.teacher, round) == ["ann 0/0 0/0", "ben 0/1 0/3"]
   })
 }
 

@@ -36,6 +36,30 @@ test "a student asks to join, and the class opens once the teacher lets them in"
   })
 }
 
+test "a request that's turned down can be made again, and canceling a removal keeps the student"
+    with test_tabs {
+  play(() => {
+    room = Classroom()
+    (_, ben) = (room.enroll("ann"), joined("ben"))
+    ben.send(Server.roster.ask_to_join(room.code()))
+    (desk, tab) = (room.teacher.open_tab("/classes/{room.id}?tab=students"), ben.open_tab("/"))
+    addresses = css(".list small")
+    expect desk.texts(addresses) == ["ben@example.com", "ann@example.com"]
+    expect tab.is_visible("Biology")
+    desk.click("Turn down ben@example.com")
+    expect desk.texts(addresses) == ["ann@example.com"]
+    expect becomes_true(10s, () => not tab.is_visible("Biology"))
+
+    ben.send(Server.roster.ask_to_join(room.code()))
+    expect becomes_true(10s, () => desk.is_visible("Let in ben@example.com"))
+    desk.click("Remove ann@example.com")
+    desk.click("Cancel")
+    desk.reload()
+    expect desk.texts(addresses) == ["ben@example.com", "ann@example.com"]
+    expect desk.is_visible("1 student")
+  })
+}
+
 test "someone who is waiting or was removed sees nothing of the class" {
   play(() => {
     room = Classroom()

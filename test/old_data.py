@@ -25,6 +25,7 @@ def check_gradebook(teacher):
 def let_ed_in(teacher):
     class_id = teacher.call("classes/mine")[0]["id"]
     [ed] = teacher.call("roster/list", class_id=class_id)["waiting"]
+    assert ed["email"] == "ed@example.com", ed
     teacher.call("roster/let_in", class_id=class_id, student_id=ed["id"])
     plan = {"topic": "Plants", "instructions": "", "quota": 1}
     round_id = teacher.call("rounds/create", class_id=class_id, plan=plan)
