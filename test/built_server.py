@@ -1,4 +1,4 @@
-"""Starts the built server and calls it, for the scripts beside this file."""
+"""The chores of the scripts beside this file: starting the built server, and calling it."""
 import http.client
 import json
 import os
@@ -12,8 +12,8 @@ LOG = Path("server.log")
 
 
 class Person:
-    def __init__(self, name):
-        self.name, self.email = name, f"{name}@example.com"
+    def __init__(self, mailbox):
+        self.email = f"{mailbox}@example.com"
         self.headers = {"Content-Type": "application/json", "Origin": os.environ["URL"]}
 
     def call(self, export, **arguments):
@@ -36,15 +36,41 @@ def wait_for_log(pattern):
     raise TimeoutError(f"{pattern} isn't in the log:\n{LOG.read_text()[-2000:]}")
 
 
+def signed_in(mailbox):
+    person = Person(mailbox)
+    person.call("account/sign_in", email=person.email, password=PASSWORD)
+    return person
+
+
+def joined(mailbox, name=None):
+    """Makes an account, with the code that's mailed to it. Its name is `mailbox` by default."""
+    person = Person(mailbox)
+    details = {"name": name or mailbox, "email": person.email, "password": PASSWORD}
+    person.call("account/join", **details)
+    code = wait_for_log(rf'to "{person.email}".*\n.*mail: +([\w-]+)\n')[1]
+    person.call("account/join", **details, code=code)
+    return person
+
+
+def figures(rows):
+    """Each student's points for answering and what they're out of, and then the same for writing."""
+    return [(*row["answering"].values(), *row["writing"].values()) for row in rows]
+
+
+def unpack_data(script):
+    """Has the server start on the data that an earlier release saved, which is beside `script`."""
+    subprocess.run(["tar", "-xzf", Path(script).with_suffix(".tar.gz")], check=True)
+
+
 def run(play):
-    teacher = Person("teacher")
-    settings = {**os.environ, "ADMIN_EMAIL": teacher.email, "ADMIN_PASSWORD": PASSWORD, "SMTP": "log"}
+    """Starts the server, calls `play` with its admin, who teaches every class, and stops it."""
+    admin = {"ADMIN_EMAIL": Person("teacher").email, "ADMIN_PASSWORD": PASSWORD}
+    settings = {**os.environ, **admin, "SMTP": "log"}
     with LOG.open("w") as log:
         server = subprocess.Popen([os.environ["PROGRAM"]], env=settings, stdout=log, stderr=log)
     try:
         wait_for_log("listening")
-        teacher.call("account/sign_in", email=teacher.email, password=PASSWORD)
-        play(teacher)
+        play(signed_in("teacher"))
     finally:
         server.terminate()
         server.wait()

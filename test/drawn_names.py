@@ -4,10 +4,8 @@
 The data has an account for o2@example.com, named Eve and then U+202E, as an earlier release saved it.
 """
 import random
-import subprocess
-from pathlib import Path
 
-from built_server import PASSWORD, Person, run, wait_for_log
+from built_server import joined, run, signed_in, unpack_data
 from chromium import open_tab
 
 DANA = "\u05d3\u05e0\u05d4"
@@ -60,14 +58,6 @@ def check_screen(tab, selector):
             assert follows(first, second) and follows(second, third), f"{text!a} runs the wrong way"
 
 
-def join(mailbox, name):
-    student = Person(mailbox)
-    student.call("account/join", name=name, email=student.email, password=PASSWORD)
-    code = wait_for_log(rf'to "{student.email}".*\n.*mail: +([\w-]+)\n')[1]
-    student.call("account/join", name=name, email=student.email, password=PASSWORD, code=code)
-    return student
-
-
 def draw_name():
     return "".join(random.choice(pieces) for pieces in [CONTROLS, WORDS, CONTROLS, CONTROLS] * 2)
 
@@ -83,7 +73,7 @@ def check_tabs(tab, person, path, selectors):
 def check_people(tab, teacher, names):
     for number, name in enumerate(names):
         teacher.call("people/invite", name=name, email=f"new{number}@example.com", role="teacher")
-    join("admin", "Admin")
+    joined("admin", "Admin")
     [admin] = [it for it in teacher.call("people/list") if it["email"] == "admin@example.com"]
     teacher.call("people/set_role", id=admin["id"], role="admin")
     tab.visit(teacher, "/people")
@@ -141,15 +131,14 @@ def check_round(tab, teacher, students, class_id):
 
 
 def play(teacher, tab):
-    eve = Person("o2")
-    eve.call("account/sign_in", email=eve.email, password=PASSWORD)
+    eve = signed_in("o2")
     names = [DANA, *ESCAPES, *(draw_name() for _ in range(12))]
-    students = [eve, *(join(f"s{i}" if i else "dana", name) for i, name in enumerate(names))]
+    students = [eve, *(joined(f"s{i}" if i else "dana", name) for i, name in enumerate(names))]
     check_people(tab, teacher, names)
     check_round(tab, teacher, students, check_class(tab, teacher, students, names))
 
 
 random.seed(1)
-subprocess.run(["tar", "-xzf", Path(__file__).with_suffix(".tar.gz")], check=True)
+unpack_data(__file__)
 with open_tab() as tab:
     run(lambda teacher: play(teacher, tab))

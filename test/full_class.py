@@ -6,7 +6,7 @@ from concurrent.futures import ThreadPoolExecutor
 from dataclasses import dataclass, field, replace
 from fractions import Fraction
 
-from built_server import PASSWORD, Person, run, wait_for_log
+from built_server import Person, joined, run
 
 STUDENTS, QUOTA, CHOICES = 36, 5, list("abcdef")
 
@@ -21,15 +21,9 @@ class Question:
 
 
 def fill_class(teacher, class_id):
-    students = [Person(f"student{number:02}") for number in range(STUDENTS)]
+    students = [joined(f"student{number:02}") for number in range(STUDENTS)]
     class_code = teacher.call("roster/list", class_id=class_id)["code"]
     for student in students:
-        student.call("account/join", name=student.name, email=student.email, password=PASSWORD)
-    for student in students:
-        code = wait_for_log(rf'to "{student.email}".*\n.*mail: +([\w-]+)\n')[1]
-        student.call(
-            "account/join", name=student.name, email=student.email, password=PASSWORD, code=code
-        )
         student.call("roster/ask_to_join", code=class_code)
     for request in teacher.call("roster/list", class_id=class_id)["waiting"]:
         teacher.call("roster/let_in", class_id=class_id, student_id=request["id"])

@@ -4,22 +4,15 @@
 It has the two rounds of the first test in src/missing_questions.tests. Di was then removed from the
 class and Cy was disabled, and Ed is still asking to join.
 """
-import subprocess
-from pathlib import Path
-
-from built_server import run
+from built_server import figures, run, unpack_data
 
 
 def check_gradebook(teacher):
     class_id = teacher.call("classes/mine")[0]["id"]
     totals = teacher.call("results/gradebook", class_id=class_id)["totals"]
-    rows = [(it["email"], *it["answering"].values(), *it["writing"].values()) for it in totals]
-    assert rows == [
-        ("ann@example.com", 0, 0, 1, 12),
-        ("ben@example.com", 1, 2, 0, 21),
-        ("cy@example.com", 1, 2, 0, 21),
-        ("di@example.com", 1, 2, 0, 21),
-    ], rows
+    emails = [f"{name}@example.com" for name in ["ann", "ben", "cy", "di"]]
+    assert [it["email"] for it in totals] == emails, totals
+    assert figures(totals) == [(0, 0, 1, 12), (1, 2, 0, 21), (1, 2, 0, 21), (1, 2, 0, 21)], totals
 
 
 def let_ed_in(teacher):
@@ -33,6 +26,6 @@ def let_ed_in(teacher):
     assert scores[-1]["email"] == "ed@example.com", scores
 
 
-subprocess.run(["tar", "-xzf", Path(__file__).with_suffix(".tar.gz")], check=True)
+unpack_data(__file__)
 for play in [check_gradebook, let_ed_in, check_gradebook]:
     run(play)

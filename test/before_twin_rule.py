@@ -3,17 +3,13 @@
 
 Ann wrote both questions, and the key of each is B. Ben has picked that for the first.
 """
-import subprocess
-from pathlib import Path
-
-from built_server import PASSWORD, Person, run
+from built_server import figures, run, signed_in, unpack_data
 
 CHOICES = {"Price?": ["5 €", "5 €\u200d"], "City?": ["Rome", "Rome\u2800", "\u2800"]}
 
 
 def answer(name, round_id, picks):
-    student = Person(name)
-    student.call("account/sign_in", email=student.email, password=PASSWORD)
+    student = signed_in(name)
     sheet = student.call("quiz/sheet", round_id=round_id)
     assert {it["prompt"]: it["choices"] for it in sheet} == CHOICES, sheet
     for it in sheet:
@@ -27,9 +23,8 @@ def play(teacher):
     answer("cy", card["id"], {"Price?": 0, "City?": 0})
     teacher.call("rounds/close", round_id=card["id"])
     rows = teacher.call("results/of_round", round_id=card["id"])["scores"]
-    scores = [(*it["answering"].values(), *it["writing"].values()) for it in rows]
-    assert scores == [(0, 0, 4, 6), (1, 2, 0, 6), (0, 2, 0, 6)], scores
+    assert figures(rows) == [(0, 0, 4, 6), (1, 2, 0, 6), (0, 2, 0, 6)], rows
 
 
-subprocess.run(["tar", "-xzf", Path(__file__).with_suffix(".tar.gz")], check=True)
+unpack_data(__file__)
 run(play)

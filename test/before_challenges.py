@@ -1,22 +1,13 @@
 #!/usr/bin/env python3
 """Challenges and corrects a round that was saved before there were challenges or corrections.
 
-It's the round of `closed_dispute` in src/disputes.tests, as that release saved it.
+It's the round of `closed_dispute` in src/classroom.tests, as that release saved it.
 """
-import subprocess
-from pathlib import Path
-
-from built_server import PASSWORD, Person, run
+from built_server import figures, run, signed_in, unpack_data
 
 AS_WRITTEN = [(1, 1, 3, 3), (1, 1, 1, 3), (1, 2, 0, 3), (1, 2, 0, 3)]
 CORRECTED = [(1, 1, 1, 3), (1, 1, 1, 3), (2, 2, 0, 3), (2, 2, 0, 3)]
 REASON = "B is right too."
-
-
-def signed_in(name):
-    student = Person(name)
-    student.call("account/sign_in", email=student.email, password=PASSWORD)
-    return student
 
 
 def check_round(teacher, scores, to_do):
@@ -26,7 +17,7 @@ def check_round(teacher, scores, to_do):
     assert card.get("to_do") == to_do, card
     results = teacher.call("results/of_round", round_id=card["id"])
     for rows in [results["scores"], teacher.call("results/gradebook", class_id=class_id)["totals"]]:
-        assert [(*it["answering"].values(), *it["writing"].values()) for it in rows] == scores, rows
+        assert figures(rows) == scores, rows
     return card["id"], next(it for it in results["questions"] if it["author"] == "ann")
 
 
@@ -52,6 +43,6 @@ def check_settled(teacher):
         assert [it["settlement"] for it in own] == expected, own
 
 
-subprocess.run(["tar", "-xzf", Path(__file__).with_suffix(".tar.gz")], check=True)
+unpack_data(__file__)
 for play in [challenge, correct, check_settled]:
     run(play)

@@ -3,10 +3,7 @@
 
 It's the round of `play_cells` in src/excuses.tests, as that release saved it.
 """
-import subprocess
-from pathlib import Path
-
-from built_server import run
+from built_server import figures, run, unpack_data
 
 
 def only_round(teacher):
@@ -31,10 +28,9 @@ def excuse_di(teacher):
 def check_scores(teacher):
     _, rows = only_round(teacher)
     assert [it["name"] for it in rows if it["is_excused"]] == ["di"], rows
-    scores = [(*it["answering"].values(), *it["writing"].values()) for it in rows]
-    assert scores == [(1, 1, 3, 3), (1, 1, 1, 3), (1, 2, 0, 3), (0, 0, 0, 0)], scores
+    assert figures(rows) == [(1, 1, 3, 3), (1, 1, 1, 3), (1, 2, 0, 3), (0, 0, 0, 0)], rows
 
 
-subprocess.run(["tar", "-xzf", Path(__file__).with_suffix(".tar.gz")], check=True)
+unpack_data(__file__)
 for play in [excuse_di, check_scores]:
     run(play)
