@@ -5,7 +5,9 @@ import server/two_worlds
 import ./account { joined, signed_in }
 import ./challenges
 import ./classes
-import ./classroom { Classroom, Quiz, a, b, challenge, opened_quiz, plan_for, seen_by, wording_of, write, written_quiz }
+import ./classroom {
+  Classroom, Quiz, a, b, challenge, opened_quiz, plan_for, seen_by, wording_of, write, written_quiz,
+}
 import ./disputes
 import ./excuses
 import ./main { play }

@@ -2,7 +2,10 @@ import tasks
 import test_tabs { BrowserTab, css }
 import server/scenarios { TestClient, becomes_true, kill, start, wait }
 import ./account { signed_in }
-import ./classroom { Classroom, Disputed, Played, Quiz, a, all_sent_to, b, challenge, closed_dispute, closed_round, expect_only_good_reasons, give, open_dispute, opened_quiz, scores_seen_by, seen_by, with_a }
+import ./classroom {
+  Classroom, Disputed, Played, Quiz, a, all_sent_to, b, challenge, closed_dispute, closed_round,
+  expect_only_good_reasons, give, open_dispute, opened_quiz, scores_seen_by, seen_by, with_a,
+}
 import ./disputes
 import ./main { play }
 import ./results

@@ -11,10 +11,11 @@ import ./disputes { Dispute, Standing }
 import ./excuses
 import ./people { invited }
 import ./quiz
-import ./results { StudentScores }
+import ./results
 import ./review
 import ./roster
 import ./rounds { Lineup, Plan }
+import ./score_rows { StudentScores }
 import ./state { ChoiceText }
 import ./writing { Submission, Wording }
 

@@ -8,7 +8,6 @@ import ./access
 import ./account
 import ./privacy
 import ./records
-import ./results
 import ./review { Reason }
 import ./state { Challenge, ChallengeKey, Correction, Question, State }
 

@@ -1,7 +1,10 @@
 import test_tabs { BrowserTab, css }
 import server/scenarios { becomes_true, wait }
 import ./account { signed_in }
-import ./classroom { Disputed, a, all_sent_to, b, c, closed_dispute, downloaded_cells, expect_only_good_reasons, scores_seen_by, with_a, with_a_and_b, with_b }
+import ./classroom {
+  Disputed, a, all_sent_to, b, c, closed_dispute, downloaded_cells, expect_only_good_reasons,
+  scores_seen_by, with_a, with_a_and_b, with_b,
+}
 import ./main { play }
 import ./quiz
 import ./results

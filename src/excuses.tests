@@ -2,7 +2,10 @@ import tasks
 import test_tabs { css, in_row }
 import server/scenarios { TestClient, becomes_true, kill, start }
 import ./account { joined, signed_in }
-import ./classroom { Biology, Classroom, a, all_sent_to, b, challenge, downloaded_cells, give, line_of, scores_seen_by, write }
+import ./classroom {
+  Biology, Classroom, a, all_sent_to, b, challenge, downloaded_cells, give, line_of, scores_seen_by,
+  write,
+}
 import ./main { play }
 import ./results
 import ./review

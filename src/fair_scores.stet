@@ -1,5 +1,5 @@
 // Rules 7 to 10 and 12 of NOTES.md, in terms of the saved questions, keys, corrections, answers and
-// excuses. results.stet claims that these are the scores that it sends.
+// excuses. score_rows.stet claims that these are the scores that it sends.
 part proofs/fair_scores
 
 import ./records

@@ -3,8 +3,9 @@ import test_tabs { BrowserTab, css }
 import server/scenarios { TestClient, becomes_true, wait }
 import ./classroom { Biology, Classroom, a, b, challenge, downloaded_cells, give }
 import ./main { play }
-import ./results { StudentScores }
+import ./results
 import ./review
+import ./score_rows { StudentScores }
 
 with scenarios, test_tabs
 

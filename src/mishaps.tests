@@ -3,7 +3,10 @@ import calls { Edit }
 import tasks
 import test_tabs { css, in_row }
 import server/scenarios { becomes_true, kill, start, wait }
-import ./classroom { Classroom, Played, Quiz, a, all_scores, b, closed_round, opened_quiz, plan_for, scores_seen_by, wording_of, write, written_quiz }
+import ./classroom {
+  Classroom, Played, Quiz, a, all_scores, b, closed_round, opened_quiz, plan_for, scores_seen_by,
+  wording_of, write, written_quiz,
+}
 import ./main { play }
 import ./quiz
 import ./review

@@ -2,8 +2,11 @@
 // answer, a challenge or an excuse that's hidden from its caller. Each function makes the same call
 // in two States that differ only in those. Nothing calls them, and `stet prove` proves them. Add
 // one for each new query.
+part proofs/privacy
+
 import calls { Edit, Seen }
 import server/backend { User }
+import ./access
 import ./challenges { NewChallenge, OwnChallenge }
 import ./classes
 import ./disputes { Standing }

@@ -34,6 +34,12 @@ pub proof fn same_roster(a: State, b: State, round_id: Text) {
   claim identical(roster(a, round_id), roster(b, round_id))
 }
 
+pub spec fn may_get_results(db: State, user: User, round_id: Str) -> Bool {
+  round = db.rounds.row(round_id) else return false
+  teaches(db, user, round.class_id)
+    or (is_student(db, user.id, round.class_id) and round.stage is :closed)
+}
+
 pub spec fn may_see_scores(db: State, user: User, round_id: Str, student_id: Str) -> Bool {
   round = db.rounds.row(round_id) else return false
   roster(db, round_id).has(student_id)

@@ -1,6 +1,9 @@
 import test_tabs { BrowserTab, css, in_row }
 import server/scenarios { becomes_true }
-import ./classroom { Classroom, Played, a, all_scores, answered_quiz, b, closed_round, downloaded_cells, give, scores_seen_by }
+import ./classroom {
+  Classroom, Played, a, all_scores, answered_quiz, b, closed_round, downloaded_cells, give,
+  scores_seen_by,
+}
 import ./main { play }
 import ./review
 

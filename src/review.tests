@@ -1,7 +1,10 @@
 import calls { Edit }
 import test_tabs { css, in_row }
 import server/scenarios { becomes_true }
-import ./classroom { Classroom, Played, Quiz, a, answered_quiz, b, c, closed_round, scores_seen_by, wording_of, write, written_quiz }
+import ./classroom {
+  Classroom, Played, Quiz, a, answered_quiz, b, c, closed_round, scores_seen_by, wording_of, write,
+  written_quiz,
+}
 import ./main { play }
 import ./quiz
 import ./writing

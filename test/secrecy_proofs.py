@@ -13,10 +13,17 @@ LEFT_OUT = """
     rounds_create rounds_replan rounds_delete rounds_open_quiz rounds_close
 """.split()
 
+
+def module_of(file):
+    """A part's exports are its module's."""
+    part = re.search(r"^part of (\w+)", file.read_text(), re.MULTILINE)
+    return part[1] if part else file.stem
+
+
 source = Path(__file__).resolve().parent.parent / "src"
 proved = set(re.findall(r"^pub fn (\w+)", (source / "privacy.stet").read_text(), re.MULTILINE))
 exports = {
-    f"{file.stem}_{name}"
+    f"{module_of(file)}_{name}"
     for file in source.rglob("*.stet")
     for name in re.findall(r"^export \w+ (\w+)", file.read_text(), re.MULTILINE)
 }

@@ -1,5 +1,5 @@
 // How a score is shown.
-import ../../src/results { Score }
+import ../../src/scoring { Score }
 
 // Rounds to the nearest whole number. A score that's out of nothing has no percentage.
 pub fn percent(score: Score) -> Int? {

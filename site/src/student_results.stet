@@ -2,8 +2,10 @@
 import icons { Icon }
 import ../../share/sweet_spot { top_points }
 import ../../src/challenges { OwnChallenge }
-import ../../src/results { QuestionResult, Score, StudentScores }
+import ../../src/results { QuestionResult }
 import ../../src/rounds { RoundCard }
+import ../../src/score_rows { StudentScores }
+import ../../src/scoring { Score }
 import ./layout { Loading }
 import ./own_challenges { ChallengeButton, OwnChallengeNote }
 import ./question_parts { count_questions }

@@ -2,7 +2,8 @@
 import fields
 import extra/data_table
 import ../../src/excuses
-import ../../src/results { Score, StudentScores }
+import ../../src/score_rows { StudentScores }
+import ../../src/scoring { Score }
 import ./names { Name }
 import ./scores { ScoreBar, percent }
 

@@ -30,7 +30,7 @@ proof fn dispute_alike(a: State, b: State, user: User, id: Text, question: Quest
 
   standings_alike(a, b, user, id)
   challenges_alike(a, b, user, id)
-  results.answers_alike(a, b, user, id)
+  privacy.answers_alike(a, b, user, id)
 }
 
 pub proof fn lists_alike(a: State, b: State, user: User, round_id: Text) {
