@@ -6,7 +6,7 @@ import icons { Icon }
 import ../../src/results { Gradebook, RoundScores }
 import ./challenge_parts { count_open }
 import ./layout { Loading }
-import ./student_tables { ScoreTable }
+import ./student_tables { ScoreTable, StudentRow }
 
 pub view GradebookPanel(class_id: Text, class_name: Text, open_challenges: Int) {
   live revision = Server.results.gradebook_revision(class_id)
@@ -60,7 +60,14 @@ pub view GradebookPanel(class_id: Text, class_name: Text, open_challenges: Int) 
           "These scores may change, since you have {count_open(open_challenges)} to settle."
         </p>
       }
-      <ScoreTable scores={book.totals}/>
+      rows = book.totals.map(it => StudentRow {
+        id: it.id,
+        name: it.name,
+        email: it.email,
+        is_excused: false,
+        scores: [it.answering, it.writing],
+      })
+      <ScoreTable rows={rows}/>
     }
   } else {
     <Loading failure={@revision.failure else @failure}/>

@@ -4,11 +4,12 @@ import icons { Icon }
 import widgets/tabs
 import ../../src/review { Authored }
 import ../../src/rounds { RoundCard }
+import ../../src/scoring { Score }
 import ../../src/to_do
 import ../../src/writing { Status }
 import ./layout { FormButtons, Loading, LongField }
 import ./question_parts { Author, ChoicesWithKey, Explanation, authors_key }
-import ./student_tables { Progress, ProgressTable }
+import ./student_tables { ProgressTable, StudentRow }
 
 table Tab   | label: Str  | status: Status? {
   to_review | "To review" | :waiting
@@ -69,14 +70,14 @@ view Writers(round: RoundCard) {
   live writers = Server.to_do.writers(round.id)
 
   if @writers is some(writers) {
-    students = writers.map(it => Progress {
+    rows = writers.map(it => StudentRow {
       id: it.id,
       name: it.name,
       email: it.email,
-      done: if it.is_excused { none } else { it.handed_in },
-      out_of: round.plan.quota,
+      is_excused: it.is_excused,
+      scores: [Score { points: it.handed_in, out_of: round.plan.quota }],
     })
-    <ProgressTable round_id={round.id} heading="Handed in" students={students}/>
+    <ProgressTable round_id={round.id} heading="Handed in" rows={rows}/>
   } else {
     <Loading failure={@writers.failure}/>
   }

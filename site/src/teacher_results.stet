@@ -4,8 +4,9 @@ import widgets/tabs
 import ../../src/disputes
 import ../../src/results { Results }
 import ../../src/rounds { RoundCard }
+import ../../src/scoring { Score }
 import ./layout { Loading }
-import ./student_tables { Progress, ProgressTable, ScoreTable }
+import ./student_tables { ProgressTable, ScoreTable, StudentRow }
 import ./teacher_questions { TeacherQuestions }
 import ./verdicts { Spectrum }
 
@@ -57,12 +58,12 @@ pub view TeacherResults(round: RoundCard) {
 
 view QuizProgress(round_id: Text, found: Results) {
   live scored = found.scores.filter(it => not it.is_excused)
-  live students = found.scores.map(it => Progress {
+  live rows = found.scores.map(it => StudentRow {
     id: it.id,
     name: it.name,
     email: it.email,
-    done: if it.is_excused { none } else { it.answered },
-    out_of: it.answering.out_of,
+    is_excused: it.is_excused,
+    scores: [Score { points: it.answered, out_of: it.answering.out_of }],
   })
 
   <dl class="stats">
@@ -77,11 +78,18 @@ view QuizProgress(round_id: Text, found: Results) {
       whole={@scored.sum(it => it.answering.out_of)}
     />
   </dl>
-  <ProgressTable round_id={round_id} heading="Answered" students={@students}/>
+  <ProgressTable round_id={round_id} heading="Answered" rows={@rows}/>
 }
 
 view FinalScores(found: Results) {
   live tallies = found.questions.filter(it => it.submission.status is :approved).map(it => it.tally)
+  live rows = found.scores.map(it => StudentRow {
+    id: it.id,
+    name: it.name,
+    email: it.email,
+    is_excused: it.is_excused,
+    scores: [it.answering, it.writing],
+  })
 
   <dl class="stats">
     <Stat
@@ -95,7 +103,7 @@ view FinalScores(found: Results) {
       whole={@tallies.sum(it => it.respondents)}
     />
   </dl>
-  <ScoreTable scores={found.scores}/>
+  <ScoreTable rows={@rows}/>
 }
 
 view Stat(label: Str, part: Int, whole: Int) {
