@@ -83,6 +83,10 @@ pub fn round_as_student(db: State, user: User, id: Str) -> Round {
 // Whether the user is excused from a round.
 pub fn is_excused(db: State, user: User, round_id: Str) -> Bool { db.is_excused(round_id, user.id) }
 
+pub fn is_scored_or_excused(db: State, user: User, round_id: Str, its_round: Round) -> Bool {
+  is_excused(db, user, round_id) or db.students_in(its_round).has(user.id)
+}
+
 // ## Questions
 
 pub fn questions_as_teacher(db: State, user: User, round_id: Str) -> List<(Text, Question)> {

@@ -15,7 +15,7 @@ import ./results
 import ./review
 import ./roster
 import ./rounds { Lineup, Plan }
-import ./score_rows { StudentScores }
+import ./scoring { Score }
 import ./state { ChoiceText }
 import ./writing { Submission, Wording }
 
@@ -175,14 +175,22 @@ pub fn Classroom.number_of(self, round_id: Str, id: Str) -> Text {
   "{questions.first_where(it => it.submission.id == id)?.number else panic("it isn't in the quiz")}"
 }
 
+// Each line has a name, the score for answering, and the score for writing.
 pub fn scores_seen_by(viewer: TestClient, round_id: Str) -> List<Text> {
-  viewer.send(Server.results.of_round(round_id)).scores.map(line_of)
+  viewer.send(Server.results.of_round(round_id)).scores.map(it => {
+    if it.is_excused { "{it.name} excused" } else { line_of(it.name, it.answering, it.writing) }
+  })
 }
 
-// It has a name, the score for answering, and the score for writing.
-pub fn line_of(it: StudentScores) -> Text {
-  if it.is_excused { return "{it.name} excused" }
-  "{it.name} {it.answering.points}/{it.answering.out_of} {it.writing.points}/{it.writing.out_of}"
+// The gradebook's totals, in the same form.
+pub fn Classroom.totals(self) -> List<Text> {
+  totals = @teacher.send(Server.results.gradebook(@id)).totals
+  expect not totals.any(it => it.is_excused)
+  totals.map(it => line_of(it.name, it.answering, it.writing))
+}
+
+fn line_of(name: Str, answering: Score, writing: Score) -> Text {
+  "{name} {answering.points}/{answering.out_of} {writing.points}/{writing.out_of}"
 }
 
 // Downloads the gradebook, and returns its cells.

@@ -3,8 +3,7 @@ import test_tabs { css, in_row }
 import server/scenarios { TestClient, becomes_true, kill, start }
 import ./account { joined, signed_in }
 import ./classroom {
-  Biology, Classroom, a, all_sent_to, b, challenge, downloaded_cells, give, line_of, scores_seen_by,
-  write,
+  Biology, Classroom, a, all_sent_to, b, challenge, downloaded_cells, give, scores_seen_by, write,
 }
 import ./main { play }
 import ./results
@@ -130,10 +129,6 @@ fn got_anns_right(room: Classroom, round_id: Str) -> Text {
   "{anns.tally.right} of {anns.tally.respondents}"
 }
 
-fn totals(room: Classroom) -> List<Text> {
-  room.teacher.send(Server.results.gradebook(room.id)).totals.map(line_of)
-}
-
 test "a round doesn't score an excused student, who reads its keys but can't challenge" {
   play(() => {
     class = Biology()
@@ -145,7 +140,7 @@ test "a round doesn't score an excused student, who reads its keys but can't cha
     kill()
     start([])
     expect scores_seen_by(room.teacher, cells) == cells_without_di
-    expect totals(room) == ["ann 1/1 3/3", "ben 1/1 1/3", "cy 1/2 0/3", "di 0/0 0/0"]
+    expect room.totals() == ["ann 1/1 3/3", "ben 1/1 1/3", "cy 1/2 0/3", "di 0/0 0/0"]
     expect scores_seen_by(di, cells) == ["di excused"]
     expect scores_seen_by(cy, cells) == ["cy 1/2 0/3"]
 
@@ -173,7 +168,7 @@ test "an excuse that's taken back leaves no trace, and one that stands outlasts 
     room.take_excuse_back(genes, "di")
     expect got_anns_right(room, genes) == "2 of 3"
     room.close(genes)
-    expect totals(room) == ["ann 2/2 6/6", "ben 2/3 1/6", "cy 2/4 0/6", "di 0/1 3/3"]
+    expect room.totals() == ["ann 2/2 6/6", "ben 2/3 1/6", "cy 2/4 0/6", "di 0/1 3/3"]
 
     plants = room.start_round("Plants", quota: 1)
     room.excuse(plants, "di")
@@ -185,7 +180,7 @@ test "an excuse that's taken back leaves no trace, and one that stands outlasts 
     expect got_anns_right(room, plants) == "2 of 2"
     expect scores_seen_by(room.teacher, plants)
       == ["ann 1/1 1/3", "ben 1/2 0/3", "cy 1/2 0/3", "di excused"]
-    expect totals(room) == ["ann 3/3 7/9", "ben 3/5 1/9", "cy 3/6 0/9", "di 0/1 3/3"]
+    expect room.totals() == ["ann 3/3 7/9", "ben 3/5 1/9", "cy 3/6 0/9", "di 0/1 3/3"]
   })
 }
 

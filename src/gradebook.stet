@@ -3,7 +3,21 @@
 part of results
 
 pub data RoundScores { topic: Text, scores: List<StudentScores> }
-pub data Gradebook { rounds: List<RoundScores>, totals: List<StudentScores> }
+
+// The sums of a student's rows. A round that they were excused from adds nothing, so `is_excused`
+// is always false. It's only here because the reply has always had it.
+pub data Total {
+  key id: Text,
+  name: Text,
+  email: Text,
+  is_excused: Bool = false,
+  answered: Int,
+  answering: Score,
+  writing: Score,
+  missing: Int,
+}
+
+pub data Gradebook { rounds: List<RoundScores>, totals: List<Total> }
 
 export query gradebook(user: User, db: State, class_id: Text) -> Gradebook {
   claim succeeds == records.teaches(db, user, class_id)
@@ -28,21 +42,22 @@ fn scores_in(db: State, user: User, round_id: Str, round: Round) -> RoundScores 
   RoundScores { topic: round.plan.topic, scores: scores_for(db, user, round_id, outcomes) }
 }
 
-fn add_up(rows: [StudentScores]) -> List<StudentScores> {
+fn add_up(rows: [StudentScores]) -> List<Total> {
   claim are_totals_of(result, rows)
 
   by_student = totals_by_student(rows)
-  totals = by_student.values()
+  var totals = by_student.values()
   prove identical(totals.map(it => it.id), by_student.keys())
   prove are_totals_of(totals, rows)
-  by_name(totals)
+  totals.sort_by(it => account.sort_key(it.name, it.email))
+  totals
 }
 
-fn totals_by_student(rows: [StudentScores]) -> Map<Text, StudentScores> {
+fn totals_by_student(rows: [StudentScores]) -> Map<Text, Total> {
   claim every row in rows { result.has(row.id) }
   claim every id, total in result { total.id == id and is_total_of(total, rows) }
 
-  var by_student = Map<Text, StudentScores>()
+  var by_student = Map<Text, Total>()
   for at, row in rows {
     invariant every earlier in rows[..at] { by_student.has(earlier.id) }
     invariant every id, total in by_student { total.id == id and is_total_of(total, rows[..at]) }
@@ -54,11 +69,16 @@ fn totals_by_student(rows: [StudentScores]) -> Map<Text, StudentScores> {
       total.writing.add(row.writing)
       total.missing += row.missing
     } else {
-      by_student[row.id] = StudentScores { ..row, is_excused: false }
+      by_student[row.id] = Total.starting_with(row)
     }
   }
 
   by_student
+}
+
+fn Total.starting_with(row: StudentScores) -> Total {
+  StudentScores { id, name, email, answered, answering, writing, missing, .. } = row
+  Total { id, name, email, answered, answering, writing, missing }
 }
 
 // ## Following its changes
@@ -92,14 +112,14 @@ spec fn cover_closed_rounds(scored: [RoundScores], db: State, user: User, class_
 }
 
 // Each student who has a row has one total.
-spec fn are_totals_of(totals: [StudentScores], rows: [StudentScores]) -> Bool {
+spec fn are_totals_of(totals: [Total], rows: [StudentScores]) -> Bool {
   ids = totals.map(total => total.id)
   ids.all_distinct(id => id)
     and (every row in rows { ids.has(row.id) })
     and every total in totals { is_total_of(total, rows) }
 }
 
-spec fn is_total_of(total: StudentScores, rows: [StudentScores]) -> Bool {
+spec fn is_total_of(total: Total, rows: [StudentScores]) -> Bool {
   opaque
 
   own = rows.filter(row => row.id == total.id)

@@ -5,7 +5,7 @@ import ./classroom { Biology, Classroom, a, b, challenge, downloaded_cells, give
 import ./main { play }
 import ./results
 import ./review
-import ./score_rows { StudentScores }
+import ./scoring { Score }
 
 with scenarios, test_tabs
 
@@ -184,8 +184,8 @@ fn cause(book: BrowserTab, trouble: Trouble) {
   }
 }
 
-fn figures(rows: [StudentScores]) -> List<Text> {
-  rows.flat_map(it => [it.answering, it.writing].map(score => "{score.points} of {score.out_of}"))
+fn figures(answering: Score, writing: Score) -> List<Text> {
+  [answering, writing].map(score => "{score.points} of {score.out_of}")
 }
 
 test "a download has every change that was saved before it, and the table catches up by itself" (
@@ -204,14 +204,16 @@ test "a download has every change that was saved before it, and the table catche
         wait(1m)
       } else if is_downloaded {
         book.show()
-        expect in_download(book) == figures(saved.rounds.flat_map(it => it.scores))
+        rows = saved.rounds.flat_map(it => it.scores)
+        expect in_download(book) == rows.flat_map(it => figures(it.answering, it.writing))
       }
 
       book.show()
       book.set_network(:ok)
-      expect becomes_true(10s, () => on_screen(book) == figures(saved.totals))
+      totals = saved.totals.flat_map(it => figures(it.answering, it.writing))
+      expect becomes_true(10s, () => on_screen(book) == totals)
       wait(2s)
-      expect on_screen(book) == figures(saved.totals)
+      expect on_screen(book) == totals
     }
   })
 }

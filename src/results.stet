@@ -4,12 +4,13 @@ part gradebook, proofs/gradebook, proofs/results
 import server/backend { User }
 import ../share/sweet_spot { Tally }
 import ./access
+import ./account
 import ./outcomes { is_outcome_of, outcomes_alike, outcomes_of }
 import ./privacy
 import ./records
 import ./rounds { check_stage }
-import ./score_rows { StudentScores, are_fair, by_name, rows_alike, scores_for }
-import ./scoring { Outcome }
+import ./score_rows { StudentScores, are_fair, rows_alike, scores_for }
+import ./scoring { Outcome, Score }
 import ./state { Question, Round, State }
 import ./writing { Submission }
 
@@ -42,10 +43,13 @@ export query of_round(user: User, db: State, round_id: Text) -> Results {
 
   quiz = access.quiz_questions(db, user, round_id)
   outcomes = outcomes_of(db, user, quiz)
+
+  // An answer that's neither scored nor for practice would look as if it had counted.
+  shows_own_answers = access.is_scored_or_excused(db, user, round_id, round)
   Results {
     questions: List.filled_by(
       quiz.size,
-      i => result_of(db, user, round, i + 1, quiz[i], outcomes[i]),
+      i => result_of(db, user, round, i + 1, quiz[i], outcomes[i], shows_own_answers),
     ),
     scores: scores_for(db, user, round_id, outcomes),
   }
@@ -58,12 +62,14 @@ fn result_of(
   number: Int,
   row: (Text, Question),
   outcome: Outcome,
+  shows_own_answer: Bool,
 ) -> QuestionResult {
   claim result.number == number
   claim if db.rounds.row(row.1.round_id) == round
       and db.questions.row(row.0) == row.1
       and records.may_get_results(db, user, row.1.round_id)
-      and is_outcome_of(outcome, db, user, row.1.round_id, row) {
+      and is_outcome_of(outcome, db, user, row.1.round_id, row)
+      and shows_own_answer == is_scored_or_excused(db, user, row.1.round_id) {
     shows_how_it_went(result, db, user, row)
   }
 
@@ -75,11 +81,7 @@ fn result_of(
     correction_reason: access.correction(db, user, id)?.reason,
     author: access.author_name(db, user, round, question),
     is_own: question.author_id == user.id,
-    chosen: if access.is_excused(db, user, question.round_id) {
-      access.own_answer(db, user, id)  // It was for practice, so it isn't in the outcome.
-    } else {
-      outcome.answer_by.get(user.id)
-    },
+    chosen: if shows_own_answer { access.own_answer(db, user, id) } else { none },
     picks: List.filled_by(
       question.choices.size,
       choice => outcome.answers.count(it => it == choice),
@@ -111,7 +113,7 @@ spec fn shows_how_it_went(
   round = db.rounds.row(question.round_id) else return false
   key = records.key(db, id) else return false
   roster = records.roster(db, question.round_id)
-  shows_own_answer = roster.has(user.id) or records.is_excused(db, question.round_id, user.id)
+  shows_own_answer = is_scored_or_excused(db, user, question.round_id)
   shown.submission.id == id
     and shown.submission.status == question.status
     and shown.submission.wording.prompt == question.prompt
@@ -127,4 +129,8 @@ spec fn shows_how_it_went(
     and shown.tally.right == records.right_answers(db, id, roster)
     and shown.picks.size == question.choices.size
     and every choice, count in shown.picks { count == records.picks(db, id, roster, choice) }
+}
+
+spec fn is_scored_or_excused(db: State, user: User, round_id: Str) -> Bool {
+  records.roster(db, round_id).has(user.id) or records.is_excused(db, round_id, user.id)
 }

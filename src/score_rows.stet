@@ -11,8 +11,8 @@ import ./records
 import ./scoring { Outcome, Score }
 import ./state { Question, State }
 
-// `missing` counts the questions that they never wrote, or left sent back. Every figure is 0 in the
-// row of someone who is excused, and a total is never marked as excused.
+// `missing` counts the questions that they never wrote, or left sent back. Someone who is excused
+// has 0 for every figure, so that their row adds nothing to their totals.
 pub data StudentScores {
   key id: Text,
   name: Text,
@@ -60,7 +60,7 @@ pub fn scores_for(
   by_name(rows)
 }
 
-pub fn by_name(take rows: List<StudentScores>) -> List<StudentScores> {
+fn by_name(take rows: List<StudentScores>) -> List<StudentScores> {
   claim is_permutation(result, old rows)
   claim is_permutation(result.map(row => row.id), (old rows).map(row => row.id))
 

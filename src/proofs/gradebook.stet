@@ -1,7 +1,7 @@
 // The steps that the gradebook's totals need.
 part of results
 
-spec fn is_sum(sum: StudentScores, total: StudentScores, row: StudentScores) -> Bool {
+spec fn is_sum(sum: Total, total: Total, row: StudentScores) -> Bool {
   sum.id == total.id
     and sum.name == total.name
     and sum.email == total.email
@@ -20,15 +20,15 @@ proof fn one_more_row(rows: [StudentScores], at: Size) {
 
   spec row = rows[at]
   claim if (every earlier in rows[..at] { earlier.id != row.id }) {
-    is_total_of(StudentScores { ..row, is_excused: false }, rows[..at + 1])
+    is_total_of(Total.starting_with(row), rows[..at + 1])
   }
 
-  claim every total: StudentScores {
+  claim every total: Total {
     if is_total_of(total, rows[..at]) and total.id != row.id { is_total_of(total, rows[..at + 1]) }
   }
 
-  claim every total: StudentScores {
-    every sum: StudentScores {
+  claim every total: Total {
+    every sum: Total {
       if is_total_of(total, rows[..at]) and total.id == row.id and is_sum(sum, total, row) {
         is_total_of(sum, rows[..at + 1])
       }
