@@ -110,4 +110,4 @@ For a hosting service, run `stet release --verify --target x86_64-linux-gnu` and
 - On a shared machine, set STET_MEMORY, as in STET_MEMORY=256M. Otherwise one student who keeps repeating a large save can make the server take hundreds of megabytes more each minute.
 - SMTP is the mail relay's HOST:PORT, and SMTP_LOGIN is user:password@HOST if it needs a login. MAIL_FROM is the sender's address, and SITE_URL is where a mail's links lead.
 
-Back up before you upgrade from a release that had no excuses, since it can't open the data afterward. If its gradebook had no addresses either, and an admin was disabled or demoted in the week before, also delete any invitations that you don't want on the People screen, since that release didn't end them.
+Back up before you upgrade, since no earlier release can open the data afterward. If the old one's gradebook had no addresses, and an admin was disabled or demoted in the week before, also delete any invitations that you don't want on the People screen, since that release didn't end them.

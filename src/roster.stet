@@ -14,7 +14,7 @@ export query list(user: User, db: State, class_id: Text) -> Roster {
   var roster = Roster { code: access.class_as_teacher(db, user, class_id).code }
   for row in db.enrollments.all().under(class_id) {
     ((_, id), enrollment) = (row.key(), row.value())
-    student = Student { id, name: account.name_of(db, id), email: enrollment.email }
+    student = Student { id, name: account.name_of(db, id), email: account.email_of(db, id) }
     if enrollment.is_admitted {
       roster.students.push(student)
     } else {
@@ -37,7 +37,7 @@ export mutation ask_to_join(user: User, edit db: State, edit tx: Tx, code: Text)
 
   email = tx.members.get(user.id)?.name else panic("a caller has an account")
   if not db.emails.has(user.id) { db.emails.insert(user.id, email) }
-  db.enrollments.put((class_id, user.id), Enrollment { email, is_admitted: false })
+  db.enrollments.put((class_id, user.id), Enrollment { is_admitted: false })
 }
 
 // Earlier releases had no `emails`, so each start fills any gaps from the accounts.

@@ -7,8 +7,8 @@ import ./state { Class, Correction, Enrollment, Key, Plan, Round, Settlement, St
 
 fn class_of(teacher_id: Str) -> Class { Class { name: "Biology", teacher_id, code: "BCDFGH" } }
 
-const asking = Enrollment { email: "", is_admitted: false }
-const admitted = Enrollment { email: "", is_admitted: true }
+const asking = Enrollment { is_admitted: false }
+const admitted = Enrollment { is_admitted: true }
 
 fn round_at(stage: Stage) -> Round {
   closing_roster: List<Text> = if stage is :closed { ["ann", "bo"] } else { [] }

@@ -29,8 +29,11 @@ pub ClassIndexes is store.Indexes<Text, Class> {
   }
 }
 
-// A student's place in a class. The teacher goes by `email` to decide whether to admit them.
-pub data Enrollment { email: Text, is_admitted: Bool }
+// A student's place in a class, or their request for one.
+pub data Enrollment { is_admitted: Bool }
+
+// Earlier releases saved the student's address here. It's in `State.emails` now.
+pub Enrollment is store.Row { removed = ["email"] }
 
 pub data EnrollmentIndexes { student: store.Index<Text> }
 
