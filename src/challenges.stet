@@ -4,8 +4,8 @@ import codec
 import server/backend { After, Tx, User }
 import ./access
 import ./records
-import ./review { Reason }
-import ./state { Challenge, ChallengeKey, State }
+import ./rulings { check_is_in_quiz }
+import ./state { Challenge, ChallengeKey, Reason, State }
 
 pub type Ruling = state.Ruling
 pub type Settlement = state.Settlement
@@ -46,7 +46,7 @@ pub fn NewChallenge.add_to(self, edit db: State, user: User) {
   claim db.challenges.differs_only_at((old db).challenges, key)
 
   (question, _) = access.question_as_challenger(db, user, @question_id)
-  review.check_counts(question)
+  check_is_in_quiz(question)
   if access.own_challenge(db, user, question.round_id, @question_id) is not none {
     fail calls.invalid("You've already challenged that question.")
   }

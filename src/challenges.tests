@@ -9,6 +9,7 @@ import ./classroom {
 import ./disputes
 import ./main { play }
 import ./results
+import ./review
 
 with scenarios
 

@@ -8,10 +8,8 @@ import ./access
 import ./account
 import ./privacy
 import ./records
-import ./review { Reason }
-import ./state { Challenge, ChallengeKey, Correction, Question, State }
-
-pub type Settlement = state.Settlement
+import ./rulings { are_settled, check_is_in_quiz, settle }
+import ./state { Correction, Question, Reason, Settlement, State }
 
 // What the teacher's decision rests on. `revision` counts the question's corrections, and `open`
 // has the ids of its open challenges.
@@ -116,20 +114,6 @@ export mutation keep_key(user: User, edit db: State, seen: Seen<Standing>, reply
   settle(edit db, user, seen.value.question_id, Settlement { ruling: :kept, reason: reply })
 }
 
-// Settles all of a question's open challenges.
-pub fn settle(edit db: State, user: User, question_id: Str, settlement: Settlement) {
-  proved require records.round_of(db, question_id) is some(round)
-    and records.teaches(db, user, round.class_id)
-  claim identical(db, State { ..old db, challenges: db.challenges })
-  claim are_settled(old db, db, question_id, settlement)
-
-  for (key, challenge) in access.challenges(db, user, question_id) {
-    if challenge.settlement is none {
-      db.challenges.put(key, Challenge { ..challenge, settlement })
-    }
-  }
-}
-
 // Returns each marked choice once, in order.
 fn choices_among(marked: [Int], choice_count: Size) -> List<Int> {
   claim succeeds == are_some_of(marked, choice_count)
@@ -161,7 +145,7 @@ fn under_dispute(db: State, user: User, seen: Seen<Standing>) -> Question {
 
   (question, round) = access.question_as_teacher(db, user, seen.value.question_id)
   if round.stage is :writing { fail calls.invalid("The quiz hasn't opened yet.") }
-  review.check_counts(question)
+  check_is_in_quiz(question)
   seen.check_unchanged(
     standing_of(db, user, seen.value.question_id),
     message: "This question has changed since you began. Take another look, and then save again.",
@@ -201,23 +185,4 @@ spec fn are_some_of(marked: [Int], choice_count: Int) -> Bool {
   marked.size > 0
     and (every choice in marked { 0 <= choice < choice_count })
     and any choice in 0..choice_count { not marked.has(choice) }
-}
-
-// Each open challenge to the question now has this settlement, and no other challenge has changed.
-pub spec fn are_settled(
-  before: State,
-  after: State,
-  question_id: Str,
-  settlement: Settlement,
-) -> Bool {
-  every key: ChallengeKey {
-    if before.challenges.row(key) is some(was)
-        and was.settlement is none
-        and key.1 == question_id
-        and before.questions.row(question_id)?.round_id == key.0 {
-      identical(after.challenges.row(key), some(Challenge { ..was, settlement }))
-    } else {
-      identical(after.challenges.row(key), before.challenges.row(key))
-    }
-  }
 }

@@ -8,6 +8,7 @@ import ./classroom {
 import ./main { play }
 import ./quiz
 import ./results
+import ./review
 import ./writing
 
 with scenarios

@@ -15,10 +15,10 @@ import ./invariants
 import ./quiz
 import ./records
 import ./results
-import ./review { Reason }
+import ./review
 import ./roster
 import ./rounds
-import ./state { ChallengeKey, State }
+import ./state { ChallengeKey, Reason, State }
 import ./to_do
 import ./writing { NewQuestion, Submission, Wording }
 

@@ -3,13 +3,11 @@ import calls { Seen }
 import server/backend { User }
 import ./access
 import ./account
-import ./disputes { Settlement }
 import ./records
 import ./rounds { check_stage }
-import ./state { Question, State }
+import ./rulings { are_settled, check_is_in_quiz, settle }
+import ./state { Question, Reason, Settlement, State }
 import ./writing { Submission }
-
-pub type Reason = state.Reason
 
 pub data Authored { submission: Submission, author: Text }
 
@@ -51,7 +49,7 @@ export mutation void_question(user: User, edit db: State, question_id: Text, rea
   claim succeeds == may_void(old db, user, question_id)
   claim if succeeds { db.questions.row(question_id)?.status == :voided }
   claim if succeeds {
-    disputes.are_settled(old db, db, question_id, Settlement { ruling: :voided, reason })
+    are_settled(old db, db, question_id, Settlement { ruling: :voided, reason })
   }
 
   claim every id: Text {
@@ -63,15 +61,9 @@ export mutation void_question(user: User, edit db: State, question_id: Text, rea
     fail calls.invalid("The quiz hasn't opened, so send it back instead.")
   }
 
-  check_counts(question)
+  check_is_in_quiz(question)
   db.questions.put(question_id, Question { ..question, status: :voided, teacher_note: reason })
-  disputes.settle(edit db, user, question_id, Settlement { ruling: :voided, reason })
-}
-
-// Once the quiz has opened, this refuses a question that isn't scored.
-pub fn check_counts(question: Question) {
-  if question.status is :voided { fail calls.invalid("That question has already been voided.") }
-  if question.is_draft() { fail calls.invalid("That question isn't in the quiz.") }
+  settle(edit db, user, question_id, Settlement { ruling: :voided, reason })
 }
 
 // This refuses a question that has changed since the teacher saw it, so none is approved unread.
