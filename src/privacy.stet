@@ -118,6 +118,7 @@ pub fn quiz_sheet(a: State, b: State, user: User, id: Text) -> ProofOnly<Bool> f
   proved require look_alike(a, b, user)
   claim result
 
+  proof quiz.sheets_alike(a, b, user, id)
   read_alike(a, b, db => quiz.sheet(user, db, id))
 }
 

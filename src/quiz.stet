@@ -1,9 +1,12 @@
 // Answering the questions that others wrote. Nothing here reads a key, so no reply or refusal can
 // give one away.
+part proofs/quiz
+
 import calls
 import server/backend { User }
 import server/private_rows { Private }
 import ./access
+import ./privacy
 import ./records
 import ./rounds { check_stage }
 import ./state { Question, State }
@@ -35,30 +38,19 @@ export query sheet(user: User, db: State, round_id: Text) -> List<QuizQuestion> 
     }
   }
 
-  questions = access.quiz_questions(db, user, round_id)
-  positions_for(questions, user.id).map(at => {
-    (id, question) = questions[at]
-    QuizQuestion {
+  var asked = List<QuizQuestion>()
+  for at, (id, question) in access.quiz_questions(db, user, round_id) {
+    if question.status is :voided or question.author_id == user.id { continue }
+    asked.push(QuizQuestion {
       id,
       number: at + 1,
       prompt: question.prompt,
       choices: question.choices,
       chosen: access.own_answer(db, user, id),
-    }
-  })
-}
-
-fn positions_for(questions: [(Text, Question)], student_id: Str) -> List<Int> {
-  proved require every (_, question) in questions { question.status is :approved | :voided }
-  claim every at in result { 0 <= at < questions.size }
-  claim result.map(at => questions[at].0) == for_student(questions, student_id)
-
-  var positions = List<Int>()
-  for at, (_, question) in questions {
-    if question.status is not :voided and question.author_id != student_id { positions.push(at) }
+    })
   }
 
-  positions
+  asked
 }
 
 export mutation answer(user: User, edit db: State, question_id: Text, choice: Int) {

@@ -5,6 +5,7 @@ import calls { Edit, Seen }
 import server/backend { Tx, User }
 import ./access
 import ./privacy
+import ./quiz
 import ./records
 import ./state { Question, Round, State, Status }
 import ./to_do { ToDo }
@@ -36,17 +37,18 @@ export query list(user: User, db: State, class_id: Text) -> List<RoundCard> {
 // The rounds that haven't closed or that have challenges for the user to settle, in all of their
 // classes.
 export query under_way(user: User, db: State) -> List<RoundCard> {
-  cards_for(db, user, open_rounds(db, user))
+  cards_for(db, user, unfinished_rounds(db, user))
 }
 
-fn open_rounds(db: State, user: User) -> List<(Text, Round)> {
+fn unfinished_rounds(db: State, user: User) -> List<(Text, Round)> {
   claim succeeds and every (id, round) in result { may_see(db, user, id, round) }
+  claim succeeds
+    and all_rounds(db, user) returns rows
+    and identical(result, rows.filter(row => has_work_left(db, user, row)))
 
-  counted = all_rounds(db, user)
-    .map(((id, round)) => ((id, round), access.count_open_challenges(db, user, id, round)))
-  counted
-    .filter(((row, to_settle)) => row.1.stage is not :closed or to_settle > 0)
-    .map(((row, _)) => row)
+  all_rounds(db, user).filter(((id, round)) => {
+    round.stage is not :closed or access.count_open_challenges(db, user, id, round) > 0
+  })
 }
 
 fn all_rounds(db: State, user: User) -> List<(Text, Round)> {

@@ -86,17 +86,3 @@ pub spec fn worth(outcome: Outcome) -> Int {
   right = outcome.answers.count(choice => outcome.right_choices.has(choice))
   if outcome.answers.size <= 3 * right <= 2 * outcome.answers.size { 3 } else { 1 }
 }
-
-// Everyone's scores are just what they'd be if the voided question had never been asked for.
-pub proof fn voided_question_drops_out(
-  all: [Outcome],
-  rest: [Outcome],
-  at: Size,
-  student_id: Str,
-  missing: Size,
-) {
-  require at < all.size and all[at].status is :voided
-  require identical(rest, all[..at] + all[at + 1..])
-  claim answering(all, student_id) == answering(rest, student_id)
-  claim writing(all, student_id, missing) == writing(rest, student_id, missing)
-}

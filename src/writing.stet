@@ -12,7 +12,8 @@ import ./wording
 pub type Status = state.Status
 pub type Wording = wording.Wording
 
-// A question as its author and the teacher see it.
+// A question with its key. Its author and the teacher are sent one at any stage, and once the round
+// has closed, the results send one to the whole class.
 pub data Submission { key id: Text, wording: Wording, status: Status, teacher_note: Text }
 
 export query mine(user: User, db: State, round_id: Text) -> List<Submission> {
@@ -21,7 +22,7 @@ export query mine(user: User, db: State, round_id: Text) -> List<Submission> {
 }
 
 pub fn submission(db: State, user: User, id: Str, question: Question) -> Submission {
-  key = access.key(db, user, id) else panic("its author and the teacher can see a key")
+  key = access.key(db, user, id) else panic("whoever is sent a submission can see its key")
   Submission {
     id,
     wording: Wording(question, key),

@@ -8,11 +8,10 @@ spec fn may_see(db: State, user: User, id: Str, round: Round) -> Bool {
       or records.is_student(db, user.id, round.class_id))
 }
 
-proof fn counts_alike(a: State, b: State, user: User, id: Text, round: Round) {
+proof fn open_challenges_alike(a: State, b: State, user: User, id: Text, round: Round) {
   require privacy.look_alike(a, b, user) and a.rounds.row(id) == round
-  claim if access.count_open_challenges(a, user, id, round) returns x
-      and access.count_open_challenges(b, user, id, round) returns y {
-    x == y
+  claim if records.teaches(a, user, round.class_id) {
+    identical(records.open_challenges(a, id), records.open_challenges(b, id))
   }
 
   if records.teaches(a, user, round.class_id) {
@@ -30,7 +29,8 @@ proof fn card_alike(a: State, b: State, user: User, id: Text, round: Round) {
     identical(x, y)
   }
 
-  counts_alike(a, b, user, id, round)
+  open_challenges_alike(a, b, user, id, round)
+  quiz.sheets_alike(a, b, user, id)
 }
 
 proof fn cards_alike(a: State, b: State, user: User, rows: [(Text, Round)]) {
@@ -49,18 +49,24 @@ proof fn cards_alike(a: State, b: State, user: User, rows: [(Text, Round)]) {
   }
 }
 
-proof fn open_rounds_alike(a: State, b: State, user: User) {
+spec fn has_work_left(db: State, user: User, row: (Text, Round)) -> Bool {
+  row.1.stage is not :closed
+    or (records.teaches(db, user, row.1.class_id) and records.open_challenges(db, row.0).size > 0)
+}
+
+proof fn unfinished_alike(a: State, b: State, user: User) {
   require privacy.look_alike(a, b, user)
-  claim if open_rounds(a, user) returns x and open_rounds(b, user) returns y { identical(x, y) }
+  claim if unfinished_rounds(a, user) returns x and unfinished_rounds(b, user) returns y {
+    identical(x, y)
+  }
 
   if all_rounds(a, user) returns rows and all_rounds(b, user) returns others {
     prove identical(rows, others)
-    prove every (id, round) in rows {
-      access.count_open_challenges(a, user, id, round)
-        == access.count_open_challenges(b, user, id, round)
-    } by {
-      counts_alike(a, b, user, id, round)
+    prove every row in rows { has_work_left(a, user, row) == has_work_left(b, user, row) } by {
+      open_challenges_alike(a, b, user, row.0, row.1)
     }
+
+    filter_same(rows, row => has_work_left(a, user, row), row => has_work_left(b, user, row))
   }
 }
 
@@ -82,6 +88,6 @@ pub proof fn under_way_alike(a: State, b: State, user: User) {
   require privacy.look_alike(a, b, user)
   claim if under_way(user, a) returns x and under_way(user, b) returns y { identical(x, y) }
 
-  open_rounds_alike(a, b, user)
-  if open_rounds(a, user) returns rows { cards_alike(a, b, user, rows) }
+  unfinished_alike(a, b, user)
+  if unfinished_rounds(a, user) returns rows { cards_alike(a, b, user, rows) }
 }
