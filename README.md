@@ -1,105 +1,72 @@
 # Sweet Spot
 
-A quiz that the class writes. Students hand in multiple-choice questions on a topic, the teacher approves them or sends them back, and everyone answers the ones that others wrote. When the teacher closes the round, each student gets one score for answering and one for writing. A question earns its author 3 points if between a third and two thirds of its respondents got it right, and 1 otherwise. One that the round asked for and was never written is 0 of 3. Until it closes, the teacher can excuse a student from a round, which then doesn't score them. After closing, students can challenge a question. The teacher can correct its key, keep it or void the question, and can download a gradebook. NOTES.md has all the rules.
+Sweet Spot is a web app in which a class writes its own quiz. Students hand in multiple-choice questions on a topic, the teacher approves them or sends them back, and everyone answers the ones that others wrote. When the teacher closes the round, each student gets one score for answering and one for writing. A question earns its author 3 points if between a third and two thirds of its respondents got it right, and 1 otherwise, so it pays to write one that's neither obvious nor impossible.
 
-## Starting it
-With Node 22.15 or later:
+The teacher can excuse a student from a round, and void a faulty question or correct its key. After closing, students can challenge a question. A gradebook adds up the closed rounds, and can be downloaded as a spreadsheet. NOTES.md has the exact rules.
+
+## Playing a round
+With Stet and Node 22.15 or later, start the server from this folder, and open http://127.0.0.1:8081.
 
     ADMIN_EMAIL=you@example.com ADMIN_PASSWORD=a-long-password stet run --watch
 
-Open http://127.0.0.1:8081, sign in with those, and create a class. Students create their own accounts and enter the class's code, and you let them in. Mail, such as the code that confirms an address, is printed in the terminal. The server starts without those two settings too, but nobody can teach until there's an admin. Admins make others teachers on the People screen, and can demote or disable each other. That ends every unaccepted invitation to be a teacher or an admin.
+That makes you an admin, who can teach, and who makes others teachers on the People screen. In this example you also play three students, so press **Sign out** whenever you change places.
+
+1. Sign in as you@example.com, and create a class named Biology. Note the code that it shows.
+2. Press **New round**, give it the topic Cells and 1 question from each student, and press **Start round**.
+3. Press **Create an account**, and join as Ann, with ann@example.com and the same password. The mail with her code is printed in the terminal. Once she's in, enter the class's code and press **Ask to join**. Do the same for Ben and Cy.
+4. As the teacher, open Biology's **Students** tab, and press **Let in** beside each of them.
+5. As Ann, open Cells and ask "What makes ATP?", with the choices Mitochondrion and Nucleus. Select the circle beside Mitochondrion, and press **Hand in**.
+6. As the teacher, open Cells, press **Approve** and then **Open the quiz**, and confirm.
+7. As Ben, open Cells and pick Mitochondrion. As Cy, pick Nucleus.
+8. As the teacher, open Cells, press **Close the round**, and confirm. You then see these scores.
+
+| Student | Answering | Writing |
+|-|-|-|
+| Ann | 0 of 0 | 3 of 3 |
+| Ben | 1 of 1 | 0 of 3 |
+| Cy | 0 of 1 | 0 of 3 |
+
+Half of those who answered Ann's question got it right, so it earned her 3 points, and there was no other for her to answer. Ben and Cy each get 0 of 3 for the question that they never wrote.
 
 ## Limits
 - A round asks each student for 1 to 5 questions. A question has 2 to 6 choices, one of which its author marks as right, and may have an explanation.
-- There are no deadlines. The teacher opens the quiz and closes the round by hand.
-- The teacher lets each student in by their address, which is all that keeps out a second account with which an author could answer their own question.
-- Nobody takes over a class. It waits until its teacher's role or account is restored.
-- Who is excused can't be changed once a round has closed.
-- A session ends after 30 minutes in which its owner has done nothing. Closing the browser doesn't sign anyone out, so on a shared computer, sign out when you finish. Otherwise whoever comes within those 30 minutes has your account.
-- Any teacher can disable or enable any student.
-- An address can imitate another with letters from a different alphabet.
-- Two choices are refused if they differ only in spacing or in invisible characters, as NOTES.md says. Other lookalikes are for the teacher to notice.
+- There are no deadlines. The teacher opens the quiz and closes the round by hand. Who is excused can't be changed once it has closed.
+- The teacher lets each student in by their address, which is all that keeps out a second account with which an author could answer their own question. An address can imitate another with letters from a different alphabet.
+- Nobody takes over a class. If its teacher is disabled or made a student, it waits until their account or role is restored.
+- Any teacher can disable or enable any student, and admins can demote or disable each other.
+- A session ends after 30 minutes in which its owner has done nothing. Closing the browser doesn't sign anyone out, so on a shared computer, sign out when you finish.
+- Two choices are refused if they differ only in spacing or in invisible characters. Other lookalikes are for the teacher to notice.
 - Closing a dialog discards its typing.
-- The counts after closing are always shown. They can give away how someone answered, if few answered or all agreed. They leave out an excused student, who looks like one who skipped.
-- What the teacher writes in a reason or a reply is shown as written, so it can give away an author or a challenger. The forms for correcting and keeping warn of that.
-- The teacher's screens are for the teacher alone, and aren't safe to show to the class. Even the progress tab shows whose question has just been voided.
+- The counts after closing are always shown, and can give away how someone answered if few answered or all agreed. In them, an excused student looks like one who skipped.
+- The teacher's reasons and replies are shown as written, so they can give away an author or a challenger. The forms for correcting and keeping a key warn of that.
+- The teacher's screens aren't safe to show to the class. Even the progress table shows whose question has just been voided.
+- Nothing stops students from telling each other their keys, and nothing checks whether the time that a reply takes gives anything away.
+- Questions that the first release saved have ids that show when they were handed in, and stay in that order.
 
 ## What's proved
-`stet prove --thorough` shows the rules below. They all have these gaps:
-- They're about the server, and take Stet's store and sign-in on trust. The page is only tested.
-- They say nothing of a call that panics, which means that it stops on an internal error.
-- For a new question or challenge, they start at the step that saves it. Passing what was typed to that step is only tested.
+`stet prove --thorough` proves the following of the server. The proofs take Stet's store and sign-in on trust, and say nothing of a call that stops on an internal error.
 
-**No change to the saved data breaks these rules** (src/rules.stet, src/invariants.stet).
-- Nobody answers their own question. Students answer only for themselves, and only approved questions in their class's open quiz.
-- Only its author writes a question or its key, and never while it's approved or once the quiz has opened. Each question has a key, and each key and answer is one of its question's choices.
-- Nobody has more questions than the round asks for, even if that number is changed. A round that has questions isn't deleted.
-- Only the class's teacher lets students in or takes them out, decides on questions, writes notes on them or moves a round on. The teacher can't join their own class.
-- A round never goes back, and closes with just the students who are then in the class.
-- Only the class's teacher corrects a key, and only of an approved question once the quiz has opened. A correction makes some of the choices right, but not all. It can be replaced, but never removed.
-- A student challenges only in their own name, and only an approved question of a closed round that scored them. They have to be in the class still.
-- Only its student withdraws a challenge, and only the teacher settles it. A settled one is never changed or removed.
-- Only the class's teacher excuses a student of the class or takes an excuse back, and never once the round has closed.
-- Whoever asks to join a class has an address saved, which is never changed or removed.
+**No change to the saved data breaks the rules about who may do what, and when** (src/rules.stet, src/invariants.stet). Nobody answers their own question, answers for someone else, or hands in more than was asked for. Only its author writes a question, and never while it's approved or once the quiz has opened. Only the class's teacher lets students in, decides on questions, corrects keys, settles challenges, excuses students and moves a round on. A round never goes back, and a settled challenge never changes. These rules are checked again at each save, and a new release won't start on rows that break src/invariants.stet.
 
-**The scores that the server sends follow the rules** (src/fair_scores.stet, src/results.stet).
-- An answer is right if it's among the right choices of the latest correction, or is the author's key if there's no correction. A challenge alone changes no score, and no correction changes what a score is out of.
-- Answering is out of the approved questions that others wrote, which are the ones in that student's quiz.
-- An approved question that has answers that count earns its author 3 points if between a third and two thirds of them are right, and otherwise 1.
-- Writing is out of 3 for each question that the round asked for. A question is left out of that if it was voided, was left waiting, or was approved but has no answer that counts. One that was never written, or was left sent back, is missing, and is 0 of 3.
-- A voided question leaves every score as if it had never been asked for.
-- Leaving a question unwritten never gives a better writing score. Nobody gets over full marks.
-- A round doesn't score an excused student, and their answers are in no score or count of picks. That can change classmates' writing scores, but not their answering scores, or any score in another round.
-- The teacher gets a row for each student who is in the class, or for a closed round, who was at closing. It has their saved name and address, and their scores or that they're excused. A student gets only their own row, and only after closing.
-- In the results, each question has its author's wording and key, its right choices, the latest correction's reason, and how many picked each choice.
-- The gradebook has each of the class's closed rounds, and its totals are their sums. An excused round adds nothing to them. Keeping an open gradebook and its download up to date is only tested.
-- Once a round has closed, only voiding and correcting change its scores, and neither makes a question missing (src/closed_rounds.stet).
+**The scores that the server sends follow rules 7 to 12 of NOTES.md** (src/fair_scores.stet, src/closed_rounds.stet). So a voided question drops out, an excused student's answers don't count, and nobody gets over full marks. The teacher gets every student's row, and a student gets only their own, after closing. The results have each question's right choices and true counts of picks, and the gradebook's totals are the sums of the closed rounds.
 
-**Replies don't give these secrets away** (src/privacy.stet).
-- Until a round closes, a student learns nothing of a classmate's key, explanation, answers or excuse, or of whether any key was corrected. Someone outside the class never does.
-- Only the teacher ever learns of someone else's challenge, or of how it was settled. The class does see a correction or a voiding that comes of it.
+**Replies don't give secrets away** (src/privacy.stet). Until a round closes, a student learns nothing of a classmate's key, explanation, answers or excuse, or of any correction, and someone outside the class never does. Only the teacher ever learns of someone else's challenge. That covers the replies and refusals of every query about classes and rounds, and of every call that changes a question, answer, challenge or excuse, apart from deleting a round. Saved keys, corrections and answers are opened only by src/access.stet and the checks on saved data, though new code could misuse that file.
 
-That covers what's sent back, refusals included, by every query about classes and rounds, and by every call that changes a question, answer, challenge or excuse, apart from deleting a round. test/secrecy_proofs.py lists the other calls, and fails if a new one is neither listed nor proved. These parts of secrecy are only tested:
-- That those other calls give nothing away.
-- That no call by someone who may see a secret, such as the teacher, copies it to where the class can read it.
-- That after closing, a student can't tell which classmate gave which answer, or who was excused.
-- That no reply gives away who wrote a question or when, even to someone who challenges it, why someone else's was sent back, or why it was voided (until closing).
-
-**Saved keys, corrections and answers are opened only through src/access.stet,** and by the checks on saved data. It gives a key only to its author, the class's teacher, and the class's students after closing. It gives corrections and other people's answers only to the last two, and a student gets no name with the answers but their own. New code could still get around that, as by passing it altered tables or testing a guess. Challenges and excuses have no such lock.
-
-**These calls aren't refused when the rules allow them:** answering, voiding, correcting, keeping a key, challenging, excusing or taking that back, closing, and asking for the quiz or its results. Each does what was asked, though it's only tested that a voided question shows the teacher's reason. Giving one answer changes no other. Giving an excuse or taking it back changes nothing but that excuse.
-
-**The teacher's decision settles just what it should** (src/disputes.stet). Correcting, keeping or voiding settles all of that question's open challenges, with the teacher's reason, and changes no other challenge. Correcting and keeping are refused unless the right choices and open challenges are still the ones that the teacher's page sent. A student has at most one challenge on a question.
-
-**The class answers what the author wrote.** A new or revised question is saved as it was typed, less its blank choices, and its key is the choice that was marked. An approved question has the wording and key that the teacher saw, and the quiz has its saved prompt and choices, in their order.
-
-## What's checked as it runs
-The rules on saved data are checked again at each save. One more is only checked: that only a teacher can set someone else's name. The proofs are about this build's changes, so a new release checks src/invariants.stet on the rows that it finds, and won't start if they break it.
+**The main calls work whenever the rules allow them.** Those are answering, voiding, correcting, keeping a key, challenging, excusing, closing, and asking for the quiz or its results. The class answers the wording that the author saved and the teacher approved. A ruling settles all of its question's open challenges and no others, and correcting or keeping is refused if those or the right choices have changed since the teacher looked.
 
 ## What's only tested
-`stet test --thorough --scripts` covers what's called only tested above, and these. It needs Chromium.
+`stet test --thorough --scripts` runs the tests, which need Chromium. They play generated rounds against a plain model, a round of 36 students and 180 questions on the built server, and the example above. These things are tested and not proved:
 
-- That the other calls which should work do, and save what was sent, including through races, lost replies and crashes.
-- That the teacher and each challenger are sent the right challenges, with the right names, addresses, answers and counts, and in the right order.
-- How many students the teacher is told would gain or lose the mark, and what they're told has changed while they were deciding.
-- That an excuse outlasts being removed and let in again, and that an excused student has no work left to do.
-- That classes are kept apart in everything but keys, corrections, answers, challenges, excuses and scores, and that a teacher who is made a student loses their classes.
-- That disabling or demoting an admin ends the invitations to be a teacher or an admin, and no others, even if they're sending one at that moment.
-- That a student's saved address is their account's, that no other part of any reply gives it to a classmate, and that namesakes are in order of address.
-- That data from before addresses were kept still opens, with every address and today's scores, that a round from before there were challenges can be challenged and corrected, that a student can be excused from an open quiz from before there were excuses, and that a quiz which was saved with twin choices can be answered and closed.
-- Which choices count as blank or as the same, and that a quiz doesn't open over a question that came in while the teacher was confirming.
-- That the quiz isn't in the order of handing in.
-- That only a deliberate pick changes an answer, and that the arrow keys scroll the quiz.
-- That a download has every change that was saved before it was asked for, or else fails and says so, and that a class's answers don't make an open gradebook fetch its scores again.
-- That a session ends after 30 minutes without use, that typing and scrolling count as use while other people's changes don't, and that its screens then hide and keep their typing.
-- That no name changes the order in which the words beside it are drawn.
-- Everything else that the page shows.
-- Whole rounds from end to end: generated ones against a plain model, and one of 36 students and 180 questions on the built server, in which everyone challenges everything.
-
-Nothing checks whether the time that a reply takes gives anything away. Nothing stops students from telling each other their keys. Questions that the first release saved have ids that show when they were handed in, and stay in that order.
+- Everything that the page does is only tested. That includes picking an answer, keeping an open gradebook and its download up to date, and drawing names.
+- So are accounts, invitations and the ending of sessions. That only a teacher sets someone else's name is checked at each save.
+- So are the other secrets. No reply gives a student a classmate's address, who wrote a question or when, or why it was sent back, or until closing, why it was voided. After closing, no reply says who gave which answer or who was excused. The calls that test/secrecy_proofs.py lists give nothing away, and no call copies a secret to where the class can read it.
+- So are the other calls, even through races, lost replies and crashes. That includes keeping classes apart, refusing twin choices, shuffling the quiz, ordering names, listing challenges, showing the reason for voiding, and passing a new question or challenge to the step that saves it.
+- So is opening the data that earlier releases saved.
 
 ## The code
-src/ is the server: start at state.stet, rules.stet and access.stet. The claims read the tables through records.stet, and the longer proofs are in src/proofs/. site/ is the page, and share/ has what both use. The page uses Stet's look, icons, dialogs, tabs, toasts and data tables. The lists of people are the look's plain lists and not data tables, since a row is only a person and their buttons. The question before removing a student is a dialog of its own, since the ready-made one takes only a string, and a name has to be drawn apart. Challenges are notes on their question's card, since each is a paragraph to read beside it. The plot of where questions landed is drawn by hand, as there's no part for charts.
+src/ is the server, where you should start at state.stet, rules.stet and access.stet. site/ is the page, share/ has what both use, and AGENTS.md says how to work on them.
+
+The page uses Stet's look, icons, dialogs, tabs, toasts and data tables. The lists of people and challenges aren't data tables, since a row is only a person and their buttons, or a paragraph beside its question. The question before removing a student is a dialog of its own, since the ready-made one can't draw a name apart. The plot of questions is drawn by hand, as there's no part for charts.
 
 ## Putting it online
 For a hosting service, run `stet release --verify --target x86_64-linux-gnu` and then `stet deploy docker`, which adds a Dockerfile and out/backup. Ship everything in out/, and give it these settings. `stet doc DEPLOY BACKUPS` has the rest.
