@@ -15,7 +15,7 @@ There are none.
 
 ### Scores
 7. An answer is right if it's any of its question's right choices: those of the latest correction, or else the author's key. At least one choice is right, and never all. Scores are what they'd be if those had been the right choices from the start.
-8. An answering score is out of the approved questions that others wrote. A writing score is out of 3 for each question that the round asked for, less 3 for each of the student's that was approved but has no answer that counts, or was still waiting when the quiz opened. So one that's missing, because it was never written or was left sent back, is 0 of 3, however late the student was let in. A voided question drops out of both scores, as if it had never been asked for, and a correction changes what neither is out of.
+8. An answering score is out of the approved questions that others wrote. A writing score is out of 3 for each question that the round asked for, less 3 for each of the student's that was approved but has no answer that counts, or was still waiting when the quiz opened. So one that's missing, because it was never written or was left sent back, is 0 of 3, however late the student was let in. A voided question drops out of both scores, as if it had never been asked for, and no correction changes what either is out of.
 9. A question earns its author 3 points if between a third and two thirds of those who answered it got it right, even at exactly a third or two thirds. Any other that was answered earns 1.
 10. Leaving a question unwritten never gives a better writing score than writing it.
 11. Once a round has closed, only voiding a question or correcting its key can change its scores. So an excuse is given or taken back only until then, and a challenge alone changes none.
